@@ -1,0 +1,42 @@
+// A pilgrim's way home: their bag's own weight, and each flight that it takes.
+import time
+import ./airports { Airport }
+import ./kilos { BagKilos }
+
+pub const max_flights = 6
+
+// Saudi Arabia's clocks are this far ahead of UTC all year.
+const saudi_offset = 3h
+
+pub type FlightNumber = Text
+  where not it.is_blank() and it.char_count() <= 10, "Enter a flight number, such as GA 981."
+
+// A flight starts where the one before it landed. Its id only tells a form's rows apart.
+pub data Flight {
+  key id: Int,
+  number: FlightNumber,
+  to: Airport,
+  lands_on: time.Date,
+  limit: BagKilos,
+  collects_bag: Bool = false,
+}
+
+pub type Flights = List<Flight> where 1 <= it.size <= max_flights, "Enter from 1 to 6 flights."
+
+pub data Trip {
+  bag_weight: BagKilos,
+  is_offering: Bool = true,
+  origin: Airport = :jed,
+  leaves_on: time.Date,
+  leaves_at: time.TimeOfDay,
+  flights: Flights,
+}
+
+pub fn Trip.departure(self) -> Moment { @leaves_on.at(@leaves_at) - saudi_offset }
+
+pub fn Trip.has_left(self, now: Moment) -> Bool { now >= @departure() }
+
+// Flights are counted from 0, and a flight's position is called its leg.
+pub fn Trip.start_of(self, leg: Int) -> Airport {
+  if leg == 0 { @origin } else { @flights[leg - 1].to }
+}
