@@ -1,7 +1,7 @@
 // A pilgrim's way home: their bag's own weight, and each flight that it takes.
 import time
 import ./airports { Airport }
-import ./kilos { BagKilos }
+import ./kilos { BagKilos, Kilos }
 
 pub const max_flights = 6
 
@@ -39,4 +39,32 @@ pub fn Trip.has_left(self, now: Moment) -> Bool { now >= @departure() }
 // Flights are counted from 0, and a flight's position is called its leg.
 pub fn Trip.start_of(self, leg: Int) -> Airport {
   if leg == 0 { @origin } else { @flights[leg - 1].to }
+}
+
+// What's left of a flight's limit after the bag alone. It's negative if the bag is over.
+pub fn Trip.allowance_left(self, leg: Int) -> Kilos { @flights[leg].limit - @bag_weight }
+
+// Everyone collects their bag after their last flight, whatever that flight says.
+pub fn Trip.collects_after(self, leg: Int) -> Bool {
+  leg == @flights.size - 1 or @flights[leg].collects_bag
+}
+
+// The last flight that a parcel for `destination` would ride. It's none if the bag is never
+// collected there, even if it passes through.
+pub fn Trip.last_leg_to(self, destination: Airport) -> Int? {
+  claim if result is some(last) { 0 <= last < @flights.size and @unloads(last, destination) }
+  claim every leg in 0..(result else @flights.size) { not @unloads(leg, destination) }
+
+  for leg, flight in @flights {
+    if flight.to == destination and @collects_after(leg) { return leg }
+  }
+
+  none
+}
+
+// Whether the pilgrim has their bag in hand at `airport` after this flight.
+pub spec fn Trip.unloads(self, leg: Int, airport: Airport) -> Bool {
+  @flights.get(leg) is some(flight)
+    and flight.to == airport
+    and (flight.collects_bag or leg + 1 == @flights.size)
 }

@@ -1,4 +1,104 @@
-// What's saved for a pilgrim who has entered their trip.
+// A pilgrim's bag, with the parcels that they've accepted. A Bag that breaks a limit can't be made
+// or read from the disk, so no mutation can save one.
+import ../share/airports { Airport }
+import ../share/kilos { Kilos, ParcelKilos }
 import ../share/trip { Trip }
 
-pub data Bag { trip: Trip }
+// As much as a bag needs to know of a parcel.
+pub data Cargo { weight: ParcelKilos, destination: Airport }
+
+// `cargo` is by parcel id.
+pub data Bag { trip: Trip, cargo: Map<Text, Cargo> = Map() } where misfit(trip, cargo) is none
+
+pub type Misfit = not_collected(Airport) | over_limit(leg: Int)
+
+// Says why this cargo can't go on this trip, or none if it can.
+pub fn misfit(trip: Trip, cargo: Map<Text, Cargo>) -> Misfit? {
+  claim (result is none) == is_safe(trip, cargo)
+
+  for _, parcel in cargo {
+    last = trip.last_leg_to(parcel.destination) else return :not_collected(parcel.destination)
+    for leg in 0..=last {
+      if carried_on(trip, cargo, leg) > trip.allowance_left(leg) { return :over_limit(leg) }
+    }
+  }
+
+  none
+}
+
+// The weight of the parcels that ride this flight.
+pub fn carried_on(trip: Trip, cargo: Map<Text, Cargo>, leg: Int) -> Kilos {
+  claim result.units == tenths_aboard(trip, cargo, leg)
+
+  Kilos.units(cargo.values().sum(parcel => tenths_on(trip, parcel, leg)))
+}
+
+fn tenths_on(trip: Trip, parcel: Cargo, leg: Int) -> Int {
+  claim result == if rides(trip, parcel, leg) { parcel.weight.units } else { 0 }
+
+  is_unloaded = trip.last_leg_to(parcel.destination) is some(last) and last < leg
+  if is_unloaded { 0 } else { parcel.weight.units }
+}
+
+// This is negative if the bag is over that flight's limit by itself.
+pub fn Bag.spare_on(self, leg: Int) -> Kilos {
+  require 0 <= leg < @trip.flights.size
+
+  @trip.allowance_left(leg) - carried_on(@trip, @cargo, leg)
+}
+
+// The heaviest parcel that this bag could still take to `destination`. It's none if the bag isn't
+// collected there.
+pub fn Bag.room_to(self, destination: Airport) -> Kilos? {
+  claim (result is none) == (@trip.last_leg_to(destination) is none)
+  claim if result is some(room) and @trip.last_leg_to(destination) is some(end) {
+    (room == 0 or every leg in 0..=end { room <= @spare_on(leg) })
+      and any leg in 0..=end { room >= @spare_on(leg) }
+  }
+
+  last = try @trip.last_leg_to(destination)
+  var room = @spare_on(last)
+  for leg in 0..last { room = min(room, @spare_on(leg)) }
+
+  max(room, 0)
+}
+
+pub fn Bag.has_room_for(self, parcel: Cargo) -> Bool {
+  @room_to(parcel.destination) is some(room) and parcel.weight <= room
+}
+
+// ## The rule, as the brief words it
+
+// Every parcel gets to its airport, and no flight that one rides is over its limit.
+pub spec fn is_safe(trip: Trip, cargo: Map<Text, Cargo>) -> Bool {
+  every _, parcel in cargo {
+    (any leg in 0..trip.flights.size { trip.unloads(leg, parcel.destination) })
+      and every leg in 0..trip.flights.size {
+        if rides(trip, parcel, leg) { is_within_limit(trip, cargo, leg) }
+      }
+  }
+}
+
+// A parcel is aboard until the bag has been collected at its destination.
+spec fn rides(trip: Trip, parcel: Cargo, leg: Int) -> Bool {
+  every earlier in 0..leg { not trip.unloads(earlier, parcel.destination) }
+}
+
+spec fn tenths_aboard(trip: Trip, cargo: Map<Text, Cargo>, leg: Int) -> Int {
+  cargo.values().sum(parcel => if rides(trip, parcel, leg) { parcel.weight.units } else { 0 })
+}
+
+spec fn is_within_limit(trip: Trip, cargo: Map<Text, Cargo>, leg: Int) -> Bool {
+  trip.flights.get(leg) is some(flight)
+    and trip.bag_weight.units + tenths_aboard(trip, cargo, leg) <= flight.limit.units
+}
+
+// The room that's shown is exact. A parcel within it is safe to add, and any other isn't.
+pub fn room_is_exact(bag: Bag, id: Text, parcel: Cargo) -> Bool {
+  claim result
+
+  if bag.cargo.has(id) { return true }
+  var cargo = copy bag.cargo
+  cargo[id] = parcel
+  bag.has_room_for(parcel) == (misfit(bag.trip, cargo) is none)
+}

@@ -11,7 +11,7 @@ pub fn flight(to: Airport, limit: BagKilos, collects_bag: Bool = true) -> Flight
 }
 
 // It leaves Jeddah on March 4 at 21:30, which is 18:30 UTC.
-pub fn trip_by(bag_weight: BagKilos, flights: List<Flight>) -> Trip {
+pub fn trip_by(bag_weight: BagKilos, flights: [Flight]) -> Trip {
   leaves_at = time.TimeOfDay { hour: 21, minute: 30, second: 0, ms: 0 }
   Trip { bag_weight, leaves_on: march(4), leaves_at, flights }
 }
