@@ -1,7 +1,8 @@
-// Trips for the tests. A scene starts on March 1, 2027, at 09:00 UTC.
+// Trips and goods for the tests. A scene starts on March 1, 2027, at 09:00 UTC.
 import time
 import ../share/airports { Airport }
-import ../share/kilos { BagKilos }
+import ../share/goods { Goods, Item }
+import ../share/kilos { BagKilos, ParcelKilos }
 import ../share/trip { Flight, Trip }
 
 pub fn march(day: Int) -> time.Date { time.Date.of(2027, 3, day) else panic("not in March") }
@@ -19,4 +20,9 @@ pub fn trip_by(bag_weight: BagKilos, flights: [Flight]) -> Trip {
 // The limit is 30 kg to Jakarta, where the bag is collected, and then 20 kg to Makassar.
 pub fn to_makassar(bag_weight: BagKilos) -> Trip {
   trip_by(bag_weight, [flight(:cgk, 30), flight(:upg, 20)])
+}
+
+pub fn gifts(weight: ParcelKilos, destination: Airport) -> Goods {
+  dates = Item { id: 1, quantity: 3, name: "Box of Ajwa dates" }
+  Goods { weight, destination, contents: [dates, Item { id: 2, name: "Prayer mat" }] }
 }

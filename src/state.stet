@@ -3,21 +3,31 @@
 import server/members
 import server/saved_state
 import server/store
+import ./bag
 import ./bag { Bag }
+import ./parcel { Parcel, Standing }
 import ./roles { Role }
+import ./rules
 
 // A form shows the message that follows each `where`.
 pub type UserName = Text
   where not it.is_blank() and it.char_count() <= 100, "Enter a name of up to 100 characters."
 
-// Every user may see all of these rows. In a table that would hurt to leak, make them private.
 pub type State {
   // By user id. Show these to others, and not email addresses.
   pub names: store.Table<Text, UserName> = store.Table(),
   pub bags: store.Table<Text, Bag> = store.Table(),  // by user id
+  pub parcels: store.Table<Text, Parcel, store.InMemory, ParcelIndexes> = store.Table(),
+  pub standings: store.Table<(Text, Text), Standing> = store.Table(),  // by parcel and companion
 }
 
 pub State is store.Tables
+
+pub data ParcelIndexes { sender: store.Index<Text> }
+
+pub ParcelIndexes is store.Indexes<Text, Parcel> {
+  fn add_keys(edit self, _id: Text, parcel: Parcel) { @sender.add(parcel.sender_id) }
+}
 
 pub const database = saved_state.Database<State>.new()
 
@@ -38,10 +48,10 @@ pub State is saved_state.Stored {
   staff_role = Role.staff.rank()  // The lowest rank for an export that takes `Staff`.
 
   // This runs after every change, whichever mutation, job or sign-up made it. If a rule is broken,
-  // nothing is saved. To add a rule, copy one of these, and test it in state.tests.
+  // nothing is saved. Each `proved require` has `stet prove` show that no mutation breaks its rule.
   fn rules(before: State, after: State, edit tx: saved_state.Tx) {
-    // A new table won't compile until it's listed here. Give it a rule, or write `name: _`.
-    State { names, bags } = after
+    // A new table won't compile until it's listed here.
+    State { names, bags: _, parcels: _, standings: _ } = after
 
     only_own_name = names.all_changes(before.names, (member_id, _, _) => member_id == tx.user_id)
     tx.guard_rule(
@@ -49,7 +59,56 @@ pub State is saved_state.Stored {
       only_own_name or tx.role >= Role.staff.rank(),
     )
 
-    only_own_trip = bags.all_changes(before.bags, (id, _, _) => id == tx.user_id)
-    tx.guard_rule("only its pilgrim can change a trip", only_own_trip)
+    kept_trips = tx.keeps_rule(
+      "only its pilgrim can change a trip",
+      rules.only_own_trip(before, after, tx.user_id),
+    )
+    proved require kept_trips
+
+    kept_senders = tx.keeps_rule(
+      "only its sender can post, edit or withdraw a parcel",
+      rules.only_own_parcels(before, after, tx.user_id),
+    )
+    proved require kept_senders
+
+    kept_goods = tx.keeps_rule(
+      "changing a parcel cancels its acceptance",
+      rules.change_cancels_acceptance(before, after),
+    )
+    proved require kept_goods
+
+    kept_carriers = tx.keeps_rule(
+      "a carrier has been asked, and takes an unplaced parcel themselves",
+      rules.carrier_consented(before, after, tx.user_id),
+    )
+    proved require kept_carriers
+
+    kept_asking = tx.keeps_rule(
+      "only its sender can ask someone to carry a parcel",
+      rules.only_sender_asks(before, after, tx.user_id),
+    )
+    proved require kept_asking
+
+    kept_handovers = tx.keeps_rule(
+      "a parcel that has been handed over never changes",
+      rules.handover_is_final(before, after),
+    )
+    proved require kept_handovers
+
+    // The `if` leaves out the tests that break a rule on purpose.
+    if not tx.skips_proof {
+      proved require if rules.all_agree(before) { rules.all_agree(after) }
+    }
+  }
+
+  // This also runs on the rows that a new release starts with.
+  fn invariants(before: State, after: State, edit checks: saved_state.Checks) {
+    checks.guard_rule(
+      "a parcel is in its carrier's bag, and in no other",
+      rules.changed_parcels_agree(before, after) and rules.changed_bags_agree(before, after),
+    )
+    proved require if rules.all_agree(before) and checks.have_passed() { rules.all_agree(after) }
   }
 }
+
+pub proof fn new_state_agrees() { claim rules.all_agree(State {}) }

@@ -1,25 +1,106 @@
-// These tests break each rule in `State.rules` on purpose. The mutations never do, so nothing else
-// would notice if a rule were weakened or removed.
-import ./samples { to_makassar }
+// These tests break each rule on purpose. The mutations never do, so nothing else would notice if
+// one were weakened.
+import ./parcel { Status }
+import ./samples { gifts, to_makassar }
 
-// Returns whether the rules let `user_id` make this edit, starting from a State in which Ann has
-// a trip.
-fn is_allowed(user_id: Str, role: Int = 0, make_edit: fn(edit State)) -> Bool {
-  var before = State {}
-  before.bags.insert("ann", Bag { trip: to_makassar(18) })
+// Siti has one parcel, and has asked Budi and Dewi to carry it. Agus hasn't been asked.
+fn group_with(status: Status) -> State {
+  var db = State {}
+  for id in ["siti", "budi", "dewi", "agus"] { db.bags.put(id, Bag { trip: to_makassar(10) }) }
+  for id in ["budi", "dewi"] { db.standings.put(("dates", id), :asked) }
+  force(edit db, dates(status))
+  db
+}
+
+fn dates(status: Status) -> Parcel {
+  Parcel { sender_id: "siti", title: "Dates", goods: gifts(2, :upg), status }
+}
+
+// Saves the parcel with no checks, and puts it in just its carrier's bag.
+fn force(edit db: State, parcel: Parcel) {
+  for id in db.bags.all().keys() {
+    var cargo = Map<Text, bag.Cargo>()
+    if parcel.status == :accepted(id) { cargo["dates"] = parcel.cargo() }
+    db.bags.put(id, Bag { trip: to_makassar(10), cargo })
+  }
+
+  db.parcels.put("dates", parcel)
+}
+
+// Returns the name of the rule that stops this edit, if one does.
+fn broken_rule(user_id: Str, status: Status, role: Int = 0, make_edit: fn(edit State)) -> Text? {
+  before = group_with(status)
   var after = copy before, tx = saved_state.fake_tx(user_id, Moment.epoch(), role)
   make_edit(edit after)
   saved_state.run_rules(before, after, edit tx)
-  tx.broken_rule is none  // It's an Error, whose text() is the rule's message, or else its name.
+  "{(try tx.broken_rule).text()}"
 }
 
 test "only staff can set someone else's name" {
-  expect is_allowed("ann", current => current.names.put("ann", "Ann"))
-  expect not is_allowed("bo", current => current.names.put("ann", "Ann"))
-  expect is_allowed("bo", Role.staff.rank(), current => current.names.put("ann", "Ann"))
+  expect broken_rule("siti", :unplaced, db => db.names.put("siti", "Siti")) is none
+  expect broken_rule("budi", :unplaced, db => db.names.put("siti", "Siti")) is not none
+  expect broken_rule("budi", :unplaced, Role.staff.rank(), db => db.names.put("siti", "Siti"))
+    is none
 }
 
 test "only its pilgrim can change a trip" {
-  expect is_allowed("ann", current => current.bags.put("ann", Bag { trip: to_makassar(20) }))
-  expect not is_allowed("bo", current => current.bags.put("ann", Bag { trip: to_makassar(20) }))
+  heavier = Bag { trip: to_makassar(12) }
+  expect broken_rule("budi", :unplaced, db => db.bags.put("budi", heavier)) is none
+  expect broken_rule("siti", :unplaced, db => db.bags.put("budi", heavier))
+    == "only its pilgrim can change a trip"
+}
+
+test "only its sender can post, edit or withdraw a parcel" {
+  rule = "only its sender can post, edit or withdraw a parcel"
+  edited = each(
+    Parcel { ..dates(:unplaced), title: "Figs" },
+    Parcel { ..dates(:unplaced), goods: gifts(1, :upg) },
+    Parcel { ..dates(:unplaced), sender_id: "budi" },
+  )
+  expect broken_rule("budi", :unplaced, db => force(edit db, edited)) == rule
+  expect broken_rule("budi", :unplaced, db => db.parcels.put("more", dates(:unplaced))) == rule
+  expect broken_rule("budi", :unplaced, db => db.parcels.remove("dates")) == rule
+  expect broken_rule("siti", :unplaced, db => db.parcels.remove("dates")) is none
+}
+
+test "changing a parcel cancels its acceptance" {
+  var more = gifts(2, :upg)
+  more.contents[0].quantity += 1
+  goods = each(gifts(2.1, :upg), gifts(1.9, :upg), gifts(2, :cgk), more)
+  by_budi = Status.accepted("budi")
+  expect broken_rule("siti", by_budi, db => force(edit db, Parcel { ..dates(by_budi), goods }))
+    == "changing a parcel cancels its acceptance"
+  expect broken_rule("siti", by_budi, db => force(edit db, Parcel { ..dates(:unplaced), goods }))
+    is none
+}
+
+test "a carrier has been asked, and takes an unplaced parcel themselves" {
+  rule = "a carrier has been asked, and takes an unplaced parcel themselves"
+  by_budi = dates(:accepted("budi"))
+  expect broken_rule("budi", :unplaced, db => force(edit db, by_budi)) is none
+  expect broken_rule("siti", :unplaced, db => force(edit db, by_budi)) == rule
+  expect broken_rule("budi", :accepted("dewi"), db => force(edit db, by_budi)) == rule
+  expect broken_rule("agus", :unplaced, db => force(edit db, dates(:accepted("agus")))) == rule
+}
+
+test "only its sender can ask someone to carry a parcel" {
+  expect broken_rule("siti", :unplaced, db => db.standings.put(("dates", "agus"), :asked)) is none
+  expect broken_rule("agus", :unplaced, db => db.standings.put(("dates", "agus"), :asked))
+    == "only its sender can ask someone to carry a parcel"
+}
+
+test "a parcel that has been handed over never changes" {
+  expect broken_rule("siti", :handed_over("budi"), db => force(edit db, dates(:unplaced)))
+    == "a parcel that has been handed over never changes"
+}
+
+test "a parcel is in its carrier's bag, and in no other" {
+  rule = "a parcel is in its carrier's bag, and in no other"
+  by_budi = Status.accepted("budi")
+  loaded = group_with(by_budi).bags.get("budi") else never
+  expect broken_rule("budi", :unplaced, db => db.parcels.put("dates", dates(by_budi))) == rule
+  expect broken_rule("siti", by_budi, db => db.parcels.put("dates", dates(:unplaced))) == rule
+  expect broken_rule("siti", by_budi, db => db.parcels.remove("dates")) == rule
+  expect broken_rule("dewi", by_budi, db => db.bags.put("dewi", loaded)) == rule
+  expect broken_rule("budi", by_budi, db => db.bags.remove("budi")) == rule
 }

@@ -1,8 +1,9 @@
 // A pilgrim's own bag and flights.
-import calls { Edit }
+import calls { CallError, Edit }
 import server/backend { Now, User }
 import ../share/trip { Trip }
-import ./bag { Bag }
+import ./bag
+import ./bag { Bag, Cargo, Misfit }
 import ./state { State }
 
 export query mine(user: User, db: State) -> Trip? { db.bags.get(user.id)?.trip }
@@ -18,7 +19,9 @@ export mutation save(user: User, now: Now, edit db: State, change: Edit<Trip?>) 
     fail calls.invalid("That departure has already passed.", field: "leaves_on")
   }
 
-  db.bags.put(user.id, Bag { trip: entered })
+  cargo = db.bags.get(user.id)?.cargo else Map()
+  if bag.misfit(entered, cargo) is some(misfit) { fail refusal_for(misfit, entered, cargo) }
+  db.bags.put(user.id, Bag { trip: entered, cargo })
   entered
 }
 
@@ -41,5 +44,23 @@ fn check_route(entered: Trip) {
     }
 
     earliest = flight.lands_on
+  }
+}
+
+fn refusal_for(misfit: Misfit, entered: Trip, cargo: Map<Text, Cargo>) -> CallError {
+  match misfit {
+    :not_collected(airport) => {
+      calls.invalid(
+        `You're carrying a parcel to {airport}, so you have to collect your bag there. Give the parcel back first.`
+      ).with_value("airport", airport.label())
+    }
+    :over_limit(leg) => {
+      excess = bag.carried_on(entered, cargo, leg) - entered.allowance_left(leg)
+      calls.invalid(
+        `With the parcels that you've accepted, your bag would be {excess} kg over on {flight}. Give a parcel back first.`
+      )
+        .with_value("excess", "{excess}")
+        .with_value("flight", entered.flights[leg].number)
+    }
   }
 }

@@ -1,0 +1,37 @@
+// A parcel as it's saved.
+import ../share/goods { Goods }
+import ./bag { Cargo }
+
+pub type Title = Text
+  where not it.is_blank() and it.char_count() <= 60, "Name the parcel, in up to 60 characters."
+
+// There's only room here for one carrier.
+pub type Status = unplaced | accepted(carrier_id: Text) | handed_over(carrier_id: Text)
+
+// `revision` goes up whenever the goods or the status change. So a call that was sent before that
+// is refused, even if they've since been changed back.
+pub data Parcel {
+  sender_id: Text,
+  title: Title,
+  goods: Goods,
+  status: Status = :unplaced,
+  revision: Int = 1,
+}
+
+// Who is carrying it, or who did.
+pub fn Parcel.carrier_id(self) -> Text? {
+  match @status {
+    :unplaced => none
+    :accepted(id) | :handed_over(id) => id
+  }
+}
+
+pub fn Parcel.cargo(self) -> Cargo {
+  claim result.weight == @goods.weight and result.destination == @goods.destination
+
+  Cargo { weight: @goods.weight, destination: @goods.destination }
+}
+
+// How things stand between a parcel and one companion. The sender asks, and the companion offers or
+// declines.
+pub type Standing = offered | asked | declined

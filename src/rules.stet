@@ -1,0 +1,100 @@
+// The rules that every change to the saved data has to keep. state.stet names and applies them.
+import ./bag { Bag, Cargo }
+import ./parcel { Parcel }
+import ./state { State }
+
+pub fn only_own_trip(before: State, after: State, user_id: Str) -> Bool {
+  after.bags.all_changes(before.bags, (owner_id, old_bag, new_bag) => {
+    owner_id == user_id or old_bag?.trip == new_bag?.trip
+  })
+}
+
+pub fn only_own_parcels(before: State, after: State, user_id: Str) -> Bool {
+  after.parcels.all_changes(before.parcels, (_, old_parcel, new_parcel) => {
+    was = old_parcel else return new_parcel?.sender_id == user_id
+    now = new_parcel else return was.sender_id == user_id
+    is_same = now.title == was.title and now.goods == was.goods
+    now.sender_id == was.sender_id and (is_same or was.sender_id == user_id)
+  })
+}
+
+pub fn change_cancels_acceptance(before: State, after: State) -> Bool {
+  after.parcels.all_changes(before.parcels, (_, old_parcel, new_parcel) => {
+    now = new_parcel else return true
+    old_parcel?.goods == now.goods or now.status is :unplaced
+  })
+}
+
+pub fn carrier_consented(before: State, after: State, user_id: Str) -> Bool {
+  after.parcels.all_changes(before.parcels, (id, old_parcel, new_parcel) => {
+    carrier_id = new_parcel?.carrier_id() else return true
+    was = old_parcel else return false
+    if was.carrier_id() == carrier_id { return true }
+
+    was.status is :unplaced
+      and carrier_id == user_id
+      and carrier_id != was.sender_id
+      and before.standings.get((id, carrier_id)) is some(:asked)
+  })
+}
+
+pub fn only_sender_asks(before: State, after: State, user_id: Str) -> Bool {
+  after.standings.all_changes(before.standings, ((parcel_id, _), _, standing) => {
+    standing is not some(:asked) or after.parcels.get(parcel_id)?.sender_id == user_id
+  })
+}
+
+pub fn handover_is_final(before: State, after: State) -> Bool {
+  after.parcels.all_old_rows(before.parcels, parcel => parcel.status is not :handed_over(_))
+}
+
+// ## Bags and parcels agree
+// A bag keeps the weight and destination of each parcel in it, so that its type can hold the
+// limits. These keep that copy true.
+
+pub spec fn all_agree(db: State) -> Bool {
+  every person_id: Text {
+    every parcel_id: Text { agree(db, person_id, parcel_id) }
+  }
+}
+
+// Whether this person's bag has this parcel, as it is now, just when they're carrying it.
+fn agree(db: State, person_id: Str, parcel_id: Str) -> Bool {
+  packed(db, person_id, parcel_id) == accepted(db, person_id, parcel_id)
+}
+
+fn packed(db: State, person_id: Str, parcel_id: Str) -> Cargo? {
+  bag = try db.bags.get(person_id)
+  bag.cargo.get(parcel_id)
+}
+
+fn accepted(db: State, person_id: Str, parcel_id: Str) -> Cargo? {
+  parcel = try db.parcels.get(parcel_id)
+  if parcel.status is :accepted(carrier_id) and carrier_id == person_id {
+    parcel.cargo()
+  } else {
+    none
+  }
+}
+
+pub fn changed_parcels_agree(before: State, after: State) -> Bool {
+  after.parcels.all_changes(before.parcels, (id, old_parcel, new_parcel) => {
+    carrier_agrees(after, id, old_parcel) and carrier_agrees(after, id, new_parcel)
+  })
+}
+
+fn carrier_agrees(db: State, parcel_id: Str, parcel: Parcel?) -> Bool {
+  carrier_id = parcel?.carrier_id() else return true
+  agree(db, carrier_id, parcel_id)
+}
+
+pub fn changed_bags_agree(before: State, after: State) -> Bool {
+  after.bags.all_changes(before.bags, (id, old_bag, new_bag) => {
+    cargo_agrees(after, id, old_bag) and cargo_agrees(after, id, new_bag)
+  })
+}
+
+fn cargo_agrees(db: State, person_id: Str, bag: Bag?) -> Bool {
+  cargo = bag?.cargo else return true
+  cargo.all((parcel_id, _) => agree(db, person_id, parcel_id))
+}
