@@ -36,10 +36,10 @@ fn broken_rule(user_id: Str, status: Status, role: Int = 0, make_edit: fn(edit S
   "{(try tx.broken_rule).text()}"
 }
 
-test "only staff can set someone else's name" {
+test "only a leader can set someone else's name" {
   expect broken_rule("siti", :unplaced, db => db.names.put("siti", "Siti")) is none
   expect broken_rule("budi", :unplaced, db => db.names.put("siti", "Siti")) is not none
-  expect broken_rule("budi", :unplaced, Role.staff.rank(), db => db.names.put("siti", "Siti"))
+  expect broken_rule("budi", :unplaced, Role.leader.rank(), db => db.names.put("siti", "Siti"))
     is none
 }
 

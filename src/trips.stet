@@ -2,15 +2,17 @@
 import calls { CallError, Edit }
 import server/backend { Now, User }
 import ../share/trip { Trip }
+import ./access
 import ./bag
 import ./bag { Bag, Cargo, Misfit }
 import ./state { State }
 
-export query mine(user: User, db: State) -> Trip? { db.bags.get(user.id)?.trip }
+export query mine(user: User, db: State) -> Trip? { access.own_bag(db, access.viewer(user))?.trip }
 
 // The edit begins from none if this is their first trip.
 export mutation save(user: User, now: Now, edit db: State, change: Edit<Trip?>) -> Trip? {
-  saved = db.bags.get(user.id)?.trip
+  me = access.viewer(user)
+  saved = access.own_bag(db, me)?.trip
   entered = change.over(saved) else fail calls.invalid("Enter your bag and your flights.")
   check_route(entered)
 
@@ -19,9 +21,9 @@ export mutation save(user: User, now: Now, edit db: State, change: Edit<Trip?>) 
     fail calls.invalid("That departure has already passed.", field: "leaves_on")
   }
 
-  cargo = db.bags.get(user.id)?.cargo else Map()
+  cargo = access.own_bag(db, me)?.cargo else Map()
   if bag.misfit(entered, cargo) is some(misfit) { fail refusal_for(misfit, entered, cargo) }
-  db.bags.put(user.id, Bag { trip: entered, cargo })
+  db.bags.put(me.id, Bag { trip: entered, cargo })
   entered
 }
 

@@ -1,13 +1,14 @@
 // The page. Each screen is a view with an address. To add one, write it in a file of its own and
 // import that file here.
 import calls { CallError }
+import messages { translate }
 import site
 import ./layout { Layout }
 import ./account_screen
 import ./home_screen
 import ./people_screen
 import ./reset_screens
-import ./sign_in { SignInForm }
+import ./sign_in { Welcome }
 
 // The page's settings, which an ordinary app leaves as they are.
 const config = site.Config {}
@@ -17,9 +18,18 @@ const config = site.Config {}
 view ErrorPage(error: CallError) at else in Layout {
   // If a session has just ended, the layout is already offering a sign-in.
   if error.kind is :signed_out and not Server.session_ended {
-    <SignInForm/>
+    <Welcome/>
   } else {
-    <h1>{error.message}</h1>
-    <a href="/">"Back to my trip"</a>
+    <main class="flow narrow"><Problem error={error}/></main>
+  }
+}
+
+view Problem(error: CallError) {
+  <h1>{error.message}</h1>
+  if error.code == "waiting" {
+    <p>{translate("Tell them that you've joined. This page opens by itself once you're in.")}</p>
+    <p><button on.click={Server.sign_out("/")}>{translate("Sign out")}</button></p>
+  } else {
+    <a href="/">{translate("Back to my trip")}</a>
   }
 }

@@ -1,9 +1,9 @@
 // The first screen, with a pilgrim's own trip.
 import messages { translate }
 import ../../src/trips
-import ./layout { Layout }
+import ./layout { Shell }
 
-view HomeScreen() at "/" in Layout {
+view HomeScreen() at "/" in Shell {
   live mine = await Server.trips.mine()
 
   <h1>{translate("My trip")}</h1>
@@ -12,5 +12,4 @@ view HomeScreen() at "/" in Layout {
       for flight in entered.flights { <li>{flight.to.label()}</li> }
     </ol>
   }
-  <button on.click={Server.sign_out("/")}>{translate("Sign out")}</button>
 }

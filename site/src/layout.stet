@@ -1,19 +1,70 @@
 // What the screens share.
+import avatar { Avatar }
+import icons { Icon }
+import messages { translate }
+import router
+import widgets/dialog
+import widgets/menus
+import widgets/toasts
+import ../../src/account
 import ./sign_in { SignInAgain }
 
-// Goes around every screen.
+// Goes around every screen, including the sign-in form.
 pub view Layout(children: view()) {
+  // Shows what the rest of the group has done meanwhile.
+  task live { await Server.follow_changes() }
+
   <title>"Spare Kilos"</title>
   if Server.session_ended { <SignInAgain/> }
 
-  // Put any header in here too. An invisible screen keeps its typing and its scroll position.
-  <div class.signed-out={Server.session_ended}>
-    <main class="flow narrow">children()</main>
-  </div>
+  // An invisible screen keeps its typing and its scroll position.
+  <div class.signed-out={Server.session_ended}>children()</div>
+  <dialog.ConfirmDialog/>
+  <toasts.ToastList/>
 
   // The last title wins, and the screen's may be private.
-  if Server.session_ended { <title>"Sign in again"</title> }
+  if Server.session_ended { <title>{translate("Sign in again")}</title> }
 }
+
+// Goes around the screens that need an account.
+pub view Shell(children: view()) in Layout {
+  live name = await Server.account.my_name()
+  live is_leader = await Server.account.is_leader()
+
+  <div class="shell">
+    <header>
+      <a class="brand" href="/"><Icon name={icons.luggage}/>"Spare Kilos"</a>
+      <nav>
+        <NavLink section=""><Icon name={icons.plane}/>{translate("My trip")}</NavLink>
+        if @is_leader {
+          <NavLink section="people"><Icon name={icons.users}/>{translate("People")}</NavLink>
+        }
+      </nav>
+      <div class="row">
+        <menus.Menu class="ghost" aria-label={translate("Your menu")}>
+          view label() {
+            <Avatar name={@name}/>
+            <span class="wide-only own-name">{@name}</span>
+          }
+          <menus.MenuLink href="/account">{translate("Your account")}</menus.MenuLink>
+          <menus.MenuItem on.click={Server.sign_out("/")}>{translate("Sign out")}</menus.MenuItem>
+        </menus.Menu>
+      </div>
+    </header>
+    <main class="flow">children()</main>
+  </div>
+}
+
+view NavLink(section: Str, children: view()) {
+  live is_current = (router.segments().first() else "") == section
+
+  <a href="/{section}" aria-current={if @is_current { "page" }}>
+    children()
+  </a>
+}
+
+// Goes around a form that's for people who can't sign in.
+pub view Narrow(children: view()) in Layout { <main class="flow narrow">children()</main> }
 
 // An input and its label. If what's typed is refused, Stet puts the reason after the label, inside
 // the div.
