@@ -15,6 +15,7 @@
 .shell > main { max-width: 68rem }
 .own-name { max-width: 12rem; overflow: hidden; text-overflow: ellipsis; white-space: nowrap }
 .columns { align-items: start }
+.halves { --column-width: 22rem }
 
 /* Signing in */
 .welcome { display: grid; align-items: center; gap: 1.5rem; padding-block-end: 2rem }
@@ -36,3 +37,8 @@
 .sign-in-again > .row { order: -1 }
 .sign-in-again::backdrop { background: var(--background) }
 fieldset[name=code] { display: contents }
+
+/* Forms */
+.editor { width: 100%; max-width: 44rem; margin-inline: auto }
+.fields { display: grid; grid-template-columns: repeat(auto-fill, minmax(12rem, 1fr)); gap: 1rem }
+.fields.pairs { grid-template-columns: repeat(auto-fill, minmax(15rem, 1fr)) }

@@ -1,5 +1,6 @@
 // A pilgrim's bag, with the parcels that they've accepted. A Bag that breaks a limit can't be made
 // or read from the disk, so no mutation can save one.
+import time
 import ../share/airports { Airport }
 import ../share/kilos { Kilos, ParcelKilos }
 import ../share/trip { Trip }
@@ -65,6 +66,24 @@ pub fn Bag.room_to(self, destination: Airport) -> Kilos? {
 
 pub fn Bag.has_room_for(self, parcel: Cargo) -> Bool {
   @room_to(parcel.destination) is some(room) and parcel.weight <= room
+}
+
+// An airport where the bag is collected, and the room that it has as far as there.
+pub data Stop { airport: Airport, flight: Text, lands_on: time.Date, room: Kilos }
+
+pub fn Bag.stop_at(self, airport: Airport) -> Stop? {
+  flight = @trip.flights[try @trip.last_leg_to(airport)]
+  Stop { airport, flight: flight.number, lands_on: flight.lands_on, room: try @room_to(airport) }
+}
+
+// Each airport comes once, in the order that they're reached.
+pub fn Bag.stops(self) -> List<Stop> {
+  var stops = List<Stop>()
+  for leg, flight in @trip.flights {
+    if @trip.last_leg_to(flight.to) == leg and @stop_at(flight.to) is some(stop) { stops.push(stop) }
+  }
+
+  stops
 }
 
 // ## The rule, as the brief words it

@@ -1,13 +1,30 @@
 // A pilgrim's own bag and flights.
 import calls { CallError, Edit }
 import server/backend { Now, User }
+import ../share/kilos { Kilos }
 import ../share/trip { Trip }
 import ./access
 import ./bag
-import ./bag { Bag, Cargo, Misfit }
+import ./bag { Bag, Cargo, Misfit, Stop }
 import ./state { State }
 
 export query mine(user: User, db: State) -> Trip? { access.own_bag(db, access.viewer(user))?.trip }
+
+// `carried` is the weight of the parcels on one flight.
+pub data Load { carried: Kilos, spare: Kilos }
+
+// It has a load for each flight.
+pub data OwnBag { trip: Trip, has_left: Bool, loads: List<Load>, stops: List<Stop> }
+
+export query my_bag(user: User, now: Now, db: State) -> OwnBag? {
+  own = try access.own_bag(db, access.viewer(user))
+  loads = List.filled_by(own.trip.flights.size, leg => Load {
+    carried: bag.carried_on(own.trip, own.cargo, leg),
+    spare: own.spare_on(leg),
+  })
+
+  OwnBag { trip: own.trip, has_left: own.trip.has_left(now), loads, stops: own.stops() }
+}
 
 // The edit begins from none if this is their first trip.
 export mutation save(user: User, now: Now, edit db: State, change: Edit<Trip?>) -> Trip? {

@@ -1,3 +1,4 @@
+import test_tabs { BrowserTab, css }
 import time
 import server/scenarios { TestClient, wait }
 import ./main { play }
@@ -43,5 +44,55 @@ test "a departure is in Saudi time, and can't be put in the past" {
     set_trip(siti, soon)
     wait(1h)
     set_trip(siti, Trip { ..soon, bag_weight: 19 })
+  })
+}
+
+// ## Through the page
+
+fn type_flight(tab: BrowserTab, number: Int, city: Str, limit: Str) {
+  group = "[aria-label='Flight {number}']"
+  tab.type(css("{group} [placeholder='GA 981']"), "GA {number}")
+  tab.type(css("{group} [role=combobox]"), city)
+  tab.press("enter")
+  tab.type(css("{group} [type=date]"), "2027-03-05")
+  tab.type(css("{group} [type=number]"), limit)
+}
+
+test "a pilgrim enters three flights, and sees what's spare on each" with test_tabs {
+  play(() => {
+    tab = pilgrim("Siti").open_tab("/")
+    tab.click("Enter my trip")
+    tab.type("My bag weighs", "22.5")
+    tab.type("Date", "2027-03-04")
+    tab.type("Saudi time", "21:30")
+    type_flight(tab, 1, "doh", "25")
+    tab.click("Add a connecting flight")
+    type_flight(tab, 2, "cgk", "30")
+    tab.click("Add a connecting flight")
+    type_flight(tab, 3, "makas", "20")
+    tab.click(css("[aria-label='Flight 2'] [type=checkbox]"))
+    tab.click("Save my trip")
+
+    expect tab.texts(css(".legs .badge")) == ["2.5 kg spare", "7.5 kg spare", "2.5 kg over"]
+    expect tab.texts(css(".legs .muted")) == [
+      "GA 1 · lands Mar 5 · bag checked through",
+      "GA 2 · lands Mar 5 · you collect your bag",
+      "GA 3 · lands Mar 5 · you collect your bag",
+    ]
+    expect tab.texts(css(".rooms dt")) == ["Room to Jakarta", "Room to Makassar"]
+    expect tab.texts(css(".rooms dd")) == ["2.5 kg", "0 kg"]
+  })
+}
+
+test "an airport that was typed over, and not picked, stops the form" with test_tabs {
+  play(() => {
+    siti = pilgrim("Siti")
+    set_trip(siti, trip_by(18, [flight(:cgk, 30)]))
+    tab = siti.open_tab("/trip")
+    expect tab.value("Lands at") == "Jakarta (CGK)"
+    tab.type("Lands at", "Suroboyo")
+    tab.click("Save my trip")
+    expect tab.address() == "/trip"
+      and tab.texts(css(".field-error")) == ["Choose one of the options."]
   })
 }

@@ -1,0 +1,43 @@
+// The fields that the trip's form and the parcel's share.
+import editing { Draft }
+import messages { translate }
+import text_search
+import widgets/combobox { Combobox }
+import ../../share/airports { Airport }
+
+// A number field takes a decimal comma on an Indonesian phone.
+pub view KilosField(label: Str, ...input) {
+  <div>
+    <label>
+      {label}
+      <span class="input">
+        <input type="number" step="0.1" inputmode="decimal" aria-label={label} required .../>
+        "kg"
+      </span>
+    </label>
+  </div>
+}
+
+// Picks an airport by its city or its code. Words that haven't led to a pick stop the form.
+pub view AirportField(label: Str, edit airport: Draft<Airport>, choices: [Airport] = Airport.all) {
+  live typed = if @airport.value() is none { Text(@airport.text()) } else { "" }
+  live found = choices.filter(it => text_search.contains(it.label(), @typed.trim()))
+
+  <div>
+    <label>
+      {label}
+      <Combobox
+        text={@airport.value()?.label() else @typed}
+        options={@found}
+        mode={:auto_highlight}
+        placeholder={translate("City or airport code")}
+        aria-label={label}
+        form-part={edit @airport}
+        on.input={editing.enter_invalid(edit @airport, value)}
+        on.pick={@airport.set(value)}
+      >
+        view row(option) { {option.label()} }
+      </Combobox>
+    </label>
+  </div>
+}

@@ -1,0 +1,103 @@
+// The form for a pilgrim's own bag and flights.
+import editing { Draft }
+import icons { Icon }
+import messages { translate }
+import router
+import ../../share/airports { Airport }
+import ../../share/trip { Flight, Trip, max_flights }
+import ../../src/trips
+import ./form_fields { AirportField, KilosField }
+import ./layout { Field, Shell }
+
+table Say | text: Literal? {
+  flight(number: Int) | `Flight {number}`
+  remove(number: Int) | `Remove flight {number}`
+}
+
+Say is translated
+
+const saudi_airports: List<Airport> = Airport.all.filter(it => it.region is :saudi_arabia)
+
+view TripScreen() at "/trip" in Shell {
+  live saved = await Server.trips.mine()
+  var draft = Draft.of(@saved).preset((edit new) => {
+    if @saved is none {
+      new.switch(true)
+      new.flights.add().id.set(0)
+    }
+  })
+
+  <title>{translate("My bag and flights")}</title>
+  <form
+    class="editor"
+    edits={edit @draft}
+    key={1}
+    on.submit={
+      await Server.trips.save(form)
+      router.push("/")
+    }
+  >
+    <h1>{translate("My bag and flights")}</h1>
+    <div class="card stack">
+      <h2>{translate("My bag")}</h2>
+      <p class="muted">{translate("Weigh it as you'll check it in, without any parcels that you post or accept here. If you're unsure, round up.")}</p>
+      <div class="fields"><KilosField label={translate("My bag weighs")} value={edit @draft.bag_weight}/></div>
+      <label>
+        <input type="checkbox" role="switch" checked={edit @draft.is_offering}/>
+        {translate("Offer my spare kilos to the group")}
+      </label>
+    </div>
+    <div class="card stack">
+      <h2>{translate("Departure")}</h2>
+      <div class="fields">
+        <AirportField label={translate("Leaving from")} airport={edit @draft.origin} choices={saudi_airports}/>
+        <Field label={translate("Date")} type="date" value={edit @draft.leaves_on} required/>
+        <Field label={translate("Saudi time")} type="time" value={edit @draft.leaves_at} required/>
+      </div>
+    </div>
+    for leg, _flight in @draft.flights {
+      <FlightFields
+        flight={edit @draft.flights[leg]}
+        number={leg + 1}
+        count={@draft.flights.size}
+        on.remove={_ = @draft.flights.remove(leg)}
+      />
+    }
+    if @draft.flights.size < max_flights {
+      <button type="button" on.click={@draft.flights.add().id.set(Random.below(1 << 50))}>
+        <Icon name={icons.plus}/>{translate("Add a connecting flight")}
+      </button>
+    }
+    <footer>
+      <button class="primary">{translate("Save my trip")}</button>
+      <button type="button" class="ghost" on.click={router.push("/")}>{translate("Cancel")}</button>
+    </footer>
+  </form>
+}
+
+view FlightFields(edit flight: Draft<Flight>, number: Int, count: Int, on.remove) {
+  <div class="card stack" role="group" aria-label={say(:flight(number))}>
+    <div class="row">
+      <h2>{say(:flight(number))}</h2>
+      if count > 1 {
+        <button type="button" class="ghost icon end" aria-label={say(:remove(number))} on.click={on.remove()}>
+          <Icon name={icons.x}/>
+        </button>
+      }
+    </div>
+    <div class="fields pairs">
+      <Field label={translate("Flight number")} placeholder="GA 981" value={edit @flight.number} required/>
+      <AirportField label={translate("Lands at")} airport={edit @flight.to}/>
+      <Field label={translate("Lands on")} type="date" value={edit @flight.lands_on} required/>
+      <KilosField label={translate("Baggage limit")} value={edit @flight.limit}/>
+    </div>
+    if number < count {
+      <label>
+        <input type="checkbox" checked={edit @flight.collects_bag}/>
+        {translate("I collect my bag here, and can meet someone before my next flight")}
+      </label>
+    } else {
+      <p class="muted">{translate("This is your last flight, so you collect your bag here.")}</p>
+    }
+  </div>
+}
