@@ -1,8 +1,10 @@
 // Who may see and do what. Queries and mutations get their rows from these functions, and don't
 // test the user themselves.
-import calls
+import calls { CallError }
 import server/backend { User }
+import server/private_rows
 import ./bag { Bag }
+import ./parcel { Parcel, Pickup, Stage }
 import ./roles { Role }
 import ./state { State }
 
@@ -21,3 +23,58 @@ pub fn viewer(user: User) -> Viewer {
 }
 
 pub fn own_bag(db: State, me: Viewer) -> Bag? { db.bags.get(me.id) }
+
+// ## Parcels
+// The whole group may see every parcel.
+
+pub fn parcel(db: State, _me: Viewer, id: Str) -> Parcel {
+  db.parcels.get(id) else fail calls.not_found("That parcel has been withdrawn.")
+}
+
+// By id, oldest first.
+pub fn own_parcels(db: State, me: Viewer) -> Map<Text, Parcel> {
+  db.parcels.all_with_key(it => it.sender, me.id).to_map()
+}
+
+// Whoever meets a parcel isn't in the group, so few people get their name and number.
+pub fn pickup(db: State, me: Viewer, id: Str) -> Pickup? {
+  claim if result is not none {
+    db.parcels.row(id) is some(row)
+      and (row.sender_id == me.id or (row.status is :accepted(carrier_id) and carrier_id == me.id))
+  }
+
+  saved = try db.parcels.get(id)
+  if saved.sender_id != me.id and saved.status != :accepted(me.id) { return none }
+  stored = try db.pickups.get(id)
+  stored.read(private_rows.read_as(stored.owner))?.pickup
+}
+
+pub type Action = update | withdraw
+
+// Returns the parcel if the viewer may take this action. Otherwise the page shows why they may not.
+pub fn parcel_to(db: State, me: Viewer, id: Str, action: Action, now: Moment) -> Parcel {
+  saved = parcel(db, me, id)
+  if refusal(action, part_in(saved, me), db.stage_of(saved, now)) is some(error) { fail error }
+  saved
+}
+
+// The page asks this, so it offers only what the server would allow.
+pub fn allowed_actions(db: State, me: Viewer, saved: Parcel, now: Moment) -> List<Action> {
+  Action.all.filter(action => refusal(action, part_in(saved, me), db.stage_of(saved, now)) is none)
+}
+
+type Part = sender | companion
+
+fn part_in(saved: Parcel, me: Viewer) -> Part {
+  if saved.sender_id == me.id { return :sender }
+  :companion
+}
+
+// The first row that matches wins.
+table refusal(action: Action, part: Part, stage: Stage) -> CallError? {
+  _                    | _       | :handed_over => calls.forbidden("This parcel has already been handed over.")
+  :update              | :sender | _            => none
+  :withdraw            | :sender | :unplaced    => none
+  :withdraw            | :sender | _            => calls.forbidden("This parcel has a carrier. Take it back first.")
+  :update or :withdraw | _       | _            => calls.forbidden("Only the parcel's sender can do that.")
+}

@@ -3,6 +3,7 @@ import server/scenarios { anonymous }
 import server/two_worlds
 import ./account { joined, signed_in }
 import ./main { play }
+import ./parcels { post_gifts }
 import ./people { invited }
 import ./samples { to_makassar }
 import ./trips { set_trip }
@@ -15,6 +16,7 @@ test "each route keeps users apart" with scenarios {
   access_test.run(play, set_up_users, [
     :shared("/_calls/account/join"),
     :shared("/_calls/reset/*"),
+    :shared("/_calls/parcels/one"),
   ])
 }
 
@@ -52,6 +54,7 @@ fn set_up_users(name: Str) -> Customer {
   ((clerk, _), (leaver, leaver_id)) =
     (invited("clerk-{name}", :leader), invited("left-{name}", :leader))
   set_trip(user, to_makassar(10))
+  _ = post_gifts(user, "{name}'s dates", 2, :upg)
   Customer {
     people: [user],
     staff: [copy admin, copy clerk],  // They may see every user's data.

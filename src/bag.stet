@@ -68,6 +68,15 @@ pub fn Bag.has_room_for(self, parcel: Cargo) -> Bool {
   @room_to(parcel.destination) is some(room) and parcel.weight <= room
 }
 
+pub fn Bag.without(self, id: Str) -> Bag {
+  // Taking a parcel out never breaks a limit, so a carrier can always give one back.
+  claim never panics
+
+  var cargo = copy @cargo
+  cargo.swap_remove(id)
+  Bag { trip: @trip, cargo }
+}
+
 // An airport where the bag is collected, and the room that it has as far as there.
 pub data Stop { airport: Airport, flight: Text, lands_on: time.Date, room: Kilos }
 
@@ -80,7 +89,9 @@ pub fn Bag.stop_at(self, airport: Airport) -> Stop? {
 pub fn Bag.stops(self) -> List<Stop> {
   var stops = List<Stop>()
   for leg, flight in @trip.flights {
-    if @trip.last_leg_to(flight.to) == leg and @stop_at(flight.to) is some(stop) { stops.push(stop) }
+    if @trip.last_leg_to(flight.to) == leg and @stop_at(flight.to) is some(stop) {
+      stops.push(stop)
+    }
   }
 
   stops

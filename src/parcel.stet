@@ -18,6 +18,14 @@ pub data Parcel {
   revision: Int = 1,
 }
 
+// A status as it's shown. An accepted parcel is on its way once its carrier has left.
+pub type Stage = unplaced | accepted | on_its_way | handed_over
+
+pub fn Parcel.move_to(edit self, take status: Status) {
+  @status = status
+  @revision += 1
+}
+
 // Who is carrying it, or who did.
 pub fn Parcel.carrier_id(self) -> Text? {
   match @status {
@@ -35,3 +43,15 @@ pub fn Parcel.cargo(self) -> Cargo {
 // How things stand between a parcel and one companion. The sender asks, and the companion offers or
 // declines.
 pub type Standing = offered | asked | declined
+
+pub type ShortText = Text where it.char_count() <= 100, "Keep this to 100 characters."
+
+pub type Phone = Text
+  where it.size <= 24 and it.bytes.all(c => c is '0'..='9' | '+' | '-' | ' ' | '(' | ')'),
+    "Enter a phone number, such as 0812 3456 7890."
+
+// Who meets the carrier at the airport. With no name, it's the sender.
+pub data Pickup { name: ShortText = "", phone: Phone = "" }
+
+// The part of a parcel that the group can't see.
+pub data Hidden { pickup: Pickup = Pickup {} }

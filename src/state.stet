@@ -1,11 +1,12 @@
 // What the server saves, and the rules that it follows. Rows are held in memory, and each change is
 // synced to a log on disk before the reply is sent.
 import server/members
+import server/private_rows { Private }
 import server/saved_state
 import server/store
 import ./bag
 import ./bag { Bag }
-import ./parcel { Parcel, Standing }
+import ./parcel { Hidden, Parcel, Stage, Standing }
 import ./roles { Role }
 import ./rules
 
@@ -18,6 +19,7 @@ pub type State {
   pub names: store.Table<Text, UserName> = store.Table(),
   pub bags: store.Table<Text, Bag> = store.Table(),  // by user id
   pub parcels: store.Table<Text, Parcel, store.InMemory, ParcelIndexes> = store.Table(),
+  pub pickups: store.Table<Text, Private<Hidden>> = store.Table(),     // by parcel id
   pub standings: store.Table<(Text, Text), Standing> = store.Table(),  // by parcel and companion
 }
 
@@ -27,6 +29,22 @@ pub data ParcelIndexes { sender: store.Index<Text> }
 
 pub ParcelIndexes is store.Indexes<Text, Parcel> {
   fn add_keys(edit self, _id: Text, parcel: Parcel) { @sender.add(parcel.sender_id) }
+}
+
+pub fn State.stage_of(self, saved: Parcel, now: Moment) -> Stage {
+  match saved.status {
+    :unplaced => :unplaced
+    :accepted(id) if @bags.get(id)?.trip.has_left(now) == true => :on_its_way
+    :accepted(_) => :accepted
+    :handed_over(_) => :handed_over
+  }
+}
+
+// Takes a parcel out of its carrier's bag, if it's in one.
+pub fn State.unpack(edit self, id: Str, saved: Parcel) {
+  :accepted(carrier_id) = saved.status else return
+  holder = @bags.get(carrier_id) else panic("a carrier has a bag")
+  @bags.put(carrier_id, holder.without(id))
 }
 
 pub const database = saved_state.Database<State>.new()
@@ -51,13 +69,16 @@ pub State is saved_state.Stored {
   // nothing is saved. Each `proved require` has `stet prove` show that no mutation breaks its rule.
   fn rules(before: State, after: State, edit tx: saved_state.Tx) {
     // A new table won't compile until it's listed here.
-    State { names, bags: _, parcels: _, standings: _ } = after
+    State { names, bags: _, parcels: _, pickups, standings: _ } = after
 
     only_own_name = names.all_changes(before.names, (member_id, _, _) => member_id == tx.user_id)
     tx.guard_rule(
       "only a leader can set someone else's name",
       only_own_name or tx.role >= Role.leader.rank(),
     )
+
+    only_own_pickups = pickups.all_old_rows(before.pickups, row => row.owner == tx.user_id)
+    tx.guard_rule("only its sender can change who meets a parcel", only_own_pickups)
 
     kept_trips = tx.keeps_rule(
       "only its pilgrim can change a trip",

@@ -8,6 +8,7 @@ fn group_with(status: Status) -> State {
   var db = State {}
   for id in ["siti", "budi", "dewi", "agus"] { db.bags.put(id, Bag { trip: to_makassar(10) }) }
   for id in ["budi", "dewi"] { db.standings.put(("dates", id), :asked) }
+  db.pickups.put("dates", Private("siti", Hidden {}))
   force(edit db, dates(status))
   db
 }
@@ -103,4 +104,10 @@ test "a parcel is in its carrier's bag, and in no other" {
   expect broken_rule("siti", by_budi, db => db.parcels.remove("dates")) == rule
   expect broken_rule("dewi", by_budi, db => db.bags.put("dewi", loaded)) == rule
   expect broken_rule("budi", by_budi, db => db.bags.remove("budi")) == rule
+}
+
+test "only its sender can change who meets a parcel" {
+  expect broken_rule("siti", :unplaced, db => db.pickups.remove("dates")) is none
+  expect broken_rule("budi", :unplaced, db => db.pickups.put("dates", Private("budi", Hidden {})))
+    == "only its sender can change who meets a parcel"
 }

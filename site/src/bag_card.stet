@@ -7,15 +7,15 @@ import ../../share/trip { Trip }
 import ../../src/trips { Load, OwnBag }
 import ./words { day, kg }
 
-table Say | text: Literal? {
-  leaves(date: Text, hour: Text) | `Leaves {date} at {hour}, Saudi time`
+table Say                         | text: Literal? {
+  leaves(date: Text, hour: Text)  | `Leaves {date} at {hour}, Saudi time`
   lands(flight: Text, date: Text) | `{flight} · lands {date}`
-  spare(weight: Text) | `{weight} spare`
-  over(weight: Text) | `{weight} over`
-  bag(weight: Text) | `Bag {weight}`
-  parcels(weight: Text) | `Parcels {weight}`
-  limit(weight: Text) | `Limit {weight}`
-  room_to(city: Text) | `Room to {city}`
+  spare(weight: Text)             | `{weight} spare`
+  over(weight: Text)              | `{weight} over`
+  bag(weight: Text)               | `Bag {weight}`
+  parcels(weight: Text)           | `Parcels {weight}`
+  limit(weight: Text)             | `Limit {weight}`
+  room_to(city: Text)             | `Room to {city}`
 }
 
 Say is translated
@@ -26,7 +26,9 @@ pub view BagCard(bag: OwnBag) {
       <hgroup>
         <h2>{translate("My bag")}</h2>
         <p>
-          if bag.has_left { {translate("You've set off. Travel safely!")} } else {
+          if bag.has_left {
+            {translate("You've set off. Travel safely!")}
+          } else {
             {say(:leaves(day(bag.trip.leaves_on), locale.time(bag.trip.leaves_at)))}
           }
         </p>
@@ -44,13 +46,16 @@ pub view BagCard(bag: OwnBag) {
         }
       </dl>
     } else {
-      <p class="muted">{translate("You aren't offering your spare kilos, so nobody can ask you to carry.")}</p>
+      <p class="muted">
+        {translate("You aren't offering your spare kilos, so nobody can ask you to carry.")}
+      </p>
     }
   </section>
 }
 
 view Leg(route: Trip, leg: Int, load: Load) {
   flight = route.flights.get(leg) else return
+
   <li>
     <div class="row">
       <h3>{route.start_of(leg).city} <Icon name={icons.move_right}/> {flight.to.city}</h3>
@@ -62,7 +67,11 @@ view Leg(route: Trip, leg: Int, load: Load) {
     </div>
     <p class="muted">
       {say(:lands(flight.number, day(flight.lands_on)))} " · "
-      if route.collects_after(leg) { {translate("you collect your bag")} } else { {translate("bag checked through")} }
+      if route.collects_after(leg) {
+        {translate("you collect your bag")}
+      } else {
+        {translate("bag checked through")}
+      }
     </p>
     <Gauge own={route.bag_weight} carried={load.carried} limit={flight.limit}/>
   </li>
@@ -79,7 +88,9 @@ view Gauge(own: Kilos, carried: Kilos, limit: Kilos) {
   </div>
   <p class="legend">
     <span><i class="own"></i>{say(:bag(kg(own)))}</span>
-    if carried > 0 { <span><i class="carried"></i>{say(:parcels(kg(carried)))}</span> }
+    if carried > 0 {
+      <span><i class="carried"></i>{say(:parcels(kg(carried)))}</span>
+    }
     <span class="end">{say(:limit(kg(limit)))}</span>
   </p>
 }

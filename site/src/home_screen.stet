@@ -19,7 +19,11 @@ view NoTripYet() {
   <div class="empty">
     <Icon name={icons.luggage}/>
     <h2>{translate("Start with your bag")}</h2>
-    <p>{translate("Enter its weight and your flights home, to see how many kilos you have spare or over.")}</p>
+    <p>
+      {translate(
+        "Enter its weight and your flights home, to see how many kilos you have spare or over."
+      )}
+    </p>
     <a class="button primary" href="/trip">{translate("Enter my trip")}</a>
   </div>
 }

@@ -9,7 +9,7 @@ import ../../src/trips
 import ./form_fields { AirportField, KilosField }
 import ./layout { Field, Shell }
 
-table Say | text: Literal? {
+table Say             | text: Literal? {
   flight(number: Int) | `Flight {number}`
   remove(number: Int) | `Remove flight {number}`
 }
@@ -40,8 +40,14 @@ view TripScreen() at "/trip" in Shell {
     <h1>{translate("My bag and flights")}</h1>
     <div class="card stack">
       <h2>{translate("My bag")}</h2>
-      <p class="muted">{translate("Weigh it as you'll check it in, without any parcels that you post or accept here. If you're unsure, round up.")}</p>
-      <div class="fields"><KilosField label={translate("My bag weighs")} value={edit @draft.bag_weight}/></div>
+      <p class="muted">
+        {translate(
+          "Weigh it as you'll check it in, without any parcels that you post or accept here. If you're unsure, round up."
+        )}
+      </p>
+      <div class="fields">
+        <KilosField label={translate("My bag weighs")} value={edit @draft.bag_weight}/>
+      </div>
       <label>
         <input type="checkbox" role="switch" checked={edit @draft.is_offering}/>
         {translate("Offer my spare kilos to the group")}
@@ -50,7 +56,11 @@ view TripScreen() at "/trip" in Shell {
     <div class="card stack">
       <h2>{translate("Departure")}</h2>
       <div class="fields">
-        <AirportField label={translate("Leaving from")} airport={edit @draft.origin} choices={saudi_airports}/>
+        <AirportField
+          label={translate("Leaving from")}
+          airport={edit @draft.origin}
+          choices={saudi_airports}
+        />
         <Field label={translate("Date")} type="date" value={edit @draft.leaves_on} required/>
         <Field label={translate("Saudi time")} type="time" value={edit @draft.leaves_at} required/>
       </div>
@@ -80,13 +90,23 @@ view FlightFields(edit flight: Draft<Flight>, number: Int, count: Int, on.remove
     <div class="row">
       <h2>{say(:flight(number))}</h2>
       if count > 1 {
-        <button type="button" class="ghost icon end" aria-label={say(:remove(number))} on.click={on.remove()}>
+        <button
+          type="button"
+          class="ghost icon end"
+          aria-label={say(:remove(number))}
+          on.click={on.remove()}
+        >
           <Icon name={icons.x}/>
         </button>
       }
     </div>
     <div class="fields pairs">
-      <Field label={translate("Flight number")} placeholder="GA 981" value={edit @flight.number} required/>
+      <Field
+        label={translate("Flight number")}
+        placeholder="GA 981"
+        value={edit @flight.number}
+        required
+      />
       <AirportField label={translate("Lands at")} airport={edit @flight.to}/>
       <Field label={translate("Lands on")} type="date" value={edit @flight.lands_on} required/>
       <KilosField label={translate("Baggage limit")} value={edit @flight.limit}/>

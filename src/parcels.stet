@@ -1,0 +1,143 @@
+// Posting, editing and withdrawing parcels, and how they're shown.
+import calls { Edit, Seen }
+import server/backend { Now, Tx, User }
+import server/private_rows { Private }
+import ../share/goods { Goods }
+import ./access
+import ./access { Action, Viewer }
+import ./account
+import ./parcel { Hidden, Parcel, Pickup, Stage, Title }
+import ./state { State }
+
+// This keeps one person from flooding the board.
+const max_unplaced = 20
+
+// What a sender enters.
+pub data Details { title: Title, goods: Goods, pickup: Pickup }
+
+// A parcel as someone saw it when they decided on it.
+pub data Version { id: Text, revision: Int }
+
+// What the whole group may see of a parcel.
+pub data Posting {
+  key id: Text,
+  revision: Int,
+  title: Text,
+  goods: Goods,
+  stage: Stage,
+  sender: Text,
+  carrier: Text?,
+}
+
+// `actions` are those that the viewer may take.
+pub data ParcelPage { posting: Posting, is_mine: Bool, actions: List<Action>, pickup: Pickup? }
+
+pub fn posting(db: State, id: Str, saved: Parcel, now: Moment) -> Posting {
+  Posting {
+    id,
+    revision: saved.revision,
+    title: saved.title,
+    goods: saved.goods,
+    stage: db.stage_of(saved, now),
+    sender: account.name_of(db, saved.sender_id),
+    carrier: saved.carrier_id().map(carrier_id => account.name_of(db, carrier_id)),
+  }
+}
+
+// Returns the parcel if the viewer may take this action, and it's still as they saw it.
+pub fn decided_on(
+  db: State,
+  me: Viewer,
+  seen: Seen<Version>,
+  action: Action,
+  now: Moment,
+) -> Parcel {
+  id = seen.value.id
+  saved = access.parcel_to(db, me, id, action, now)
+  seen.check_unchanged(Version { id, revision: saved.revision })
+  saved
+}
+
+// The newest come first.
+export query mine(user: User, now: Now, db: State) -> List<Posting> {
+  own = access.own_parcels(db, access.viewer(user))
+  own.map((id, saved) => posting(db, id, saved, now)).reversed()
+}
+
+export query one(user: User, now: Now, db: State, id: Text) -> ParcelPage {
+  me = access.viewer(user)
+  saved = access.parcel(db, me, id)
+  ParcelPage {
+    posting: posting(db, id, saved, now),
+    is_mine: saved.sender_id == me.id,
+    actions: access.allowed_actions(db, me, saved, now),
+    pickup: access.pickup(db, me, id),
+  }
+}
+
+export query details(user: User, now: Now, db: State, id: Text) -> Details {
+  me = access.viewer(user)
+  details_of(db, me, id, access.parcel_to(db, me, id, :update, now))
+}
+
+fn details_of(db: State, me: Viewer, id: Str, saved: Parcel) -> Details {
+  Details {
+    title: saved.title,
+    goods: saved.goods,
+    pickup: access.pickup(db, me, id) else Pickup {},
+  }
+}
+
+export mutation post(user: User, edit db: State, edit tx: Tx, entered: Details) -> Text {
+  me = access.viewer(user)
+  check_goods(entered.goods)
+  if access.own_parcels(db, me).count((_, saved) => saved.status is :unplaced) >= max_unplaced {
+    fail calls.invalid("You have too many parcels waiting. Place or withdraw one first.")
+  }
+
+  id = tx.new_id()
+  db.parcels.insert(id, Parcel { sender_id: me.id, title: entered.title, goods: entered.goods })
+  db.pickups.put(id, Private(me.id, Hidden { pickup: entered.pickup }))
+  id
+}
+
+export mutation update(
+  user: User,
+  now: Now,
+  edit db: State,
+  id: Text,
+  change: Edit<Details>,
+) -> Details {
+  me = access.viewer(user)
+  var saved = access.parcel_to(db, me, id, :update, now)
+  entered = change.over(details_of(db, me, id, saved))
+  check_goods(entered.goods)
+
+  if entered.goods != saved.goods {
+    db.unpack(id, saved)
+    saved.move_to(:unplaced)
+  }
+
+  db.parcels.put(id, Parcel { ..saved, title: entered.title, goods: entered.goods })
+  db.pickups.put(id, Private(me.id, Hidden { pickup: entered.pickup }))
+  entered
+}
+
+export mutation withdraw(user: User, now: Now, edit db: State, seen: Seen<Version>) {
+  id = seen.value.id
+  _ = decided_on(db, access.viewer(user), seen, :withdraw, now)
+  db.parcels.remove(id)
+  db.pickups.remove(id)
+  _ = db.standings.remove_range(:under(id))
+}
+
+fn check_goods(goods: Goods) {
+  if goods.destination.region is :saudi_arabia {
+    fail calls.invalid("Choose an airport outside Saudi Arabia.", field: "goods.destination")
+  }
+
+  // A carrier ticks items by id, so a second item with the same id could go uninspected.
+  if Set.of(goods.contents.map(item => item.id)).size != goods.contents.size {
+    fail calls.invalid("List each item on a line of its own.")
+  }
+}

@@ -1,0 +1,76 @@
+import server/scenarios { TestClient }
+import ../share/airports { Airport }
+import ../share/kilos { ParcelKilos }
+import ./main { play }
+import ./people { pilgrim }
+import ./samples { gifts }
+
+with scenarios
+
+// Returns the new parcel's id.
+pub fn post_gifts(sender: TestClient, title: Title, weight: ParcelKilos, to: Airport) -> Text {
+  pickup = Pickup { name: "Ibu Ani", phone: "0812 555 0101" }
+  sender.send(Server.parcels.post(Details { title, goods: gifts(weight, to), pickup }))
+}
+
+pub fn shown_to(reader: TestClient, id: Str) -> Posting {
+  reader.send(Server.parcels.one(id)).posting
+}
+
+pub fn seen_by(reader: TestClient, id: Str) -> Seen<Version> {
+  Seen.of(Version { id, revision: shown_to(reader, id).revision })
+}
+
+pub fn edit_parcel(sender: TestClient, id: Str, make_edit: fn(edit Details)) {
+  was = sender.send(Server.parcels.details(id))
+  var edited = copy was
+  make_edit(edit edited)
+  _ = sender.send(Server.parcels.update(id, Edit.of(was, edited)))
+}
+
+test "a companion sees a parcel's contents, but not who meets it, and can't change it" {
+  play(() => {
+    (siti, budi) = (pilgrim("Siti"), pilgrim("Budi"))
+    id = post_gifts(siti, "Dates", 2, :upg)
+    page = budi.send(Server.parcels.one(id))
+    expect page.posting.goods == gifts(2, :upg) and page.pickup is none
+    expect budi.send(Server.parcels.mine()).is_empty()
+
+    was = siti.send(Server.parcels.details(id))
+    refusal = "Only the parcel's sender can do that."
+    expect budi.send(Server.parcels.details(id)) fails e and e.message == refusal
+    expect budi.send(Server.parcels.update(id, Edit.of(was, was))) fails e and e.message == refusal
+    expect budi.send(Server.parcels.withdraw(seen_by(budi, id))) fails e and e.message == refusal
+  })
+}
+
+test "a parcel isn't withdrawn from a screen that's out of date" {
+  play(() => {
+    siti = pilgrim("Siti")
+    id = post_gifts(siti, "Dates", 2, :upg)
+    earlier = seen_by(siti, id)
+    edit_parcel(siti, id, it => it.goods.weight = 3)
+    expect siti.send(Server.parcels.withdraw(earlier)) fails e and e.code == "changed_elsewhere"
+    siti.send(Server.parcels.withdraw(seen_by(siti, id)))
+    expect shown_to(siti, id) fails e and e.message == "That parcel has been withdrawn."
+  })
+}
+
+test "a parcel can't stay in Saudi Arabia, or hide one item behind another" {
+  play(() => {
+    siti = pilgrim("Siti")
+    expect post_gifts(siti, "Dates", 2, :med) fails e and e.field == "goods.destination"
+    id = post_gifts(siti, "Dates", 2, :upg)
+    expect edit_parcel(siti, id, it => it.goods.contents[1].id = 1) fails e
+      and e.message == "List each item on a line of its own."
+  })
+}
+
+test "nobody posts more while twenty of their parcels are waiting" {
+  play(() => {
+    siti = pilgrim("Siti")
+    for _ in 0..20 { _ = post_gifts(siti, "Dates", 2, :upg) }
+    expect post_gifts(siti, "Dates", 2, :upg) fails e and e.message.contains("too many parcels")
+    _ = post_gifts(pilgrim("Budi"), "Dates", 2, :upg)
+  })
+}
