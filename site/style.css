@@ -15,6 +15,7 @@
 .shell > main { max-width: 68rem }
 .own-name { max-width: 12rem; overflow: hidden; text-overflow: ellipsis; white-space: nowrap }
 .columns { align-items: start }
+.roomy { gap: 2rem }
 .halves { --column-width: 22rem }
 
 /* Signing in */
@@ -42,3 +43,26 @@ fieldset[name=code] { display: contents }
 .editor { width: 100%; max-width: 44rem; margin-inline: auto }
 .fields { display: grid; grid-template-columns: repeat(auto-fill, minmax(12rem, 1fr)); gap: 1rem }
 .fields.pairs { grid-template-columns: repeat(auto-fill, minmax(15rem, 1fr)) }
+.item-fields { display: grid; grid-template-columns: 5rem 1fr auto; gap: 0.5rem; align-items: start }
+.item-fields input { width: 100% }
+
+/* Parcels, which are drawn as luggage tags */
+.tags { display: grid; grid-template-columns: repeat(auto-fill, minmax(min(19rem, 100%), 1fr)); gap: 0.75rem; margin: 0; padding: 0 }
+.tag { position: relative; display: flex; border: 1px solid var(--border); border-radius: 1.5rem var(--radius) var(--radius) 1.5rem; background: var(--card); overflow: hidden; break-inside: avoid }
+.tag:hover, .tag:focus-within { border-color: var(--gold) }
+.tag-stub {
+  display: grid; flex: none; place-content: center; width: 6.25rem; padding-inline-start: 1.1rem; text-align: center;
+  border-inline-end: 2px dashed var(--gold);
+  background: radial-gradient(circle at 0.85rem 50%, var(--background) 0.22rem, var(--gold) 0.26rem 0.34rem, transparent 0.38rem), var(--gold-wash);
+}
+.tag-stub strong { font-size: 1.3rem; letter-spacing: 0.04em }
+.tag-body { display: grid; gap: 0.3rem; align-content: center; justify-items: start; min-width: 0; padding: 0.8rem 1rem; overflow-wrap: anywhere }
+.tag-body > a { color: inherit; font-weight: 600; text-decoration: none }
+.tag-body > a::after { content: ""; position: absolute; inset: 0 }
+.tag .badge { white-space: normal }
+.pickup a { position: relative; white-space: nowrap }
+
+.parcel-label { border-block-start: 4px solid var(--gold); overflow-wrap: anywhere }
+.parcel-label dl { display: flex; justify-content: space-between; margin: 0; padding: 1rem 1.25rem; border-radius: var(--radius); background: var(--gold-wash) }
+.parcel-label dl > :last-child { text-align: end }
+.parcel-label dd { margin: 0; font-size: 2.25rem; font-weight: 700; line-height: 1.15 }

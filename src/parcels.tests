@@ -1,4 +1,5 @@
-import server/scenarios { TestClient }
+import test_tabs { BrowserTab, css }
+import server/scenarios { TestClient, wait }
 import ../share/airports { Airport }
 import ../share/kilos { ParcelKilos }
 import ./main { play }
@@ -72,5 +73,60 @@ test "nobody posts more while twenty of their parcels are waiting" {
     for _ in 0..20 { _ = post_gifts(siti, "Dates", 2, :upg) }
     expect post_gifts(siti, "Dates", 2, :upg) fails e and e.message.contains("too many parcels")
     _ = post_gifts(pilgrim("Budi"), "Dates", 2, :upg)
+  })
+}
+
+// ## Through the page
+
+fn fill_in(tab: BrowserTab, weight: Str) {
+  tab.type("What is it?", "Gifts for Mother")
+  tab.type("Weight, with its wrapping", weight)
+  tab.type("Going to", "surab")
+  tab.press("enter")
+  tab.type("Item 1", "Prayer beads")
+}
+
+test "a pilgrim posts a parcel, edits it and withdraws it" with test_tabs {
+  play(() => {
+    tab = pilgrim("Siti").open_tab("/post")
+    fill_in(tab, "2.5")
+    tab.type("How many of item 1", "12")
+    tab.click("Add an item")
+    tab.type("Item 2", "Air Zam-Zam")
+    expect tab.is_visible("Airlines usually ban this from checked bags: Air Zam-Zam.")
+    tab.click("Post and find a carrier")
+    expect tab.texts(css(".parcel-label dd")) == ["SUB", "2.5 kg"]
+    expect tab.texts(css(".parcel-label li")) == ["12 × Prayer beads", "1 × Air Zam-Zam"]
+
+    tab.click("Edit parcel")
+    tab.click("Remove item 2")
+    tab.click("Save")
+    expect tab.texts(css(".parcel-label li")) == ["12 × Prayer beads"]
+
+    tab.click("Withdraw")
+    tab.click("Withdraw it")
+    expect tab.address() == "/" and tab.count(css(".tag")) == 0
+  })
+}
+
+test "a weight of nothing is explained, and what was typed stays" with test_tabs {
+  play(() => {
+    tab = pilgrim("Siti").open_tab("/post")
+    fill_in(tab, "0")
+    tab.click("Post and find a carrier")
+    expect tab.is_visible("Enter a weight from 0.1 to 50 kg.")
+      and tab.value("Item 1") == "Prayer beads"
+  })
+}
+
+test "a parcel is posted once, even if the reply is lost" with test_tabs {
+  play(() => {
+    siti = pilgrim("Siti")
+    tab = siti.open_tab("/post")
+    fill_in(tab, "2")
+    tab.set_network(:lost_reply(1))
+    tab.click("Post and find a carrier")
+    wait(20s)
+    expect siti.send(Server.parcels.mine()).size == 1 and tab.is_visible("Needs a carrier")
   })
 }

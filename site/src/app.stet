@@ -6,6 +6,8 @@ import site
 import ./layout { Layout }
 import ./account_screen
 import ./home_screen
+import ./parcel_form
+import ./parcel_screen
 import ./people_screen
 import ./reset_screens
 import ./sign_in { Welcome }

@@ -1,0 +1,57 @@
+// One parcel: what's in it, where it stands, and what the viewer can do about it.
+import calls
+import messages { translate }
+import router
+import widgets/dialog
+import ../../src/parcels { ParcelPage, Version }
+import ./layout { Shell }
+import ./parcel_parts { BannedWarning, PickupLine, StageBadge, item_line, journey }
+import ./words { kg }
+
+view ParcelScreen(id: Text) at "/parcels/{id}" in Shell {
+  live page = await Server.parcels.one(id)
+  live posting = @page.posting
+  live decision = calls.deciding_on(Version { id, revision: @posting.revision })
+
+  action withdraw() {
+    skip if running
+
+    if await dialog.confirm(translate("Withdraw this parcel?"), accept: translate("Withdraw it"), is_destructive: true) {
+      await Server.parcels.withdraw(@decision.seen)
+      router.push("/")
+    }
+  }
+
+  <title>{@posting.title}</title>
+  <header>
+    <hgroup>
+      <h1>{@posting.title}</h1>
+      <p class="row">{journey(@posting)} <StageBadge posting={@posting}/></p>
+    </hgroup>
+    if @page.actions.has(:update) { <a class="button" href="/parcels/{id}/edit">{translate("Edit parcel")}</a> }
+    if @page.actions.has(:withdraw) { <button class="ghost" on.click={withdraw()}>{translate("Withdraw")}</button> }
+  </header>
+  <div class="columns halves">
+    <Label page={@page}/>
+  </div>
+}
+
+view Label(page: ParcelPage) {
+  live goods = page.posting.goods
+
+  <section class="card stack parcel-label">
+    <dl>
+      <div><dt>{@goods.destination.city}</dt><dd>{@goods.destination.code}</dd></div>
+      <div><dt>{translate("Weight")}</dt><dd>{kg(@goods.weight)}</dd></div>
+    </dl>
+    <h2>{translate("Everything in it")}</h2>
+    <ul class="list">
+      for item in @goods.contents { <li>{item_line(item)}</li> }
+    </ul>
+    <BannedWarning names={@goods.contents.map(item => Text(item.name))}/>
+    if page.pickup is some(pickup) {
+      <h2>{translate("Who meets it at the airport")}</h2>
+      <PickupLine pickup={pickup} sender={page.posting.sender}/>
+    }
+  </section>
+}
