@@ -10,7 +10,7 @@ import ./state { State }
 
 // A caller who has been let into the group. Only this module can make one, so an export can't skip
 // the check.
-pub check Viewer { pub readonly id: Text }
+pub check Viewer { pub readonly id: Text, is_leader: Bool }
 
 pub fn viewer(user: User) -> Viewer {
   claim succeeds == (user.role >= Role.pilgrim.rank())
@@ -19,10 +19,22 @@ pub fn viewer(user: User) -> Viewer {
     fail calls.forbidden("Your group leader hasn't let you in yet.").with_code("waiting")
   }
 
-  Viewer { id: user.id }
+  Viewer { id: user.id, is_leader: user.role >= Role.leader.rank() }
 }
 
+// ## Bags
+// The whole group may see every trip, apart from those of people who have been disabled.
+
 pub fn own_bag(db: State, me: Viewer) -> Bag? { db.bags.get(me.id) }
+
+pub fn bag_of(db: State, _me: Viewer, id: Str) -> Bag? {
+  if db.disabled.has(id) { none } else { db.bags.get(id) }
+}
+
+// Everyone who has entered a trip.
+pub fn traveler_ids(db: State, _me: Viewer) -> List<Text> {
+  db.bags.all().keys().filter(id => not db.disabled.has(id))
+}
 
 // ## Parcels
 // The whole group may see every parcel.
@@ -49,7 +61,8 @@ pub fn pickup(db: State, me: Viewer, id: Str) -> Pickup? {
   stored.read(private_rows.read_as(stored.owner))?.pickup
 }
 
-pub type Action = update | withdraw
+// `carry` is to offer, decline or accept.
+pub type Action = update | withdraw | see_candidates | ask | carry
 
 // Returns the parcel if the viewer may take this action. Otherwise the page shows why they may not.
 pub fn parcel_to(db: State, me: Viewer, id: Str, action: Action, now: Moment) -> Parcel {
@@ -63,18 +76,22 @@ pub fn allowed_actions(db: State, me: Viewer, saved: Parcel, now: Moment) -> Lis
   Action.all.filter(action => refusal(action, part_in(saved, me), db.stage_of(saved, now)) is none)
 }
 
-type Part = sender | companion
+type Part = sender | leader | companion
 
 fn part_in(saved: Parcel, me: Viewer) -> Part {
   if saved.sender_id == me.id { return :sender }
-  :companion
+  if me.is_leader { :leader } else { :companion }
 }
 
 // The first row that matches wins.
 table refusal(action: Action, part: Part, stage: Stage) -> CallError? {
-  _                    | _       | :handed_over => calls.forbidden("This parcel has already been handed over.")
-  :update              | :sender | _            => none
-  :withdraw            | :sender | :unplaced    => none
-  :withdraw            | :sender | _            => calls.forbidden("This parcel has a carrier. Take it back first.")
-  :update or :withdraw | _       | _            => calls.forbidden("Only the parcel's sender can do that.")
+  _                 | _                  | :handed_over => calls.forbidden("This parcel has already been handed over.")
+  :update           | :sender            | _            => none
+  :withdraw or :ask | :sender            | :unplaced    => none
+  :withdraw or :ask | :sender            | _            => calls.forbidden("This parcel has a carrier. Take it back first.")
+  :see_candidates   | :sender or :leader | :unplaced    => none
+  :carry            | :sender            | _            => calls.forbidden("You can't carry your own parcel.")
+  :carry            | _                  | :unplaced    => none
+  :carry            | _                  | _            => calls.forbidden("This parcel already has a carrier.")
+  _                 | _                  | _            => calls.forbidden("Only the parcel's sender can do that.")
 }

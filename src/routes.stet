@@ -4,6 +4,7 @@ import server/http
 import ./account
 import ./account_mail
 import ./trips
+import ./asking
 import ./parcels
 import ./people
 import ./reset
@@ -20,6 +21,7 @@ pub fn config() -> http.Config {
 pub fn add(edit router: backend.Router) {
   account.add_routes(edit router)
   trips.add_routes(edit router)
+  asking.add_routes(edit router)
   parcels.add_routes(edit router)
   people.add_routes(edit router)
   reset.add_routes(edit router)

@@ -17,6 +17,9 @@ pub type UserName = Text
 pub type State {
   // By user id. Show these to others, and not email addresses.
   pub names: store.Table<Text, UserName> = store.Table(),
+
+  // When each disabled account was disabled. Those people are left off the board.
+  pub disabled: store.Table<Text, Moment> = store.Table(),
   pub bags: store.Table<Text, Bag> = store.Table(),  // by user id
   pub parcels: store.Table<Text, Parcel, store.InMemory, ParcelIndexes> = store.Table(),
   pub pickups: store.Table<Text, Private<Hidden>> = store.Table(),     // by parcel id
@@ -69,13 +72,14 @@ pub State is saved_state.Stored {
   // nothing is saved. Each `proved require` has `stet prove` show that no mutation breaks its rule.
   fn rules(before: State, after: State, edit tx: saved_state.Tx) {
     // A new table won't compile until it's listed here.
-    State { names, bags: _, parcels: _, pickups, standings: _ } = after
+    State { names, disabled, bags: _, parcels: _, pickups, standings: _ } = after
+    is_leader = tx.role >= Role.leader.rank()
 
     only_own_name = names.all_changes(before.names, (member_id, _, _) => member_id == tx.user_id)
-    tx.guard_rule(
-      "only a leader can set someone else's name",
-      only_own_name or tx.role >= Role.leader.rank(),
-    )
+    tx.guard_rule("only a leader can set someone else's name", only_own_name or is_leader)
+
+    nobody_disabled = disabled.all_changes(before.disabled, (_, _, _) => false)
+    tx.guard_rule("only a leader can take someone off the board", nobody_disabled or is_leader)
 
     only_own_pickups = pickups.all_old_rows(before.pickups, row => row.owner == tx.user_id)
     tx.guard_rule("only its sender can change who meets a parcel", only_own_pickups)

@@ -111,3 +111,8 @@ test "only its sender can change who meets a parcel" {
   expect broken_rule("budi", :unplaced, db => db.pickups.put("dates", Private("budi", Hidden {})))
     == "only its sender can change who meets a parcel"
 }
+
+test "only a leader can take someone off the board" {
+  expect broken_rule("siti", :unplaced, db => db.disabled.put("budi", Moment.epoch()))
+    == "only a leader can take someone off the board"
+}

@@ -41,10 +41,14 @@ view Sending(postings: [Posting]) {
       <a class="button end" href="/post"><Icon name={icons.plus}/>{translate("Post a parcel")}</a>
     </div>
     if postings.is_empty() {
-      <p class="empty">{translate("Too much for your bag? Post a parcel, and see which companions have room.")}</p>
+      <p class="empty">
+        {translate("Too much for your bag? Post a parcel, and see which companions have room.")}
+      </p>
     }
     <ul class="tags">
-      for posting in postings { <ParcelTag posting={posting}><StageBadge posting={posting}/></ParcelTag> }
+      for posting in postings {
+        <ParcelTag posting={posting}><StageBadge posting={posting}/></ParcelTag>
+      }
     </ul>
   </div>
 }

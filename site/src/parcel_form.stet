@@ -10,11 +10,11 @@ import ./form_fields { AirportField, KilosField }
 import ./layout { Field, Shell }
 import ./parcel_parts { BannedWarning }
 
-table Say | text: Literal? {
-  item(number: Int) | `Item {number}`
+table Say               | text: Literal? {
+  item(number: Int)     | `Item {number}`
   quantity(number: Int) | `How many of item {number}`
-  remove(number: Int) | `Remove item {number}`
-  accepted(name: Text) | `{name} has accepted this parcel. Changing its weight, contents or destination cancels that, and they will have to inspect it again.`
+  remove(number: Int)   | `Remove item {number}`
+  accepted(name: Text)  | `{name} has accepted this parcel. Changing its weight, contents or destination cancels that, and they will have to inspect it again.`
 }
 
 Say is translated
@@ -65,26 +65,55 @@ view EditScreen(id: Text) at "/parcels/{id}/edit" in Shell {
     <ParcelFields draft={edit @draft}/>
     <footer>
       <button class="primary">{translate("Save")}</button>
-      <button type="button" class="ghost" on.click={router.push("/parcels/{id}")}>{translate("Cancel")}</button>
+      <button type="button" class="ghost" on.click={router.push("/parcels/{id}")}>
+        {translate("Cancel")}
+      </button>
     </footer>
   </form>
 }
 
 view ParcelFields(edit draft: Draft<Details>) {
   <div class="card stack">
-    <Field label={translate("What is it?")} placeholder={translate("Dates for the neighbors")} value={edit @draft.title} required/>
+    <Field
+      label={translate("What is it?")}
+      placeholder={translate("Dates for the neighbors")}
+      value={edit @draft.title}
+      required
+    />
     <div class="fields pairs">
       <KilosField label={translate("Weight, with its wrapping")} value={edit @draft.goods.weight}/>
-      <AirportField label={translate("Going to")} airport={edit @draft.goods.destination} choices={destinations}/>
+      <AirportField
+        label={translate("Going to")}
+        airport={edit @draft.goods.destination}
+        choices={destinations}
+      />
     </div>
   </div>
   <div class="card stack">
     <h2>{translate("Everything in it")}</h2>
-    <p class="muted">{translate("Your carrier will open the parcel and check it against this list, so leave nothing out.")}</p>
+    <p class="muted">
+      {translate(
+        "Your carrier will open the parcel and check it against this list, so leave nothing out."
+      )}
+    </p>
     for i, _item in @draft.goods.contents {
       <div class="item-fields">
-        <div><input type="number" aria-label={say(:quantity(i + 1))} value={edit @draft.goods.contents[i].quantity} required/></div>
-        <div><input aria-label={say(:item(i + 1))} placeholder={translate("Box of Ajwa dates")} value={edit @draft.goods.contents[i].name} required/></div>
+        <div>
+          <input
+            type="number"
+            aria-label={say(:quantity(i + 1))}
+            value={edit @draft.goods.contents[i].quantity}
+            required
+          />
+        </div>
+        <div>
+          <input
+            aria-label={say(:item(i + 1))}
+            placeholder={translate("Box of Ajwa dates")}
+            value={edit @draft.goods.contents[i].name}
+            required
+          />
+        </div>
         <button
           type="button"
           class="ghost icon"
@@ -105,10 +134,17 @@ view ParcelFields(edit draft: Draft<Details>) {
   </div>
   <div class="card stack">
     <h2>{translate("Who meets it at the airport")}</h2>
-    <p class="muted">{translate("Leave this blank if you'll be there yourself. Only your carrier will see it.")}</p>
+    <p class="muted">
+      {translate("Leave this blank if you'll be there yourself. Only your carrier will see it.")}
+    </p>
     <div class="fields pairs">
       <Field label={translate("Their name")} autocomplete="off" value={edit @draft.pickup.name}/>
-      <Field label={translate("Their phone")} type="tel" autocomplete="off" value={edit @draft.pickup.phone}/>
+      <Field
+        label={translate("Their phone")}
+        type="tel"
+        autocomplete="off"
+        value={edit @draft.pickup.phone}
+      />
     </div>
   </div>
 }

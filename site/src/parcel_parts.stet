@@ -7,12 +7,12 @@ import ../../src/parcel { Pickup }
 import ../../src/parcels { Posting }
 import ./words { kg }
 
-table Say | text: Literal? {
-  accepted(name: Text) | `Accepted by {name}`
-  on_its_way(name: Text) | `On its way with {name}`
-  handed_over(name: Text) | `Handed over by {name}`
+table Say                         | text: Literal? {
+  accepted(name: Text)            | `Accepted by {name}`
+  on_its_way(name: Text)          | `On its way with {name}`
+  handed_over(name: Text)         | `Handed over by {name}`
   sent_to(name: Text, city: Text) | `From {name} to {city}`
-  banned(items: Text) | `Airlines usually ban this from checked bags: {items}.`
+  banned(items: Text)             | `Airlines usually ban this from checked bags: {items}.`
 }
 
 Say is translated
@@ -32,10 +32,13 @@ pub view ParcelTag(posting: Posting, children: view()) {
   </li>
 }
 
-pub fn journey(posting: Posting) -> Text { say(:sent_to(posting.sender, posting.goods.destination.city)) }
+pub fn journey(posting: Posting) -> Text {
+  say(:sent_to(posting.sender, posting.goods.destination.city))
+}
 
 pub view StageBadge(posting: Posting) {
   carrier = posting.carrier else ""
+
   match posting.stage {
     :unplaced => <span class="badge warning">{translate("Needs a carrier")}</span>
     :accepted => <span class="badge success">{say(:accepted(carrier))}</span>
@@ -54,11 +57,15 @@ pub view PickupLine(pickup: Pickup, sender: Str) {
 }
 
 // These are the things that pilgrims most often pack by mistake, in English and in Indonesian.
-const banned_words: [Str] = ["zamzam", "zam zam", "zam-zam", "powerbank", "power bank", "lighter", "korek api", "vape"]
+const banned_words: [Str] = [
+  "zamzam", "zam zam", "zam-zam", "powerbank", "power bank", "lighter", "korek api", "vape",
+]
 
 // This is only a warning, since "Empty Zamzam cups" are allowed.
 pub view BannedWarning(names: [Text]) {
   live suspect = names.filter(name => banned_words.any(word => text_search.contains(name, word)))
 
-  if not @suspect.is_empty() { <p class="alert warning">{say(:banned(locale.list(@suspect)))}</p> }
+  if not @suspect.is_empty() {
+    <p class="alert warning">{say(:banned(locale.list(@suspect)))}</p>
+  }
 }

@@ -16,7 +16,11 @@ view ParcelScreen(id: Text) at "/parcels/{id}" in Shell {
   action withdraw() {
     skip if running
 
-    if await dialog.confirm(translate("Withdraw this parcel?"), accept: translate("Withdraw it"), is_destructive: true) {
+    if await dialog.confirm(
+      translate("Withdraw this parcel?"),
+      accept: translate("Withdraw it"),
+      is_destructive: true,
+    ) {
       await Server.parcels.withdraw(@decision.seen)
       router.push("/")
     }
@@ -28,8 +32,12 @@ view ParcelScreen(id: Text) at "/parcels/{id}" in Shell {
       <h1>{@posting.title}</h1>
       <p class="row">{journey(@posting)} <StageBadge posting={@posting}/></p>
     </hgroup>
-    if @page.actions.has(:update) { <a class="button" href="/parcels/{id}/edit">{translate("Edit parcel")}</a> }
-    if @page.actions.has(:withdraw) { <button class="ghost" on.click={withdraw()}>{translate("Withdraw")}</button> }
+    if @page.actions.has(:update) {
+      <a class="button" href="/parcels/{id}/edit">{translate("Edit parcel")}</a>
+    }
+    if @page.actions.has(:withdraw) {
+      <button class="ghost" on.click={withdraw()}>{translate("Withdraw")}</button>
+    }
   </header>
   <div class="columns halves">
     <Label page={@page}/>

@@ -1,0 +1,106 @@
+// Finding a carrier. The sender asks companions who have room, and any of those can offer first.
+// None of this reserves any room.
+import calls
+import server/backend { Now, User }
+import ./access
+import ./access { Viewer }
+import ./account
+import ./bag { Stop }
+import ./matching { Obstacle }
+import ./parcel { Parcel, Standing }
+import ./state { State }
+
+// A companion as a possible carrier of one parcel.
+pub data Candidate {
+  key id: Text,
+  name: Text,
+  standing: Standing?,
+  stop: Stop?,
+  obstacle: Obstacle?,
+}
+
+fn candidate(
+  db: State,
+  me: Viewer,
+  parcel_id: Str,
+  saved: Parcel,
+  id: Str,
+  now: Moment,
+) -> Candidate {
+  bag = access.bag_of(db, me, id)
+  Candidate {
+    id,
+    name: account.name_of(db, id),
+    standing: db.standings.get((parcel_id, id)),
+    stop: bag?.stop_at(saved.goods.destination),
+    obstacle: matching.obstacle(bag, saved.cargo(), now),
+  }
+}
+
+// Everyone who can take the parcel, and anyone who was asked but no longer can. The tightest fit
+// comes first, which leaves the roomiest bags for heavier parcels.
+export query candidates(user: User, now: Now, db: State, id: Text) -> List<Candidate> {
+  me = access.viewer(user)
+  saved = access.parcel(db, me, id)
+  if not access.allowed_actions(db, me, saved, now).has(:see_candidates) { return [] }
+
+  var found = List<Candidate>()
+  for companion_id in access.traveler_ids(db, me) {
+    if companion_id == saved.sender_id { continue }
+    next = candidate(db, me, id, saved, companion_id, now)
+    if next.obstacle is none or next.standing is some(:asked) { found.push(next) }
+  }
+
+  found.sorted_by(it => (place_in_list(it.standing), it.stop?.room.units else 0))
+}
+
+fn place_in_list(standing: Standing?) -> Int {
+  match standing {
+    some(:asked) => 0
+    some(:offered) => 1
+    none => 2
+    some(:declined) => 3
+  }
+}
+
+export query myself(user: User, now: Now, db: State, id: Text) -> Candidate {
+  me = access.viewer(user)
+  candidate(db, me, id, access.parcel(db, me, id), me.id, now)
+}
+
+export mutation ask(user: User, now: Now, edit db: State, id: Text, companion_id: Text) {
+  me = access.viewer(user)
+  saved = access.parcel_to(db, me, id, :ask, now)
+  if companion_id == me.id { fail calls.invalid("You can't carry your own parcel.") }
+
+  if matching.obstacle(access.bag_of(db, me, companion_id), saved.cargo(), now) is not none {
+    fail calls.invalid("They can't take this parcel now. Choose someone else.")
+  }
+
+  db.standings.put((id, companion_id), :asked)
+}
+
+export mutation stop_asking(user: User, now: Now, edit db: State, id: Text, companion_id: Text) {
+  _ = access.parcel_to(db, access.viewer(user), id, :ask, now)
+  if db.standings.get((id, companion_id)) is some(:asked) {
+    db.standings.remove((id, companion_id))
+  }
+}
+
+export mutation offer(user: User, now: Now, edit db: State, id: Text) {
+  me = access.viewer(user)
+  saved = access.parcel_to(db, me, id, :carry, now)
+  if matching.obstacle(access.own_bag(db, me), saved.cargo(), now) is some(obstacle) {
+    fail obstacle.refusal()
+  }
+
+  // An offer that crosses with the sender's request mustn't undo it.
+  if db.standings.get((id, me.id)) is not some(:asked) { db.standings.put((id, me.id), :offered) }
+}
+
+// Turns down a request, or takes back an offer.
+export mutation decline(user: User, now: Now, edit db: State, id: Text) {
+  me = access.viewer(user)
+  _ = access.parcel_to(db, me, id, :carry, now)
+  db.standings.put((id, me.id), :declined)
+}

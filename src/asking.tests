@@ -1,0 +1,74 @@
+import server/scenarios { TestClient, becomes_true, wait }
+import ../share/trip { Trip }
+import ./account { signed_in }
+import ./main { play }
+import ./parcels { post_gifts }
+import ./people { invited, pilgrim }
+import ./samples { flight, march, to_makassar, trip_by }
+import ./trips { set_trip }
+
+with scenarios
+
+// Returns a pilgrim who has entered this trip, and their id.
+pub fn traveler(name: Str, entered: Trip) -> (TestClient, Text) {
+  (client, id) = invited(name)
+  set_trip(client, entered)
+  (client, id)
+}
+
+fn names_for(sender: TestClient, id: Str) -> List<Text> {
+  sender.send(Server.asking.candidates(id)).map(it => it.name)
+}
+
+test "only companions with room, who will have their bag at that airport, are found or can be asked" {
+  play(() => {
+    (siti, siti_id) = traveler("Siti", to_makassar(5))
+    id = post_gifts(siti, "Dates", 3, :upg)
+    _ = traveler("Roomy", to_makassar(10))
+    _ = traveler("Exact", to_makassar(17))
+    unfit = [
+      traveler("Heavy", to_makassar(17.1)),
+      traveler("Early", trip_by(18, [flight(:kul, 20), flight(:upg, 40)])),
+      traveler("Through", trip_by(10, [flight(:upg, 30, false), flight(:amq, 30)])),
+      traveler("Elsewhere", trip_by(10, [flight(:sub, 30)])),
+      traveler("Unwilling", Trip { ..to_makassar(10), is_offering: false }),
+      invited("Tripless"),
+      (copy siti, siti_id),
+    ]
+
+    expect names_for(siti, id) == ["Exact", "Roomy"]
+    for (companion, companion_id) in unfit {
+      expect siti.send(Server.asking.ask(id, companion_id)) fails e and e.kind is :invalid
+      expect companion.send(Server.asking.offer(id)) fails e and e.kind is :invalid | :forbidden
+    }
+  })
+}
+
+test "a companion isn't found once they've left, or while they're disabled" {
+  play(() => {
+    (siti, admin) = (pilgrim("Siti"), signed_in("admin"))
+    id = post_gifts(siti, "Dates", 3, :upg)
+    _ = traveler("Tonight", Trip { ..to_makassar(11), leaves_on: march(1) })
+    (_, budi_id) = traveler("Budi", to_makassar(10))
+    admin.send(Server.people.set_disabled(budi_id, true))
+    expect names_for(siti, id) == ["Tonight"]
+    expect siti.send(Server.asking.ask(id, budi_id)) fails e and e.kind is :invalid
+
+    admin.send(Server.people.set_disabled(budi_id, false))
+    wait(10h)
+    expect names_for(siti, id) == ["Budi"]
+  })
+}
+
+test "nobody can ask for another sender, and a late offer doesn't undo a request" {
+  play(() => {
+    (siti, (budi, budi_id)) = (pilgrim("Siti"), traveler("Budi", to_makassar(10)))
+    id = post_gifts(siti, "Dates", 3, :upg)
+    expect budi.send(Server.asking.ask(id, budi_id)) fails e and e.kind is :forbidden
+    siti.send(Server.asking.ask(id, budi_id))
+    expect budi.send(Server.asking.stop_asking(id, budi_id)) fails e and e.kind is :forbidden
+    budi.send(Server.asking.offer(id))
+    expect budi.send(Server.asking.myself(id)).standing is some(:asked)
+    expect names_for(budi, id).is_empty()
+  })
+}
