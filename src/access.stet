@@ -1,6 +1,6 @@
 // Who may see and do what. Queries and mutations get their rows from these functions, and don't
 // test the user themselves.
-import calls { CallError }
+import calls { CallError, forbidden }
 import server/backend { User }
 import server/private_rows
 import ./bag { Bag }
@@ -16,7 +16,7 @@ pub fn viewer(user: User) -> Viewer {
   claim succeeds == (user.role >= Role.pilgrim.rank())
 
   if user.role < Role.pilgrim.rank() {
-    fail calls.forbidden("Your group leader hasn't let you in yet.").with_code("waiting")
+    fail forbidden("Your group leader hasn't let you in yet.").with_code("waiting")
   }
 
   Viewer { id: user.id, is_leader: user.role >= Role.leader.rank() }
@@ -61,8 +61,8 @@ pub fn pickup(db: State, me: Viewer, id: Str) -> Pickup? {
   stored.read(private_rows.read_as(stored.owner))?.pickup
 }
 
-// `carry` is to offer, decline or accept.
-pub type Action = update | withdraw | see_candidates | ask | carry
+// `repack` is an update that changes the goods, and `carry` is to offer, decline or accept.
+pub type Action = update | repack | withdraw | see_candidates | ask | carry | release | hand_over
 
 // Returns the parcel if the viewer may take this action. Otherwise the page shows why they may not.
 pub fn parcel_to(db: State, me: Viewer, id: Str, action: Action, now: Moment) -> Parcel {
@@ -76,22 +76,40 @@ pub fn allowed_actions(db: State, me: Viewer, saved: Parcel, now: Moment) -> Lis
   Action.all.filter(action => refusal(action, part_in(saved, me), db.stage_of(saved, now)) is none)
 }
 
-type Part = sender | leader | companion
+pub fn check_asked(db: State, me: Viewer, id: Str) {
+  if db.standings.get((id, me.id)) is not some(:asked) {
+    fail forbidden("The sender isn't asking you to carry this parcel.")
+  }
+}
 
-fn part_in(saved: Parcel, me: Viewer) -> Part {
+pub type Part = sender | carrier | leader | companion
+
+pub fn part_in(saved: Parcel, me: Viewer) -> Part {
   if saved.sender_id == me.id { return :sender }
+  if saved.carrier_id() == me.id { return :carrier }
   if me.is_leader { :leader } else { :companion }
 }
 
 // The first row that matches wins.
 table refusal(action: Action, part: Part, stage: Stage) -> CallError? {
-  _                 | _                  | :handed_over => calls.forbidden("This parcel has already been handed over.")
-  :update           | :sender            | _            => none
-  :withdraw or :ask | :sender            | :unplaced    => none
-  :withdraw or :ask | :sender            | _            => calls.forbidden("This parcel has a carrier. Take it back first.")
-  :see_candidates   | :sender or :leader | :unplaced    => none
-  :carry            | :sender            | _            => calls.forbidden("You can't carry your own parcel.")
-  :carry            | _                  | :unplaced    => none
-  :carry            | _                  | _            => calls.forbidden("This parcel already has a carrier.")
-  _                 | _                  | _            => calls.forbidden("Only the parcel's sender can do that.")
+  _ | _ | :handed_over => forbidden("This parcel has already been handed over.")
+
+  :update | :sender | _ => none
+  :repack | :sender | :on_its_way => forbidden("This parcel is on its way, so it can't be repacked.")
+  :repack | :sender | _ => none
+  :withdraw or :ask | :sender | :unplaced => none
+  :withdraw or :ask | :sender | _ => forbidden("This parcel has a carrier. Take it back first.")
+  :see_candidates | :sender or :leader | :unplaced => none
+
+  :carry | :sender | _ => forbidden("You can't carry your own parcel.")
+  :carry | _ | :unplaced => none
+  :carry | _ | _ => forbidden("This parcel already has a carrier.")
+
+  :release or :hand_over | _ | :unplaced => forbidden("Nobody is carrying this parcel now.")
+  :release | :sender or :carrier or :leader | _ => none
+  :hand_over | _ | :accepted => forbidden("This parcel hasn't set off yet.")
+  :hand_over | :sender or :carrier | _ => none
+  :release or :hand_over | _ | _ => forbidden("You aren't sending or carrying this parcel.")
+
+  _ | _ | _ => forbidden("Only the parcel's sender can do that.")
 }

@@ -68,6 +68,15 @@ pub fn Bag.has_room_for(self, parcel: Cargo) -> Bool {
   @room_to(parcel.destination) is some(room) and parcel.weight <= room
 }
 
+pub fn Bag.with_parcel(self, id: Str, parcel: Cargo) -> Bag {
+  proved require @has_room_for(parcel)
+  claim never panics
+
+  var cargo = copy @cargo
+  cargo[id] = parcel
+  Bag { trip: @trip, cargo }
+}
+
 pub fn Bag.without(self, id: Str) -> Bag {
   // Taking a parcel out never breaks a limit, so a carrier can always give one back.
   claim never panics

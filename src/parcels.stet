@@ -4,7 +4,7 @@ import server/backend { Now, Tx, User }
 import server/private_rows { Private }
 import ../share/goods { Goods }
 import ./access
-import ./access { Action, Viewer }
+import ./access { Action, Part, Viewer }
 import ./account
 import ./parcel { Hidden, Parcel, Pickup, Stage, Title }
 import ./state { State }
@@ -30,7 +30,7 @@ pub data Posting {
 }
 
 // `actions` are those that the viewer may take.
-pub data ParcelPage { posting: Posting, is_mine: Bool, actions: List<Action>, pickup: Pickup? }
+pub data ParcelPage { posting: Posting, part: Part, actions: List<Action>, pickup: Pickup? }
 
 pub fn posting(db: State, id: Str, saved: Parcel, now: Moment) -> Posting {
   Posting {
@@ -69,7 +69,7 @@ export query one(user: User, now: Now, db: State, id: Text) -> ParcelPage {
   saved = access.parcel(db, me, id)
   ParcelPage {
     posting: posting(db, id, saved, now),
-    is_mine: saved.sender_id == me.id,
+    part: access.part_in(saved, me),
     actions: access.allowed_actions(db, me, saved, now),
     pickup: access.pickup(db, me, id),
   }
@@ -114,6 +114,7 @@ export mutation update(
   check_goods(entered.goods)
 
   if entered.goods != saved.goods {
+    _ = access.parcel_to(db, me, id, :repack, now)
     db.unpack(id, saved)
     saved.move_to(:unplaced)
   }

@@ -5,6 +5,7 @@ import ./account
 import ./account_mail
 import ./trips
 import ./asking
+import ./carrying
 import ./parcels
 import ./people
 import ./reset
@@ -22,6 +23,7 @@ pub fn add(edit router: backend.Router) {
   account.add_routes(edit router)
   trips.add_routes(edit router)
   asking.add_routes(edit router)
+  carrying.add_routes(edit router)
   parcels.add_routes(edit router)
   people.add_routes(edit router)
   reset.add_routes(edit router)

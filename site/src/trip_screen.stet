@@ -65,12 +65,12 @@ view TripScreen() at "/trip" in Shell {
         <Field label={translate("Saudi time")} type="time" value={edit @draft.leaves_at} required/>
       </div>
     </div>
-    for leg, _flight in @draft.flights {
+    for leg, row in @draft.flights {
       <FlightFields
         flight={edit @draft.flights[leg]}
         number={leg + 1}
         count={@draft.flights.size}
-        on.remove={_ = @draft.flights.remove(leg)}
+        on.remove={@draft.flights.retain(other => other.id.value() != row.id.value())}
       />
     }
     if @draft.flights.size < max_flights {

@@ -1,0 +1,198 @@
+import calls { ExportCall }
+import tasks
+import server/scenarios { TestClient, kill, start, wait }
+import ../share/airports { Airport }
+import ../share/goods { Item }
+import ../share/kilos { Kilos }
+import ../share/trip { Trip }
+import ./asking { traveler }
+import ./main { play }
+import ./parcels { edit_parcel, post_gifts, seen_by, shown_to }
+import ./people { invited, pilgrim }
+import ./samples { flight, march, to_makassar, trip_by }
+import ./trips { set_trip }
+
+with scenarios
+
+const thorough: Inspection = Inspection { found: [1, 2], is_in_person: true }
+
+pub fn accepting(carrier: TestClient, id: Str) -> ExportCall<()> {
+  Server.carrying.accept(seen_by(carrier, id), thorough)
+}
+
+pub fn place(sender: TestClient, id: Str, carrier: (TestClient, Text)) {
+  sender.send(Server.asking.ask(id, carrier.1))
+  carrier.0.send(accepting(carrier.0, id))
+}
+
+fn room_to(carrier: TestClient, airport: Airport) -> Kilos? {
+  (try carrier.send(Server.trips.my_bag())).stops.first_where(stop => stop.airport == airport)?.room
+}
+
+pub data Placed { siti: TestClient, budi: TestClient, budi_id: Text, id: Text }
+
+// Budi had room for 5 kg to Makassar, and has accepted Siti's 3 kg. He leaves in 9.5 hours.
+pub fn placed() -> Placed {
+  (siti, budi) = (pilgrim("Siti"), traveler("Budi", tonight(to_makassar(15))))
+  id = post_gifts(siti, "Dates", 3, :upg)
+  place(siti, id, budi)
+  Placed { siti, budi: budi.0, budi_id: budi.1, id }
+}
+
+fn tonight(entered: Trip) -> Trip { Trip { ..entered, leaves_on: march(1) } }
+
+test "accepting takes the sender's request, and a whole inspection in person" {
+  play(() => {
+    (siti, (budi, budi_id)) = (pilgrim("Siti"), traveler("Budi", to_makassar(15)))
+    id = post_gifts(siti, "Dates", 3, :upg)
+    budi.send(Server.asking.offer(id))
+    expect budi.send(accepting(budi, id)) fails e and e.message.contains("isn't asking you")
+
+    siti.send(Server.asking.ask(id, budi_id))
+    hasty =
+      each(Inspection { ..thorough, found: [1, 1] }, Inspection { ..thorough, is_in_person: false })
+    expect budi.send(Server.carrying.accept(seen_by(budi, id), hasty)) fails e
+      and e.message.contains("tick every item")
+    expect room_to(budi, :upg) == 5
+
+    budi.send(accepting(budi, id))
+    expect shown_to(siti, id).carrier == "Budi" and room_to(budi, :upg) == 2
+  })
+}
+
+test "any change to the weight, contents or destination cancels the acceptance" {
+  play(() => {
+    Placed { siti, budi, id, .. } = placed()
+    change = each(0..7)
+    edit_parcel(siti, id, it => match change {
+      0 => it.goods.weight = 3.1
+      1 => it.goods.weight = 2.9
+      2 => it.goods.contents[0].quantity = 4
+      3 => it.goods.contents[1].name = "Gold"
+      4 => it.goods.contents.push(Item { id: 3, name: "Perfume" })
+      5 => it.goods.contents.truncate(1)
+      else => it.goods.destination = :cgk
+    })
+
+    expect shown_to(siti, id).stage is :unplaced and room_to(budi, :upg) == 5
+    expect budi.send(Server.parcels.one(id)).pickup is none
+  })
+}
+
+test "a new title, or someone else to meet it, leaves the acceptance alone" {
+  play(() => {
+    Placed { siti, budi, id, .. } = placed()
+    edit_parcel(siti, id, it => {
+      it.title = "For Mother"
+      it.pickup.name = "Pak Umar"
+    })
+
+    page = budi.send(Server.parcels.one(id))
+    expect page.posting.stage is :accepted and page.pickup?.name == "Pak Umar"
+  })
+}
+
+test "a parcel that has changed since it was inspected isn't accepted, even if it's changed back" {
+  play(() => {
+    (siti, (budi, budi_id)) = (pilgrim("Siti"), traveler("Budi", to_makassar(15)))
+    id = post_gifts(siti, "Dates", 3, :upg)
+    siti.send(Server.asking.ask(id, budi_id))
+    late = accepting(budi, id)
+    for quantity in [9, 3] {
+      edit_parcel(siti, id, it => it.goods.contents[0].quantity = quantity)
+      expect budi.send(late) fails e and e.code == "changed_elsewhere"
+    }
+  })
+}
+
+test "of three companions who accept one parcel at once, one carries it" {
+  play(() => {
+    siti = pilgrim("Siti")
+    id = post_gifts(siti, "Dates", 3, :upg)
+    rivals = ["Budi", "Dewi", "Agus"].map(name => traveler(name, to_makassar(15)))
+    for rival in rivals { siti.send(Server.asking.ask(id, rival.1)) }
+    call = accepting(siti, id)
+    simulate(only: [], () => {
+      replies = tasks.map_index(3, i => rivals[i].0.post_call(call))
+      expect replies.count(reply => reply.contains("already has a carrier")) == 2
+      expect rivals.count(rival => room_to(rival.0, :upg) == 5) == 2
+    })
+  })
+}
+
+test "of two parcels that only fit one at a time, a carrier can't accept both at once" {
+  play(() => {
+    (siti, (budi, budi_id)) = (pilgrim("Siti"), traveler("Budi", to_makassar(15)))
+    ids = [post_gifts(siti, "Rugs", 11, :cgk), post_gifts(siti, "Dates", 4.1, :upg)]
+    for id in ids { siti.send(Server.asking.ask(id, budi_id)) }
+    both = ids.map(id => accepting(budi, id))
+    simulate(only: [], () => {
+      replies = tasks.map_index(2, i => budi.post_call(both[i]))
+      expect replies.count(reply => reply.contains("You only have room for")) == 1
+      expect ids.count(id => shown_to(siti, id).stage is :accepted) == 1
+    })
+  })
+}
+
+test "an acceptance is saved whole and once, even if the server crashes" {
+  play(() => {
+    (siti, (budi, budi_id)) = (pilgrim("Siti"), traveler("Budi", to_makassar(15)))
+    id = post_gifts(siti, "Dates", 2, :upg)
+    siti.send(Server.asking.ask(id, budi_id))
+    (retrying, call) = (budi.with_header("idempotency-key", "accept"), accepting(budi, id))
+    _ = simulate(() => retrying.post_call(call))
+    retrying.send(call)
+    kill()
+    start([])
+    expect shown_to(siti, id).carrier == "Budi" and room_to(budi, :upg) == 3
+  })
+}
+
+test "a carrier can't change their trip so that a parcel is over a limit, or stranded" {
+  play(() => {
+    Placed { budi, .. } = placed()
+    expect set_trip(budi, to_makassar(17.5)) fails e and e.message.contains("0.5 kg over on GA 934")
+    expect set_trip(budi, trip_by(15, [flight(:cgk, 16), flight(:upg, 20)])) fails e
+      and e.message.contains("2.0 kg over on GA 921")
+    expect set_trip(budi, trip_by(15, [flight(:upg, 30, false), flight(:amq, 30)])) fails e
+      and e.message.contains("carrying a parcel to Makassar (UPG)")
+
+    set_trip(budi, to_makassar(17))
+    expect room_to(budi, :upg) == 0
+  })
+}
+
+test "only its sender, its carrier or a leader can cancel an acceptance" {
+  play(() => {
+    Placed { siti, budi, id, .. } = placed()
+    releasing = Server.carrying.release(seen_by(siti, id))
+    expect pilgrim("Dewi").send(releasing) fails e and e.kind is :forbidden
+
+    [copy siti, copy budi, invited("Hasan", :leader).0][each(0..3)].send(releasing)
+    expect shown_to(siti, id).stage is :unplaced and room_to(budi, :upg) == 5
+    expect budi.send(accepting(budi, id)) fails e and e.kind is :forbidden
+  })
+}
+
+test "a parcel that's in the air can't be repacked, and one that's handed over can't be touched" {
+  play(() => {
+    Placed { siti, budi, budi_id, id } = placed()
+    handing_over = Server.carrying.hand_over(seen_by(budi, id))
+    expect budi.send(handing_over) fails e and e.message == "This parcel hasn't set off yet."
+    expect siti.send(Server.parcels.withdraw(seen_by(siti, id))) fails e and e.kind is :forbidden
+    another = post_gifts(siti, "Caps", 1, :upg)
+    siti.send(Server.asking.ask(another, budi_id))
+
+    wait(10h)
+    expect budi.send(accepting(budi, another)) fails e and e.message.contains("already set off")
+    expect edit_parcel(siti, id, it => it.goods.weight = 1) fails e
+      and e.message.contains("on its way")
+    edit_parcel(siti, id, it => it.pickup.name = "Pak Umar")
+    expect invited("Hasan", :leader).0.send(handing_over) fails e and e.kind is :forbidden
+
+    budi.send(handing_over)
+    expect shown_to(siti, id).stage is :handed_over
+    expect siti.send(Server.carrying.release(seen_by(siti, id))) fails e
+      and e.message == "This parcel has already been handed over."
+  })
+}
