@@ -66,3 +66,8 @@ fieldset[name=code] { display: contents }
 .parcel-label dl { display: flex; justify-content: space-between; margin: 0; padding: 1rem 1.25rem; border-radius: var(--radius); background: var(--gold-wash) }
 .parcel-label dl > :last-child { text-align: end }
 .parcel-label dd { margin: 0; font-size: 2.25rem; font-weight: 700; line-height: 1.15 }
+
+/* Companions */
+.companion { display: flex; flex: 1 1 12rem; gap: 0.75rem; align-items: start }
+.companion > div { display: grid; gap: 0.15rem; justify-items: start; min-width: 0; overflow-wrap: anywhere }
+.companion small.row { display: flex; gap: 0 0.75rem }

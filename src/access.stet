@@ -3,6 +3,7 @@
 import calls { CallError, forbidden }
 import server/backend { User }
 import server/private_rows
+import ../share/contact { Contact }
 import ./bag { Bag }
 import ./parcel { Parcel, Pickup, Stage }
 import ./roles { Role }
@@ -20,6 +21,10 @@ pub fn viewer(user: User) -> Viewer {
   }
 
   Viewer { id: user.id, is_leader: user.role >= Role.leader.rank() }
+}
+
+pub fn contact_of(db: State, _me: Viewer, id: Str) -> Contact {
+  db.profiles.get(id)?.contact else Contact {}
 }
 
 // ## Bags
@@ -92,24 +97,24 @@ pub fn part_in(saved: Parcel, me: Viewer) -> Part {
 
 // The first row that matches wins.
 table refusal(action: Action, part: Part, stage: Stage) -> CallError? {
-  _ | _ | :handed_over => forbidden("This parcel has already been handed over.")
+  _                      | _                              | :handed_over => forbidden("This parcel has already been handed over.")
 
-  :update | :sender | _ => none
-  :repack | :sender | :on_its_way => forbidden("This parcel is on its way, so it can't be repacked.")
-  :repack | :sender | _ => none
-  :withdraw or :ask | :sender | :unplaced => none
-  :withdraw or :ask | :sender | _ => forbidden("This parcel has a carrier. Take it back first.")
-  :see_candidates | :sender or :leader | :unplaced => none
+  :update                | :sender                        | _            => none
+  :repack                | :sender                        | :on_its_way  => forbidden("This parcel is on its way, so it can't be repacked.")
+  :repack                | :sender                        | _            => none
+  :withdraw or :ask      | :sender                        | :unplaced    => none
+  :withdraw or :ask      | :sender                        | _            => forbidden("This parcel has a carrier. Take it back first.")
+  :see_candidates        | :sender or :leader             | :unplaced    => none
 
-  :carry | :sender | _ => forbidden("You can't carry your own parcel.")
-  :carry | _ | :unplaced => none
-  :carry | _ | _ => forbidden("This parcel already has a carrier.")
+  :carry                 | :sender                        | _            => forbidden("You can't carry your own parcel.")
+  :carry                 | _                              | :unplaced    => none
+  :carry                 | _                              | _            => forbidden("This parcel already has a carrier.")
 
-  :release or :hand_over | _ | :unplaced => forbidden("Nobody is carrying this parcel now.")
-  :release | :sender or :carrier or :leader | _ => none
-  :hand_over | _ | :accepted => forbidden("This parcel hasn't set off yet.")
-  :hand_over | :sender or :carrier | _ => none
-  :release or :hand_over | _ | _ => forbidden("You aren't sending or carrying this parcel.")
+  :release or :hand_over | _                              | :unplaced    => forbidden("Nobody is carrying this parcel now.")
+  :release               | :sender or :carrier or :leader | _            => none
+  :hand_over             | _                              | :accepted    => forbidden("This parcel hasn't set off yet.")
+  :hand_over             | :sender or :carrier            | _            => none
+  :release or :hand_over | _                              | _            => forbidden("You aren't sending or carrying this parcel.")
 
-  _ | _ | _ => forbidden("Only the parcel's sender can do that.")
+  _                      | _                              | _            => forbidden("Only the parcel's sender can do that.")
 }

@@ -1,6 +1,7 @@
 // Joining, signing in, and a user's own account.
-import calls
+import calls { Edit }
 import server/backend { Password, Session, User }
+import ../share/contact { Contact }
 import ../share/joining { anyone_may_join }
 import ./account_mail
 import ./roles { Role }
@@ -11,6 +12,18 @@ pub type UserName = state.UserName
 pub fn name_of(db: State, user_id: Str) -> Text { db.names.get(user_id) else "" }
 
 export query my_name(user: User, db: State) -> Text { name_of(db, user.id) }
+
+export query my_contact(user: User, db: State) -> Contact { own_contact(db, user) }
+
+export mutation set_contact(user: User, edit db: State, change: Edit<Contact>) -> Contact {
+  entered = change.over(own_contact(db, user))
+  db.profiles.put(user.id, state.Profile { contact: entered })
+  entered
+}
+
+fn own_contact(db: State, user: User) -> Contact {
+  db.profiles.get(user.id)?.contact else Contact {}
+}
 
 export query is_leader(user: User) -> Bool { user.role >= Role.leader.rank() }
 export query is_admin(user: User) -> Bool { user.role >= Role.admin.rank() }

@@ -4,8 +4,8 @@ import calls
 import server/backend { Now, User }
 import ./access
 import ./access { Viewer }
-import ./account
 import ./bag { Stop }
+import ./companions { Companion, companion }
 import ./matching { Obstacle }
 import ./parcel { Parcel, Standing }
 import ./state { State }
@@ -13,7 +13,7 @@ import ./state { State }
 // A companion as a possible carrier of one parcel.
 pub data Candidate {
   key id: Text,
-  name: Text,
+  companion: Companion,
   standing: Standing?,
   stop: Stop?,
   obstacle: Obstacle?,
@@ -30,7 +30,7 @@ fn candidate(
   bag = access.bag_of(db, me, id)
   Candidate {
     id,
-    name: account.name_of(db, id),
+    companion: companion(db, me, id),
     standing: db.standings.get((parcel_id, id)),
     stop: bag?.stop_at(saved.goods.destination),
     obstacle: matching.obstacle(bag, saved.cargo(), now),

@@ -17,7 +17,7 @@ pub fn traveler(name: Str, entered: Trip) -> (TestClient, Text) {
 }
 
 fn names_for(sender: TestClient, id: Str) -> List<Text> {
-  sender.send(Server.asking.candidates(id)).map(it => it.name)
+  sender.send(Server.asking.candidates(id)).map(it => it.companion.name)
 }
 
 test "only companions with room, who will have their bag at that airport, are found or can be asked" {

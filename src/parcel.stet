@@ -1,4 +1,5 @@
 // A parcel as it's saved.
+import ../share/contact { Phone, ShortText }
 import ../share/goods { Goods }
 import ./bag { Cargo }
 
@@ -43,12 +44,6 @@ pub fn Parcel.cargo(self) -> Cargo {
 // How things stand between a parcel and one companion. The sender asks, and the companion offers or
 // declines.
 pub type Standing = offered | asked | declined
-
-pub type ShortText = Text where it.char_count() <= 100, "Keep this to 100 characters."
-
-pub type Phone = Text
-  where it.size <= 24 and it.bytes.all(c => c is '0'..='9' | '+' | '-' | ' ' | '(' | ')'),
-    "Enter a phone number, such as 0812 3456 7890."
 
 // Who meets the carrier at the airport. With no name, it's the sender.
 pub data Pickup { name: ShortText = "", phone: Phone = "" }

@@ -6,6 +6,8 @@ import ../share/goods { Goods }
 import ./access
 import ./access { Action, Part, Viewer }
 import ./account
+import ./bag { Stop }
+import ./companions { Companion, companion }
 import ./parcel { Hidden, Parcel, Pickup, Stage, Title }
 import ./state { State }
 
@@ -30,7 +32,15 @@ pub data Posting {
 }
 
 // `actions` are those that the viewer may take.
-pub data ParcelPage { posting: Posting, part: Part, actions: List<Action>, pickup: Pickup? }
+pub data ParcelPage {
+  posting: Posting,
+  part: Part,
+  actions: List<Action>,
+  pickup: Pickup?,
+  sender: Companion,
+  carrier: Companion?,
+  arrival: Stop?,
+}
 
 pub fn posting(db: State, id: Str, saved: Parcel, now: Moment) -> Posting {
   Posting {
@@ -72,7 +82,15 @@ export query one(user: User, now: Now, db: State, id: Text) -> ParcelPage {
     part: access.part_in(saved, me),
     actions: access.allowed_actions(db, me, saved, now),
     pickup: access.pickup(db, me, id),
+    sender: companion(db, me, saved.sender_id),
+    carrier: saved.carrier_id().map(carrier_id => companion(db, me, carrier_id)),
+    arrival: arrival_of(db, me, saved),
   }
+}
+
+fn arrival_of(db: State, me: Viewer, saved: Parcel) -> Stop? {
+  :accepted(carrier_id) = saved.status else return none
+  access.bag_of(db, me, carrier_id)?.stop_at(saved.goods.destination)
 }
 
 export query details(user: User, now: Now, db: State, id: Text) -> Details {

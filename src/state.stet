@@ -4,6 +4,7 @@ import server/members
 import server/private_rows { Private }
 import server/saved_state
 import server/store
+import ../share/contact { Contact }
 import ./bag
 import ./bag { Bag }
 import ./parcel { Hidden, Parcel, Stage, Standing }
@@ -14,13 +15,17 @@ import ./rules
 pub type UserName = Text
   where not it.is_blank() and it.char_count() <= 100, "Enter a name of up to 100 characters."
 
+pub data Profile { contact: Contact }
+
 pub type State {
   // By user id. Show these to others, and not email addresses.
   pub names: store.Table<Text, UserName> = store.Table(),
 
   // When each disabled account was disabled. Those people are left off the board.
   pub disabled: store.Table<Text, Moment> = store.Table(),
-  pub bags: store.Table<Text, Bag> = store.Table(),  // by user id
+
+  pub profiles: store.Table<Text, Profile> = store.Table(),  // by user id
+  pub bags: store.Table<Text, Bag> = store.Table(),          // by user id
   pub parcels: store.Table<Text, Parcel, store.InMemory, ParcelIndexes> = store.Table(),
   pub pickups: store.Table<Text, Private<Hidden>> = store.Table(),     // by parcel id
   pub standings: store.Table<(Text, Text), Standing> = store.Table(),  // by parcel and companion
@@ -72,7 +77,7 @@ pub State is saved_state.Stored {
   // nothing is saved. Each `proved require` has `stet prove` show that no mutation breaks its rule.
   fn rules(before: State, after: State, edit tx: saved_state.Tx) {
     // A new table won't compile until it's listed here.
-    State { names, disabled, bags: _, parcels: _, pickups, standings: _ } = after
+    State { names, disabled, profiles, bags: _, parcels: _, pickups, standings: _ } = after
     is_leader = tx.role >= Role.leader.rank()
 
     only_own_name = names.all_changes(before.names, (member_id, _, _) => member_id == tx.user_id)
@@ -80,6 +85,9 @@ pub State is saved_state.Stored {
 
     nobody_disabled = disabled.all_changes(before.disabled, (_, _, _) => false)
     tx.guard_rule("only a leader can take someone off the board", nobody_disabled or is_leader)
+
+    only_own_profile = profiles.all_changes(before.profiles, (id, _, _) => id == tx.user_id)
+    tx.guard_rule("only its owner can change a profile", only_own_profile)
 
     only_own_pickups = pickups.all_old_rows(before.pickups, row => row.owner == tx.user_id)
     tx.guard_rule("only its sender can change who meets a parcel", only_own_pickups)

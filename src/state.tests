@@ -116,3 +116,9 @@ test "only a leader can take someone off the board" {
   expect broken_rule("siti", :unplaced, db => db.disabled.put("budi", Moment.epoch()))
     == "only a leader can take someone off the board"
 }
+
+test "only its owner can change a profile" {
+  expect broken_rule("siti", :unplaced, db => db.profiles.put("budi", Profile {
+    contact: Contact {},
+  })) == "only its owner can change a profile"
+}

@@ -1,13 +1,52 @@
 // A user's own account.
+import editing { Draft }
 import messages { translate }
+import widgets/toasts
+import ../../share/contact { Contact }
 import ../../src/account
 import ./layout { Field, Shell }
 
 view AccountScreen() at "/account" in Shell {
-  var is_changed = false
+  live saved = await Server.account.my_contact()
 
   <title>{translate("Your account")}</title>
   <h1>{translate("Your account")}</h1>
+  <div class="columns halves">
+    <ContactForm saved={@saved}/>
+    <PasswordForm/>
+  </div>
+}
+
+view ContactForm(saved: Contact) {
+  var draft = Draft.of(saved)
+
+  <form
+    class="card"
+    edits={edit @draft}
+    key={1}
+    on.submit={
+      await Server.account.set_contact(form)
+      toasts.show(translate("Saved"), kind: :success)
+    }
+  >
+    <h2>{translate("Where to find me")}</h2>
+    <p class="muted">
+      {translate("The whole group sees this, so that they can meet you with a parcel.")}
+    </p>
+    <Field label={translate("Hotel and room")} value={edit @draft.room}/>
+    <Field
+      label={translate("WhatsApp number")}
+      type="tel"
+      autocomplete="tel"
+      value={edit @draft.phone}
+    />
+    <button class="primary">{translate("Save")}</button>
+  </form>
+}
+
+view PasswordForm() {
+  var is_changed = false
+
   <form
     class="card"
     on.submit={
@@ -31,7 +70,7 @@ view AccountScreen() at "/account" in Shell {
       required
       autocomplete="new-password"
     />
-    <button class="primary">{translate("Change password")}</button>
+    <button>{translate("Change password")}</button>
     <p role="status">
       if @is_changed { {translate("Your password has been changed.")} }
     </p>

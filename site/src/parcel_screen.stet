@@ -4,6 +4,7 @@ import messages { translate }
 import router
 import widgets/dialog
 import ../../src/parcels { ParcelPage, Version }
+import ./companion_line { CompanionLine }
 import ./layout { Shell }
 import ./parcel_parts { BannedWarning, PickupLine, StageBadge, item_line, journey }
 import ./words { kg }
@@ -57,6 +58,8 @@ view Label(page: ParcelPage) {
       for item in @goods.contents { <li>{item_line(item)}</li> }
     </ul>
     <BannedWarning names={@goods.contents.map(item => Text(item.name))}/>
+    <h2>{translate("Sender")}</h2>
+    <CompanionLine companion={page.sender}/>
     if page.pickup is some(pickup) {
       <h2>{translate("Who meets it at the airport")}</h2>
       <PickupLine pickup={pickup} sender={page.posting.sender}/>
