@@ -1,4 +1,5 @@
-import server/scenarios { TestClient, becomes_true, wait }
+import test_tabs { css }
+import server/scenarios { TestClient, wait }
 import ../share/trip { Trip }
 import ./account { signed_in }
 import ./main { play }
@@ -70,5 +71,31 @@ test "nobody can ask for another sender, and a late offer doesn't undo a request
     budi.send(Server.asking.offer(id))
     expect budi.send(Server.asking.myself(id)).standing is some(:asked)
     expect names_for(budi, id).is_empty()
+  })
+}
+
+test "a sender sees each companion's room, and their answer" with test_tabs {
+  play(() => {
+    siti = pilgrim("Siti")
+    address = "/parcels/{post_gifts(siti, "Dates", 3, :upg)}"
+    budi = traveler("Budi", to_makassar(10)).0.open_tab(address)
+    (dewi, _) = traveler("Dewi", to_makassar(16.5))
+    expect budi.is_visible("It fits on every flight that it would ride, with 7 kg to spare.")
+    budi.click("Offer to carry it")
+
+    tab = siti.open_tab(address)
+    expect tab.texts(css(".candidates strong")) == ["Budi", "Dewi"]
+    expect tab.texts(css(".room"))
+      == ["Room for 10 kg · lands Mar 5", "Room for 3.5 kg · lands Mar 5"]
+    tab.click("Ask Dewi")
+    expect tab.texts(css(".candidates .badge")) == ["Asked to inspect it", "Has offered"]
+
+    budi.click("I can't take it")
+    set_trip(dewi, to_makassar(18))
+    wait(5s)
+    expect tab.texts(css(".candidates .badge")) == ["Can't take it now", "Said no"]
+    expect dewi.open_tab(address).is_visible("You only have room for 2 kg as far as there.")
+    tab.click("Stop asking Dewi")
+    expect tab.texts(css(".candidates strong")) == ["Budi"]
   })
 }

@@ -1,5 +1,6 @@
 import calls { ExportCall }
 import tasks
+import test_tabs { BrowserTab, css }
 import server/scenarios { TestClient, kill, start, wait }
 import ../share/airports { Airport }
 import ../share/goods { Item }
@@ -194,5 +195,55 @@ test "a parcel that's in the air can't be repacked, and one that's handed over c
     expect shown_to(siti, id).stage is :handed_over
     expect siti.send(Server.carrying.release(seen_by(siti, id))) fails e
       and e.message == "This parcel has already been handed over."
+  })
+}
+
+// ## Through the page
+
+fn tick_everything(tab: BrowserTab) {
+  tab.click("3 × Box of Ajwa dates")
+  tab.click(css(".pledge input"))
+  expect tab.is_disabled("Accept this parcel")
+  tab.click("1 × Prayer mat")
+}
+
+test "a parcel is inspected, changed, inspected again, carried and handed over" with test_tabs {
+  play(() => {
+    (siti, (budi, _)) = (pilgrim("Siti"), traveler("Budi", tonight(to_makassar(15))))
+    id = post_gifts(siti, "Dates", 3, :upg)
+    sender = siti.open_tab("/parcels/{id}")
+    sender.click("Ask Budi")
+    tab = budi.open_tab("/parcels/{id}")
+    tick_everything(tab)
+    expect not tab.has_text(css("main"), "Ibu Ani")
+
+    edit_parcel(siti, id, it => it.goods.weight = 4)
+    wait(5s)
+    expect not tab.is_checked("1 × Prayer mat") and tab.has_text(css(".pledge"), "4 kg")
+    tick_everything(tab)
+    tab.click("Accept this parcel")
+    wait(5s)
+    expect tab.texts(css(".pickup")) == ["Ibu Ani · 0812 555 0101"]
+    expect sender.is_visible("Accepted by Budi")
+    expect sender.is_visible("Lands in Makassar on Mar 5, on GA 934")
+
+    sender.close()
+    tab.close()
+    wait(24h)
+    landed = budi.open_tab("/parcels/{id}")
+    landed.click("Mark as handed over")
+    landed.click("Yes, it has")
+    expect landed.is_visible("Handed over by Budi") and not landed.is_visible("Give it back")
+  })
+}
+
+test "a carrier gives a parcel back" with test_tabs {
+  play(() => {
+    Placed { budi, id, .. } = placed()
+    tab = budi.open_tab("/parcels/{id}")
+    expect not tab.is_visible("Mark as handed over")
+    tab.click("Give it back")
+    tab.click("Yes, cancel it")
+    expect tab.is_visible("Needs a carrier") and room_to(budi, :upg) == 5
   })
 }

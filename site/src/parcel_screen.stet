@@ -3,14 +3,21 @@ import calls
 import messages { translate }
 import router
 import widgets/dialog
+import ../../src/asking
+import ../../src/carrying
 import ../../src/parcels { ParcelPage, Version }
+import ./carrier_card { CarrierCard }
+import ./carrier_search { CarrierSearch }
 import ./companion_line { CompanionLine }
+import ./inspection { CarryCard }
 import ./layout { Shell }
 import ./parcel_parts { BannedWarning, PickupLine, StageBadge, item_line, journey }
 import ./words { kg }
 
 view ParcelScreen(id: Text) at "/parcels/{id}" in Shell {
   live page = await Server.parcels.one(id)
+  live candidates = await Server.asking.candidates(id)
+  live me = await Server.asking.myself(id)
   live posting = @page.posting
   live decision = calls.deciding_on(Version { id, revision: @posting.revision })
 
@@ -42,6 +49,19 @@ view ParcelScreen(id: Text) at "/parcels/{id}" in Shell {
   </header>
   <div class="columns halves">
     <Label page={@page}/>
+    <div class="stack">
+      if @page.actions.has(:carry) {
+        <CarryCard posting={@posting} me={@me}/>
+      }
+      if @page.actions.has(:see_candidates) {
+        <CarrierSearch parcel_id={id} candidates={@candidates} may_ask={@page.actions.has(:ask)}/>
+      }
+      <CarrierCard
+        page={@page}
+        on.hand_over={await Server.carrying.hand_over(@decision.seen)}
+        on.release={await Server.carrying.release(@decision.seen)}
+      />
+    </div>
   </div>
 }
 

@@ -65,13 +65,23 @@ view TripScreen() at "/trip" in Shell {
         <Field label={translate("Saudi time")} type="time" value={edit @draft.leaves_at} required/>
       </div>
     </div>
-    for leg, row in @draft.flights {
-      <FlightFields
-        flight={edit @draft.flights[leg]}
-        number={leg + 1}
-        count={@draft.flights.size}
-        on.remove={@draft.flights.retain(other => other.id.value() != row.id.value())}
-      />
+    for leg, _flight in @draft.flights {
+      <div class="card stack" role="group" aria-label={say(:flight(leg + 1))}>
+        <div class="row">
+          <h2>{say(:flight(leg + 1))}</h2>
+          if @draft.flights.size > 1 {
+            <button
+              type="button"
+              class="ghost icon end"
+              aria-label={say(:remove(leg + 1))}
+              on.click={_ = @draft.flights.remove(leg)}
+            >
+              <Icon name={icons.x}/>
+            </button>
+          }
+        </div>
+        <FlightFields flight={edit @draft.flights[leg]} is_last={leg + 1 == @draft.flights.size}/>
+      </div>
     }
     if @draft.flights.size < max_flights {
       <button type="button" on.click={@draft.flights.add().id.set(Random.below(1 << 50))}>
@@ -85,39 +95,24 @@ view TripScreen() at "/trip" in Shell {
   </form>
 }
 
-view FlightFields(edit flight: Draft<Flight>, number: Int, count: Int, on.remove) {
-  <div class="card stack" role="group" aria-label={say(:flight(number))}>
-    <div class="row">
-      <h2>{say(:flight(number))}</h2>
-      if count > 1 {
-        <button
-          type="button"
-          class="ghost icon end"
-          aria-label={say(:remove(number))}
-          on.click={on.remove()}
-        >
-          <Icon name={icons.x}/>
-        </button>
-      }
-    </div>
-    <div class="fields pairs">
-      <Field
-        label={translate("Flight number")}
-        placeholder="GA 981"
-        value={edit @flight.number}
-        required
-      />
-      <AirportField label={translate("Lands at")} airport={edit @flight.to}/>
-      <Field label={translate("Lands on")} type="date" value={edit @flight.lands_on} required/>
-      <KilosField label={translate("Baggage limit")} value={edit @flight.limit}/>
-    </div>
-    if number < count {
-      <label>
-        <input type="checkbox" checked={edit @flight.collects_bag}/>
-        {translate("I collect my bag here, and can meet someone before my next flight")}
-      </label>
-    } else {
-      <p class="muted">{translate("This is your last flight, so you collect your bag here.")}</p>
-    }
+view FlightFields(edit flight: Draft<Flight>, is_last: Bool) {
+  <div class="fields pairs">
+    <Field
+      label={translate("Flight number")}
+      placeholder="GA 981"
+      value={edit @flight.number}
+      required
+    />
+    <AirportField label={translate("Lands at")} airport={edit @flight.to}/>
+    <Field label={translate("Lands on")} type="date" value={edit @flight.lands_on} required/>
+    <KilosField label={translate("Baggage limit")} value={edit @flight.limit}/>
   </div>
+  if is_last {
+    <p class="muted">{translate("This is your last flight, so you collect your bag here.")}</p>
+  } else {
+    <label>
+      <input type="checkbox" checked={edit @flight.collects_bag}/>
+      {translate("I collect my bag here, and can meet someone before my next flight")}
+    </label>
+  }
 }

@@ -1,0 +1,95 @@
+// What a companion can do about someone else's unplaced parcel: offer, decline, or inspect and
+// accept.
+import calls { Seen }
+import messages { translate }
+import ../../src/asking { Candidate }
+import ../../src/carrying { Inspection }
+import ../../src/matching { Obstacle }
+import ../../src/parcels { Posting, Version }
+import ./parcel_parts { item_line }
+import ./words { kg }
+
+table Say                 | text: Literal? {
+  asks(name: Text)        | `{name} asks you to carry this`
+  fits(weight: Text)      | `It fits on every flight that it would ride, with {weight} to spare.`
+  offered(name: Text)     | `You have offered. Once {name} asks you, you can inspect it and accept.`
+  too_heavy(weight: Text) | `You only have room for {weight} as far as there.`
+  in_person(weight: Text) | `I opened it in person. Nothing else is in it, and it weighs no more than {weight}.`
+}
+
+Say is translated
+
+pub view CarryCard(posting: Posting, me: Candidate) {
+  live is_asked = me.standing is some(:asked)
+
+  <section class="card stack carry">
+    <h2>
+      if @is_asked { {say(:asks(posting.sender))} } else { {translate("Could you carry this?")} }
+    </h2>
+    if me.obstacle is some(obstacle) {
+      <p>{explain(obstacle)}</p>
+      if obstacle is :no_trip | :not_offering { <a href="/trip">{translate("Edit my trip")}</a> }
+    } else if me.stop is some(stop) {
+      <p>{say(:fits(kg(stop.room - posting.goods.weight)))}</p>
+      match me.standing {
+        // The key clears every tick if the parcel changes while it's being inspected.
+        some(:asked) => <Checklist key={posting.revision} posting={posting}/>
+        some(:offered) => <p class="alert success">{say(:offered(posting.sender))}</p>
+        else => <button class="primary" on.click={await Server.asking.offer(posting.id)}>
+          {translate("Offer to carry it")}
+        </button>
+      }
+    }
+    if me.standing is some(:asked | :offered) {
+      <button class="ghost" on.click={await Server.asking.decline(posting.id)}>
+        {translate("I can't take it")}
+      </button>
+    }
+  </section>
+}
+
+fn explain(obstacle: Obstacle) -> Text {
+  match obstacle {
+    :no_trip => translate("Enter your trip first, to see whether this fits.")
+    :has_left => translate("You've already set off, so you can't take more parcels.")
+    :not_offering => translate("You aren't offering your spare kilos.")
+    :not_collected => translate("You don't collect your bag at this parcel's airport.")
+    :too_heavy(room) => say(:too_heavy(kg(room)))
+  }
+}
+
+view Checklist(posting: Posting) {
+  var found = List<Int>()
+  var is_in_person = false
+  live version = Version { id: posting.id, revision: posting.revision }
+  live inspection = Inspection { found: @found, is_in_person: @is_in_person }
+  live is_done = @is_in_person and posting.goods.contents.all(item => @found.has(item.id))
+
+  fn tick(id: Int, is_found: Bool) {
+    @found.retain(other => other != id)
+    if is_found { @found.push(id) }
+  }
+
+  <form
+    class="checklist"
+    data-never-store=""
+    on.submit={await Server.carrying.accept(Seen.of(@version), @inspection)}
+  >
+    <p class="muted">
+      {translate(
+        "You answer for everything in your bag. Open the parcel together, and tick each thing as you see it."
+      )}
+    </p>
+    for item in posting.goods.contents {
+      <label>
+        <input type="checkbox" checked={@found.has(item.id)} on.change={tick(item.id, checked)}/>
+        {item_line(item)}
+      </label>
+    }
+    <label class="pledge">
+      <input type="checkbox" checked={edit @is_in_person}/>
+      {say(:in_person(kg(posting.goods.weight)))}
+    </label>
+    <button class="primary" disabled={not @is_done}>{translate("Accept this parcel")}</button>
+  </form>
+}
