@@ -5,7 +5,7 @@ import server/backend { User }
 import server/private_rows
 import ../share/contact { Contact }
 import ./bag { Bag }
-import ./parcel { Parcel, Pickup, Stage }
+import ./parcel { Cancellation, Parcel, Pickup, Stage }
 import ./roles { Role }
 import ./state { State }
 
@@ -51,6 +51,10 @@ pub fn parcel(db: State, _me: Viewer, id: Str) -> Parcel {
 // By id, oldest first.
 pub fn own_parcels(db: State, me: Viewer) -> Map<Text, Parcel> {
   db.parcels.all_with_key(it => it.sender, me.id).to_map()
+}
+
+pub fn own_cancellations(db: State, me: Viewer) -> Map<(Text, Text), Cancellation> {
+  db.cancellations.all().under(me.id).to_map()
 }
 
 // Whoever meets a parcel isn't in the group, so few people get their name and number.

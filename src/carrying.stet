@@ -2,6 +2,7 @@
 import calls { Seen }
 import server/backend { Now, User }
 import ./access
+import ./alerts
 import ./matching
 import ./parcels { Version }
 import ./state { State }
@@ -27,6 +28,8 @@ export mutation accept(
   own = access.own_bag(db, me) else fail matching.Obstacle.no_trip.refusal()
   if matching.obstacle(own, saved.cargo(), now) is some(obstacle) { fail obstacle.refusal() }
 
+  db.cancellations.remove((me.id, id))
+  db.cancellations.remove((saved.sender_id, id))
   db.bags.put(me.id, own.with_parcel(id, saved.cargo()))
   saved.move_to(:accepted(me.id))
   db.parcels.put(id, saved)
@@ -45,6 +48,7 @@ export mutation release(user: User, now: Now, edit db: State, seen: Seen<Version
     db.standings.remove((id, carrier_id))
   }
 
+  alerts.report_cancellation(edit db, me, id, saved, :taken_back)
   db.unpack(id, saved)
   saved.move_to(:unplaced)
   db.parcels.put(id, saved)

@@ -50,3 +50,9 @@ pub data Pickup { name: ShortText = "", phone: Phone = "" }
 
 // The part of a parcel that the group can't see.
 pub data Hidden { pickup: Pickup = Pickup {} }
+
+// Why an acceptance ended. The first two are told to its carrier, and the last to its sender.
+pub type Reason = repacked | taken_back | given_back
+
+// It keeps the parcel's title, so that it still makes sense if the parcel is withdrawn.
+pub data Cancellation { revision: Int, title: Text, by_id: Text, reason: Reason }

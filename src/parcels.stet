@@ -6,6 +6,7 @@ import ../share/goods { Goods }
 import ./access
 import ./access { Action, Part, Viewer }
 import ./account
+import ./alerts
 import ./bag { Stop }
 import ./companions { Companion, companion }
 import ./parcel { Hidden, Parcel, Pickup, Stage, Title }
@@ -133,6 +134,7 @@ export mutation update(
 
   if entered.goods != saved.goods {
     _ = access.parcel_to(db, me, id, :repack, now)
+    alerts.report_cancellation(edit db, me, id, saved, :repacked)
     db.unpack(id, saved)
     saved.move_to(:unplaced)
   }

@@ -4,6 +4,7 @@ import server/http
 import ./account
 import ./account_mail
 import ./trips
+import ./alerts
 import ./asking
 import ./carrying
 import ./parcels
@@ -22,6 +23,7 @@ pub fn config() -> http.Config {
 pub fn add(edit router: backend.Router) {
   account.add_routes(edit router)
   trips.add_routes(edit router)
+  alerts.add_routes(edit router)
   asking.add_routes(edit router)
   carrying.add_routes(edit router)
   parcels.add_routes(edit router)

@@ -7,7 +7,7 @@ import server/store
 import ../share/contact { Contact }
 import ./bag
 import ./bag { Bag }
-import ./parcel { Hidden, Parcel, Stage, Standing }
+import ./parcel { Cancellation, Hidden, Parcel, Stage, Standing }
 import ./roles { Role }
 import ./rules
 
@@ -29,6 +29,9 @@ pub type State {
   pub parcels: store.Table<Text, Parcel, store.InMemory, ParcelIndexes> = store.Table(),
   pub pickups: store.Table<Text, Private<Hidden>> = store.Table(),     // by parcel id
   pub standings: store.Table<(Text, Text), Standing> = store.Table(),  // by parcel and companion
+
+  // By the person to tell, and the parcel.
+  pub cancellations: store.Table<(Text, Text), Cancellation> = store.Table(),
 }
 
 pub State is store.Tables
@@ -77,7 +80,7 @@ pub State is saved_state.Stored {
   // nothing is saved. Each `proved require` has `stet prove` show that no mutation breaks its rule.
   fn rules(before: State, after: State, edit tx: saved_state.Tx) {
     // A new table won't compile until it's listed here.
-    State { names, disabled, profiles, bags: _, parcels: _, pickups, standings: _ } = after
+    State { names, disabled, profiles, bags: _, parcels: _, pickups, standings: _, cancellations: _ } = after
     is_leader = tx.role >= Role.leader.rank()
 
     only_own_name = names.all_changes(before.names, (member_id, _, _) => member_id == tx.user_id)

@@ -1,18 +1,22 @@
 // The first screen has a pilgrim's own bag and parcels, and whatever is waiting for their answer.
 import icons { Icon }
 import messages { translate }
+import ../../src/alerts
 import ../../src/parcels { Posting }
 import ../../src/trips
+import ./alert_list { AlertList }
 import ./bag_card { BagCard }
 import ./layout { Shell }
 import ./parcel_parts { ParcelTag, StageBadge }
 
 view HomeScreen() at "/" in Shell {
   live bag = await Server.trips.my_bag()
+  live news = await Server.alerts.mine()
   live sending = await Server.parcels.mine()
 
   <title>{translate("My trip")}</title>
   <header><h1>{translate("My trip")}</h1></header>
+  <AlertList news={@news}/>
   <div class="columns halves">
     if @bag is some(bag) { <BagCard bag={bag}/> } else { <NoTripYet/> }
     <div class="stack roomy">

@@ -61,20 +61,22 @@ fn explain(obstacle: Obstacle) -> Text {
 view Checklist(posting: Posting) {
   var found = List<Int>()
   var is_in_person = false
-  live version = Version { id: posting.id, revision: posting.revision }
-  live inspection = Inspection { found: @found, is_in_person: @is_in_person }
   live is_done = @is_in_person and posting.goods.contents.all(item => @found.has(item.id))
+
+  fn accept() {
+    version = Version { id: posting.id, revision: posting.revision }
+    inspection = Inspection { found: @found, is_in_person: @is_in_person }
+
+    // allow(unchecked-edit): A change clears the ticks, so they've just gone through this revision.
+    await Server.carrying.accept(Seen.of(version), inspection)
+  }
 
   fn tick(id: Int, is_found: Bool) {
     @found.retain(other => other != id)
     if is_found { @found.push(id) }
   }
 
-  <form
-    class="checklist"
-    data-never-store=""
-    on.submit={await Server.carrying.accept(Seen.of(@version), @inspection)}
-  >
+  <form class="checklist" data-never-store="" on.submit={await accept()}>
     <p class="muted">
       {translate(
         "You answer for everything in your bag. Open the parcel together, and tick each thing as you see it."

@@ -1,0 +1,42 @@
+// Tells a sender or a carrier when someone else cancels their acceptance. The parcel may still be
+// in a bag that no longer counts it, so an alert stays until it's dismissed.
+import server/backend { User }
+import ./access
+import ./access { Viewer }
+import ./account
+import ./parcel { Cancellation, Parcel, Reason }
+import ./state { State }
+
+pub data Alert { key parcel_id: Text, revision: Int, title: Text, by: Text, reason: Reason }
+
+// Tells the parcel's sender and its carrier, apart from whoever is canceling.
+pub fn report_cancellation(edit db: State, me: Viewer, id: Str, saved: Parcel, to_carrier: Reason) {
+  :accepted(carrier_id) = saved.status else return
+  row = Cancellation {
+    revision: saved.revision,
+    title: saved.title,
+    by_id: me.id,
+    reason: to_carrier,
+  }
+
+  if me.id != carrier_id { db.cancellations.put((carrier_id, id), row) }
+  if me.id != saved.sender_id {
+    db.cancellations.put((saved.sender_id, id), Cancellation { ..row, reason: :given_back })
+  }
+}
+
+export query mine(user: User, db: State) -> List<Alert> {
+  access.own_cancellations(db, access.viewer(user)).map((key, row) => Alert {
+    parcel_id: key.1,
+    revision: row.revision,
+    title: row.title,
+    by: account.name_of(db, row.by_id),
+    reason: row.reason,
+  })
+}
+
+// The revision keeps a late call from dismissing a newer alert about the same parcel.
+export mutation dismiss(user: User, edit db: State, parcel_id: Text, revision: Int) {
+  key = (access.viewer(user).id, parcel_id)
+  if db.cancellations.get(key)?.revision == revision { db.cancellations.remove(key) }
+}
