@@ -71,3 +71,4 @@ fieldset[name=code] { display: contents }
 .companion { display: flex; flex: 1 1 12rem; gap: 0.75rem; align-items: start }
 .companion > div { display: grid; gap: 0.15rem; justify-items: start; min-width: 0; overflow-wrap: anywhere }
 .companion small.row { display: flex; gap: 0 0.75rem }
+.stops { gap: 0.35rem }

@@ -36,16 +36,26 @@ pub fn bag_of(db: State, _me: Viewer, id: Str) -> Bag? {
   if db.disabled.has(id) { none } else { db.bags.get(id) }
 }
 
-// Everyone who has entered a trip.
-pub fn traveler_ids(db: State, _me: Viewer) -> List<Text> {
-  db.bags.all().keys().filter(id => not db.disabled.has(id))
+// By user id.
+pub fn all_bags(db: State, _me: Viewer) -> Map<Text, Bag> {
+  db.bags.all().to_map().filter((id, _) => not db.disabled.has(id))
 }
 
 // ## Parcels
-// The whole group may see every parcel.
+// The whole group may see every parcel, unless it's unplaced and its sender has been disabled.
+
+fn is_listed(db: State, saved: Parcel) -> Bool {
+  saved.status is not :unplaced or not db.disabled.has(saved.sender_id)
+}
 
 pub fn parcel(db: State, _me: Viewer, id: Str) -> Parcel {
-  db.parcels.get(id) else fail calls.not_found("That parcel has been withdrawn.")
+  if db.parcels.get(id) is some(saved) and is_listed(db, saved) { return saved }
+  fail calls.not_found("That parcel has been withdrawn.")
+}
+
+// By id, oldest first.
+pub fn all_parcels(db: State, _me: Viewer) -> Map<Text, Parcel> {
+  db.parcels.all().to_map().filter((_, saved) => is_listed(db, saved))
 }
 
 // By id, oldest first.

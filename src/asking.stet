@@ -45,7 +45,7 @@ export query candidates(user: User, now: Now, db: State, id: Text) -> List<Candi
   if not access.allowed_actions(db, me, saved, now).has(:see_candidates) { return [] }
 
   var found = List<Candidate>()
-  for companion_id in access.traveler_ids(db, me) {
+  for companion_id, _ in access.all_bags(db, me) {
     if companion_id == saved.sender_id { continue }
     next = candidate(db, me, id, saved, companion_id, now)
     if next.obstacle is none or next.standing is some(:asked) { found.push(next) }

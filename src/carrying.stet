@@ -4,8 +4,23 @@ import server/backend { Now, User }
 import ./access
 import ./alerts
 import ./matching
-import ./parcels { Version }
+import ./parcel { Pickup }
+import ./parcels { Posting, Version }
 import ./state { State }
+
+pub data Carried { posting: Posting, pickup: Pickup? }
+
+// The parcels in the user's bag, in the order that they come out.
+export query mine(user: User, now: Now, db: State) -> List<Carried> {
+  me = access.viewer(user)
+  own = access.own_bag(db, me) else return []
+  carried = own.cargo.map((id, _) => Carried {
+    posting: parcels.posting(db, id, access.parcel(db, me, id), now),
+    pickup: access.pickup(db, me, id),
+  })
+
+  carried.sorted_by(it => own.trip.last_leg_to(it.posting.goods.destination) else 0)
+}
 
 // What a carrier says they did with the parcel in front of them. `found` has items' ids.
 pub data Inspection { found: List<Int>, is_in_person: Bool }

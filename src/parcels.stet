@@ -30,6 +30,8 @@ pub data Posting {
   stage: Stage,
   sender: Text,
   carrier: Text?,
+  is_carrier_disabled: Bool,
+  has_offer: Bool,
 }
 
 // `actions` are those that the viewer may take.
@@ -52,6 +54,8 @@ pub fn posting(db: State, id: Str, saved: Parcel, now: Moment) -> Posting {
     stage: db.stage_of(saved, now),
     sender: account.name_of(db, saved.sender_id),
     carrier: saved.carrier_id().map(carrier_id => account.name_of(db, carrier_id)),
+    is_carrier_disabled: saved.status is :accepted(holder_id) and db.disabled.has(holder_id),
+    has_offer: saved.status is :unplaced and db.standings.all().under(id).values().has(:offered),
   }
 }
 

@@ -6,6 +6,7 @@ import ./account_mail
 import ./trips
 import ./alerts
 import ./asking
+import ./board
 import ./carrying
 import ./parcels
 import ./people
@@ -25,6 +26,7 @@ pub fn add(edit router: backend.Router) {
   trips.add_routes(edit router)
   alerts.add_routes(edit router)
   asking.add_routes(edit router)
+  board.add_routes(edit router)
   carrying.add_routes(edit router)
   parcels.add_routes(edit router)
   people.add_routes(edit router)

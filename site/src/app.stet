@@ -5,6 +5,7 @@ import messages { translate }
 import site
 import ./layout { Layout }
 import ./account_screen
+import ./board_screen
 import ./home_screen
 import ./parcel_form
 import ./parcel_screen

@@ -2,24 +2,30 @@
 import icons { Icon }
 import messages { translate }
 import ../../src/alerts
+import ../../src/board { Waiting }
+import ../../src/carrying { Carried }
 import ../../src/parcels { Posting }
 import ../../src/trips
 import ./alert_list { AlertList }
 import ./bag_card { BagCard }
 import ./layout { Shell }
-import ./parcel_parts { ParcelTag, StageBadge }
+import ./parcel_parts { ParcelTag, PickupLine, StageBadge, item_line }
 
 view HomeScreen() at "/" in Shell {
   live bag = await Server.trips.my_bag()
   live news = await Server.alerts.mine()
+  live waiting = await Server.board.waiting()
+  live carried = await Server.carrying.mine()
   live sending = await Server.parcels.mine()
 
   <title>{translate("My trip")}</title>
   <header><h1>{translate("My trip")}</h1></header>
   <AlertList news={@news}/>
+  <Requests asking={@waiting.filter(it => it.asks_me)}/>
   <div class="columns halves">
     if @bag is some(bag) { <BagCard bag={bag}/> } else { <NoTripYet/> }
     <div class="stack roomy">
+      <Carrying carried={@carried}/>
       <Sending postings={@sending}/>
     </div>
   </div>
@@ -38,6 +44,42 @@ view NoTripYet() {
   </div>
 }
 
+view Requests(asking: [Waiting]) {
+  if asking.is_empty() { return }
+  <div class="stack requests">
+    <h2>{translate("You've been asked to carry")}</h2>
+    <ul class="tags">
+      for request in asking key request.posting.id {
+        <ParcelTag posting={request.posting}>
+          if request.fits_my_bag {
+            <span class="badge warning">{translate("Meet and inspect it")}</span>
+          } else {
+            <span class="badge danger">{translate("Can't take it now")}</span>
+          }
+        </ParcelTag>
+      }
+    </ul>
+  </div>
+}
+
+// It has each parcel's contents, to show at check-in or at customs.
+view Carrying(carried: [Carried]) {
+  if carried.is_empty() { return }
+  <div class="stack carrying">
+    <h2>{translate("Parcels I'm carrying")}</h2>
+    <ul class="tags">
+      for entry in carried key entry.posting.id {
+        <ParcelTag posting={entry.posting}>
+          <small>{entry.posting.goods.contents.map(item_line).join(", ")}</small>
+          if entry.pickup is some(pickup) {
+            <PickupLine pickup={pickup} sender={entry.posting.sender}/>
+          }
+        </ParcelTag>
+      }
+    </ul>
+  </div>
+}
+
 view Sending(postings: [Posting]) {
   <div class="stack sending">
     <div class="row">
@@ -51,7 +93,13 @@ view Sending(postings: [Posting]) {
     }
     <ul class="tags">
       for posting in postings {
-        <ParcelTag posting={posting}><StageBadge posting={posting}/></ParcelTag>
+        <ParcelTag posting={posting}>
+          if posting.has_offer {
+            <span class="badge primary">{translate("Someone has offered")}</span>
+          } else {
+            <StageBadge posting={posting}/>
+          }
+        </ParcelTag>
       }
     </ul>
   </div>

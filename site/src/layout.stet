@@ -36,6 +36,7 @@ pub view Shell(children: view()) in Layout {
       <a class="brand" href="/"><Icon name={icons.luggage}/>"Spare Kilos"</a>
       <nav>
         <NavLink section=""><Icon name={icons.plane}/>{translate("My trip")}</NavLink>
+        <NavLink section="board"><Icon name={icons.tags}/>{translate("Board")}</NavLink>
         if @is_leader {
           <NavLink section="people"><Icon name={icons.users}/>{translate("People")}</NavLink>
         }

@@ -11,6 +11,7 @@ table Say                         | text: Literal? {
   accepted(name: Text)            | `Accepted by {name}`
   on_its_way(name: Text)          | `On its way with {name}`
   handed_over(name: Text)         | `Handed over by {name}`
+  disabled(name: Text)            | `{name} is no longer in the group`
   sent_to(name: Text, city: Text) | `From {name} to {city}`
   banned(items: Text)             | `Airlines usually ban this from checked bags: {items}.`
 }
@@ -40,6 +41,7 @@ pub view StageBadge(posting: Posting) {
   carrier = posting.carrier else ""
 
   match posting.stage {
+    _ if posting.is_carrier_disabled => <span class="badge danger">{say(:disabled(carrier))}</span>
     :unplaced => <span class="badge warning">{translate("Needs a carrier")}</span>
     :accepted => <span class="badge success">{say(:accepted(carrier))}</span>
     :on_its_way => <span class="badge primary">{say(:on_its_way(carrier))}</span>

@@ -1,0 +1,95 @@
+import test_tabs { css }
+import server/scenarios { wait }
+import ../share/trip { Trip }
+import ./carrying { accepting }
+import ./group { Group, sample_group }
+import ./main { play }
+import ./people { id_of, pilgrim }
+import ./samples { march, to_makassar }
+import ./trips { set_trip }
+import ./asking
+
+with scenarios
+
+test "the board has each unplaced parcel, those that fit first, and each bag's room"
+    with test_tabs {
+  play(() => {
+    tab = sample_group().budi.open_tab("/board")
+    expect tab.texts(css(".tag a")) == ["Gifts for Mother", "Chocolates", "Carpet", "Abayas"]
+    expect tab.texts(css(".tag-stub span")) == ["2 kg", "2.5 kg", "8 kg", "1.5 kg"]
+    expect tab.count(css(".tag .badge")) == 2
+    expect tab.texts(css(".spaces strong")) == ["Hasan", "Budi", "Siti", "Dewi"]
+    expect tab.texts(css(".spaces .badge"))
+      == ["Jakarta 9 kg", "Jakarta 6.5 kg", "Makassar 2.5 kg", "Jakarta 6 kg", "Surabaya 4 kg"]
+
+    tab.type("Airport", "Makassar (UPG)")
+    expect tab.texts(css(".tag a")) == ["Gifts for Mother", "Carpet"]
+    expect tab.texts(css(".spaces strong")) == ["Budi"]
+  })
+}
+
+test "an empty board says so" with test_tabs {
+  play(() => {
+    expect pilgrim("Siti").open_tab("/board").texts(css(".empty"))
+      == ["No parcel is waiting for a carrier.", "Nobody is offering room at the moment."]
+  })
+}
+
+test "a bag comes off the board when its pilgrim stops offering, or leaves" {
+  play(() => {
+    Group { siti, budi, .. } = sample_group()
+    set_trip(siti, Trip { ..to_makassar(24), is_offering: false })
+    set_trip(budi, Trip { ..to_makassar(14), leaves_on: march(1) })
+    wait(10h)
+    expect siti.send(Server.board.spaces()).map(it => it.companion.name) == ["Hasan", "Dewi"]
+  })
+}
+
+test "a disabled sender's parcels can't be taken, and a disabled carrier is flagged"
+    with test_tabs {
+  play(() => {
+    Group { hasan, siti, budi, .. } = sample_group()
+    late = accepting(budi, budi.send(Server.board.waiting())[0].posting.id)
+    carried_id = budi.send(Server.carrying.mine())[0].posting.id
+    hasan.send(Server.people.set_disabled(id_of(hasan, "Siti"), true))
+    expect budi.send(Server.board.waiting()).map(it => it.posting.title) == ["Chocolates", "Abayas"]
+    expect budi.send(late) fails e and e.kind is :not_found
+
+    hasan.send(Server.people.set_disabled(id_of(hasan, "Budi"), true))
+    expect hasan.open_tab("/parcels/{carried_id}").is_visible("Budi is no longer in the group")
+  })
+}
+
+test "a carrier's first screen has their requests, their load and what they carry" with test_tabs {
+  play(() => {
+    tab = sample_group().budi.open_tab("/")
+    expect tab.texts(css(".requests .tag-body > a")) == ["Gifts for Mother"]
+    expect tab.texts(css(".legend span")) == [
+      "Bag 14 kg", "Parcels 9.5 kg", "Limit 30 kg", "Bag 14 kg", "Parcels 3.5 kg", "Limit 20 kg",
+    ]
+    expect tab.attribute(css(".legs li:last-child .gauge .own"), "style")?.contains("70%") == true
+    expect tab.attribute(css(".legs li:last-child .gauge .carried"), "style")?.contains("17%")
+      == true
+    expect tab.texts(css(".rooms dd")) == ["6.5 kg", "2.5 kg"]
+    expect tab.texts(css(".carrying .tag-body > a")) == ["Prayer mats", "Dates for the neighbors"]
+    expect tab.has_text(css(".carrying"), "3 × Box of Ajwa dates, 1 × Prayer mat")
+  })
+}
+
+test "a sender's first screen has each of their parcels, newest first" with test_tabs {
+  play(() => {
+    tab = sample_group().siti.open_tab("/")
+    expect tab.texts(css(".sending .tag a"))
+      == ["Carpet", "Gifts for Mother", "Dates for the neighbors"]
+    expect tab.texts(css(".sending .badge"))
+      == ["Needs a carrier", "Needs a carrier", "Accepted by Budi"]
+  })
+}
+
+test "a sender's first screen shows an offer" with test_tabs {
+  play(() => {
+    Group { siti, dewi, .. } = sample_group()
+    dewi.send(Server.asking.offer(parcels.post_gifts(siti, "Perfume", 1, :sub)))
+    expect siti.open_tab("/").texts(css(".sending .badge.primary")) == ["Someone has offered"]
+  })
+}

@@ -1,0 +1,43 @@
+// A whole group, for the tests that read a screen's figures, and for screenshots.
+import calls { Edit }
+import server/scenarios { TestClient }
+import ../share/contact { Contact }
+import ./asking { traveler }
+import ./carrying { place }
+import ./parcels { post_gifts }
+import ./people { invited, pilgrim }
+import ./samples { flight, to_makassar, trip_by }
+import ./trips { set_trip }
+import ./account
+
+pub data Group { hasan: TestClient, siti: TestClient, budi: TestClient, dewi: TestClient }
+
+// Hasan is the leader. After Budi's two parcels, this is the room that's left:
+//
+//     Hasan  Jakarta 9
+//     Budi   Jakarta 6.5, Makassar 2.5
+//     Siti   Jakarta 6, and she's 4 over to Makassar
+//     Dewi   Surabaya 4, checked through Jakarta
+//     Agus   2 over
+//     Nur    no trip
+pub fn sample_group() -> Group {
+  (hasan, _) = invited("Hasan", :leader)
+  set_trip(hasan, trip_by(21, [flight(:cgk, 30)]))
+  (siti, _) = traveler("Siti", to_makassar(24))
+  budi = traveler("Budi", to_makassar(14))
+  (dewi, _) = traveler("Dewi", trip_by(16, [flight(:cgk, 30, false), flight(:sub, 20)]))
+  (agus, _) = traveler("Agus", trip_by(27, [flight(:doh, 25, false), flight(:cgk, 30)]))
+  nur = pilgrim("Nur")
+  for i, member in [copy siti, copy budi.0, copy hasan] {
+    contact = Contact { room: "Hotel Al Safwah, room 41{i}", phone: "0812 555 010{i}" }
+    _ = member.send(Server.account.set_contact(Edit.of(Contact {}, contact)))
+  }
+
+  place(siti, post_gifts(siti, "Dates for the neighbors", 3.5, :upg), budi)
+  place(agus, post_gifts(agus, "Prayer mats", 6, :cgk), budi)
+  siti.send(Server.asking.ask(post_gifts(siti, "Gifts for Mother", 2, :upg), budi.1))
+  _ = post_gifts(siti, "Carpet", 8, :upg)
+  _ = post_gifts(agus, "Chocolates", 2.5, :cgk)
+  _ = post_gifts(nur, "Abayas", 1.5, :pdg)
+  Group { hasan, siti, budi: budi.0, dewi }
+}
