@@ -23,6 +23,12 @@ pub fn viewer(user: User) -> Viewer {
   Viewer { id: user.id, is_leader: user.role >= Role.leader.rank() }
 }
 
+pub fn leader(user: User) -> Viewer {
+  me = viewer(user)
+  if not me.is_leader { fail forbidden("Only the group's leaders can see this.") }
+  me
+}
+
 pub fn contact_of(db: State, _me: Viewer, id: Str) -> Contact {
   db.profiles.get(id)?.contact else Contact {}
 }

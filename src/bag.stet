@@ -48,6 +48,13 @@ pub fn Bag.spare_on(self, leg: Int) -> Kilos {
   @trip.allowance_left(leg) - carried_on(@trip, @cargo, leg)
 }
 
+pub fn Bag.least_spare(self) -> Kilos {
+  var least = @spare_on(0)
+  for leg in 1..@trip.flights.size { least = min(least, @spare_on(leg)) }
+
+  least
+}
+
 // The heaviest parcel that this bag could still take to `destination`. It's none if the bag isn't
 // collected there.
 pub fn Bag.room_to(self, destination: Airport) -> Kilos? {

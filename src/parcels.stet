@@ -1,5 +1,6 @@
 // Posting, editing and withdrawing parcels, and how they're shown.
 import calls { Edit, Seen }
+import fields
 import server/backend { Now, Tx, User }
 import server/private_rows { Private }
 import ../share/goods { Goods }
@@ -27,12 +28,15 @@ pub data Posting {
   revision: Int,
   title: Text,
   goods: Goods,
+  going_to: Text,  // The destination in words, for a table to search.
   stage: Stage,
   sender: Text,
   carrier: Text?,
   is_carrier_disabled: Bool,
   has_offer: Bool,
 }
+
+pub Posting is fields.Fields
 
 // `actions` are those that the viewer may take.
 pub data ParcelPage {
@@ -51,6 +55,7 @@ pub fn posting(db: State, id: Str, saved: Parcel, now: Moment) -> Posting {
     revision: saved.revision,
     title: saved.title,
     goods: saved.goods,
+    going_to: saved.goods.destination.label(),
     stage: db.stage_of(saved, now),
     sender: account.name_of(db, saved.sender_id),
     carrier: saved.carrier_id().map(carrier_id => account.name_of(db, carrier_id)),

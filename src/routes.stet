@@ -8,6 +8,7 @@ import ./alerts
 import ./asking
 import ./board
 import ./carrying
+import ./overview
 import ./parcels
 import ./people
 import ./reset
@@ -28,6 +29,7 @@ pub fn add(edit router: backend.Router) {
   asking.add_routes(edit router)
   board.add_routes(edit router)
   carrying.add_routes(edit router)
+  overview.add_routes(edit router)
   parcels.add_routes(edit router)
   people.add_routes(edit router)
   reset.add_routes(edit router)

@@ -7,6 +7,7 @@ import ./layout { Layout }
 import ./account_screen
 import ./board_screen
 import ./home_screen
+import ./overview_screen
 import ./parcel_form
 import ./parcel_screen
 import ./people_screen

@@ -59,11 +59,7 @@ view Leg(route: Trip, leg: Int, load: Load) {
   <li>
     <div class="row">
       <h3>{route.start_of(leg).city} <Icon name={icons.move_right}/> {flight.to.city}</h3>
-      if load.spare < 0 {
-        <span class="badge danger end">{say(:over(kg(-load.spare)))}</span>
-      } else {
-        <span class="badge success end">{say(:spare(kg(load.spare)))}</span>
-      }
+      <span class="end"><SpareBadge spare={load.spare}/></span>
     </div>
     <p class="muted">
       {say(:lands(flight.number, day(flight.lands_on)))} " · "
@@ -75,6 +71,14 @@ view Leg(route: Trip, leg: Int, load: Load) {
     </p>
     <Gauge own={route.bag_weight} carried={load.carried} limit={flight.limit}/>
   </li>
+}
+
+pub view SpareBadge(spare: Kilos) {
+  if spare < 0 {
+    <span class="badge danger">{say(:over(kg(-spare)))}</span>
+  } else {
+    <span class="badge success">{say(:spare(kg(spare)))}</span>
+  }
 }
 
 // The bar's whole width is the limit, or the bag's weight if that's more.

@@ -38,6 +38,9 @@ pub view Shell(children: view()) in Layout {
         <NavLink section=""><Icon name={icons.plane}/>{translate("My trip")}</NavLink>
         <NavLink section="board"><Icon name={icons.tags}/>{translate("Board")}</NavLink>
         if @is_leader {
+          <NavLink section="overview">
+            <Icon name={icons.clipboard_list}/>{translate("Overview")}
+          </NavLink>
           <NavLink section="people"><Icon name={icons.users}/>{translate("People")}</NavLink>
         }
       </nav>

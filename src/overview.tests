@@ -1,0 +1,76 @@
+import test_tabs { BrowserTab, css }
+import server/scenarios { TestClient, anonymous, wait }
+import ./account { signed_in }
+import ./group { Group, sample_group }
+import ./main { play }
+import ./people { id_of, pilgrim }
+import ./samples { to_makassar }
+import ./trips { set_trip }
+
+with scenarios
+
+fn column(tab: BrowserTab, number: Int) -> List<Text> {
+  tab.texts(css("tbody tr > :nth-child({number})"))
+}
+
+test "the leader sees what's unplaced and why, what's placed, and each bag" with test_tabs {
+  play(() => {
+    tab = sample_group().hasan.open_tab("/overview")
+    expect tab.texts(css(".stats dd"))
+      == ["14 kg", "4 parcels", "9.5 kg", "2 parcels", "2", "of 7 pilgrims", "2", "of 7 pilgrims"]
+    expect column(tab, 1) == ["Abayas", "Carpet", "Chocolates", "Gifts for Mother"]
+    expect column(tab, 4) == ["1.5 kg", "8 kg", "2.5 kg", "2 kg"]
+    expect column(tab, 5) == ["0", "0", "3", "1"]
+    expect column(tab, 6) == [
+      "Nobody offers to go there",
+      "Too heavy for any bag",
+      "Sender needs to ask",
+      "Waiting for inspection",
+    ]
+    tab.type(css("[type=search]"), "makassar")
+    wait(1s)
+    expect column(tab, 1) == ["Carpet", "Gifts for Mother"]
+
+    tab.click("Placed parcels")
+    expect column(tab, 2) == ["Siti", "Agus"]
+      and column(tab, 3) == ["Makassar (UPG)", "Jakarta (CGK)"]
+
+    tab.click("Bags")
+    expect column(tab, 1) == ["Siti", "Agus", "Budi", "Dewi", "Hasan", "Admin", "Nur"]
+    expect column(tab, 4)[2] == "14 kg" and column(tab, 5)[2] == "9.5 kg"
+    expect column(tab, 6)[..5]
+      == ["4 kg over", "2 kg over", "2.5 kg spare", "4 kg spare", "9 kg spare"]
+  })
+}
+
+test "a new group's overview is empty" with test_tabs {
+  play(() => {
+    tab = signed_in("admin").open_tab("/overview")
+    expect tab.texts(css(".stats dd"))[..2] == ["0 kg", "0 parcels"]
+    expect tab.is_visible("No parcel is waiting for a carrier.")
+  })
+}
+
+fn holdup_of(leader: TestClient, title: Str) -> Holdup? {
+  leader.send(Server.overview.placement()).unplaced
+    .first_where(it => it.posting.title == title)?.holdup
+}
+
+test "a parcel doesn't count on a companion who has run out of room, or has been disabled" {
+  play(() => {
+    Group { hasan, budi, .. } = sample_group()
+    set_trip(budi, to_makassar(16))
+    expect holdup_of(hasan, "Gifts for Mother") is some(:no_room)
+    hasan.send(Server.people.set_disabled(id_of(hasan, "Budi"), true))
+    expect holdup_of(hasan, "Prayer mats") is some(:carrier_disabled)
+  })
+}
+
+test "only a leader gets the overview" {
+  play(() => {
+    siti = pilgrim("Siti")
+    expect siti.send(Server.overview.placement()) fails e and e.kind is :forbidden
+    expect siti.send(Server.overview.travelers()) fails e and e.kind is :forbidden
+    expect anonymous().send(Server.overview.placement()) fails e and e.kind is :signed_out
+  })
+}
