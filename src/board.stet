@@ -15,7 +15,7 @@ export query waiting(user: User, now: Now, db: State) -> List<Waiting> {
   own = access.own_bag(db, me)
   unplaced = access.all_parcels(db, me).filter((_, saved) => saved.status is :unplaced)
   unplaced.map((id, saved) => Waiting {
-    posting: parcels.posting(db, id, saved, now),
+    posting: parcels.posting(db, me, id, saved, now),
     fits_my_bag: saved.sender_id != me.id and matching.obstacle(own, saved.cargo(), now) is none,
     asks_me: db.standings.get((id, me.id)) is some(:asked),
   })

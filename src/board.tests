@@ -86,10 +86,12 @@ test "a sender's first screen has each of their parcels, newest first" with test
   })
 }
 
-test "a sender's first screen shows an offer" with test_tabs {
+test "a sender's first screen shows an offer, for as long as it holds" with test_tabs {
   play(() => {
     Group { siti, dewi, .. } = sample_group()
     dewi.send(Server.asking.offer(parcels.post_gifts(siti, "Perfume", 1, :sub)))
     expect siti.open_tab("/").texts(css(".sending .badge.primary")) == ["Someone has offered"]
+    set_trip(dewi, to_makassar(10))
+    expect not siti.send(Server.parcels.mine())[0].has_offer
   })
 }

@@ -6,14 +6,20 @@ import ../share/kilos { Kilos }
 import ./access
 import ./account
 import ./bag { Bag }
-import ./matching
-import ./parcel { Parcel }
+import ./matching { Obstacle }
+import ./parcel { Parcel, Standing }
 import ./parcels { Posting }
 import ./roles { Role }
 import ./state { database, State }
 
 // Why a parcel has no carrier that it can rely on. Those that most need the leader come first.
-pub type Holdup = carrier_disabled | nobody_going | no_room | nobody_asked | awaiting_inspection
+pub type Holdup =
+  | carrier_disabled
+  | nobody_going
+  | no_room
+  | all_declined
+  | nobody_asked
+  | awaiting_inspection
 
 // `fits` is how many companions could take it.
 pub data Unplaced { posting: Posting, holdup: Holdup, fits: Int }
@@ -27,7 +33,7 @@ export query placement(user: User, now: Now, db: State) -> Placement {
   bags = access.all_bags(db, me)
   var found = Placement {}
   for id, saved in access.all_parcels(db, me) {
-    posting = parcels.posting(db, id, saved, now)
+    posting = parcels.posting(db, me, id, saved, now)
     if saved.status is :unplaced {
       (holdup, fits) = diagnose(db, bags, id, saved, now)
       found.unplaced.push(Unplaced { posting, holdup, fits })
@@ -43,27 +49,24 @@ export query placement(user: User, now: Now, db: State) -> Placement {
 
 // The holdup is as far as the parcel has got with any companion.
 fn diagnose(db: State, bags: Map<Text, Bag>, id: Str, saved: Parcel, now: Moment) -> (Holdup, Int) {
-  var fits = 0, is_asked = false, is_too_heavy = false
+  var furthest = Holdup.nobody_going, fits = 0
   for owner_id, bag in bags {
     if owner_id == saved.sender_id { continue }
-    match matching.obstacle(bag, saved.cargo(), now) {
-      none => {
-        fits += 1
-        if db.standings.get((id, owner_id)) is some(:asked) { is_asked = true }
-      }
-      some(:too_heavy(_)) => is_too_heavy = true
-      else => {}
-    }
+    obstacle = matching.obstacle(bag, saved.cargo(), now)
+    if obstacle is none { fits += 1 }
+    holdup = holdup_with(obstacle, db.standings.get((id, owner_id)))
+    if Int(holdup) > Int(furthest) { furthest = holdup }
   }
 
-  (holdup_for(is_asked, fits > 0, is_too_heavy), fits)
+  (furthest, fits)
 }
 
-table holdup_for(is_asked: Bool, fits_someone: Bool, is_too_heavy: Bool) -> Holdup {
-  true | _    | _    => :awaiting_inspection
-  _    | true | _    => :nobody_asked
-  _    | _    | true => :no_room
-  _    | _    | _    => :nobody_going
+table holdup_with(obstacle: Obstacle?, standing: Standing?) -> Holdup {
+  none                | some(:asked)    => :awaiting_inspection
+  none                | some(:declined) => :all_declined
+  none                | _               => :nobody_asked
+  some(:too_heavy(_)) | _               => :no_room
+  _                   | _               => :nobody_going
 }
 
 // The optionals are none until they've entered a trip. `spare` is on their tightest flight.

@@ -6,6 +6,8 @@ import ./main { play }
 import ./people { id_of, pilgrim }
 import ./samples { to_makassar }
 import ./trips { set_trip }
+import ./asking
+import ./board
 
 with scenarios
 
@@ -56,9 +58,11 @@ fn holdup_of(leader: TestClient, title: Str) -> Holdup? {
     .first_where(it => it.posting.title == title)?.holdup
 }
 
-test "a parcel doesn't count on a companion who has run out of room, or has been disabled" {
+test "a parcel doesn't count on a companion who said no, ran out of room or was disabled" {
   play(() => {
     Group { hasan, budi, .. } = sample_group()
+    budi.send(Server.asking.decline(budi.send(Server.board.waiting())[0].posting.id))
+    expect holdup_of(hasan, "Gifts for Mother") is some(:all_declined)
     set_trip(budi, to_makassar(16))
     expect holdup_of(hasan, "Gifts for Mother") is some(:no_room)
     hasan.send(Server.people.set_disabled(id_of(hasan, "Budi"), true))

@@ -10,6 +10,7 @@ import ./account
 import ./alerts
 import ./bag { Stop }
 import ./companions { Companion, companion }
+import ./matching
 import ./parcel { Hidden, Parcel, Pickup, Stage, Title }
 import ./state { State }
 
@@ -49,7 +50,7 @@ pub data ParcelPage {
   arrival: Stop?,
 }
 
-pub fn posting(db: State, id: Str, saved: Parcel, now: Moment) -> Posting {
+pub fn posting(db: State, me: Viewer, id: Str, saved: Parcel, now: Moment) -> Posting {
   Posting {
     id,
     revision: saved.revision,
@@ -60,8 +61,15 @@ pub fn posting(db: State, id: Str, saved: Parcel, now: Moment) -> Posting {
     sender: account.name_of(db, saved.sender_id),
     carrier: saved.carrier_id().map(carrier_id => account.name_of(db, carrier_id)),
     is_carrier_disabled: saved.status is :accepted(holder_id) and db.disabled.has(holder_id),
-    has_offer: saved.status is :unplaced and db.standings.all().under(id).values().has(:offered),
+    has_offer: saved.status is :unplaced and has_offer(db, me, id, saved, now),
   }
+}
+
+// An offer only counts while whoever made it can still take the parcel.
+fn has_offer(db: State, me: Viewer, id: Str, saved: Parcel, now: Moment) -> Bool {
+  db.standings.all().under(id).to_map().any(((_, companion_id), standing) => {
+    standing is :offered and matching.obstacle(access.bag_of(db, me, companion_id), saved.cargo(), now) is none
+  })
 }
 
 // Returns the parcel if the viewer may take this action, and it's still as they saw it.
@@ -80,15 +88,16 @@ pub fn decided_on(
 
 // The newest come first.
 export query mine(user: User, now: Now, db: State) -> List<Posting> {
-  own = access.own_parcels(db, access.viewer(user))
-  own.map((id, saved) => posting(db, id, saved, now)).reversed()
+  me = access.viewer(user)
+  own = access.own_parcels(db, me)
+  own.map((id, saved) => posting(db, me, id, saved, now)).reversed()
 }
 
 export query one(user: User, now: Now, db: State, id: Text) -> ParcelPage {
   me = access.viewer(user)
   saved = access.parcel(db, me, id)
   ParcelPage {
-    posting: posting(db, id, saved, now),
+    posting: posting(db, me, id, saved, now),
     part: access.part_in(saved, me),
     actions: access.allowed_actions(db, me, saved, now),
     pickup: access.pickup(db, me, id),

@@ -41,6 +41,7 @@ view HoldupBadge(holdup: Holdup) {
     :carrier_disabled => <span class="badge danger">{translate("Its carrier is disabled")}</span>
     :nobody_going => <span class="badge danger">{translate("Nobody offers to go there")}</span>
     :no_room => <span class="badge danger">{translate("Too heavy for any bag")}</span>
+    :all_declined => <span class="badge danger">{translate("Everyone with room said no")}</span>
     :nobody_asked => <span class="badge warning">{translate("Sender needs to ask")}</span>
     :awaiting_inspection => <span class="badge">{translate("Waiting for inspection")}</span>
   }
