@@ -43,6 +43,8 @@ fieldset[name=code] { display: contents }
 .editor { width: 100%; max-width: 44rem; margin-inline: auto }
 .fields { display: grid; grid-template-columns: repeat(auto-fill, minmax(12rem, 1fr)); gap: 1rem }
 .fields.pairs { grid-template-columns: repeat(auto-fill, minmax(15rem, 1fr)) }
+.route { display: grid; gap: 0.15rem; align-content: start; padding: 0.75rem 1rem; border: 1px solid var(--border); border-radius: var(--radius); background: var(--muted); text-align: start }
+.route:hover { border-color: var(--primary) }
 .item-fields { display: grid; grid-template-columns: 5rem 1fr auto; gap: 0.5rem; align-items: start }
 .item-fields input { width: 100% }
 

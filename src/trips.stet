@@ -2,7 +2,7 @@
 import calls { CallError, Edit }
 import server/backend { Now, User }
 import ../share/kilos { Kilos }
-import ../share/trip { Trip }
+import ../share/trip { Flight, Trip }
 import ./access
 import ./bag
 import ./bag { Bag, Cargo, Misfit, Stop }
@@ -24,6 +24,34 @@ export query my_bag(user: User, now: Now, db: State) -> OwnBag? {
   })
 
   OwnBag { trip: own.trip, has_left: own.trip.has_left(now), loads, stops: own.stops() }
+}
+
+// A trip without its bag, and the number of pilgrims who have entered it.
+pub data Route { template: Trip, pilgrims: Int }
+
+const max_routes = 4
+
+// Most of a group flies together, so a newcomer can start from the commonest routes.
+export query common_routes(user: User, now: Now, db: State) -> List<Route> {
+  var routes = List<Route>()
+  for _, other in access.all_bags(db, access.viewer(user)) {
+    if other.trip.has_left(now) { continue }
+    template = without_bag(other.trip)
+    if routes.find_where(route => route.template == template) is some(at) {
+      routes[at].pilgrims += 1
+    } else {
+      routes.push(Route { template, pilgrims: 1 })
+    }
+  }
+
+  routes.sort_by(route => -route.pilgrims)
+  routes.truncate(max_routes)
+  routes
+}
+
+fn without_bag(entered: Trip) -> Trip {
+  flights = List.filled_by(entered.flights.size, leg => Flight { ..entered.flights[leg], id: leg })
+  Trip { ..entered, bag_weight: 0, is_offering: true, flights }
 }
 
 // The edit begins from none if this is their first trip.

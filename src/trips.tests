@@ -96,3 +96,19 @@ test "an airport that was typed over, and not picked, stops the form" with test_
       and tab.texts(css(".field-error")) == ["Choose one of the options."]
   })
 }
+
+test "a newcomer starts from the commonest route, and adds only their own weight" with test_tabs {
+  play(() => {
+    set_trip(pilgrim("Agus"), trip_by(18, [flight(:sub, 30)]))
+    set_trip(pilgrim("Budi"), to_makassar(12))
+    set_trip(pilgrim("Dewi"), to_makassar(13))
+    siti = pilgrim("Siti")
+    tab = siti.open_tab("/trip")
+    expect tab.texts(css(".route strong")) == ["Jeddah → Jakarta → Makassar", "Jeddah → Surabaya"]
+    tab.type("My bag weighs", "19")
+    tab.click(css(".route:first-child"))
+    tab.click("Save my trip")
+    saved = siti.send(Server.trips.mine()) else never
+    expect saved.bag_weight == 19 and without_bag(saved) == without_bag(to_makassar(0))
+  })
+}

@@ -5,9 +5,10 @@ import messages { translate }
 import router
 import ../../share/airports { Airport }
 import ../../share/trip { Flight, Trip, max_flights }
-import ../../src/trips
+import ../../src/trips { Route }
 import ./form_fields { AirportField, KilosField }
 import ./layout { Field, Shell }
+import ./words { day }
 
 table Say             | text: Literal? {
   flight(number: Int) | `Flight {number}`
@@ -20,12 +21,20 @@ const saudi_airports: List<Airport> = Airport.all.filter(it => it.region is :sau
 
 view TripScreen() at "/trip" in Shell {
   live saved = await Server.trips.mine()
+  live routes = await Server.trips.common_routes()
   var draft = Draft.of(@saved).preset((edit new) => {
     if @saved is none {
       new.switch(true)
       new.flights.add().id.set(0)
     }
   })
+
+  fn start_from(template: Trip) {
+    @draft.origin.set(template.origin)
+    @draft.leaves_on.set(template.leaves_on)
+    @draft.leaves_at.set(template.leaves_at)
+    @draft.flights.set(template.flights)
+  }
 
   <title>{translate("My bag and flights")}</title>
   <form
@@ -53,6 +62,9 @@ view TripScreen() at "/trip" in Shell {
         {translate("Offer my spare kilos to the group")}
       </label>
     </div>
+    if @saved is none and not @routes.is_empty() {
+      <CommonRoutes routes={@routes} on.pick={start_from(value)}/>
+    }
     <div class="card stack">
       <h2>{translate("Departure")}</h2>
       <div class="fields">
@@ -93,6 +105,25 @@ view TripScreen() at "/trip" in Shell {
       <button type="button" class="ghost" on.click={router.push("/")}>{translate("Cancel")}</button>
     </footer>
   </form>
+}
+
+view CommonRoutes(routes: [Route], on.pick: Trip) {
+  <div class="card stack">
+    <h2>{translate("Flying with the others?")}</h2>
+    <p class="muted">
+      {translate("Start from their flights, and then check each limit against your own ticket.")}
+    </p>
+    <div class="fields pairs">
+      for i, route in routes key i {
+        cities = route.template.flights.map(it => Text(it.to.city)).join(" → ")
+        numbers = route.template.flights.map(it => Text(it.number)).join(", ")
+        <button type="button" class="plain route" on.click={on.pick(route.template)}>
+          <strong>"{route.template.origin.city} → {cities}"</strong>
+          <small>"{day(route.template.leaves_on)} · {numbers}"</small>
+        </button>
+      }
+    </div>
+  </div>
 }
 
 view FlightFields(edit flight: Draft<Flight>, is_last: Bool) {
