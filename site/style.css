@@ -12,16 +12,17 @@
   --deep-green: #0a4535;
 }
 
-.shell > main { max-width: 68rem }
 .own-name { max-width: 12rem; overflow: hidden; text-overflow: ellipsis; white-space: nowrap }
 .columns { align-items: start }
 .roomy { gap: 2rem }
-.halves { --column-width: 22rem }
+.halves { --column-width: 22rem; gap: 2rem }
+.halves .empty { max-width: none; margin: 0; border: 2px dashed var(--border); border-radius: var(--radius) }
 
 /* Signing in */
 .welcome { display: grid; align-items: center; gap: 1.5rem; padding-block-end: 2rem }
 .pitch { display: grid; align-content: center; gap: 1rem; padding: 2rem 1.5rem; color: #f8f3e6; background: var(--deep-green) }
 .pitch > svg { width: 3rem; height: 3rem; color: #e6b24a }
+.pitch > * { margin: 0 }
 .pitch h1 { font-size: clamp(2rem, 4.5vw, 3.5rem); line-height: 1.1 }
 .pitch p { font-size: 1.2rem }
 .pitch ol { display: grid; gap: 0.5rem; margin: 0 }
@@ -49,7 +50,7 @@ fieldset[name=code] { display: contents }
 .item-fields input { width: 100% }
 
 /* Parcels, which are drawn as luggage tags */
-.tags { display: grid; grid-template-columns: repeat(auto-fill, minmax(min(19rem, 100%), 1fr)); gap: 0.75rem; margin: 0; padding: 0 }
+.tags { display: grid; grid-template-columns: repeat(auto-fill, minmax(min(24rem, 100%), 1fr)); gap: 0.75rem 2rem; margin: 0; padding: 0 }
 .tag { position: relative; display: flex; border: 1px solid var(--border); border-radius: 1.5rem var(--radius) var(--radius) 1.5rem; background: var(--card); overflow: hidden; break-inside: avoid }
 .tag:hover, .tag:focus-within { border-color: var(--gold) }
 .tag-stub {
@@ -62,6 +63,7 @@ fieldset[name=code] { display: contents }
 .tag-body > a { color: inherit; font-weight: 600; text-decoration: none }
 .tag-body > a::after { content: ""; position: absolute; inset: 0 }
 .tag .badge { white-space: normal }
+.pickup svg { display: inline; margin-inline-end: 0.4rem; vertical-align: -0.15em }
 .pickup a { position: relative; white-space: nowrap }
 
 .parcel-label { border-block-start: 4px solid var(--gold); overflow-wrap: anywhere }
@@ -70,7 +72,9 @@ fieldset[name=code] { display: contents }
 .parcel-label dd { margin: 0; font-size: 2.25rem; font-weight: 700; line-height: 1.15 }
 
 /* Companions */
-.companion { display: flex; flex: 1 1 12rem; gap: 0.75rem; align-items: start }
+.people > li { align-items: center; gap: 0.75rem }
+li > .companion { flex: 1 1 10rem }
+.companion { display: flex; gap: 0.75rem; align-items: start }
 .companion > div { display: grid; gap: 0.15rem; justify-items: start; min-width: 0; overflow-wrap: anywhere }
 .companion small.row { display: flex; gap: 0 0.75rem }
 .stops { gap: 0.35rem }

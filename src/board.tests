@@ -63,6 +63,7 @@ test "a disabled sender's parcels can't be taken, and a disabled carrier is flag
 test "a carrier's first screen has their requests, their load and what they carry" with test_tabs {
   play(() => {
     tab = sample_group().budi.open_tab("/")
+    expect tab.is_visible("2 parcels fit your bag")
     expect tab.texts(css(".requests .tag-body > a")) == ["Gifts for Mother"]
     expect tab.texts(css(".legend span")) == [
       "Bag 14 kg", "Parcels 9.5 kg", "Limit 30 kg", "Bag 14 kg", "Parcels 3.5 kg", "Limit 20 kg",

@@ -12,7 +12,7 @@ pub view KilosField(label: Str, ...input) {
       {label}
       <span class="input">
         <input type="number" step="0.1" inputmode="decimal" aria-label={label} required .../>
-        "kg"
+        <span>"kg"</span>
       </span>
     </label>
   </div>

@@ -1,6 +1,7 @@
 // The first screen has a pilgrim's own bag and parcels, and whatever is waiting for their answer.
 import icons { Icon }
 import messages { translate }
+import ../../src/account
 import ../../src/alerts
 import ../../src/board { Waiting }
 import ../../src/carrying { Carried }
@@ -11,15 +12,35 @@ import ./bag_card { BagCard }
 import ./layout { Shell }
 import ./parcel_parts { ParcelTag, PickupLine, StageBadge, item_line }
 
+table Say             | text: Literal? {
+  fitting(count: Int) | `{count, plural, one {# parcel fits} other {# parcels fit}} your bag`
+}
+
+Say is translated
+
 view HomeScreen() at "/" in Shell {
   live bag = await Server.trips.my_bag()
+  live contact = await Server.account.my_contact()
   live news = await Server.alerts.mine()
   live waiting = await Server.board.waiting()
   live carried = await Server.carrying.mine()
   live sending = await Server.parcels.mine()
+  live fitting = @waiting.count(it => it.fits_my_bag)
 
   <title>{translate("My trip")}</title>
-  <header><h1>{translate("My trip")}</h1></header>
+  <header>
+    <h1>{translate("My trip")}</h1>
+    if @fitting > 0 {
+      <a class="button primary" href="/board">{say(:fitting(@fitting))}</a>
+    }
+  </header>
+  if @bag is not none and @contact.room.is_blank() and @contact.phone.is_blank() {
+    <p class="alert">
+      <a href="/account">
+        {translate("Add your room or WhatsApp number, so that companions can find you.")}
+      </a>
+    </p>
+  }
   <AlertList news={@news}/>
   <Requests asking={@waiting.filter(it => it.asks_me)}/>
   <div class="columns halves">

@@ -1,4 +1,5 @@
 // The pieces of a parcel that several screens draw.
+import icons { Icon }
 import locale
 import messages { translate }
 import text_search
@@ -53,6 +54,7 @@ pub fn item_line(item: Item) -> Text { "{item.quantity} × {item.name}" }
 
 pub view PickupLine(pickup: Pickup, sender: Str) {
   <p class="pickup">
+    <Icon name={icons.handshake}/>
     if pickup.name.is_blank() { {sender} } else { {pickup.name} }
     if not pickup.phone.is_blank() { " · " <a href="tel:{pickup.phone}">{pickup.phone}</a> }
   </p>

@@ -78,8 +78,10 @@ view Label(page: ParcelPage) {
       for item in @goods.contents { <li>{item_line(item)}</li> }
     </ul>
     <BannedWarning names={@goods.contents.map(item => Text(item.name))}/>
-    <h2>{translate("Sender")}</h2>
-    <CompanionLine companion={page.sender}/>
+    if page.part is not :sender {
+      <h2>{translate("Sender")}</h2>
+      <CompanionLine companion={page.sender}/>
+    }
     if page.pickup is some(pickup) {
       <h2>{translate("Who meets it at the airport")}</h2>
       <PickupLine pickup={pickup} sender={page.posting.sender}/>

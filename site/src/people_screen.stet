@@ -33,7 +33,7 @@ view PeopleScreen() at "/people" in Shell {
     </hgroup>
   </header>
   <div class="columns">
-    <ul class="list wide">
+    <ul class="list wide people">
       for person in @newcomers_first { <PersonRow person={person} is_admin={@is_admin}/> }
     </ul>
     <InviteForm is_admin={@is_admin}/>
