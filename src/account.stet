@@ -13,6 +13,12 @@ pub fn name_of(db: State, user_id: Str) -> Text { db.names.get(user_id) else "" 
 
 export query my_name(user: User, db: State) -> Text { name_of(db, user.id) }
 
+export mutation rename(user: User, edit db: State, change: Edit<UserName>) -> UserName {
+  name = change.over(db.names.get(user.id) else panic("every account has a name"))
+  db.names.put(user.id, name)
+  name
+}
+
 export query my_contact(user: User, db: State) -> Contact { own_contact(db, user) }
 
 export mutation set_contact(user: User, edit db: State, change: Edit<Contact>) -> Contact {

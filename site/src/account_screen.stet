@@ -7,13 +7,17 @@ import ../../src/account
 import ./layout { Field, Shell }
 
 view AccountScreen() at "/account" in Shell {
+  live name = await Server.account.my_name()
   live saved = await Server.account.my_contact()
 
   <title>{translate("Your account")}</title>
   <h1>{translate("Your account")}</h1>
   <div class="columns halves">
     <ContactForm saved={@saved}/>
-    <PasswordForm/>
+    <div class="stack">
+      if account.UserName.of(@name) is some(saved_name) { <NameForm saved={saved_name}/> }
+      <PasswordForm/>
+    </div>
   </div>
 }
 
@@ -41,6 +45,23 @@ view ContactForm(saved: Contact) {
       value={edit @draft.phone}
     />
     <button class="primary">{translate("Save")}</button>
+  </form>
+}
+
+view NameForm(saved: account.UserName) {
+  var draft = Draft.of(saved)
+
+  <form
+    class="card"
+    edits={edit @draft}
+    key={1}
+    on.submit={
+      await Server.account.rename(form)
+      toasts.show(translate("Saved"), kind: :success)
+    }
+  >
+    <Field label={translate("Name")} autocomplete="name" value={edit @draft} required/>
+    <button>{translate("Change name")}</button>
   </form>
 }
 
