@@ -1,16 +1,21 @@
+import calls { Edit }
+import time
 import server/access_test { Customer }
-import server/scenarios { anonymous }
+import server/scenarios { TestClient, anonymous, wait }
 import server/two_worlds
+import ../share/trip { Trip }
 import ./account { joined, signed_in }
+import ./asking { traveler }
+import ./carrying { Placed, place, placed }
 import ./main { play }
-import ./parcels { post_gifts }
+import ./parcel { Pickup }
+import ./parcels { Details, post_gifts, seen_by }
 import ./people { invited }
-import ./samples { to_makassar }
+import ./samples { march, to_makassar }
 import ./trips { set_trip }
 
-// This fails if a user can see or change what's another's, or use what's only for staff. It finds
-// each export by itself, so keep it when you replace the example. If the app is meant to share
-// something, list that here.
+// This fails if a user can see or change what's another's, or use what's only for leaders. It finds
+// each export by itself. What the group is meant to share is listed here.
 test "each route keeps users apart" with scenarios {
   set_time_limit(5m)
   access_test.run(play, set_up_users, [
@@ -18,13 +23,17 @@ test "each route keeps users apart" with scenarios {
     :shared("/_calls/reset/*"),
     :shared("/_calls/parcels/one"),
     :shared("/_calls/board/*"),
-    :shared("/_calls/asking/*"),
+    :shared("/_calls/trips/common_routes"),
+    :shared("/_calls/asking/myself"),
+    :shared("/_calls/asking/offer"),
+    :shared("/_calls/asking/decline"),
+    :shared("/_calls/asking/candidates"),
+    :shared_input("/_calls/asking/*", "companion_id"),
   ])
 }
 
 // The test above lets a `:shared` route send anything. This one plays a scene twice, changing only
-// a secret, and fails if any route then sends an outsider something different. Copy it for each
-// thing that your app hides, such as a private title or a bid.
+// a secret, and fails if any route then sends an outsider something different.
 test "only leaders can tell what a member's email address is" with scenarios {
   set_time_limit(5m)
   two_worlds.run(play, worlds => {
@@ -34,6 +43,25 @@ test "only leaders can tell what a member's email address is" with scenarios {
       outsiders: [bo, anonymous()],
       () => admin.post_call(Server.people.invite("Ann", "ann@example.com", :pilgrim)),
       () => admin.post_call(Server.people.invite("Ann", "amy@example.com", :pilgrim)),
+    )
+  })
+}
+
+test "nobody else can tell who meets a parcel, even a leader or its last carrier" with scenarios {
+  set_time_limit(5m)
+  two_worlds.run(play, worlds => {
+    Placed { siti, budi, id, .. } = placed()
+    siti.send(Server.carrying.release(seen_by(siti, id)))
+    was = siti.send(Server.parcels.details(id))
+    (one, other) = (Pickup { name: "Umar", phone: "0811" }, Pickup { name: "Yusuf", phone: "0822" })
+    _ = worlds.secretly_either(
+      owner: siti,
+      outsiders: [budi, invited("Hasan", :leader).0],
+      () => siti.post_call(Server.parcels.update(id, Edit.of(was, Details { ..was, pickup: one }))),
+      () => siti.post_call(Server.parcels.update(id, Edit.of(was, Details {
+        ..was,
+        pickup: other,
+      }))),
     )
   })
 }
@@ -55,17 +83,44 @@ fn set_up_users(name: Str) -> Customer {
   expect signed_out.post("/_calls/sign_out", "").status() == 204
   ((clerk, _), (leaver, leaver_id)) =
     (invited("clerk-{name}", :leader), invited("left-{name}", :leader))
-  set_trip(user, to_makassar(10))
-  _ = post_gifts(user, "{name}'s dates", 2, :upg)
+  newcomer = joined("new-{name}")
+  var own_trip = to_makassar(10)
+  own_trip.flights[0].number = name
+  set_trip(user, own_trip)
+  carrier = traveler("carrier-{name}", to_makassar(5))
+  pass_parcels(name, user, carrier)
+  deliver_parcel(name, user)
   Customer {
-    people: [user],
+    people: [user, carrier.0],
     staff: [copy admin, copy clerk],  // They may see every user's data.
     staff_only: ["/_calls/people/*", "/_calls/overview/*"],
     refused: [
       (signed_out, "/_calls/account/my_name"),
       (clerk, only_for_admins),
-      (joined("new-{name}"), only_for_the_group),
+      (newcomer, only_for_the_group),
     ],
     leavers: [(leaver, admin.new_call(Server.people.set_disabled(leaver_id, true)))],
   }
+}
+
+// Uses each route that needs two people, and leaves a parcel accepted and another asked for.
+fn pass_parcels(name: Str, sender: TestClient, carrier: (TestClient, Text)) {
+  [returned, kept, asked] =
+    ["dates", "mats", "caps"].map(it => post_gifts(sender, "{name}'s {it}", 1, :upg)) else never
+  carrier.0.send(Server.asking.offer(asked))
+  sender.send(Server.asking.ask(asked, carrier.1))
+  place(sender, kept, carrier)
+  place(sender, returned, carrier)
+  carrier.0.send(Server.carrying.release(seen_by(sender, returned)))
+  sender.send(Server.parcels.withdraw(seen_by(sender, returned)))
+}
+
+fn deliver_parcel(name: Str, sender: TestClient) {
+  courier = invited("courier-{name}")
+  soon_in_saudi = time.time_of_day(Clock.now() + 3h + 5s)
+  set_trip(courier.0, Trip { ..to_makassar(5), leaves_on: march(1), leaves_at: soon_in_saudi })
+  id = post_gifts(sender, "{name}'s beads", 1, :upg)
+  place(sender, id, courier)
+  wait(5s)
+  sender.send(Server.carrying.hand_over(seen_by(sender, id)))
 }
