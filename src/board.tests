@@ -96,3 +96,15 @@ test "a sender's first screen shows an offer, for as long as it holds" with test
     expect not siti.send(Server.parcels.mine())[0].has_offer
   })
 }
+
+test "the page can be read in Indonesian, with decimal commas and refusals too" with test_tabs {
+  play(() => {
+    tab = sample_group().budi.open_tab("/")
+    tab.click("Indonesia")
+    expect tab.texts(css(".legs .badge")) == ["Sisa 6,5 kg", "Sisa 2,5 kg"]
+    tab.click("Ubah perjalanan")
+    tab.type("Berat koper saya", "17.5")
+    tab.click("Simpan perjalanan")
+    expect tab.has_text(css(".form-error"), "di GA 934. Kembalikan satu titipan dulu.")
+  })
+}

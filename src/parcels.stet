@@ -68,7 +68,8 @@ pub fn posting(db: State, me: Viewer, id: Str, saved: Parcel, now: Moment) -> Po
 // An offer only counts while whoever made it can still take the parcel.
 fn has_offer(db: State, me: Viewer, id: Str, saved: Parcel, now: Moment) -> Bool {
   db.standings.all().under(id).to_map().any(((_, companion_id), standing) => {
-    standing is :offered and matching.obstacle(access.bag_of(db, me, companion_id), saved.cargo(), now) is none
+    standing is :offered
+      and matching.obstacle(access.bag_of(db, me, companion_id), saved.cargo(), now) is none
   })
 }
 

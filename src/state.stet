@@ -80,7 +80,17 @@ pub State is saved_state.Stored {
   // nothing is saved. Each `proved require` has `stet prove` show that no mutation breaks its rule.
   fn rules(before: State, after: State, edit tx: saved_state.Tx) {
     // A new table won't compile until it's listed here.
-    State { names, disabled, profiles, bags: _, parcels: _, pickups, standings: _, cancellations: _ } = after
+    State {
+      names,
+      disabled,
+      profiles,
+      bags: _,
+      parcels: _,
+      pickups,
+      standings: _,
+      cancellations: _,
+    } = after
+
     is_leader = tx.role >= Role.leader.rank()
 
     only_own_name = names.all_changes(before.names, (member_id, _, _) => member_id == tx.user_id)

@@ -29,7 +29,7 @@ pub view BagCard(bag: OwnBag) {
           if bag.has_left {
             {translate("You've set off. Travel safely!")}
           } else {
-            {say(:leaves(day(bag.trip.leaves_on), locale.time(bag.trip.leaves_at)))}
+            {say(:leaves(locale.date(bag.trip.leaves_on), locale.time(bag.trip.leaves_at)))}
           }
         </p>
       </hgroup>

@@ -1,6 +1,7 @@
 // What the screens share.
 import avatar { Avatar }
 import icons { Icon }
+import locale
 import messages { translate }
 import router
 import widgets/dialog
@@ -45,6 +46,7 @@ pub view Shell(children: view()) in Layout {
         }
       </nav>
       <div class="row">
+        <LanguageLink/>
         <menus.Menu class="ghost" aria-label={translate("Your menu")}>
           view label() {
             <Avatar name={@name}/>
@@ -65,6 +67,15 @@ view NavLink(section: Str, children: view()) {
   <a href="/{section}" aria-current={if @is_current { "page" }}>
     children()
   </a>
+}
+
+// Each language's name is in that language, so that someone who is lost can find it.
+pub view LanguageLink() {
+  if locale.language() == "id" {
+    <a class="button ghost small" href="?lang=en" lang="en">"English"</a>
+  } else {
+    <a class="button ghost small" href="?lang=id" lang="id">"Indonesia"</a>
+  }
 }
 
 // Goes around a form that's for people who can't sign in.

@@ -4,7 +4,7 @@ import icons { Icon }
 import messages { translate }
 import ../../share/joining { anyone_may_join }
 import ../../src/account
-import ./layout { Field }
+import ./layout { Field, LanguageLink }
 
 pub view Welcome() {
   <main class="welcome">
@@ -26,7 +26,7 @@ view SignInForm() {
   var is_joining = false
 
   <div class="card stack sign-in">
-    <h2>{translate("Welcome")}</h2>
+    <div class="row"><h2>{translate("Welcome")}</h2><span class="end"><LanguageLink/></span></div>
     if @is_joining {
       <JoinForm/>
     } else {
