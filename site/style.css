@@ -44,7 +44,7 @@ fieldset[name=code] { display: contents }
 .editor { width: 100%; max-width: 44rem; margin-inline: auto }
 .fields { display: grid; grid-template-columns: repeat(auto-fill, minmax(12rem, 1fr)); gap: 1rem }
 .fields.pairs { grid-template-columns: repeat(auto-fill, minmax(15rem, 1fr)) }
-.route { display: grid; gap: 0.15rem; align-content: start; padding: 0.75rem 1rem; border: 1px solid var(--border); border-radius: var(--radius); background: var(--muted); text-align: start }
+.route { display: grid; gap: 0.15rem; place-content: start; padding: 0.75rem 1rem; border: 1px solid var(--border); border-radius: var(--radius); background: var(--muted); text-align: start }
 .route:hover { border-color: var(--primary) }
 .item-fields { display: grid; grid-template-columns: 5rem 1fr auto; gap: 0.5rem; align-items: start }
 .item-fields input { width: 100% }
@@ -62,7 +62,7 @@ fieldset[name=code] { display: contents }
 .tag-body { display: grid; gap: 0.3rem; align-content: center; justify-items: start; min-width: 0; padding: 0.8rem 1rem; overflow-wrap: anywhere }
 .tag-body > a { color: inherit; font-weight: 600; text-decoration: none }
 .tag-body > a::after { content: ""; position: absolute; inset: 0 }
-.tag .badge { white-space: normal }
+.tag .badge, td .badge { white-space: normal }
 .pickup svg { display: inline; margin-inline-end: 0.4rem; vertical-align: -0.15em }
 .pickup a { position: relative; white-space: nowrap }
 

@@ -23,6 +23,14 @@ test "a carrier is told that a parcel has changed, even once it's withdrawn" wit
   })
 }
 
+test "the alert is also on the screen where a parcel is accepted" with test_tabs {
+  play(() => {
+    Placed { siti, budi, id, .. } = placed()
+    siti.send(Server.carrying.release(seen_by(siti, id)))
+    expect budi.open_tab("/parcels/{id}").has_text(css(".news"), "Take it out of your bag")
+  })
+}
+
 test "both are told when a leader cancels an acceptance" {
   play(() => {
     Placed { siti, budi, id, .. } = placed()

@@ -1,5 +1,4 @@
 .bag { border-block-start: 4px solid var(--primary) }
-.bag > .row { flex-wrap: nowrap; align-items: start }
 .legs { display: grid; gap: 1rem; margin: 0; padding: 0; list-style: none }
 .legs li { display: grid; gap: 0.4rem; padding-block-start: 1rem; border-block-start: 2px dashed var(--border) }
 .legs p { font-size: 0.875rem }
@@ -9,7 +8,7 @@ h3 { display: flex; align-items: center; gap: 0.5rem }
 .own { background: var(--primary) }
 .carried { background: var(--gold) }
 .excess { flex: 1; background: var(--destructive) }
-.legend { display: flex; flex-wrap: wrap; gap: 0 1rem; color: var(--muted-foreground) }
+.legend { display: flex; flex-wrap: wrap; gap: 0 0.5rem; color: var(--muted-foreground) }
 .legend i { display: inline-block; width: 0.6rem; height: 0.6rem; margin-inline-end: 0.35rem; border-radius: 50% }
 
 .rooms { display: flex; flex-wrap: wrap; gap: 0.5rem; margin: 0 }

@@ -23,18 +23,16 @@ Say is translated
 pub view BagCard(bag: OwnBag) {
   <section class="card stack bag">
     <div class="row">
-      <hgroup>
-        <h2>{translate("My bag")}</h2>
-        <p>
-          if bag.has_left {
-            {translate("You've set off. Travel safely!")}
-          } else {
-            {say(:leaves(locale.date(bag.trip.leaves_on), locale.time(bag.trip.leaves_at)))}
-          }
-        </p>
-      </hgroup>
+      <h2>{translate("My bag")}</h2>
       <a class="button small end" href="/trip">{translate("Edit my trip")}</a>
     </div>
+    <p class="muted">
+      if bag.has_left {
+        {translate("You've set off. Travel safely!")}
+      } else {
+        {say(:leaves(locale.date(bag.trip.leaves_on), locale.time(bag.trip.leaves_at)))}
+      }
+    </p>
     <ol class="legs">
       for leg, load in bag.loads key leg { <Leg route={bag.trip} leg={leg} load={load}/> }
     </ol>

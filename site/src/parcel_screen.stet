@@ -3,9 +3,11 @@ import calls
 import messages { translate }
 import router
 import widgets/dialog
+import ../../src/alerts
 import ../../src/asking
 import ../../src/carrying
 import ../../src/parcels { ParcelPage, Version }
+import ./alert_list { AlertList }
 import ./carrier_card { CarrierCard }
 import ./carrier_search { CarrierSearch }
 import ./companion_line { CompanionLine }
@@ -18,6 +20,7 @@ view ParcelScreen(id: Text) at "/parcels/{id}" in Shell {
   live page = await Server.parcels.one(id)
   live candidates = await Server.asking.candidates(id)
   live me = await Server.asking.myself(id)
+  live news = await Server.alerts.mine()
   live posting = @page.posting
   live decision = calls.deciding_on(Version { id, revision: @posting.revision })
 
@@ -47,6 +50,9 @@ view ParcelScreen(id: Text) at "/parcels/{id}" in Shell {
       <button class="ghost" on.click={withdraw()}>{translate("Withdraw")}</button>
     }
   </header>
+
+  // Someone who is about to accept has to know if a canceled parcel may still be in their bag.
+  <AlertList news={@news}/>
   <div class="columns halves">
     <Label page={@page}/>
     <div class="stack">
