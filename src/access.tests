@@ -1,6 +1,7 @@
 import calls { Edit }
 import time
 import server/access_test { Customer }
+import server/request_search
 import server/scenarios { TestClient, anonymous, wait }
 import server/two_worlds
 import ../share/trip { Trip }
@@ -64,6 +65,12 @@ test "nobody else can tell who meets a parcel, even a leader or its last carrier
       }))),
     )
   })
+}
+
+// A seed takes half a minute, so this keeps to one.
+test "no request breaks a rule, or panics" with scenarios {
+  set_time_limit(5m)
+  request_search.run(play, 1, set_up_users)
 }
 
 // List what a lower role may use after `except`, so that a route that's added later is refused too.

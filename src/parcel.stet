@@ -29,6 +29,10 @@ pub fn Parcel.move_to(edit self, take status: Status) {
 
 // Who is carrying it, or who did.
 pub fn Parcel.carrier_id(self) -> Text? {
+  // The rules and the code both call this, so only these claims would notice a mistake in it.
+  claim (result is none) == (@status is :unplaced)
+  claim if @status is :accepted(holder) | :handed_over(holder) { result == holder }
+
   match @status {
     :unplaced => none
     :accepted(id) | :handed_over(id) => id

@@ -77,24 +77,20 @@ fn accepted(db: State, person_id: Str, parcel_id: Str) -> Cargo? {
   }
 }
 
-pub fn changed_parcels_agree(before: State, after: State) -> Bool {
-  after.parcels.all_changes(before.parcels, (id, old_parcel, new_parcel) => {
-    carrier_agrees(after, id, old_parcel) and carrier_agrees(after, id, new_parcel)
-  })
+// This reads every row, which one group's few hundred can afford.
+pub fn all_rows_agree(db: State) -> Bool {
+  claim if result { all_agree(db) }
+
+  db.parcels.all().keys().all(id => carrier_agrees(db, id))
+    and db.bags.all().keys().all(id => cargo_agrees(db, id))
 }
 
-fn carrier_agrees(db: State, parcel_id: Str, parcel: Parcel?) -> Bool {
-  carrier_id = parcel?.carrier_id() else return true
+fn carrier_agrees(db: State, parcel_id: Str) -> Bool {
+  some(:accepted(carrier_id)) = db.parcels.get(parcel_id)?.status else return true
   agree(db, carrier_id, parcel_id)
 }
 
-pub fn changed_bags_agree(before: State, after: State) -> Bool {
-  after.bags.all_changes(before.bags, (id, old_bag, new_bag) => {
-    cargo_agrees(after, id, old_bag) and cargo_agrees(after, id, new_bag)
-  })
-}
-
-fn cargo_agrees(db: State, person_id: Str, bag: Bag?) -> Bool {
-  cargo = bag?.cargo else return true
-  cargo.all((parcel_id, _) => agree(db, person_id, parcel_id))
+fn cargo_agrees(db: State, person_id: Str) -> Bool {
+  bag = db.bags.get(person_id) else return true
+  bag.cargo.all((parcel_id, _) => agree(db, person_id, parcel_id))
 }

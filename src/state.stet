@@ -18,20 +18,20 @@ pub type UserName = Text
 pub data Profile { contact: Contact }
 
 pub type State {
-  // By user id. Show these to others, and not email addresses.
-  pub names: store.Table<Text, UserName> = store.Table(),
-
-  // When each disabled account was disabled. Those people are left off the board.
-  pub disabled: store.Table<Text, Moment> = store.Table(),
-
-  pub profiles: store.Table<Text, Profile> = store.Table(),  // by user id
-  pub bags: store.Table<Text, Bag> = store.Table(),          // by user id
+  pub bags: store.Table<Text, Bag> = store.Table(),  // by user id
   pub parcels: store.Table<Text, Parcel, store.InMemory, ParcelIndexes> = store.Table(),
   pub pickups: store.Table<Text, Private<Hidden>> = store.Table(),     // by parcel id
   pub standings: store.Table<(Text, Text), Standing> = store.Table(),  // by parcel and companion
 
   // By the person to tell, and the parcel.
   pub cancellations: store.Table<(Text, Text), Cancellation> = store.Table(),
+
+  // These are by user id. Show names to others, and not email addresses.
+  pub names: store.Table<Text, UserName> = store.Table(),
+  pub profiles: store.Table<Text, Profile> = store.Table(),
+
+  // When each disabled account was disabled. Those people are left off the board.
+  pub disabled: store.Table<Text, Moment> = store.Table(),
 }
 
 pub State is store.Tables
@@ -148,12 +148,11 @@ pub State is saved_state.Stored {
   }
 
   // This also runs on the rows that a new release starts with.
-  fn invariants(before: State, after: State, edit checks: saved_state.Checks) {
+  fn invariants(_before: State, after: State, edit checks: saved_state.Checks) {
     checks.guard_rule(
       "a parcel is in its carrier's bag, and in no other",
-      rules.changed_parcels_agree(before, after) and rules.changed_bags_agree(before, after),
+      rules.all_rows_agree(after),
     )
-    proved require if rules.all_agree(before) and checks.have_passed() { rules.all_agree(after) }
   }
 }
 
