@@ -18,9 +18,9 @@
 | Who | Sees | Does |
 |-|-|-|
 | A visitor, or someone who is waiting to be let in | Nothing of the group | Joins and signs in |
-| A pilgrim | Companions' names, contact details, flights and spare kilos, and each parcel with its contents | Enters a trip, posts parcels, asks, offers, accepts and hands over |
-| A parcel's sender and its carrier, and nobody else | The name and phone number of whoever meets it | Cancel its acceptance |
-| A leader | Also what's unplaced and why, each bag's weight, and email addresses | Also lets people in, invites and disables them, and cancels any acceptance |
+| A pilgrim | Companions' names, contact details, flights and spare kilos, and each parcel with its contents | Enters a trip, posts parcels, asks, offers and accepts |
+| A parcel's sender, and its current carrier | Who meets it, and their phone number, which nobody else sees | Cancel its acceptance, and mark it as handed over |
+| A leader | Also the overview of what's unplaced and why, and email addresses | Also lets people in, invites and disables them, and cancels any acceptance |
 | An admin | The same as a leader | Also gives out roles |
 
 ## Other rules
@@ -30,3 +30,12 @@
 - Asking and offering reserve no room. A sender may ask several companions, and the first to accept is the carrier.
 - To accept, a carrier ticks every item on the list, and confirms that they opened and weighed the parcel in person.
 - A trip starts in Saudi Arabia, and its departure is in Saudi time. From then on its pilgrim takes no more parcels, and may hand over those that they have.
+- A departure can't be moved to a time that has passed. Airports come from a fixed list, and a parcel can't go to one in Saudi Arabia.
+- Once its carrier has left, a parcel's weight, contents and destination can't be edited. Its acceptance can still be canceled, in case it was left behind.
+- A new title, or someone else to meet the parcel, doesn't cancel an acceptance. A parcel with a carrier has to be taken back before it's withdrawn.
+- After an edit cancels an acceptance, that carrier may accept again. After any other cancellation they have to be asked again. Requests to other companions come back either way.
+- When someone else cancels your acceptance, an alert stays until you dismiss it or it's settled by a new acceptance. Alerts aren't mailed.
+- Matches list those who were asked first, then offers, then the tightest fit, and last those who said no.
+- Nobody posts another parcel while 20 of theirs are unplaced.
+- Contents that look like Zamzam water, a power bank, a lighter or a vape get a warning, and aren't refused.
+- A disabled person's bag and unplaced parcels leave the board. What they were carrying is flagged, and the overview counts it as unplaced, but it stays theirs until its acceptance is canceled.
