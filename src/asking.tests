@@ -99,3 +99,14 @@ test "a sender sees each companion's room, and their answer" with test_tabs {
     expect tab.texts(css(".candidates strong")) == ["Budi"]
   })
 }
+
+test "a long list of matches shows six, and then the rest" with test_tabs {
+  play(() => {
+    for number in 1..=8 { _ = traveler("Pilgrim{number}", to_makassar(10)) }
+    siti = pilgrim("Siti")
+    tab = siti.open_tab("/parcels/{post_gifts(siti, "Dates", 3, :upg)}")
+    expect tab.count(css(".candidates li")) == 6
+    tab.click("Show 2 more")
+    expect tab.count(css(".candidates li")) == 8
+  })
+}

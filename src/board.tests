@@ -80,6 +80,7 @@ test "a carrier's first screen has their requests, their load and what they carr
 test "a sender's first screen has each of their parcels, newest first" with test_tabs {
   play(() => {
     tab = sample_group().siti.open_tab("/")
+    expect tab.count(css(".carrying, .requests")) == 0
     expect tab.texts(css(".sending .tag a"))
       == ["Carpet", "Gifts for Mother", "Dates for the neighbors"]
     expect tab.texts(css(".sending .badge"))

@@ -1,3 +1,4 @@
+import calls { Edit }
 import test_tabs { open_tab }
 import server/scenarios { TestClient, anonymous, becomes_true, checkpoint }
 import ./account { joined, mailed_code, signed_in }
@@ -5,6 +6,7 @@ import ./main { play }
 import ./people
 import ./reset
 import ./roles { Role }
+import ./samples { to_makassar }
 import ./trips
 
 // Returns someone whom the admin has invited, and their account's id.
@@ -71,6 +73,8 @@ test "a newcomer waits until a leader lets them in" with scenarios, test_tabs {
     (siti, (leader, _)) = (joined("Siti"), invited("Hasan", :leader))
     tab = siti.open_tab("/")
     expect tab.is_visible("Your group leader hasn't let you in yet.")
+    expect siti.send(Server.trips.save(Edit.of(none, some(to_makassar(10))))) fails e
+      and e.code == "waiting"
     letting_in = Server.people.let_in(id_of(leader, "Siti"))
     expect siti.send(letting_in) fails e and e.kind is :forbidden
     expect pilgrim("Budi").send(letting_in) fails e and e.kind is :forbidden

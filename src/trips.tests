@@ -112,3 +112,17 @@ test "a newcomer starts from the commonest route, and adds only their own weight
     expect saved.bag_weight == 19 and without_bag(saved) == without_bag(to_makassar(0))
   })
 }
+
+test "a pilgrim drops a flight, and a screen that's behind can't bring it back" with test_tabs {
+  play(() => {
+    siti = pilgrim("Siti")
+    set_trip(siti, to_makassar(18))
+    tab = siti.open_tab("/trip")
+    tab.click("Remove flight 1")
+    tab.click("Save my trip")
+    expect tab.texts(css(".rooms dt")) == ["Room to Makassar"]
+
+    late = Server.trips.save(Edit.of(some(to_makassar(18)), some(to_makassar(19))))
+    expect siti.send(late) fails e and e.message.contains("has changed")
+  })
+}
