@@ -1,8 +1,9 @@
 import test_tabs { BrowserTab, css }
 import server/scenarios { TestClient, anonymous, wait }
-import ./account { signed_in }
+import ./account { joined, signed_in }
 import ./group { Group, sample_group }
 import ./main { play }
+import ./parcels { post_gifts }
 import ./people { id_of, pilgrim }
 import ./samples { to_makassar }
 import ./trips { set_trip }
@@ -76,5 +77,24 @@ test "only a leader gets the overview" {
     expect siti.send(Server.overview.placement()) fails e and e.kind is :forbidden
     expect siti.send(Server.overview.travelers()) fails e and e.kind is :forbidden
     expect anonymous().send(Server.overview.placement()) fails e and e.kind is :signed_out
+  })
+}
+
+test "a sender's own bag isn't counted as room for their parcel" {
+  play(() => {
+    siti = pilgrim("Siti")
+    set_trip(siti, to_makassar(10))
+    _ = post_gifts(siti, "Dates", 2, :upg)
+    expect holdup_of(signed_in("admin"), "Dates") is some(:nobody_going)
+    expect not siti.send(Server.board.waiting())[0].fits_my_bag
+  })
+}
+
+test "a bag at its limit isn't over, and a newcomer isn't counted yet" with test_tabs {
+  play(() => {
+    set_trip(pilgrim("Siti"), to_makassar(20))
+    _ = joined("Stranger")
+    tab = signed_in("admin").open_tab("/overview")
+    expect tab.texts(css(".stats dd"))[4..] == ["0", "of 2 pilgrims", "1", "of 2 pilgrims"]
   })
 }
