@@ -198,6 +198,29 @@ test "a parcel that's in the air can't be repacked, and one that's handed over c
   })
 }
 
+test "a pilgrim who is delayed moves their departure, and can accept parcels again" {
+  play(() => {
+    Placed { siti, budi, budi_id, id } = placed()
+    another = post_gifts(siti, "Caps", 1, :upg)
+    siti.send(Server.asking.ask(another, budi_id))
+    wait(10h)
+    expect shown_to(siti, id).stage is :on_its_way
+    expect budi.send(accepting(budi, another)) fails e and e.message.contains("already set off")
+
+    set_trip(budi, Trip { ..to_makassar(15), leaves_on: march(2) })
+    budi.send(accepting(budi, another))
+    expect shown_to(siti, another).carrier == "Budi" and room_to(budi, :upg) == 1
+
+    // The first parcel is still his, and waits for the new departure.
+    handing_over = Server.carrying.hand_over(seen_by(budi, id))
+    expect shown_to(siti, id).stage is :accepted
+    expect budi.send(handing_over) fails e and e.message == "This parcel hasn't set off yet."
+    wait(24h)
+    budi.send(handing_over)
+    expect shown_to(siti, id).stage is :handed_over
+  })
+}
+
 // ## Through the page
 
 fn tick_everything(tab: BrowserTab) {

@@ -30,8 +30,11 @@ fn force(edit db: State, parcel: Parcel) {
 
 // Returns the name of the rule that stops this edit, if one does.
 fn broken_rule(user_id: Str, status: Status, role: Int = 0, make_edit: fn(edit State)) -> Text? {
-  before = group_with(status)
-  var after = copy before, tx = saved_state.fake_tx(user_id, Moment.epoch(), role)
+  broken_from(group_with(status), saved_state.fake_tx(user_id, Moment.epoch(), role), make_edit)
+}
+
+fn broken_from(before: State, take tx: saved_state.Tx, make_edit: fn(edit State)) -> Text? {
+  var after = copy before
   make_edit(edit after)
   saved_state.run_rules(before, after, edit tx)
   "{(try tx.broken_rule).text()}"
@@ -84,6 +87,20 @@ test "a carrier has been asked, and takes an unplaced parcel themselves" {
   expect broken_rule("agus", :unplaced, db => force(edit db, dates(:accepted("agus")))) == rule
 }
 
+test "a sender can't carry their own parcel, even if they've asked themselves" {
+  var before = group_with(:unplaced)
+  before.standings.put(("dates", "siti"), :asked)
+  by_siti = saved_state.fake_tx("siti", Moment.epoch())
+  expect broken_from(before, by_siti, db => force(edit db, dates(:accepted("siti"))))
+    == "a carrier has been asked, and takes an unplaced parcel themselves"
+}
+
+test "a parcel can't be posted with a carrier" {
+  carried = dates(each(:accepted("siti"), :accepted("budi"), :handed_over("budi")))
+  expect broken_rule("siti", :unplaced, db => db.parcels.put("more", carried))
+    == "changing a parcel cancels its acceptance"
+}
+
 test "only its sender can ask someone to carry a parcel" {
   expect broken_rule("siti", :unplaced, db => db.standings.put(("dates", "agus"), :asked)) is none
   expect broken_rule("agus", :unplaced, db => db.standings.put(("dates", "agus"), :asked))
@@ -91,8 +108,13 @@ test "only its sender can ask someone to carry a parcel" {
 }
 
 test "a parcel that has been handed over never changes" {
-  expect broken_rule("siti", :handed_over("budi"), db => force(edit db, dates(:unplaced)))
-    == "a parcel that has been handed over never changes"
+  rule = "a parcel that has been handed over never changes"
+  delivered = Status.handed_over("budi")
+  renamed = Parcel { ..dates(delivered), title: "Figs" }
+  expect broken_rule("siti", delivered, db => force(edit db, dates(:unplaced))) == rule
+  expect broken_rule("siti", delivered, db => force(edit db, dates(:accepted("budi")))) == rule
+  expect broken_rule("siti", delivered, db => force(edit db, renamed)) == rule
+  expect broken_rule("siti", delivered, db => db.parcels.remove("dates")) == rule
 }
 
 test "a parcel is in its carrier's bag, and in no other" {
