@@ -25,6 +25,15 @@ pub fn change_cancels_acceptance(before: State, after: State) -> Bool {
   })
 }
 
+// A decision names the revision that it was made on, so this is what stops a stale one.
+pub fn revision_rises(before: State, after: State) -> Bool {
+  after.parcels.all_changes(before.parcels, (_, old_parcel, new_parcel) => {
+    (some(was), some(now)) = (old_parcel, new_parcel) else return true
+    is_same = now.goods == was.goods and now.status == was.status
+    now.revision > was.revision or (is_same and now.revision == was.revision)
+  })
+}
+
 pub fn carrier_consented(before: State, after: State, user_id: Str) -> Bool {
   after.parcels.all_changes(before.parcels, (id, old_parcel, new_parcel) => {
     carrier_id = new_parcel?.carrier_id() else return true

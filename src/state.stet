@@ -123,6 +123,12 @@ pub State is saved_state.Stored {
     )
     proved require kept_goods
 
+    kept_revisions = tx.keeps_rule(
+      "a parcel's revision rises when its goods or status change, and never falls",
+      rules.revision_rises(before, after),
+    )
+    proved require kept_revisions
+
     kept_carriers = tx.keeps_rule(
       "a carrier has been asked, and takes an unplaced parcel themselves",
       rules.carrier_consented(before, after, tx.user_id),

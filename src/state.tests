@@ -25,7 +25,13 @@ fn force(edit db: State, parcel: Parcel) {
     db.bags.put(id, Bag { trip: to_makassar(10), cargo })
   }
 
-  db.parcels.put("dates", parcel)
+  force_row(edit db, parcel)
+}
+
+// Saves the parcel as its next revision, and leaves the bags alone.
+fn force_row(edit db: State, parcel: Parcel) {
+  revision = (db.parcels.get("dates")?.revision else 0) + 1
+  db.parcels.put("dates", Parcel { ..parcel, revision })
 }
 
 // Returns the name of the rule that stops this edit, if one does.
@@ -78,6 +84,24 @@ test "changing a parcel cancels its acceptance" {
     is none
 }
 
+fn force_at(edit db: State, parcel: Parcel, revision: Int) {
+  force(edit db, parcel)
+  db.parcels.put("dates", Parcel { ..parcel, revision })
+}
+
+test "a parcel's revision rises when its goods or status change, and never falls" {
+  rule = "a parcel's revision rises when its goods or status change, and never falls"
+  by_budi = Status.accepted("budi")
+  heavier = Parcel { ..dates(:unplaced), goods: gifts(3, :upg) }
+  renamed = Parcel { ..dates(:unplaced), title: "Figs" }
+  expect broken_rule("siti", :unplaced, db => force_at(edit db, heavier, 1)) == rule
+  expect broken_rule("budi", :unplaced, db => force_at(edit db, dates(by_budi), 1)) == rule
+  expect broken_rule("budi", by_budi, db => force_at(edit db, dates(:unplaced), 1)) == rule
+  expect broken_rule("siti", :unplaced, db => force_at(edit db, renamed, 0)) == rule
+  expect broken_rule("siti", :unplaced, db => force_at(edit db, renamed, 1)) is none
+  expect broken_rule("siti", :unplaced, db => force_at(edit db, heavier, 2)) is none
+}
+
 test "a carrier has been asked, and takes an unplaced parcel themselves" {
   rule = "a carrier has been asked, and takes an unplaced parcel themselves"
   by_budi = dates(:accepted("budi"))
@@ -121,8 +145,8 @@ test "a parcel is in its carrier's bag, and in no other" {
   rule = "a parcel is in its carrier's bag, and in no other"
   by_budi = Status.accepted("budi")
   loaded = group_with(by_budi).bags.get("budi") else never
-  expect broken_rule("budi", :unplaced, db => db.parcels.put("dates", dates(by_budi))) == rule
-  expect broken_rule("siti", by_budi, db => db.parcels.put("dates", dates(:unplaced))) == rule
+  expect broken_rule("budi", :unplaced, db => force_row(edit db, dates(by_budi))) == rule
+  expect broken_rule("siti", by_budi, db => force_row(edit db, dates(:unplaced))) == rule
   expect broken_rule("siti", by_budi, db => db.parcels.remove("dates")) == rule
   expect broken_rule("dewi", by_budi, db => db.bags.put("dewi", loaded)) == rule
   expect broken_rule("budi", by_budi, db => db.bags.remove("budi")) == rule
