@@ -14,6 +14,8 @@
 5. Nobody can make me a carrier but me, and only after the parcel's sender has asked me. I can't carry my own parcel.
 6. Only I can change my trip, and only I can post, edit or withdraw my parcels.
 7. A parcel that has been handed over never changes again.
+8. Only a parcel's sender, its carrier or a leader can cancel its acceptance, and it can't be withdrawn while it has a carrier.
+9. Only a parcel's sender or its carrier can mark it as handed over, and only once the carrier has left.
 
 | Who | Sees | Does |
 |-|-|-|
@@ -33,7 +35,7 @@
 - A pilgrim whose departure has passed can move it later, as after a delay. They keep their parcels and can accept more. Until the new departure, those parcels can be edited again, and can't be handed over.
 - A departure can't be moved to a time that has passed. Airports come from a fixed list, and a parcel can't go to one in Saudi Arabia.
 - Once its carrier has left, a parcel's weight, contents and destination can't be edited. Its acceptance can still be canceled, in case it was left behind.
-- A new title, or someone else to meet the parcel, doesn't cancel an acceptance. A parcel with a carrier has to be taken back before it's withdrawn.
+- A new title, or someone else to meet the parcel, doesn't cancel an acceptance.
 - After an edit cancels an acceptance, that carrier may accept again. After any other cancellation they have to be asked again. Requests to other companions come back either way.
 - When someone else cancels your acceptance, an alert stays until you dismiss it or it's settled by a new acceptance. Alerts aren't mailed.
 - Matches list those who were asked first, then offers, then the tightest fit, and last those who said no.

@@ -57,6 +57,50 @@ pub fn handover_is_final(before: State, after: State) -> Bool {
   after.parcels.all_old_rows(before.parcels, parcel => parcel.status is not :handed_over(_))
 }
 
+// ## How an acceptance ends
+
+pub fn only_parties_cancel(before: State, after: State, user_id: Str, is_leader: Bool) -> Bool {
+  after.parcels.all_changes(before.parcels, (_, old_parcel, new_parcel) => {
+    was = old_parcel else return true
+    :accepted(carrier_id) = was.status else return true
+    if new_parcel?.status is not some(:unplaced) { return true }
+
+    user_id == was.sender_id or user_id == carrier_id or is_leader
+  })
+}
+
+pub fn only_parties_hand_over(before: State, after: State, user_id: Str, now: Moment) -> Bool {
+  after.parcels.all_changes(before.parcels, (_, old_parcel, new_parcel) => {
+    some(:handed_over(carrier_id)) = new_parcel?.status else return true
+    was = old_parcel else return false
+
+    was.status == :accepted(carrier_id)
+      and (user_id == was.sender_id or user_id == carrier_id)
+      and has_left(before, carrier_id, now)
+  })
+}
+
+pub fn only_unplaced_withdrawn(before: State, after: State) -> Bool {
+  after.parcels.all_changes(before.parcels, (_, old_parcel, new_parcel) => {
+    new_parcel is not none or old_parcel?.status is some(:unplaced)
+  })
+}
+
+pub fn departure_closes_bag(before: State, after: State, now: Moment) -> Bool {
+  after.parcels.all_changes(before.parcels, (_, old_parcel, new_parcel) => {
+    (some(was), some(next)) = (old_parcel, new_parcel) else return true
+    match (was.status, next.status) {
+      (:unplaced, :accepted(carrier_id)) => not has_left(before, carrier_id, now)
+      (:accepted(carrier_id), _) => next.goods == was.goods or not has_left(before, carrier_id, now)
+      else => true
+    }
+  })
+}
+
+fn has_left(db: State, person_id: Str, now: Moment) -> Bool {
+  db.bags.get(person_id) is some(bag) and bag.trip.departure() <= now
+}
+
 // ## Bags and parcels agree
 // A bag keeps the weight and destination of each parcel in it, so that its type can hold the
 // limits. These keep that copy true.

@@ -17,6 +17,9 @@ pub fn trip_by(bag_weight: BagKilos, flights: [Flight]) -> Trip {
   Trip { bag_weight, leaves_on: march(4), leaves_at, flights }
 }
 
+// When those trips leave. It's written out, so that it doesn't depend on `Trip.departure`.
+pub fn sample_departure() -> Moment { time.parse("2027-03-04T18:30:00Z") else never }
+
 // The limit is 30 kg to Jakarta, where the bag is collected, and then 20 kg to Makassar.
 pub fn to_makassar(bag_weight: BagKilos) -> Trip {
   trip_by(bag_weight, [flight(:cgk, 30), flight(:upg, 20)])

@@ -147,6 +147,30 @@ pub State is saved_state.Stored {
     )
     proved require kept_handovers
 
+    kept_canceling = tx.keeps_rule(
+      "only its sender, its carrier or a leader can cancel an acceptance",
+      rules.only_parties_cancel(before, after, tx.user_id, is_leader),
+    )
+    proved require kept_canceling
+
+    kept_handing_over = tx.keeps_rule(
+      "only its sender or its carrier can hand a parcel over, once it has set off",
+      rules.only_parties_hand_over(before, after, tx.user_id, tx.now),
+    )
+    proved require kept_handing_over
+
+    kept_withdrawing = tx.keeps_rule(
+      "a parcel that has a carrier isn't withdrawn",
+      rules.only_unplaced_withdrawn(before, after),
+    )
+    proved require kept_withdrawing
+
+    kept_departures = tx.keeps_rule(
+      "no parcel is accepted or repacked once its carrier has left",
+      rules.departure_closes_bag(before, after, tx.now),
+    )
+    proved require kept_departures
+
     // The `if` leaves out the tests that break a rule on purpose.
     if not tx.skips_proof {
       proved require if rules.all_agree(before) { rules.all_agree(after) }

@@ -1,7 +1,7 @@
 // These tests break each rule on purpose. The mutations never do, so nothing else would notice if
 // one were weakened.
 import ./parcel { Status }
-import ./samples { gifts, to_makassar }
+import ./samples { gifts, sample_departure, to_makassar }
 
 // Siti has one parcel, and has asked Budi and Dewi to carry it. Agus hasn't been asked.
 fn group_with(status: Status) -> State {
@@ -37,6 +37,16 @@ fn force_row(edit db: State, parcel: Parcel) {
 // Returns the name of the rule that stops this edit, if one does.
 fn broken_rule(user_id: Str, status: Status, role: Int = 0, make_edit: fn(edit State)) -> Text? {
   broken_from(group_with(status), saved_state.fake_tx(user_id, Moment.epoch(), role), make_edit)
+}
+
+fn broken_at(
+  now: Moment,
+  user_id: Str,
+  status: Status,
+  role: Int = 0,
+  make_edit: fn(edit State),
+) -> Text? {
+  broken_from(group_with(status), saved_state.fake_tx(user_id, now, role), make_edit)
 }
 
 fn broken_from(before: State, take tx: saved_state.Tx, make_edit: fn(edit State)) -> Text? {
@@ -141,15 +151,64 @@ test "a parcel that has been handed over never changes" {
   expect broken_rule("siti", delivered, db => db.parcels.remove("dates")) == rule
 }
 
+test "only its sender, its carrier or a leader can cancel an acceptance" {
+  (by_budi, returned) = (Status.accepted("budi"), dates(:unplaced))
+  expect broken_rule(each("siti", "budi"), by_budi, db => force(edit db, returned)) is none
+  expect broken_rule("agus", by_budi, Role.leader.rank(), db => force(edit db, returned)) is none
+  expect broken_rule(
+    each("dewi", "agus", ""),
+    by_budi,
+    Role.pilgrim.rank(),
+    db => force(edit db, returned),
+  ) == "only its sender, its carrier or a leader can cancel an acceptance"
+}
+
+test "only its sender or its carrier can hand a parcel over, once it has set off" {
+  rule = "only its sender or its carrier can hand a parcel over, once it has set off"
+  (by_budi, delivered) = (Status.accepted("budi"), dates(:handed_over("budi")))
+  (left, party, leader) = (sample_departure(), each("siti", "budi"), Role.leader.rank())
+  expect broken_at(left, party, by_budi, db => force(edit db, delivered)) is none
+  expect broken_at(left - 1ms, party, by_budi, db => force(edit db, delivered)) == rule
+  expect broken_at(left, "dewi", by_budi, db => force(edit db, delivered)) == rule
+  expect broken_at(left, "agus", by_budi, leader, db => force(edit db, delivered)) == rule
+  expect broken_at(left, "budi", :unplaced, db => force(edit db, delivered)) == rule
+}
+
+test "a parcel that has a carrier isn't withdrawn" {
+  broken = broken_rule("siti", :accepted("budi"), db => {
+    force(edit db, dates(:unplaced))
+    db.parcels.remove("dates")
+  })
+
+  expect broken == "a parcel that has a carrier isn't withdrawn"
+}
+
+test "no parcel is accepted or repacked once its carrier has left" {
+  rule = "no parcel is accepted or repacked once its carrier has left"
+  (left, by_budi) = (sample_departure(), Status.accepted("budi"))
+  lighter = Parcel { ..dates(:unplaced), goods: gifts(1, :upg) }
+  expect broken_at(left - 1ms, "budi", :unplaced, db => force(edit db, dates(by_budi))) is none
+  expect broken_at(left, "budi", :unplaced, db => force(edit db, dates(by_budi))) == rule
+  expect broken_at(left - 1ms, "siti", by_budi, db => force(edit db, lighter)) is none
+  expect broken_at(left, "siti", by_budi, db => force(edit db, lighter)) == rule
+
+  // It may have been left behind, so it can still be taken back.
+  expect broken_at(left, "siti", by_budi, db => force(edit db, dates(:unplaced))) is none
+}
+
 test "a parcel is in its carrier's bag, and in no other" {
   rule = "a parcel is in its carrier's bag, and in no other"
   by_budi = Status.accepted("budi")
   loaded = group_with(by_budi).bags.get("budi") else never
   expect broken_rule("budi", :unplaced, db => force_row(edit db, dates(by_budi))) == rule
   expect broken_rule("siti", by_budi, db => force_row(edit db, dates(:unplaced))) == rule
-  expect broken_rule("siti", by_budi, db => db.parcels.remove("dates")) == rule
   expect broken_rule("dewi", by_budi, db => db.bags.put("dewi", loaded)) == rule
   expect broken_rule("budi", by_budi, db => db.bags.remove("budi")) == rule
+
+  // The rule on withdrawing would stop this first.
+  var withdrawn = group_with(by_budi)
+  withdrawn.parcels.remove("dates")
+  expect not rules.all_rows_agree(withdrawn)
 }
 
 test "only its sender can change who meets a parcel" {
