@@ -16,6 +16,7 @@
 7. A parcel that has been handed over never changes again.
 8. Only a parcel's sender, its carrier or a leader can cancel its acceptance, and it can't be withdrawn while it has a carrier.
 9. Only a parcel's sender or its carrier can mark it as handed over, and only once the carrier has left.
+10. If someone else cancels the acceptance of a parcel that I'm carrying or sending, I get an alert.
 
 | Who | Sees | Does |
 |-|-|-|
@@ -37,7 +38,7 @@
 - Once its carrier has left, a parcel's weight, contents and destination can't be edited. Its acceptance can still be canceled, in case it was left behind.
 - A new title, or someone else to meet the parcel, doesn't cancel an acceptance.
 - After an edit cancels an acceptance, that carrier may accept again. After any other cancellation they have to be asked again. Requests to other companions come back either way.
-- When someone else cancels your acceptance, an alert stays until you dismiss it or it's settled by a new acceptance. Alerts aren't mailed.
+- An alert stays until you dismiss it. A carrier's also goes when they accept that parcel again, and a sender's when anyone does. Alerts aren't mailed.
 - Matches list those who were asked first, then offers, then the tightest fit, and last those who said no.
 - Nobody posts another parcel while 20 of theirs are unplaced.
 - Contents that look like Zamzam water, a power bank, a lighter or a vape get a warning, and aren't refused.

@@ -101,6 +101,47 @@ fn has_left(db: State, person_id: Str, now: Moment) -> Bool {
   db.bags.get(person_id) is some(bag) and bag.trip.departure() <= now
 }
 
+// ## Alerts
+// Without its alert, a parcel would stay in a bag that no longer counts it.
+
+pub fn cancellation_is_reported(before: State, after: State, user_id: Str) -> Bool {
+  after.parcels.all_changes(before.parcels, (id, old_parcel, new_parcel) => {
+    was = old_parcel else return true
+    :accepted(carrier_id) = was.status else return true
+    if new_parcel?.carrier_id() == carrier_id { return true }
+
+    is_told(after, carrier_id, id, was, user_id) and is_told(after, was.sender_id, id, was, user_id)
+  })
+}
+
+// Whoever cancels needs no alert, and one about an earlier acceptance doesn't count.
+fn is_told(db: State, person_id: Str, parcel_id: Str, was: Parcel, by_id: Str) -> Bool {
+  if person_id == by_id { return true }
+  alert = db.cancellations.get((person_id, parcel_id)) else return false
+  alert.revision == was.revision and alert.by_id == by_id and alert.title == was.title
+}
+
+pub fn alerts_are_true(before: State, after: State) -> Bool {
+  after.cancellations.all_changes(before.cancellations, ((person_id, parcel_id), _, alert) => {
+    if alert is none { return true }
+    was = before.parcels.get(parcel_id) else return false
+    :accepted(carrier_id) = was.status else return false
+
+    (person_id == carrier_id or person_id == was.sender_id)
+      and after.parcels.get(parcel_id)?.status is some(:unplaced)
+  })
+}
+
+// A new carrier settles the sender's alert. The last carrier's stays, since only they know what's
+// in their bag.
+pub fn alerts_stay(before: State, after: State, user_id: Str) -> Bool {
+  after.cancellations.all_changes(before.cancellations, ((person_id, parcel_id), _, alert) => {
+    if alert is not none or person_id == user_id { return true }
+    now = after.parcels.get(parcel_id) else return false
+    person_id == now.sender_id and now.status == :accepted(user_id)
+  })
+}
+
 // ## Bags and parcels agree
 // A bag keeps the weight and destination of each parcel in it, so that its type can hold the
 // limits. These keep that copy true.

@@ -171,6 +171,18 @@ pub State is saved_state.Stored {
     )
     proved require kept_departures
 
+    kept_reports = tx.keeps_rule(
+      "a carrier or a sender is alerted when someone else cancels their acceptance",
+      rules.cancellation_is_reported(before, after, tx.user_id),
+    )
+    proved require kept_reports
+
+    kept_alerts = tx.keeps_rule(
+      "an alert comes from a cancellation, and stays until it's dismissed or settled",
+      rules.alerts_are_true(before, after) and rules.alerts_stay(before, after, tx.user_id),
+    )
+    proved require kept_alerts
+
     // The `if` leaves out the tests that break a rule on purpose.
     if not tx.skips_proof {
       proved require if rules.all_agree(before) { rules.all_agree(after) }

@@ -34,6 +34,19 @@ fn force_row(edit db: State, parcel: Parcel) {
   db.parcels.put("dates", Parcel { ..parcel, revision })
 }
 
+// Ends Budi's acceptance, with the alerts that a cancellation by `by_id` calls for.
+fn cancel(edit db: State, by_id: Str, parcel: Parcel) {
+  for id in ["siti", "budi"] {
+    if id != by_id { db.cancellations.put((id, "dates"), alert_by(by_id)) }
+  }
+
+  force(edit db, parcel)
+}
+
+fn alert_by(by_id: Str) -> Cancellation {
+  Cancellation { revision: 1, title: "Dates", by_id, reason: :taken_back }
+}
+
 // Returns the name of the rule that stops this edit, if one does.
 fn broken_rule(user_id: Str, status: Status, role: Int = 0, make_edit: fn(edit State)) -> Text? {
   broken_from(group_with(status), saved_state.fake_tx(user_id, Moment.epoch(), role), make_edit)
@@ -90,8 +103,10 @@ test "changing a parcel cancels its acceptance" {
   by_budi = Status.accepted("budi")
   expect broken_rule("siti", by_budi, db => force(edit db, Parcel { ..dates(by_budi), goods }))
     == "changing a parcel cancels its acceptance"
-  expect broken_rule("siti", by_budi, db => force(edit db, Parcel { ..dates(:unplaced), goods }))
-    is none
+  expect broken_rule("siti", by_budi, db => cancel(edit db, "siti", Parcel {
+    ..dates(:unplaced),
+    goods,
+  })) is none
 }
 
 fn force_at(edit db: State, parcel: Parcel, revision: Int) {
@@ -153,14 +168,12 @@ test "a parcel that has been handed over never changes" {
 
 test "only its sender, its carrier or a leader can cancel an acceptance" {
   (by_budi, returned) = (Status.accepted("budi"), dates(:unplaced))
-  expect broken_rule(each("siti", "budi"), by_budi, db => force(edit db, returned)) is none
-  expect broken_rule("agus", by_budi, Role.leader.rank(), db => force(edit db, returned)) is none
-  expect broken_rule(
-    each("dewi", "agus", ""),
-    by_budi,
-    Role.pilgrim.rank(),
-    db => force(edit db, returned),
-  ) == "only its sender, its carrier or a leader can cancel an acceptance"
+  (party, other) = (each("siti", "budi"), each("dewi", "agus", ""))
+  (leader, pilgrim) = (Role.leader.rank(), Role.pilgrim.rank())
+  expect broken_rule(party, by_budi, db => cancel(edit db, party, returned)) is none
+  expect broken_rule("agus", by_budi, leader, db => cancel(edit db, "agus", returned)) is none
+  expect broken_rule(other, by_budi, pilgrim, db => cancel(edit db, other, returned))
+    == "only its sender, its carrier or a leader can cancel an acceptance"
 }
 
 test "only its sender or its carrier can hand a parcel over, once it has set off" {
@@ -189,11 +202,63 @@ test "no parcel is accepted or repacked once its carrier has left" {
   lighter = Parcel { ..dates(:unplaced), goods: gifts(1, :upg) }
   expect broken_at(left - 1ms, "budi", :unplaced, db => force(edit db, dates(by_budi))) is none
   expect broken_at(left, "budi", :unplaced, db => force(edit db, dates(by_budi))) == rule
-  expect broken_at(left - 1ms, "siti", by_budi, db => force(edit db, lighter)) is none
-  expect broken_at(left, "siti", by_budi, db => force(edit db, lighter)) == rule
+  expect broken_at(left - 1ms, "siti", by_budi, db => cancel(edit db, "siti", lighter)) is none
+  expect broken_at(left, "siti", by_budi, db => cancel(edit db, "siti", lighter)) == rule
 
   // It may have been left behind, so it can still be taken back.
-  expect broken_at(left, "siti", by_budi, db => force(edit db, dates(:unplaced))) is none
+  expect broken_at(left, "siti", by_budi, db => cancel(edit db, "siti", dates(:unplaced))) is none
+}
+
+test "a carrier or a sender is alerted when someone else cancels their acceptance" {
+  (by_id, to_id) = each(("siti", "budi"), ("budi", "siti"), ("agus", "budi"), ("agus", "siti"))
+  right = alert_by(by_id)
+  wrong: Cancellation? = each(
+    none,
+    Cancellation { ..right, revision: 0 },
+    Cancellation { ..right, by_id: "dewi" },
+    Cancellation { ..right, title: "Figs" },
+  )
+  broken = broken_rule(by_id, :accepted("budi"), Role.leader.rank(), db => {
+    cancel(edit db, by_id, dates(:unplaced))
+    db.cancellations.remove((to_id, "dates"))
+    if wrong is some(alert) { db.cancellations.put((to_id, "dates"), alert) }
+  })
+
+  expect broken == "a carrier or a sender is alerted when someone else cancels their acceptance"
+}
+
+const alert_rule = "an alert comes from a cancellation, and stays until it's dismissed or settled"
+
+test "nobody gets an alert unless their own acceptance was canceled" {
+  status = each(Status.unplaced, :accepted("budi"))
+  alert = alert_by("siti")
+  expect broken_rule("siti", status, db => db.cancellations.put(("budi", "dates"), alert))
+    == alert_rule
+
+  to_bystander = broken_rule("siti", :accepted("budi"), db => {
+    cancel(edit db, "siti", dates(:unplaced))
+    db.cancellations.put(("dewi", "dates"), alert)
+  })
+
+  expect to_bystander == alert_rule
+}
+
+// Siti and Budi both have an alert, and the user removes one, perhaps as they accept the parcel.
+fn broken_by_clearing(user_id: Str, whose: Str, is_accepting: Bool = false) -> Text? {
+  var before = group_with(:accepted("budi"))
+  cancel(edit before, "agus", dates(:unplaced))
+  broken_from(before, saved_state.fake_tx(user_id, Moment.epoch()), db => {
+    db.cancellations.remove((whose, "dates"))
+    if is_accepting { force(edit db, dates(:accepted(user_id))) }
+  })
+}
+
+test "an alert stays until it's dismissed, and a new carrier only settles the sender's" {
+  expect broken_by_clearing("budi", "budi") is none
+  expect broken_by_clearing("siti", "budi") == alert_rule
+  expect broken_by_clearing("dewi", "siti") == alert_rule
+  expect broken_by_clearing("dewi", "siti", is_accepting: true) is none
+  expect broken_by_clearing("dewi", "budi", is_accepting: true) == alert_rule
 }
 
 test "a parcel is in its carrier's bag, and in no other" {
@@ -201,7 +266,12 @@ test "a parcel is in its carrier's bag, and in no other" {
   by_budi = Status.accepted("budi")
   loaded = group_with(by_budi).bags.get("budi") else never
   expect broken_rule("budi", :unplaced, db => force_row(edit db, dates(by_budi))) == rule
-  expect broken_rule("siti", by_budi, db => force_row(edit db, dates(:unplaced))) == rule
+  still_packed = broken_rule("siti", by_budi, db => {
+    cancel(edit db, "siti", dates(:unplaced))
+    db.bags.put("budi", loaded)
+  })
+
+  expect still_packed == rule
   expect broken_rule("dewi", by_budi, db => db.bags.put("dewi", loaded)) == rule
   expect broken_rule("budi", by_budi, db => db.bags.remove("budi")) == rule
 
