@@ -17,6 +17,7 @@
 8. Only a parcel's sender, its carrier or a leader can cancel its acceptance, and it can't be withdrawn while it has a carrier.
 9. Only a parcel's sender or its carrier can mark it as handed over, and only once the carrier has left.
 10. If someone else cancels the acceptance of a parcel that I'm carrying or sending, I get an alert.
+11. Who meets a parcel belongs to its sender, who alone can change it, and it's deleted when the parcel is withdrawn.
 
 | Who | Sees | Does |
 |-|-|-|

@@ -142,6 +142,27 @@ pub fn alerts_stay(before: State, after: State, user_id: Str) -> Bool {
   })
 }
 
+// ## Who meets a parcel
+
+pub fn only_sender_sets_pickup(before: State, after: State, user_id: Str) -> Bool {
+  after.pickups.all_changes(before.pickups, (id, _, _) => {
+    parcel = if after.parcels.has(id) { after.parcels.get(id) } else { before.parcels.get(id) }
+    parcel?.sender_id == user_id
+  })
+}
+
+// Each parcel has a row that its sender owns, and no row outlives its parcel.
+pub fn pickups_match_parcels(before: State, after: State) -> Bool {
+  after.pickups.all_changes(before.pickups, (id, _, _) => is_owned_by_sender(after, id))
+    and after.parcels.all_changes(before.parcels, (id, old_parcel, new_parcel) => {
+      old_parcel?.sender_id == new_parcel?.sender_id or is_owned_by_sender(after, id)
+    })
+}
+
+fn is_owned_by_sender(db: State, parcel_id: Str) -> Bool {
+  db.pickups.get(parcel_id)?.owner == db.parcels.get(parcel_id)?.sender_id
+}
+
 // ## Bags and parcels agree
 // A bag keeps the weight and destination of each parcel in it, so that its type can hold the
 // limits. These keep that copy true.

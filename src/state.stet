@@ -86,7 +86,7 @@ pub State is saved_state.Stored {
       profiles,
       bags: _,
       parcels: _,
-      pickups,
+      pickups: _,
       standings: _,
       cancellations: _,
     } = after
@@ -102,9 +102,6 @@ pub State is saved_state.Stored {
     only_own_profile = profiles.all_changes(before.profiles, (id, _, _) => id == tx.user_id)
     tx.guard_rule("only its owner can change a profile", only_own_profile)
 
-    only_own_pickups = pickups.all_old_rows(before.pickups, row => row.owner == tx.user_id)
-    tx.guard_rule("only its sender can change who meets a parcel", only_own_pickups)
-
     kept_trips = tx.keeps_rule(
       "only its pilgrim can change a trip",
       rules.only_own_trip(before, after, tx.user_id),
@@ -116,6 +113,12 @@ pub State is saved_state.Stored {
       rules.only_own_parcels(before, after, tx.user_id),
     )
     proved require kept_senders
+
+    kept_pickups = tx.keeps_rule(
+      "only its sender can change who meets a parcel",
+      rules.only_sender_sets_pickup(before, after, tx.user_id),
+    )
+    proved require kept_pickups
 
     kept_goods = tx.keeps_rule(
       "changing a parcel cancels its acceptance",
@@ -190,11 +193,17 @@ pub State is saved_state.Stored {
   }
 
   // This also runs on the rows that a new release starts with.
-  fn invariants(_before: State, after: State, edit checks: saved_state.Checks) {
+  fn invariants(before: State, after: State, edit checks: saved_state.Checks) {
     checks.guard_rule(
       "a parcel is in its carrier's bag, and in no other",
       rules.all_rows_agree(after),
     )
+
+    kept_owners = checks.keeps_rule(
+      "who meets a parcel is saved with it, and belongs to its sender",
+      rules.pickups_match_parcels(before, after),
+    )
+    proved require kept_owners
   }
 }
 

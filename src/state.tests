@@ -1,6 +1,6 @@
 // These tests break each rule on purpose. The mutations never do, so nothing else would notice if
 // one were weakened.
-import ./parcel { Status }
+import ./parcel { Pickup, Status }
 import ./samples { gifts, sample_departure, to_makassar }
 
 // Siti has one parcel, and has asked Budi and Dewi to carry it. Agus hasn't been asked.
@@ -45,6 +45,11 @@ fn cancel(edit db: State, by_id: Str, parcel: Parcel) {
 
 fn alert_by(by_id: Str) -> Cancellation {
   Cancellation { revision: 1, title: "Dates", by_id, reason: :taken_back }
+}
+
+fn withdraw(edit db: State) {
+  db.parcels.remove("dates")
+  db.pickups.remove("dates")
 }
 
 // Returns the name of the rule that stops this edit, if one does.
@@ -93,7 +98,7 @@ test "only its sender can post, edit or withdraw a parcel" {
   expect broken_rule("budi", :unplaced, db => force(edit db, edited)) == rule
   expect broken_rule("budi", :unplaced, db => db.parcels.put("more", dates(:unplaced))) == rule
   expect broken_rule("budi", :unplaced, db => db.parcels.remove("dates")) == rule
-  expect broken_rule("siti", :unplaced, db => db.parcels.remove("dates")) is none
+  expect broken_rule("siti", :unplaced, db => withdraw(edit db)) is none
 }
 
 test "changing a parcel cancels its acceptance" {
@@ -190,7 +195,7 @@ test "only its sender or its carrier can hand a parcel over, once it has set off
 test "a parcel that has a carrier isn't withdrawn" {
   broken = broken_rule("siti", :accepted("budi"), db => {
     force(edit db, dates(:unplaced))
-    db.parcels.remove("dates")
+    withdraw(edit db)
   })
 
   expect broken == "a parcel that has a carrier isn't withdrawn"
@@ -282,9 +287,31 @@ test "a parcel is in its carrier's bag, and in no other" {
 }
 
 test "only its sender can change who meets a parcel" {
-  expect broken_rule("siti", :unplaced, db => db.pickups.remove("dates")) is none
-  expect broken_rule("budi", :unplaced, db => db.pickups.put("dates", Private("budi", Hidden {})))
-    == "only its sender can change who meets a parcel"
+  rule = "only its sender can change who meets a parcel"
+  umar = Hidden { pickup: Pickup { name: "Umar" } }
+  expect broken_rule("siti", :unplaced, db => db.pickups.put("dates", Private("siti", umar)))
+    is none
+
+  row = Private(each("siti", "budi"), umar)
+  expect broken_rule("budi", :unplaced, db => db.pickups.put("dates", row)) == rule
+  expect broken_rule("budi", :unplaced, db => db.pickups.put("more", row)) == rule
+  expect broken_rule("budi", :unplaced, db => db.pickups.remove("dates")) == rule
+}
+
+fn post_more(edit db: State, pickup_owner: Str) {
+  db.parcels.put("more", dates(:unplaced))
+  db.pickups.put("more", Private(pickup_owner, Hidden {}))
+}
+
+test "who meets a parcel is saved with it, and belongs to its sender" {
+  rule = "who meets a parcel is saved with it, and belongs to its sender"
+  given_away = Private("budi", Hidden {})
+  expect broken_rule("siti", :unplaced, db => post_more(edit db, "siti")) is none
+  expect broken_rule("siti", :unplaced, db => post_more(edit db, "budi")) == rule
+  expect broken_rule("siti", :unplaced, db => db.pickups.put("dates", given_away)) == rule
+  expect broken_rule("siti", :unplaced, db => db.parcels.put("more", dates(:unplaced))) == rule
+  expect broken_rule("siti", :unplaced, db => db.pickups.remove("dates")) == rule
+  expect broken_rule("siti", :unplaced, db => db.parcels.remove("dates")) == rule
 }
 
 test "only a leader can take someone off the board" {
