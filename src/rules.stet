@@ -194,7 +194,7 @@ fn accepted(db: State, person_id: Str, parcel_id: Str) -> Cargo? {
 
 // This reads every row, which one group's few hundred can afford.
 pub fn all_rows_agree(db: State) -> Bool {
-  claim if result { all_agree(db) }
+  claim result == all_agree(db)
 
   db.parcels.all().keys().all(id => carrier_agrees(db, id))
     and db.bags.all().keys().all(id => cargo_agrees(db, id))

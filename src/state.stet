@@ -194,6 +194,10 @@ pub State is saved_state.Stored {
 
   // This also runs on the rows that a new release starts with.
   fn invariants(before: State, after: State, edit checks: saved_state.Checks) {
+    // This holds for any rows at all, so it covers a start. As a `proved require`, it's left to
+    // each caller's proof, where the prover doesn't get from `have_passed` to the guard.
+    claim if checks.have_passed() { rules.all_agree(after) }
+
     checks.guard_rule(
       "a parcel is in its carrier's bag, and in no other",
       rules.all_rows_agree(after),

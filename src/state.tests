@@ -286,6 +286,19 @@ test "a parcel is in its carrier's bag, and in no other" {
   expect not rules.all_rows_agree(withdrawn)
 }
 
+test "rows that already disagree are found, though no change has touched them" {
+  var stored = group_with(:accepted("budi"))
+  loaded = stored.bags.get("budi") else never
+  match each(0..3) {
+    0 => stored.bags.put("dewi", loaded)
+    1 => stored.bags.put("budi", Bag { trip: loaded.trip })
+    else => force_row(edit stored, Parcel { ..dates(:accepted("budi")), goods: gifts(3, :upg) })
+  }
+
+  expect broken_from(stored, saved_state.fake_tx("", Moment.epoch()), _ => {})
+    == "a parcel is in its carrier's bag, and in no other"
+}
+
 test "only its sender can change who meets a parcel" {
   rule = "only its sender can change who meets a parcel"
   umar = Hidden { pickup: Pickup { name: "Umar" } }
