@@ -4,8 +4,9 @@ import server/backend { Now, User }
 import ./access
 import ./alerts
 import ./matching
-import ./parcel { Pickup }
+import ./parcel { Parcel, Pickup }
 import ./parcels { Posting, Version }
+import ./roles { Role }
 import ./state { State }
 
 pub data Carried { posting: Posting, pickup: Pickup? }
@@ -32,6 +33,15 @@ export mutation accept(
   seen: Seen<Version>,
   inspection: Inspection,
 ) {
+  spec was = (old db).parcels.row(seen.value.id)
+  spec is_inspected = was is some(it) and covers(inspection, seen.value.revision, it)
+  claim succeeds == (is_inspected and may_accept(old db, user, seen.value.id, now))
+  claim if succeeds {
+    db.parcels.row(seen.value.id) is some(it)
+      and it.status == :accepted(user.id)
+      and it.goods == was?.goods
+  }
+
   (me, id) = (access.viewer(user), seen.value.id)
   var saved = parcels.decided_on(db, me, seen, :carry, now)
   access.check_asked(db, me, id)
@@ -46,8 +56,28 @@ export mutation accept(
   db.cancellations.remove((me.id, id))
   db.cancellations.remove((saved.sender_id, id))
   db.bags.put(me.id, own.with_parcel(id, saved.cargo()))
-  saved.move_to(:accepted(me.id))
+  saved.give_to(me.id)
   db.parcels.put(id, saved)
+}
+
+// Every item was ticked, in person, on the parcel as it is now.
+spec fn covers(inspection: Inspection, seen_revision: Int, parcel: Parcel) -> Bool {
+  seen_revision == parcel.revision
+    and inspection.is_in_person
+    and every item in parcel.goods.contents { inspection.found.has(item.id) }
+}
+
+// The user is a companion with room, who has been asked to carry a parcel that's on the board.
+spec fn may_accept(db: State, user: User, id: Str, now: Moment) -> Bool {
+  parcel = db.parcels.row(id) else return false
+  bag = db.bags.row(user.id) else return false
+
+  user.role >= Role.pilgrim.rank()
+    and user.id != parcel.sender_id
+    and parcel.status is :unplaced
+    and not db.disabled.has(parcel.sender_id)
+    and db.standings.row((id, user.id)) is some(:asked)
+    and matching.can_take(bag, parcel.cargo(), now)
 }
 
 // The carrier gives the parcel back, or its sender or a leader takes it back.

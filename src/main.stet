@@ -13,12 +13,17 @@ import server/http
 import server/private_rows
 import server/saved_state
 import ./access
+import ./carrying
+import ./parcel
 import ./people
 import ./routes
 import ./state { database }
 
 // Only access.pickup can see who meets a parcel. This doesn't cover a copy that it has returned.
 claim never uses private_rows.read_as except [access.pickup]
+
+// Nothing else gives a parcel a carrier, unless it writes the status and the revision by hand.
+claim never uses parcel.Parcel.give_to except [carrying.accept]
 
 fn main() {
   system.private_file_modes()  // so that this machine's other users can't read what it saves

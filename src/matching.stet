@@ -1,5 +1,6 @@
 // Whether a companion can take a parcel.
 import calls { CallError }
+import ../share/airports { Airport }
 import ../share/kilos { Kilos }
 import ./bag { Bag, Cargo }
 
@@ -7,11 +8,7 @@ pub type Obstacle = no_trip | has_left | not_offering | not_collected | too_heav
 
 // Returns what stops this bag from taking the parcel, or none if nothing does.
 pub fn obstacle(candidate: Bag?, parcel: Cargo, now: Moment) -> Obstacle? {
-  claim (result is none)
-    == (candidate is some(it)
-      and it.trip.is_offering
-      and not it.trip.has_left(now)
-      and it.has_room_for(parcel))
+  claim (result is none) == (candidate is some(it) and can_take(it, parcel, now))
 
   bag = candidate else return :no_trip
   if bag.trip.has_left(now) { return :has_left }
@@ -31,4 +28,18 @@ pub fn Obstacle.refusal(self) -> CallError {
     :too_heavy(room) => calls.invalid(`You only have room for {room} kg as far as there.`)
       .with_value("room", "{room}")
   }
+}
+
+// ## What the claims mean by a match
+
+// The bag is on offer, hasn't left, and will be collected at this airport.
+pub spec fn is_going(bag: Bag, airport: Airport, now: Moment) -> Bool {
+  bag.trip.is_offering
+    and now < bag.trip.departure()
+    and any leg in 0..bag.trip.flights.size { bag.trip.unloads(leg, airport) }
+}
+
+// `bag.room_is_exact` ties `has_room_for` to the limit on each flight.
+pub spec fn can_take(bag: Bag, parcel: Cargo, now: Moment) -> Bool {
+  is_going(bag, parcel.destination, now) and bag.has_room_for(parcel)
 }

@@ -23,7 +23,15 @@ pub data Parcel {
 pub type Stage = unplaced | accepted | on_its_way | handed_over
 
 pub fn Parcel.move_to(edit self, take status: Status) {
+  proved require status is not :accepted(_)
+
   @status = status
+  @revision += 1
+}
+
+// main.stet keeps this for the mutation that checks an inspection.
+pub fn Parcel.give_to(edit self, carrier_id: Str) {
+  @status = :accepted(carrier_id)
   @revision += 1
 }
 
