@@ -132,6 +132,12 @@ pub State is saved_state.Stored {
     )
     proved require kept_revisions
 
+    kept_items = tx.keeps_rule(
+      "each item in a parcel needs a tick of its own",
+      rules.items_are_distinct(before, after),
+    )
+    proved require kept_items
+
     kept_carriers = tx.keeps_rule(
       "a carrier has been asked, and takes an unplaced parcel themselves",
       rules.carrier_consented(before, after, tx.user_id),

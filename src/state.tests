@@ -1,5 +1,6 @@
 // These tests break each rule on purpose. The mutations never do, so nothing else would notice if
 // one were weakened.
+import ../share/goods { Item }
 import ./parcel { Pickup, Status }
 import ./samples { gifts, sample_departure, to_makassar }
 
@@ -130,6 +131,19 @@ test "a parcel's revision rises when its goods or status change, and never falls
   expect broken_rule("siti", :unplaced, db => force_at(edit db, renamed, 0)) == rule
   expect broken_rule("siti", :unplaced, db => force_at(edit db, renamed, 1)) is none
   expect broken_rule("siti", :unplaced, db => force_at(edit db, heavier, 2)) is none
+}
+
+test "each item in a parcel needs a tick of its own" {
+  rule = "each item in a parcel needs a tick of its own"
+  var smuggling = dates(:unplaced)
+  smuggling.goods.contents.push(Item { id: 1, name: "Gold" })
+  expect broken_rule("siti", :unplaced, db => force(edit db, smuggling)) == rule
+  posting = broken_rule("siti", :unplaced, db => {
+    post_more(edit db, "siti")
+    db.parcels.put("more", smuggling)
+  })
+
+  expect posting == rule
 }
 
 test "a carrier has been asked, and takes an unplaced parcel themselves" {
