@@ -44,6 +44,10 @@ pub fn bag_of(db: State, _me: Viewer, id: Str) -> Bag? {
 
 // By user id.
 pub fn all_bags(db: State, _me: Viewer) -> Map<Text, Bag> {
+  claim every id: Text {
+    identical(result.get(id), if db.disabled.has(id) { none } else { db.bags.row(id) })
+  }
+
   db.bags.all().to_map().filter((id, _) => not db.disabled.has(id))
 }
 

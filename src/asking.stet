@@ -6,8 +6,9 @@ import ./access
 import ./access { Viewer }
 import ./bag { Stop }
 import ./companions { Companion, companion }
-import ./matching { Obstacle }
+import ./matching { Obstacle, is_match, is_waiting }
 import ./parcel { Parcel, Standing }
+import ./roles { Role }
 import ./state { State }
 
 // A companion as a possible carrier of one parcel.
@@ -40,18 +41,59 @@ fn candidate(
 // Everyone who can take the parcel, and anyone who was asked but no longer can. The tightest fit
 // comes first, which leaves the roomiest bags for heavier parcels.
 export query candidates(user: User, now: Now, db: State, id: Text) -> List<Candidate> {
+  claim if db.parcels.row(id) is some(parcel) and is_searching(db, user, parcel) {
+    succeeds and lists_matches(result, db, id, parcel, now)
+  }
+
   me = access.viewer(user)
   saved = access.parcel(db, me, id)
   if not access.allowed_actions(db, me, saved, now).has(:see_candidates) { return [] }
 
+  bags = access.all_bags(db, me)
   var found = List<Candidate>()
-  for companion_id, _ in access.all_bags(db, me) {
+  for companion_id, _ in bags {
+    invariant every person_id: Text {
+      if is_match(db, saved, person_id, now) {
+        found.count(it => it.id == person_id) == if _rest.has(person_id) { 0 } else { 1 }
+      }
+    }
+
+    invariant every it in found { belongs(it, db, id, saved, now) }
+
     if companion_id == saved.sender_id { continue }
     next = candidate(db, me, id, saved, companion_id, now)
     if next.obstacle is none or next.standing is some(:asked) { found.push(next) }
   }
 
   found.sorted_by(it => (place_in_list(it.standing), it.stop?.room.units else 0))
+}
+
+spec fn is_searching(db: State, user: User, parcel: Parcel) -> Bool {
+  is_waiting(db, parcel) and (is_sender(user, parcel) or user.role >= Role.leader.rank())
+}
+
+spec fn is_sender(user: User, parcel: Parcel) -> Bool {
+  user.role >= Role.pilgrim.rank() and user.id == parcel.sender_id
+}
+
+// Each match is there once.
+spec fn lists_matches(
+  listed: [Candidate],
+  db: State,
+  id: Str,
+  parcel: Parcel,
+  now: Moment,
+) -> Bool {
+  (every person_id: Text {
+    if is_match(db, parcel, person_id, now) { listed.count(it => it.id == person_id) == 1 }
+  }) and every it in listed { belongs(it, db, id, parcel, now) }
+}
+
+// Anyone who isn't a match has been asked, and is shown with an obstacle.
+spec fn belongs(listed: Candidate, db: State, id: Str, parcel: Parcel, now: Moment) -> Bool {
+  (listed.obstacle is none) == is_match(db, parcel, listed.id, now)
+    and listed.standing == db.standings.row((id, listed.id))
+    and (listed.obstacle is none or listed.standing is some(:asked))
 }
 
 fn place_in_list(standing: Standing?) -> Int {
@@ -69,6 +111,13 @@ export query myself(user: User, now: Now, db: State, id: Text) -> Candidate {
 }
 
 export mutation ask(user: User, now: Now, edit db: State, id: Text, companion_id: Text) {
+  claim succeeds
+    == ((old db).parcels.row(id) is some(parcel)
+      and is_sender(user, parcel)
+      and is_waiting(old db, parcel)
+      and is_match(old db, parcel, companion_id, now))
+  claim if succeeds { db.standings.row((id, companion_id)) is some(:asked) }
+
   me = access.viewer(user)
   saved = access.parcel_to(db, me, id, :ask, now)
   if companion_id == me.id { fail calls.invalid("You can't carry your own parcel.") }

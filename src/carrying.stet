@@ -50,7 +50,7 @@ export mutation accept(
     fail calls.invalid("Open the parcel in person, and tick every item, before you accept it.")
   }
 
-  own = access.own_bag(db, me) else fail matching.Obstacle.no_trip.refusal()
+  own = access.bag_of(db, me, me.id) else fail matching.Obstacle.no_trip.refusal()
   if matching.obstacle(own, saved.cargo(), now) is some(obstacle) { fail obstacle.refusal() }
 
   db.cancellations.remove((me.id, id))
@@ -70,14 +70,10 @@ spec fn covers(inspection: Inspection, seen_revision: Int, parcel: Parcel) -> Bo
 // The user is a companion with room, who has been asked to carry a parcel that's on the board.
 spec fn may_accept(db: State, user: User, id: Str, now: Moment) -> Bool {
   parcel = db.parcels.row(id) else return false
-  bag = db.bags.row(user.id) else return false
-
   user.role >= Role.pilgrim.rank()
-    and user.id != parcel.sender_id
-    and parcel.status is :unplaced
-    and not db.disabled.has(parcel.sender_id)
+    and matching.is_waiting(db, parcel)
+    and matching.is_match(db, parcel, user.id, now)
     and db.standings.row((id, user.id)) is some(:asked)
-    and matching.can_take(bag, parcel.cargo(), now)
 }
 
 // The carrier gives the parcel back, or its sender or a leader takes it back.

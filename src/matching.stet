@@ -3,6 +3,8 @@ import calls { CallError }
 import ../share/airports { Airport }
 import ../share/kilos { Kilos }
 import ./bag { Bag, Cargo }
+import ./parcel { Parcel }
+import ./state { State }
 
 pub type Obstacle = no_trip | has_left | not_offering | not_collected | too_heavy(room: Kilos)
 
@@ -42,4 +44,19 @@ pub spec fn is_going(bag: Bag, airport: Airport, now: Moment) -> Bool {
 // `bag.room_is_exact` ties `has_room_for` to the limit on each flight.
 pub spec fn can_take(bag: Bag, parcel: Cargo, now: Moment) -> Bool {
   is_going(bag, parcel.destination, now) and bag.has_room_for(parcel)
+}
+
+// The bag of someone who is on the board, and isn't this parcel's sender.
+pub spec fn companion_bag(db: State, parcel: Parcel, person_id: Str) -> Bag? {
+  if person_id == parcel.sender_id or db.disabled.has(person_id) { return none }
+  db.bags.row(person_id)
+}
+
+pub spec fn is_match(db: State, parcel: Parcel, person_id: Str, now: Moment) -> Bool {
+  companion_bag(db, parcel, person_id) is some(bag) and can_take(bag, parcel.cargo(), now)
+}
+
+// The parcel is on the board, and has no carrier.
+pub spec fn is_waiting(db: State, parcel: Parcel) -> Bool {
+  parcel.status is :unplaced and not db.disabled.has(parcel.sender_id)
 }

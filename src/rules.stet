@@ -36,10 +36,16 @@ pub fn revision_rises(before: State, after: State) -> Bool {
 
 // A carrier ticks items by id, so one tick would pass two items that shared one.
 pub fn items_are_distinct(before: State, after: State) -> Bool {
-  after.parcels.all_new_values(before.parcels, parcel => parcel.goods, goods => {
-    items = goods.contents
-    every i in 0..items.size { every j in 0..i { items[i].id != items[j].id } }
-  })
+  after.parcels.all_new_values(
+    before.parcels,
+    parcel => parcel.goods,
+    goods => {
+      items = goods.contents
+      every i in 0..items.size {
+        every j in 0..i { items[i].id != items[j].id }
+      }
+    },
+  )
 }
 
 pub fn carrier_consented(before: State, after: State, user_id: Str) -> Bool {
