@@ -6,7 +6,7 @@ import ../share/kilos { Kilos }
 import ./access
 import ./account
 import ./bag { Bag }
-import ./matching { Obstacle }
+import ./matching { Obstacle, companion_bag, is_going, is_match, is_waiting }
 import ./parcel { Parcel, Standing }
 import ./parcels { Posting }
 import ./roles { Role }
@@ -29,10 +29,25 @@ pub Unplaced is fields.Fields
 pub data Placement { unplaced: List<Unplaced> = [], placed: List<Posting> = [] }
 
 export query placement(user: User, now: Now, db: State) -> Placement {
+  claim succeeds == (user.role >= Role.leader.rank())
+  claim if succeeds {
+    is_true(result, db, now) and every id: Text { lists_once(result, db, id) }
+  }
+
   me = access.leader(user)
   bags = access.all_bags(db, me)
+  listed = access.all_parcels(db, me)
   var found = Placement {}
-  for id, saved in access.all_parcels(db, me) {
+  for id, saved in listed {
+    invariant is_true(found, db, now)
+    invariant every other: Text {
+      if _rest.has(other) {
+        times_listed(found, other) == (0, 0)
+      } else {
+        lists_once(found, db, other)
+      }
+    }
+
     posting = parcels.posting(db, me, id, saved, now)
     if saved.status is :unplaced {
       (holdup, fits) = diagnose(db, bags, id, saved, now)
@@ -49,12 +64,37 @@ export query placement(user: User, now: Now, db: State) -> Placement {
 
 // The holdup is as far as the parcel has got with any companion.
 fn diagnose(db: State, bags: Map<Text, Bag>, id: Str, saved: Parcel, now: Moment) -> (Holdup, Int) {
+  proved require every person_id: Text {
+    identical(
+      bags.get(person_id),
+      if db.disabled.has(person_id) { none } else { db.bags.row(person_id) },
+    )
+  }
+
+  claim is_furthest(result.0, db, id, saved, now)
+  claim result.1 == matches_for(db, saved, now).size()
+
+  spec var uncounted = matches_for(db, saved, now)
   var furthest = Holdup.nobody_going, fits = 0
   for owner_id, bag in bags {
+    invariant fits + uncounted.size() == matches_for(db, saved, now).size()
+    invariant every person_id: Text {
+      uncounted.has(person_id) == (_rest.has(person_id) and is_match(db, saved, person_id, now))
+    }
+
+    invariant furthest is :nobody_going
+      or any person_id: Text { progress(db, id, saved, person_id, now) == furthest }
+    invariant every person_id: Text {
+      _rest.has(person_id) or rank(progress(db, id, saved, person_id, now)) <= rank(furthest)
+    }
+
+    spec uncounted = uncounted.without(owner_id)
     if owner_id == saved.sender_id { continue }
     obstacle = matching.obstacle(bag, saved.cargo(), now)
+    prove (obstacle is none) == is_match(db, saved, owner_id, now)
     if obstacle is none { fits += 1 }
     holdup = holdup_with(obstacle, db.standings.get((id, owner_id)))
+    prove holdup == progress(db, id, saved, owner_id, now)
     if Int(holdup) > Int(furthest) { furthest = holdup }
   }
 
@@ -68,6 +108,76 @@ table holdup_with(obstacle: Obstacle?, standing: Standing?) -> Holdup {
   some(:too_heavy(_)) | _               => :no_room
   _                   | _               => :nobody_going
 }
+
+// ## What the overview has to say
+
+// A parcel is in one list, once. It's in neither only if it left the board with its sender.
+spec fn lists_once(shown: Placement, db: State, id: Str) -> Bool {
+  times_listed(shown, id) == match db.parcels.row(id) {
+    some(parcel) if is_waiting(db, parcel) or has_lost_carrier(db, parcel) => (1, 0)
+    some(parcel) if parcel.status is not :unplaced => (0, 1)
+    else => (0, 0)
+  }
+}
+
+spec fn times_listed(shown: Placement, id: Str) -> (Int, Int) {
+  (shown.unplaced.count(it => it.posting.id == id), shown.placed.count(it => it.id == id))
+}
+
+spec fn has_lost_carrier(db: State, parcel: Parcel) -> Bool {
+  parcel.status is :accepted(carrier_id) and db.disabled.has(carrier_id)
+}
+
+spec fn is_true(shown: Placement, db: State, now: Moment) -> Bool {
+  every it in shown.unplaced { is_explained(it, db, now) }
+}
+
+spec fn is_explained(shown: Unplaced, db: State, now: Moment) -> Bool {
+  parcel = db.parcels.row(shown.posting.id) else return false
+  if shown.posting.title != parcel.title or shown.posting.goods != parcel.goods { return false }
+  if has_lost_carrier(db, parcel) { return shown.holdup is :carrier_disabled and shown.fits == 0 }
+
+  is_furthest(shown.holdup, db, shown.posting.id, parcel, now)
+    and shown.fits == matches_for(db, parcel, now).size()
+}
+
+spec fn matches_for(db: State, parcel: Parcel, now: Moment) -> SpecMap<Text, Bag> {
+  db.bags.contents().filter((id, _) => is_match(db, parcel, id, now))
+}
+
+// The parcel has got this far with someone, and no further with anyone.
+spec fn is_furthest(holdup: Holdup, db: State, id: Str, parcel: Parcel, now: Moment) -> Bool {
+  (holdup is :nobody_going
+      or any person_id: Text { progress(db, id, parcel, person_id, now) == holdup })
+    and every person_id: Text {
+      rank(progress(db, id, parcel, person_id, now)) <= rank(holdup)
+    }
+}
+
+spec fn progress(db: State, id: Str, parcel: Parcel, person_id: Str, now: Moment) -> Holdup {
+  bag = companion_bag(db, parcel, person_id) else return :nobody_going
+  if not is_going(bag, parcel.goods.destination, now) { return :nobody_going }
+  if not is_match(db, parcel, person_id, now) { return :no_room }
+  match db.standings.row((id, person_id)) {
+    some(:declined) => :all_declined
+    none | some(:offered) => :nobody_asked
+    some(:asked) => :awaiting_inspection
+  }
+}
+
+// `diagnose` goes by the order of Holdup's cases. This doesn't, so reordering them is noticed.
+spec fn rank(holdup: Holdup) -> Int {
+  match holdup {
+    :carrier_disabled => 0
+    :nobody_going => 1
+    :no_room => 2
+    :all_declined => 3
+    :nobody_asked => 4
+    :awaiting_inspection => 5
+  }
+}
+
+// ## Bags
 
 // The optionals are none until they've entered a trip. `spare` is on their tightest flight.
 pub data Traveler {
