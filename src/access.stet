@@ -111,6 +111,10 @@ pub fn check_asked(db: State, me: Viewer, id: Str) {
   }
 }
 
+pub spec fn is_sender(user: User, saved: Parcel) -> Bool {
+  user.role >= Role.pilgrim.rank() and user.id == saved.sender_id
+}
+
 pub type Part = sender | carrier | leader | companion
 
 pub fn part_in(saved: Parcel, me: Viewer) -> Part {

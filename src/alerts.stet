@@ -5,6 +5,7 @@ import ./access
 import ./access { Viewer }
 import ./account
 import ./parcel { Cancellation, Parcel, Reason }
+import ./roles { Role }
 import ./state { State }
 
 pub data Alert { key parcel_id: Text, revision: Int, title: Text, by: Text, reason: Reason }
@@ -26,6 +27,15 @@ pub fn report_cancellation(edit db: State, me: Viewer, id: Str, saved: Parcel, t
 }
 
 export query mine(user: User, db: State) -> List<Alert> {
+  claim succeeds == (user.role >= Role.pilgrim.rank())
+  claim every id: Text {
+    if succeeds and db.cancellations.row((user.id, id)) is some(saved) {
+      any it in result {
+        it.parcel_id == id and it.title == saved.title and it.reason == saved.reason
+      }
+    }
+  }
+
   access.own_cancellations(db, access.viewer(user)).map((key, row) => Alert {
     parcel_id: key.1,
     revision: row.revision,

@@ -3,7 +3,7 @@
 import calls
 import server/backend { Now, User }
 import ./access
-import ./access { Viewer }
+import ./access { Viewer, is_sender }
 import ./bag { Stop }
 import ./companions { Companion, companion }
 import ./matching { Obstacle, is_match, is_waiting }
@@ -70,10 +70,6 @@ export query candidates(user: User, now: Now, db: State, id: Text) -> List<Candi
 
 spec fn is_searching(db: State, user: User, parcel: Parcel) -> Bool {
   is_waiting(db, parcel) and (is_sender(user, parcel) or user.role >= Role.leader.rank())
-}
-
-spec fn is_sender(user: User, parcel: Parcel) -> Bool {
-  user.role >= Role.pilgrim.rank() and user.id == parcel.sender_id
 }
 
 // Each match is there once.

@@ -78,6 +78,11 @@ spec fn may_accept(db: State, user: User, id: Str, now: Moment) -> Bool {
 
 // The carrier gives the parcel back, or its sender or a leader takes it back.
 export mutation release(user: User, now: Now, edit db: State, seen: Seen<Version>) {
+  spec was = (old db).parcels.row(seen.value.id)
+  claim succeeds
+    == (was is some(it) and it.revision == seen.value.revision and may_release(user, it))
+  claim if succeeds { db.parcels.row(seen.value.id)?.status is some(:unplaced) }
+
   (me, id) = (access.viewer(user), seen.value.id)
   var saved = parcels.decided_on(db, me, seen, :release, now)
   :accepted(carrier_id) = copy saved.status else panic("only an accepted parcel can be released")
@@ -95,7 +100,25 @@ export mutation release(user: User, now: Now, edit db: State, seen: Seen<Version
   db.parcels.put(id, saved)
 }
 
+spec fn may_release(user: User, parcel: Parcel) -> Bool {
+  parcel.status is :accepted(_) and (is_party(user, parcel) or user.role >= Role.leader.rank())
+}
+
+spec fn is_party(user: User, parcel: Parcel) -> Bool {
+  user.role >= Role.pilgrim.rank()
+    and (user.id == parcel.sender_id or parcel.status == :accepted(user.id))
+}
+
 export mutation hand_over(user: User, now: Now, edit db: State, seen: Seen<Version>) {
+  spec was = (old db).parcels.row(seen.value.id)
+  claim succeeds
+    == (was is some(it)
+      and it.revision == seen.value.revision
+      and may_hand_over(old db, user, it, now))
+  claim if succeeds {
+    db.parcels.row(seen.value.id)?.status is some(:handed_over(_))
+  }
+
   (me, id) = (access.viewer(user), seen.value.id)
   var saved = parcels.decided_on(db, me, seen, :hand_over, now)
   :accepted(carrier_id) = copy saved.status else panic("only an accepted parcel is on its way")
@@ -103,4 +126,9 @@ export mutation hand_over(user: User, now: Now, edit db: State, seen: Seen<Versi
   db.unpack(id, saved)
   saved.move_to(:handed_over(carrier_id))
   db.parcels.put(id, saved)
+}
+
+spec fn may_hand_over(db: State, user: User, parcel: Parcel, now: Moment) -> Bool {
+  :accepted(carrier_id) = parcel.status else return false
+  is_party(user, parcel) and db.bags.row(carrier_id) is some(bag) and bag.trip.departure() <= now
 }

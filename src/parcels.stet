@@ -164,6 +164,13 @@ export mutation update(
 }
 
 export mutation withdraw(user: User, now: Now, edit db: State, seen: Seen<Version>) {
+  claim succeeds
+    == ((old db).parcels.row(seen.value.id) is some(was)
+      and was.revision == seen.value.revision
+      and access.is_sender(user, was)
+      and matching.is_waiting(old db, was))
+  claim if succeeds { db.parcels.row(seen.value.id) is none }
+
   id = seen.value.id
   _ = decided_on(db, access.viewer(user), seen, :withdraw, now)
   db.parcels.remove(id)
