@@ -15,7 +15,7 @@ pub data Carried { posting: Posting, pickup: Pickup? }
 export query mine(user: User, now: Now, db: State) -> List<Carried> {
   me = access.viewer(user)
   own = access.own_bag(db, me) else return []
-  carried = own.cargo.map((id, _) => Carried {
+  carried = own.cargo.keys().map(id => Carried {
     posting: parcels.posting(db, me, id, access.parcel(db, me, id), now),
     pickup: access.pickup(db, me, id),
   })

@@ -15,12 +15,15 @@ import server/saved_state
 import ./access
 import ./carrying
 import ./parcel
+import ./parcels
 import ./people
+import ./privacy
 import ./routes
 import ./state { database }
 
-// Only access.pickup can see who meets a parcel. This doesn't cover a copy that it has returned.
+// Only access.pickup can see who meets a parcel. privacy.stet covers each export that calls it.
 claim never uses private_rows.read_as except [access.pickup]
+claim never uses access.pickup except [parcels.one, parcels.details, parcels.update, carrying.mine]
 
 // Nothing else gives a parcel a carrier, unless it writes the status and the revision by hand.
 claim never uses parcel.Parcel.give_to except [carrying.accept]
