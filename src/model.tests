@@ -1,0 +1,358 @@
+// Runs the same steps on the server and on a plain model of NOTES.md, and compares what everyone
+// sees after each. The model calls none of the server's code.
+import random
+import server/scenarios { TestClient, wait }
+import ../share/airports { Airport }
+import ../share/kilos { Kilos }
+import ../share/trip { Trip }
+import ./account { signed_in }
+import ./carrying { accepting }
+import ./main { play }
+import ./parcel { Reason, Stage, Standing }
+import ./parcels { edit_parcel, post_gifts, seen_by }
+import ./people { invited }
+import ./samples { flight, march, to_makassar, trip_by }
+import ./trips { set_trip }
+import ./alerts
+import ./asking
+import ./overview
+
+with scenarios
+
+// Hasan is the leader.
+type Person = siti | budi | dewi | hasan
+
+type Deed =
+  | post
+  | rename
+  | repack
+  | withdraw
+  | ask
+  | stop_asking
+  | offer
+  | decline
+  | accept
+  | release
+  | hand_over
+  | replan
+  | sleep
+
+type Choice = Int where 0 <= it < 12
+
+// `other` is whom a sender asks. `choice` picks a weight and an airport. A new plan has no parcel
+// or companion, so it uses those two fields to pick its date and its route.
+data Step { by: Person, deed: Deed, parcel: Choice, other: Person, choice: Choice }
+
+// Weights are whole kilos, and days count from the scene's first. The limit is 30 kg to Jakarta,
+// and then 20 kg to Makassar.
+data Plan { bag: Int, is_to_makassar: Bool, day: Int }
+data Load { weight: Int, is_to_makassar: Bool }
+
+data Gift {
+  id: Text,
+  sender: Person,
+  title: Text = "Dates",
+  load: Load,
+  carrier: Person? = none,
+  is_delivered: Bool = false,
+  standings: Map<Person, Standing> = Map(),
+}
+
+data Model {
+  plans: Map<Person, Plan> = Map(),
+  gifts: List<Gift> = [],
+  alerts: Map<(Person, Text), Reason> = Map(),
+  today: Int = 0,
+}
+
+fn Step.load(self) -> Load {
+  Load { weight: 1 + @choice / 2, is_to_makassar: @choice % 2 == 0 }
+}
+
+fn Model.new_plan(self, step: Step) -> Plan {
+  days = [@plan_of(step.by).day, @today - 1, @today, @today + 2]
+  Plan { bag: 10 + step.choice, is_to_makassar: step.other != :hasan, day: days[step.parcel % 4] }
+}
+
+fn Model.plan_of(self, person: Person) -> Plan { @plans.get(person) else never }
+
+// Steps are taken in the morning, and flights leave in the evening.
+fn Model.has_left(self, person: Person) -> Bool { @plan_of(person).day < @today }
+
+fn Model.stage_of(self, gift: Gift) -> Stage {
+  carrier = gift.carrier else return :unplaced
+  if gift.is_delivered {
+    :handed_over
+  } else if @has_left(carrier) {
+    :on_its_way
+  } else {
+    :accepted
+  }
+}
+
+fn Model.loads_of(self, person: Person) -> List<Load> {
+  @gifts.filter(it => it.carrier == person and not it.is_delivered).map(it => it.load)
+}
+
+// This is negative if the bag is over a limit on the way, or doesn't go that far.
+fn room(plan: Plan, loads: [Load], is_to_makassar: Bool) -> Int {
+  to_jakarta = 30 - plan.bag - loads.sum(it => it.weight)
+  if not is_to_makassar { return to_jakarta }
+  if not plan.is_to_makassar { return -1 }
+  min(to_jakarta, 20 - plan.bag - loads.filter(it => it.is_to_makassar).sum(it => it.weight))
+}
+
+fn Model.room_for(self, person: Person, gift: Gift) -> Int {
+  room(@plan_of(person), @loads_of(person), gift.load.is_to_makassar)
+}
+
+fn Model.fits(self, person: Person, gift: Gift) -> Bool {
+  person != gift.sender and not @has_left(person) and gift.load.weight <= @room_for(person, gift)
+}
+
+fn Model.matches(self, gift: Gift) -> List<Person> {
+  var found = List<Person>()
+  for standing in [some(Standing.asked), some(:offered), none, some(:declined)] {
+    alike = Person.all.filter(it => gift.standings.get(it) == standing)
+    shown = alike.filter(it => standing is some(:asked) or @fits(it, gift))
+    found += shown.sorted_by(it => max(@room_for(it, gift), 0))
+  }
+
+  found
+}
+
+fn Model.allows(self, step: Step, gift: Gift) -> Bool {
+  (is_sender, is_carrier, stage) =
+    (step.by == gift.sender, gift.carrier == step.by, @stage_of(gift))
+  match step.deed {
+    :post | :sleep => true
+    :rename => is_sender and stage != :handed_over
+    :repack if step.load() == gift.load => is_sender and stage != :handed_over
+    :repack => is_sender and stage is :unplaced | :accepted
+    :withdraw | :stop_asking => is_sender and stage is :unplaced
+    :ask => is_sender and stage is :unplaced and @fits(step.other, gift)
+    :offer => stage is :unplaced and @fits(step.by, gift)
+    :decline => stage is :unplaced and not is_sender
+    :accept =>
+      stage is :unplaced and @fits(step.by, gift) and gift.standings.get(step.by) is some(:asked)
+    :release => (is_sender or is_carrier or step.by is :hasan) and stage is :accepted | :on_its_way
+    :hand_over => (is_sender or is_carrier) and stage is :on_its_way
+    :replan => {
+      (plan, loads) = (@new_plan(step), @loads_of(step.by))
+      (plan.day >= @today or plan.day == @plan_of(step.by).day)
+        and loads.all(it => room(plan, loads, it.is_to_makassar) >= 0)
+    }
+  }
+}
+
+// Takes a step that's allowed. `id` is the one that the server gave a new parcel.
+fn Model.apply(edit self, step: Step, at: Int, id: Str) {
+  standing =
+    copy @gifts[at].standings.get(if step.deed is :stop_asking { step.other } else { step.by })
+  match step.deed {
+    :post => @gifts.push(Gift { id, sender: step.by, load: step.load() })
+    :rename => @gifts[at].title = "Gift {step.choice}"
+    :repack => if step.load() != @gifts[at].load {
+      @cancel(at, step.by, :repacked)
+      @gifts[at].load = step.load()
+    }
+    :withdraw => @gifts.remove(at)
+    :ask => @gifts[at].standings[step.other] = :asked
+    :stop_asking => if standing is some(:asked) { @gifts[at].standings.swap_remove(step.other) }
+    :offer => if standing is not some(:asked) { @gifts[at].standings[step.by] = :offered }
+    :decline => @gifts[at].standings[step.by] = :declined
+    :accept => {
+      @gifts[at].carrier = step.by
+      for person in [step.by, @gifts[at].sender] { @alerts.swap_remove((person, @gifts[at].id)) }
+    }
+    :release => {
+      carrier = @gifts[at].carrier else never
+      @gifts[at].standings.swap_remove(carrier)
+      if carrier == step.by { @gifts[at].standings[carrier] = :declined }
+      @cancel(at, step.by, :taken_back)
+    }
+    :hand_over => @gifts[at].is_delivered = true
+    :replan => @plans[step.by] = @new_plan(step)
+    :sleep => @today += 1
+  }
+}
+
+fn Model.cancel(edit self, at: Int, by: Person, to_carrier: Reason) {
+  carrier = @gifts[at].carrier.take() else return
+  gift = @gifts[at]
+  if by != carrier { @alerts[(carrier, gift.id)] = to_carrier }
+  if by != gift.sender { @alerts[(gift.sender, gift.id)] = :given_back }
+}
+
+// ## The server's side
+
+// Each person's client and id, in the order of Person's cases.
+data Crowd { members: List<(TestClient, Text)> }
+
+fn Crowd.client(self, person: Person) -> TestClient { @members[Int(person)].0 }
+
+fn kilos(whole: Int) -> Kilos { Kilos.units(whole * 10) }
+
+fn Load.airport(self) -> Airport {
+  if @is_to_makassar { :upg } else { :cgk }
+}
+
+fn Plan.trip(self) -> Trip {
+  var entered = if @is_to_makassar {
+    to_makassar(kilos(@bag))
+  } else {
+    trip_by(kilos(@bag), [flight(:cgk, 30)])
+  }
+
+  entered.leaves_on = march(1).plus_days(@day) else never
+  for edit leg in entered.flights { leg.lands_on = march(1).plus_days(@day + 1) else never }
+
+  entered
+}
+
+// Returns the id of the parcel that the step was about.
+fn Crowd.send(self, step: Step, id: Str, plan: Plan) -> Text {
+  (actor, other_id, load) = (@client(step.by), @members[Int(step.other)].1, step.load())
+  match step.deed {
+    :post => return post_gifts(actor, "Dates", kilos(load.weight), load.airport())
+    :rename => edit_parcel(actor, id, it => it.title = "Gift {step.choice}")
+    :repack => edit_parcel(actor, id, it => {
+      it.goods.weight = kilos(load.weight)
+      it.goods.destination = load.airport()
+    })
+    :withdraw => actor.send(Server.parcels.withdraw(seen_by(actor, id)))
+    :ask => actor.send(Server.asking.ask(id, other_id))
+    :stop_asking => actor.send(Server.asking.stop_asking(id, other_id))
+    :offer => actor.send(Server.asking.offer(id))
+    :decline => actor.send(Server.asking.decline(id))
+    :accept => actor.send(accepting(actor, id))
+    :release => actor.send(Server.carrying.release(seen_by(actor, id)))
+    :hand_over => actor.send(Server.carrying.hand_over(seen_by(actor, id)))
+    :replan => set_trip(actor, plan.trip())
+    :sleep => wait(24h, jumps: 2)
+  }
+
+  id
+}
+
+fn Crowd.compare(self, model: Model) {
+  placement = @client(:hasan).send(Server.overview.placement())
+  waiting = model.gifts.filter(it => it.carrier is none)
+  expect placement.unplaced.map(
+    it => (it.posting.id, it.posting.title, Int(it.posting.goods.weight.units), it.fits)
+  )
+    == waiting.map(
+      it => (
+        it.id,
+        it.title,
+        it.load.weight * 10,
+        Person.all.count(person => model.fits(person, it)),
+      )
+    )
+  expect placement.placed.map(
+    it => (it.id, it.title, it.stage, Person.from_name(it.carrier else ""))
+  )
+    == model.gifts
+      .filter(it => it.carrier is not none)
+      .map(it => (it.id, it.title, model.stage_of(it), it.carrier))
+
+  for gift in waiting { @compare_matches(model, gift) }
+  for person in Person.all {
+    shown = @client(person).send(Server.alerts.mine())
+    expect Map.of(shown, it => ((person, it.parcel_id), it.reason))
+      == model.alerts.filter((key, _) => key.0 == person)
+  }
+}
+
+// Companions with the same standing and the same room may come in either order.
+fn Crowd.compare_matches(self, model: Model, gift: Gift) {
+  (shown, expected) =
+    (@client(gift.sender).send(Server.asking.candidates(gift.id)), model.matches(gift))
+  expect Set.of(shown.filter_map(it => Person.from_name(it.companion.name))) == Set.of(expected)
+  expect shown.map(it => (it.standing, it.stop?.room else 0))
+    == expected.map(it => (copy gift.standings.get(it), kilos(max(model.room_for(it, gift), 0))))
+}
+
+fn new_group() -> (Crowd, Model) {
+  crowd = Crowd {
+    members: Person.all.map(it => invited(it.name, if it is :hasan { :leader } else { :pilgrim })),
+  }
+
+  var model = Model {}
+  for i, person in Person.all {
+    model.plans[person] = Plan { bag: 12 + i, is_to_makassar: true, day: i }
+    set_trip(crowd.client(person), model.plan_of(person).trip())
+  }
+
+  (crowd, model)
+}
+
+// Returns whether the step was allowed.
+fn Crowd.take_step(self, edit model: Model, step: Step) -> Bool {
+  at = step.parcel % model.gifts.size
+  is_allowed = model.allows(step, model.gifts[at])
+  id = @send(step, model.gifts[at].id, model.new_plan(step)) catch refusal {
+    expect not is_allowed and refusal.kind is :forbidden | :invalid
+    return false
+  }
+
+  expect is_allowed
+  model.apply(step, at, id)
+  @compare(model)
+  true
+}
+
+// Few steps are allowed by chance, so this draws up to `tries` in search of one.
+fn Model.draw_step(self, deed: Deed, tries: Int, seed: Int) -> Step {
+  var rng = random.new(seed)
+  drawn = List.filled_by(tries, _ => Step {
+    by: Person.all[rng.below(4)],
+    deed,
+    parcel: rng.below(12),
+    other: Person.all[rng.below(4)],
+    choice: rng.below(12),
+  })
+
+  drawn.first_where(it => @allows(it, @gifts[it.parcel % @gifts.size])) else drawn[0]
+}
+
+// Returns each deed that was tried, with whether it was allowed.
+fn walk(seed: Int) -> Set<(Deed, Bool)> {
+  group = new_group()
+  var crowd = group.0, model = group.1
+  var rng = random.new(seed), tried = Set<(Deed, Bool)>()
+
+  // Placing a parcel takes several steps in a row, so those come more often.
+  deeds = Deed.all[..] + [Deed.ask, :ask, :accept, :accept, :replan]
+  for _ in 0..400 {
+    if model.gifts.is_empty() {
+      load = Load { weight: 3, is_to_makassar: true }
+      model.gifts.push(Gift {
+        id: post_gifts(crowd.client(:siti), "Dates", 3, :upg),
+        sender: :siti,
+        load,
+      })
+    }
+
+    deed = deeds[rng.below(deeds.size)]
+    step = model.draw_step(deed, if rng.below(2) == 0 { 1 } else { 30 }, rng.below(1_000_000))
+    tried.add((deed, crowd.take_step(edit model, step)))
+
+    // A walk can outlast a session.
+    if deed is :sleep {
+      for person in Person.all { crowd.members[Int(person)].0 = signed_in(person.name) }
+    }
+  }
+
+  tried
+}
+
+test "the server agrees with a plain model of the group" {
+  set_time_limit(120s)
+  seed = each(1..=8)
+  play(() => {
+    tried = walk(seed)
+    expect Deed.all.filter(deed => not tried.has((deed, true))) == []
+    expect Deed.all.filter(deed => not tried.has((deed, false))) == [:post, :sleep]
+  })
+}
