@@ -1,7 +1,8 @@
 import test_tabs { BrowserTab, css }
-import server/scenarios { TestClient, wait }
+import server/scenarios { TestClient, stored_rows, wait }
 import ../share/airports { Airport }
 import ../share/kilos { ParcelKilos }
+import ./carrying { Placed, placed }
 import ./main { play }
 import ./people { pilgrim }
 import ./samples { gifts }
@@ -73,6 +74,24 @@ test "nobody posts more while twenty of their parcels are waiting" {
     for _ in 0..20 { _ = post_gifts(siti, "Dates", 2, :upg) }
     expect post_gifts(siti, "Dates", 2, :upg) fails e and e.message.contains("too many parcels")
     _ = post_gifts(pilgrim("Budi"), "Dates", 2, :upg)
+  })
+}
+
+test "a parcel that has a carrier isn't one of those twenty" {
+  play(() => {
+    siti = placed().siti
+    for _ in 0..20 { _ = post_gifts(siti, "Dates", 2, :upg) }
+    expect siti.send(Server.parcels.mine()).size == 21
+  })
+}
+
+test "a withdrawn parcel leaves behind no request, and nobody to meet it" {
+  play(() => {
+    Placed { siti, id, .. } = placed()
+    edit_parcel(siti, id, it => it.goods.weight = 4)
+    expect stored_rows("standings").size == 1 and stored_rows("pickups").size == 1
+    siti.send(Server.parcels.withdraw(seen_by(siti, id)))
+    expect stored_rows("standings").is_empty() and stored_rows("pickups").is_empty()
   })
 }
 
