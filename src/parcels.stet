@@ -12,6 +12,7 @@ import ./bag { Stop }
 import ./companions { Companion, companion }
 import ./matching
 import ./parcel { Hidden, Parcel, Pickup, Stage, Title }
+import ./rules
 import ./state { State }
 
 // This keeps one person from flooding the board.
@@ -127,6 +128,8 @@ fn details_of(db: State, me: Viewer, id: Str, saved: Parcel) -> Details {
 }
 
 export mutation post(user: User, edit db: State, edit tx: Tx, entered: Details) -> Text {
+  claim if succeeds { db.parcels.row(result)?.goods == entered.goods }
+
   me = access.viewer(user)
   check_goods(entered.goods)
   if access.own_parcels(db, me).count((_, saved) => saved.status is :unplaced) >= max_unplaced {
@@ -146,6 +149,12 @@ export mutation update(
   id: Text,
   change: Edit<Details>,
 ) -> Details {
+  // The rules can't see a request, so they'd pass an edit whose new goods were dropped.
+  claim if succeeds { db.parcels.row(id)?.goods == result.goods }
+  claim if succeeds and (old db).parcels.row(id) is some(was) and was.goods == result.goods {
+    db.parcels.row(id)?.status == was.status
+  }
+
   me = access.viewer(user)
   var saved = access.parcel_to(db, me, id, :update, now)
   entered = change.over(details_of(db, me, id, saved))
@@ -179,6 +188,9 @@ export mutation withdraw(user: User, now: Now, edit db: State, seen: Seen<Versio
 }
 
 fn check_goods(goods: Goods) {
+  claim succeeds
+    == (goods.destination.region is not :saudi_arabia and rules.has_distinct_items(goods))
+
   if goods.destination.region is :saudi_arabia {
     fail calls.invalid("Choose an airport outside Saudi Arabia.", field: "goods.destination")
   }

@@ -1,4 +1,5 @@
 // The rules that every change to the saved data has to keep. state.stet names and applies them.
+import ../share/goods { Goods }
 import ./bag { Bag, Cargo }
 import ./parcel { Parcel }
 import ./state { State }
@@ -36,16 +37,14 @@ pub fn revision_rises(before: State, after: State) -> Bool {
 
 // A carrier ticks items by id, so one tick would pass two items that shared one.
 pub fn items_are_distinct(before: State, after: State) -> Bool {
-  after.parcels.all_new_values(
-    before.parcels,
-    parcel => parcel.goods,
-    goods => {
-      items = goods.contents
-      every i in 0..items.size {
-        every j in 0..i { items[i].id != items[j].id }
-      }
-    },
-  )
+  after.parcels.all_new_values(before.parcels, parcel => parcel.goods, has_distinct_items)
+}
+
+pub fn has_distinct_items(goods: Goods) -> Bool {
+  items = goods.contents
+  every i in 0..items.size {
+    every j in 0..i { items[i].id != items[j].id }
+  }
 }
 
 pub fn carrier_consented(before: State, after: State, user_id: Str) -> Bool {

@@ -56,6 +56,10 @@ fn without_bag(entered: Trip) -> Trip {
 
 // The edit begins from none if this is their first trip.
 export mutation save(user: User, now: Now, edit db: State, change: Edit<Trip?>) -> Trip? {
+  claim if succeeds {
+    result is some(saved_trip) and db.bags.row(user.id)?.trip == saved_trip
+  }
+
   me = access.viewer(user)
   saved = access.own_bag(db, me)?.trip
   entered = change.over(saved) else fail calls.invalid("Enter your bag and your flights.")
