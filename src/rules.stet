@@ -68,6 +68,9 @@ pub fn only_sender_asks(before: State, after: State, user_id: Str) -> Bool {
 
 pub fn handover_is_final(before: State, after: State) -> Bool {
   after.parcels.all_old_rows(before.parcels, parcel => parcel.status is not :handed_over(_))
+    and after.pickups.all_changes(before.pickups, (id, _, _) => {
+      before.parcels.get(id)?.status is not some(:handed_over(_))
+    })
 }
 
 // ## How an acceptance ends

@@ -183,6 +183,10 @@ test "a parcel that has been handed over never changes" {
   expect broken_rule("siti", delivered, db => force(edit db, dates(:accepted("budi")))) == rule
   expect broken_rule("siti", delivered, db => force(edit db, renamed)) == rule
   expect broken_rule("siti", delivered, db => db.parcels.remove("dates")) == rule
+  expect broken_rule("siti", delivered, db => withdraw(edit db)) == rule
+
+  to_umar = Private("siti", Hidden { pickup: Pickup { name: "Umar" } })
+  expect broken_rule("siti", delivered, db => db.pickups.put("dates", to_umar)) == rule
 }
 
 test "only its sender, its carrier or a leader can cancel an acceptance" {
