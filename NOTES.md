@@ -18,6 +18,7 @@
 9. Only a parcel's sender or its carrier can mark it as handed over, and only once the carrier has left.
 10. If someone else cancels the acceptance of a parcel that I'm carrying or sending, I get an alert.
 11. Who meets a parcel belongs to its sender, who alone can change it, and it's deleted when the parcel is withdrawn.
+12. To accept, I tick every item on the list, and confirm that I opened and weighed the parcel in person. If its goods or status have changed since I saw it, even back again, I'm refused.
 
 | Who | Sees | Does |
 |-|-|-|
@@ -32,7 +33,6 @@
 - A bag alone may be over the limit on a flight that no parcel rides.
 - Weights are in tenths of a kilo. Reaching a limit exactly is allowed.
 - Asking and offering reserve no room. A sender may ask several companions, and the first to accept is the carrier.
-- To accept, a carrier ticks every item on the list, and confirms that they opened and weighed the parcel in person.
 - A trip starts in Saudi Arabia, and its departure is in Saudi time. From then on its pilgrim takes no more parcels, and may hand over those that they have.
 - A pilgrim whose departure has passed can move it later, as after a delay. They keep their parcels and can accept more. Until the new departure, those parcels can be edited again, and can't be handed over.
 - A departure can't be moved to a time that has passed. Airports come from a fixed list, and a parcel can't go to one in Saudi Arabia.

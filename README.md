@@ -10,18 +10,41 @@ Open http://127.0.0.1:8081, and sign in as that admin. On People, invite pilgrim
 [NOTES.md](NOTES.md) has the rules. To read the code, start with src/bag.stet (the limits), src/rules.stet (what every change has to keep) and src/access.stet (who may do what). The page starts in site/src/app.stet.
 
 ## What's proved
-- A saved bag and its accepted parcels are within the limit on every flight that those parcels ride, and the bag is collected at each one's airport. That's checked whenever a bag is made or loaded, and the check is proved to match the rule.
-- The room that's worked out for a bag is exact: a parcel within it is safe to add, and a heavier one isn't. Taking a parcel out never breaks a limit.
-- After any mutation, an accepted parcel is in just its carrier's bag, at its current weight and destination, and any other parcel is in no bag.
-- No mutation changes a parcel's weight, contents or destination and leaves it with a carrier.
-- Someone only becomes a carrier by their own call, for another person's unplaced parcel, after its sender has asked them.
-- Only its pilgrim changes a trip, and only its sender posts or withdraws a parcel, or changes its title or goods. Once it's handed over, those and its carrier never change.
-- The one function that can read who meets a parcel answers only its sender and its current carrier.
+**Of a bag** (src/bag.stet):
+- Its check passes just when the bag and its parcels are within the limit on every flight that those parcels ride, and the bag is collected at each one's airport.
+- The room that's worked out for it is exact: a parcel within it is safe to add, and a heavier one isn't. Taking a parcel out never breaks a limit.
 
-These take it on trust that Stet's store and sign-in work.
+**Of every mutation, including any that's added later** (src/rules.stet):
+- An accepted parcel stays in just its carrier's bag, at its current weight and destination, and any other parcel in no bag.
+- A change to a parcel's weight, contents or destination leaves it with no carrier. Its revision rises whenever those or its status change, and never falls.
+- Someone only becomes a carrier by their own call, for another person's unplaced parcel, after its sender has asked them.
+- Once a carrier has left, they accept nothing, and what they carry isn't repacked.
+- Only its sender, its carrier or a leader cancels an acceptance. Only its sender or its carrier hands a parcel over, and not before departure. A parcel that has a carrier isn't withdrawn.
+- A carrier and a sender each get an alert when someone else cancels their acceptance, and nobody else gets one. Only they can remove it, except that a new acceptance settles the sender's.
+- Only its pilgrim changes a trip. Only its sender posts or withdraws a parcel, or changes its title, its goods or who meets it. Once it's handed over, it never changes and is never removed.
+- The row that says who meets a parcel is added and removed with it, and belongs to its sender.
+- No list of contents is entered in which one tick would cover two items.
+
+**Of particular calls:**
+- Accepting succeeds just when an asked companion with room has ticked every item of an unplaced parcel's current revision, and said that they did so in person. They're then its carrier. An inspection isn't saved, so this covers `carrying.accept` alone. Nothing else may call the helper that gives a parcel a carrier, but a new mutation could write that row by hand.
+- Asking a match, canceling, handing over and withdrawing succeed whenever they're allowed, from a screen that's up to date.
+- A parcel is posted with the goods that were entered. An edit saves the goods or the trip that it replies with, and one that leaves the goods alone keeps the acceptance.
+- The matches that a sender or a leader gets have every companion who can take the parcel, once. Anyone else there has been asked, and is marked as unable to.
+- The leader's overview has each unplaced parcel once, with its title, its goods, the right reason and the number of companions who could take it. Every other parcel on the board is listed once as placed. NOTES.md says how a disabled person's parcels count.
+- A pilgrim's list of alerts has all that are saved for them.
+- Four calls can read who meets a parcel. For anyone but its sender and its current carrier, it makes no difference to their replies or refusals (src/privacy.stet).
+
+**Where the proofs stop.** They take it on trust that Stet's store and sign-in work. They end at the server's reply, and say nothing of timing, or of a call that panics. The claims share two things with the code that are only tested: working out a departure from Saudi time, and keeping the list of disabled people in step with their accounts.
+
+## What's checked at run time
+- A bag's limits, whenever one is made or loaded.
+- The stored rows, when a server starts on data that another release may have saved. It doesn't start if a bag and a parcel disagree, or if who meets a parcel is missing or isn't its sender's. That the stored rows are good is checked, and not proved. What's proved is that bags and parcels agree in any rows that pass, and that the test of that refuses no good ones. An operator can skip this check with `skip-invariants`, and then nothing vouches for those rows.
+- On every change: only a leader sets someone else's name or takes them off the board, and only its owner changes a profile. The rules that are proved of every mutation are checked there as well.
 
 ## What's only tested
-That a fair call succeeds, the inspection's checklist, who may cancel or hand over, departure times, alerts, the lists of matches, the leader's figures, and that no other route shows a person what they shouldn't see. So are races, stale screens, lost replies, crashes, and everything on the page.
+That a fair post, edit, trip or offer succeeds; what becomes of requests and offers; the order of the matches; the reason on an alert; the board; the leader's totals and table of bags; and that no other route shows a person what they shouldn't see. So are races, lost replies, crashes, and everything on the page, including that the checklist sends just what was ticked.
+
+src/model.tests compares the server with a plain model of NOTES.md, over long random walks by four people. src/state.tests breaks each rule on saved data on purpose, to show that it isn't too loose.
 
 The app takes people's word for weights, limits and inspections. No native speaker has read the Indonesian, and the mail is only in English.
 
