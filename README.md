@@ -25,8 +25,8 @@ Open http://127.0.0.1:8081, and sign in as that admin. On People, invite pilgrim
 - The row that says who meets a parcel is added and removed with it, and belongs to its sender.
 - No list of contents is entered in which one tick would cover two items.
 
-**Of particular calls:**
-- Accepting succeeds just when an asked companion with room has ticked every item of an unplaced parcel's current revision, and said that they did so in person. They're then its carrier. An inspection isn't saved, so this covers `carrying.accept` alone. Nothing else may call the helper that gives a parcel a carrier, but a new mutation could write that row by hand.
+**Of particular calls.** A match is a companion who is offering, hasn't left, collects their bag at the parcel's airport, and has room as far as there.
+- Accepting a parcel that's waiting on the board succeeds just when the caller is a match, has been asked, has ticked every item of its current revision, and says that they did so in person. They're then its carrier. An inspection isn't saved, so this covers `carrying.accept` alone. Nothing else may call the helper that gives a parcel a carrier, but a new mutation could write that row by hand.
 - Asking a match, canceling, handing over and withdrawing succeed whenever they're allowed, from a screen that's up to date.
 - A parcel is posted with the goods that were entered. An edit saves the goods or the trip that it replies with, and one that leaves the goods alone keeps the acceptance.
 - The matches that a sender or a leader gets have every companion who can take the parcel, once. Anyone else there has been asked, and is marked as unable to.
