@@ -1,8 +1,13 @@
 // A link whose address can't be built is still drawn, and just does nothing.
-import test_tabs
+import calls { Edit }
+import test_tabs { css }
 import server/scenarios
+import ../share/contact { Contact }
+import ./group { Group, sample_group }
 import ./main { play }
 import ./people { pilgrim }
+import ./account
+import ./overview
 
 with scenarios, test_tabs
 
@@ -11,5 +16,36 @@ test "a pilgrim goes from the board back to their trip" {
     tab = pilgrim("Siti").open_tab("/board")
     tab.click("My trip")
     expect tab.address() == "/" and tab.is_visible("Start with your bag")
+  })
+}
+
+test "every link on every screen has an address" {
+  set_time_limit(120s)
+  play(() => {
+    Group { hasan, siti, budi, dewi } = sample_group()
+
+    // People write a dash for "none".
+    _ = dewi.send(Server.account.set_contact(Edit.of(Contact {}, Contact { phone: "-" })))
+
+    placement = hasan.send(Server.overview.placement())
+    postings = placement.placed + placement.unplaced.map(it => it.posting)
+    var paths: List<Text> = ["/", "/board", "/trip", "/post", "/account", "/people", "/nowhere"]
+    for list in ["unplaced", "placed", "bags"] { paths.push("/overview?show={list}") }
+    for posting in postings {
+      paths += ["/parcels/{posting.id}", "/parcels/{posting.id}/edit"]
+    }
+
+    var dead = Set<Text>()
+    for reader in [hasan, siti, budi, pilgrim("Newcomer")] {
+      tab = reader.open_tab("/")
+      for path in paths {
+        tab.visit(path)
+        for label in tab.texts(css("a:not([href])")) { dead.add(label) }
+      }
+
+      tab.close()
+    }
+
+    expect dead == Set()
   })
 }
