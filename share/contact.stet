@@ -12,12 +12,14 @@ fn is_phone(text: Str) -> Bool {
 pub data Contact { room: ShortText = "", phone: Phone = "" }
 
 // A number with its country's code, so that it works from Saudi Arabia. One that starts with a
-// single 0 is taken to be Indonesian.
-pub fn international(phone: Str) -> Text {
+// single 0 is taken to be Indonesian. It's none if there's no number, as in "-".
+pub fn international(phone: Str) -> Text? {
   digits = phone.bytes.filter(c => c.is_digit()).utf8_lossy()
-  if digits.strip_prefix("00") is some(rest) { return rest }
+  if digits.bytes.all(c => c == '0') { return none }
+  if digits.strip_prefix("00") is some(rest) { return Text(rest) }
   if digits.strip_prefix("0") is some(rest) { return "62{rest}" }
   digits
 }
 
 expect international(each("0812-555 01", "+62 812 55501", "0062 (812) 55501")) == "6281255501"
+expect international(each("", "-", "+", "00")) is none

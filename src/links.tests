@@ -16,6 +16,9 @@ test "a pilgrim goes from the board back to their trip" {
     tab = pilgrim("Siti").open_tab("/board")
     tab.click("My trip")
     expect tab.address() == "/" and tab.is_visible("Start with your bag")
+    expect tab.texts(css("nav [aria-current]")) == ["My trip"]
+    tab.click("Board")
+    expect tab.texts(css("nav [aria-current]")) == ["Board"]
   })
 }
 

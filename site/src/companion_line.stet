@@ -13,8 +13,8 @@ pub view CompanionLine(companion: Companion, children: view()) {
       children()
       <small class="row muted">
         if not @reach.room.is_blank() { <span>{@reach.room}</span> }
-        if not @reach.phone.is_blank() {
-          <a href="https://wa.me/{international(@reach.phone)}" target="_blank">"WhatsApp"</a>
+        if international(@reach.phone) is some(number) {
+          <a href="https://wa.me/{number}" target="_blank">"WhatsApp"</a>
         }
       </small>
     </div>

@@ -36,13 +36,13 @@ pub view Shell(children: view()) in Layout {
     <header>
       <a class="brand" href="/"><Icon name={icons.luggage}/>"Spare Kilos"</a>
       <nav>
-        <NavLink section=""><Icon name={icons.plane}/>{translate("My trip")}</NavLink>
-        <NavLink section="board"><Icon name={icons.tags}/>{translate("Board")}</NavLink>
+        <NavLink href="/"><Icon name={icons.plane}/>{translate("My trip")}</NavLink>
+        <NavLink href="/board"><Icon name={icons.tags}/>{translate("Board")}</NavLink>
         if @is_leader {
-          <NavLink section="overview">
+          <NavLink href="/overview">
             <Icon name={icons.clipboard_list}/>{translate("Overview")}
           </NavLink>
-          <NavLink section="people"><Icon name={icons.users}/>{translate("People")}</NavLink>
+          <NavLink href="/people"><Icon name={icons.users}/>{translate("People")}</NavLink>
         }
       </nav>
       <div class="row">
@@ -61,10 +61,10 @@ pub view Shell(children: view()) in Layout {
   </div>
 }
 
-view NavLink(section: Str, children: view()) {
-  live is_current = (router.segments().first() else "") == section
+view NavLink(href: Href, children: view()) {
+  live is_current = href.text() == "/{router.segments().first() else ""}"
 
-  <a href="/{section}" aria-current={if @is_current { "page" }}>
+  <a href={href} aria-current={if @is_current { "page" }}>
     children()
   </a>
 }
