@@ -1,5 +1,6 @@
 import test_tabs
 import server/scenarios
+import ../share/airports { Airport }
 import ./carrying { Placed, placed }
 import ./main { play }
 import ./parcels { shown_to }
@@ -27,5 +28,38 @@ test "Enter keeps a destination that was only tapped" {
 
     saved = shown_to(siti, id)
     expect (saved.title, saved.going_to, saved.stage) == ("For Mother", "Makassar (UPG)", :accepted)
+  })
+}
+
+test "each airport is picked by its code or its city, as a phone might type it" {
+  set_time_limit(5m)
+  play(() => {
+    tab = pilgrim("Siti").open_tab("/trip")
+    var mistaken = List<Text>()
+    for airport in Airport.all {
+      for typed in ["{airport.code.lower_ascii()} ", Text(airport.city)] {
+        tab.type("Lands at", typed)
+        tab.press("enter")
+        if tab.value("Lands at") != airport.label() { mistaken.push(typed) }
+      }
+    }
+
+    expect mistaken == []
+  })
+}
+
+test "Enter picks nothing in any airport field, until something is typed" {
+  play(() => {
+    (path, label) = each(("/trip", "Leaving from"), ("/trip", "Lands at"), ("/post", "Going to"))
+    tab = pilgrim("Siti").open_tab(path)
+    if each(false, true) {
+      tab.type(label, "ta")
+      tab.press("enter")
+    }
+
+    was = tab.value(label)
+    tab.click(label)
+    tab.press("enter")
+    expect tab.value(label) == was
   })
 }
