@@ -18,10 +18,16 @@ pub view KilosField(label: Str, ...input) {
   </div>
 }
 
-// Picks an airport by its city or its code. Words that haven't led to a pick stop the form.
+// Picks an airport by its city or its code. Enter takes the best match, but only once something has
+// been typed. Words that haven't led to a pick stop the form.
 pub view AirportField(label: Str, edit airport: Draft<Airport>, choices: [Airport] = Airport.all) {
   live typed = if @airport.value() is none { Text(@airport.text()) } else { "" }
-  live found = choices.filter(it => text_search.contains(it.label(), @typed.trim()))
+  live query = @typed.trim()
+
+  // A whole code comes first, since KUL is also part of Bengkulu.
+  live found = choices
+    .filter(it => text_search.contains(it.label(), @query))
+    .sorted_by(it => not text_search.equals_no_case(it.code, @query))
 
   <div>
     <label>
@@ -29,7 +35,7 @@ pub view AirportField(label: Str, edit airport: Draft<Airport>, choices: [Airpor
       <Combobox
         text={@airport.value()?.label() else @typed}
         options={@found}
-        mode={:auto_highlight}
+        mode={if @query.is_empty() { :suggest } else { :auto_highlight }}
         placeholder={translate("City or airport code")}
         aria-label={label}
         form-part={edit @airport}
