@@ -1,5 +1,7 @@
+import calls { Edit }
 import test_tabs { css }
 import server/scenarios
+import ./account
 import ./main { play }
 import ./parcels { post_gifts }
 import ./people { pilgrim }
@@ -15,5 +17,15 @@ test "a sender's room and WhatsApp number are shown with their parcel" with scen
     tab = pilgrim("Budi").open_tab("/parcels/{post_gifts(siti, "Dates", 2, :upg)}")
     expect tab.has_text(css(".companion"), "Room 412")
     expect tab.attribute("WhatsApp", "href") == "https://wa.me/6281255501"
+  })
+}
+
+test "a WhatsApp link reaches the number that was meant" with scenarios, test_tabs {
+  play(() => {
+    (phone, meant) = each(("+62 0812 3456 7890", "6281234567890"), ("055 123 4567", "966551234567"))
+    siti = pilgrim("Siti")
+    _ = siti.send(Server.account.set_contact(Edit.of(Contact {}, Contact { phone })))
+    tab = pilgrim("Budi").open_tab("/parcels/{post_gifts(siti, "Dates", 2, :upg)}")
+    expect tab.attribute("WhatsApp", "href") == "https://wa.me/{meant}"
   })
 }
