@@ -42,5 +42,6 @@
 - An alert stays until you dismiss it. A carrier's also goes when they accept that parcel again, and a sender's when anyone does. Alerts aren't mailed.
 - Matches list those who were asked first, then offers, then the tightest fit, and last those who said no.
 - Nobody posts another parcel while 20 of theirs are unplaced.
+- A phone number with no country code is taken to be Indonesian, unless it looks like a Saudi mobile (05 and eight more digits). It's shown as it was typed, beside its WhatsApp link.
 - Contents that look like Zamzam water, a power bank, a lighter or a vape get a warning, and aren't refused.
 - A disabled person's bag and unplaced parcels leave the board. What they were carrying is flagged, and the overview counts it as unplaced, but it stays theirs until its acceptance is canceled.

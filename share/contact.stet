@@ -11,14 +11,28 @@ fn is_phone(text: Str) -> Bool {
 // Either may be blank.
 pub data Contact { room: ShortText = "", phone: Phone = "" }
 
-// A number with its country's code, so that it works from Saudi Arabia. One that starts with a
-// single 0 is taken to be Indonesian. It's none if there's no number, as in "-".
+const indonesia = "62"
+const saudi_arabia = "966"
+
+// A number with its country's code, for WhatsApp. It's none if there's no number, as in "-".
 pub fn international(phone: Str) -> Text? {
   digits = phone.bytes.filter(c => c.is_digit()).utf8_lossy()
-  if digits.bytes.all(c => c == '0') { return none }
-  if digits.strip_prefix("00") is some(rest) { return Text(rest) }
-  if digits.strip_prefix("0") is some(rest) { return "62{rest}" }
-  digits
+  zeros = try digits.bytes.find_where(c => c != '0')
+  number = digits[zeros..]
+
+  // A pilgrim has a number from home, or a Saudi SIM. Mobiles start with 8 at home, and 5 there.
+  has_code = zeros >= 2 or (zeros == 0 and phone.has('+'))
+  if not has_code {
+    if number.starts_with("5") and number.size == 9 { return "{saudi_arabia}{number}" }
+    if number.starts_with("8") or zeros == 1 { return "{indonesia}{number}" }
+  }
+
+  // People often keep their number's 0 after the code.
+  for code in [indonesia, saudi_arabia] {
+    if number.strip_prefix("{code}0") is some(rest) { return "{code}{rest}" }
+  }
+
+  Text(number)
 }
 
 expect international(each("0812-555 01", "+62 812 55501", "0062 (812) 55501")) == "6281255501"

@@ -26,6 +26,6 @@ test "a WhatsApp link reaches the number that was meant" with scenarios, test_ta
     siti = pilgrim("Siti")
     _ = siti.send(Server.account.set_contact(Edit.of(Contact {}, Contact { phone })))
     tab = pilgrim("Budi").open_tab("/parcels/{post_gifts(siti, "Dates", 2, :upg)}")
-    expect tab.attribute("WhatsApp", "href") == "https://wa.me/{meant}"
+    expect tab.attribute("WhatsApp", "href") == "https://wa.me/{meant}" and tab.is_visible(phone)
   })
 }

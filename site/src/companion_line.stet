@@ -14,6 +14,8 @@ pub view CompanionLine(companion: Companion, children: view()) {
       <small class="row muted">
         if not @reach.room.is_blank() { <span>{@reach.room}</span> }
         if international(@reach.phone) is some(number) {
+          // The link's country can be a guess, so this is the number as they wrote it.
+          <span>{@reach.phone}</span>
           <a href="https://wa.me/{number}" target="_blank">"WhatsApp"</a>
         }
       </small>
