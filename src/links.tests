@@ -3,8 +3,10 @@ import calls { Edit }
 import test_tabs { css }
 import server/scenarios
 import ../share/contact { Contact }
+import ./carrying { Placed, placed }
 import ./group { Group, sample_group }
 import ./main { play }
+import ./parcels { edit_parcel }
 import ./people { pilgrim }
 import ./account
 import ./overview
@@ -50,5 +52,15 @@ test "every link on every screen has an address" {
     }
 
     expect dead == Set()
+  })
+}
+
+test "whoever meets a parcel has a link to call them, if they have a number" {
+  play(() => {
+    Placed { siti, budi, id, .. } = placed()
+    edit_parcel(siti, id, it => it.pickup.phone = "+62 (0)812 555 0101")
+    expect budi.open_tab("/").attribute(css(".pickup a"), "href") == "tel:+628125550101"
+    edit_parcel(siti, id, it => it.pickup.phone = "-")
+    expect budi.open_tab("/").count(css(".pickup a")) == 0
   })
 }
