@@ -56,7 +56,13 @@ pub view PickupLine(pickup: Pickup, sender: Str) {
   <p class="pickup">
     <Icon name={icons.handshake}/>
     if pickup.name.is_blank() { {sender} } else { {pickup.name} }
-    if not pickup.phone.is_blank() { " · " <a href="tel:{pickup.phone}">{pickup.phone}</a> }
+    if pickup.phone.is_blank() { return }
+    " · "
+    if Href.tel(pickup.phone) is some(call) {
+      <a href={call}>{pickup.phone}</a>
+    } else {
+      {pickup.phone}
+    }
   </p>
 }
 
