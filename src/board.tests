@@ -5,7 +5,7 @@ import ./carrying { accepting }
 import ./group { Group, sample_group }
 import ./main { play }
 import ./people { id_of, pilgrim }
-import ./samples { march, to_makassar }
+import ./samples { flight, march, to_makassar, trip_by }
 import ./trips { set_trip }
 import ./asking
 
@@ -42,6 +42,17 @@ test "a bag comes off the board when its pilgrim stops offering, or leaves" {
     set_trip(budi, Trip { ..to_makassar(14), leaves_on: march(1) })
     wait(10h)
     expect siti.send(Server.board.spaces()).map(it => it.companion.name) == ["Hasan", "Dewi"]
+  })
+}
+
+test "room that ends in Saudi Arabia isn't offered, since no parcel can go there" {
+  play(() => {
+    (budi, dewi) = (pilgrim("Budi"), pilgrim("Dewi"))
+    set_trip(budi, trip_by(20, [flight(:ruh, 46), flight(:cgk, 20)]))
+    set_trip(dewi, trip_by(18, [flight(:ruh, 46), flight(:cgk, 20)]))
+    offered = budi.send(Server.board.spaces())
+    expect offered.map(it => (it.companion.name, it.stops.map(stop => stop.airport.name)))
+      == [("Dewi", ["cgk"])]
   })
 }
 
