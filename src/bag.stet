@@ -103,14 +103,23 @@ pub fn Bag.stop_at(self, airport: Airport) -> Stop? {
 
 // Each airport comes once, in the order that they're reached.
 pub fn Bag.stops(self) -> List<Stop> {
+  claim every stop in result { can_be_used(self, stop) }
+
   var stops = List<Stop>()
   for leg, flight in @trip.flights {
+    invariant every stop in stops { can_be_used(self, stop) }
+
     if @trip.last_leg_to(flight.to) == leg and @stop_at(flight.to) is some(stop) {
       stops.push(stop)
     }
   }
 
   stops
+}
+
+// A parcel can be posted to this airport, and the bag has just this much room for it.
+spec fn can_be_used(bag: Bag, stop: Stop) -> Bool {
+  stop.airport.region is not :saudi_arabia and bag.room_to(stop.airport) == stop.room
 }
 
 // ## The rule, as the brief words it
