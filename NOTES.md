@@ -35,7 +35,7 @@
 - Asking and offering reserve no room. A sender may ask several companions, and the first to accept is the carrier.
 - A trip starts in Saudi Arabia, and its departure is in Saudi time. From then on its pilgrim takes no more parcels, and may hand over those that they have.
 - A pilgrim whose departure has passed can move it later, as after a delay. They keep their parcels and can accept more. Until the new departure, those parcels can be edited again, and can't be handed over.
-- A departure can't be moved to a time that has passed. Airports come from a fixed list, and a parcel can't go to one in Saudi Arabia.
+- A departure can't be moved to a time that has passed. Airports come from a fixed list, and a parcel can't go to one in Saudi Arabia, so no room is offered to those.
 - Once its carrier has left, a parcel's weight, contents and destination can't be edited. Its acceptance can still be canceled, in case it was left behind.
 - A new title, or someone else to meet the parcel, doesn't cancel an acceptance.
 - After an edit cancels an acceptance, that carrier may accept again. After any other cancellation they have to be asked again. Requests to other companions come back either way.

@@ -85,3 +85,5 @@ pub table Airport | code: Str | city: Str                | region: Region {
 }
 
 pub fn Airport.label(self) -> Text { "{@city} ({@code})" }
+
+pub fn Airport.takes_parcels(self) -> Bool { @region is not :saudi_arabia }

@@ -101,7 +101,8 @@ pub fn Bag.stop_at(self, airport: Airport) -> Stop? {
   Stop { airport, flight: flight.number, lands_on: flight.lands_on, room: try @room_to(airport) }
 }
 
-// Each airport comes once, in the order that they're reached.
+// The airports that this bag could take a parcel to. Each comes once, in the order that they're
+// reached.
 pub fn Bag.stops(self) -> List<Stop> {
   claim every stop in result { can_be_used(self, stop) }
 
@@ -109,6 +110,7 @@ pub fn Bag.stops(self) -> List<Stop> {
   for leg, flight in @trip.flights {
     invariant every stop in stops { can_be_used(self, stop) }
 
+    if not flight.to.takes_parcels() { continue }
     if @trip.last_leg_to(flight.to) == leg and @stop_at(flight.to) is some(stop) {
       stops.push(stop)
     }

@@ -191,7 +191,7 @@ fn check_goods(goods: Goods) {
   claim succeeds
     == (goods.destination.region is not :saudi_arabia and rules.has_distinct_items(goods))
 
-  if goods.destination.region is :saudi_arabia {
+  if not goods.destination.takes_parcels() {
     fail calls.invalid("Choose an airport outside Saudi Arabia.", field: "goods.destination")
   }
 

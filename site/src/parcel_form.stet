@@ -19,7 +19,7 @@ table Say               | text: Literal? {
 
 Say is translated
 
-const destinations: List<Airport> = Airport.all.filter(it => it.region != :saudi_arabia)
+const destinations: List<Airport> = Airport.all.filter(it => it.takes_parcels())
 
 view PostScreen() at "/post" in Shell {
   var draft = Draft<Details>.blank().preset((edit new) => new.goods.contents.add().id.set(0))
