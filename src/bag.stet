@@ -101,14 +101,15 @@ pub fn Bag.stop_at(self, airport: Airport) -> Stop? {
   Stop { airport, flight: flight.number, lands_on: flight.lands_on, room: try @room_to(airport) }
 }
 
-// The airports that this bag could take a parcel to. Each comes once, in the order that they're
-// reached.
+// Each airport that the bag could take a parcel to comes once, in the order that they're reached.
 pub fn Bag.stops(self) -> List<Stop> {
   claim every stop in result { can_be_used(self, stop) }
+  claim every airport: Airport { is_shown(self, airport, result, @trip.flights.size) }
 
   var stops = List<Stop>()
   for leg, flight in @trip.flights {
     invariant every stop in stops { can_be_used(self, stop) }
+    invariant every airport: Airport { is_shown(self, airport, stops, leg) }
 
     if not flight.to.takes_parcels() { continue }
     if @trip.last_leg_to(flight.to) == leg and @stop_at(flight.to) is some(stop) {
@@ -122,6 +123,14 @@ pub fn Bag.stops(self) -> List<Stop> {
 // A parcel can be posted to this airport, and the bag has just this much room for it.
 spec fn can_be_used(bag: Bag, stop: Stop) -> Bool {
   stop.airport.region is not :saudi_arabia and bag.room_to(stop.airport) == stop.room
+}
+
+// The airport has a stop if a parcel could be taken there within this many flights.
+spec fn is_shown(bag: Bag, airport: Airport, stops: [Stop], flights: Int) -> Bool {
+  last = bag.trip.last_leg_to(airport) else return true
+  airport.region is :saudi_arabia
+    or last >= flights
+    or any stop in stops { stop.airport == airport }
 }
 
 // ## The rule, as the brief words it
