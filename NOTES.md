@@ -1,6 +1,12 @@
 # Notes
 
 ## Open questions
+- **Should a handover wait for the landing, or be undoable?** Today a sender or a carrier can mark one from the moment of departure, for good. A sender who does so early takes the parcel, its contents and who meets it off the carrier's list, with no alert. If the carrier is then delayed, they can fill those kilos again, and be over the limit.
+- **Should a sender be able to cancel an acceptance once the carrier has left?** They can, in case the parcel was left behind. They can then edit or withdraw it, so a carrier who does have it gets an alert, but has no list of contents for customs. The alternative is to leave that to the carrier and the leaders.
+- **Should a sender be told when their carrier changes dates or flights?** They aren't. A carrier can move their trip by weeks, even after departure, and only the parcel's screen shows it.
+- **Should an offer or a "no" outlast a change to the parcel?** Both do. After 9 kg is cut to 1 kg, the overview can still say that everyone with room said no. The alternative is to clear them.
+- **Should inspections be kept as a record?** They aren't. Only the acceptance is saved, so after a cancellation and an edit nothing shows what the carrier ticked.
+- **Should a leader still see a disabled sender's unplaced parcels?** They don't, and such a parcel's screen says that it was withdrawn.
 - **Is one server one group?** It is here. Everyone who has been let in shares one board, so another group needs another server.
 - **What if a carrier's own bag gets heavier, or their flights change?** A change that would break a limit or strand a parcel is refused, and they give a parcel back first. The app never picks one to drop.
 - **Does a new destination cancel an acceptance?** The brief names only weight and contents. Here it does too, since the parcel would ride other flights.
@@ -37,7 +43,7 @@
 - A pilgrim whose departure has passed can move it later, as after a delay. They keep their parcels and can accept more. Until the new departure, those parcels can be edited again, and can't be handed over.
 - A departure can't be moved to a time that has passed. Airports come from a fixed list, and a parcel can't go to one in Saudi Arabia, so no room is offered to those.
 - Once its carrier has left, a parcel's weight, contents and destination can't be edited. Its acceptance can still be canceled, in case it was left behind.
-- A new title, or someone else to meet the parcel, doesn't cancel an acceptance.
+- A new title, or someone else to meet the parcel, doesn't cancel an acceptance. Removing an item and typing it in again does, even in the same words.
 - After an edit cancels an acceptance, that carrier may accept again. After any other cancellation they have to be asked again. Requests to other companions come back either way.
 - An alert stays until you dismiss it. A carrier's also goes when they accept that parcel again, and a sender's when anyone does. Alerts aren't mailed.
 - Matches list those who were asked first, then offers, then the tightest fit, and last those who said no.

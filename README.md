@@ -13,12 +13,13 @@ Open http://127.0.0.1:8081, and sign in as that admin. On People, invite pilgrim
 **Of a bag** (src/bag.stet):
 - Its check passes just when the bag and its parcels are within the limit on every flight that those parcels ride, and the bag is collected at each one's airport.
 - The room that's worked out for it is exact: a parcel within it is safe to add, and a heavier one isn't. Taking a parcel out never breaks a limit.
+- Its list of stops has just the airports that it could take a parcel to, each with that room.
 
 **Of every mutation, including any that's added later** (src/rules.stet):
 - An accepted parcel stays in just its carrier's bag, at its current weight and destination, and any other parcel in no bag.
 - A change to a parcel's weight, contents or destination leaves it with no carrier. Its revision rises whenever those or its status change, and never falls.
 - Someone only becomes a carrier by their own call, for another person's unplaced parcel, after its sender has asked them.
-- Once a carrier has left, they accept nothing, and what they carry isn't repacked.
+- Once the departure that a carrier has entered has passed, they accept nothing, and what they carry isn't repacked. They can move that departure later, and an acceptance can still be canceled.
 - Only its sender, its carrier or a leader cancels an acceptance. Only its sender or its carrier hands a parcel over, and not before departure. A parcel that has a carrier isn't withdrawn.
 - A carrier and a sender each get an alert when someone else cancels their acceptance, and nobody else gets one. Only they can remove it, except that a new acceptance settles the sender's.
 - Only its pilgrim changes a trip. Only its sender posts or withdraws a parcel, or changes its title, its goods or who meets it. Once it's handed over, it never changes and is never removed.
@@ -28,13 +29,13 @@ Open http://127.0.0.1:8081, and sign in as that admin. On People, invite pilgrim
 **Of particular calls.** A match is a companion who is offering, hasn't left, collects their bag at the parcel's airport, and has room as far as there.
 - Accepting a parcel that's waiting on the board succeeds just when the caller is a match, has been asked, has ticked every item of its current revision, and says that they did so in person. They're then its carrier. An inspection isn't saved, so this covers `carrying.accept` alone. Nothing else may call the helper that gives a parcel a carrier, but a new mutation could write that row by hand.
 - Asking a match, canceling, handing over and withdrawing succeed whenever they're allowed, from a screen that's up to date.
-- A parcel is posted with the goods that were entered. An edit saves the goods or the trip that it replies with, and one that leaves the goods alone keeps the acceptance.
+- A parcel is posted with the goods that were entered. An edit saves the goods or the trip that it replies with, and one that leaves the goods alone keeps the acceptance. That its reply is what was typed is only tested.
 - The matches that a sender or a leader gets have every companion who can take the parcel, once. Anyone else there has been asked, and is marked as unable to.
 - The leader's overview has each unplaced parcel once, with its title, its goods, the right reason and the number of companions who could take it. Every other parcel on the board is listed once as placed. NOTES.md says how a disabled person's parcels count.
 - A pilgrim's list of alerts has all that are saved for them.
 - Four calls can read who meets a parcel. For anyone but its sender and its current carrier, it makes no difference to their replies or refusals (src/privacy.stet).
 
-**Where the proofs stop.** They take it on trust that Stet's store and sign-in work. They end at the server's reply, and say nothing of timing, or of a call that panics. The claims share two things with the code that are only tested: working out a departure from Saudi time, and keeping the list of disabled people in step with their accounts.
+**Where the proofs stop.** They take it on trust that Stet's store and sign-in work. They end at the server's reply, and say nothing of timing, or of a call that panics. The claims share three things with the code that are only tested: the ranks of the roles, working out a departure from Saudi time, and keeping the list of disabled people in step with their accounts.
 
 ## What's checked at run time
 - A bag's limits, whenever one is made or loaded.
@@ -42,7 +43,7 @@ Open http://127.0.0.1:8081, and sign in as that admin. On People, invite pilgrim
 - On every change: only a leader sets someone else's name or takes them off the board, and only its owner changes a profile. The rules that are proved of every mutation are checked there as well.
 
 ## What's only tested
-That a fair post, edit, trip or offer succeeds; what becomes of requests and offers; the order of the matches; the reason on an alert; the board; the leader's totals and table of bags; and that no other route shows a person what they shouldn't see. So are races, lost replies, crashes, and everything on the page, including that the checklist sends just what was ticked.
+That a fair post, edit, trip or offer succeeds; what becomes of requests and offers; the order of the matches, and the room that's shown beside each; the reason on an alert; the board; the leader's totals and table of bags; and that no other route shows a person what they shouldn't see. So are races, lost replies, crashes, and everything on the page, including that the checklist sends just what was ticked, that each link has an address, and how airports and phone numbers are read.
 
 src/model.tests compares the server with a plain model of NOTES.md, over long random walks by four people. src/state.tests breaks each rule on saved data on purpose, to show that it isn't too loose.
 
