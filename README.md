@@ -13,7 +13,7 @@ Open http://127.0.0.1:8081, and sign in as that admin. On People, invite pilgrim
 **Of a bag** (src/bag.stet):
 - Its check passes just when the bag and its parcels are within the limit on every flight that those parcels ride, and the bag is collected at each one's airport.
 - The room that's worked out for it is exact: a parcel within it is safe to add, and a heavier one isn't. Taking a parcel out never breaks a limit.
-- Its list of stops has just the airports that it could take a parcel to, each with that room.
+- Its list of stops has just the airports outside Saudi Arabia where it's collected, each with that room.
 
 **Of every mutation, including any that's added later** (src/rules.stet):
 - An accepted parcel stays in just its carrier's bag, at its current weight and destination, and any other parcel in no bag.
