@@ -26,7 +26,7 @@ pub fn place(sender: TestClient, id: Str, carrier: (TestClient, Text)) {
   carrier.0.send(accepting(carrier.0, id))
 }
 
-fn room_to(carrier: TestClient, airport: Airport) -> Kilos? {
+pub fn room_to(carrier: TestClient, airport: Airport) -> Kilos? {
   (try carrier.send(Server.trips.my_bag())).stops.first_where(stop => stop.airport == airport)?.room
 }
 

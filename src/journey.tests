@@ -1,0 +1,111 @@
+// What happens to two parcels as their carrier sets off, is delayed and lands.
+import calls { ExportCall }
+import test_tabs { css }
+import time
+import server/scenarios { TestClient, wait }
+import ../share/trip { Flight, Trip }
+import ./asking { traveler }
+import ./carrying { place, room_to }
+import ./main { play }
+import ./parcels { post_gifts, seen_by, shown_to }
+import ./people { invited, pilgrim }
+import ./trips { set_trip }
+
+with scenarios
+
+pub fn june(day: Int) -> time.Date { time.Date.of(2027, 6, day) else panic("not in June") }
+
+pub fn hour(hours: Int) -> time.TimeOfDay {
+  time.TimeOfDay.of(hours, 0, 0) else panic("no such hour")
+}
+
+// `clock` is in Saudi time.
+pub fn wait_until(day: Int, clock: Str) {
+  moment = time.parse("{june(day)}T{clock}:00+03:00") else panic("no such time")
+  wait(moment - Clock.now(), jumps: 2)
+}
+
+pub fn budis_trip() -> Trip {
+  flights = [
+    Flight { id: 0, number: "GA 981", to: :cgk, lands_on: june(11), limit: 20, collects_bag: true },
+    Flight { id: 1, number: "GA 610", to: :upg, lands_on: june(12), limit: 20 },
+  ]
+
+  Trip { bag_weight: 13, leaves_on: june(10), leaves_at: hour(14), flights }
+}
+
+// `dates` is the id of Siti's 5 kg for Jakarta, and `mats` of Dewi's 1 kg for Makassar.
+pub data Journey {
+  budi: TestClient,
+  budi_id: Text,
+  siti: TestClient,
+  dewi: TestClient,
+  hasan: TestClient,
+  dates: Text,
+  mats: Text,
+}
+
+// It's the morning of June 9, and Budi has accepted both parcels. Hasan is a leader.
+pub fn journey(entered: Trip = budis_trip()) -> Journey {
+  wait_until(9, "09:00")
+  (budi, siti, dewi) = (traveler("Budi", entered), pilgrim("Siti"), pilgrim("Dewi"))
+  (dates, mats) = (post_gifts(siti, "Dates", 5, :cgk), post_gifts(dewi, "Mats", 1, :upg))
+  place(siti, dates, budi)
+  place(dewi, mats, budi)
+  hasan = invited("Hasan", :leader).0
+  Journey { budi: budi.0, budi_id: budi.1, siti, dewi, hasan, dates, mats }
+}
+
+pub fn hand_over(user: TestClient, id: Str) {
+  user.send(Server.carrying.hand_over(seen_by(user, id)))
+}
+
+// ## Handing over
+
+test "nobody hands a parcel over at takeoff, so a delayed carrier can't fill its kilos again" {
+  play(() => {
+    Journey { budi, budi_id, siti, hasan, dates, .. } = journey()
+    wait_until(10, "14:01")
+    for user in [copy siti, copy budi, hasan] {
+      expect hand_over(user, dates) fails e and e.kind is :forbidden
+    }
+
+    set_trip(budi, Trip { ..budis_trip(), leaves_at: hour(22) })
+    expect room_to(budi, :cgk) == 1
+    expect siti.send(Server.asking.ask(post_gifts(siti, "Rugs", 5, :cgk), budi_id)) fails e
+      and e.message == "They can't take this parcel now. Choose someone else."
+  })
+}
+
+test "only its carrier hands a parcel over, once its landing day begins in eastern Indonesia" {
+  play(() => {
+    Journey { budi, dewi, hasan, dates, mats, .. } = journey()
+    wait_until(10, "17:59")
+    expect hand_over(budi, dates) fails e and e.message.contains("from 2027-06-11")
+    wait_until(10, "18:00")
+    hand_over(budi, dates)
+
+    wait_until(11, "17:59")
+    expect hand_over(budi, mats) fails e and e.message.contains("from 2027-06-12")
+    wait_until(each(11, 13), "18:00")
+    for user in [dewi, hasan] {
+      expect hand_over(user, mats) fails e
+        and e.message == "Only the parcel's carrier can mark it as handed over."
+    }
+
+    hand_over(budi, mats)
+    expect [dates, mats].all(id => shown_to(budi, id).stage is :handed_over)
+  })
+}
+
+test "a carrier who lands on the day that they leave still has to have left" {
+  play(() => {
+    var early = Trip { ..budis_trip(), leaves_at: hour(2) }
+    early.flights[0].lands_on = june(10)
+    Journey { budi, dates, .. } = journey(early)
+    wait_until(10, "01:59")
+    expect hand_over(budi, dates) fails e and e.message.contains("from 2027-06-10")
+    wait_until(10, "02:00")
+    hand_over(budi, dates)
+  })
+}
