@@ -7,6 +7,7 @@ import ./matching
 import ./parcel { Parcel, Pickup }
 import ./parcels { Posting, Version }
 import ./roles { Role }
+import ./rules
 import ./state { State }
 
 pub data Carried { posting: Posting, pickup: Pickup? }
@@ -129,6 +130,10 @@ export mutation hand_over(user: User, now: Now, edit db: State, seen: Seen<Versi
 }
 
 spec fn may_hand_over(db: State, user: User, parcel: Parcel, now: Moment) -> Bool {
-  :accepted(carrier_id) = parcel.status else return false
-  is_party(user, parcel) and db.bags.row(carrier_id) is some(bag) and bag.trip.departure() <= now
+  user.role >= Role.pilgrim.rank()
+    and parcel.status == :accepted(user.id)
+    and user.id != parcel.sender_id
+    and db.bags.row(user.id) is some(bag)
+    and bag.trip.departure() <= now
+    and rules.is_landing_day(db, user.id, parcel, now)
 }

@@ -85,15 +85,23 @@ pub fn only_parties_cancel(before: State, after: State, user_id: Str, is_leader:
   })
 }
 
-pub fn only_parties_hand_over(before: State, after: State, user_id: Str, now: Moment) -> Bool {
+pub fn only_carrier_hands_over(before: State, after: State, user_id: Str, now: Moment) -> Bool {
   after.parcels.all_changes(before.parcels, (_, old_parcel, new_parcel) => {
     some(:handed_over(carrier_id)) = new_parcel?.status else return true
     was = old_parcel else return false
 
     was.status == :accepted(carrier_id)
-      and (user_id == was.sender_id or user_id == carrier_id)
+      and user_id == carrier_id
       and has_left(before, carrier_id, now)
+      and is_landing_day(before, carrier_id, was, now)
   })
+}
+
+// The day on which the parcel reaches its destination has begun in UTC+9.
+pub fn is_landing_day(db: State, carrier_id: Str, parcel: Parcel, now: Moment) -> Bool {
+  bag = db.bags.get(carrier_id) else return false
+  leg = bag.trip.last_leg_to(parcel.goods.destination) else return false
+  bag.trip.flights[leg].lands_on.start_of_day() - 9h <= now
 }
 
 pub fn only_unplaced_withdrawn(before: State, after: State) -> Bool {

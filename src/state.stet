@@ -163,8 +163,8 @@ pub State is saved_state.Stored {
     proved require kept_canceling
 
     kept_handing_over = tx.keeps_rule(
-      "only its sender or its carrier can hand a parcel over, once it has set off",
-      rules.only_parties_hand_over(before, after, tx.user_id, tx.now),
+      "only its carrier can hand a parcel over, once they've left and its landing day has begun",
+      rules.only_carrier_hands_over(before, after, tx.user_id, tx.now),
     )
     proved require kept_handing_over
 

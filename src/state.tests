@@ -1,8 +1,9 @@
 // These tests break each rule on purpose. The mutations never do, so nothing else would notice if
 // one were weakened.
+import time
 import ../share/goods { Item }
 import ./parcel { Pickup, Status }
-import ./samples { gifts, sample_departure, to_makassar }
+import ./samples { gifts, march, sample_departure, to_makassar }
 
 // Siti has one parcel, and has asked Budi and Dewi to carry it. Agus hasn't been asked.
 fn group_with(status: Status) -> State {
@@ -199,15 +200,35 @@ test "only its sender, its carrier or a leader can cancel an acceptance" {
     == "only its sender, its carrier or a leader can cancel an acceptance"
 }
 
-test "only its sender or its carrier can hand a parcel over, once it has set off" {
-  rule = "only its sender or its carrier can hand a parcel over, once it has set off"
+const handover_rule =
+  "only its carrier can hand a parcel over, once they've left and its landing day has begun"
+
+test "only its carrier can hand a parcel over, once its landing day has begun" {
   (by_budi, delivered) = (Status.accepted("budi"), dates(:handed_over("budi")))
-  (left, party, leader) = (sample_departure(), each("siti", "budi"), Role.leader.rank())
-  expect broken_at(left, party, by_budi, db => force(edit db, delivered)) is none
-  expect broken_at(left - 1ms, party, by_budi, db => force(edit db, delivered)) == rule
-  expect broken_at(left, "dewi", by_budi, db => force(edit db, delivered)) == rule
-  expect broken_at(left, "agus", by_budi, leader, db => force(edit db, delivered)) == rule
-  expect broken_at(left, "budi", :unplaced, db => force(edit db, delivered)) == rule
+  (landed, other, leader) = (sample_departure() + 24h, each("siti", "dewi"), Role.leader.rank())
+  expect broken_at(landed, "budi", by_budi, db => force(edit db, delivered)) is none
+  expect broken_at(landed, other, by_budi, db => force(edit db, delivered)) == handover_rule
+  expect broken_at(landed, "agus", by_budi, leader, db => force(edit db, delivered))
+    == handover_rule
+  expect broken_at(landed, "budi", :unplaced, db => force(edit db, delivered)) == handover_rule
+}
+
+test "a handover waits for the departure, and for midnight in UTC+9 before the parcel's own landing" {
+  (day, earliest) = each((5, "2027-03-04T18:30:00Z"), (6, "2027-03-05T15:00:00Z"))
+  var before = group_with(:accepted("budi"))
+  carrier = before.bags.get("budi") else never
+  var route = copy carrier.trip
+  route.flights[1].lands_on = march(day)
+  before.bags.put("budi", Bag { trip: route, cargo: carrier.cargo })
+
+  is_early = each(true, false)
+  now = (time.parse(earliest) else never) - if is_early { 1ms } else { 0ms }
+  broken = broken_from(before, saved_state.fake_tx("budi", now), db => {
+    db.bags.put("budi", Bag { trip: route })
+    force_row(edit db, dates(:handed_over("budi")))
+  })
+
+  expect broken == if is_early { some(Text(handover_rule)) } else { none }
 }
 
 test "a parcel that has a carrier isn't withdrawn" {
