@@ -20,7 +20,8 @@ Open http://127.0.0.1:8081, and sign in as that admin. On People, invite pilgrim
 - A change to a parcel's weight, contents or destination leaves it with no carrier. Its revision rises whenever those or its status change, and never falls.
 - Someone only becomes a carrier by their own call, for another person's unplaced parcel, after its sender has asked them.
 - Once the departure that a carrier has entered has passed, they accept nothing, and what they carry isn't repacked. They can move that departure later, and an acceptance can still be canceled.
-- Only its sender, its carrier or a leader cancels an acceptance. Only its sender or its carrier hands a parcel over, and not before departure. A parcel that has a carrier isn't withdrawn.
+- Only its sender, its carrier or a leader cancels an acceptance. A parcel that has a carrier isn't withdrawn.
+- Only its carrier hands a parcel over, once they've left and the landing day that they've entered for its destination has begun in UTC+9.
 - A carrier and a sender each get an alert when someone else cancels their acceptance, and nobody else gets one. Only they can remove it, except that a new acceptance settles the sender's.
 - Only its pilgrim changes a trip. Only its sender posts or withdraws a parcel, or changes its title, its goods or who meets it. Once it's handed over, it never changes and is never removed.
 - The row that says who meets a parcel is added and removed with it, and belongs to its sender.

@@ -8,6 +8,9 @@ pub const max_flights = 6
 // Saudi Arabia's clocks are this far ahead of UTC all year.
 const saudi_offset = 3h
 
+// A day begins in eastern Indonesia no later than at any other airport on the list.
+const eastern_indonesia_offset = 9h
+
 pub type FlightNumber = Text
   where not it.is_blank() and it.char_count() <= 10, "Enter a flight number, such as GA 981."
 
@@ -19,6 +22,10 @@ pub data Flight {
   lands_on: time.Date,
   limit: BagKilos,
   collects_bag: Bool = false,
+}
+
+pub fn Flight.has_landing_day_begun(self, now: Moment) -> Bool {
+  now + eastern_indonesia_offset >= @lands_on.start_of_day()
 }
 
 pub type Flights = List<Flight> where 1 <= it.size <= max_flights, "Enter from 1 to 6 flights."
@@ -60,6 +67,11 @@ pub fn Trip.last_leg_to(self, destination: Airport) -> Int? {
   }
 
   none
+}
+
+// The flight that brings a parcel to `destination`.
+pub fn Trip.flight_to(self, destination: Airport) -> Flight? {
+  @flights[try @last_leg_to(destination)]
 }
 
 // Whether the pilgrim has their bag in hand at `airport` after this flight.

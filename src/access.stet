@@ -96,13 +96,24 @@ pub type Action = update | repack | withdraw | see_candidates | ask | carry | re
 // Returns the parcel if the viewer may take this action. Otherwise the page shows why they may not.
 pub fn parcel_to(db: State, me: Viewer, id: Str, action: Action, now: Moment) -> Parcel {
   saved = parcel(db, me, id)
-  if refusal(action, part_in(saved, me), db.stage_of(saved, now)) is some(error) { fail error }
+  if why_not(db, me, saved, action, now) is some(error) { fail error }
   saved
 }
 
 // The page asks this, so it offers only what the server would allow.
 pub fn allowed_actions(db: State, me: Viewer, saved: Parcel, now: Moment) -> List<Action> {
-  Action.all.filter(action => refusal(action, part_in(saved, me), db.stage_of(saved, now)) is none)
+  Action.all.filter(action => why_not(db, me, saved, action, now) is none)
+}
+
+fn why_not(db: State, me: Viewer, saved: Parcel, action: Action, now: Moment) -> CallError? {
+  if refusal(action, part_in(saved, me), db.stage_of(saved, now)) is some(error) { return error }
+  if action is not :hand_over { return none }
+
+  own = own_bag(db, me) else panic("a carrier has a bag")
+  flight = own.trip.flight_to(saved.goods.destination) else panic("a parcel is never stranded")
+  if own.trip.has_left(now) and flight.has_landing_day_begun(now) { return none }
+  forbidden(`You can mark it as handed over from {date}, once you've landed.`)
+    .with_value("date", "{flight.lands_on}")
 }
 
 pub fn check_asked(db: State, me: Viewer, id: Str) {
@@ -123,7 +134,7 @@ pub fn part_in(saved: Parcel, me: Viewer) -> Part {
   if me.is_leader { :leader } else { :companion }
 }
 
-// The first row that matches wins.
+// The first row that matches wins. `why_not` adds that a handover waits for the landing day.
 table refusal(action: Action, part: Part, stage: Stage) -> CallError? {
   _                      | _                              | :handed_over => forbidden("This parcel has already been handed over.")
 
@@ -140,9 +151,9 @@ table refusal(action: Action, part: Part, stage: Stage) -> CallError? {
 
   :release or :hand_over | _                              | :unplaced    => forbidden("Nobody is carrying this parcel now.")
   :release               | :sender or :carrier or :leader | _            => none
-  :hand_over             | _                              | :accepted    => forbidden("This parcel hasn't set off yet.")
-  :hand_over             | :sender or :carrier            | _            => none
-  :release or :hand_over | _                              | _            => forbidden("You aren't sending or carrying this parcel.")
+  :release               | _                              | _            => forbidden("You aren't sending or carrying this parcel.")
+  :hand_over             | :carrier                       | _            => none
+  :hand_over             | _                              | _            => forbidden("Only the parcel's carrier can mark it as handed over.")
 
   _                      | _                              | _            => forbidden("Only the parcel's sender can do that.")
 }

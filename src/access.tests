@@ -96,9 +96,9 @@ fn set_up_users(name: Str) -> Customer {
   set_trip(user, own_trip)
   carrier = traveler("carrier-{name}", to_makassar(5))
   pass_parcels(name, user, carrier)
-  deliver_parcel(name, user)
+  courier = deliver_parcel(name, user)
   Customer {
-    people: [user, carrier.0],
+    people: [user, carrier.0, courier],
     staff: [copy admin, copy clerk],  // They may see every user's data.
     staff_only: ["/_calls/people/*", "/_calls/overview/*"],
     refused: [
@@ -122,12 +122,17 @@ fn pass_parcels(name: Str, sender: TestClient, carrier: (TestClient, Text)) {
   sender.send(Server.parcels.withdraw(seen_by(sender, returned)))
 }
 
-fn deliver_parcel(name: Str, sender: TestClient) {
+// Returns its carrier.
+fn deliver_parcel(name: Str, sender: TestClient) -> TestClient {
   courier = invited("courier-{name}")
   soon_in_saudi = time.time_of_day(Clock.now() + 3h + 5s)
-  set_trip(courier.0, Trip { ..to_makassar(5), leaves_on: march(1), leaves_at: soon_in_saudi })
+  var today = Trip { ..to_makassar(5), leaves_on: march(1), leaves_at: soon_in_saudi }
+  for edit flight in today.flights { flight.lands_on = march(1) }
+
+  set_trip(courier.0, today)
   id = post_gifts(sender, "{name}'s beads", 1, :upg)
   place(sender, id, courier)
   wait(5s)
-  sender.send(Server.carrying.hand_over(seen_by(sender, id)))
+  courier.0.send(Server.carrying.hand_over(seen_by(sender, id)))
+  courier.0
 }

@@ -97,7 +97,7 @@ pub fn Bag.without(self, id: Str) -> Bag {
 pub data Stop { airport: Airport, flight: Text, lands_on: time.Date, room: Kilos }
 
 pub fn Bag.stop_at(self, airport: Airport) -> Stop? {
-  flight = @trip.flights[try @trip.last_leg_to(airport)]
+  flight = try @trip.flight_to(airport)
   Stop { airport, flight: flight.number, lands_on: flight.lands_on, room: try @room_to(airport) }
 }
 

@@ -17,6 +17,8 @@ with scenarios
 
 const thorough: Inspection = Inspection { found: [1, 2], is_in_person: true }
 
+const too_early = "You can mark it as handed over from 2027-03-05, once you've landed."
+
 pub fn accepting(carrier: TestClient, id: Str) -> ExportCall<()> {
   Server.carrying.accept(seen_by(carrier, id), thorough)
 }
@@ -179,7 +181,7 @@ test "a parcel that's in the air can't be repacked, and one that's handed over c
   play(() => {
     Placed { siti, budi, budi_id, id } = placed()
     handing_over = Server.carrying.hand_over(seen_by(budi, id))
-    expect budi.send(handing_over) fails e and e.message == "This parcel hasn't set off yet."
+    expect budi.send(handing_over) fails e and e.message == too_early
     expect siti.send(Server.parcels.withdraw(seen_by(siti, id))) fails e and e.kind is :forbidden
     another = post_gifts(siti, "Caps", 1, :upg)
     siti.send(Server.asking.ask(another, budi_id))
@@ -189,8 +191,9 @@ test "a parcel that's in the air can't be repacked, and one that's handed over c
     expect edit_parcel(siti, id, it => it.goods.weight = 1) fails e
       and e.message.contains("on its way")
     edit_parcel(siti, id, it => it.pickup.name = "Pak Umar")
-    expect invited("Hasan", :leader).0.send(handing_over) fails e and e.kind is :forbidden
 
+    wait(72h)
+    expect invited("Hasan", :leader).0.send(handing_over) fails e and e.kind is :forbidden
     budi.send(handing_over)
     expect shown_to(siti, id).stage is :handed_over
     expect siti.send(Server.carrying.release(seen_by(siti, id))) fails e
@@ -211,11 +214,11 @@ test "a pilgrim who is delayed moves their departure, and can accept parcels aga
     budi.send(accepting(budi, another))
     expect shown_to(siti, another).carrier == "Budi" and room_to(budi, :upg) == 1
 
-    // The first parcel is still his, and waits for the new departure.
+    // The first parcel is still his, and waits for the new departure and the landing day.
     handing_over = Server.carrying.hand_over(seen_by(budi, id))
     expect shown_to(siti, id).stage is :accepted
-    expect budi.send(handing_over) fails e and e.message == "This parcel hasn't set off yet."
-    wait(24h)
+    expect budi.send(handing_over) fails e and e.message == too_early
+    wait(72h)
     budi.send(handing_over)
     expect shown_to(siti, id).stage is :handed_over
   })
@@ -252,7 +255,7 @@ test "a parcel is inspected, changed, inspected again, carried and handed over" 
 
     sender.close()
     tab.close()
-    wait(24h)
+    wait(96h)
     landed = budi.open_tab("/parcels/{id}")
     landed.click("Mark as handed over")
     landed.click("Yes, it has")

@@ -109,3 +109,20 @@ test "a carrier who lands on the day that they leave still has to have left" {
     hand_over(budi, dates)
   })
 }
+
+test "a carrier is shown the day from which they can hand over, and a sender never can"
+    with test_tabs {
+  play(() => {
+    Journey { budi, siti, dates, mats, .. } = journey()
+    note = "You can mark it as handed over from Jun 12, once you've landed."
+    tab = budi.open_tab("/parcels/{mats}")
+    expect tab.is_visible(note) and not tab.is_visible("Mark as handed over")
+    tab.close()
+
+    wait_until(10, "18:00")
+    expect budi.open_tab("/parcels/{mats}").is_visible(note)
+    landed = budi.open_tab("/parcels/{dates}")
+    expect landed.is_visible("Mark as handed over") and not landed.has_text(css("main"), "You can")
+    expect not siti.open_tab("/parcels/{dates}").has_text(css("main"), "handed over")
+  })
+}

@@ -44,8 +44,8 @@ type Choice = Int where 0 <= it < 12
 data Step { by: Person, deed: Deed, parcel: Choice, other: Person, choice: Choice }
 
 // Weights are whole kilos, and days count from the scene's first. The limit is 30 kg to Jakarta,
-// and then 20 kg to Makassar.
-data Plan { bag: Int, is_to_makassar: Bool, day: Int }
+// and then 20 kg to Makassar, which is `layover` days later.
+data Plan { bag: Int, is_to_makassar: Bool, day: Int, layover: Int = 0 }
 data Load { weight: Int, is_to_makassar: Bool }
 
 data Gift {
@@ -71,7 +71,16 @@ fn Step.load(self) -> Load {
 
 fn Model.new_plan(self, step: Step) -> Plan {
   days = [@plan_of(step.by).day, @today - 1, @today, @today + 2]
-  Plan { bag: 10 + step.choice, is_to_makassar: step.other != :hasan, day: days[step.parcel % 4] }
+  Plan {
+    bag: 10 + step.choice,
+    is_to_makassar: step.other != :hasan,
+    day: days[step.parcel % 4],
+    layover: step.parcel / 4,
+  }
+}
+
+fn Plan.landing(self, load: Load) -> Int {
+  @day + 1 + if load.is_to_makassar { @layover } else { 0 }
 }
 
 fn Model.plan_of(self, person: Person) -> Plan { @plans.get(person) else never }
@@ -136,7 +145,8 @@ fn Model.allows(self, step: Step, gift: Gift) -> Bool {
     :accept =>
       stage is :unplaced and @fits(step.by, gift) and gift.standings.get(step.by) is some(:asked)
     :release => (is_sender or is_carrier or step.by is :hasan) and stage is :accepted | :on_its_way
-    :hand_over => (is_sender or is_carrier) and stage is :on_its_way
+    :hand_over =>
+      is_carrier and stage is :on_its_way and @plan_of(step.by).landing(gift.load) <= @today
     :replan => {
       (plan, loads) = (@new_plan(step), @loads_of(step.by))
       (plan.day >= @today or plan.day == @plan_of(step.by).day)
@@ -205,7 +215,10 @@ fn Plan.trip(self) -> Trip {
   }
 
   entered.leaves_on = march(1).plus_days(@day) else never
-  for edit leg in entered.flights { leg.lands_on = march(1).plus_days(@day + 1) else never }
+  for edit leg in entered.flights {
+    leg.lands_on =
+      march(1).plus_days(@day + 1 + if leg.to is :upg { @layover } else { 0 }) else never
+  }
 
   entered
 }

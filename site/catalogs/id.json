@@ -44,6 +44,7 @@
   "site/src/bag_card.Say.limit: Limit {weight}": "Batas {weight}",
   "site/src/bag_card.Say.room_to: Room to {city}": "Sisa sampai {city}",
   "site/src/carrier_card.Say.arrival: Lands in {city} on {date}, on {flight}": "Tiba di {city} pada {date}, dengan {flight}",
+  "site/src/carrier_card.Say.hand_over_from: You can mark it as handed over from {date}, once you've landed.": "Anda bisa menandainya sudah diserahkan mulai {date}, setelah Anda mendarat.",
   "site/src/carrier_search.Say.room: Room for {weight} · lands {date}": "Muat {weight} · tiba {date}",
   "site/src/carrier_search.Say.ask: Ask {name}": "Minta tolong {name}",
   "site/src/carrier_search.Say.stop_asking: Stop asking {name}": "Batalkan permintaan kepada {name}",
@@ -342,6 +343,7 @@
   "text: List each item on a line of its own.": "Tulis setiap barang di barisnya sendiri.",
   "text: Nobody is carrying this parcel now.": "Titipan ini sedang tidak dibawa siapa pun.",
   "text: Only the group's leaders can see this.": "Hanya ketua rombongan yang bisa melihat ini.",
+  "text: Only the parcel's carrier can mark it as handed over.": "Hanya pembawa titipan yang bisa menandainya sudah diserahkan.",
   "text: Only the parcel's sender can do that.": "Hanya penitip yang bisa melakukannya.",
   "text: Open the parcel in person, and tick every item, before you accept it.": "Buka sendiri titipannya, dan centang setiap barang, sebelum menyetujuinya.",
   "text: Sign in again first.": "Masuk lagi terlebih dahulu.",
@@ -371,7 +373,6 @@
   "text: This parcel already has a carrier.": "Titipan ini sudah punya pembawa.",
   "text: This parcel has a carrier. Take it back first.": "Titipan ini punya pembawa. Ambil kembali dulu.",
   "text: This parcel has already been handed over.": "Titipan ini sudah diserahkan.",
-  "text: This parcel hasn't set off yet.": "Titipan ini belum berangkat.",
   "text: This parcel is on its way, so it can't be repacked.": "Titipan ini sedang dalam perjalanan, jadi tidak bisa dikemas ulang.",
   "text: This site can't send email yet.": "Situs ini belum bisa mengirim email.",
   "text: This site has no room to save that. Please try again later.": "Situs ini kehabisan ruang penyimpanan. Silakan coba lagi nanti.",
@@ -381,6 +382,7 @@
   "text: You aren't allowed to do that.": "Anda tidak diizinkan melakukannya.",
   "text: You aren't sending or carrying this parcel.": "Anda bukan penitip atau pembawa titipan ini.",
   "text: You can't carry your own parcel.": "Anda tidak bisa membawa titipan sendiri.",
+  "text: You can mark it as handed over from {date}, once you've landed.": "Anda bisa menandainya sudah diserahkan mulai {date}, setelah Anda mendarat.",
   "text: You don't have enough storage left for that.": "Ruang penyimpanan Anda tidak cukup.",
   "text: You have too many parcels waiting. Place or withdraw one first.": "Terlalu banyak titipan Anda yang menunggu. Carikan pembawa atau tarik salah satu dulu.",
   "text: You need an invitation to join.": "Anda perlu undangan untuk bergabung.",

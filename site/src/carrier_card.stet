@@ -8,6 +8,7 @@ import ./words { day }
 
 table Say                                       | text: Literal? {
   arrival(city: Text, date: Text, flight: Text) | `Lands in {city} on {date}, on {flight}`
+  hand_over_from(date: Text) | `You can mark it as handed over from {date}, once you've landed.`
 }
 
 Say is translated
@@ -44,6 +45,8 @@ pub view CarrierCard(page: ParcelPage, on.hand_over, on.release) {
       <button class="primary" on.click={if await confirm_handover() { await on.hand_over() }}>
         {translate("Mark as handed over")}
       </button>
+    } else if page.part is :carrier and page.arrival is some(stop) {
+      <p class="muted">{say(:hand_over_from(day(stop.lands_on)))}</p>
     }
     if page.actions.has(:release) {
       <button on.click={if await confirm_release() { await on.release() }}>
