@@ -7,7 +7,7 @@ import ./people { invited }
 
 with scenarios
 
-fn reasons(reader: TestClient) -> List<Reason> {
+pub fn reasons(reader: TestClient) -> List<Reason> {
   reader.send(Server.alerts.mine()).map(it => it.reason)
 }
 

@@ -4,11 +4,13 @@ import test_tabs { css }
 import time
 import server/scenarios { TestClient, wait }
 import ../share/trip { Flight, Trip }
+import ./alerts { reasons }
 import ./asking { traveler }
 import ./carrying { place, room_to }
 import ./main { play }
 import ./parcels { post_gifts, seen_by, shown_to }
 import ./people { invited, pilgrim }
+import ./samples { gifts }
 import ./trips { set_trip }
 
 with scenarios
@@ -59,6 +61,8 @@ pub fn journey(entered: Trip = budis_trip()) -> Journey {
 pub fn hand_over(user: TestClient, id: Str) {
   user.send(Server.carrying.hand_over(seen_by(user, id)))
 }
+
+pub fn cancel(user: TestClient, id: Str) { user.send(Server.carrying.release(seen_by(user, id))) }
 
 // ## Handing over
 
@@ -124,5 +128,66 @@ test "a carrier is shown the day from which they can hand over, and a sender nev
     landed = budi.open_tab("/parcels/{dates}")
     expect landed.is_visible("Mark as handed over") and not landed.has_text(css("main"), "You can")
     expect not siti.open_tab("/parcels/{dates}").has_text(css("main"), "handed over")
+  })
+}
+
+// ## Canceling
+
+const ask_them = "The carrier has already left. To cancel the acceptance, ask them or a leader."
+
+test "a sender can cancel until their carrier leaves, and again if the carrier is delayed" {
+  play(() => {
+    Journey { budi, siti, dewi, dates, mats, .. } = journey()
+    wait_until(10, "13:59")
+    cancel(siti, dates)
+    wait_until(10, "14:00")
+    expect cancel(dewi, mats) fails e and e.message == ask_them
+
+    set_trip(budi, Trip { ..budis_trip(), leaves_at: hour(22) })
+    wait_until(10, "21:59")
+    cancel(dewi, mats)
+    expect reasons(budi) == [:taken_back, :taken_back]
+  })
+}
+
+test "a carrier who has left keeps their list for customs, until a leader cancels" {
+  play(() => {
+    Journey { budi, siti, hasan, dates, .. } = journey()
+    wait_until(10, "14:00")
+    expect cancel(siti, dates) fails e and e.message == ask_them
+    expect siti.send(Server.parcels.withdraw(seen_by(siti, dates))) fails e
+      and e.message == ask_them
+    first = budi.send(Server.carrying.mine())[0]
+    expect first.posting.id == dates and first.posting.goods == gifts(5, :cgk)
+    expect first.pickup?.name == "Ibu Ani"
+
+    cancel(hasan, dates)
+    expect reasons(siti) == [:given_back] and reasons(budi) == [:taken_back]
+  })
+}
+
+test "after the departure, a carrier can still cancel, and so can a leader who is the sender" {
+  play(() => {
+    Journey { budi, budi_id, siti, hasan, dates, .. } = journey()
+    caps = post_gifts(hasan, "Caps", 1, :cgk)
+    place(hasan, caps, (copy budi, budi_id))
+    wait_until(10, "14:00")
+    cancel(budi, dates)
+    cancel(hasan, caps)
+    expect reasons(siti) == [:given_back] and reasons(budi) == [:taken_back]
+  })
+}
+
+test "a sender whose carrier has left is shown whom to ask, in place of the button" with test_tabs {
+  play(() => {
+    Journey { budi, siti, dates, .. } = journey()
+    tab = siti.open_tab("/parcels/{dates}")
+    expect tab.is_visible("Take it back") and not tab.is_visible(ask_them)
+    tab.close()
+
+    wait_until(10, "14:00")
+    later = siti.open_tab("/parcels/{dates}")
+    expect later.is_visible(ask_them) and not later.is_visible("Take it back")
+    expect not budi.open_tab("/parcels/{dates}").is_visible(ask_them)
   })
 }
