@@ -14,6 +14,14 @@ pub data Carried { posting: Posting, pickup: Pickup? }
 
 // The parcels in the user's bag, in the order that they come out.
 export query mine(user: User, now: Now, db: State) -> List<Carried> {
+  claim if user.role >= Role.pilgrim.rank() and rules.all_agree(db) {
+    succeeds and every id: Text {
+      if db.parcels.row(id) is some(parcel) and parcel.status == :accepted(user.id) {
+        any it in result { it.posting.id == id and it.posting.goods == parcel.goods }
+      }
+    }
+  }
+
   me = access.viewer(user)
   own = access.own_bag(db, me) else return []
   carried = own.cargo.keys().map(id => Carried {
@@ -81,7 +89,7 @@ spec fn may_accept(db: State, user: User, id: Str, now: Moment) -> Bool {
 export mutation release(user: User, now: Now, edit db: State, seen: Seen<Version>) {
   spec was = (old db).parcels.row(seen.value.id)
   claim succeeds
-    == (was is some(it) and it.revision == seen.value.revision and may_release(user, it))
+    == (was is some(it) and it.revision == seen.value.revision and may_release(old db, user, it, now))
   claim if succeeds { db.parcels.row(seen.value.id)?.status is some(:unplaced) }
 
   (me, id) = (access.viewer(user), seen.value.id)
@@ -101,13 +109,12 @@ export mutation release(user: User, now: Now, edit db: State, seen: Seen<Version
   db.parcels.put(id, saved)
 }
 
-spec fn may_release(user: User, parcel: Parcel) -> Bool {
-  parcel.status is :accepted(_) and (is_party(user, parcel) or user.role >= Role.leader.rank())
-}
-
-spec fn is_party(user: User, parcel: Parcel) -> Bool {
-  user.role >= Role.pilgrim.rank()
-    and (user.id == parcel.sender_id or parcel.status == :accepted(user.id))
+spec fn may_release(db: State, user: User, parcel: Parcel, now: Moment) -> Bool {
+  :accepted(carrier_id) = parcel.status else return false
+  has_left = db.bags.row(carrier_id) is some(bag) and bag.trip.departure() <= now
+  user.role >= Role.leader.rank()
+    or (user.role >= Role.pilgrim.rank() and user.id == carrier_id)
+    or (access.is_sender(user, parcel) and not has_left)
 }
 
 export mutation hand_over(user: User, now: Now, edit db: State, seen: Seen<Version>) {

@@ -75,13 +75,20 @@ pub fn handover_is_final(before: State, after: State) -> Bool {
 
 // ## How an acceptance ends
 
-pub fn only_parties_cancel(before: State, after: State, user_id: Str, is_leader: Bool) -> Bool {
+pub fn only_parties_cancel(before: State, after: State, user_id: Str, is_leader: Bool, now: Moment) -> Bool {
   after.parcels.all_changes(before.parcels, (_, old_parcel, new_parcel) => {
     was = old_parcel else return true
     :accepted(carrier_id) = was.status else return true
     if new_parcel?.status is not some(:unplaced) { return true }
 
-    user_id == was.sender_id or user_id == carrier_id or is_leader
+    user_id == carrier_id or is_leader or (user_id == was.sender_id and not has_left(before, carrier_id, now))
+  })
+}
+
+// However a change goes about it, it can't stop counting kilos that may be in the air.
+pub fn departed_bags_stay_packed(before: State, after: State, user_id: Str, now: Moment) -> Bool {
+  after.bags.all_changes(before.bags, (owner_id, old_bag, new_bag) => {
+    owner_id == user_id or not has_left(before, owner_id, now) or old_bag?.cargo == new_bag?.cargo
   })
 }
 

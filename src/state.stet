@@ -157,8 +157,8 @@ pub State is saved_state.Stored {
     proved require kept_handovers
 
     kept_canceling = tx.keeps_rule(
-      "only its sender, its carrier or a leader can cancel an acceptance",
-      rules.only_parties_cancel(before, after, tx.user_id, is_leader),
+      "only its carrier, a leader, or its sender before the departure can cancel an acceptance",
+      rules.only_parties_cancel(before, after, tx.user_id, is_leader, tx.now),
     )
     proved require kept_canceling
 
@@ -179,6 +179,12 @@ pub State is saved_state.Stored {
       rules.departure_closes_bag(before, after, tx.now),
     )
     proved require kept_departures
+
+    kept_packed = tx.keeps_rule(
+      "once a carrier has left, only they or a leader can take a parcel out of their bag",
+      is_leader or rules.departed_bags_stay_packed(before, after, tx.user_id, tx.now),
+    )
+    proved require kept_packed
 
     kept_reports = tx.keeps_rule(
       "a carrier or a sender is alerted when someone else cancels their acceptance",

@@ -190,14 +190,36 @@ test "a parcel that has been handed over never changes" {
   expect broken_rule("siti", delivered, db => db.pickups.put("dates", to_umar)) == rule
 }
 
+const cancel_rule =
+  "only its carrier, a leader, or its sender before the departure can cancel an acceptance"
+
 test "only its sender, its carrier or a leader can cancel an acceptance" {
   (by_budi, returned) = (Status.accepted("budi"), dates(:unplaced))
   (party, other) = (each("siti", "budi"), each("dewi", "agus", ""))
   (leader, pilgrim) = (Role.leader.rank(), Role.pilgrim.rank())
   expect broken_rule(party, by_budi, db => cancel(edit db, party, returned)) is none
   expect broken_rule("agus", by_budi, leader, db => cancel(edit db, "agus", returned)) is none
-  expect broken_rule(other, by_budi, pilgrim, db => cancel(edit db, other, returned))
-    == "only its sender, its carrier or a leader can cancel an acceptance"
+  expect broken_rule(other, by_budi, pilgrim, db => cancel(edit db, other, returned)) == cancel_rule
+}
+
+test "once its carrier has left, a sender can't cancel an acceptance unless they're a leader" {
+  (left, by_budi, returned) = (sample_departure(), Status.accepted("budi"), dates(:unplaced))
+  expect broken_at(left - 1ms, "siti", by_budi, db => cancel(edit db, "siti", returned)) is none
+  expect broken_at(left, "siti", by_budi, db => cancel(edit db, "siti", returned)) == cancel_rule
+
+  // It may have been left behind, so it can still be canceled.
+  (user, role) = each(("budi", Role.pilgrim), ("agus", Role.leader), ("siti", Role.leader))
+  expect broken_at(left, user, by_budi, role.rank(), db => cancel(edit db, user, returned)) is none
+}
+
+test "once a carrier has left, only they or a leader can take a parcel out of their bag" {
+  emptied = Bag { trip: to_makassar(10) }
+  expect broken_at(
+    sample_departure(),
+    "siti",
+    :accepted("budi"),
+    db => db.bags.put("budi", emptied),
+  ) == "once a carrier has left, only they or a leader can take a parcel out of their bag"
 }
 
 const handover_rule =
@@ -247,10 +269,16 @@ test "no parcel is accepted or repacked once its carrier has left" {
   expect broken_at(left - 1ms, "budi", :unplaced, db => force(edit db, dates(by_budi))) is none
   expect broken_at(left, "budi", :unplaced, db => force(edit db, dates(by_budi))) == rule
   expect broken_at(left - 1ms, "siti", by_budi, db => cancel(edit db, "siti", lighter)) is none
-  expect broken_at(left, "siti", by_budi, db => cancel(edit db, "siti", lighter)) == rule
 
-  // It may have been left behind, so it can still be taken back.
-  expect broken_at(left, "siti", by_budi, db => cancel(edit db, "siti", dates(:unplaced))) is none
+  // Only a sender who is a leader gets past the rule on canceling.
+  expect broken_at(left, "siti", by_budi, db => cancel(edit db, "siti", lighter)) == cancel_rule
+  expect broken_at(
+    left,
+    "siti",
+    by_budi,
+    Role.leader.rank(),
+    db => cancel(edit db, "siti", lighter),
+  ) == rule
 }
 
 test "a carrier or a sender is alerted when someone else cancels their acceptance" {
