@@ -1,7 +1,6 @@
 # Notes
 
 ## Open questions
-- **Should a sender be able to cancel an acceptance once the carrier has left?** They can, in case the parcel was left behind. They can then edit or withdraw it, so a carrier who does have it gets an alert, but has no list of contents for customs. The alternative is to leave that to the carrier and the leaders.
 - **Should a sender be told when their carrier changes dates or flights?** They aren't. A carrier can move their trip by weeks, even after departure, and only the parcel's screen shows it.
 - **Should an offer or a "no" outlast a change to the parcel?** Both do. After 9 kg is cut to 1 kg, the overview can still say that everyone with room said no. The alternative is to clear them.
 - **Should inspections be kept as a record?** They aren't. Only the acceptance is saved, so after a cancellation and an edit nothing shows what the carrier ticked.
@@ -19,17 +18,18 @@
 5. Nobody can make me a carrier but me, and only after the parcel's sender has asked me. I can't carry my own parcel.
 6. Only I can change my trip, and only I can post, edit or withdraw my parcels.
 7. A parcel that has been handed over never changes again.
-8. Only a parcel's sender, its carrier or a leader can cancel its acceptance, and it can't be withdrawn while it has a carrier.
+8. Only a parcel's carrier, a leader, or its sender until the carrier leaves, can cancel its acceptance. It can't be withdrawn while it has a carrier.
 9. Only a parcel's carrier can mark it as handed over, once they've left and the day on which it lands at its destination has begun. That day counts from midnight in eastern Indonesia (UTC+9), whatever the airport.
 10. If someone else cancels the acceptance of a parcel that I'm carrying or sending, I get an alert.
 11. Who meets a parcel belongs to its sender, who alone can change it, and it's deleted when the parcel is withdrawn.
 12. To accept, I tick every item on the list, and confirm that I opened and weighed the parcel in person. If its goods or status have changed since I saw it, even back again, I'm refused.
+13. Once I've left, a parcel stays in my bag's count and on my list, with its contents, until I hand it over, or I or a leader cancel its acceptance.
 
 | Who | Sees | Does |
 |-|-|-|
 | A visitor, or someone who is waiting to be let in | Nothing of the group | Joins and signs in |
 | A pilgrim | Companions' names, contact details, flights and spare kilos, and each parcel with its contents | Enters a trip, posts parcels, asks, offers and accepts |
-| A parcel's sender, and its current carrier | Who meets it, and their phone number, which nobody else sees | Cancel its acceptance. The carrier marks it as handed over |
+| A parcel's sender, and its current carrier | Who meets it, and their phone number, which nobody else sees | Cancel its acceptance, which the sender can only do until the carrier leaves. The carrier marks it as handed over |
 | A leader | Also the overview of what's unplaced and why, and email addresses | Also lets people in, invites and disables them, and cancels any acceptance |
 | An admin | The same as a leader | Also gives out roles |
 
@@ -40,9 +40,9 @@
 - Asking and offering reserve no room. A sender may ask several companions, and the first to accept is the carrier.
 - A trip starts in Saudi Arabia, and its departure is in Saudi time. From then on its pilgrim takes no more parcels.
 - Until a carrier can hand a parcel over, its screen tells them the day from which they can.
-- A pilgrim whose departure has passed can move it later, as after a delay. They keep their parcels and can accept more. Until the new departure, those parcels can be edited again, and can't be handed over.
+- A pilgrim whose departure has passed can move it later, as after a delay. They keep their parcels and can accept more. Until the new departure, their senders can edit them and cancel again, and they can't be handed over.
 - A departure can't be moved to a time that has passed. Airports come from a fixed list, and a parcel can't go to one in Saudi Arabia, so no room is offered to those.
-- Once its carrier has left, a parcel's weight, contents and destination can't be edited. Its acceptance can still be canceled, in case it was left behind.
+- Once its carrier has left, a parcel's weight, contents and destination can't be edited. A sender who wants to cancel is told to ask the carrier or a leader. A sender who is a leader can cancel it themselves.
 - A new title, or someone else to meet the parcel, doesn't cancel an acceptance. Removing an item and typing it in again does, even in the same words.
 - After an edit cancels an acceptance, that carrier may accept again. After any other cancellation they have to be asked again. Requests to other companions come back either way.
 - An alert stays until you dismiss it. A carrier's also goes when they accept that parcel again, and a sender's when anyone does. Alerts aren't mailed.

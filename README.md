@@ -19,8 +19,8 @@ Open http://127.0.0.1:8081, and sign in as that admin. On People, invite pilgrim
 - An accepted parcel stays in just its carrier's bag, at its current weight and destination, and any other parcel in no bag.
 - A change to a parcel's weight, contents or destination leaves it with no carrier. Its revision rises whenever those or its status change, and never falls.
 - Someone only becomes a carrier by their own call, for another person's unplaced parcel, after its sender has asked them.
-- Once the departure that a carrier has entered has passed, they accept nothing, and what they carry isn't repacked. They can move that departure later, and an acceptance can still be canceled.
-- Only its sender, its carrier or a leader cancels an acceptance. A parcel that has a carrier isn't withdrawn.
+- Once the departure that a carrier has entered has passed, they accept nothing, and what they carry isn't repacked. Only they or a leader can then take a parcel out of their bag. They can move that departure later.
+- Only its carrier, a leader, or its sender before that departure cancels an acceptance. A parcel that has a carrier isn't withdrawn.
 - Only its carrier hands a parcel over, once they've left and the landing day that they've entered for its destination has begun in UTC+9.
 - A carrier and a sender each get an alert when someone else cancels their acceptance, and nobody else gets one. Only they can remove it, except that a new acceptance settles the sender's.
 - Only its pilgrim changes a trip. Only its sender posts or withdraws a parcel, or changes its title, its goods or who meets it. Once it's handed over, it never changes and is never removed.
@@ -33,6 +33,7 @@ Open http://127.0.0.1:8081, and sign in as that admin. On People, invite pilgrim
 - A parcel is posted with the goods that were entered. An edit saves the goods or the trip that it replies with, and one that leaves the goods alone keeps the acceptance. That its reply is what was typed is only tested.
 - The matches that a sender or a leader gets have every companion who can take the parcel, once. Anyone else there has been asked, and is marked as unable to.
 - The leader's overview has each unplaced parcel once, with its title, its goods, the right reason and the number of companions who could take it. Every other parcel on the board is listed once as placed. NOTES.md says how a disabled person's parcels count.
+- A carrier's list has each parcel that they're carrying, with its weight, contents and destination.
 - A pilgrim's list of alerts has all that are saved for them.
 - Four calls can read who meets a parcel. For anyone but its sender and its current carrier, it makes no difference to their replies or refusals (src/privacy.stet).
 

@@ -106,7 +106,8 @@ pub fn allowed_actions(db: State, me: Viewer, saved: Parcel, now: Moment) -> Lis
 }
 
 fn why_not(db: State, me: Viewer, saved: Parcel, action: Action, now: Moment) -> CallError? {
-  if refusal(action, part_in(saved, me), db.stage_of(saved, now)) is some(error) { return error }
+  (part, stage) = (part_in(saved, me), db.stage_of(saved, now))
+  if refusal(action, part, me.is_leader, stage) is some(error) { return error }
   if action is not :hand_over { return none }
 
   own = own_bag(db, me) else panic("a carrier has a bag")
@@ -129,31 +130,35 @@ pub spec fn is_sender(user: User, saved: Parcel) -> Bool {
 pub type Part = sender | carrier | leader | companion
 
 pub fn part_in(saved: Parcel, me: Viewer) -> Part {
-  if saved.sender_id == me.id { return :sender }
   if saved.carrier_id() == me.id { return :carrier }
+  if saved.sender_id == me.id { return :sender }
   if me.is_leader { :leader } else { :companion }
 }
 
+const carrier_has_left = "The carrier has already left. To cancel the acceptance, ask them or a leader."
+
 // The first row that matches wins. `why_not` adds that a handover waits for the landing day.
-table refusal(action: Action, part: Part, stage: Stage) -> CallError? {
-  _                      | _                              | :handed_over => forbidden("This parcel has already been handed over.")
+table refusal(action: Action, part: Part, is_leader: Bool, stage: Stage) -> CallError? {
+  _                      | _                              | _     | :handed_over => forbidden("This parcel has already been handed over.")
 
-  :update                | :sender                        | _            => none
-  :repack                | :sender                        | :on_its_way  => forbidden("This parcel is on its way, so it can't be repacked.")
-  :repack                | :sender                        | _            => none
-  :withdraw or :ask      | :sender                        | :unplaced    => none
-  :withdraw or :ask      | :sender                        | _            => forbidden("This parcel has a carrier. Take it back first.")
-  :see_candidates        | :sender or :leader             | :unplaced    => none
+  :update                | :sender                        | _     | _            => none
+  :repack                | :sender                        | _     | :on_its_way  => forbidden("This parcel is on its way, so it can't be repacked.")
+  :repack                | :sender                        | _     | _            => none
+  :withdraw or :ask      | :sender                        | _     | :unplaced    => none
+  :withdraw or :ask      | :sender                        | false | :on_its_way  => forbidden(carrier_has_left)
+  :withdraw or :ask      | :sender                        | _     | _            => forbidden("This parcel has a carrier. Take it back first.")
+  :see_candidates        | :sender or :leader             | _     | :unplaced    => none
 
-  :carry                 | :sender                        | _            => forbidden("You can't carry your own parcel.")
-  :carry                 | _                              | :unplaced    => none
-  :carry                 | _                              | _            => forbidden("This parcel already has a carrier.")
+  :carry                 | :sender                        | _     | _            => forbidden("You can't carry your own parcel.")
+  :carry                 | _                              | _     | :unplaced    => none
+  :carry                 | _                              | _     | _            => forbidden("This parcel already has a carrier.")
 
-  :release or :hand_over | _                              | :unplaced    => forbidden("Nobody is carrying this parcel now.")
-  :release               | :sender or :carrier or :leader | _            => none
-  :release               | _                              | _            => forbidden("You aren't sending or carrying this parcel.")
-  :hand_over             | :carrier                       | _            => none
-  :hand_over             | _                              | _            => forbidden("Only the parcel's carrier can mark it as handed over.")
+  :release or :hand_over | _                              | _     | :unplaced    => forbidden("Nobody is carrying this parcel now.")
+  :release               | :sender                        | false | :on_its_way  => forbidden(carrier_has_left)
+  :release               | :sender or :carrier or :leader | _     | _            => none
+  :release               | _                              | _     | _            => forbidden("You aren't sending or carrying this parcel.")
+  :hand_over             | :carrier                       | _     | _            => none
+  :hand_over             | _                              | _     | _            => forbidden("Only the parcel's carrier can mark it as handed over.")
 
-  _                      | _                              | _            => forbidden("Only the parcel's sender can do that.")
+  _                      | _                              | _     | _            => forbidden("Only the parcel's sender can do that.")
 }

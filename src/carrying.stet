@@ -85,11 +85,13 @@ spec fn may_accept(db: State, user: User, id: Str, now: Moment) -> Bool {
     and db.standings.row((id, user.id)) is some(:asked)
 }
 
-// The carrier gives the parcel back, or its sender or a leader takes it back.
+// The carrier gives the parcel back, or a leader or its sender takes it back.
 export mutation release(user: User, now: Now, edit db: State, seen: Seen<Version>) {
   spec was = (old db).parcels.row(seen.value.id)
   claim succeeds
-    == (was is some(it) and it.revision == seen.value.revision and may_release(old db, user, it, now))
+    == (was is some(it)
+      and it.revision == seen.value.revision
+      and may_release(old db, user, it, now))
   claim if succeeds { db.parcels.row(seen.value.id)?.status is some(:unplaced) }
 
   (me, id) = (access.viewer(user), seen.value.id)
@@ -139,7 +141,6 @@ export mutation hand_over(user: User, now: Now, edit db: State, seen: Seen<Versi
 spec fn may_hand_over(db: State, user: User, parcel: Parcel, now: Moment) -> Bool {
   user.role >= Role.pilgrim.rank()
     and parcel.status == :accepted(user.id)
-    and user.id != parcel.sender_id
     and db.bags.row(user.id) is some(bag)
     and bag.trip.departure() <= now
     and rules.is_landing_day(db, user.id, parcel, now)

@@ -144,7 +144,8 @@ fn Model.allows(self, step: Step, gift: Gift) -> Bool {
     :decline => stage is :unplaced and not is_sender
     :accept =>
       stage is :unplaced and @fits(step.by, gift) and gift.standings.get(step.by) is some(:asked)
-    :release => (is_sender or is_carrier or step.by is :hasan) and stage is :accepted | :on_its_way
+    :release if is_carrier or step.by is :hasan => stage is :accepted | :on_its_way
+    :release => is_sender and stage is :accepted
     :hand_over =>
       is_carrier and stage is :on_its_way and @plan_of(step.by).landing(gift.load) <= @today
     :replan => {

@@ -361,6 +361,7 @@
   "text: That name or email address already has an account. If it's yours, sign in.": "Nama atau alamat email itu sudah punya akun. Jika itu milik Anda, silakan masuk.",
   "text: That parcel has been withdrawn.": "Titipan itu sudah ditarik.",
   "text: That password is too common.": "Kata sandi itu terlalu umum.",
+  "text: The carrier has already left. To cancel the acceptance, ask them or a leader.": "Pembawanya sudah berangkat. Untuk membatalkan persetujuan, mintalah kepadanya atau kepada ketua rombongan.",
   "text: The password can't be the name that you sign in with.": "Kata sandi tidak boleh sama dengan nama untuk masuk.",
   "text: The password is too long. It can be at most {count} bytes.": "Kata sandi terlalu panjang. Paling banyak {count} bita.",
   "text: The password is too long. It can have at most {count} characters.": "Kata sandi terlalu panjang. Paling banyak {count} karakter.",

@@ -52,6 +52,8 @@ pub view CarrierCard(page: ParcelPage, on.hand_over, on.release) {
       <button on.click={if await confirm_release() { await on.release() }}>
         {release_label(page.part)}
       </button>
+    } else if page.part is :sender and page.posting.stage is :on_its_way {
+      <p class="muted">{translate("The carrier has already left. To cancel the acceptance, ask them or a leader.")}</p>
     }
   </section>
 }
