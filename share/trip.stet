@@ -71,6 +71,9 @@ pub fn Trip.last_leg_to(self, destination: Airport) -> Int? {
 
 // The flight that brings a parcel to `destination`.
 pub fn Trip.flight_to(self, destination: Airport) -> Flight? {
+  // The rules and the code both call this, so only this claim would notice a mistake in it.
+  claim result == if @last_leg_to(destination) is some(last) { some(@flights[last]) } else { none }
+
   @flights[try @last_leg_to(destination)]
 }
 

@@ -1,5 +1,7 @@
 // The rules that every change to the saved data has to keep. state.stet names and applies them.
+import ../share/airports { Airport }
 import ../share/goods { Goods }
+import ../share/trip { Trip }
 import ./bag { Bag, Cargo }
 import ./parcel { Parcel }
 import ./state { State }
@@ -107,8 +109,8 @@ pub fn only_carrier_hands_over(before: State, after: State, user_id: Str, now: M
 // The day on which the parcel reaches its destination has begun in UTC+9.
 pub fn is_landing_day(db: State, carrier_id: Str, parcel: Parcel, now: Moment) -> Bool {
   bag = db.bags.get(carrier_id) else return false
-  leg = bag.trip.last_leg_to(parcel.goods.destination) else return false
-  bag.trip.flights[leg].lands_on.start_of_day() - 9h <= now
+  flight = bag.trip.flight_to(parcel.goods.destination) else return false
+  flight.lands_on.start_of_day() - 9h <= now
 }
 
 pub fn only_unplaced_withdrawn(before: State, after: State) -> Bool {
@@ -170,6 +172,56 @@ pub fn alerts_stay(before: State, after: State, user_id: Str) -> Bool {
     if alert is not none or person_id == user_id { return true }
     now = after.parcels.get(parcel_id) else return false
     person_id == now.sender_id and now.status == :accepted(user_id)
+  })
+}
+
+// ## Alerts about a carrier's new dates
+
+pub fn reschedule_is_reported(before: State, after: State) -> Bool {
+  after.bags.all_changes(before.bags, (_, old_bag, new_bag) => {
+    (some(was), some(next)) = (old_bag, new_bag) else return true
+    next.cargo.all((id, parcel) => {
+      keeps_schedule(was.trip, next.trip, parcel.destination) or is_newly_raised(before, after, id)
+    })
+  })
+}
+
+pub fn reschedules_are_true(before: State, after: State, user_id: Str) -> Bool {
+  after.last_reschedule >= before.last_reschedule
+    and after.reschedules.all_changes(before.reschedules, (id, _, number) => {
+      if number is none { return true }
+      (some(was), some(next)) = (before.bags.get(user_id), after.bags.get(user_id)) else return false
+      parcel = next.cargo.get(id) else return false
+      not keeps_schedule(was.trip, next.trip, parcel.destination) and is_newly_raised(before, after, id)
+    })
+}
+
+fn keeps_schedule(was: Trip, next: Trip, destination: Airport) -> Bool {
+  (old_flight, new_flight) = (was.flight_to(destination), next.flight_to(destination))
+  was.leaves_on == next.leaves_on
+    and was.leaves_at == next.leaves_at
+    and old_flight?.number == new_flight?.number
+    and old_flight?.lands_on == new_flight?.lands_on
+}
+
+// No earlier alert had its number, so no dismissal that's still on its way can remove it.
+fn is_newly_raised(before: State, after: State, parcel_id: Str) -> Bool {
+  number = after.reschedules.get(parcel_id) else return false
+  before.last_reschedule < number <= after.last_reschedule
+}
+
+pub fn reschedules_stay(before: State, after: State, user_id: Str) -> Bool {
+  after.reschedules.all_changes(before.reschedules, (id, _, number) => {
+    parcel = after.parcels.get(id)
+    number is not none or parcel?.sender_id == user_id or parcel?.status is not some(:accepted(_))
+  })
+}
+
+pub fn reschedules_end_with_acceptance(before: State, after: State) -> Bool {
+  after.parcels.all_changes(before.parcels, (id, old_parcel, new_parcel) => {
+    old_parcel?.status is not some(:accepted(_))
+      or old_parcel?.status == new_parcel?.status
+      or not after.reschedules.has(id)
   })
 }
 

@@ -26,6 +26,10 @@ pub type State {
   // By the person to tell, and the parcel.
   pub cancellations: store.Table<(Text, Text), Cancellation> = store.Table(),
 
+  // The number of each alert about a carrier's new dates, by parcel id. No number is used twice.
+  pub reschedules: store.Table<Text, Int> = store.Table(),
+  pub last_reschedule: Int = 0,
+
   // These are by user id. Show names to others, and not email addresses.
   pub names: store.Table<Text, UserName> = store.Table(),
   pub profiles: store.Table<Text, Profile> = store.Table(),
@@ -89,6 +93,8 @@ pub State is saved_state.Stored {
       pickups: _,
       standings: _,
       cancellations: _,
+      reschedules: _,
+      last_reschedule: _,
     } = after
 
     is_leader = tx.role >= Role.leader.rank()
@@ -197,6 +203,20 @@ pub State is saved_state.Stored {
       rules.alerts_are_true(before, after) and rules.alerts_stay(before, after, tx.user_id),
     )
     proved require kept_alerts
+
+    kept_schedules = tx.keeps_rule(
+      "a sender is alerted just when their parcel's departure, flight or landing day changes",
+      rules.reschedule_is_reported(before, after)
+        and rules.reschedules_are_true(before, after, tx.user_id),
+    )
+    proved require kept_schedules
+
+    kept_reschedules = tx.keeps_rule(
+      "an alert about new dates stays until it's dismissed, and ends with the acceptance",
+      rules.reschedules_stay(before, after, tx.user_id)
+        and rules.reschedules_end_with_acceptance(before, after),
+    )
+    proved require kept_reschedules
 
     // The `if` leaves out the tests that break a rule on purpose.
     if not tx.skips_proof {

@@ -2,6 +2,7 @@
 // one were weakened.
 import time
 import ../share/goods { Item }
+import ../share/trip { Trip }
 import ./parcel { Pickup, Status }
 import ./samples { gifts, march, sample_departure, to_makassar }
 
@@ -331,6 +332,62 @@ test "an alert stays until it's dismissed, and a new carrier only settles the se
   expect broken_by_clearing("dewi", "siti") == alert_rule
   expect broken_by_clearing("dewi", "siti", is_accepting: true) is none
   expect broken_by_clearing("dewi", "budi", is_accepting: true) == alert_rule
+}
+
+// Budi carries the parcel, and seven alerts about new dates have been raised so far.
+fn broken_by_replanning(number: Int?, last: Int, make_edit: fn(edit Trip)) -> Text? {
+  var before = group_with(:accepted("budi"))
+  before.last_reschedule = 7
+  loaded = before.bags.get("budi") else never
+  broken_from(before, saved_state.fake_tx("budi", Moment.epoch()), db => {
+    var route = copy loaded.trip
+    make_edit(edit route)
+    db.bags.put("budi", Bag { trip: route, cargo: loaded.cargo })
+    if number is some(raised) { db.reschedules.put("dates", raised) }
+    db.last_reschedule = last
+  })
+}
+
+const schedule_rule =
+  "a sender is alerted just when their parcel's departure, flight or landing day changes"
+
+test "a change to a parcel's departure, flight or landing day needs an alert with a new number" {
+  change = each(0..4)
+  (number, last, is_right) =
+    each<(Int?, Int, Bool)>((8, 8, true), (none, 7, false), (7, 8, false), (8, 7, false))
+  broken = broken_by_replanning(number, last, it => match change {
+    0 => it.leaves_on = march(3)
+    1 => it.leaves_at.minute = 31
+    2 => it.flights[1].number = "JT 1"
+    else => it.flights[1].lands_on = march(6)
+  })
+
+  expect broken == if is_right { none } else { some(Text(schedule_rule)) }
+}
+
+test "no other change raises an alert about new dates, or takes back a number" {
+  expect broken_by_replanning(none, 7, it => it.flights[0].number = "JT 1") is none
+  expect broken_by_replanning(8, 8, it => it.flights[0].number = "JT 1") == schedule_rule
+  expect broken_by_replanning(none, 6, _ => {}) == schedule_rule
+  expect broken_rule("siti", :unplaced, db => db.reschedules.put("dates", 1)) == schedule_rule
+}
+
+// The user may end Budi's acceptance, and may remove Siti's alert about his new dates.
+fn broken_with_new_dates(user_id: Str, is_canceling: Bool, is_clearing: Bool) -> Text? {
+  var before = group_with(:accepted("budi"))
+  before.reschedules.put("dates", 0)
+  broken_from(before, saved_state.fake_tx(user_id, Moment.epoch()), db => {
+    if is_canceling { cancel(edit db, user_id, dates(:unplaced)) }
+    if is_clearing { db.reschedules.remove("dates") }
+  })
+}
+
+test "an alert about new dates stays until it's dismissed, and ends with the acceptance" {
+  rule = "an alert about new dates stays until it's dismissed, and ends with the acceptance"
+  expect broken_with_new_dates("siti", false, true) is none
+  expect broken_with_new_dates("budi", false, true) == rule
+  expect broken_with_new_dates("budi", true, true) is none
+  expect broken_with_new_dates("budi", true, false) == rule
 }
 
 test "a parcel is in its carrier's bag, and in no other" {
