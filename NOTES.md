@@ -1,7 +1,6 @@
 # Notes
 
 ## Open questions
-- **Should a sender be told when their carrier changes dates or flights?** They aren't. A carrier can move their trip by weeks, even after departure, and only the parcel's screen shows it.
 - **Should an offer or a "no" outlast a change to the parcel?** Both do. After 9 kg is cut to 1 kg, the overview can still say that everyone with room said no. The alternative is to clear them.
 - **Should inspections be kept as a record?** They aren't. Only the acceptance is saved, so after a cancellation and an edit nothing shows what the carrier ticked.
 - **Should a leader still see a disabled sender's unplaced parcels?** They don't, and such a parcel's screen says that it was withdrawn.
@@ -24,6 +23,7 @@
 11. Who meets a parcel belongs to its sender, who alone can change it, and it's deleted when the parcel is withdrawn.
 12. To accept, I tick every item on the list, and confirm that I opened and weighed the parcel in person. If its goods or status have changed since I saw it, even back again, I'm refused.
 13. Once I've left, a parcel stays in my bag's count and on my list, with its contents, until I hand it over, or I or a leader cancel its acceptance.
+14. If my parcel's carrier changes the date or time of their departure, or the number or landing date of the flight that brings it to its destination, I get an alert. The acceptance stands, and no other change to a trip sends one.
 
 | Who | Sees | Does |
 |-|-|-|
@@ -45,7 +45,9 @@
 - Once its carrier has left, a parcel's weight, contents and destination can't be edited. A sender who wants to cancel is told to ask the carrier or a leader. A sender who is a leader can cancel it themselves.
 - A new title, or someone else to meet the parcel, doesn't cancel an acceptance. Removing an item and typing it in again does, even in the same words.
 - After an edit cancels an acceptance, that carrier may accept again. After any other cancellation they have to be asked again. Requests to other companions come back either way.
-- An alert stays until you dismiss it. A carrier's also goes when they accept that parcel again, and a sender's when anyone does. Alerts aren't mailed.
+- An alert about a cancellation stays until you dismiss it. A carrier's also goes when they accept that parcel again, and a sender's when anyone does.
+- A parcel has one alert about new dates at most. It names the parcel and its carrier, and gives the departure, the flight and its landing date as they now are, even if they've been changed back or the carrier has been disabled. It goes when the sender dismisses it, the acceptance is canceled or the parcel is handed over. A further change brings it back, and a dismissal that arrives after that change does nothing.
+- Alerts aren't mailed.
 - Matches list those who were asked first, then offers, then the tightest fit, and last those who said no.
 - Nobody posts another parcel while 20 of theirs are unplaced.
 - A phone number with no country code is taken to be Indonesian, unless it looks like a Saudi mobile (05 and eight more digits). It's shown as it was typed, beside its WhatsApp link.

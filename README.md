@@ -22,7 +22,8 @@ Open http://127.0.0.1:8081, and sign in as that admin. On People, invite pilgrim
 - Once the departure that a carrier has entered has passed, they accept nothing, and what they carry isn't repacked. Only they or a leader can then take a parcel out of their bag. They can move that departure later.
 - Only its carrier, a leader, or its sender before that departure cancels an acceptance. A parcel that has a carrier isn't withdrawn.
 - Only its carrier hands a parcel over, once they've left and the landing day that they've entered for its destination has begun in UTC+9.
-- A carrier and a sender each get an alert when someone else cancels their acceptance, and nobody else gets one. Only they can remove it, except that a new acceptance settles the sender's.
+- A carrier and a sender each get an alert when someone else cancels their acceptance, and nobody else gets one about it. Only they can remove it, except that a new acceptance settles the sender's.
+- A parcel gets an alert about new dates just when its carrier changes their departure, or the number or landing date of its flight. Each such alert has a higher number than any before it. It ends with the acceptance, and until then only the sender can remove it.
 - Only its pilgrim changes a trip. Only its sender posts or withdraws a parcel, or changes its title, its goods or who meets it. Once it's handed over, it never changes and is never removed.
 - The row that says who meets a parcel is added and removed with it, and belongs to its sender.
 - No list of contents is entered in which one tick would cover two items.
@@ -34,7 +35,7 @@ Open http://127.0.0.1:8081, and sign in as that admin. On People, invite pilgrim
 - The matches that a sender or a leader gets have every companion who can take the parcel, once. Anyone else there has been asked, and is marked as unable to.
 - The leader's overview has each unplaced parcel once, with its title, its goods, the right reason and the number of companions who could take it. Every other parcel on the board is listed once as placed. NOTES.md says how a disabled person's parcels count.
 - A carrier's list has each parcel that they're carrying, with its weight, contents and destination.
-- A pilgrim's list of alerts has all that are saved for them.
+- A pilgrim's list of alerts has all that are saved for them. Those about new dates are just for their own parcels, and give the title, departure, flight and landing date as they now are. Dismissing one removes only the alert with that number.
 - Four calls can read who meets a parcel. For anyone but its sender and its current carrier, it makes no difference to their replies or refusals (src/privacy.stet).
 
 **Where the proofs stop.** They take it on trust that Stet's store and sign-in work. They end at the server's reply, and say nothing of timing, or of a call that panics. The claims share three things with the code that are only tested: the ranks of the roles, working out a departure from Saudi time, and keeping the list of disabled people in step with their accounts.
@@ -45,7 +46,7 @@ Open http://127.0.0.1:8081, and sign in as that admin. On People, invite pilgrim
 - On every change: only a leader sets someone else's name or takes them off the board, and only its owner changes a profile. The rules that are proved of every mutation are checked there as well.
 
 ## What's only tested
-That a fair post, edit, trip or offer succeeds; what becomes of requests and offers; the order of the matches, and the room that's shown beside each; the reason on an alert; the board; the leader's totals and table of bags; and that no other route shows a person what they shouldn't see. So are races, lost replies, crashes, and everything on the page, including that the checklist sends just what was ticked, that each link has an address, and how airports and phone numbers are read.
+That a fair post, edit, trip or offer succeeds; what becomes of requests and offers; the order of the matches, and the room that's shown beside each; the reason and the person's name on an alert; the board; the leader's totals and table of bags; and that no other route shows a person what they shouldn't see. So are races, lost replies, crashes, and everything on the page, including that the checklist sends just what was ticked, that each link has an address, and how airports and phone numbers are read.
 
 src/model.tests compares the server with a plain model of NOTES.md, over long random walks by four people. src/state.tests breaks each rule on saved data on purpose, to show that it isn't too loose.
 

@@ -4,6 +4,7 @@ import calls { CallError, forbidden }
 import server/backend { User }
 import server/private_rows
 import ../share/contact { Contact }
+import ../share/trip { Trip }
 import ./bag { Bag }
 import ./parcel { Cancellation, Parcel, Pickup, Stage }
 import ./roles { Role }
@@ -77,6 +78,17 @@ pub fn own_cancellations(db: State, me: Viewer) -> Map<(Text, Text), Cancellatio
   db.cancellations.all().under(me.id).to_map()
 }
 
+// The number of a parcel's alert about new dates, which is its sender's alone.
+pub fn own_reschedule(db: State, me: Viewer, id: Str) -> Int? {
+  if db.parcels.get(id)?.sender_id == me.id { db.reschedules.get(id) } else { none }
+}
+
+// That alert stays even if the carrier is disabled, so a sender can still read their trip.
+pub fn carriers_trip(db: State, me: Viewer, saved: Parcel) -> Trip? {
+  :accepted(carrier_id) = saved.status else return none
+  if saved.sender_id == me.id { db.bags.get(carrier_id)?.trip } else { none }
+}
+
 // Whoever meets a parcel isn't in the group, so few people get their name and number.
 pub fn pickup(db: State, me: Viewer, id: Str) -> Pickup? {
   claim if result is not none {
@@ -135,7 +147,8 @@ pub fn part_in(saved: Parcel, me: Viewer) -> Part {
   if me.is_leader { :leader } else { :companion }
 }
 
-const carrier_has_left = "The carrier has already left. To cancel the acceptance, ask them or a leader."
+const carrier_has_left =
+  "The carrier has already left. To cancel the acceptance, ask them or a leader."
 
 // The first row that matches wins. `why_not` adds that a handover waits for the landing day.
 table refusal(action: Action, part: Part, is_leader: Bool, stage: Stage) -> CallError? {

@@ -14,6 +14,7 @@ import ./parcels { Details, post_gifts, seen_by }
 import ./people { invited }
 import ./samples { march, to_makassar }
 import ./trips { set_trip }
+import ./reschedules
 
 // This fails if a user can see or change what's another's, or use what's only for leaders. It finds
 // each export by itself. What the group is meant to share is listed here.
@@ -110,7 +111,8 @@ fn set_up_users(name: Str) -> Customer {
   }
 }
 
-// Uses each route that needs two people, and leaves a parcel accepted and another asked for.
+// Uses each route that needs two people. It leaves a parcel accepted, with an alert about new
+// dates, and another asked for.
 fn pass_parcels(name: Str, sender: TestClient, carrier: (TestClient, Text)) {
   [returned, kept, asked] =
     ["dates", "mats", "caps"].map(it => post_gifts(sender, "{name}'s {it}", 1, :upg)) else never
@@ -120,6 +122,9 @@ fn pass_parcels(name: Str, sender: TestClient, carrier: (TestClient, Text)) {
   place(sender, returned, carrier)
   carrier.0.send(Server.carrying.release(seen_by(sender, returned)))
   sender.send(Server.parcels.withdraw(seen_by(sender, returned)))
+  set_trip(carrier.0, Trip { ..to_makassar(5), leaves_on: march(3) })
+  sender.send(Server.reschedules.dismiss(kept, sender.send(Server.reschedules.mine())[0].number))
+  set_trip(carrier.0, to_makassar(5))
 }
 
 // Returns its carrier.

@@ -1,6 +1,7 @@
 // Runs the same steps on the server and on a plain model of NOTES.md, and compares what everyone
 // sees after each. The model calls none of the server's code.
 import random
+import time
 import server/scenarios { TestClient, wait }
 import ../share/airports { Airport }
 import ../share/kilos { Kilos }
@@ -16,6 +17,7 @@ import ./trips { set_trip }
 import ./alerts
 import ./asking
 import ./overview
+import ./reschedules
 
 with scenarios
 
@@ -35,6 +37,7 @@ type Deed =
   | release
   | hand_over
   | replan
+  | dismiss
   | sleep
 
 type Choice = Int where 0 <= it < 12
@@ -55,6 +58,7 @@ data Gift {
   load: Load,
   carrier: Person? = none,
   is_delivered: Bool = false,
+  has_new_dates: Bool = false,
   standings: Map<Person, Standing> = Map(),
 }
 
@@ -134,7 +138,7 @@ fn Model.allows(self, step: Step, gift: Gift) -> Bool {
   (is_sender, is_carrier, stage) =
     (step.by == gift.sender, gift.carrier == step.by, @stage_of(gift))
   match step.deed {
-    :post | :sleep => true
+    :post | :dismiss | :sleep => true
     :rename => is_sender and stage != :handed_over
     :repack if step.load() == gift.load => is_sender and stage != :handed_over
     :repack => is_sender and stage is :unplaced | :accepted
@@ -182,14 +186,29 @@ fn Model.apply(edit self, step: Step, at: Int, id: Str) {
       if carrier == step.by { @gifts[at].standings[carrier] = :declined }
       @cancel(at, step.by, :taken_back)
     }
-    :hand_over => @gifts[at].is_delivered = true
-    :replan => @plans[step.by] = @new_plan(step)
+    :hand_over => {
+      @gifts[at].is_delivered = true
+      @gifts[at].has_new_dates = false
+    }
+    :replan => {
+      (was, plan) = (@plan_of(step.by), @new_plan(step))
+      for edit gift in @gifts {
+        is_moved = plan.day != was.day or plan.landing(gift.load) != was.landing(gift.load)
+        if gift.carrier == step.by and not gift.is_delivered and is_moved {
+          gift.has_new_dates = true
+        }
+      }
+
+      @plans[step.by] = plan
+    }
+    :dismiss => if step.by == @gifts[at].sender { @gifts[at].has_new_dates = false }
     :sleep => @today += 1
   }
 }
 
 fn Model.cancel(edit self, at: Int, by: Person, to_carrier: Reason) {
   carrier = @gifts[at].carrier.take() else return
+  @gifts[at].has_new_dates = false
   gift = @gifts[at]
   if by != carrier { @alerts[(carrier, gift.id)] = to_carrier }
   if by != gift.sender { @alerts[(gift.sender, gift.id)] = :given_back }
@@ -243,6 +262,9 @@ fn Crowd.send(self, step: Step, id: Str, plan: Plan) -> Text {
     :release => actor.send(Server.carrying.release(seen_by(actor, id)))
     :hand_over => actor.send(Server.carrying.hand_over(seen_by(actor, id)))
     :replan => set_trip(actor, plan.trip())
+    :dismiss => for shown in actor.send(Server.reschedules.mine()) {
+      if shown.parcel_id == id { actor.send(Server.reschedules.dismiss(id, shown.number)) }
+    }
     :sleep => wait(24h, jumps: 2)
   }
 
@@ -275,6 +297,19 @@ fn Crowd.compare(self, model: Model) {
     shown = @client(person).send(Server.alerts.mine())
     expect Map.of(shown, it => ((person, it.parcel_id), it.reason))
       == model.alerts.filter((key, _) => key.0 == person)
+    @compare_new_dates(model, person)
+  }
+}
+
+fn Crowd.compare_new_dates(self, model: Model, sender: Person) {
+  shown = @client(sender).send(Server.reschedules.mine())
+  expected = model.gifts.filter(it => it.sender == sender and it.has_new_dates)
+  expect shown.map(it => (it.parcel_id, it.title, Person.from_name(it.carrier)))
+    == expected.map(it => (it.id, it.title, it.carrier))
+  for i, gift in expected {
+    plan = model.plan_of(gift.carrier else never)
+    expect time.days_between(march(1), shown[i].schedule.leaves_on) == plan.day
+    expect time.days_between(march(1), shown[i].schedule.lands_on) == plan.landing(gift.load)
   }
 }
 
@@ -336,9 +371,9 @@ fn walk(seed: Int) -> Set<(Deed, Bool)> {
   var crowd = group.0, model = group.1
   var rng = random.new(seed), tried = Set<(Deed, Bool)>()
 
-  // Placing a parcel takes several steps in a row, so those come more often.
-  deeds = Deed.all[..] + [Deed.ask, :ask, :accept, :accept, :replan]
-  for _ in 0..400 {
+  // Placing a parcel and delivering it take several steps in a row, so those come more often.
+  deeds = Deed.all[..] + [Deed.ask, :ask, :accept, :accept, :replan, :sleep, :hand_over]
+  for _ in 0..460 {
     if model.gifts.is_empty() {
       load = Load { weight: 3, is_to_makassar: true }
       model.gifts.push(Gift {
@@ -367,6 +402,6 @@ test "the server agrees with a plain model of the group" {
   play(() => {
     tried = walk(seed)
     expect Deed.all.filter(deed => not tried.has((deed, true))) == []
-    expect Deed.all.filter(deed => not tried.has((deed, false))) == [:post, :sleep]
+    expect Deed.all.filter(deed => not tried.has((deed, false))) == [:post, :dismiss, :sleep]
   })
 }

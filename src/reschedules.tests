@@ -1,10 +1,14 @@
+import calls { ExportCall }
+import tasks
 import test_tabs { css }
-import server/scenarios { TestClient }
-import ../share/trip { Trip }
-import ./journey { Journey, cancel, hour, journey, june }
+import server/scenarios { TestClient, kill, start }
+import ../share/trip { Flight }
+import ./carrying { place }
+import ./journey { Journey, budis_trip, cancel, hand_over, hour, journey, june, wait_until }
 import ./main { play }
-import ./parcels { shown_to }
+import ./parcels { edit_parcel, shown_to }
 import ./trips { set_trip }
+import ./people
 
 with scenarios
 
@@ -54,5 +58,107 @@ test "a parcel that's given back has only the alert about that" with test_tabs {
     cancel(budi, mats)
     expect news_at(dewi, "/")
       == ["Budi canceled the acceptance of “Mats”. Collect it, and find another carrier."]
+  })
+}
+
+fn new_dates(sender: TestClient) -> List<Reschedule> { sender.send(Server.reschedules.mine()) }
+
+fn dismissing(sender: TestClient) -> ExportCall<()> {
+  shown = new_dates(sender)[0]
+  Server.reschedules.dismiss(shown.parcel_id, shown.number)
+}
+
+test "only the departure, and a parcel's own flight and landing day, raise its alert" {
+  play(() => {
+    Journey { budi, siti, dewi, .. } = journey()
+    (change, to_siti, to_dewi) =
+      each((0, 1, 1), (1, 1, 0), (2, 1, 0), (3, 0, 1), (4, 0, 1), (5, 0, 0), (6, 0, 0))
+    by_doha = Flight { id: 7, number: "QR 1", to: :doh, lands_on: june(10), limit: 30 }
+    change_trip(budi, it => match change {
+      0 => it.leaves_on = june(11)
+      1 => it.flights[0].number = "SV 816"
+      2 => it.flights[0].lands_on = june(12)
+      3 => it.flights[1].number = "JT 778"
+      4 => {
+        it.flights[1].to = :sub
+        it.flights.push(Flight { ..by_doha, to: :upg, lands_on: june(12) })
+      }
+      5 => it.flights.insert(0, by_doha)
+      else => {
+        (it.origin, it.is_offering) = (:med, false)
+        for edit flight in it.flights { flight.limit = 25 }
+      }
+    })
+
+    expect (new_dates(siti).size, new_dates(dewi).size) == (to_siti, to_dewi)
+  })
+}
+
+test "a late dismissal doesn't clear a newer alert, even for the first dates or a new acceptance" {
+  play(() => {
+    Journey { budi, budi_id, siti, dates, .. } = journey()
+    change_trip(budi, it => it.leaves_at = hour(16))
+    late = dismissing(siti)
+    match each(0..3) {
+      0 => {}
+      1 => siti.send(late)
+      else => {
+        cancel(budi, dates)
+        place(siti, dates, (copy budi, budi_id))
+      }
+    }
+
+    kill()
+    start([])
+    set_trip(budi, budis_trip())
+    change_trip(budi, it => it.leaves_at = hour(16))
+    siti.send(late)
+    expect new_dates(siti).size == 1
+    siti.send(dismissing(siti))
+    expect new_dates(siti).is_empty()
+  })
+}
+
+test "a dismissal that crosses with a further change leaves the alert" {
+  play(() => {
+    Journey { budi, siti, .. } = journey()
+    change_trip(budi, it => it.leaves_at = hour(16))
+    dismissal = dismissing(siti)
+    simulate(only: [], () => {
+      _ = tasks.map_index(2, i => {
+        if i == 0 { siti.send(dismissal) } else { change_trip(budi, it => it.leaves_at = hour(17)) }
+      })
+
+      expect new_dates(siti).map(it => it.schedule.leaves_at) == [hour(17)]
+    })
+  })
+}
+
+test "the alert outlasts a new title, another's dismissal and a disabled carrier" {
+  play(() => {
+    Journey { budi, budi_id, siti, hasan, dates, .. } = journey()
+    change_trip(budi, it => it.leaves_at = hour(16))
+    edit_parcel(siti, dates, it => it.title = "Figs")
+    for other in [copy budi, copy hasan] { other.send(dismissing(siti)) }
+    hasan.send(Server.people.set_disabled(budi_id, true))
+    expect new_dates(siti).map(it => (it.title, it.carrier, it.schedule.leaves_at))
+      == [("Figs", "Budi", hour(16))]
+  })
+}
+
+test "the alert goes when the parcel is repacked, taken back or handed over" {
+  play(() => {
+    Journey { budi, siti, dewi, dates, .. } = journey()
+    change_trip(budi, it => it.leaves_at = hour(16))
+    match each(0..3) {
+      0 => edit_parcel(siti, dates, it => it.goods.weight = 4)
+      1 => cancel(siti, dates)
+      else => {
+        wait_until(10, "18:00")
+        hand_over(budi, dates)
+      }
+    }
+
+    expect new_dates(siti).is_empty() and new_dates(dewi).size == 1
   })
 }

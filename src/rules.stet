@@ -77,13 +77,21 @@ pub fn handover_is_final(before: State, after: State) -> Bool {
 
 // ## How an acceptance ends
 
-pub fn only_parties_cancel(before: State, after: State, user_id: Str, is_leader: Bool, now: Moment) -> Bool {
+pub fn only_parties_cancel(
+  before: State,
+  after: State,
+  user_id: Str,
+  is_leader: Bool,
+  now: Moment,
+) -> Bool {
   after.parcels.all_changes(before.parcels, (_, old_parcel, new_parcel) => {
     was = old_parcel else return true
     :accepted(carrier_id) = was.status else return true
     if new_parcel?.status is not some(:unplaced) { return true }
 
-    user_id == carrier_id or is_leader or (user_id == was.sender_id and not has_left(before, carrier_id, now))
+    user_id == carrier_id
+      or is_leader
+      or (user_id == was.sender_id and not has_left(before, carrier_id, now))
   })
 }
 
@@ -190,13 +198,15 @@ pub fn reschedules_are_true(before: State, after: State, user_id: Str) -> Bool {
   after.last_reschedule >= before.last_reschedule
     and after.reschedules.all_changes(before.reschedules, (id, _, number) => {
       if number is none { return true }
-      (some(was), some(next)) = (before.bags.get(user_id), after.bags.get(user_id)) else return false
+      (some(was), some(next)) =
+        (before.bags.get(user_id), after.bags.get(user_id)) else return false
       parcel = next.cargo.get(id) else return false
-      not keeps_schedule(was.trip, next.trip, parcel.destination) and is_newly_raised(before, after, id)
+      not keeps_schedule(was.trip, next.trip, parcel.destination)
+        and is_newly_raised(before, after, id)
     })
 }
 
-fn keeps_schedule(was: Trip, next: Trip, destination: Airport) -> Bool {
+pub fn keeps_schedule(was: Trip, next: Trip, destination: Airport) -> Bool {
   (old_flight, new_flight) = (was.flight_to(destination), next.flight_to(destination))
   was.leaves_on == next.leaves_on
     and was.leaves_at == next.leaves_at
@@ -205,7 +215,7 @@ fn keeps_schedule(was: Trip, next: Trip, destination: Airport) -> Bool {
 }
 
 // No earlier alert had its number, so no dismissal that's still on its way can remove it.
-fn is_newly_raised(before: State, after: State, parcel_id: Str) -> Bool {
+pub fn is_newly_raised(before: State, after: State, parcel_id: Str) -> Bool {
   number = after.reschedules.get(parcel_id) else return false
   before.last_reschedule < number <= after.last_reschedule
 }

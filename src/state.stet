@@ -55,11 +55,12 @@ pub fn State.stage_of(self, saved: Parcel, now: Moment) -> Stage {
   }
 }
 
-// Takes a parcel out of its carrier's bag, if it's in one.
+// Takes a parcel out of its carrier's bag, if it's in one. Their dates then no longer matter to it.
 pub fn State.unpack(edit self, id: Str, saved: Parcel) {
   :accepted(carrier_id) = saved.status else return
   holder = @bags.get(carrier_id) else panic("a carrier has a bag")
   @bags.put(carrier_id, holder.without(id))
+  @reschedules.remove(id)
 }
 
 pub const database = saved_state.Database<State>.new()

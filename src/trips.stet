@@ -6,6 +6,7 @@ import ../share/trip { Flight, Trip }
 import ./access
 import ./bag
 import ./bag { Bag, Cargo, Misfit, Stop }
+import ./reschedules
 import ./state { State }
 
 export query mine(user: User, db: State) -> Trip? { access.own_bag(db, access.viewer(user))?.trip }
@@ -72,6 +73,7 @@ export mutation save(user: User, now: Now, edit db: State, change: Edit<Trip?>) 
 
   cargo = access.own_bag(db, me)?.cargo else Map()
   if bag.misfit(entered, cargo) is some(misfit) { fail refusal_for(misfit, entered, cargo) }
+  if access.own_bag(db, me) is some(was) { reschedules.report(edit db, was, entered) }
   db.bags.put(me.id, Bag { trip: entered, cargo })
   entered
 }

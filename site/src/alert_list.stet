@@ -1,24 +1,40 @@
-// News that an acceptance has been canceled.
+// News that an acceptance has been canceled, or that a parcel's carrier has new dates.
+import locale
 import messages { translate }
 import ../../src/alerts { Alert }
+import ../../src/reschedules { Reschedule }
 
-table Say                             | text: Literal? {
-  repacked(name: Text, title: Text)   | `{name} changed “{title}”, so your acceptance is canceled. Inspect it again, or take it out of your bag.`
-  taken_back(name: Text, title: Text) | `{name} canceled your acceptance of “{title}”. Take it out of your bag, and return it to its sender.`
-  given_back(name: Text, title: Text) | `{name} canceled the acceptance of “{title}”. Collect it, and find another carrier.`
+table Say                              | text: Literal? {
+  repacked(name: Text, title: Text)    | `{name} changed “{title}”, so your acceptance is canceled. Inspect it again, or take it out of your bag.`
+  taken_back(name: Text, title: Text)  | `{name} canceled your acceptance of “{title}”. Take it out of your bag, and return it to its sender.`
+  given_back(name: Text, title: Text)  | `{name} canceled the acceptance of “{title}”. Collect it, and find another carrier.`
+  rescheduled(name: Text, title: Text) | `{name}, who is carrying “{title}”, has changed their trip.`
+  leaves(date: Text, hour: Text)       | `They leave on {date} at {hour}, Saudi time.`
+  lands(date: Text, flight: Text)      | `Your parcel lands on {date}, on {flight}.`
 }
 
 Say is translated
 
-pub view AlertList(news: [Alert]) {
+pub view AlertList(news: [Alert], new_dates: [Reschedule]) {
   for alert in news {
-    <div class="alert warning news" role="status">
-      <p>{wording(alert)}</p>
-      <button class="small" on.click={await Server.alerts.dismiss(alert.parcel_id, alert.revision)}>
-        {translate("Got it")}
-      </button>
-    </div>
+    <News
+      text={wording(alert)}
+      on.dismiss={await Server.alerts.dismiss(alert.parcel_id, alert.revision)}
+    />
   }
+  for alert in new_dates {
+    <News
+      text={dates_wording(alert)}
+      on.dismiss={await Server.reschedules.dismiss(alert.parcel_id, alert.number)}
+    />
+  }
+}
+
+view News(text: Str, on.dismiss) {
+  <div class="alert warning news" role="status">
+    <p>{text}</p>
+    <button class="small" on.click={await on.dismiss()}>{translate("Got it")}</button>
+  </div>
 }
 
 fn wording(alert: Alert) -> Text {
@@ -27,4 +43,13 @@ fn wording(alert: Alert) -> Text {
     :taken_back => say(:taken_back(alert.by, alert.title))
     :given_back => say(:given_back(alert.by, alert.title))
   }
+}
+
+fn dates_wording(alert: Reschedule) -> Text {
+  schedule = alert.schedule
+  [
+    say(:rescheduled(alert.carrier, alert.title)),
+    say(:leaves(locale.date(schedule.leaves_on), locale.time(schedule.leaves_at))),
+    say(:lands(locale.date(schedule.lands_on), schedule.flight)),
+  ].join(" ")
 }

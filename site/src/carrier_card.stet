@@ -8,7 +8,7 @@ import ./words { day }
 
 table Say                                       | text: Literal? {
   arrival(city: Text, date: Text, flight: Text) | `Lands in {city} on {date}, on {flight}`
-  hand_over_from(date: Text) | `You can mark it as handed over from {date}, once you've landed.`
+  hand_over_from(date: Text)                    | `You can mark it as handed over from {date}, once you've landed.`
 }
 
 Say is translated
@@ -53,7 +53,9 @@ pub view CarrierCard(page: ParcelPage, on.hand_over, on.release) {
         {release_label(page.part)}
       </button>
     } else if page.part is :sender and page.posting.stage is :on_its_way {
-      <p class="muted">{translate("The carrier has already left. To cancel the acceptance, ask them or a leader.")}</p>
+      <p class="muted">
+        {translate("The carrier has already left. To cancel the acceptance, ask them or a leader.")}
+      </p>
     }
   </section>
 }

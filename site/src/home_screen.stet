@@ -6,6 +6,7 @@ import ../../src/alerts
 import ../../src/board { Waiting }
 import ../../src/carrying { Carried }
 import ../../src/parcels { Posting }
+import ../../src/reschedules
 import ../../src/trips
 import ./alert_list { AlertList }
 import ./bag_card { BagCard }
@@ -22,6 +23,7 @@ view HomeScreen() at "/" in Shell {
   live bag = await Server.trips.my_bag()
   live contact = await Server.account.my_contact()
   live news = await Server.alerts.mine()
+  live new_dates = await Server.reschedules.mine()
   live waiting = await Server.board.waiting()
   live carried = await Server.carrying.mine()
   live sending = await Server.parcels.mine()
@@ -41,7 +43,7 @@ view HomeScreen() at "/" in Shell {
       </a>
     </p>
   }
-  <AlertList news={@news}/>
+  <AlertList news={@news} new_dates={@new_dates}/>
   <Requests asking={@waiting.filter(it => it.asks_me)}/>
   <div class="columns halves">
     if @bag is some(bag) { <BagCard bag={bag}/> } else { <NoTripYet/> }

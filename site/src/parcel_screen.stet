@@ -7,6 +7,7 @@ import ../../src/alerts
 import ../../src/asking
 import ../../src/carrying
 import ../../src/parcels { ParcelPage, Version }
+import ../../src/reschedules
 import ./alert_list { AlertList }
 import ./carrier_card { CarrierCard }
 import ./carrier_search { CarrierSearch }
@@ -21,6 +22,7 @@ view ParcelScreen(id: Text) at "/parcels/{id}" in Shell {
   live candidates = await Server.asking.candidates(id)
   live me = await Server.asking.myself(id)
   live news = await Server.alerts.mine()
+  live new_dates = await Server.reschedules.mine()
   live posting = @page.posting
   live decision = calls.deciding_on(Version { id, revision: @posting.revision })
 
@@ -52,7 +54,7 @@ view ParcelScreen(id: Text) at "/parcels/{id}" in Shell {
   </header>
 
   // Someone who is about to accept has to know if a canceled parcel may still be in their bag.
-  <AlertList news={@news}/>
+  <AlertList news={@news} new_dates={@new_dates}/>
   <div class="columns halves">
     <Label page={@page}/>
     <div class="stack">
