@@ -1,13 +1,13 @@
 import test_tabs { BrowserTab, css }
 import server/scenarios { TestClient, anonymous, wait }
 import ./account { joined, signed_in }
+import ./asking
 import ./group { Group, sample_group }
 import ./main { play }
-import ./parcels { post_gifts }
+import ./parcels { edit_parcel, post_gifts, shown_to }
 import ./people { id_of, pilgrim }
 import ./samples { to_makassar }
 import ./trips { set_trip }
-import ./asking
 import ./board
 
 with scenarios
@@ -68,6 +68,43 @@ test "a parcel doesn't count on a companion who said no, ran out of room or was 
     expect holdup_of(hasan, "Gifts for Mother") is some(:no_room)
     hasan.send(Server.people.set_disabled(id_of(hasan, "Budi"), true))
     expect holdup_of(hasan, "Prayer mats") is some(:carrier_disabled)
+  })
+}
+
+test "a no outlasts a new title or pickup, but not a new weight" {
+  play(() => {
+    (nur, (agus, _), leader) =
+      (pilgrim("Nur"), asking.traveler("Agus", to_makassar(10)), signed_in("admin"))
+    id = post_gifts(nur, "Dates", 9, :cgk)
+    agus.send(Server.asking.decline(id))
+    edit_parcel(nur, id, it => {
+      it.title = "Figs"
+      it.pickup.name = "Pak Umar"
+    })
+
+    expect holdup_of(leader, "Figs") is some(:all_declined)
+    edit_parcel(nur, id, it => it.goods.weight = 8)
+    expect holdup_of(leader, "Figs") is some(:nobody_asked)
+  })
+}
+
+test "a new weight, contents or destination clears an offer, and leaves a request" {
+  play(() => {
+    (nur, (agus, _)) = (pilgrim("Nur"), asking.traveler("Agus", to_makassar(10)))
+    (budi, budi_id) = asking.traveler("Budi", to_makassar(10))
+    (id, other_id) = (post_gifts(nur, "Dates", 9, :cgk), post_gifts(nur, "Mats", 9, :cgk))
+    for offered in [id, other_id] { agus.send(Server.asking.offer(offered)) }
+    nur.send(Server.asking.ask(id, budi_id))
+    change = each(0..3)
+    edit_parcel(nur, id, it => match change {
+      0 => it.goods.weight = 8
+      1 => it.goods.contents[0].quantity = 4
+      else => it.goods.destination = :upg
+    })
+
+    expect agus.send(Server.asking.myself(id)).standing is none
+    expect budi.send(Server.asking.myself(id)).standing is some(:asked)
+    expect not shown_to(nur, id).has_offer and shown_to(nur, other_id).has_offer
   })
 }
 
