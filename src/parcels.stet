@@ -152,7 +152,7 @@ export mutation update(
   // The rules can't see a request, so they'd pass an edit whose new goods were dropped.
   claim if succeeds { db.parcels.row(id)?.goods == result.goods }
   claim if succeeds and (old db).parcels.row(id) is some(was) and was.goods == result.goods {
-    db.parcels.row(id)?.status == was.status
+    db.parcels.row(id)?.status == was.status and identical(db.standings, (old db).standings)
   }
 
   me = access.viewer(user)

@@ -68,6 +68,19 @@ pub fn only_sender_asks(before: State, after: State, user_id: Str) -> Bool {
   })
 }
 
+// An offer or a no was about the goods as they were. A request is to come and inspect them.
+pub fn change_leaves_only_requests(before: State, after: State) -> Bool {
+  after.parcels.all_changes(before.parcels, (id, old_parcel, new_parcel) => {
+    (some(was), some(now)) = (old_parcel, new_parcel) else return true
+    if now.goods == was.goods { return true }
+
+    after.standings.all().under(id).to_map().all((_, standing) => standing is :asked)
+      and before.standings.all().under(id).to_map().all((key, standing) => {
+        standing is not :asked or after.standings.has(key)
+      })
+  })
+}
+
 pub fn handover_is_final(before: State, after: State) -> Bool {
   after.parcels.all_old_rows(before.parcels, parcel => parcel.status is not :handed_over(_))
     and after.pickups.all_changes(before.pickups, (id, _, _) => {

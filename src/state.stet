@@ -157,6 +157,12 @@ pub State is saved_state.Stored {
     )
     proved require kept_asking
 
+    kept_answers = tx.keeps_rule(
+      "changing a parcel clears every offer and every no, and keeps its requests",
+      rules.change_leaves_only_requests(before, after),
+    )
+    proved require kept_answers
+
     kept_handovers = tx.keeps_rule(
       "a parcel that has been handed over never changes",
       rules.handover_is_final(before, after),

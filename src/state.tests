@@ -177,6 +177,21 @@ test "only its sender can ask someone to carry a parcel" {
     == "only its sender can ask someone to carry a parcel"
 }
 
+test "changing a parcel clears every offer and every no, and keeps its requests" {
+  rule = "changing a parcel clears every offer and every no, and keeps its requests"
+  var before = group_with(:unplaced)
+  before.standings.put(("dates", "agus"), each(:offered, :declined))
+  lighter = Parcel { ..dates(:unplaced), goods: gifts(1, :upg) }
+  (cleared, is_right) =
+    each<(List<Text>, Bool)>((["agus"], true), ([], false), (["agus", "budi"], false))
+  broken = broken_from(before, saved_state.fake_tx("siti", Moment.epoch()), db => {
+    force(edit db, lighter)
+    for id in cleared { db.standings.remove(("dates", id)) }
+  })
+
+  expect broken == if is_right { none } else { some(Text(rule)) }
+}
+
 test "a parcel that has been handed over never changes" {
   rule = "a parcel that has been handed over never changes"
   delivered = Status.handed_over("budi")
