@@ -1,7 +1,6 @@
 # Notes
 
 ## Open questions
-- **Should an offer or a "no" outlast a change to the parcel?** Both do. After 9 kg is cut to 1 kg, the overview can still say that everyone with room said no. The alternative is to clear them.
 - **Should inspections be kept as a record?** They aren't. Only the acceptance is saved, so after a cancellation and an edit nothing shows what the carrier ticked.
 - **Should a leader still see a disabled sender's unplaced parcels?** They don't, and such a parcel's screen says that it was withdrawn.
 - **Is one server one group?** It is here. Everyone who has been let in shares one board, so another group needs another server.
@@ -24,6 +23,7 @@
 12. To accept, I tick every item on the list, and confirm that I opened and weighed the parcel in person. If its goods or status have changed since I saw it, even back again, I'm refused.
 13. Once I've left, a parcel stays in my bag's count and on my list, with its contents, until I hand it over, or I or a leader cancel its acceptance.
 14. If my parcel's carrier changes the date or time of their departure, or the number or landing date of the flight that brings it to its destination, I get an alert. The acceptance stands, and no other change to a trip sends one.
+15. A change to a parcel's weight, contents or destination clears every offer and every "no" for it. Requests stay.
 
 | Who | Sees | Does |
 |-|-|-|
@@ -43,7 +43,7 @@
 - A pilgrim whose departure has passed can move it later, as after a delay. They keep their parcels and can accept more. Until the new departure, their senders can edit them and cancel again, and they can't be handed over.
 - A departure can't be moved to a time that has passed. Airports come from a fixed list, and a parcel can't go to one in Saudi Arabia, so no room is offered to those.
 - Once its carrier has left, a parcel's weight, contents and destination can't be edited. A sender who wants to cancel is told to ask the carrier or a leader. A sender who is a leader can cancel it themselves.
-- A new title, or someone else to meet the parcel, doesn't cancel an acceptance. Removing an item and typing it in again does, even in the same words.
+- A new title, or someone else to meet the parcel, doesn't cancel an acceptance or clear an answer. Removing an item and typing it in again does both, even in the same words.
 - After an edit cancels an acceptance, that carrier may accept again. After any other cancellation they have to be asked again. Requests to other companions come back either way.
 - An alert about a cancellation stays until you dismiss it. A carrier's also goes when they accept that parcel again, and a sender's when anyone does.
 - A parcel has one alert about new dates at most. It names the parcel and its carrier, and gives the departure, the flight and its landing date as they now are, even if they've been changed back or the carrier has been disabled. It goes when the sender dismisses it, the acceptance is canceled or the parcel is handed over. A further change brings it back, and a dismissal that arrives after that change does nothing.

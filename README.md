@@ -17,7 +17,7 @@ Open http://127.0.0.1:8081, and sign in as that admin. On People, invite pilgrim
 
 **Of every mutation, including any that's added later** (src/rules.stet):
 - An accepted parcel stays in just its carrier's bag, at its current weight and destination, and any other parcel in no bag.
-- A change to a parcel's weight, contents or destination leaves it with no carrier. Its revision rises whenever those or its status change, and never falls.
+- A change to a parcel's weight, contents or destination leaves it with no carrier, no offer and no "no", and keeps its requests. Its revision rises whenever those or its status change, and never falls.
 - Someone only becomes a carrier by their own call, for another person's unplaced parcel, after its sender has asked them.
 - Once the departure that a carrier has entered has passed, they accept nothing, and what they carry isn't repacked. Only they or a leader can then take a parcel out of their bag. They can move that departure later.
 - Only its carrier, a leader, or its sender before that departure cancels an acceptance. A parcel that has a carrier isn't withdrawn.
@@ -31,7 +31,7 @@ Open http://127.0.0.1:8081, and sign in as that admin. On People, invite pilgrim
 **Of particular calls.** A match is a companion who is offering, hasn't left, collects their bag at the parcel's airport, and has room as far as there.
 - Accepting a parcel that's waiting on the board succeeds just when the caller is a match, has been asked, has ticked every item of its current revision, and says that they did so in person. They're then its carrier. An inspection isn't saved, so this covers `carrying.accept` alone. Nothing else may call the helper that gives a parcel a carrier, but a new mutation could write that row by hand.
 - Asking a match, canceling, handing over and withdrawing succeed whenever they're allowed, from a screen that's up to date.
-- A parcel is posted with the goods that were entered. An edit saves the goods or the trip that it replies with, and one that leaves the goods alone keeps the acceptance. That its reply is what was typed is only tested.
+- A parcel is posted with the goods that were entered. An edit saves the goods or the trip that it replies with, and one that leaves the goods alone keeps the acceptance and every answer. That its reply is what was typed is only tested.
 - The matches that a sender or a leader gets have every companion who can take the parcel, once. Anyone else there has been asked, and is marked as unable to.
 - The leader's overview has each unplaced parcel once, with its title, its goods, the right reason and the number of companions who could take it. Every other parcel on the board is listed once as placed. NOTES.md says how a disabled person's parcels count.
 - A carrier's list has each parcel that they're carrying, with its weight, contents and destination.
@@ -46,7 +46,7 @@ Open http://127.0.0.1:8081, and sign in as that admin. On People, invite pilgrim
 - On every change: only a leader sets someone else's name or takes them off the board, and only its owner changes a profile. The rules that are proved of every mutation are checked there as well.
 
 ## What's only tested
-That a fair post, edit, trip or offer succeeds; what becomes of requests and offers; the order of the matches, and the room that's shown beside each; the reason and the person's name on an alert; the board; the leader's totals and table of bags; and that no other route shows a person what they shouldn't see. So are races, lost replies, crashes, and everything on the page, including that the checklist sends just what was ticked, that each link has an address, and how airports and phone numbers are read.
+That a fair post, edit, trip or offer succeeds; what else becomes of requests and offers; the order of the matches, and the room that's shown beside each; the reason and the person's name on an alert; the board; the leader's totals and table of bags; and that no other route shows a person what they shouldn't see. So are races, lost replies, crashes, and everything on the page, including that the checklist sends just what was ticked, that each link has an address, and how airports and phone numbers are read.
 
 src/model.tests compares the server with a plain model of NOTES.md, over long random walks by four people. src/state.tests breaks each rule on saved data on purpose, to show that it isn't too loose.
 

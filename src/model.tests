@@ -170,6 +170,7 @@ fn Model.apply(edit self, step: Step, at: Int, id: Str) {
     :repack => if step.load() != @gifts[at].load {
       @cancel(at, step.by, :repacked)
       @gifts[at].load = step.load()
+      @gifts[at].standings.retain((_, it) => it is :asked)
     }
     :withdraw => @gifts.remove(at)
     :ask => @gifts[at].standings[step.other] = :asked

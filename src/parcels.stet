@@ -164,12 +164,27 @@ export mutation update(
     _ = access.parcel_to(db, me, id, :repack, now)
     alerts.report_cancellation(edit db, me, id, saved, :repacked)
     db.unpack(id, saved)
+    clear_answers(edit db, id)
     saved.move_to(:unplaced)
   }
 
   db.parcels.put(id, Parcel { ..saved, title: entered.title, goods: entered.goods })
   db.pickups.put(id, Private(me.id, Hidden { pickup: entered.pickup }))
   entered
+}
+
+// Removes every offer and every no for this parcel. Requests stay.
+fn clear_answers(edit db: State, id: Str) {
+  standings = db.standings.all().under(id).to_map()
+  for key, standing in standings {
+    invariant every other: (Text, Text) {
+      spec was = (old db).standings.row(other)
+      spec is_cleared = other.0 == id and not _rest.has(other) and was is not some(:asked)
+      db.standings.row(other) == if is_cleared { none } else { was }
+    }
+
+    if standing is not :asked { db.standings.remove(key) }
+  }
 }
 
 export mutation withdraw(user: User, now: Now, edit db: State, seen: Seen<Version>) {

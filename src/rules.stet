@@ -72,13 +72,28 @@ pub fn only_sender_asks(before: State, after: State, user_id: Str) -> Bool {
 pub fn change_leaves_only_requests(before: State, after: State) -> Bool {
   after.parcels.all_changes(before.parcels, (id, old_parcel, new_parcel) => {
     (some(was), some(now)) = (old_parcel, new_parcel) else return true
-    if now.goods == was.goods { return true }
-
-    after.standings.all().under(id).to_map().all((_, standing) => standing is :asked)
-      and before.standings.all().under(id).to_map().all((key, standing) => {
-        standing is not :asked or after.standings.has(key)
-      })
+    now.goods == was.goods or keeps_just_requests(before, after, id)
   })
+}
+
+fn keeps_just_requests(before: State, after: State, parcel_id: Str) -> Bool {
+  claim result == every key: (Text, Text) {
+    if key.0 == parcel_id { keeps_just_request(before, after, key) }
+  }
+
+  before.standings.all().under(parcel_id).keys().all(key => keeps_just_request(before, after, key))
+    and after.standings.all()
+      .under(parcel_id)
+      .keys()
+      .all(key => keeps_just_request(before, after, key))
+}
+
+fn keeps_just_request(before: State, after: State, key: (Text, Text)) -> Bool {
+  if before.standings.get(key) is some(:asked) {
+    after.standings.get(key) is some(:asked)
+  } else {
+    after.standings.get(key) is none
+  }
 }
 
 pub fn handover_is_final(before: State, after: State) -> Bool {
