@@ -1,6 +1,7 @@
 import test_tabs { BrowserTab, css }
 import time
 import server/scenarios { TestClient, wait }
+import ./journey { budis_trip }
 import ./main { play }
 import ./people { pilgrim }
 import ./samples { flight, march, to_makassar, trip_by }
@@ -110,6 +111,28 @@ test "a newcomer starts from the commonest route, and adds only their own weight
     tab.click("Save my trip")
     saved = siti.send(Server.trips.mine()) else never
     expect saved.bag_weight == 19 and without_bag(saved) == without_bag(to_makassar(0))
+  })
+}
+
+test "a suggested route shows each flight's limit, so a newcomer can pick their own"
+    with test_tabs {
+  play(() => {
+    var roomier = budis_trip()
+    roomier.flights[1].limit = 30
+    set_trip(pilgrim("Budi"), budis_trip())
+    set_trip(pilgrim("Agus"), roomier)
+    tab = pilgrim("Nur").open_tab("/trip")
+    expect tab.texts(css(".route small")) == [
+      "Leaves Jun 10, 2027 at 2:00 PM, Saudi time",
+      "GA 981 · Limit 20 kg · lands Jun 11, 2027 · you collect your bag",
+      "GA 610 · Limit 20 kg · lands Jun 12, 2027 · you collect your bag",
+      "Leaves Jun 10, 2027 at 2:00 PM, Saudi time",
+      "GA 981 · Limit 20 kg · lands Jun 11, 2027 · you collect your bag",
+      "GA 610 · Limit 30 kg · lands Jun 12, 2027 · you collect your bag",
+    ]
+
+    tab.click(css(".route:last-child"))
+    expect tab.value(css("[aria-label='Flight 2'] [type=number]")).to_float() == 30.0
   })
 }
 
