@@ -1,7 +1,7 @@
 import test_tabs { BrowserTab, css }
 import time
 import server/scenarios { TestClient, wait }
-import ./journey { budis_trip }
+import ./journey { budis_trip, june }
 import ./main { play }
 import ./people { pilgrim }
 import ./samples { flight, march, to_makassar, trip_by }
@@ -133,6 +133,67 @@ test "a suggested route shows each flight's limit, so a newcomer can pick their 
 
     tab.click(css(".route:last-child"))
     expect tab.value(css("[aria-label='Flight 2'] [type=number]")).to_float() == 30.0
+  })
+}
+
+// Each part of a trip that two pilgrims could enter differently.
+table Difference   | is_another_route: Bool {
+  origin           | true
+  day              | true
+  minute           | true
+  second           | false
+  first_number     | true
+  spacing          | false
+  pasted_number    | false
+  airport          | true
+  landing          | true
+  landing_year     | true
+  first_limit      | true
+  last_limit       | true
+  first_collection | true
+  last_collection  | false
+  own_bag          | false
+}
+
+fn differing_in(difference: Difference) -> Trip {
+  var entered = budis_trip()
+  match difference {
+    :origin => entered.origin = :med
+    :day => entered.leaves_on = june(9)
+    :minute => entered.leaves_at.minute = 5
+    :second => entered.leaves_at.second = 5
+    :first_number => entered.flights[0].number = "SV 816"
+    :spacing => entered.flights[1].number = " GA  610 "
+    :pasted_number => entered.flights[1].number = "GA\u{a0}610\u{200b}"
+    :airport => entered.flights[0].to = :hlp
+    :landing => entered.flights[0].lands_on = june(10)
+    :landing_year => entered.flights[1].lands_on.year = 2028
+    :first_limit => entered.flights[0].limit = 20.5
+    :last_limit => entered.flights[1].limit = 30
+    :first_collection => entered.flights[0].collects_bag = false
+    :last_collection => entered.flights[1].collects_bag = true
+    :own_bag => (entered.bag_weight, entered.is_offering, entered.flights[0].id) = (9, false, 7)
+  }
+
+  entered
+}
+
+test "each route is suggested once, and looks like no other" with test_tabs {
+  set_time_limit(120s)
+  play(() => {
+    (budi, agus, nur) = (pilgrim("Budi"), pilgrim("Agus"), pilgrim("Nur"))
+    set_trip(budi, budis_trip())
+    var mistaken = List<Difference>()
+    for difference in Difference.all {
+      set_trip(agus, differing_in(difference))
+      tab = nur.open_tab("/trip")
+      shown = tab.texts(css(".route"))
+      routes = if difference.is_another_route { 2 } else { 1 }
+      if shown.size != routes or Set.of(shown).size != routes { mistaken.push(difference) }
+      tab.close()
+    }
+
+    expect mistaken == []
   })
 }
 
