@@ -49,6 +49,7 @@
 - A parcel has one alert about new dates at most. It names the parcel and its carrier, and gives the departure, the flight and its landing date as they now are, even if they've been changed back or the carrier has been disabled. It goes when the sender dismisses it, the acceptance is canceled or the parcel is handed over. A further change brings it back, and a dismissal that arrives after that change does nothing.
 - Alerts aren't mailed.
 - Matches list those who were asked first, then offers, then the tightest fit, and last those who said no.
+- A newcomer is offered the four commonest routes. Each shows its departure, and each flight's number, limit, landing date and whether the bag is collected. Trips that would look the same count as one route.
 - Nobody posts another parcel while 20 of theirs are unplaced.
 - A phone number with no country code is taken to be Indonesian, unless it looks like a Saudi mobile (05 and eight more digits). It's shown as it was typed, beside its WhatsApp link.
 - Contents that look like Zamzam water, a power bank, a lighter or a vape get a warning, and aren't refused.

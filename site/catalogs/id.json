@@ -74,6 +74,7 @@
   "site/src/people_screen.Say.manage: Manage {email}": "Kelola {email}",
   "site/src/people_screen.Say.make: Make {role}": "Jadikan {role}",
   "site/src/trip_screen.Say.flight: Flight {number}": "Penerbangan {number}",
+  "site/src/trip_screen.Say.leg: {flight} · Limit {weight} · lands {date}": "{flight} · Batas {weight} · tiba {date}",
   "document: Spare Kilos Going Home": "Spare Kilos: titip oleh-oleh pulang",
   "text: Keep mine": "Pakai punya saya",
   "text: Use theirs": "Pakai yang terbaru",

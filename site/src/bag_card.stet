@@ -30,7 +30,7 @@ pub view BagCard(bag: OwnBag) {
       if bag.has_left {
         {translate("You've set off. Travel safely!")}
       } else {
-        {say(:leaves(locale.date(bag.trip.leaves_on), locale.time(bag.trip.leaves_at)))}
+        {departure_line(bag.trip)}
       }
     </p>
     <ol class="legs">
@@ -61,14 +61,22 @@ view Leg(route: Trip, leg: Int, load: Load) {
     </div>
     <p class="muted">
       {say(:lands(flight.number, day(flight.lands_on)))} " · "
-      if route.collects_after(leg) {
-        {translate("you collect your bag")}
-      } else {
-        {translate("bag checked through")}
-      }
+      {collection_line(route, leg)}
     </p>
     <Gauge own={route.bag_weight} carried={load.carried} limit={flight.limit}/>
   </li>
+}
+
+pub fn departure_line(route: Trip) -> Text {
+  say(:leaves(locale.date(route.leaves_on), locale.time(route.leaves_at)))
+}
+
+pub fn collection_line(route: Trip, leg: Int) -> Text {
+  if route.collects_after(leg) {
+    translate("you collect your bag")
+  } else {
+    translate("bag checked through")
+  }
 }
 
 pub view SpareBadge(spare: Kilos) {

@@ -1,18 +1,21 @@
 // The form for a pilgrim's own bag and flights.
 import editing { Draft }
 import icons { Icon }
+import locale
 import messages { translate }
 import router
 import ../../share/airports { Airport }
 import ../../share/trip { Flight, Trip, max_flights }
 import ../../src/trips { Route }
+import ./bag_card { collection_line, departure_line }
 import ./form_fields { AirportField, KilosField }
 import ./layout { Field, Shell }
-import ./words { day }
+import ./words { kg }
 
-table Say             | text: Literal? {
-  flight(number: Int) | `Flight {number}`
-  remove(number: Int) | `Remove flight {number}`
+table Say                                     | text: Literal? {
+  flight(number: Int)                         | `Flight {number}`
+  remove(number: Int)                         | `Remove flight {number}`
+  leg(flight: Text, weight: Text, date: Text) | `{flight} · Limit {weight} · lands {date}`
 }
 
 Say is translated
@@ -115,15 +118,26 @@ view CommonRoutes(routes: [Route], on.pick: Trip) {
     </p>
     <div class="fields pairs">
       for i, route in routes key i {
-        cities = route.template.flights.map(it => Text(it.to.city)).join(" → ")
-        numbers = route.template.flights.map(it => Text(it.number)).join(", ")
-        <button type="button" class="plain route" on.click={on.pick(route.template)}>
-          <strong>"{route.template.origin.city} → {cities}"</strong>
-          <small>"{day(route.template.leaves_on)} · {numbers}"</small>
-        </button>
+        <RouteButton route={route.template} on.pick={on.pick(route.template)}/>
       }
     </div>
   </div>
+}
+
+// This shows every part of the server's `Look`, so that no two routes look the same.
+view RouteButton(route: Trip, on.pick) {
+  cities = route.flights.map(it => Text(it.to.city)).join(" → ")
+
+  <button type="button" class="plain route" on.click={on.pick()}>
+    <strong>"{route.origin.city} → {cities}"</strong>
+    <small>{departure_line(route)}</small>
+    for leg, flight in route.flights key leg {
+      <small>
+        {say(:leg(flight.number, kg(flight.limit), locale.date(flight.lands_on)))} " · "
+        {collection_line(route, leg)}
+      </small>
+    }
+  </button>
 }
 
 view FlightFields(edit flight: Draft<Flight>, is_last: Bool) {
