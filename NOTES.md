@@ -1,12 +1,10 @@
 # Notes
 
 ## Open questions
-- **Should inspections be kept as a record?** They aren't. Only the acceptance is saved, so after a cancellation and an edit nothing shows what the carrier ticked.
-- **Should a leader still see a disabled sender's unplaced parcels?** They don't, and such a parcel's screen says that it was withdrawn.
-- **Is one server one group?** It is here. Everyone who has been let in shares one board, so another group needs another server.
-- **What if a carrier's own bag gets heavier, or their flights change?** A change that would break a limit or strand a parcel is refused, and they give a parcel back first. The app never picks one to drop.
-- **Does a new destination cancel an acceptance?** The brief names only weight and contents. Here it does too, since the parcel would ride other flights.
-- **Is an allowance one figure?** It is here. Limits for each piece, cabin bags and sizes aren't tracked.
+- **May a sender who is also a leader cancel once their carrier has left?** They may, since a leader can cancel any acceptance. The alternative is that they ask the carrier or another leader.
+- **Who closes a parcel whose carrier never marks it, or has been disabled?** Nobody can. It stays on its way, and all that a leader can do is cancel the acceptance, which makes it unplaced.
+- **Should a carrier who has left be able to move a landing earlier?** They can, as far back as their departure's date, and may then hand over at once. The sender gets an alert about the new date, but the handover removes it.
+- **Should an offer or a "no" that crosses with an edit be refused?** It isn't. One that arrives just after the goods have changed counts for the new goods.
 
 ## Rules that always hold
 1. My bag and the parcels that I've accepted are within the limit on every flight that those parcels ride.
@@ -34,8 +32,12 @@
 | An admin | The same as a leader | Also gives out roles |
 
 ## Other rules
+- One server is one group. Everyone who has been let in shares one board.
 - A parcel rides each flight up to the first landing at its destination where the bag is collected. A bag is always collected after the last flight.
 - A bag alone may be over the limit on a flight that no parcel rides.
+- A flight's allowance is one figure. Limits for each piece, cabin bags and sizes aren't tracked.
+- A change to a trip that would overload the bag or strand a parcel is refused, and its pilgrim gives a parcel back first. The app never picks one to drop.
+- Inspections aren't kept. Only the acceptance is saved.
 - Weights are in tenths of a kilo. Reaching a limit exactly is allowed.
 - Asking and offering reserve no room. A sender may ask several companions, and the first to accept is the carrier.
 - A trip starts in Saudi Arabia, and its departure is in Saudi time. From then on its pilgrim takes no more parcels.
@@ -53,4 +55,4 @@
 - Nobody posts another parcel while 20 of theirs are unplaced.
 - A phone number with no country code is taken to be Indonesian, unless it looks like a Saudi mobile (05 and eight more digits). It's shown as it was typed, beside its WhatsApp link.
 - Contents that look like Zamzam water, a power bank, a lighter or a vape get a warning, and aren't refused.
-- A disabled person's bag and unplaced parcels leave the board. What they were carrying is flagged, and the overview counts it as unplaced, but it stays theirs until its acceptance is canceled.
+- A disabled person's bag and unplaced parcels leave the board and the overview, and such a parcel's screen says that it was withdrawn. What they were carrying is flagged, and the overview counts it as unplaced, but it stays theirs until its acceptance is canceled.

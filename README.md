@@ -46,11 +46,11 @@ Open http://127.0.0.1:8081, and sign in as that admin. On People, invite pilgrim
 - On every change: only a leader sets someone else's name or takes them off the board, and only its owner changes a profile. The rules that are proved of every mutation are checked there as well.
 
 ## What's only tested
-That a fair post, edit, trip or offer succeeds; what else becomes of requests and offers; the order of the matches, and the room that's shown beside each; the reason and the person's name on an alert; the board; the leader's totals and table of bags; and that no other route shows a person what they shouldn't see. So are races, lost replies, crashes, and everything on the page, including that the checklist sends just what was ticked, that each link has an address, and how airports and phone numbers are read.
+That a fair post, edit, trip or offer succeeds; what else becomes of requests and offers; the order of the matches, and the room that's shown beside each; the reason and the person's name on an alert; the day that a carrier is told to wait for; that suggested routes look different; the board; the leader's totals and table of bags; and that no other route shows a person what they shouldn't see. So are races, lost replies, crashes, and everything on the page, including that the checklist sends just what was ticked, that each link has an address, and how airports and phone numbers are read.
 
 src/model.tests compares the server with a plain model of NOTES.md, over long random walks by four people. src/state.tests breaks each rule on saved data on purpose, to show that it isn't too loose.
 
-The app takes people's word for weights, limits and inspections. No native speaker has read the Indonesian, and the mail is only in English.
+The app takes people's word for weights, limits, dates and inspections. No native speaker has read the Indonesian, and the mail is only in English.
 
 ## Stet's parts
 It uses the look, data_table, combobox, dialog, menus, tabs, toasts, avatar and icons. The board's parcels are luggage tags, and People is the starter's list, so neither is a data_table. The board's filter is a plain select, since it has only the few airports that are in use.
