@@ -78,17 +78,20 @@ pub fn change_leaves_only_requests(before: State, after: State) -> Bool {
 
 fn keeps_just_requests(before: State, after: State, parcel_id: Str) -> Bool {
   claim result == every key: (Text, Text) {
-    if key.0 == parcel_id { keeps_just_request(before, after, key) }
+    if key.0 == parcel_id { is_kept_only_if_asked(before, after, key) }
   }
 
-  before.standings.all().under(parcel_id).keys().all(key => keeps_just_request(before, after, key))
+  before.standings.all()
+      .under(parcel_id)
+      .keys()
+      .all(key => is_kept_only_if_asked(before, after, key))
     and after.standings.all()
       .under(parcel_id)
       .keys()
-      .all(key => keeps_just_request(before, after, key))
+      .all(key => is_kept_only_if_asked(before, after, key))
 }
 
-fn keeps_just_request(before: State, after: State, key: (Text, Text)) -> Bool {
+fn is_kept_only_if_asked(before: State, after: State, key: (Text, Text)) -> Bool {
   if before.standings.get(key) is some(:asked) {
     after.standings.get(key) is some(:asked)
   } else {
