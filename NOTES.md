@@ -1,10 +1,8 @@
 # Notes
 
 ## Open questions
-- **May a sender who is also a leader cancel once their carrier has left?** They may, since a leader can cancel any acceptance. The alternative is that they ask the carrier or another leader.
-- **Who closes a parcel whose carrier never marks it, or has been disabled?** Nobody can. It stays on its way, and all that a leader can do is cancel the acceptance, which makes it unplaced.
-- **Should a carrier who has left be able to move a landing earlier?** They can, as far back as their departure's date, and may then hand over at once. The sender gets an alert about the new date, but the handover removes it.
-- **Should an offer or a "no" that crosses with an edit be refused?** It isn't. One that arrives just after the goods have changed counts for the new goods.
+- **What does the overview say of a parcel whose sender has asked someone, when all the room for it is planned for others?** That the room is planned for other parcels, in place of "Waiting for inspection". The person who was asked can still accept it.
+- **Should a parcel count as "Waiting for inspection" when its sender has only asked someone other than its planned carrier?** It does, since the other reasons stay. So the overview doesn't show whether a planned carrier has been asked, though the parcel's screen does.
 
 ## Rules that always hold
 1. My bag and the parcels that I've accepted are within the limit on every flight that those parcels ride.
@@ -22,13 +20,18 @@
 13. Once I've left, a parcel stays in my bag's count and on my list, with its contents, until I hand it over, or I or a leader cancel its acceptance.
 14. If my parcel's carrier changes the date or time of their departure, or the number or landing date of the flight that brings it to its destination, I get an alert. The acceptance stands, and no other change to a trip sends one.
 15. A change to a parcel's weight, contents or destination clears every offer and every "no" for it. Requests stay.
+16. At every moment, all the parcels planned for me fit my bag together with those I've accepted, on every flight they ride. Once asked, I can accept them in any order.
+17. Only a leader puts a parcel in the plan, and it has one planned carrier at most.
+18. Planning never changes a request, an acceptance, a parcel or a trip.
+19. A planned carrier is a match who hasn't said no. A parcel that has left the plan returns only when a leader plans it again.
 
 | Who | Sees | Does |
 |-|-|-|
 | A visitor, or someone who is waiting to be let in | Nothing of the group | Joins and signs in |
 | A pilgrim | Companions' names, contact details, flights and spare kilos, and each parcel with its contents | Enters a trip, posts parcels, asks, offers and accepts |
 | A parcel's sender, and its current carrier | Who meets it, and their phone number, which nobody else sees | Cancel its acceptance, which the sender can only do until the carrier leaves. The carrier marks it as handed over |
-| A leader | Also the overview of what's unplaced and why, and email addresses | Also lets people in, invites and disables them, and cancels any acceptance |
+| A parcel's sender, and its planned carrier | Who its planned carrier is, which only they and the leaders see | The sender asks them, and they can say no |
+| A leader | Also the overview of what's unplaced and why, the whole plan, and email addresses | Also lets people in, invites and disables them, cancels any acceptance, and makes, changes and clears the plan |
 | An admin | The same as a leader | Also gives out roles |
 
 ## Other rules
@@ -42,17 +45,30 @@
 - Asking and offering reserve no room. A sender may ask several companions, and the first to accept is the carrier.
 - A trip starts in Saudi Arabia, and its departure is in Saudi time. From then on its pilgrim takes no more parcels.
 - Until a carrier can hand a parcel over, its screen tells them the day from which they can.
+- If a carrier never marks a parcel as handed over, or has been disabled, nobody else can. It stays on its way, and a leader can only cancel the acceptance, which makes it unplaced.
+- A carrier who has left can move a landing earlier, as far back as their departure's date, and may then hand over at once. The sender gets an alert about the new date, and the handover removes it.
 - A pilgrim whose departure has passed can move it later, as after a delay. They keep their parcels and can accept more. Until the new departure, their senders can edit them and cancel again, and they can't be handed over.
 - A departure can't be moved to a time that has passed. Airports come from a fixed list, and a parcel can't go to one in Saudi Arabia, so no room is offered to those.
-- Once its carrier has left, a parcel's weight, contents and destination can't be edited. A sender who wants to cancel is told to ask the carrier or a leader. A sender who is a leader can cancel it themselves.
+- Once its carrier has left, a parcel's weight, contents and destination can't be edited. A sender who wants to cancel is told to ask the carrier or a leader. A sender who is a leader can cancel it themselves, since a leader can cancel any acceptance.
 - A new title, or someone else to meet the parcel, doesn't cancel an acceptance or clear an answer. Removing an item and typing it in again does both, even in the same words.
+- An offer or a "no" that crosses with an edit isn't refused. One that arrives just after the goods have changed counts for the new goods.
 - After an edit cancels an acceptance, that carrier may accept again. After any other cancellation they have to be asked again. Requests to other companions come back either way.
 - An alert about a cancellation stays until you dismiss it. A carrier's also goes when they accept that parcel again, and a sender's when anyone does.
 - A parcel has one alert about new dates at most. It names the parcel and its carrier, and gives the departure, the flight and its landing date as they now are, even if they've been changed back or the carrier has been disabled. It goes when the sender dismisses it, the acceptance is canceled or the parcel is handed over. A further change brings it back, and a dismissal that arrives after that change does nothing.
 - Alerts aren't mailed.
-- Matches list those who were asked first, then offers, then the tightest fit, and last those who said no.
+- Matches list the planned carrier first, then those who were asked, then offers, then the tightest fit, then those whose room is planned for other parcels, and last those who said no. Anyone whose room is planned for other parcels is marked so, even if they've been asked or have said no.
 - A newcomer is offered the four commonest routes. Each shows its departure, and each flight's number, limit, landing date and whether the bag is collected. Trips that would look the same count as one route.
 - Nobody posts another parcel while 20 of theirs are unplaced.
 - A phone number with no country code is taken to be Indonesian, unless it looks like a Saudi mobile (05 and eight more digits). It's shown as it was typed, beside its WhatsApp link.
 - Contents that look like Zamzam water, a power bank, a lighter or a vape get a warning, and aren't refused.
 - A disabled person's bag and unplaced parcels leave the board and the overview, and such a parcel's screen says that it was withdrawn. What they were carrying is flagged, and the overview counts it as unplaced, but it stays theirs until its acceptance is canceled.
+
+### The plan
+- The plan is advice. It asks nobody, sends no alert, and never blocks a request, an offer, an acceptance or an edit. Spare kilos, the room beside a match and "Bags it fits" count only accepted parcels.
+- Planning gives a carrier to each waiting parcel that has none, and the rest keep theirs. It goes through the parcels twice, heaviest first: once with only the companions who've been asked for that parcel or have offered, and then with anyone. Each time it chooses whoever has the least room left to the destination, after their accepted and planned parcels.
+- Of two parcels that weigh the same, the older comes first. Of two companions with the same room left, it's the one whose account's id sorts first.
+- A leader chooses or changes one parcel's planned carrier, or takes it out, among the matches on its screen. A choice that breaks rule 16 or 19 is refused with the reason, and with the kilos left if it's room. So is one for a parcel whose goods or status have changed since the leader saw it. Clearing the whole plan asks first.
+- A parcel leaves the plan when anyone accepts it, it's withdrawn, its weight, contents or destination changes, or its sender is disabled. It also leaves when its planned carrier says no, stops offering, departs, is disabled or no longer collects their bag there.
+- If a trip edit or an acceptance leaves a bag too little room, its planned parcels are gone through heaviest first, and each that still fits is kept.
+- The overview says that a parcel's room is planned for other parcels when it has no planned carrier, some match hasn't said no, and none of those has room left.
+- The overview's totals with and without a planned carrier leave out a parcel whose carrier is disabled. It can't be planned until its acceptance is canceled.
