@@ -110,3 +110,16 @@ test "a long list of matches shows six, and then the rest" with test_tabs {
     expect tab.count(css(".candidates li")) == 8
   })
 }
+
+test "a parcel names its sender apart from its city, and a no looks like a button" with test_tabs {
+  play(() => {
+    (siti, (budi, budi_id)) = (pilgrim("Siti"), traveler("Budi", to_makassar(10)))
+    siti.send(Server.asking.ask(post_gifts(siti, "Dates", 3, :upg), budi_id))
+    tab = budi.open_tab("/")
+    expect tab.texts(css(".tag small")) == ["Sent by Siti · going to Makassar"]
+    tab.click("Dates")
+    expect tab.count(css("button:not(.ghost)", text: "I can't take it")) == 1
+    tab.click("Indonesia")
+    expect tab.screen().contains("Titipan dari Siti · tujuan Makassar")
+  })
+}

@@ -68,7 +68,7 @@
   "site/src/parcel_parts.Say.on_its_way: On its way with {name}": "Dalam perjalanan bersama {name}",
   "site/src/parcel_parts.Say.handed_over: Handed over by {name}": "Sudah diserahkan oleh {name}",
   "site/src/parcel_parts.Say.disabled: {name} is no longer in the group": "{name} tidak lagi dalam rombongan",
-  "site/src/parcel_parts.Say.sent_to: From {name} to {city}": "Dari {name} ke {city}",
+  "site/src/parcel_parts.Say.sent_to: Sent by {name} · going to {city}": "Titipan dari {name} · tujuan {city}",
   "site/src/parcel_parts.Say.banned: Airlines usually ban this from checked bags: {items}.": "Maskapai biasanya melarang ini di bagasi tercatat: {items}.",
   "site/src/people_screen.Say.let_in: Let {name} in": "Izinkan {name} masuk",
   "site/src/people_screen.Say.manage: Manage {email}": "Kelola {email}",

@@ -41,7 +41,7 @@ pub view CarryCard(posting: Posting, me: Candidate) {
       }
     }
     if me.standing is some(:asked | :offered) {
-      <button class="ghost" on.click={await Server.asking.decline(posting.id)}>
+      <button on.click={await Server.asking.decline(posting.id)}>
         {translate("I can't take it")}
       </button>
     }

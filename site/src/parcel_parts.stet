@@ -13,7 +13,7 @@ table Say                         | text: Literal? {
   on_its_way(name: Text)          | `On its way with {name}`
   handed_over(name: Text)         | `Handed over by {name}`
   disabled(name: Text)            | `{name} is no longer in the group`
-  sent_to(name: Text, city: Text) | `From {name} to {city}`
+  sent_to(name: Text, city: Text) | `Sent by {name} · going to {city}`
   banned(items: Text)             | `Airlines usually ban this from checked bags: {items}.`
 }
 
