@@ -7,6 +7,7 @@ import ../share/contact { Contact }
 import ../share/trip { Trip }
 import ./bag { Bag }
 import ./parcel { Cancellation, Parcel, Pickup, Stage }
+import ./plan
 import ./roles { Role }
 import ./state { State }
 
@@ -27,6 +28,12 @@ pub fn viewer(user: User) -> Viewer {
 pub fn leader(user: User) -> Viewer {
   me = viewer(user)
   if not me.is_leader { fail forbidden("Only the group's leaders can see this.") }
+  me
+}
+
+pub fn planner(user: User) -> Viewer {
+  me = viewer(user)
+  if not me.is_leader { fail forbidden(only_leaders_plan) }
   me
 }
 
@@ -102,8 +109,24 @@ pub fn pickup(db: State, me: Viewer, id: Str) -> Pickup? {
   stored.read(private_rows.read_as(stored.owner))?.pickup
 }
 
+// A parcel's planned carrier, which is only for them, its sender and the leaders to see.
+pub fn planned_carrier(db: State, me: Viewer, id: Str, now: Moment) -> Text? {
+  carrier_id = try plan.carrier_of(db, id, now)
+  may_see = me.is_leader or me.id == carrier_id or db.parcels.get(id)?.sender_id == me.id
+  if may_see { carrier_id } else { none }
+}
+
 // `repack` is an update that changes the goods, and `carry` is to offer, decline or accept.
-pub type Action = update | repack | withdraw | see_candidates | ask | carry | release | hand_over
+pub type Action =
+  | update
+  | repack
+  | withdraw
+  | see_candidates
+  | ask
+  | plan
+  | carry
+  | release
+  | hand_over
 
 // Returns the parcel if the viewer may take this action. Otherwise the page shows why they may not.
 pub fn parcel_to(db: State, me: Viewer, id: Str, action: Action, now: Moment) -> Parcel {
@@ -150,6 +173,8 @@ pub fn part_in(saved: Parcel, me: Viewer) -> Part {
 const carrier_has_left =
   "The carrier has already left. To cancel the acceptance, ask them or a leader."
 
+const only_leaders_plan = "Only the group's leaders can change the plan."
+
 // The first row that matches wins. `why_not` adds that a handover waits for the landing day.
 table refusal(action: Action, part: Part, is_leader: Bool, stage: Stage) -> CallError? {
   _                      | _                              | _     | :handed_over => forbidden("This parcel has already been handed over.")
@@ -161,6 +186,10 @@ table refusal(action: Action, part: Part, is_leader: Bool, stage: Stage) -> Call
   :withdraw or :ask      | :sender                        | false | :on_its_way  => forbidden(carrier_has_left)
   :withdraw or :ask      | :sender                        | _     | _            => forbidden("This parcel has a carrier. Take it back first.")
   :see_candidates        | :sender or :leader             | _     | :unplaced    => none
+
+  :plan                  | _                              | false | _            => forbidden(only_leaders_plan)
+  :plan                  | _                              | _     | :unplaced    => none
+  :plan                  | _                              | _     | _            => forbidden("This parcel already has a carrier.")
 
   :carry                 | :sender                        | _     | _            => forbidden("You can't carry your own parcel.")
   :carry                 | _                              | _     | :unplaced    => none

@@ -75,6 +75,19 @@ pub fn Bag.has_room_for(self, parcel: Cargo) -> Bool {
   @room_to(parcel.destination) is some(room) and parcel.weight <= room
 }
 
+// The room that would be left to `destination` if these other parcels were accepted too.
+pub fn Bag.room_beside(self, others: Map<Text, Cargo>, destination: Airport) -> Kilos {
+  last = @trip.last_leg_to(destination) else return 0
+  var room = @spare_beside(others, last)
+  for leg in 0..last { room = min(room, @spare_beside(others, leg)) }
+
+  max(room, 0)
+}
+
+fn Bag.spare_beside(self, others: Map<Text, Cargo>, leg: Int) -> Kilos {
+  @spare_on(leg) - carried_on(@trip, others, leg)
+}
+
 pub fn Bag.with_parcel(self, id: Str, parcel: Cargo) -> Bag {
   proved require @has_room_for(parcel)
   claim never panics

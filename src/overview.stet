@@ -21,8 +21,8 @@ pub type Holdup =
   | nobody_asked
   | awaiting_inspection
 
-// `fits` is how many companions could take it.
-pub data Unplaced { posting: Posting, holdup: Holdup, fits: Int }
+// `fits` is how many companions could take it, and `planned` is its planned carrier's name.
+pub data Unplaced { posting: Posting, holdup: Holdup, fits: Int, planned: Text? = none }
 
 pub Unplaced is fields.Fields
 
@@ -51,7 +51,8 @@ export query placement(user: User, now: Now, db: State) -> Placement {
     posting = parcels.posting(db, me, id, saved, now)
     if saved.status is :unplaced {
       (holdup, fits) = diagnose(db, bags, id, saved, now)
-      found.unplaced.push(Unplaced { posting, holdup, fits })
+      planned = access.planned_carrier(db, me, id, now).map(it => account.name_of(db, it))
+      found.unplaced.push(Unplaced { posting, holdup, fits, planned })
     } else if posting.is_carrier_disabled {
       found.unplaced.push(Unplaced { posting, holdup: :carrier_disabled, fits: 0 })
     } else {

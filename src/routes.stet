@@ -11,6 +11,7 @@ import ./carrying
 import ./overview
 import ./parcels
 import ./people
+import ./planning
 import ./reschedules
 import ./reset
 import ./state { database }
@@ -33,6 +34,7 @@ pub fn add(edit router: backend.Router) {
   overview.add_routes(edit router)
   parcels.add_routes(edit router)
   people.add_routes(edit router)
+  planning.add_routes(edit router)
   reschedules.add_routes(edit router)
   reset.add_routes(edit router)
   backend.add_sign_out(edit router, database)

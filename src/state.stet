@@ -6,7 +6,7 @@ import server/saved_state
 import server/store
 import ../share/contact { Contact }
 import ./bag
-import ./bag { Bag }
+import ./bag { Bag, Cargo }
 import ./parcel { Cancellation, Hidden, Parcel, Stage, Standing }
 import ./roles { Role }
 import ./rules
@@ -17,11 +17,16 @@ pub type UserName = Text
 
 pub data Profile { contact: Contact }
 
+// The parcels that are planned for one carrier, by id.
+pub data Plan { cargo: Map<Text, Cargo> }
+
 pub type State {
   pub bags: store.Table<Text, Bag> = store.Table(),  // by user id
   pub parcels: store.Table<Text, Parcel, store.InMemory, ParcelIndexes> = store.Table(),
   pub pickups: store.Table<Text, Private<Hidden>> = store.Table(),     // by parcel id
   pub standings: store.Table<(Text, Text), Standing> = store.Table(),  // by parcel and companion
+
+  pub plans: store.Table<Text, Plan, store.InMemory, PlanIndexes> = store.Table(),  // by user id
 
   // By the person to tell, and the parcel.
   pub cancellations: store.Table<(Text, Text), Cancellation> = store.Table(),
@@ -44,6 +49,14 @@ pub data ParcelIndexes { sender: store.Index<Text> }
 
 pub ParcelIndexes is store.Indexes<Text, Parcel> {
   fn add_keys(edit self, _id: Text, parcel: Parcel) { @sender.add(parcel.sender_id) }
+}
+
+pub data PlanIndexes { parcel: store.Index<Text> }
+
+pub PlanIndexes is store.Indexes<Text, Plan> {
+  fn add_keys(edit self, _carrier_id: Text, planned: Plan) {
+    for id, _ in planned.cargo { @parcel.add_unique(id) }
+  }
 }
 
 pub fn State.stage_of(self, saved: Parcel, now: Moment) -> Stage {
@@ -93,6 +106,7 @@ pub State is saved_state.Stored {
       parcels: _,
       pickups: _,
       standings: _,
+      plans: _,
       cancellations: _,
       reschedules: _,
       last_reschedule: _,

@@ -396,5 +396,14 @@
   "text: You're carrying a parcel to {airport}, so you have to collect your bag there. Give the parcel back first.": "Anda membawa titipan ke {airport}, jadi koper harus Anda ambil di sana. Kembalikan titipan itu dulu.",
   "text: You've already been invited. To choose a password, open the link in your invitation. If that's lost or has expired, ask to be invited again.": "Anda sudah diundang. Untuk memilih kata sandi, buka tautan di undangan Anda. Jika hilang atau kedaluwarsa, mintalah diundang lagi.",
   "text: Your account has been created. Please sign in.": "Akun Anda sudah dibuat. Silakan masuk.",
-  "text: Your group leader hasn't let you in yet.": "Ketua rombongan belum mengizinkan Anda masuk."
+  "text: Your group leader hasn't let you in yet.": "Ketua rombongan belum mengizinkan Anda masuk.",
+  "text: Only the group's leaders can change the plan.": "Hanya ketua rombongan yang bisa mengubah rencana.",
+  "text: {name} is no longer in the group.": "{name} tidak lagi dalam rombongan.",
+  "text: {name} can't carry their own parcel.": "{name} tidak bisa membawa titipannya sendiri.",
+  "text: {name} hasn't entered a trip.": "{name} belum mengisi perjalanannya.",
+  "text: {name} has already set off.": "{name} sudah berangkat.",
+  "text: {name} isn't offering their spare kilos.": "{name} tidak menawarkan sisa bagasinya.",
+  "text: {name} doesn't collect their bag at this parcel's airport.": "{name} tidak mengambil koper di bandara tujuan titipan ini.",
+  "text: {name} has said no to this parcel.": "{name} sudah menolak titipan ini.",
+  "text: {name} has {left} kg left as far as there, after accepted and planned parcels.": "Sisa bagasi {name} sampai ke sana tinggal {left} kg, setelah titipan yang disetujui dan direncanakan."
 }

@@ -1,0 +1,185 @@
+// The numbered cases are those of the ticket that asked for the plan.
+import server/scenarios { TestClient, wait }
+import ../share/kilos { BagKilos }
+import ../share/trip { Flight, Trip }
+import ./asking { traveler }
+import ./carrying { place }
+import ./journey { hour, june, wait_until }
+import ./main { play }
+import ./parcels { edit_parcel, post_gifts, seen_by }
+import ./people { id_of, invited, pilgrim }
+import ./trips { set_trip }
+import ./overview
+
+with scenarios
+
+// It leaves Jeddah on June 10 at 14:00.
+pub fn to_jakarta(bag_weight: BagKilos, limit: BagKilos = 30) -> Trip {
+  flight = Flight {
+    id: 0,
+    number: "GA 981",
+    to: :cgk,
+    lands_on: june(11),
+    limit,
+    collects_bag: true,
+  }
+
+  Trip { bag_weight, leaves_on: june(10), leaves_at: hour(14), flights: [flight] }
+}
+
+pub fn budis_flights(jakarta_limit: BagKilos = 23) -> Trip {
+  first = to_jakarta(14, jakarta_limit)
+  second = Flight { id: 1, number: "GA 610", to: :upg, lands_on: june(12), limit: 20 }
+  Trip { ..first, flights: [first.flights[0], second] }
+}
+
+// The texts are parcels' ids.
+pub data Party {
+  hasan: TestClient,
+  siti: TestClient,
+  nur: TestClient,
+  budi: TestClient,
+  agus: TestClient,
+  dewi: TestClient,
+  carpet: Text,
+  dates: Text,
+  mats: Text,
+  toys: Text,
+  abayas: Text,
+}
+
+// It's the morning of June 10, and Hasan is the leader. Budi has room for 9 kg to Jakarta and 6 kg
+// to Makassar. Agus has 5 kg to Jakarta, and Dewi has 8.5 kg.
+pub fn new_party() -> Party {
+  wait_until(10, "09:00")
+  (siti, nur) = (pilgrim("Siti"), pilgrim("Nur"))
+  Party {
+    hasan: invited("Hasan", :leader).0,
+    budi: traveler("Budi", budis_flights()).0,
+    agus: traveler("Agus", to_jakarta(25)).0,
+    dewi: traveler("Dewi", to_jakarta(21.5)).0,
+    carpet: post_gifts(siti, "Carpet", 6, :upg),
+    dates: post_gifts(siti, "Dates", 5, :cgk),
+    mats: post_gifts(nur, "Mats", 4, :cgk),
+    toys: post_gifts(nur, "Toys", 3, :cgk),
+    abayas: post_gifts(nur, "Abayas", 2, :upg),
+    siti,
+    nur,
+  }
+}
+
+// It has the plan of case 1.
+pub fn planned_party() -> Party {
+  party = new_party()
+  party.choose(party.carpet, "Budi")
+  party.choose(party.dates, "Agus")
+  party.choose(party.mats, "Dewi")
+  party.choose(party.toys, "Budi")
+  party
+}
+
+pub const first_plan = "Carpet Budi, Dates Agus, Mats Dewi, Toys Budi"
+
+pub fn Party.id(self, name: Str) -> Text { id_of(@hasan, name) }
+
+pub fn Party.choose(self, id: Str, name: Str) {
+  @hasan.send(Server.planning.choose(seen_by(@hasan, id), @id(name)))
+}
+
+// Each parcel that has a planned carrier on the overview, oldest first.
+pub fn Party.plan(self) -> Text {
+  unplaced = @hasan.send(Server.overview.placement()).unplaced
+  unplaced.filter_map(it => it.planned.map(name => "{it.posting.title} {name}")).join(", ")
+}
+
+fn has_only(name: Str, left: Str) -> Text {
+  "{name} has {left} kg left as far as there, after accepted and planned parcels."
+}
+
+test "case 7: a leader moves a parcel, but not to someone who can't take it" {
+  play(() => {
+    party = planned_party()
+    party.choose(party.toys, "Dewi")
+    expect party.choose(party.dates, "Dewi") fails e and e.message == has_only("Dewi", "1.5")
+    expect party.choose(party.abayas, "Dewi") fails e
+      and e.message == "Dewi doesn't collect their bag at this parcel's airport."
+    expect party.plan() == "Carpet Budi, Dates Agus, Mats Dewi, Toys Dewi"
+  })
+}
+
+test "case 7: only a leader changes the plan" {
+  play(() => {
+    party = planned_party()
+    for call in [
+      Server.planning.choose(seen_by(party.siti, party.toys), party.id("Dewi")),
+      Server.planning.take_out(party.carpet),
+      Server.planning.clear(),
+    ] {
+      expect party.siti.send(call) fails e and e.kind is :forbidden
+    }
+
+    expect party.plan() == first_plan
+  })
+}
+
+test "a leader takes a parcel out, or clears the plan, and choosing twice changes nothing" {
+  play(() => {
+    party = planned_party()
+    party.choose(party.carpet, "Budi")
+    expect party.plan() == first_plan
+    party.hasan.send(Server.planning.take_out(party.carpet))
+    expect party.plan() == "Dates Agus, Mats Dewi, Toys Budi"
+    party.hasan.send(Server.planning.clear())
+    expect party.plan() == ""
+  })
+}
+
+test "the kilos left are on the parcel's tightest flight, after accepted and planned parcels" {
+  play(() => {
+    party = new_party()
+    place(party.nur, party.mats, (party.budi, party.id("Budi")))
+    party.choose(party.abayas, "Budi")
+    expect party.choose(party.dates, "Budi") fails e and e.message == has_only("Budi", "3.0")
+    expect party.choose(party.carpet, "Budi") fails e and e.message == has_only("Budi", "3.0")
+    set_trip(party.budi, budis_flights(30))
+    expect party.choose(party.carpet, "Budi") fails e and e.message == has_only("Budi", "4.0")
+    party.choose(party.dates, "Budi")
+  })
+}
+
+test "any other choice that breaks a condition is refused with its reason" {
+  play(() => {
+    party = new_party()
+    set_trip(party.siti, to_jakarta(10))
+    set_trip(party.hasan, Trip { ..to_jakarta(10), is_offering: false })
+    set_trip(party.budi, Trip { ..budis_flights(), leaves_at: hour(10) })
+    party.agus.send(Server.asking.decline(party.dates))
+    party.hasan.send(Server.people.set_disabled(party.id("Dewi"), true))
+    wait_until(10, "10:00")
+    for (name, reason) in [
+      ("Siti", "Siti can't carry their own parcel."),
+      ("Nur", "Nur hasn't entered a trip."),
+      ("Hasan", "Hasan isn't offering their spare kilos."),
+      ("Budi", "Budi has already set off."),
+      ("Agus", "Agus has said no to this parcel."),
+      ("Dewi", "Dewi is no longer in the group."),
+    ] {
+      expect party.choose(party.dates, name) fails e and e.message == reason
+    }
+
+    expect party.plan() == ""
+  })
+}
+
+test "a parcel isn't planned once it's accepted, or from a screen that's out of date" {
+  play(() => {
+    party = new_party()
+    late = Server.planning.choose(seen_by(party.hasan, party.toys), party.id("Dewi"))
+    edit_parcel(party.nur, party.toys, it => it.goods.weight = 8)
+    expect party.hasan.send(late) fails e and e.message.contains("has changed since you saw it")
+    place(party.nur, party.mats, (party.budi, party.id("Budi")))
+    expect party.choose(party.mats, "Dewi") fails e
+      and e.message == "This parcel already has a carrier."
+    expect party.plan() == ""
+  })
+}
