@@ -8,6 +8,7 @@ import ./bag { Stop }
 import ./companions { Companion, companion }
 import ./matching { Obstacle, is_match, is_waiting }
 import ./parcel { Parcel, Standing }
+import ./plan
 import ./roles { Role }
 import ./state { State }
 
@@ -143,9 +144,10 @@ export mutation offer(user: User, now: Now, edit db: State, id: Text) {
   if db.standings.get((id, me.id)) is not some(:asked) { db.standings.put((id, me.id), :offered) }
 }
 
-// Turns down a request, or takes back an offer.
+// Turns down a request or a planned parcel, or takes back an offer.
 export mutation decline(user: User, now: Now, edit db: State, id: Text) {
   me = access.viewer(user)
   _ = access.parcel_to(db, me, id, :carry, now)
+  if plan.saved_for(db, me.id).has(id) { plan.take_out(edit db, id) }
   db.standings.put((id, me.id), :declined)
 }

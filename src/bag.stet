@@ -84,6 +84,21 @@ pub fn Bag.room_beside(self, others: Map<Text, Cargo>, destination: Airport) -> 
   max(room, 0)
 }
 
+// Whether all of these parcels could be accepted too.
+pub fn Bag.has_room_for_all(self, others: Map<Text, Cargo>) -> Bool {
+  var flights = 0
+  for _, parcel in others {
+    last = @trip.last_leg_to(parcel.destination) else return false
+    flights = max(flights, last + 1)
+  }
+
+  for leg in 0..flights {
+    if @spare_beside(others, leg) < 0 { return false }
+  }
+
+  true
+}
+
 fn Bag.spare_beside(self, others: Map<Text, Cargo>, leg: Int) -> Kilos {
   @spare_on(leg) - carried_on(@trip, others, leg)
 }

@@ -6,6 +6,7 @@ import ./alerts
 import ./matching
 import ./parcel { Parcel, Pickup }
 import ./parcels { Posting, Version }
+import ./plan
 import ./roles { Role }
 import ./rules
 import ./state { State }
@@ -64,7 +65,10 @@ export mutation accept(
 
   db.cancellations.remove((me.id, id))
   db.cancellations.remove((saved.sender_id, id))
-  db.bags.put(me.id, own.with_parcel(id, saved.cargo()))
+  packed = own.with_parcel(id, saved.cargo())
+  plan.take_out(edit db, id)
+  plan.refit(edit db, me.id, packed)
+  db.bags.put(me.id, packed)
   saved.give_to(me.id)
   db.parcels.put(id, saved)
 }

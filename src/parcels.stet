@@ -12,6 +12,7 @@ import ./bag { Stop }
 import ./companions { Companion, companion }
 import ./matching
 import ./parcel { Hidden, Parcel, Pickup, Stage, Title }
+import ./plan
 import ./rules
 import ./state { State }
 
@@ -165,6 +166,7 @@ export mutation update(
     alerts.report_cancellation(edit db, me, id, saved, :repacked)
     db.unpack(id, saved)
     clear_answers(edit db, id)
+    plan.take_out(edit db, id)
     saved.move_to(:unplaced)
   }
 
@@ -197,6 +199,7 @@ export mutation withdraw(user: User, now: Now, edit db: State, seen: Seen<Versio
 
   id = seen.value.id
   _ = decided_on(db, access.viewer(user), seen, :withdraw, now)
+  plan.take_out(edit db, id)
   db.parcels.remove(id)
   db.pickups.remove(id)
   _ = db.standings.remove_range(:under(id))

@@ -11,6 +11,7 @@ import server/password_reset
 import ./account
 import ./account { UserName }
 import ./account_mail
+import ./plan
 import ./roles
 import ./roles { Role }
 import ./state { database, State }
@@ -105,6 +106,7 @@ export mutation set_disabled(
 ) {
   if is_disabled {
     members.disable(edit tx, id, members.as_staff(staff), database)
+    plan.leave_out(edit db, id)
     db.disabled.put(id, tx.now)
   } else {
     members.enable(edit tx, id, members.as_staff(staff), database)

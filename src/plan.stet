@@ -62,3 +62,25 @@ pub fn take_out(edit db: State, id: Str) {
   cargo.swap_remove(id)
   db.plans.put(carrier_id, Plan { cargo })
 }
+
+// ## When things change
+
+// Once a bag has changed, this keeps each of its planned parcels that still fits, heaviest first.
+pub fn refit(edit db: State, carrier_id: Str, bag: Bag) {
+  planned = saved_for(db, carrier_id)
+  if bag.has_room_for_all(planned) { return }
+
+  var cargo = Map<Text, Cargo>()
+  for id in planned.keys().sorted().sorted_by(it => -(planned.get(it) else never).weight.units) {
+    parcel = planned.get(id) else never
+    if parcel.weight <= bag.room_beside(cargo, parcel.destination) { cargo[id] = parcel }
+  }
+
+  db.plans.put(carrier_id, Plan { cargo })
+}
+
+// Takes out all that's planned for this person, and all that they're sending.
+pub fn leave_out(edit db: State, person_id: Str) {
+  db.plans.remove(person_id)
+  for id in db.parcels.all_with_key(it => it.sender, person_id).keys() { take_out(edit db, id) }
+}

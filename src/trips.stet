@@ -9,6 +9,7 @@ import ../share/trip { Flight, Trip }
 import ./access
 import ./bag
 import ./bag { Bag, Cargo, Misfit, Stop }
+import ./plan
 import ./reschedules
 import ./state { State }
 
@@ -112,7 +113,12 @@ export mutation save(user: User, now: Now, edit db: State, change: Edit<Trip?>) 
   cargo = access.own_bag(db, me)?.cargo else Map()
   if bag.misfit(entered, cargo) is some(misfit) { fail refusal_for(misfit, entered, cargo) }
   if access.own_bag(db, me) is some(was) { reschedules.report(edit db, was, entered) }
-  db.bags.put(me.id, Bag { trip: entered, cargo })
+
+  // What left the plan when they departed doesn't come back with a later departure.
+  if not entered.is_offering or saved?.has_left(now) == true { db.plans.remove(me.id) }
+  repacked = Bag { trip: entered, cargo }
+  plan.refit(edit db, me.id, repacked)
+  db.bags.put(me.id, repacked)
   entered
 }
 

@@ -1,0 +1,159 @@
+// What becomes of the plan when things change. planning.tests has the group that these start from.
+import tasks
+import server/scenarios { kill, start }
+import ../share/airports { Airport }
+import ../share/trip { Trip }
+import ./carrying { accepting, place, room_to }
+import ./journey { hour, wait_until }
+import ./main { play }
+import ./parcels { edit_parcel, post_gifts, seen_by }
+import ./planning { Party, budis_flights, first_plan, new_party, planned_party, to_jakarta }
+import ./trips { set_trip }
+import ./alerts
+import ./asking
+import ./people
+import ./reschedules
+
+with scenarios
+
+fn alert_count(party: Party) -> Int {
+  [party.hasan, party.siti, party.nur, party.budi, party.agus, party.dewi].sum(person => {
+    person.send(Server.alerts.mine()).size + person.send(Server.reschedules.mine()).size
+  })
+}
+
+test "case 4: an acceptance that isn't in the plan pushes out what no longer fits" {
+  play(() => {
+    party = planned_party()
+    place(party.nur, party.abayas, (party.budi, party.id("Budi")))
+    expect party.plan() == "Dates Agus, Mats Dewi, Toys Budi" and alert_count(party) == 0
+  })
+}
+
+test "case 5: a lower limit keeps the heaviest, and raising it again brings nothing back" {
+  play(() => {
+    party = planned_party()
+    set_trip(party.budi, budis_flights(22))
+    expect party.budi.send(Server.trips.mine()) == budis_flights(22)
+    expect party.plan() == "Carpet Budi, Dates Agus, Mats Dewi"
+    set_trip(party.budi, budis_flights(23))
+    expect party.plan() == "Carpet Budi, Dates Agus, Mats Dewi" and alert_count(party) == 0
+  })
+}
+
+test "case 8: a new weight, a disabled carrier and a departure each take a parcel out for good" {
+  play(() => {
+    party = planned_party()
+    edit_parcel(party.nur, party.mats, it => it.title = "Rugs")
+    expect party.plan() == "Carpet Budi, Dates Agus, Rugs Dewi, Toys Budi"
+    edit_parcel(party.nur, party.mats, it => it.goods.weight = 3.9)
+    expect party.plan() == "Carpet Budi, Dates Agus, Toys Budi"
+
+    for is_disabled in [true, false] {
+      party.hasan.send(Server.people.set_disabled(party.id("Agus"), is_disabled))
+    }
+
+    wait_until(10, "13:59")
+    expect party.plan() == "Carpet Budi, Toys Budi"
+    wait_until(10, "14:00")
+    expect party.plan() == ""
+    set_trip(party.budi, Trip { ..budis_flights(), leaves_at: hour(22) })
+    expect party.plan() == ""
+  })
+}
+
+test "each change to a parcel takes just that parcel out, even once it's undone" {
+  play(() => {
+    party = planned_party()
+    Party { nur, dewi, toys, .. } = party
+    match each(0..5) {
+      0 => nur.send(Server.parcels.withdraw(seen_by(nur, toys)))
+      1 => edit_parcel(nur, toys, it => it.goods.contents[0].quantity = 4)
+      2 => for airport in [Airport.upg, :cgk] {
+        edit_parcel(nur, toys, it => it.goods.destination = airport)
+      }
+      3 => {
+        place(nur, toys, (dewi, party.id("Dewi")))
+        dewi.send(Server.carrying.release(seen_by(dewi, toys)))
+      }
+      else => {
+        party.budi.send(Server.asking.decline(toys))
+        nur.send(Server.asking.ask(toys, party.id("Budi")))
+      }
+    }
+
+    expect party.plan() == "Carpet Budi, Dates Agus, Mats Dewi"
+  })
+}
+
+test "a disabled sender's parcels don't come back with them" {
+  play(() => {
+    party = planned_party()
+    for is_disabled in [true, false] {
+      party.hasan.send(Server.people.set_disabled(party.id("Siti"), is_disabled))
+    }
+
+    expect party.plan() == "Mats Dewi, Toys Budi"
+  })
+}
+
+test "a carrier who stops offering, or collecting their bag somewhere, loses those parcels" {
+  play(() => {
+    party = planned_party()
+    var checked_through = budis_flights()
+    checked_through.flights[0].collects_bag = false
+    (entered, left) = each(
+      (Trip { ..budis_flights(), is_offering: false }, "Dates Agus, Mats Dewi"),
+      (checked_through, "Carpet Budi, Dates Agus, Mats Dewi"),
+      (to_jakarta(14, 23), "Dates Agus, Mats Dewi, Toys Budi"),
+    )
+    set_trip(party.budi, entered)
+    set_trip(party.budi, budis_flights())
+    expect party.plan() == left
+  })
+}
+
+test "a lighter parcel is kept after a heavier one goes, and of two alike the older is" {
+  play(() => {
+    party = new_party()
+    caps = post_gifts(party.siti, "Caps", 3, :cgk)
+    set_trip(party.dewi, to_jakarta(10))
+    for id in [caps, party.toys, party.mats, party.dates] { party.choose(id, "Dewi") }
+    set_trip(party.dewi, to_jakarta(22))
+    expect party.plan() == "Dates Dewi, Toys Dewi"
+  })
+}
+
+test "the plan outlasts someone else's no, a request, a delay and a restart" {
+  play(() => {
+    party = planned_party()
+    party.dewi.send(Server.asking.decline(party.toys))
+    party.agus.send(Server.asking.offer(party.toys))
+    party.nur.send(Server.asking.ask(party.toys, party.id("Budi")))
+    party.nur.send(Server.asking.stop_asking(party.toys, party.id("Budi")))
+    edit_parcel(party.nur, party.toys, it => it.pickup.name = "Pak Umar")
+    set_trip(party.budi, Trip { ..budis_flights(), leaves_at: hour(22) })
+    kill()
+    start([])
+    expect party.plan() == first_plan and room_to(party.budi, :cgk) == 9
+  })
+}
+
+test "two choices and an acceptance at once never overfill a bag" {
+  play(() => {
+    party = new_party()
+    dewi_id = party.id("Dewi")
+    party.nur.send(Server.asking.ask(party.toys, dewi_id))
+    calls = [
+      (party.hasan, Server.planning.choose(seen_by(party.hasan, party.dates), dewi_id)),
+      (party.hasan, Server.planning.choose(seen_by(party.hasan, party.mats), dewi_id)),
+      (party.dewi, accepting(party.dewi, party.toys)),
+    ]
+
+    simulate(only: [], () => {
+      _ = tasks.map_index(3, i => calls[i].0.post_call(calls[i].1))
+      expect room_to(party.dewi, :cgk) == 5.5
+      expect party.plan() is "Dates Dewi" | "Mats Dewi"
+    })
+  })
+}
