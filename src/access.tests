@@ -14,6 +14,7 @@ import ./parcels { Details, post_gifts, seen_by }
 import ./people { invited }
 import ./samples { march, to_makassar }
 import ./trips { set_trip }
+import ./planning
 import ./reschedules
 
 // This fails if a user can see or change what's another's, or use what's only for leaders. It finds
@@ -96,12 +97,13 @@ fn set_up_users(name: Str) -> Customer {
   own_trip.flights[0].number = name
   set_trip(user, own_trip)
   carrier = traveler("carrier-{name}", to_makassar(5))
-  pass_parcels(name, user, carrier)
+  asked = pass_parcels(name, user, carrier)
+  plan_parcel(clerk, asked, carrier.1)
   courier = deliver_parcel(name, user)
   Customer {
     people: [user, carrier.0, courier],
     staff: [copy admin, copy clerk],  // They may see every user's data.
-    staff_only: ["/_calls/people/*", "/_calls/overview/*"],
+    staff_only: ["/_calls/people/*", "/_calls/overview/*", "/_calls/planning/*"],
     refused: [
       (signed_out, "/_calls/account/my_name"),
       (clerk, only_for_admins),
@@ -112,8 +114,8 @@ fn set_up_users(name: Str) -> Customer {
 }
 
 // Uses each route that needs two people. It leaves a parcel accepted, with an alert about new
-// dates, and another asked for.
-fn pass_parcels(name: Str, sender: TestClient, carrier: (TestClient, Text)) {
+// dates, and another asked for, whose id it returns.
+fn pass_parcels(name: Str, sender: TestClient, carrier: (TestClient, Text)) -> Text {
   [returned, kept, asked] =
     ["dates", "mats", "caps"].map(it => post_gifts(sender, "{name}'s {it}", 1, :upg)) else never
   carrier.0.send(Server.asking.offer(asked))
@@ -125,6 +127,15 @@ fn pass_parcels(name: Str, sender: TestClient, carrier: (TestClient, Text)) {
   set_trip(carrier.0, Trip { ..to_makassar(5), leaves_on: march(3) })
   sender.send(Server.reschedules.dismiss(kept, sender.send(Server.reschedules.mine())[0].number))
   set_trip(carrier.0, to_makassar(5))
+  asked
+}
+
+// Uses each route that changes the plan, and leaves this parcel in it.
+fn plan_parcel(leader: TestClient, id: Str, carrier_id: Str) {
+  leader.send(Server.planning.clear())
+  leader.send(Server.planning.fill())
+  leader.send(Server.planning.take_out(id))
+  leader.send(Server.planning.choose(seen_by(leader, id), carrier_id))
 }
 
 // Returns its carrier.

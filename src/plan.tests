@@ -38,6 +38,8 @@ test "case 5: a lower limit keeps the heaviest, and raising it again brings noth
     expect party.plan() == "Carpet Budi, Dates Agus, Mats Dewi"
     set_trip(party.budi, budis_flights(23))
     expect party.plan() == "Carpet Budi, Dates Agus, Mats Dewi" and alert_count(party) == 0
+    party.fill()
+    expect party.plan() == first_plan
   })
 }
 

@@ -1,11 +1,67 @@
 // What a leader does to the plan.
 import calls { CallError, Seen }
 import server/backend { Now, User }
+import ../share/kilos { Kilos }
 import ./access
 import ./account
+import ./bag { Bag }
+import ./parcel { Parcel }
 import ./parcels { Version }
 import ./plan { Objection }
 import ./state { State }
+
+// Gives a planned carrier to each waiting parcel that has none. Companions who are already in touch
+// about a parcel get their turn first, so that the plan undoes as little as it can.
+export mutation fill(user: User, now: Now, edit db: State) {
+  me = access.planner(user)
+  bags = access.all_bags(db, me)
+  waiting = access.all_parcels(db, me).filter((_, saved) => saved.status is :unplaced)
+  plan_each(edit db, waiting, bags, :asked_or_offered, now)
+  plan_each(edit db, waiting, bags, :anyone, now)
+}
+
+type Among = asked_or_offered | anyone
+
+// The heaviest go first. The sort is stable, so of two alike it's the older.
+fn plan_each(
+  edit db: State,
+  waiting: Map<Text, Parcel>,
+  bags: Map<Text, Bag>,
+  among: Among,
+  now: Moment,
+) {
+  for id in waiting.keys().sorted_by(it => -(waiting.get(it) else never).goods.weight.units) {
+    if plan.carrier_of(db, id, now) is not none { continue }
+    saved = waiting.get(id) else never
+    if tightest_fit(db, id, saved, bags, among, now) is some(carrier_id) {
+      plan.assign(edit db, id, saved, carrier_id)
+    }
+  }
+}
+
+// Whoever could take the parcel and has the least room left. A tie goes to the first of the bags.
+fn tightest_fit(
+  db: State,
+  id: Str,
+  saved: Parcel,
+  bags: Map<Text, Bag>,
+  among: Among,
+  now: Moment,
+) -> Text? {
+  var best: Text? = none, least: Kilos = 0
+  for owner_id, bag in bags {
+    if among is :asked_or_offered
+        and db.standings.get((id, owner_id)) is not some(:asked | :offered) {
+      continue
+    }
+
+    if plan.objection(db, id, saved, owner_id, bag, now) is not none { continue }
+    left = plan.room_left(db, id, saved, owner_id, bag)
+    if best is none or left < least { (best, least) = (owner_id, left) }
+  }
+
+  best
+}
 
 // Gives one parcel a planned carrier, or a different one.
 export mutation choose(

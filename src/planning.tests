@@ -3,7 +3,7 @@ import server/scenarios { TestClient, wait }
 import ../share/kilos { BagKilos }
 import ../share/trip { Flight, Trip }
 import ./asking { traveler }
-import ./carrying { place }
+import ./carrying { place, room_to }
 import ./journey { hour, june, wait_until }
 import ./main { play }
 import ./parcels { edit_parcel, post_gifts, seen_by }
@@ -71,16 +71,15 @@ pub fn new_party() -> Party {
 // It has the plan of case 1.
 pub fn planned_party() -> Party {
   party = new_party()
-  party.choose(party.carpet, "Budi")
-  party.choose(party.dates, "Agus")
-  party.choose(party.mats, "Dewi")
-  party.choose(party.toys, "Budi")
+  party.fill()
   party
 }
 
 pub const first_plan = "Carpet Budi, Dates Agus, Mats Dewi, Toys Budi"
 
 pub fn Party.id(self, name: Str) -> Text { id_of(@hasan, name) }
+
+pub fn Party.fill(self) { @hasan.send(Server.planning.fill()) }
 
 pub fn Party.choose(self, id: Str, name: Str) {
   @hasan.send(Server.planning.choose(seen_by(@hasan, id), @id(name)))
@@ -94,6 +93,72 @@ pub fn Party.plan(self) -> Text {
 
 fn has_only(name: Str, left: Str) -> Text {
   "{name} has {left} kg left as far as there, after accepted and planned parcels."
+}
+
+test "case 1: each parcel goes to the tightest bag, and planning again changes nothing" {
+  play(() => {
+    party = planned_party()
+    expect party.plan() == first_plan and room_to(party.budi, :cgk) == 9
+    party.fill()
+    expect party.plan() == first_plan
+  })
+}
+
+test "case 2: those who have been asked or have offered come first" {
+  play(() => {
+    party = new_party()
+    party.nur.send(Server.asking.ask(party.mats, party.id("Agus")))
+    party.dewi.send(Server.asking.offer(party.toys))
+    party.fill()
+    expect party.plan() == "Carpet Budi, Dates Dewi, Mats Agus, Toys Dewi"
+  })
+}
+
+test "case 6: after a no, the other parcels keep their carriers until the plan is cleared" {
+  play(() => {
+    party = planned_party()
+    party.agus.send(Server.asking.decline(party.dates))
+    expect party.plan() == "Carpet Budi, Mats Dewi, Toys Budi"
+    party.fill()
+    expect party.plan() == "Carpet Budi, Mats Dewi, Toys Budi"
+    party.hasan.send(Server.planning.clear())
+    party.fill()
+    expect party.plan() == "Carpet Budi, Dates Dewi, Mats Agus, Toys Budi"
+  })
+}
+
+test "ties go to the older parcel, and to the companion whose id sorts first" {
+  play(() => {
+    party = new_party()
+    _ = post_gifts(party.nur, "Caps", 5, :cgk)
+    set_trip(party.dewi, to_jakarta(25))
+    [first, second] = ["Agus", "Dewi"].sorted_by(name => party.id(name)) else never
+    party.fill()
+    expect party.plan() == "Carpet Budi, Dates {first}, Toys Budi, Caps {second}"
+  })
+}
+
+test "planning passes over a sender's own bag, and anyone who is disabled or isn't offering" {
+  play(() => {
+    party = new_party()
+    set_trip(party.siti, to_jakarta(25))
+    set_trip(party.budi, Trip { ..budis_flights(), is_offering: false })
+    party.hasan.send(Server.people.set_disabled(party.id("Agus"), true))
+    party.fill()
+    expect party.plan() == "Dates Dewi, Mats Siti, Toys Dewi"
+  })
+}
+
+test "a parcel whose planned carrier has left is planned again, and a disabled sender's isn't" {
+  play(() => {
+    party = planned_party()
+    set_trip(party.hasan, Trip { ..to_jakarta(10), leaves_at: hour(22) })
+    party.hasan.send(Server.people.set_disabled(party.id("Siti"), true))
+    wait_until(10, "14:00")
+    party.fill()
+    party.hasan.send(Server.people.set_disabled(party.id("Siti"), false))
+    expect party.plan() == "Mats Hasan, Toys Hasan"
+  })
 }
 
 test "case 7: a leader moves a parcel, but not to someone who can't take it" {
@@ -111,6 +176,7 @@ test "case 7: only a leader changes the plan" {
   play(() => {
     party = planned_party()
     for call in [
+      Server.planning.fill(),
       Server.planning.choose(seen_by(party.siti, party.toys), party.id("Dewi")),
       Server.planning.take_out(party.carpet),
       Server.planning.clear(),
