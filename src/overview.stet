@@ -9,6 +9,7 @@ import ./bag { Bag }
 import ./matching { Obstacle, companion_bag, is_going, is_match, is_waiting }
 import ./parcel { Parcel, Standing }
 import ./parcels { Posting }
+import ./plan
 import ./roles { Role }
 import ./state { database, State }
 
@@ -18,6 +19,7 @@ pub type Holdup =
   | nobody_going
   | no_room
   | all_declined
+  | room_planned
   | nobody_asked
   | awaiting_inspection
 
@@ -50,8 +52,12 @@ export query placement(user: User, now: Now, db: State) -> Placement {
 
     posting = parcels.posting(db, me, id, saved, now)
     if saved.status is :unplaced {
-      (holdup, fits) = diagnose(db, bags, id, saved, now)
+      (furthest, fits) = diagnose(db, bags, id, saved, now)
       planned = access.planned_carrier(db, me, id, now).map(it => account.name_of(db, it))
+      is_crowded_out = planned is none
+        and furthest is :nobody_asked | :awaiting_inspection
+        and not plan.has_room_anywhere(db, id, saved, bags, now)
+      holdup = if is_crowded_out { Holdup.room_planned } else { furthest }
       found.unplaced.push(Unplaced { posting, holdup, fits, planned })
     } else if posting.is_carrier_disabled {
       found.unplaced.push(Unplaced { posting, holdup: :carrier_disabled, fits: 0 })
@@ -63,7 +69,7 @@ export query placement(user: User, now: Now, db: State) -> Placement {
   found
 }
 
-// The holdup is as far as the parcel has got with any companion.
+// The holdup is as far as the parcel has got with any companion, leaving the plan aside.
 fn diagnose(db: State, bags: Map<Text, Bag>, id: Str, saved: Parcel, now: Moment) -> (Holdup, Int) {
   proved require every person_id: Text {
     identical(
@@ -173,8 +179,9 @@ spec fn rank(holdup: Holdup) -> Int {
     :nobody_going => 1
     :no_room => 2
     :all_declined => 3
-    :nobody_asked => 4
-    :awaiting_inspection => 5
+    :room_planned => 4
+    :nobody_asked => 5
+    :awaiting_inspection => 6
   }
 }
 

@@ -2,10 +2,12 @@ import test_tabs { BrowserTab, css }
 import server/scenarios { TestClient, anonymous, wait }
 import ./account { joined, signed_in }
 import ./asking
+import ./carrying { place }
 import ./group { Group, sample_group }
 import ./main { play }
 import ./parcels { edit_parcel, post_gifts, shown_to }
 import ./people { id_of, pilgrim }
+import ./planning { first_plan, new_party, planned_party }
 import ./samples { to_makassar }
 import ./trips { set_trip }
 import ./board
@@ -19,7 +21,7 @@ fn column(tab: BrowserTab, number: Int) -> List<Text> {
 test "the leader sees what's unplaced and why, what's placed, and each bag" with test_tabs {
   play(() => {
     tab = sample_group().hasan.open_tab("/overview")
-    expect tab.texts(css(".stats dd"))
+    expect tab.texts(css("main > .stats dd"))
       == ["14 kg", "4 parcels", "9.5 kg", "2 parcels", "2", "of 7 pilgrims", "2", "of 7 pilgrims"]
     expect column(tab, 1) == ["Abayas", "Carpet", "Chocolates", "Gifts for Mother"]
     expect column(tab, 4) == ["1.5 kg", "8 kg", "2.5 kg", "2 kg"]
@@ -49,7 +51,7 @@ test "the leader sees what's unplaced and why, what's placed, and each bag" with
 test "a new group's overview is empty" with test_tabs {
   play(() => {
     tab = signed_in("admin").open_tab("/overview")
-    expect tab.texts(css(".stats dd"))[..2] == ["0 kg", "0 parcels"]
+    expect tab.texts(css("main > .stats dd"))[..2] == ["0 kg", "0 parcels"]
     expect tab.is_visible("No parcel is waiting for a carrier.")
   })
 }
@@ -132,6 +134,59 @@ test "a bag at its limit isn't over, and a newcomer isn't counted yet" with test
     set_trip(pilgrim("Siti"), to_makassar(20))
     _ = joined("Stranger")
     tab = signed_in("admin").open_tab("/overview")
-    expect tab.texts(css(".stats dd"))[4..] == ["0", "of 2 pilgrims", "1", "of 2 pilgrims"]
+    expect tab.texts(css("main > .stats dd"))[4..] == ["0", "of 2 pilgrims", "1", "of 2 pilgrims"]
+  })
+}
+
+test "a leader plans with one button, sees the result, and clears it after confirming"
+    with test_tabs {
+  play(() => {
+    party = new_party()
+    tab = party.hasan.open_tab("/overview")
+    expect tab.texts(css(".plan dd")) == ["0 kg", "0 parcels", "20 kg", "5 parcels"]
+    tab.click("Plan the parcels")
+    expect tab.texts(css(".plan dd")) == ["18 kg", "4 parcels", "2 kg", "1 parcel"]
+    expect column(tab, 1) == ["Abayas", "Carpet", "Dates", "Mats", "Toys"]
+    expect column(tab, 5) == ["1", "1", "3", "3", "3"]
+    expect column(tab, 6)[..2] == ["Room is planned for other parcels", "Sender needs to ask"]
+    expect column(tab, 7) == ["", "Budi", "Agus", "Dewi", "Budi"]
+
+    tab.click("Clear the plan")
+    tab.click("Keep it")
+    expect party.plan() == first_plan
+    tab.click("Clear the plan")
+    tab.click("Yes, clear it")
+    expect tab.texts(css(".plan dd")) == ["0 kg", "0 parcels", "20 kg", "5 parcels"]
+  })
+}
+
+test "the plan is only the reason when it's all that keeps a parcel from a planned carrier" {
+  play(() => {
+    party = planned_party()
+    (hasan, budi_id) = (party.hasan, party.id("Budi"))
+    party.nur.send(Server.asking.ask(party.abayas, budi_id))
+    expect holdup_of(hasan, "Abayas") is some(:room_planned)
+    party.budi.send(Server.asking.decline(party.abayas))
+    expect holdup_of(hasan, "Abayas") is some(:all_declined)
+
+    // Agus has room for Dates, but has said no.
+    party.agus.send(Server.asking.decline(party.dates))
+    expect holdup_of(hasan, "Dates") is some(:room_planned)
+    hasan.send(Server.planning.take_out(party.mats))
+    expect holdup_of(hasan, "Dates") is some(:nobody_asked)
+
+    place(party.nur, party.abayas, (party.budi, budi_id))
+    expect holdup_of(hasan, "Carpet") is some(:no_room)
+  })
+}
+
+test "a parcel whose carrier is disabled isn't in the plan's totals" with test_tabs {
+  play(() => {
+    party = planned_party()
+    place(party.siti, party.dates, (party.agus, party.id("Agus")))
+    party.hasan.send(Server.people.set_disabled(party.id("Agus"), true))
+    tab = party.hasan.open_tab("/overview")
+    expect tab.texts(css("main > .stats dd"))[..2] == ["20 kg", "5 parcels"]
+    expect tab.texts(css(".plan dd")) == ["13 kg", "3 parcels", "2 kg", "1 parcel"]
   })
 }

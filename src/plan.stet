@@ -48,6 +48,10 @@ pub fn objection(
   if saved.goods.weight > left { :no_room(left) } else { none }
 }
 
+pub fn has_room_anywhere(db: State, id: Str, saved: Parcel, bags: Map<Text, Bag>, now: Moment) -> Bool {
+  bags.any((owner_id, bag) => objection(db, id, saved, owner_id, bag, now) is none)
+}
+
 // Plans the parcel for this carrier, in place of any other.
 pub fn assign(edit db: State, id: Str, saved: Parcel, carrier_id: Str) {
   take_out(edit db, id)

@@ -405,5 +405,16 @@
   "text: {name} isn't offering their spare kilos.": "{name} tidak menawarkan sisa bagasinya.",
   "text: {name} doesn't collect their bag at this parcel's airport.": "{name} tidak mengambil koper di bandara tujuan titipan ini.",
   "text: {name} has said no to this parcel.": "{name} sudah menolak titipan ini.",
-  "text: {name} has {left} kg left as far as there, after accepted and planned parcels.": "Sisa bagasi {name} sampai ke sana tinggal {left} kg, setelah titipan yang disetujui dan direncanakan."
+  "text: {name} has {left} kg left as far as there, after accepted and planned parcels.": "Sisa bagasi {name} sampai ke sana tinggal {left} kg, setelah titipan yang disetujui dan direncanakan.",
+  "text: Planned carrier": "Rencana pembawa",
+  "text: Room is planned for other parcels": "Sisa bagasi direncanakan untuk titipan lain",
+  "text: Clear the whole plan?": "Hapus seluruh rencana?",
+  "text: No parcel will have a planned carrier. Requests and acceptances stay.": "Tidak ada lagi titipan yang punya rencana pembawa. Permintaan dan persetujuan tetap berlaku.",
+  "text: Yes, clear it": "Ya, hapus",
+  "text: The plan": "Rencana",
+  "text: Plan the parcels": "Rencanakan titipan",
+  "text: Clear the plan": "Hapus rencana",
+  "text: The plan is advice, so senders still ask and carriers still inspect. Open a parcel to change its planned carrier.": "Rencana ini hanya saran, jadi penitip tetap meminta dan pembawa tetap memeriksa. Buka titipan untuk mengganti rencana pembawanya.",
+  "text: With a planned carrier": "Ada rencana pembawa",
+  "text: Without a planned carrier": "Tanpa rencana pembawa"
 }

@@ -1,8 +1,10 @@
 // The leader's screen. For anyone else its queries are refused, and they get the error page.
 import messages { translate }
+import widgets/dialog
 import widgets/tabs
-import ../../src/overview
+import ../../src/overview { Unplaced }
 import ../../src/parcels { Posting }
+import ../../src/planning
 import ./layout { Shell }
 import ./overview_tables { PlacedTable, TravelerTable, UnplacedTable }
 import ./words { kg }
@@ -39,6 +41,7 @@ view OverviewScreen(edit show: Tab = :unplaced) at "/overview" in Shell {
       out_of={@travelers.size}
     />
   </dl>
+  <PlanSummary waiting={@placement.unplaced.filter(it => it.holdup is not :carrier_disabled)}/>
   <tabs.Tabs
     id="lists"
     aria-label={translate("Overview")}
@@ -55,6 +58,44 @@ view OverviewScreen(edit show: Tab = :unplaced) at "/overview" in Shell {
       :bags => <TravelerTable rows={@travelers}/>
     }
   </tabs.Panel>
+}
+
+view PlanSummary(waiting: [Unplaced]) {
+  live planned = waiting.filter(it => it.planned is not none).map(it => it.posting)
+  live unplanned = waiting.filter(it => it.planned is none).map(it => it.posting)
+
+  fn confirm_clearing() -> Bool {
+    await dialog.confirm(
+      translate("Clear the whole plan?"),
+      detail: translate("No parcel will have a planned carrier. Requests and acceptances stay."),
+      accept: translate("Yes, clear it"),
+      decline: translate("Keep it"),
+      is_destructive: true,
+    )
+  }
+
+  <section class="stack plan">
+    <div class="row">
+      <h2>{translate("The plan")}</h2>
+      <button class="primary end" on.click={await Server.planning.fill()}>
+        {translate("Plan the parcels")}
+      </button>
+      if not @planned.is_empty() {
+        <button on.click={if await confirm_clearing() { await Server.planning.clear() }}>
+          {translate("Clear the plan")}
+        </button>
+      }
+    </div>
+    <p class="muted">
+      {translate(
+        "The plan is advice, so senders still ask and carriers still inspect. Open a parcel to change its planned carrier."
+      )}
+    </p>
+    <dl class="stats">
+      <Total label={translate("With a planned carrier")} postings={@planned}/>
+      <Total label={translate("Without a planned carrier")} postings={@unplanned}/>
+    </dl>
+  </section>
 }
 
 fn tab_name(tab: Tab) -> Text {

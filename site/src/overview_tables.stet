@@ -15,6 +15,7 @@ pub view UnplacedTable(rows: List<Unplaced>) {
     column("posting.goods.weight", translate("Weight")),
     column("fits", translate("Bags it fits")),
     column("holdup", translate("Why it's waiting")),
+    column("planned", translate("Planned carrier")),
   ]
   live table = data_table.table(rows, row => row.posting.id, @columns, default_sort: "holdup")
 
@@ -26,6 +27,7 @@ pub view UnplacedTable(rows: List<Unplaced>) {
     view cell(row, field) {
       match field {
         "fits" => "{row.fits}"
+        "planned" => "{row.planned else ""}"
         "holdup" => <HoldupBadge holdup={row.holdup}/>
         else => <PostingCell
           posting={row.posting}
@@ -42,6 +44,7 @@ view HoldupBadge(holdup: Holdup) {
     :nobody_going => <span class="badge danger">{translate("Nobody offers to go there")}</span>
     :no_room => <span class="badge danger">{translate("Too heavy for any bag")}</span>
     :all_declined => <span class="badge danger">{translate("Everyone with room said no")}</span>
+    :room_planned => <span class="badge danger">{translate("Room is planned for other parcels")}</span>
     :nobody_asked => <span class="badge warning">{translate("Sender needs to ask")}</span>
     :awaiting_inspection => <span class="badge">{translate("Waiting for inspection")}</span>
   }
