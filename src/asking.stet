@@ -12,13 +12,16 @@ import ./plan
 import ./roles { Role }
 import ./state { State }
 
-// A companion as a possible carrier of one parcel.
+// A companion as a possible carrier of one parcel. They're crowded out if they could take it, but
+// the room is planned for other parcels.
 pub data Candidate {
   key id: Text,
   companion: Companion,
   standing: Standing?,
   stop: Stop?,
   obstacle: Obstacle?,
+  is_planned: Bool,
+  is_crowded_out: Bool,
 }
 
 fn candidate(
@@ -30,12 +33,17 @@ fn candidate(
   now: Moment,
 ) -> Candidate {
   bag = access.bag_of(db, me, id)
+  obstacle = matching.obstacle(bag, saved.cargo(), now)
   Candidate {
     id,
     companion: companion(db, me, id),
     standing: db.standings.get((parcel_id, id)),
     stop: bag?.stop_at(saved.goods.destination),
-    obstacle: matching.obstacle(bag, saved.cargo(), now),
+    obstacle,
+    is_planned: access.planned_carrier(db, me, parcel_id, now) == id,
+    is_crowded_out: obstacle is none
+      and bag is some(roomy)
+      and saved.goods.weight > plan.room_left(db, parcel_id, saved, id, roomy),
   }
 }
 
@@ -66,7 +74,9 @@ export query candidates(user: User, now: Now, db: State, id: Text) -> List<Candi
     if next.obstacle is none or next.standing is some(:asked) { found.push(next) }
   }
 
-  found.sorted_by(it => (place_in_list(it.standing), it.stop?.room.units else 0))
+  found.sorted_by(
+    it => (place_in_list(it.is_planned, it.standing, it.is_crowded_out), it.stop?.room.units else 0)
+  )
 }
 
 spec fn is_searching(db: State, user: User, parcel: Parcel) -> Bool {
@@ -93,13 +103,14 @@ spec fn belongs(listed: Candidate, db: State, id: Str, parcel: Parcel, now: Mome
     and (listed.obstacle is none or listed.standing is some(:asked))
 }
 
-fn place_in_list(standing: Standing?) -> Int {
-  match standing {
-    some(:asked) => 0
-    some(:offered) => 1
-    none => 2
-    some(:declined) => 3
-  }
+table place_in_list(is_planned: Bool, standing: Standing?, is_crowded_out: Bool) -> Int {
+  true | _               | _     => 0
+  _    | some(:asked)    | _     => 1
+  _    | some(:offered)  | false => 2
+  _    | none            | false => 3
+  _    | some(:offered)  | true  => 4
+  _    | none            | true  => 5
+  _    | some(:declined) | _     => 6
 }
 
 export query myself(user: User, now: Now, db: State, id: Text) -> Candidate {

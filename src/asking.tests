@@ -5,6 +5,7 @@ import ./account { signed_in }
 import ./main { play }
 import ./parcels { post_gifts }
 import ./people { invited, pilgrim }
+import ./planning { planned_party, to_jakarta }
 import ./samples { flight, march, to_makassar, trip_by }
 import ./trips { set_trip }
 
@@ -121,5 +122,69 @@ test "a parcel names its sender apart from its city, and a no looks like a butto
     expect tab.count(css("button:not(.ghost)", text: "I can't take it")) == 1
     tab.click("Indonesia")
     expect tab.screen().contains("Titipan dari Siti · tujuan Makassar")
+  })
+}
+
+const crowded_out = "Room is planned for other parcels"
+
+test "case 4: the planned carrier comes first, and a bag that the plan fills is marked"
+    with test_tabs {
+  play(() => {
+    party = planned_party()
+    tab = party.nur.open_tab("/parcels/{party.toys}")
+    expect tab.texts(css(".candidates strong")) == ["Budi", "Dewi", "Agus"]
+    expect tab.texts(css(".candidates .badge")) == ["Planned carrier", crowded_out]
+    expect tab.texts(css(".candidates li:last-child .badge")) == [crowded_out]
+    expect tab.texts(css(".candidates button")) == ["Ask", "Ask", "Ask"]
+
+    tab.visit("/parcels/{party.abayas}")
+    expect tab.texts(css(".room")) == ["Room for 6 kg · lands Jun 12"]
+    tab.click("Ask Budi")
+    expect tab.texts(css(".candidates .badge")) == ["Asked to inspect it", crowded_out]
+  })
+}
+
+test "a bag that the plan fills comes just above the noes, unless its owner has been asked" {
+  play(() => {
+    party = planned_party()
+    (nur, toys) = (party.nur, party.toys)
+    traveler("Umar", to_jakarta(20)).0.send(Server.asking.decline(toys))
+    party.agus.send(Server.asking.offer(toys))
+    expect names_for(nur, toys) == ["Budi", "Dewi", "Agus", "Umar"]
+    nur.send(Server.asking.ask(toys, party.id("Agus")))
+    expect names_for(nur, toys) == ["Budi", "Agus", "Dewi", "Umar"]
+  })
+}
+
+test "a leader changes a parcel's planned carrier among its matches" with test_tabs {
+  play(() => {
+    party = planned_party()
+    tab = party.hasan.open_tab("/parcels/{party.toys}")
+    tab.click("Plan it for Dewi")
+    expect tab.texts(css(".candidates strong")) == ["Dewi", "Budi", "Agus"]
+
+    tab.visit("/parcels/{party.dates}")
+    tab.click("Plan it for Dewi")
+    expect tab.screen().contains("Dewi has 1.5 kg left as far as there")
+    expect party.plan() == "Carpet Budi, Dates Agus, Mats Dewi, Toys Dewi"
+    tab.click("Take out of the plan")
+    expect party.plan() == "Carpet Budi, Mats Dewi, Toys Dewi"
+
+    tab.click("Indonesia")
+    tab.click("Rencanakan untuk Dewi")
+    expect tab.screen().contains("Sisa bagasi Dewi sampai ke sana tinggal 1.5 kg")
+  })
+}
+
+test "only its planned carrier is told on a parcel's screen, where they can say no" with test_tabs {
+  play(() => {
+    party = planned_party()
+    (address, note) = ("/parcels/{party.toys}", "A leader has planned this parcel for you.")
+    other = party.dewi.open_tab(address)
+    expect not other.is_visible(note) and not other.screen().contains("Budi")
+    tab = party.budi.open_tab(address)
+    expect tab.is_visible(note)
+    tab.click("I can't take it")
+    expect not tab.is_visible(note) and party.plan() == "Carpet Budi, Dates Agus, Mats Dewi"
   })
 }

@@ -75,6 +75,7 @@
   "site/src/people_screen.Say.make: Make {role}": "Jadikan {role}",
   "site/src/trip_screen.Say.flight: Flight {number}": "Penerbangan {number}",
   "site/src/trip_screen.Say.leg: {flight} · Limit {weight} · lands {date}": "{flight} · Batas {weight} · tiba {date}",
+  "site/src/carrier_search.Say.plan_for: Plan it for {name}": "Rencanakan untuk {name}",
   "document: Spare Kilos Going Home": "Spare Kilos: titip oleh-oleh pulang",
   "text: Keep mine": "Pakai punya saya",
   "text: Use theirs": "Pakai yang terbaru",
@@ -416,5 +417,8 @@
   "text: Clear the plan": "Hapus rencana",
   "text: The plan is advice, so senders still ask and carriers still inspect. Open a parcel to change its planned carrier.": "Rencana ini hanya saran, jadi penitip tetap meminta dan pembawa tetap memeriksa. Buka titipan untuk mengganti rencana pembawanya.",
   "text: With a planned carrier": "Ada rencana pembawa",
-  "text: Without a planned carrier": "Tanpa rencana pembawa"
+  "text: Without a planned carrier": "Tanpa rencana pembawa",
+  "text: Plan it": "Rencanakan",
+  "text: Take out of the plan": "Keluarkan dari rencana",
+  "text: A leader has planned this parcel for you.": "Ketua rombongan merencanakan titipan ini untuk Anda."
 }

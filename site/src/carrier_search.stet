@@ -1,6 +1,7 @@
 // The companions who could take an unplaced parcel, for its sender or a leader.
 import messages { translate }
 import ../../src/asking { Candidate }
+import ../../src/planning
 import ./companion_line { CompanionLine }
 import ./words { day, kg }
 
@@ -8,6 +9,7 @@ table Say                        | text: Literal? {
   room(weight: Text, date: Text) | `Room for {weight} · lands {date}`
   ask(name: Text)                | `Ask {name}`
   stop_asking(name: Text)        | `Stop asking {name}`
+  plan_for(name: Text) | `Plan it for {name}`
   more(count: Int)               | `Show {count} more`
 }
 
@@ -15,7 +17,7 @@ Say is translated
 
 const first_shown = 6
 
-pub view CarrierSearch(parcel_id: Str, candidates: [Candidate], may_ask: Bool) {
+pub view CarrierSearch(parcel_id: Str, candidates: [Candidate], may_ask: Bool, may_plan: Bool, on.choose: Text) {
   var shows_all = false
 
   <section class="card stack candidates">
@@ -35,7 +37,13 @@ pub view CarrierSearch(parcel_id: Str, candidates: [Candidate], may_ask: Bool) {
     </p>
     <ul class="list">
       for i, candidate in candidates if @shows_all or i < first_shown {
-        <CandidateRow parcel_id={parcel_id} candidate={candidate} may_ask={may_ask}/>
+        <li>
+          <CandidateLine candidate={candidate}/>
+          if may_plan {
+            <PlanButton parcel_id={parcel_id} candidate={candidate} on.choose={await on.choose(candidate.id)}/>
+          }
+          if may_ask { <AskButton parcel_id={parcel_id} candidate={candidate}/> }
+        </li>
       }
     </ul>
     if not @shows_all and candidates.size > first_shown {
@@ -46,40 +54,56 @@ pub view CarrierSearch(parcel_id: Str, candidates: [Candidate], may_ask: Bool) {
   </section>
 }
 
-view CandidateRow(parcel_id: Str, candidate: Candidate, may_ask: Bool) {
+view CandidateLine(candidate: Candidate) {
+  <CompanionLine companion={candidate.companion}>
+    if candidate.stop is some(stop) {
+      <span class="room">{say(:room(kg(stop.room), day(stop.lands_on)))}</span>
+    }
+    if candidate.is_planned { <span class="badge primary">{translate("Planned carrier")}</span> }
+    match candidate.standing {
+      _ if candidate.obstacle is not none => <span class="badge danger">
+        {translate("Can't take it now")}
+      </span>
+      some(:asked) => <span class="badge warning">{translate("Asked to inspect it")}</span>
+      some(:offered) => <span class="badge success">{translate("Has offered")}</span>
+      some(:declined) => <span class="badge">{translate("Said no")}</span>
+      none => {}
+    }
+    if candidate.is_crowded_out {
+      <span class="badge">{translate("Room is planned for other parcels")}</span>
+    }
+  </CompanionLine>
+}
+
+view PlanButton(parcel_id: Str, candidate: Candidate, on.choose) {
+  if candidate.is_planned {
+    <button on.click={await Server.planning.take_out(parcel_id)}>
+      {translate("Take out of the plan")}
+    </button>
+  } else {
+    <button aria-label={say(:plan_for(candidate.companion.name))} on.click={await on.choose()}>
+      {translate("Plan it")}
+    </button>
+  }
+}
+
+view AskButton(parcel_id: Str, candidate: Candidate) {
   live name = candidate.companion.name
 
-  <li>
-    <CompanionLine companion={candidate.companion}>
-      if candidate.stop is some(stop) {
-        <span class="room">{say(:room(kg(stop.room), day(stop.lands_on)))}</span>
-      }
-      match candidate.standing {
-        _ if candidate.obstacle is not none => <span class="badge danger">
-          {translate("Can't take it now")}
-        </span>
-        some(:asked) => <span class="badge warning">{translate("Asked to inspect it")}</span>
-        some(:offered) => <span class="badge success">{translate("Has offered")}</span>
-        some(:declined) => <span class="badge">{translate("Said no")}</span>
-        none => {}
-      }
-    </CompanionLine>
-    if not may_ask { return }
-    if candidate.standing is some(:asked) {
-      <button
-        class="ghost"
-        aria-label={say(:stop_asking(@name))}
-        on.click={await Server.asking.stop_asking(parcel_id, candidate.id)}
-      >
-        {translate("Cancel")}
-      </button>
-    } else {
-      <button
-        aria-label={say(:ask(@name))}
-        on.click={await Server.asking.ask(parcel_id, candidate.id)}
-      >
-        {translate("Ask")}
-      </button>
-    }
-  </li>
+  if candidate.standing is some(:asked) {
+    <button
+      class="ghost"
+      aria-label={say(:stop_asking(@name))}
+      on.click={await Server.asking.stop_asking(parcel_id, candidate.id)}
+    >
+      {translate("Cancel")}
+    </button>
+  } else {
+    <button
+      aria-label={say(:ask(@name))}
+      on.click={await Server.asking.ask(parcel_id, candidate.id)}
+    >
+      {translate("Ask")}
+    </button>
+  }
 }

@@ -26,6 +26,7 @@ pub view CarryCard(posting: Posting, me: Candidate) {
     <h2>
       if @is_asked { {say(:asks(posting.sender))} } else { {translate("Could you carry this?")} }
     </h2>
+    if me.is_planned { <p>{translate("A leader has planned this parcel for you.")}</p> }
     if me.obstacle is some(obstacle) {
       <p>{explain(obstacle)}</p>
       if obstacle is :no_trip | :not_offering { <a href="/trip">{translate("Edit my trip")}</a> }
@@ -40,7 +41,7 @@ pub view CarryCard(posting: Posting, me: Candidate) {
         </button>
       }
     }
-    if me.standing is some(:asked | :offered) {
+    if me.is_planned or me.standing is some(:asked | :offered) {
       <button on.click={await Server.asking.decline(posting.id)}>
         {translate("I can't take it")}
       </button>

@@ -7,6 +7,7 @@ import ../../src/alerts
 import ../../src/asking
 import ../../src/carrying
 import ../../src/parcels { ParcelPage, Version }
+import ../../src/planning
 import ../../src/reschedules
 import ./alert_list { AlertList }
 import ./carrier_card { CarrierCard }
@@ -62,7 +63,7 @@ view ParcelScreen(id: Text) at "/parcels/{id}" in Shell {
         <CarryCard posting={@posting} me={@me}/>
       }
       if @page.actions.has(:see_candidates) {
-        <CarrierSearch parcel_id={id} candidates={@candidates} may_ask={@page.actions.has(:ask)}/>
+        <CarrierSearch parcel_id={id} candidates={@candidates} may_ask={@page.actions.has(:ask)} may_plan={@page.actions.has(:plan)} on.choose={await Server.planning.choose(@decision.seen, value)}/>
       }
       <CarrierCard
         page={@page}
