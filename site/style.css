@@ -62,6 +62,7 @@ fieldset[name=code] { display: contents }
 .tag-body { display: grid; gap: 0.3rem; align-content: center; justify-items: start; min-width: 0; padding: 0.8rem 1rem; overflow-wrap: anywhere }
 .tag-body > a { color: inherit; font-weight: 600; text-decoration: none }
 .tag-body > a::after { content: ""; position: absolute; inset: 0 }
+.tag button { position: relative; max-width: 100%; white-space: normal }
 .tag .badge, td .badge, .candidates .badge { white-space: normal }
 .pickup svg { display: inline; margin-inline-end: 0.4rem; vertical-align: -0.15em }
 .pickup a { position: relative; white-space: nowrap }

@@ -5,7 +5,7 @@ import server/backend { User }
 import server/private_rows
 import ../share/contact { Contact }
 import ../share/trip { Trip }
-import ./bag { Bag }
+import ./bag { Bag, Cargo }
 import ./parcel { Cancellation, Parcel, Pickup, Stage }
 import ./plan
 import ./roles { Role }
@@ -107,6 +107,11 @@ pub fn pickup(db: State, me: Viewer, id: Str) -> Pickup? {
   if saved.sender_id != me.id and saved.status != :accepted(me.id) { return none }
   stored = try db.pickups.get(id)
   stored.read(private_rows.read_as(stored.owner))?.pickup
+}
+
+// The parcels that are planned for the viewer, by id.
+pub fn own_plan(db: State, me: Viewer, now: Moment) -> Map<Text, Cargo> {
+  if own_bag(db, me)?.trip.has_left(now) == true { Map() } else { plan.saved_for(db, me.id) }
 }
 
 // A parcel's planned carrier, which is only for them, its sender and the leaders to see.

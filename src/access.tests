@@ -69,6 +69,23 @@ test "nobody else can tell who meets a parcel, even a leader or its last carrier
   })
 }
 
+test "no other companion or sender can tell who a parcel's planned carrier is" with scenarios {
+  set_time_limit(5m)
+  two_worlds.run(play, worlds => {
+    ((hasan, _), (siti, _), (nur, _)) = (invited("Hasan", :leader), invited("Siti"), invited("Nur"))
+    [budi, dewi, agus] =
+      ["Budi", "Dewi", "Agus"].map(it => traveler(it, to_makassar(10))) else never
+    seen = seen_by(siti, post_gifts(siti, "Dates", 3, :upg))
+    _ = post_gifts(nur, "Mats", 2, :upg)
+    _ = worlds.secretly_either(
+      owner: siti,
+      outsiders: [agus.0, nur],
+      () => hasan.post_call(Server.planning.choose(seen, budi.1)),
+      () => hasan.post_call(Server.planning.choose(seen, dewi.1)),
+    )
+  })
+}
+
 // A seed takes half a minute, so this keeps to one.
 test "no request breaks a rule, or panics" with scenarios {
   set_time_limit(5m)

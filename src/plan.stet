@@ -48,7 +48,13 @@ pub fn objection(
   if saved.goods.weight > left { :no_room(left) } else { none }
 }
 
-pub fn has_room_anywhere(db: State, id: Str, saved: Parcel, bags: Map<Text, Bag>, now: Moment) -> Bool {
+pub fn has_room_anywhere(
+  db: State,
+  id: Str,
+  saved: Parcel,
+  bags: Map<Text, Bag>,
+  now: Moment,
+) -> Bool {
   bags.any((owner_id, bag) => objection(db, id, saved, owner_id, bag, now) is none)
 }
 

@@ -11,6 +11,7 @@ import ./carrying
 import ./overview
 import ./parcels
 import ./people
+import ./planned
 import ./planning
 import ./reschedules
 import ./reset
@@ -34,6 +35,7 @@ pub fn add(edit router: backend.Router) {
   overview.add_routes(edit router)
   parcels.add_routes(edit router)
   people.add_routes(edit router)
+  planned.add_routes(edit router)
   planning.add_routes(edit router)
   reschedules.add_routes(edit router)
   reset.add_routes(edit router)

@@ -76,6 +76,9 @@
   "site/src/trip_screen.Say.flight: Flight {number}": "Penerbangan {number}",
   "site/src/trip_screen.Say.leg: {flight} · Limit {weight} · lands {date}": "{flight} · Batas {weight} · tiba {date}",
   "site/src/carrier_search.Say.plan_for: Plan it for {name}": "Rencanakan untuk {name}",
+  "site/src/home_screen.Say.in_all: {weight} in all": "Total {weight}",
+  "site/src/home_screen.Say.planned_carrier: Planned carrier: {name}": "Rencana pembawa: {name}",
+  "site/src/home_screen.Say.ask: Ask {name}": "Minta tolong {name}",
   "document: Spare Kilos Going Home": "Spare Kilos: titip oleh-oleh pulang",
   "text: Keep mine": "Pakai punya saya",
   "text: Use theirs": "Pakai yang terbaru",
@@ -420,5 +423,7 @@
   "text: Without a planned carrier": "Tanpa rencana pembawa",
   "text: Plan it": "Rencanakan",
   "text: Take out of the plan": "Keluarkan dari rencana",
-  "text: A leader has planned this parcel for you.": "Ketua rombongan merencanakan titipan ini untuk Anda."
+  "text: A leader has planned this parcel for you.": "Ketua rombongan merencanakan titipan ini untuk Anda.",
+  "text: Planned for me": "Direncanakan untuk saya",
+  "text: A leader suggests these. You can inspect and accept each once its sender asks you.": "Ini saran ketua rombongan. Anda bisa memeriksa dan menyetujuinya setelah penitipnya meminta."
 }

@@ -9,7 +9,7 @@ table Say                        | text: Literal? {
   room(weight: Text, date: Text) | `Room for {weight} · lands {date}`
   ask(name: Text)                | `Ask {name}`
   stop_asking(name: Text)        | `Stop asking {name}`
-  plan_for(name: Text) | `Plan it for {name}`
+  plan_for(name: Text)           | `Plan it for {name}`
   more(count: Int)               | `Show {count} more`
 }
 
@@ -17,7 +17,13 @@ Say is translated
 
 const first_shown = 6
 
-pub view CarrierSearch(parcel_id: Str, candidates: [Candidate], may_ask: Bool, may_plan: Bool, on.choose: Text) {
+pub view CarrierSearch(
+  parcel_id: Str,
+  candidates: [Candidate],
+  may_ask: Bool,
+  may_plan: Bool,
+  on.choose: Text,
+) {
   var shows_all = false
 
   <section class="card stack candidates">
@@ -40,7 +46,11 @@ pub view CarrierSearch(parcel_id: Str, candidates: [Candidate], may_ask: Bool, m
         <li>
           <CandidateLine candidate={candidate}/>
           if may_plan {
-            <PlanButton parcel_id={parcel_id} candidate={candidate} on.choose={await on.choose(candidate.id)}/>
+            <PlanButton
+              parcel_id={parcel_id}
+              candidate={candidate}
+              on.choose={await on.choose(candidate.id)}
+            />
           }
           if may_ask { <AskButton parcel_id={parcel_id} candidate={candidate}/> }
         </li>
@@ -59,7 +69,9 @@ view CandidateLine(candidate: Candidate) {
     if candidate.stop is some(stop) {
       <span class="room">{say(:room(kg(stop.room), day(stop.lands_on)))}</span>
     }
-    if candidate.is_planned { <span class="badge primary">{translate("Planned carrier")}</span> }
+    if candidate.is_planned {
+      <span class="badge primary">{translate("Planned carrier")}</span>
+    }
     match candidate.standing {
       _ if candidate.obstacle is not none => <span class="badge danger">
         {translate("Can't take it now")}

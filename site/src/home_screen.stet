@@ -3,18 +3,24 @@ import icons { Icon }
 import messages { translate }
 import ../../src/account
 import ../../src/alerts
+import ../../src/asking
 import ../../src/board { Waiting }
 import ../../src/carrying { Carried }
 import ../../src/parcels { Posting }
+import ../../src/planned { PlannedCarrier }
 import ../../src/reschedules
 import ../../src/trips
 import ./alert_list { AlertList }
 import ./bag_card { BagCard }
 import ./layout { Shell }
 import ./parcel_parts { ParcelTag, PickupLine, StageBadge, item_line }
+import ./words { kg }
 
-table Say             | text: Literal? {
-  fitting(count: Int) | `{count, plural, one {# parcel fits} other {# parcels fit}} your bag`
+table Say                     | text: Literal? {
+  fitting(count: Int)         | `{count, plural, one {# parcel fits} other {# parcels fit}} your bag`
+  in_all(weight: Text)        | `{weight} in all`
+  planned_carrier(name: Text) | `Planned carrier: {name}`
+  ask(name: Text)             | `Ask {name}`
 }
 
 Say is translated
@@ -27,6 +33,8 @@ view HomeScreen() at "/" in Shell {
   live waiting = await Server.board.waiting()
   live carried = await Server.carrying.mine()
   live sending = await Server.parcels.mine()
+  live planned_for_me = await Server.planned.for_me()
+  live carriers = await Server.planned.carriers()
   live fitting = @waiting.count(it => it.fits_my_bag)
 
   <title>{translate("My trip")}</title>
@@ -49,7 +57,8 @@ view HomeScreen() at "/" in Shell {
     if @bag is some(bag) { <BagCard bag={bag}/> } else { <NoTripYet/> }
     <div class="stack roomy">
       <Carrying carried={@carried}/>
-      <Sending postings={@sending}/>
+      <PlannedForMe postings={@planned_for_me}/>
+      <Sending postings={@sending} carriers={@carriers}/>
     </div>
   </div>
 }
@@ -103,7 +112,36 @@ view Carrying(carried: [Carried]) {
   </div>
 }
 
-view Sending(postings: [Posting]) {
+view PlannedForMe(postings: [Posting]) {
+  live no = translate("I can't take it")
+
+  if postings.is_empty() { return }
+  <div class="stack planned">
+    <div class="row">
+      <h2>{translate("Planned for me")}</h2>
+      <strong class="end">{say(:in_all(kg(postings.sum(it => it.goods.weight))))}</strong>
+    </div>
+    <p class="muted">
+      {translate(
+        "A leader suggests these. You can inspect and accept each once its sender asks you."
+      )}
+    </p>
+    <ul class="tags">
+      for posting in postings {
+        <ParcelTag posting={posting}>
+          <button
+            aria-label="{@no}: {posting.title}"
+            on.click={await Server.asking.decline(posting.id)}
+          >
+            {@no}
+          </button>
+        </ParcelTag>
+      }
+    </ul>
+  </div>
+}
+
+view Sending(postings: [Posting], carriers: [PlannedCarrier]) {
   <div class="stack sending">
     <div class="row">
       <h2>{translate("Parcels I'm sending")}</h2>
@@ -116,14 +154,33 @@ view Sending(postings: [Posting]) {
     }
     <ul class="tags">
       for posting in postings {
+        carrier = carriers.first_where(it => it.parcel_id == posting.id)
+
         <ParcelTag posting={posting}>
           if posting.has_offer {
             <span class="badge primary">{translate("Someone has offered")}</span>
-          } else {
+          } else if carrier is none {
             <StageBadge posting={posting}/>
           }
+          if carrier is some(chosen) { <AskPlanned carrier={chosen} title={posting.title}/> }
         </ParcelTag>
       }
     </ul>
   </div>
+}
+
+view AskPlanned(carrier: PlannedCarrier, title: Str) {
+  live ask = say(:ask(carrier.name))
+
+  <span class="badge primary">{say(:planned_carrier(carrier.name))}</span>
+  if carrier.is_asked {
+    <span class="badge warning">{translate("Asked to inspect it")}</span>
+  } else {
+    <button
+      aria-label="{@ask}: {title}"
+      on.click={await Server.asking.ask(carrier.parcel_id, carrier.id)}
+    >
+      {@ask}
+    </button>
+  }
 }

@@ -26,7 +26,9 @@ pub view CarryCard(posting: Posting, me: Candidate) {
     <h2>
       if @is_asked { {say(:asks(posting.sender))} } else { {translate("Could you carry this?")} }
     </h2>
-    if me.is_planned { <p>{translate("A leader has planned this parcel for you.")}</p> }
+    if me.is_planned {
+      <p>{translate("A leader has planned this parcel for you.")}</p>
+    }
     if me.obstacle is some(obstacle) {
       <p>{explain(obstacle)}</p>
       if obstacle is :no_trip | :not_offering { <a href="/trip">{translate("Edit my trip")}</a> }

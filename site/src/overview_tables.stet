@@ -44,7 +44,9 @@ view HoldupBadge(holdup: Holdup) {
     :nobody_going => <span class="badge danger">{translate("Nobody offers to go there")}</span>
     :no_room => <span class="badge danger">{translate("Too heavy for any bag")}</span>
     :all_declined => <span class="badge danger">{translate("Everyone with room said no")}</span>
-    :room_planned => <span class="badge danger">{translate("Room is planned for other parcels")}</span>
+    :room_planned => <span class="badge danger">
+      {translate("Room is planned for other parcels")}
+    </span>
     :nobody_asked => <span class="badge warning">{translate("Sender needs to ask")}</span>
     :awaiting_inspection => <span class="badge">{translate("Waiting for inspection")}</span>
   }

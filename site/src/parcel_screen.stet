@@ -63,7 +63,13 @@ view ParcelScreen(id: Text) at "/parcels/{id}" in Shell {
         <CarryCard posting={@posting} me={@me}/>
       }
       if @page.actions.has(:see_candidates) {
-        <CarrierSearch parcel_id={id} candidates={@candidates} may_ask={@page.actions.has(:ask)} may_plan={@page.actions.has(:plan)} on.choose={await Server.planning.choose(@decision.seen, value)}/>
+        <CarrierSearch
+          parcel_id={id}
+          candidates={@candidates}
+          may_ask={@page.actions.has(:ask)}
+          may_plan={@page.actions.has(:plan)}
+          on.choose={await Server.planning.choose(@decision.seen, value)}
+        />
       }
       <CarrierCard
         page={@page}
