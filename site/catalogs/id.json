@@ -419,8 +419,8 @@
   "text: Plan the parcels": "Rencanakan titipan",
   "text: Clear the plan": "Hapus rencana",
   "text: The plan is advice, so senders still ask and carriers still inspect. Open a parcel to change its planned carrier.": "Rencana ini hanya saran, jadi penitip tetap meminta dan pembawa tetap memeriksa. Buka titipan untuk mengganti rencana pembawanya.",
-  "text: With a planned carrier": "Ada rencana pembawa",
-  "text: Without a planned carrier": "Tanpa rencana pembawa",
+  "text: With a planned carrier": "Sudah direncanakan",
+  "text: Without a planned carrier": "Belum direncanakan",
   "text: Plan it": "Rencanakan",
   "text: Take out of the plan": "Keluarkan dari rencana",
   "text: A leader has planned this parcel for you.": "Ketua rombongan merencanakan titipan ini untuk Anda.",
