@@ -36,19 +36,19 @@ type Deed =
   | accept
   | release
   | hand_over
-  | replan
+  | reroute
   | dismiss
   | sleep
 
 type Choice = Int where 0 <= it < 12
 
-// `other` is whom a sender asks. `choice` picks a weight and an airport. A new plan has no parcel
-// or companion, so it uses those two fields to pick its date and its route.
+// `other` is whom a sender asks. `choice` picks a weight and an airport. A new itinerary has no
+// parcel or companion, so it uses those two fields to pick its date and its route.
 data Step { by: Person, deed: Deed, parcel: Choice, other: Person, choice: Choice }
 
 // Weights are whole kilos, and days count from the scene's first. The limit is 30 kg to Jakarta,
 // and then 20 kg to Makassar, which is `layover` days later.
-data Plan { bag: Int, is_to_makassar: Bool, day: Int, layover: Int = 0 }
+data Itinerary { bag: Int, is_to_makassar: Bool, day: Int, layover: Int = 0 }
 data Load { weight: Int, is_to_makassar: Bool }
 
 data Gift {
@@ -63,7 +63,7 @@ data Gift {
 }
 
 data Model {
-  plans: Map<Person, Plan> = Map(),
+  itineraries: Map<Person, Itinerary> = Map(),
   gifts: List<Gift> = [],
   alerts: Map<(Person, Text), Reason> = Map(),
   today: Int = 0,
@@ -73,9 +73,9 @@ fn Step.load(self) -> Load {
   Load { weight: 1 + @choice / 2, is_to_makassar: @choice % 2 == 0 }
 }
 
-fn Model.new_plan(self, step: Step) -> Plan {
-  days = [@plan_of(step.by).day, @today - 1, @today, @today + 2]
-  Plan {
+fn Model.new_itinerary(self, step: Step) -> Itinerary {
+  days = [@itinerary_of(step.by).day, @today - 1, @today, @today + 2]
+  Itinerary {
     bag: 10 + step.choice,
     is_to_makassar: step.other != :hasan,
     day: days[step.parcel % 4],
@@ -83,14 +83,14 @@ fn Model.new_plan(self, step: Step) -> Plan {
   }
 }
 
-fn Plan.landing(self, load: Load) -> Int {
+fn Itinerary.landing(self, load: Load) -> Int {
   @day + 1 + if load.is_to_makassar { @layover } else { 0 }
 }
 
-fn Model.plan_of(self, person: Person) -> Plan { @plans.get(person) else never }
+fn Model.itinerary_of(self, person: Person) -> Itinerary { @itineraries.get(person) else never }
 
 // Steps are taken in the morning, and flights leave in the evening.
-fn Model.has_left(self, person: Person) -> Bool { @plan_of(person).day < @today }
+fn Model.has_left(self, person: Person) -> Bool { @itinerary_of(person).day < @today }
 
 fn Model.stage_of(self, gift: Gift) -> Stage {
   carrier = gift.carrier else return :unplaced
@@ -108,15 +108,15 @@ fn Model.loads_of(self, person: Person) -> List<Load> {
 }
 
 // This is negative if the bag is over a limit on the way, or doesn't go that far.
-fn room(plan: Plan, loads: [Load], is_to_makassar: Bool) -> Int {
-  to_jakarta = 30 - plan.bag - loads.sum(it => it.weight)
+fn room(itinerary: Itinerary, loads: [Load], is_to_makassar: Bool) -> Int {
+  to_jakarta = 30 - itinerary.bag - loads.sum(it => it.weight)
   if not is_to_makassar { return to_jakarta }
-  if not plan.is_to_makassar { return -1 }
-  min(to_jakarta, 20 - plan.bag - loads.filter(it => it.is_to_makassar).sum(it => it.weight))
+  if not itinerary.is_to_makassar { return -1 }
+  min(to_jakarta, 20 - itinerary.bag - loads.filter(it => it.is_to_makassar).sum(it => it.weight))
 }
 
 fn Model.room_for(self, person: Person, gift: Gift) -> Int {
-  room(@plan_of(person), @loads_of(person), gift.load.is_to_makassar)
+  room(@itinerary_of(person), @loads_of(person), gift.load.is_to_makassar)
 }
 
 fn Model.fits(self, person: Person, gift: Gift) -> Bool {
@@ -151,11 +151,11 @@ fn Model.allows(self, step: Step, gift: Gift) -> Bool {
     :release if is_carrier or step.by is :hasan => stage is :accepted | :on_its_way
     :release => is_sender and stage is :accepted
     :hand_over =>
-      is_carrier and stage is :on_its_way and @plan_of(step.by).landing(gift.load) <= @today
-    :replan => {
-      (plan, loads) = (@new_plan(step), @loads_of(step.by))
-      (plan.day >= @today or plan.day == @plan_of(step.by).day)
-        and loads.all(it => room(plan, loads, it.is_to_makassar) >= 0)
+      is_carrier and stage is :on_its_way and @itinerary_of(step.by).landing(gift.load) <= @today
+    :reroute => {
+      (itinerary, loads) = (@new_itinerary(step), @loads_of(step.by))
+      (itinerary.day >= @today or itinerary.day == @itinerary_of(step.by).day)
+        and loads.all(it => room(itinerary, loads, it.is_to_makassar) >= 0)
     }
   }
 }
@@ -191,16 +191,17 @@ fn Model.apply(edit self, step: Step, at: Int, id: Str) {
       @gifts[at].is_delivered = true
       @gifts[at].has_new_dates = false
     }
-    :replan => {
-      (was, plan) = (@plan_of(step.by), @new_plan(step))
+    :reroute => {
+      (was, itinerary) = (@itinerary_of(step.by), @new_itinerary(step))
       for edit gift in @gifts {
-        is_moved = plan.day != was.day or plan.landing(gift.load) != was.landing(gift.load)
+        is_moved =
+          itinerary.day != was.day or itinerary.landing(gift.load) != was.landing(gift.load)
         if gift.carrier == step.by and not gift.is_delivered and is_moved {
           gift.has_new_dates = true
         }
       }
 
-      @plans[step.by] = plan
+      @itineraries[step.by] = itinerary
     }
     :dismiss => if step.by == @gifts[at].sender { @gifts[at].has_new_dates = false }
     :sleep => @today += 1
@@ -228,7 +229,7 @@ fn Load.airport(self) -> Airport {
   if @is_to_makassar { :upg } else { :cgk }
 }
 
-fn Plan.trip(self) -> Trip {
+fn Itinerary.trip(self) -> Trip {
   var entered = if @is_to_makassar {
     to_makassar(kilos(@bag))
   } else {
@@ -245,7 +246,7 @@ fn Plan.trip(self) -> Trip {
 }
 
 // Returns the id of the parcel that the step was about.
-fn Crowd.send(self, step: Step, id: Str, plan: Plan) -> Text {
+fn Crowd.send(self, step: Step, id: Str, itinerary: Itinerary) -> Text {
   (actor, other_id, load) = (@client(step.by), @members[Int(step.other)].1, step.load())
   match step.deed {
     :post => return post_gifts(actor, "Dates", kilos(load.weight), load.airport())
@@ -262,7 +263,7 @@ fn Crowd.send(self, step: Step, id: Str, plan: Plan) -> Text {
     :accept => actor.send(accepting(actor, id))
     :release => actor.send(Server.carrying.release(seen_by(actor, id)))
     :hand_over => actor.send(Server.carrying.hand_over(seen_by(actor, id)))
-    :replan => set_trip(actor, plan.trip())
+    :reroute => set_trip(actor, itinerary.trip())
     :dismiss => for shown in actor.send(Server.reschedules.mine()) {
       if shown.parcel_id == id { actor.send(Server.reschedules.dismiss(id, shown.number)) }
     }
@@ -308,9 +309,9 @@ fn Crowd.compare_new_dates(self, model: Model, sender: Person) {
   expect shown.map(it => (it.parcel_id, it.title, Person.from_name(it.carrier)))
     == expected.map(it => (it.id, it.title, it.carrier))
   for i, gift in expected {
-    plan = model.plan_of(gift.carrier else never)
-    expect time.days_between(march(1), shown[i].schedule.leaves_on) == plan.day
-    expect time.days_between(march(1), shown[i].schedule.lands_on) == plan.landing(gift.load)
+    itinerary = model.itinerary_of(gift.carrier else never)
+    expect time.days_between(march(1), shown[i].schedule.leaves_on) == itinerary.day
+    expect time.days_between(march(1), shown[i].schedule.lands_on) == itinerary.landing(gift.load)
   }
 }
 
@@ -330,8 +331,8 @@ fn new_group() -> (Crowd, Model) {
 
   var model = Model {}
   for i, person in Person.all {
-    model.plans[person] = Plan { bag: 12 + i, is_to_makassar: true, day: i }
-    set_trip(crowd.client(person), model.plan_of(person).trip())
+    model.itineraries[person] = Itinerary { bag: 12 + i, is_to_makassar: true, day: i }
+    set_trip(crowd.client(person), model.itinerary_of(person).trip())
   }
 
   (crowd, model)
@@ -341,7 +342,7 @@ fn new_group() -> (Crowd, Model) {
 fn Crowd.take_step(self, edit model: Model, step: Step) -> Bool {
   at = step.parcel % model.gifts.size
   is_allowed = model.allows(step, model.gifts[at])
-  id = @send(step, model.gifts[at].id, model.new_plan(step)) catch refusal {
+  id = @send(step, model.gifts[at].id, model.new_itinerary(step)) catch refusal {
     expect not is_allowed and refusal.kind is :forbidden | :invalid
     return false
   }
@@ -373,7 +374,7 @@ fn walk(seed: Int) -> Set<(Deed, Bool)> {
   var rng = random.new(seed), tried = Set<(Deed, Bool)>()
 
   // Placing a parcel and delivering it take several steps in a row, so those come more often.
-  deeds = Deed.all[..] + [Deed.ask, :ask, :accept, :accept, :replan, :sleep, :hand_over]
+  deeds = Deed.all[..] + [Deed.ask, :ask, :accept, :accept, :reroute, :sleep, :hand_over]
   for _ in 0..460 {
     if model.gifts.is_empty() {
       load = Load { weight: 3, is_to_makassar: true }
