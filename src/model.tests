@@ -17,6 +17,8 @@ import ./trips { set_trip }
 import ./alerts
 import ./asking
 import ./overview
+import ./planned
+import ./planning
 import ./reschedules
 
 with scenarios
@@ -39,11 +41,15 @@ type Deed =
   | reroute
   | dismiss
   | sleep
+  | fill
+  | choose
+  | take_out
+  | clear
 
 type Choice = Int where 0 <= it < 12
 
-// `other` is whom a sender asks. `choice` picks a weight and an airport. A new itinerary has no
-// parcel or companion, so it uses those two fields to pick its date and its route.
+// `other` is whom a sender asks, or a leader chooses. `choice` picks a weight and an airport. A new
+// itinerary has no parcel or companion, so it uses those two fields to pick its date and its route.
 data Step { by: Person, deed: Deed, parcel: Choice, other: Person, choice: Choice }
 
 // Weights are whole kilos, and days count from the scene's first. The limit is 30 kg to Jakarta,
@@ -57,6 +63,7 @@ data Gift {
   title: Text = "Dates",
   load: Load,
   carrier: Person? = none,
+  planned: Person? = none,
   is_delivered: Bool = false,
   has_new_dates: Bool = false,
   standings: Map<Person, Standing> = Map(),
@@ -67,6 +74,8 @@ data Model {
   gifts: List<Gift> = [],
   alerts: Map<(Person, Text), Reason> = Map(),
   today: Int = 0,
+  by_id: List<Person>,
+  pushed_out: Int = 0,  // How many parcels have left the plan for lack of room.
 }
 
 fn Step.load(self) -> Load {
@@ -123,6 +132,55 @@ fn Model.fits(self, person: Person, gift: Gift) -> Bool {
   person != gift.sender and not @has_left(person) and gift.load.weight <= @room_for(person, gift)
 }
 
+// The room after their accepted and their other planned parcels.
+fn Model.room_left(self, person: Person, gift: Gift) -> Int {
+  others = @gifts.filter(it => it.planned == person and it.id != gift.id).map(it => it.load)
+  room(@itinerary_of(person), @loads_of(person) + others, gift.load.is_to_makassar)
+}
+
+fn Model.is_crowded_out(self, person: Person, gift: Gift) -> Bool {
+  @fits(person, gift) and gift.load.weight > @room_left(person, gift)
+}
+
+fn Model.is_willing(self, person: Person, gift: Gift) -> Bool {
+  @fits(person, gift) and gift.standings.get(person) is not some(:declined)
+}
+
+fn Model.could_be_planned(self, person: Person, gift: Gift) -> Bool {
+  @is_willing(person, gift) and not @is_crowded_out(person, gift)
+}
+
+// The gifts' positions. Of two that weigh the same, the older comes first.
+fn Model.heaviest_first(self) -> List<Int> {
+  List.filled_by(@gifts.size, at => at).sorted_by(at => (-@gifts[at].load.weight, at))
+}
+
+fn Model.fill(edit self) {
+  for is_first_time in [true, false] {
+    for at in @heaviest_first() {
+      gift = copy @gifts[at]
+      if gift.carrier is not none or gift.planned is not none { continue }
+      able = @by_id
+        .filter(it => @could_be_planned(it, gift))
+        .filter(it => not is_first_time or gift.standings.get(it) is some(:asked | :offered))
+      @gifts[at].planned = copy able.sorted_by(it => @room_left(it, gift)).first()
+    }
+  }
+}
+
+// After any step, this goes through the plan heaviest first, and keeps what can still be in it.
+fn Model.prune(edit self) {
+  was = @gifts.map(it => it.planned)
+  for edit gift in @gifts { gift.planned = none }
+  for at in @heaviest_first() {
+    person = was[at] else continue
+    gift = copy @gifts[at]
+    if gift.carrier is not none { continue }
+    if @could_be_planned(person, gift) { @gifts[at].planned = person }
+    if @is_crowded_out(person, gift) { @pushed_out += 1 }
+  }
+}
+
 fn Model.matches(self, gift: Gift) -> List<Person> {
   var found = List<Person>()
   for standing in [some(Standing.asked), some(:offered), none, some(:declined)] {
@@ -131,7 +189,13 @@ fn Model.matches(self, gift: Gift) -> List<Person> {
     found += shown.sorted_by(it => max(@room_for(it, gift), 0))
   }
 
-  found
+  first = found.filter(it => it == gift.planned)
+  last = found.filter(it => gift.standings.get(it) is some(:declined))
+  low = found.filter(it => {
+    @is_crowded_out(it, gift) and gift.standings.get(it) is not some(:asked | :declined)
+  })
+
+  first + found.filter(it => not (first + low + last).has(it)) + low + last
 }
 
 fn Model.allows(self, step: Step, gift: Gift) -> Bool {
@@ -139,6 +203,8 @@ fn Model.allows(self, step: Step, gift: Gift) -> Bool {
     (step.by == gift.sender, gift.carrier == step.by, @stage_of(gift))
   match step.deed {
     :post | :dismiss | :sleep => true
+    :fill | :take_out | :clear => step.by is :hasan
+    :choose => step.by is :hasan and stage is :unplaced and @could_be_planned(step.other, gift)
     :rename => is_sender and stage != :handed_over
     :repack if step.load() == gift.load => is_sender and stage != :handed_over
     :repack => is_sender and stage is :unplaced | :accepted
@@ -170,6 +236,7 @@ fn Model.apply(edit self, step: Step, at: Int, id: Str) {
     :repack => if step.load() != @gifts[at].load {
       @cancel(at, step.by, :repacked)
       @gifts[at].load = step.load()
+      @gifts[at].planned = none
       @gifts[at].standings.retain((_, it) => it is :asked)
     }
     :withdraw => @gifts.remove(at)
@@ -205,7 +272,13 @@ fn Model.apply(edit self, step: Step, at: Int, id: Str) {
     }
     :dismiss => if step.by == @gifts[at].sender { @gifts[at].has_new_dates = false }
     :sleep => @today += 1
+    :fill => @fill()
+    :choose => @gifts[at].planned = step.other
+    :take_out => @gifts[at].planned = none
+    :clear => for edit gift in @gifts { gift.planned = none }
   }
+
+  @prune()
 }
 
 fn Model.cancel(edit self, at: Int, by: Person, to_carrier: Reason) {
@@ -268,6 +341,10 @@ fn Crowd.send(self, step: Step, id: Str, itinerary: Itinerary) -> Text {
       if shown.parcel_id == id { actor.send(Server.reschedules.dismiss(id, shown.number)) }
     }
     :sleep => wait(24h, jumps: 2)
+    :fill => actor.send(Server.planning.fill())
+    :choose => actor.send(Server.planning.choose(seen_by(actor, id), other_id))
+    :take_out => actor.send(Server.planning.take_out(id))
+    :clear => actor.send(Server.planning.clear())
   }
 
   id
@@ -294,13 +371,31 @@ fn Crowd.compare(self, model: Model) {
       .filter(it => it.carrier is not none)
       .map(it => (it.id, it.title, model.stage_of(it), it.carrier))
 
-  for gift in waiting { @compare_matches(model, gift) }
+  for i, gift in waiting {
+    expect Person.from_name(placement.unplaced[i].planned else "") == gift.planned
+    expect (placement.unplaced[i].holdup is :room_planned)
+      == (Person.all.any(it => model.is_willing(it, gift))
+        and not Person.all.any(it => model.could_be_planned(it, gift)))
+    @compare_matches(model, gift)
+  }
+
   for person in Person.all {
     shown = @client(person).send(Server.alerts.mine())
     expect Map.of(shown, it => ((person, it.parcel_id), it.reason))
       == model.alerts.filter((key, _) => key.0 == person)
     @compare_new_dates(model, person)
+    @compare_plan(model, person)
   }
+}
+
+fn Crowd.compare_plan(self, model: Model, person: Person) {
+  expect @client(person).send(Server.planned.for_me()).map(it => it.id)
+    == model.gifts.filter(it => it.planned == person).map(it => it.id)
+  shown = @client(person).send(Server.planned.carriers())
+  expect shown.map(it => (it.parcel_id, Person.from_name(it.name), it.is_asked))
+    == model.gifts.filter(it => it.sender == person and it.planned is not none).map(it => {
+      (it.id, it.planned, it.standings.get(it.planned else never) is some(:asked))
+    })
 }
 
 fn Crowd.compare_new_dates(self, model: Model, sender: Person) {
@@ -322,6 +417,11 @@ fn Crowd.compare_matches(self, model: Model, gift: Gift) {
   expect Set.of(shown.filter_map(it => Person.from_name(it.companion.name))) == Set.of(expected)
   expect shown.map(it => (it.standing, it.stop?.room else 0))
     == expected.map(it => (copy gift.standings.get(it), kilos(max(model.room_for(it, gift), 0))))
+  for it in shown {
+    person = Person.from_name(it.companion.name) else never
+    expect it.is_planned == (gift.planned == person)
+    expect it.is_crowded_out == model.is_crowded_out(person, gift)
+  }
 }
 
 fn new_group() -> (Crowd, Model) {
@@ -329,7 +429,7 @@ fn new_group() -> (Crowd, Model) {
     members: Person.all.map(it => invited(it.name, if it is :hasan { :leader } else { :pilgrim })),
   }
 
-  var model = Model {}
+  var model = Model { by_id: Person.all.sorted_by(it => crowd.members[Int(it)].1) }
   for i, person in Person.all {
     model.itineraries[person] = Itinerary { bag: 12 + i, is_to_makassar: true, day: i }
     set_trip(crowd.client(person), model.itinerary_of(person).trip())
@@ -367,21 +467,29 @@ fn Model.draw_step(self, deed: Deed, tries: Int, seed: Int) -> Step {
   drawn.first_where(it => @allows(it, @gifts[it.parcel % @gifts.size])) else drawn[0]
 }
 
-// Returns each deed that was tried, with whether it was allowed.
-fn walk(seed: Int) -> Set<(Deed, Bool)> {
+// Returns each deed that was tried, with whether it was allowed, and the model as it ends.
+fn walk(seed: Int, deeds: [Deed], steps: Int) -> (Set<(Deed, Bool)>, Model) {
   group = new_group()
   var crowd = group.0, model = group.1
   var rng = random.new(seed), tried = Set<(Deed, Bool)>()
-
-  // Placing a parcel and delivering it take several steps in a row, so those come more often.
-  deeds = Deed.all[..] + [Deed.ask, :ask, :accept, :accept, :reroute, :sleep, :hand_over]
-  for _ in 0..460 {
+  for number in 0..steps {
     if model.gifts.is_empty() {
       load = Load { weight: 3, is_to_makassar: true }
       model.gifts.push(Gift {
         id: post_gifts(crowd.client(:siti), "Dates", 3, :upg),
         sender: :siti,
         load,
+      })
+    }
+
+    // The plan is kept full, so that most steps have something to disturb.
+    if number % 8 == 0 {
+      _ = crowd.take_step(edit model, Step {
+        by: :hasan,
+        deed: :fill,
+        parcel: 0,
+        other: :hasan,
+        choice: 0,
       })
     }
 
@@ -395,15 +503,33 @@ fn walk(seed: Int) -> Set<(Deed, Bool)> {
     }
   }
 
-  tried
+  (tried, model)
 }
+
+const planning_deeds: [Deed] = [:fill, :choose, :take_out, :clear]
 
 test "the server agrees with a plain model of the group" {
   set_time_limit(120s)
   seed = each(1..=8)
   play(() => {
-    tried = walk(seed)
-    expect Deed.all.filter(deed => not tried.has((deed, true))) == []
-    expect Deed.all.filter(deed => not tried.has((deed, false))) == [:post, :dismiss, :sleep]
+    // Placing a parcel and delivering it take several steps in a row, so those come more often.
+    deeds = Deed.all.filter(deed => not planning_deeds.has(deed))
+    (tried, _) =
+      walk(seed, deeds + [:ask, :ask, :accept, :accept, :reroute, :sleep, :hand_over], 460)
+    expect deeds.filter(deed => not tried.has((deed, true))) == []
+    expect deeds.filter(deed => not tried.has((deed, false))) == [:post, :dismiss, :sleep]
+  })
+}
+
+// Nothing is withdrawn or delivered here, so the bags fill up and parcels compete for their room.
+test "the server agrees with the model when there's too little room for the plan" {
+  set_time_limit(120s)
+  seed = each(1..=4)
+  play(() => {
+    deeds: List<Deed> = [
+      :post, :post, :post, :repack, :ask, :offer, :decline, :accept, :reroute, :reroute,
+    ]
+    (tried, model) = walk(seed, deeds + [:reroute, :choose] + planning_deeds, 150)
+    expect model.pushed_out > 0 and tried.has((:choose, true)) and tried.has((:choose, false))
   })
 }
