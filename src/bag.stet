@@ -27,6 +27,12 @@ pub fn misfit(trip: Trip, cargo: Map<Text, Cargo>) -> Misfit? {
   none
 }
 
+pub fn all_but(cargo: Map<Text, Cargo>, id: Str) -> Map<Text, Cargo> {
+  var rest = copy cargo
+  rest.swap_remove(id)
+  rest
+}
+
 // The weight of the parcels that ride this flight.
 pub fn carried_on(trip: Trip, cargo: Map<Text, Cargo>, leg: Int) -> Kilos {
   claim result.units == tenths_aboard(trip, cargo, leg)
@@ -77,6 +83,13 @@ pub fn Bag.has_room_for(self, parcel: Cargo) -> Bool {
 
 // The room that would be left to `destination` if these other parcels were accepted too.
 pub fn Bag.room_beside(self, others: Map<Text, Cargo>, destination: Airport) -> Kilos {
+  claim if @trip.last_leg_to(destination) is some(end) {
+    (result == 0 or every leg in 0..=end { result.units <= tenths_left(self, others, leg) })
+      and any leg in 0..=end { result.units >= tenths_left(self, others, leg) }
+  } else {
+    result == 0
+  }
+
   last = @trip.last_leg_to(destination) else return 0
   var room = @spare_beside(others, last)
   for leg in 0..last { room = min(room, @spare_beside(others, leg)) }
@@ -86,26 +99,60 @@ pub fn Bag.room_beside(self, others: Map<Text, Cargo>, destination: Airport) -> 
 
 // Whether all of these parcels could be accepted too.
 pub fn Bag.has_room_for_all(self, others: Map<Text, Cargo>) -> Bool {
+  claim result == @fits_with(others)
+
   var flights = 0
   for _, parcel in others {
+    invariant 0 <= flights <= @trip.flights.size
+    invariant every id, it in others {
+      _rest.has(id) or (@trip.last_leg_to(it.destination) is some(end) and end < flights)
+    }
+
+    invariant flights == 0
+      or any _, it in others { @trip.last_leg_to(it.destination) == flights - 1 }
+
     last = @trip.last_leg_to(parcel.destination) else return false
     flights = max(flights, last + 1)
   }
 
   for leg in 0..flights {
+    invariant every earlier in 0..leg { tenths_left(self, others, earlier) >= 0 }
+
     if @spare_beside(others, leg) < 0 { return false }
   }
 
   true
 }
 
+// Adds a parcel to those others.
+pub fn Bag.add_beside(
+  self,
+  take others: Map<Text, Cargo>,
+  id: Str,
+  parcel: Cargo,
+) -> Map<Text, Cargo> {
+  proved require parcel.weight <= @room_beside(others, parcel.destination)
+  claim if @fits_with(old others) { @fits_with(result) }
+
+  others[id] = parcel
+  others
+}
+
 fn Bag.spare_beside(self, others: Map<Text, Cargo>, leg: Int) -> Kilos {
+  require 0 <= leg < @trip.flights.size
+  claim result.units == tenths_left(self, others, leg)
+
   @spare_on(leg) - carried_on(@trip, others, leg)
 }
 
 pub fn Bag.with_parcel(self, id: Str, parcel: Cargo) -> Bag {
   proved require @has_room_for(parcel)
   claim never panics
+
+  // A parcel that was among the others takes just the room that it had there.
+  claim every others: Map<Text, Cargo> {
+    if @fits_with(others) and others.get(id) == parcel { result.fits_with(all_but(others, id)) }
+  }
 
   var cargo = copy @cargo
   cargo[id] = parcel
@@ -115,6 +162,9 @@ pub fn Bag.with_parcel(self, id: Str, parcel: Cargo) -> Bag {
 pub fn Bag.without(self, id: Str) -> Bag {
   // Taking a parcel out never breaks a limit, so a carrier can always give one back.
   claim never panics
+  claim every others: Map<Text, Cargo> {
+    if @fits_with(others) { result.fits_with(others) }
+  }
 
   var cargo = copy @cargo
   cargo.swap_remove(id)
@@ -185,6 +235,28 @@ spec fn tenths_aboard(trip: Trip, cargo: Map<Text, Cargo>, leg: Int) -> Int {
 spec fn is_within_limit(trip: Trip, cargo: Map<Text, Cargo>, leg: Int) -> Bool {
   trip.flights.get(leg) is some(flight)
     and trip.bag_weight.units + tenths_aboard(trip, cargo, leg) <= flight.limit.units
+}
+
+// Each of these other parcels would get to its airport, and all of them would fit together with the
+// accepted ones on every flight that they ride.
+pub spec fn Bag.fits_with(self, others: Map<Text, Cargo>) -> Bool {
+  every _, parcel in others { @takes_beside(others, parcel, 0) }
+}
+
+// This parcel would get to its airport, with `extra` tenths to spare beside the others.
+pub spec fn Bag.takes_beside(self, others: Map<Text, Cargo>, parcel: Cargo, extra: Int) -> Bool {
+  (any leg in 0..@trip.flights.size { @trip.unloads(leg, parcel.destination) })
+    and every leg in 0..@trip.flights.size {
+      if rides(@trip, parcel, leg) { extra <= tenths_left(self, others, leg) }
+    }
+}
+
+spec fn tenths_left(bag: Bag, others: Map<Text, Cargo>, leg: Int) -> Int {
+  limit = bag.trip.flights.get(leg)?.limit.units else 0
+  limit
+    - bag.trip.bag_weight.units
+    - tenths_aboard(bag.trip, bag.cargo, leg)
+    - tenths_aboard(bag.trip, others, leg)
 }
 
 // The room that's shown is exact. A parcel within it is safe to add, and any other isn't.

@@ -52,6 +52,13 @@ export mutation accept(
       and it.goods == was?.goods
   }
 
+  // Following the plan pushes nothing else out of it, so it can be followed in any order.
+  claim if succeeds
+      and rules.plan_is_sound(old db)
+      and plan.is_planned(old db, seen.value.id, user.id, now) {
+    plan.lacks_only(old db, db, seen.value.id)
+  }
+
   (me, id) = (access.viewer(user), seen.value.id)
   var saved = parcels.decided_on(db, me, seen, :carry, now)
   access.check_asked(db, me, id)
@@ -66,7 +73,16 @@ export mutation accept(
   db.cancellations.remove((me.id, id))
   db.cancellations.remove((saved.sender_id, id))
   packed = own.with_parcel(id, saved.cargo())
+  spec planned = plan.saved_for(db, me.id)
+  prove if rules.plan_is_sound(old db) and planned.has(id) {
+    own.fits_with(planned) and planned.get(id) == saved.cargo()
+  }
+
   plan.take_out(edit db, id)
+  prove if rules.plan_is_sound(old db) and planned.has(id) {
+    packed.fits_with(plan.saved_for(db, me.id))
+  }
+
   plan.refit(edit db, me.id, packed)
   db.bags.put(me.id, packed)
   saved.give_to(me.id)
@@ -87,6 +103,13 @@ spec fn may_accept(db: State, user: User, id: Str, now: Moment) -> Bool {
     and matching.is_waiting(db, parcel)
     and matching.is_match(db, parcel, user.id, now)
     and db.standings.row((id, user.id)) is some(:asked)
+}
+
+// Once they've been asked, nothing but the inspection keeps a planned carrier from accepting.
+pub proof fn planned_carrier_may_accept(db: State, user: User, id: Text, now: Moment) {
+  require rules.plan_is_sound(db) and plan.is_planned(db, id, user.id, now)
+  require user.role >= Role.pilgrim.rank() and db.standings.row((id, user.id)) is some(:asked)
+  claim may_accept(db, user, id, now)
 }
 
 // The carrier gives the parcel back, or a leader or its sender takes it back.

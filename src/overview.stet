@@ -53,11 +53,8 @@ export query placement(user: User, now: Now, db: State) -> Placement {
     posting = parcels.posting(db, me, id, saved, now)
     if saved.status is :unplaced {
       (furthest, fits) = diagnose(db, bags, id, saved, now)
+      holdup = holdup_in_plan(db, bags, id, saved, furthest, now)
       planned = access.planned_carrier(db, me, id, now).map(it => account.name_of(db, it))
-      is_crowded_out = planned is none
-        and furthest is :nobody_asked | :awaiting_inspection
-        and not plan.has_room_anywhere(db, id, saved, bags, now)
-      holdup = if is_crowded_out { Holdup.room_planned } else { furthest }
       found.unplaced.push(Unplaced { posting, holdup, fits, planned })
     } else if posting.is_carrier_disabled {
       found.unplaced.push(Unplaced { posting, holdup: :carrier_disabled, fits: 0 })
@@ -71,13 +68,7 @@ export query placement(user: User, now: Now, db: State) -> Placement {
 
 // The holdup is as far as the parcel has got with any companion, leaving the plan aside.
 fn diagnose(db: State, bags: Map<Text, Bag>, id: Str, saved: Parcel, now: Moment) -> (Holdup, Int) {
-  proved require every person_id: Text {
-    identical(
-      bags.get(person_id),
-      if db.disabled.has(person_id) { none } else { db.bags.row(person_id) },
-    )
-  }
-
+  proved require are_on_board(bags, db)
   claim is_furthest(result.0, db, id, saved, now)
   claim result.1 == matches_for(db, saved, now).size()
 
@@ -108,6 +99,22 @@ fn diagnose(db: State, bags: Map<Text, Bag>, id: Str, saved: Parcel, now: Moment
   (furthest, fits)
 }
 
+fn holdup_in_plan(
+  db: State,
+  bags: Map<Text, Bag>,
+  id: Str,
+  saved: Parcel,
+  furthest: Holdup,
+  now: Moment,
+) -> Holdup {
+  proved require are_on_board(bags, db) and is_furthest(furthest, db, id, saved, now)
+  claim result == if is_crowded_out(db, id, saved, now) { Holdup.room_planned } else { furthest }
+
+  if furthest is not :nobody_asked | :awaiting_inspection { return furthest }
+  if plan.carrier_of(db, id, now) is not none { return furthest }
+  if plan.has_room_anywhere(db, id, saved, bags, now) { furthest } else { :room_planned }
+}
+
 table holdup_with(obstacle: Obstacle?, standing: Standing?) -> Holdup {
   none                | some(:asked)    => :awaiting_inspection
   none                | some(:declined) => :all_declined
@@ -117,6 +124,12 @@ table holdup_with(obstacle: Obstacle?, standing: Standing?) -> Holdup {
 }
 
 // ## What the overview has to say
+
+spec fn are_on_board(bags: Map<Text, Bag>, db: State) -> Bool {
+  every id: Text {
+    identical(bags.get(id), if db.disabled.has(id) { none } else { db.bags.row(id) })
+  }
+}
 
 // A parcel is in one list, once. It's in neither only if it left the board with its sender.
 spec fn lists_once(shown: Placement, db: State, id: Str) -> Bool {
@@ -144,8 +157,25 @@ spec fn is_explained(shown: Unplaced, db: State, now: Moment) -> Bool {
   if shown.posting.title != parcel.title or shown.posting.goods != parcel.goods { return false }
   if has_lost_carrier(db, parcel) { return shown.holdup is :carrier_disabled and shown.fits == 0 }
 
-  is_furthest(shown.holdup, db, shown.posting.id, parcel, now)
-    and shown.fits == matches_for(db, parcel, now).size()
+  id = shown.posting.id
+  shown.fits == matches_for(db, parcel, now).size()
+    and if is_crowded_out(db, id, parcel, now) {
+      shown.holdup is :room_planned
+    } else {
+      is_furthest(shown.holdup, db, id, parcel, now)
+    }
+}
+
+// It has no planned carrier, and could have one but for the rest of the plan.
+spec fn is_crowded_out(db: State, id: Str, parcel: Parcel, now: Moment) -> Bool {
+  (any person_id: Text {
+    is_match(db, parcel, person_id, now)
+      and db.standings.row((id, person_id)) is not some(:declined)
+  })
+    and every person_id: Text {
+      not plan.is_planned(db, id, person_id, now)
+        and not plan.can_be_planned(db, id, parcel, person_id, now)
+    }
 }
 
 spec fn matches_for(db: State, parcel: Parcel, now: Moment) -> SpecMap<Text, Bag> {

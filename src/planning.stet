@@ -5,14 +5,21 @@ import ../share/kilos { Kilos }
 import ./access
 import ./account
 import ./bag { Bag }
+import ./matching
 import ./parcel { Parcel }
 import ./parcels { Version }
 import ./plan { Objection }
+import ./roles { Role }
+import ./rules
 import ./state { State }
 
 // Gives a planned carrier to each waiting parcel that has none. Companions who are already in touch
 // about a parcel get their turn first, so that the plan undoes as little as it can.
 export mutation fill(user: User, now: Now, edit db: State) {
+  claim succeeds == (user.role >= Role.leader.rank())
+  claim only_adds(old db, db, now)
+  claim if rules.plan_is_sound(old db) { rules.plan_is_sound(db) }
+
   me = access.planner(user)
   bags = access.all_bags(db, me)
   waiting = access.all_parcels(db, me).filter((_, saved) => saved.status is :unplaced)
@@ -30,11 +37,40 @@ fn plan_each(
   among: Among,
   now: Moment,
 ) {
+  proved require every id, saved in waiting {
+    identical(db.parcels.row(id), some(saved)) and matching.is_waiting(db, saved)
+  }
+
+  proved require every id, bag in bags {
+    identical(db.bags.row(id), some(bag)) and not db.disabled.has(id)
+  }
+
+  claim only_adds(old db, db, now)
+  claim if rules.plan_is_sound(old db) { rules.plan_is_sound(db) }
+
   for id in waiting.keys().sorted_by(it => -(waiting.get(it) else never).goods.weight.units) {
+    invariant only_adds(old db, db, now)
+    invariant if rules.plan_is_sound(old db) { rules.plan_is_sound(db) }
+
     if plan.carrier_of(db, id, now) is not none { continue }
     saved = waiting.get(id) else never
     if tightest_fit(db, id, saved, bags, among, now) is some(carrier_id) {
-      plan.assign(edit db, id, saved, carrier_id)
+      plan.assign(edit db, id, saved, carrier_id, bags.get(carrier_id) else never)
+    }
+  }
+}
+
+// Each planned carrier stays, nobody who has left gets a parcel, and only the plan changes.
+spec fn only_adds(before: State, after: State, now: Moment) -> Bool {
+  plan.is_only_change(before, after) and every id: Text {
+    every carrier_id: Text {
+      (if plan.is_planned(before, id, carrier_id, now) {
+        plan.is_planned(after, id, carrier_id, now)
+      })
+        and if plan.row(after, carrier_id, id) is not none
+            and plan.row(before, carrier_id, id) is none {
+              plan.is_planned(after, id, carrier_id, now)
+            }
     }
   }
 }
@@ -48,8 +84,16 @@ fn tightest_fit(
   among: Among,
   now: Moment,
 ) -> Text? {
+  claim if result is some(chosen) {
+    bags.get(chosen) is some(bag) and plan.could_take(db, id, saved, chosen, bag, now)
+  }
+
   var best: Text? = none, least: Kilos = 0
   for owner_id, bag in bags {
+    invariant if best is some(chosen) {
+      bags.get(chosen) is some(it) and plan.could_take(db, id, saved, chosen, it, now)
+    }
+
     if among is :asked_or_offered
         and db.standings.get((id, owner_id)) is not some(:asked | :offered) {
       continue
@@ -71,6 +115,15 @@ export mutation choose(
   seen: Seen<Version>,
   companion_id: Text,
 ) {
+  claim succeeds
+    == ((old db).parcels.row(seen.value.id) is some(it)
+      and it.revision == seen.value.revision
+      and user.role >= Role.leader.rank()
+      and matching.is_waiting(old db, it)
+      and plan.can_be_planned(old db, seen.value.id, it, companion_id, now))
+  claim if succeeds { plan.is_planned(db, seen.value.id, companion_id, now) }
+  claim plan.is_only_change(old db, db)
+
   (me, id) = (access.planner(user), seen.value.id)
   saved = parcels.decided_on(db, me, seen, :plan, now)
   bag = access.bag_of(db, me, companion_id) else fail refusal(db, companion_id, :no_match(:no_trip))
@@ -78,7 +131,7 @@ export mutation choose(
     fail refusal(db, companion_id, objection)
   }
 
-  plan.assign(edit db, id, saved, companion_id)
+  plan.assign(edit db, id, saved, companion_id, bag)
 }
 
 fn refusal(db: State, companion_id: Str, objection: Objection) -> CallError {
@@ -103,11 +156,23 @@ fn refusal(db: State, companion_id: Str, objection: Objection) -> CallError {
 }
 
 export mutation take_out(user: User, edit db: State, id: Text) {
+  claim succeeds == (user.role >= Role.leader.rank())
+  claim if succeeds { plan.lacks_only(old db, db, id) }
+
+  claim plan.is_only_change(old db, db)
+
   _ = access.planner(user)
   plan.take_out(edit db, id)
 }
 
 export mutation clear(user: User, edit db: State) {
+  claim succeeds == (user.role >= Role.leader.rank())
+  claim if succeeds {
+    every carrier_id: Text { db.plans.row(carrier_id) is none }
+  }
+
+  claim plan.is_only_change(old db, db)
+
   _ = access.planner(user)
   _ = db.plans.remove_range(:all)
 }

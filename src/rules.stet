@@ -4,7 +4,8 @@ import ../share/goods { Goods }
 import ../share/trip { Trip }
 import ./bag { Bag, Cargo }
 import ./parcel { Parcel }
-import ./state { State }
+import ./plan
+import ./state { Plan, State }
 
 pub fn only_own_trip(before: State, after: State, user_id: Str) -> Bool {
   after.bags.all_changes(before.bags, (owner_id, old_bag, new_bag) => {
@@ -332,4 +333,81 @@ fn carrier_agrees(db: State, parcel_id: Str) -> Bool {
 fn cargo_agrees(db: State, person_id: Str) -> Bool {
   bag = db.bags.get(person_id) else return true
   bag.cargo.all((parcel_id, _) => agree(db, person_id, parcel_id))
+}
+
+// ## The plan
+
+pub fn only_leader_plans(before: State, after: State, is_leader: Bool, now: Moment) -> Bool {
+  after.plans.all_changes(before.plans, (carrier_id, was, next) => {
+    adds_nothing(was, next) or (is_leader and not has_left(after, carrier_id, now))
+  })
+}
+
+pub fn planning_is_advice(before: State, after: State) -> Bool {
+  after.plans.all_changes(before.plans, (_, was, next) => adds_nothing(was, next))
+    or (after.standings.all_changes(before.standings, (_, _, _) => false)
+      and after.parcels.all_changes(before.parcels, (_, _, _) => false)
+      and after.bags.all_changes(before.bags, (_, _, _) => false))
+}
+
+fn adds_nothing(was: Plan?, next: Plan?) -> Bool {
+  planned = next else return true
+  planned.cargo.all((id, _) => was?.cargo.has(id) == true)
+}
+
+pub fn change_leaves_plan(before: State, after: State) -> Bool {
+  after.parcels.all_changes(before.parcels, (id, old_parcel, new_parcel) => {
+    (some(was), some(next)) = (old_parcel, new_parcel) else return true
+    next.goods == was.goods or after.plans.find(it => it.parcel, id) is none
+  })
+}
+
+// A departure changes no row, so this is what keeps a later one from bringing their plan back.
+pub fn departure_ends_plan(before: State, after: State, now: Moment) -> Bool {
+  after.bags.all_changes(before.bags, (owner_id, _, _) => {
+    not has_left(before, owner_id, now)
+      or has_left(after, owner_id, now)
+      or adds_nothing(none, after.plans.get(owner_id))
+  })
+}
+
+// Anyone but a leader can only take out what's planned for them, or a parcel that has changed.
+pub fn others_plans_stay(before: State, after: State, user_id: Str) -> Bool {
+  after.plans.all_changes(before.plans, (carrier_id, was, next) => {
+    planned = was else return true
+    carrier_id == user_id or planned.cargo.all((id, _) => {
+      next?.cargo.has(id) == true
+        or after.parcels.get(id)?.revision != before.parcels.get(id)?.revision
+    })
+  })
+}
+
+// Each carrier could accept all that's planned for them, unless they've left.
+pub spec fn plan_is_sound(db: State) -> Bool {
+  plan.all_fit(db) and every carrier_id: Text {
+    every id: Text {
+      if plan.row(db, carrier_id, id) is some(cargo) { may_be_planned(db, carrier_id, id, cargo) }
+    }
+  }
+}
+
+fn may_be_planned(db: State, carrier_id: Str, id: Str, cargo: Cargo) -> Bool {
+  parcel = db.parcels.get(id) else return false
+  parcel.status is :unplaced
+    and parcel.cargo() == cargo
+    and parcel.sender_id != carrier_id
+    and not db.disabled.has(parcel.sender_id)
+    and not db.disabled.has(carrier_id)
+    and db.bags.get(carrier_id)?.trip.is_offering == true
+    and db.standings.get((id, carrier_id)) is not some(:declined)
+}
+
+// This reads the whole plan.
+pub fn all_plans_are_sound(db: State) -> Bool {
+  claim result == plan_is_sound(db)
+
+  db.plans.all().to_map().all((carrier_id, planned) => {
+    planned.cargo.all((id, cargo) => may_be_planned(db, carrier_id, id, cargo))
+      and db.bags.get(carrier_id)?.has_room_for_all(planned.cargo) != false
+  })
 }

@@ -8,6 +8,7 @@ import ../share/contact { Contact }
 import ./bag
 import ./bag { Bag, Cargo }
 import ./parcel { Cancellation, Hidden, Parcel, Stage, Standing }
+import ./plan
 import ./roles { Role }
 import ./rules
 
@@ -55,6 +56,10 @@ pub data PlanIndexes { parcel: store.Index<Text> }
 
 pub PlanIndexes is store.Indexes<Text, Plan> {
   fn add_keys(edit self, _carrier_id: Text, planned: Plan) {
+    claim every id: Text {
+      @parcel.has(id) == ((old @parcel).has(id) or planned.cargo.has(id))
+    }
+
     for id, _ in planned.cargo { @parcel.add_unique(id) }
   }
 }
@@ -70,6 +75,8 @@ pub fn State.stage_of(self, saved: Parcel, now: Moment) -> Stage {
 
 // Takes a parcel out of its carrier's bag, if it's in one. Their dates then no longer matter to it.
 pub fn State.unpack(edit self, id: Str, saved: Parcel) {
+  claim if plan.all_fit(old self) { plan.all_fit(self) }
+
   :accepted(carrier_id) = saved.status else return
   holder = @bags.get(carrier_id) else panic("a carrier has a bag")
   @bags.put(carrier_id, holder.without(id))
@@ -239,9 +246,34 @@ pub State is saved_state.Stored {
     )
     proved require kept_reschedules
 
+    kept_planners = tx.keeps_rule(
+      "only a leader puts a parcel in the plan, and not for someone who has left",
+      rules.only_leader_plans(before, after, is_leader, tx.now),
+    )
+    proved require kept_planners
+
+    kept_advice = tx.keeps_rule(
+      "planning never changes a request, an acceptance, a parcel or a trip",
+      rules.planning_is_advice(before, after),
+    )
+    proved require kept_advice
+
+    kept_leaving = tx.keeps_rule(
+      "a parcel leaves the plan for good when its goods change or its planned carrier departs",
+      rules.change_leaves_plan(before, after) and rules.departure_ends_plan(before, after, tx.now),
+    )
+    proved require kept_leaving
+
+    kept_plans = tx.keeps_rule(
+      "only a leader, its planned carrier or a change to it takes a parcel out of the plan",
+      is_leader or rules.others_plans_stay(before, after, tx.user_id),
+    )
+    proved require kept_plans
+
     // The `if` leaves out the tests that break a rule on purpose.
     if not tx.skips_proof {
       proved require if rules.all_agree(before) { rules.all_agree(after) }
+      proved require if rules.plan_is_sound(before) { rules.plan_is_sound(after) }
     }
   }
 
@@ -249,11 +281,16 @@ pub State is saved_state.Stored {
   fn invariants(before: State, after: State, edit checks: saved_state.Checks) {
     // This holds for any rows at all, so it covers a start. As a `proved require`, it's left to
     // each caller's proof, where the prover doesn't get from `have_passed` to the guard.
-    claim if checks.have_passed() { rules.all_agree(after) }
+    claim if checks.have_passed() { rules.all_agree(after) and rules.plan_is_sound(after) }
 
     checks.guard_rule(
       "a parcel is in its carrier's bag, and in no other",
       rules.all_rows_agree(after),
+    )
+
+    checks.guard_rule(
+      "a planned carrier is a match who hasn't said no, and has room for all that's planned",
+      rules.all_plans_are_sound(after),
     )
 
     kept_owners = checks.keeps_rule(
@@ -264,4 +301,6 @@ pub State is saved_state.Stored {
   }
 }
 
-pub proof fn new_state_agrees() { claim rules.all_agree(State {}) }
+pub proof fn new_state_agrees() {
+  claim rules.all_agree(State {}) and rules.plan_is_sound(State {})
+}

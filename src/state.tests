@@ -4,7 +4,7 @@ import time
 import ../share/goods { Item }
 import ../share/trip { Trip }
 import ./parcel { Pickup, Status }
-import ./samples { gifts, march, sample_departure, to_makassar }
+import ./samples { flight, gifts, march, sample_departure, to_makassar, trip_by }
 
 // Siti has one parcel, and has asked Budi and Dewi to carry it. Agus hasn't been asked.
 fn group_with(status: Status) -> State {
@@ -475,4 +475,85 @@ test "only its owner can change a profile" {
   expect broken_rule("siti", :unplaced, db => db.profiles.put("budi", Profile {
     contact: Contact {},
   })) == "only its owner can change a profile"
+}
+
+// ## The plan
+
+fn plan_for(edit db: State, carrier_id: Str) {
+  db.plans.put(carrier_id, Plan { cargo: Map.of(["dates"], id => (id, dates(:unplaced).cargo())) })
+}
+
+// Siti's parcel is planned for Budi.
+fn broken_with_plan(
+  user_id: Str,
+  role: Role,
+  now: Moment = Moment.epoch(),
+  make_edit: fn(edit State),
+) -> Text? {
+  var db = group_with(:unplaced)
+  plan_for(edit db, "budi")
+  broken_from(db, saved_state.fake_tx(user_id, now, role.rank()), make_edit)
+}
+
+test "only a leader puts a parcel in the plan, and not for someone who has left" {
+  rule = "only a leader puts a parcel in the plan, and not for someone who has left"
+  leader = Role.leader.rank()
+  expect broken_rule("hasan", :unplaced, leader, db => plan_for(edit db, "budi")) is none
+  expect broken_rule(each("siti", "budi"), :unplaced, db => plan_for(edit db, "budi")) == rule
+  expect broken_at(sample_departure(), "hasan", :unplaced, leader, db => plan_for(edit db, "budi"))
+    == rule
+}
+
+test "planning never changes a request, an acceptance, a parcel or a trip" {
+  change = each(0..3)
+  broken = broken_rule("dewi", :unplaced, Role.leader.rank(), db => {
+    plan_for(edit db, "budi")
+    match change {
+      0 => db.standings.remove(("dates", "dewi"))
+      1 => force_row(edit db, dates(:unplaced))
+      else => db.bags.put("dewi", Bag { trip: to_makassar(11) })
+    }
+  })
+
+  expect broken == "planning never changes a request, an acceptance, a parcel or a trip"
+}
+
+test "a parcel leaves the plan for good when its goods change or its planned carrier departs" {
+  rule = "a parcel leaves the plan for good when its goods change or its planned carrier departs"
+  var repacked = dates(:unplaced)
+  repacked.goods.contents[0].quantity += 1
+  expect broken_with_plan("siti", :pilgrim, db => force_row(edit db, repacked)) == rule
+
+  delayed = Bag { trip: Trip { ..to_makassar(10), leaves_on: march(5) } }
+  expect broken_with_plan("budi", :pilgrim, db => db.bags.put("budi", delayed)) is none
+  expect broken_with_plan("budi", :pilgrim, sample_departure(), db => db.bags.put("budi", delayed))
+    == rule
+}
+
+test "only a leader, its planned carrier or a change to it takes a parcel out of the plan" {
+  expect broken_with_plan("hasan", :leader, db => db.plans.remove("budi")) is none
+  expect broken_with_plan("budi", :pilgrim, db => db.plans.remove("budi")) is none
+  expect broken_with_plan(each("siti", "dewi"), :pilgrim, db => db.plans.remove("budi"))
+    == "only a leader, its planned carrier or a change to it takes a parcel out of the plan"
+}
+
+test "a planned carrier is a match who hasn't said no, and has room for all that's planned" {
+  rule = "a planned carrier is a match who hasn't said no, and has room for all that's planned"
+  unfit = each(to_makassar(18.1), Trip { ..to_makassar(10), is_offering: false }, trip_by(10, [
+    flight(:cgk, 30),
+  ]))
+  expect broken_with_plan("budi", :pilgrim, db => db.bags.put("budi", Bag { trip: unfit })) == rule
+  expect broken_with_plan("budi", :pilgrim, db => db.bags.put("budi", Bag {
+    trip: to_makassar(18),
+  })) is none
+
+  expect broken_with_plan("budi", :pilgrim, db => db.standings.put(("dates", "budi"), :declined))
+    == rule
+  expect broken_with_plan("siti", :pilgrim, db => withdraw(edit db)) == rule
+  expect broken_with_plan("dewi", :pilgrim, db => force(edit db, dates(:accepted("dewi")))) == rule
+  expect broken_rule("hasan", :unplaced, Role.leader.rank(), db => plan_for(edit db, "siti"))
+    == rule
+  for id in ["siti", "budi"] {
+    expect broken_with_plan("hasan", :leader, db => db.disabled.put(id, Moment.epoch())) == rule
+  }
 }
