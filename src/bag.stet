@@ -133,6 +133,7 @@ pub fn Bag.add_beside(
 ) -> Map<Text, Cargo> {
   proved require parcel.weight <= @room_beside(others, parcel.destination)
   claim if @fits_with(old others) { @fits_with(result) }
+  claim if not (old others).has(id) { weighs_no_less(old others, result) }
 
   others[id] = parcel
   others
@@ -249,6 +250,18 @@ pub spec fn Bag.takes_beside(self, others: Map<Text, Cargo>, parcel: Cargo, extr
     and every leg in 0..@trip.flights.size {
       if rides(@trip, parcel, leg) { extra <= tenths_left(self, others, leg) }
     }
+}
+
+// Whichever parcel is left out of both, no flight of any trip is lighter with the second.
+pub spec fn weighs_no_less(first: Map<Text, Cargo>, second: Map<Text, Cargo>) -> Bool {
+  every id: Text {
+    every trip: Trip {
+      every leg: Int {
+        tenths_aboard(trip, all_but(first, id), leg)
+          <= tenths_aboard(trip, all_but(second, id), leg)
+      }
+    }
+  }
 }
 
 spec fn tenths_left(bag: Bag, others: Map<Text, Cargo>, leg: Int) -> Int {

@@ -159,11 +159,22 @@ spec fn is_explained(shown: Unplaced, db: State, now: Moment) -> Bool {
 
   id = shown.posting.id
   shown.fits == matches_for(db, parcel, now).size()
+    and names_planned_carrier(shown.planned, db, id, now)
     and if is_crowded_out(db, id, parcel, now) {
       shown.holdup is :room_planned
     } else {
       is_furthest(shown.holdup, db, id, parcel, now)
     }
+}
+
+spec fn names_planned_carrier(name: Text?, db: State, id: Str, now: Moment) -> Bool {
+  if name is none {
+    every person_id: Text { not plan.is_planned(db, id, person_id, now) }
+  } else {
+    any person_id: Text {
+      plan.is_planned(db, id, person_id, now) and name == account.name_of(db, person_id)
+    }
+  }
 }
 
 // It has no planned carrier, and could have one but for the rest of the plan.

@@ -1,7 +1,7 @@
 // The leaders' plan of who should carry what. It's only advice, so nothing here asks anyone or
 // touches a bag. planning.stet has what people do with it.
 import ../share/kilos { Kilos }
-import ./bag { Bag, Cargo, all_but }
+import ./bag { Bag, Cargo, all_but, weighs_no_less }
 import ./matching { Obstacle }
 import ./parcel { Parcel }
 import ./state { Plan, State }
@@ -100,8 +100,25 @@ pub fn assign(edit db: State, id: Str, saved: Parcel, carrier_id: Str, bag: Bag)
 
   claim if all_fit(old db) and identical(db.bags.row(carrier_id), some(bag)) { all_fit(db) }
 
+  // A bag that didn't have this parcel gains no room for another.
+  claim every person_id: Text {
+    if row(old db, person_id, id) is none {
+      weighs_no_less(saved_for(old db, person_id), saved_for(db, person_id))
+    }
+  }
+
   cargo = bag.add_beside(others_for(db, carrier_id, id), id, saved.cargo())
+  prove if row(db, carrier_id, id) is none {
+    identical(others_for(db, carrier_id, id), saved_for(db, carrier_id))
+  }
+
   take_out(edit db, id)
+  prove every person_id: Text {
+    if row(old db, person_id, id) is none {
+      identical(saved_for(db, person_id), saved_for(old db, person_id))
+    }
+  }
+
   db.plans.put(carrier_id, Plan { cargo })
 }
 

@@ -20,6 +20,14 @@ export mutation fill(user: User, now: Now, edit db: State) {
   claim only_adds(old db, db, now)
   claim if rules.plan_is_sound(old db) { rules.plan_is_sound(db) }
 
+  // A waiting parcel is only left without a planned carrier if nobody could be one.
+  claim every id: Text {
+    if succeeds and db.parcels.row(id) is some(parcel) and matching.is_waiting(db, parcel) {
+      (any person_id: Text { plan.is_planned(db, id, person_id, now) })
+        or every person_id: Text { not plan.can_be_planned(db, id, parcel, person_id, now) }
+    }
+  }
+
   me = access.planner(user)
   bags = access.all_bags(db, me)
   waiting = access.all_parcels(db, me).filter((_, saved) => saved.status is :unplaced)
@@ -47,17 +55,50 @@ fn plan_each(
 
   claim only_adds(old db, db, now)
   claim if rules.plan_is_sound(old db) { rules.plan_is_sound(db) }
+  claim if among is :anyone {
+    every id, saved in waiting { is_settled(db, id, saved, bags, now) }
+  }
 
-  for id in waiting.keys().sorted_by(it => -(waiting.get(it) else never).goods.weight.units) {
+  ids = waiting.keys().sorted_by(it => -(waiting.get(it) else never).goods.weight.units)
+  for done, id in ids {
+    invariant every i in 0..done {
+      if among is :anyone and waiting.get(ids[i]) is some(it) {
+        is_settled(db, ids[i], it, bags, now)
+      }
+    }
+
     invariant only_adds(old db, db, now)
     invariant if rules.plan_is_sound(old db) { rules.plan_is_sound(db) }
 
-    if plan.carrier_of(db, id, now) is not none { continue }
+    if plan.carrier_of(db, id, now) is some(planned) {
+      prove plan.is_planned(db, id, planned, now)
+      continue
+    }
+
     saved = waiting.get(id) else never
-    if tightest_fit(db, id, saved, bags, among, now) is some(carrier_id) {
-      plan.assign(edit db, id, saved, carrier_id, bags.get(carrier_id) else never)
+    carrier_id = tightest_fit(db, id, saved, bags, among, now) else continue
+    spec before = db
+    plan.assign(edit db, id, saved, carrier_id, bags.get(carrier_id) else never)
+    prove plan.is_planned(db, id, carrier_id, now)
+    prove only_adds(before, db, now)
+    prove every other, it in waiting {
+      every owner_id, bag in bags {
+        if plan.could_take(db, other, it, owner_id, bag, now) {
+          plan.could_take(before, other, it, owner_id, bag, now)
+        }
+      }
+    }
+
+    prove every other, it in waiting {
+      if is_settled(before, other, it, bags, now) { is_settled(db, other, it, bags, now) }
     }
   }
+}
+
+// The parcel has a planned carrier, or none of these bags could take it.
+spec fn is_settled(db: State, id: Str, parcel: Parcel, bags: Map<Text, Bag>, now: Moment) -> Bool {
+  (any person_id: Text { plan.is_planned(db, id, person_id, now) })
+    or every owner_id, bag in bags { not plan.could_take(db, id, parcel, owner_id, bag, now) }
 }
 
 // Each planned carrier stays, nobody who has left gets a parcel, and only the plan changes.
@@ -88,8 +129,18 @@ fn tightest_fit(
     bags.get(chosen) is some(bag) and plan.could_take(db, id, saved, chosen, bag, now)
   }
 
+  claim if result is none and among is :anyone {
+    every owner_id, bag in bags { not plan.could_take(db, id, saved, owner_id, bag, now) }
+  }
+
   var best: Text? = none, least: Kilos = 0
   for owner_id, bag in bags {
+    invariant every other, it in bags {
+      if best is none and among is :anyone and not _rest.has(other) {
+        not plan.could_take(db, id, saved, other, it, now)
+      }
+    }
+
     invariant if best is some(chosen) {
       bags.get(chosen) is some(it) and plan.could_take(db, id, saved, chosen, it, now)
     }
