@@ -124,7 +124,7 @@ pub fn Bag.has_room_for_all(self, others: Map<Text, Cargo>) -> Bool {
   true
 }
 
-// Adds a parcel to those others.
+// Adds a parcel to others that are planned for this bag.
 pub fn Bag.add_beside(
   self,
   take others: Map<Text, Cargo>,

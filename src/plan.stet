@@ -195,6 +195,7 @@ pub fn leave_out(edit db: State, person_id: Str) {
 
 // ## What the claims mean by the plan
 
+// What's saved of this parcel in this carrier's plan, even if they've left.
 pub spec fn row(db: State, carrier_id: Str, id: Str) -> Cargo? {
   db.plans.row(carrier_id)?.cargo.get(id)
 }

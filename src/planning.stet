@@ -14,7 +14,7 @@ import ./rules
 import ./state { State }
 
 // Gives a planned carrier to each waiting parcel that has none. Companions who are already in touch
-// about a parcel get their turn first, so that the plan undoes as little as it can.
+// about a parcel get their turn first.
 export mutation fill(user: User, now: Now, edit db: State) {
   claim succeeds == (user.role >= Role.leader.rank())
   claim only_adds(old db, db, now)
@@ -79,6 +79,8 @@ fn plan_each(
     carrier_id = tightest_fit(db, id, saved, bags, among, now) else continue
     spec before = db
     plan.assign(edit db, id, saved, carrier_id, bags.get(carrier_id) else never)
+
+    // Room only shrinks, so a parcel that was passed over still has nobody.
     prove plan.is_planned(db, id, carrier_id, now)
     prove only_adds(before, db, now)
     prove every other, it in waiting {
@@ -105,13 +107,11 @@ spec fn is_settled(db: State, id: Str, parcel: Parcel, bags: Map<Text, Bag>, now
 spec fn only_adds(before: State, after: State, now: Moment) -> Bool {
   plan.is_only_change(before, after) and every id: Text {
     every carrier_id: Text {
-      (if plan.is_planned(before, id, carrier_id, now) {
+      spec is_new =
+        plan.row(before, carrier_id, id) is none and plan.row(after, carrier_id, id) is not none
+      if is_new or plan.is_planned(before, id, carrier_id, now) {
         plan.is_planned(after, id, carrier_id, now)
-      })
-        and if plan.row(after, carrier_id, id) is not none
-            and plan.row(before, carrier_id, id) is none {
-              plan.is_planned(after, id, carrier_id, now)
-            }
+      }
     }
   }
 }
@@ -209,7 +209,6 @@ fn refusal(db: State, companion_id: Str, objection: Objection) -> CallError {
 export mutation take_out(user: User, edit db: State, id: Text) {
   claim succeeds == (user.role >= Role.leader.rank())
   claim if succeeds { plan.lacks_only(old db, db, id) }
-
   claim plan.is_only_change(old db, db)
 
   _ = access.planner(user)
