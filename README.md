@@ -1,13 +1,13 @@
 # Spare Kilos Going Home
 
-A board for one pilgrimage group on its way back to Indonesia, in English and Indonesian. Pilgrims enter their bag and their flights, and post what doesn't fit as parcels. The app finds companions who have room on every flight as far as that airport. A carrier ticks off a parcel's contents in person before accepting it, and the leader sees what's still unplaced, and why.
+A board for one pilgrimage group on its way back to Indonesia, in English and Indonesian. Pilgrims enter their bag and their flights, and post what doesn't fit as parcels. The app finds companions who have room on every flight as far as that airport. A carrier ticks off a parcel's contents in person before accepting it, and the leader sees what's still unplaced, and why. With one button, a leader can also plan who should carry what, so that everything fits together.
 
     ADMIN_EMAIL=you@example.com ADMIN_PASSWORD=… stet run --watch    # needs Node 22.15 or later
     stet prove && stet test --scripts
 
 Open http://127.0.0.1:8081, and sign in as that admin. On People, invite pilgrims and leaders, or let in those who have joined by themselves. With no mail settings, each mail is printed. The server starts without an admin too, but then nobody can be let in. Any admin can demote or disable another.
 
-[NOTES.md](NOTES.md) has the rules. To read the code, start with src/bag.stet (the limits), src/rules.stet (what every change has to keep) and src/access.stet (who may do what). The page starts in site/src/app.stet.
+[NOTES.md](NOTES.md) has the rules. To read the code, start with src/bag.stet (the limits), src/rules.stet (what every change has to keep) and src/access.stet (who may do what). The leaders' plan is in src/plan.stet and src/planning.stet. The page starts in site/src/app.stet.
 
 ## What's proved
 **Of a bag** (src/bag.stet):
@@ -33,27 +33,37 @@ Open http://127.0.0.1:8081, and sign in as that admin. On People, invite pilgrim
 - Asking a match, canceling, handing over and withdrawing succeed whenever they're allowed, from a screen that's up to date.
 - A parcel is posted with the goods that were entered. An edit saves the goods or the trip that it replies with, and one that leaves the goods alone keeps the acceptance and every answer. That its reply is what was typed is only tested.
 - The matches that a sender or a leader gets have every companion who can take the parcel, once. Anyone else there has been asked, and is marked as unable to.
-- The leader's overview has each unplaced parcel once, with its title, its goods, the right reason and the number of companions who could take it. Every other parcel on the board is listed once as placed. NOTES.md says how a disabled person's parcels count.
+- The leader's overview has each unplaced parcel once, with its title, its goods, its planned carrier, the right reason and the number of companions who could take it. Every other parcel on the board is listed once as placed. NOTES.md says how a disabled person's parcels count.
 - A carrier's list has each parcel that they're carrying, with its weight, contents and destination.
 - A pilgrim's list of alerts has all that are saved for them. Those about new dates are just for their own parcels, and give the title, departure, flight and landing date as they now are. Dismissing one removes only the alert with that number.
 - Four calls can read who meets a parcel. For anyone but its sender and its current carrier, it makes no difference to their replies or refusals (src/privacy.stet).
+
+**Of the plan.** The first four cover every mutation.
+- All that's planned for a companion fits their bag together with what they've accepted, on every flight that it rides. Each such parcel is waiting, and until they leave they're a match for it who hasn't said no.
+- Only a leader puts a parcel in the plan, and never for someone who has left. A change that does so changes no request, acceptance, parcel or trip.
+- A parcel leaves the plan when its weight, contents or destination changes. A carrier who has left and then moves their departure later has nothing planned.
+- Nobody but a leader or its planned carrier takes a parcel out, unless they change its goods, accept it or withdraw it.
+- Once asked, a planned carrier who inspects the parcel can accept it, and that leaves the rest of the plan as it was. So they can accept theirs in any order.
+- Planning keeps every planned carrier, and only leaves a waiting parcel without one if nobody could be one. Which carrier it picks is only tested.
+- A leader's choice, from a screen that's up to date, succeeds just when the parcel is waiting and the companion is a match who hasn't said no and has room left. Planning, choosing, taking out and clearing change nothing but the plan.
+- A companion's list of planned parcels has just those that are planned for them. A sender's list of planned carriers has only true ones, for their own parcels.
 
 **Where the proofs stop.** They take it on trust that Stet's store and sign-in work. They end at the server's reply, and say nothing of timing, or of a call that panics. The claims share three things with the code that are only tested: the ranks of the roles, working out a departure from Saudi time, and keeping the list of disabled people in step with their accounts.
 
 ## What's checked at run time
 - A bag's limits, whenever one is made or loaded.
-- The stored rows, when a server starts on data that another release may have saved. It doesn't start if a bag and a parcel disagree, or if who meets a parcel is missing or isn't its sender's. That the stored rows are good is checked, and not proved. What's proved is that bags and parcels agree in any rows that pass, and that the test of that refuses no good ones. An operator can skip this check with `skip-invariants`, and then nothing vouches for those rows.
-- On every change: only a leader sets someone else's name or takes them off the board, and only its owner changes a profile. The rules that are proved of every mutation are checked there as well.
+- The stored rows, when a server starts on data that another release may have saved. It doesn't start if a bag and a parcel disagree, if the plan doesn't fit or has a carrier who couldn't be one, or if who meets a parcel is missing or isn't its sender's. That the stored rows are good is checked, and not proved. What's proved is that bags, parcels and the plan agree in any rows that pass, and that the test of that refuses no good ones. An operator can skip this check with `skip-invariants`, and then nothing vouches for those rows.
+- On every change: only a leader sets someone else's name or takes them off the board, only its owner changes a profile, and a parcel has one planned carrier at most. The rules that are proved of every mutation are checked there as well.
 
 ## What's only tested
-That a fair post, edit, trip or offer succeeds; what else becomes of requests and offers; the order of the matches, and the room that's shown beside each; the reason and the person's name on an alert; the day that a carrier is told to wait for; that suggested routes look different; the board; the leader's totals and table of bags; and that no other route shows a person what they shouldn't see. So are races, lost replies, crashes, and everything on the page, including that the checklist sends just what was ticked, that each link has an address, and how airports and phone numbers are read.
+That a fair post, edit, trip or offer succeeds; what else becomes of requests and offers; the order of the matches, and the room and the plan's marks that are shown beside each; the order in which parcels are planned, and which are kept when a bag has too little room; that nothing else takes a parcel out of the plan; the reason and the kilos in a refused choice; that a sender's list of planned carriers misses none; the reason and the person's name on an alert; the day that a carrier is told to wait for; that suggested routes look different; the board; the leader's totals and table of bags; and that no other route shows a person what they shouldn't see. So are races, lost replies, crashes, and everything on the page, including that the checklist sends just what was ticked, that each link has an address, and how airports and phone numbers are read.
 
-src/model.tests compares the server with a plain model of NOTES.md, over long random walks by four people. src/state.tests breaks each rule on saved data on purpose, to show that it isn't too loose.
+src/model.tests compares the server with a plain model of NOTES.md, over long random walks by four people. src/state.tests breaks each rule on saved data on purpose, to show that it isn't too loose. test/large_group.py has the built server plan 300 parcels among 450 pilgrims, in under two seconds.
 
 The app takes people's word for weights, limits, dates and inspections. No native speaker has read the Indonesian, and the mail is only in English.
 
 ## Stet's parts
-It uses the look, data_table, combobox, dialog, menus, tabs, toasts, avatar and icons. The board's parcels are luggage tags, and People is the starter's list, so neither is a data_table. The board's filter is a plain select, since it has only the few airports that are in use.
+It uses the look, data_table, combobox, dialog, menus, tabs, toasts, avatar and icons. The board's parcels are luggage tags, and People is the starter's list, so neither is a data_table. The board's filter is a plain select, since it has only the few airports that are in use. A leader chooses a planned carrier with a button beside each match, and not with a combobox, since that list already shows their room and their answer.
 
 ## Putting it online
 Stet's pages are experimental, and `stet doc KNOWN.pages` lists their known bugs.
