@@ -376,8 +376,10 @@ pub fn others_plans_stay(before: State, after: State, user_id: Str) -> Bool {
   after.plans.all_changes(before.plans, (carrier_id, was, next) => {
     planned = was else return true
     carrier_id == user_id or planned.cargo.all((id, _) => {
+      (old_parcel, new_parcel) = (before.parcels.get(id), after.parcels.get(id))
       next?.cargo.has(id) == true
-        or after.parcels.get(id)?.revision != before.parcels.get(id)?.revision
+        or old_parcel?.goods != new_parcel?.goods
+        or old_parcel?.status != new_parcel?.status
     })
   })
 }

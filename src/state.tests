@@ -533,8 +533,14 @@ test "a parcel leaves the plan for good when its goods change or its planned car
 test "only a leader, its planned carrier or a change to it takes a parcel out of the plan" {
   expect broken_with_plan("hasan", :leader, db => db.plans.remove("budi")) is none
   expect broken_with_plan("budi", :pilgrim, db => db.plans.remove("budi")) is none
-  expect broken_with_plan(each("siti", "dewi"), :pilgrim, db => db.plans.remove("budi"))
-    == "only a leader, its planned carrier or a change to it takes a parcel out of the plan"
+  rule = "only a leader, its planned carrier or a change to it takes a parcel out of the plan"
+  expect broken_with_plan(each("siti", "dewi"), :pilgrim, db => db.plans.remove("budi")) == rule
+  renamed = broken_with_plan("siti", :pilgrim, db => {
+    force_row(edit db, Parcel { ..dates(:unplaced), title: "Figs" })
+    db.plans.remove("budi")
+  })
+
+  expect renamed == rule
 }
 
 test "a planned carrier is a match who hasn't said no, and has room for all that's planned" {
