@@ -1,8 +1,8 @@
 # Notes
 
 ## Open questions
-- **What does the overview say of a parcel whose sender has asked someone, when all the room for it is planned for others?** That the room is planned for other parcels, in place of "Waiting for inspection". The person who was asked can still accept it.
-- **Should a parcel count as "Waiting for inspection" when its sender has only asked someone other than its planned carrier?** It does, since the other reasons stay. So the overview doesn't show whether a planned carrier has been asked, though the parcel's screen does.
+- **May a sender split a parcel that someone has accepted?** They may until its carrier leaves, as with an edit. The form warns them, the acceptance is canceled, and both parts count toward their 20 unplaced parcels.
+- **Is a split refused if the parcel was accepted while the form was open, or was changed and then changed back?** It isn't. Its weight, contents and destination only have to be what they were when the form was opened, so that the two parts are the ones that were shown.
 
 ## Rules that always hold
 1. My bag and the parcels that I've accepted are within the limit on every flight that those parcels ride.
@@ -10,7 +10,7 @@
 3. If a parcel's weight, contents or destination changes, nobody is carrying it until it has been inspected and accepted again.
 4. A parcel has at most one carrier, and counts in that person's bag alone.
 5. Nobody can make me a carrier but me, and only after the parcel's sender has asked me. I can't carry my own parcel.
-6. Only I can change my trip, and only I can post, edit or withdraw my parcels.
+6. Only I can change my trip, and only I can post, edit, split or withdraw my parcels.
 7. A parcel that has been handed over never changes again.
 8. Only a parcel's carrier, a leader, or its sender until the carrier leaves, can cancel its acceptance. It can't be withdrawn while it has a carrier.
 9. Only a parcel's carrier can mark it as handed over, once they've left and the day on which it lands at its destination has begun. That day counts from midnight in eastern Indonesia (UTC+9), whatever the airport.
@@ -24,11 +24,12 @@
 17. Only a leader puts a parcel in the plan, and it has one planned carrier at most.
 18. Planning never changes a request, an acceptance, a parcel or a trip.
 19. A planned carrier is a match who hasn't said no. A parcel that has left the plan returns only when a leader plans it again.
+20. A split loses nothing and adds nothing. The two parts' weights, and their quantities of each item, add up to the original's.
 
 | Who | Sees | Does |
 |-|-|-|
 | A visitor, or someone who is waiting to be let in | Nothing of the group | Joins and signs in |
-| A pilgrim | Companions' names, contact details, flights and spare kilos, and each parcel with its contents | Enters a trip, posts parcels, asks, offers and accepts |
+| A pilgrim | Companions' names, contact details, flights and spare kilos, and each parcel with its contents | Enters a trip, posts and splits parcels, asks, offers and accepts |
 | A parcel's sender, and its current carrier | Who meets it, and their phone number, which nobody else sees | Cancel its acceptance, which the sender can only do until the carrier leaves. The carrier marks it as handed over |
 | A parcel's sender, and its planned carrier | Who its planned carrier is, which only they and the leaders see | The sender asks them, and they can say no |
 | A leader | Also the overview of what's unplaced and why, the whole plan, and email addresses | Also lets people in, invites and disables them, cancels any acceptance, and makes, changes and clears the plan |
@@ -63,6 +64,14 @@
 - Contents that look like Zamzam water, a power bank, a lighter or a vape get a warning, and aren't refused.
 - A disabled person's bag and unplaced parcels leave the board and the overview, and such a parcel's screen says that it was withdrawn. What they were carrying is flagged, and the overview counts it as unplaced, but it stays theirs until its acceptance is canceled.
 
+### Splitting a parcel
+- Its sender chooses how many of each item go into a new parcel, and enters that parcel's weight and its title, which starts as the old one. The form shows both parts' weights and contents, and then leads to the new parcel.
+- The original loses those items and that weight, and an item with none left goes from its list. It keeps its title and its requests. Both lists keep their order.
+- The new parcel has the same sender and destination, and whoever meets the original at that moment. Nobody has been asked to carry it, and it isn't in the plan. From then on they're two ordinary parcels.
+- A split changes the original's weight and contents, as an edit does. So it cancels an acceptance and alerts that carrier, clears every offer and every "no", takes the parcel out of the plan, and is refused once its carrier has left.
+- A split is refused unless each part has at least one item and 0.1 kg. It's also refused if it moves more of an item than there is, if it would leave its sender with over 20 unplaced parcels, or if the weight, contents or destination has changed since the form was opened. A refusal says why, and changes nothing.
+- A split that's sent twice happens once. The form starts afresh each time it's opened.
+
 ### The plan
 - The plan is advice. It asks nobody, sends no alert, and never blocks a request, an offer, an acceptance or an edit. Spare kilos, the room beside a match and "Bags it fits" count only accepted parcels.
 - Planning gives a carrier to each waiting parcel that has none, and the rest keep theirs. It goes through the parcels twice, heaviest first: once with only the companions who've been asked for that parcel or have offered, and then with anyone. Each time it chooses whoever has the least room left to the destination, after their accepted and planned parcels.
@@ -70,5 +79,6 @@
 - A leader chooses or changes one parcel's planned carrier, or takes it out, among the matches on its screen. A choice that breaks rule 16 or 19 is refused with the reason, and with the kilos left if it's room. So is one for a parcel whose goods or status have changed since the leader saw it. Clearing the whole plan asks first.
 - A parcel leaves the plan when anyone accepts it, it's withdrawn, its weight, contents or destination changes, or its sender is disabled. It also leaves when its planned carrier says no, stops offering, departs, is disabled or no longer collects their bag there.
 - If a trip edit or an acceptance leaves a bag too little room, its planned parcels are gone through heaviest first, and each that still fits is kept.
-- The overview says that a parcel's room is planned for other parcels when it has no planned carrier, some match hasn't said no, and none of those has room left.
+- The overview says that a parcel's room is planned for other parcels when it has no planned carrier, some match hasn't said no, and none of those has room left. It says so in place of "Waiting for inspection" even if its sender has asked someone, who can still accept it.
+- A planned parcel is "Waiting for inspection" even when only someone other than its planned carrier has been asked. The parcel's screen shows whether its planned carrier has been.
 - The overview's totals with and without a planned carrier leave out a parcel whose carrier is disabled. It can't be planned until its acceptance is canceled.
