@@ -78,4 +78,8 @@ li > .companion { flex: 1 1 10rem }
 .companion { display: flex; gap: 0.75rem; align-items: start }
 .companion > div { display: grid; gap: 0.15rem; justify-items: start; min-width: 0; overflow-wrap: anywhere }
 .companion small.row { display: flex; gap: 0 0.75rem }
+.room .date { white-space: nowrap }
 .stops { gap: 0.35rem }
+
+/* The plan's totals share their rows, so they stay level when just one label wraps. */
+.plan .stats > div { display: grid; grid-row: span 3; grid-template-rows: subgrid; row-gap: 0 }

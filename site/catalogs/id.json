@@ -48,7 +48,7 @@
   "site/src/bag_card.Say.room_to: Room to {city}": "Sisa sampai {city}",
   "site/src/carrier_card.Say.arrival: Lands in {city} on {date}, on {flight}": "Tiba di {city} pada {date}, dengan {flight}",
   "site/src/carrier_card.Say.hand_over_from: You can mark it as handed over from {date}, once you've landed.": "Anda bisa menandainya sudah diserahkan mulai {date}, setelah Anda mendarat.",
-  "site/src/carrier_search.Say.room: Room for {weight} · lands {date}": "Muat {weight} · tiba {date}",
+  "site/src/carrier_search.Say.room: Room for {weight} · lands <date>{date}</date>": "Muat {weight} · tiba <date>{date}</date>",
   "site/src/carrier_search.Say.ask: Ask {name}": "Minta tolong {name}",
   "site/src/carrier_search.Say.stop_asking: Stop asking {name}": "Batalkan permintaan kepada {name}",
   "site/src/carrier_search.Say.more: Show {count} more": "Tampilkan {count} lagi",

@@ -6,7 +6,7 @@ import ./companion_line { CompanionLine }
 import ./words { day, kg }
 
 table Say                        | text: Literal? {
-  room(weight: Text, date: Text) | `Room for {weight} · lands {date}`
+  room(weight: Text, date: Text) | `Room for {weight} · lands <date>{date}</date>`
   ask(name: Text)                | `Ask {name}`
   stop_asking(name: Text)        | `Stop asking {name}`
   plan_for(name: Text)           | `Plan it for {name}`
@@ -67,7 +67,11 @@ pub view CarrierSearch(
 view CandidateLine(candidate: Candidate) {
   <CompanionLine companion={candidate.companion}>
     if candidate.stop is some(stop) {
-      <span class="room">{say(:room(kg(stop.room), day(stop.lands_on)))}</span>
+      <span class="room">
+        for i, part in say_parts(:room(kg(stop.room), day(stop.lands_on))) key i {
+          <span class.date={part.tag == "date"}>{part.text}</span>
+        }
+      </span>
     }
     if candidate.is_planned {
       <span class="badge primary">{translate("Planned carrier")}</span>

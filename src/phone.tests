@@ -1,0 +1,42 @@
+// Where words wrap depends on the phone's width and on the language, so these try several of each.
+import test_tabs { css }
+import server/scenarios
+import ./main { play }
+import ./planning { planned_party }
+
+with scenarios, test_tabs
+
+const widths: [Int] = [320, 340, 360, 375, 390, 412, 430]
+
+test "the plan's two totals are level with each other" {
+  set_time_limit(120s)
+  play(() => {
+    tab = planned_party().hasan.open_tab("/")
+    for language in ["en", "id"] {
+      tab.visit("/overview?lang={language}")
+      for width in widths {
+        tab.resize(width, 800)
+        tops = tab.bounding_boxes(css(".plan dd")).map(box => box.y)
+        expect (language, width, tops[..2]) == (language, width, tops[2..])
+      }
+    }
+  })
+}
+
+test "the date beside a match stays on one line" {
+  set_time_limit(120s)
+  play(() => {
+    party = planned_party()
+    tab = party.siti.open_tab("/")
+    for (language, date) in [("en", "Jun 11"), ("id", "11 Jun")] {
+      tab.visit("/parcels/{party.dates}?lang={language}")
+      expect tab.texts(css(".room .date")) == [date, date, date]
+      for width in widths {
+        tab.resize(width, 800)
+        line = tab.bounding_boxes(css(".candidates strong"))[0].height
+        expect tab.bounding_boxes(css(".room .date")).all(box => box.height <= line)
+        expect not tab.overflows_horizontally(css(".candidates"))
+      }
+    }
+  })
+}
