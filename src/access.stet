@@ -2,11 +2,11 @@
 // test the user themselves.
 import calls { CallError, forbidden }
 import server/backend { User }
-import server/private_rows
+import server/private_rows { Private }
 import ../share/contact { Contact }
 import ../share/trip { Trip }
 import ./bag { Bag, Cargo }
-import ./parcel { Cancellation, Parcel, Pickup, Stage }
+import ./parcel { Cancellation, Hidden, Parcel, Pickup, Stage }
 import ./plan
 import ./roles { Role }
 import ./state { State }
@@ -109,6 +109,13 @@ pub fn pickup(db: State, me: Viewer, id: Str) -> Pickup? {
   stored.read(private_rows.read_as(stored.owner))?.pickup
 }
 
+// Who meets a parcel that the viewer is sending, unread, to save with another of theirs.
+pub fn own_pickup_row(db: State, me: Viewer, id: Str) -> Private<Hidden> {
+  stored = db.pickups.get(id) else panic("each parcel has a pickup")
+  if stored.owner != me.id { panic("a pickup belongs to its parcel's sender") }
+  stored
+}
+
 // The parcels that are planned for the viewer, by id.
 pub fn own_plan(db: State, me: Viewer, now: Moment) -> Map<Text, Cargo> {
   claim every id: Text { result.has(id) == plan.is_planned(db, id, me.id, now) }
@@ -128,7 +135,7 @@ pub fn planned_carrier(db: State, me: Viewer, id: Str, now: Moment) -> Text? {
   if may_see { carrier_id } else { none }
 }
 
-// `repack` is an update that changes the goods, and `carry` is to offer, decline or accept.
+// `repack` is a split, or an update that changes the goods. `carry` is to offer, decline or accept.
 pub type Action =
   | update
   | repack

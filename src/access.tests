@@ -16,6 +16,7 @@ import ./samples { march, to_makassar }
 import ./trips { set_trip }
 import ./planning
 import ./reschedules
+import ./splitting { splitting_off }
 
 // This fails if a user can see or change what's another's, or use what's only for leaders. It finds
 // each export by itself. What the group is meant to share is listed here.
@@ -116,6 +117,7 @@ fn set_up_users(name: Str) -> Customer {
   carrier = traveler("carrier-{name}", to_makassar(5))
   asked = pass_parcels(name, user, carrier)
   plan_parcel(clerk, asked, carrier.1)
+  split_parcel(name, user, carrier)
   courier = deliver_parcel(name, user)
   Customer {
     people: [user, carrier.0, courier],
@@ -153,6 +155,13 @@ fn plan_parcel(leader: TestClient, id: Str, carrier_id: Str) {
   leader.send(Server.planning.fill())
   leader.send(Server.planning.take_out(id))
   leader.send(Server.planning.choose(seen_by(leader, id), carrier_id))
+}
+
+// Both parts are placed, or the next user's leader would plan them, and so show them, to that user.
+fn split_parcel(name: Str, sender: TestClient, carrier: (TestClient, Text)) {
+  kept = post_gifts(sender, "{name}'s shawls", 2, :upg)
+  moved = sender.send(splitting_off(sender, kept, "{name}'s scarves", 1, [1, 0]))
+  for id in [kept, moved] { place(sender, id, carrier) }
 }
 
 // Returns its carrier.

@@ -17,7 +17,7 @@ import ./rules
 import ./state { State }
 
 // This keeps one person from flooding the board.
-const max_unplaced = 20
+pub const max_unplaced = 20
 
 // What a sender enters.
 pub data Details { title: Title, goods: Goods, pickup: Pickup }
@@ -163,16 +163,21 @@ export mutation update(
 
   if entered.goods != saved.goods {
     _ = access.parcel_to(db, me, id, :repack, now)
-    alerts.report_cancellation(edit db, me, id, saved, :repacked)
-    db.unpack(id, saved)
-    clear_answers(edit db, id)
-    plan.take_out(edit db, id)
-    saved.move_to(:unplaced)
+    reopen(edit db, me, id, edit saved)
   }
 
   db.parcels.put(id, Parcel { ..saved, title: entered.title, goods: entered.goods })
   db.pickups.put(id, Private(me.id, Hidden { pickup: entered.pickup }))
   entered
+}
+
+// Ends all that rested on a parcel's goods, which are about to change. The caller saves the parcel.
+pub fn reopen(edit db: State, me: Viewer, id: Str, edit saved: Parcel) {
+  alerts.report_cancellation(edit db, me, id, saved, :repacked)
+  db.unpack(id, saved)
+  clear_answers(edit db, id)
+  plan.take_out(edit db, id)
+  saved.move_to(:unplaced)
 }
 
 // Removes every offer and every no for this parcel. Requests stay.
@@ -205,7 +210,7 @@ export mutation withdraw(user: User, now: Now, edit db: State, seen: Seen<Versio
   _ = db.standings.remove_range(:under(id))
 }
 
-fn check_goods(goods: Goods) {
+pub fn check_goods(goods: Goods) {
   claim succeeds
     == (goods.destination.region is not :saudi_arabia and rules.has_distinct_items(goods))
 

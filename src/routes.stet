@@ -15,6 +15,7 @@ import ./planned
 import ./planning
 import ./reschedules
 import ./reset
+import ./splitting
 import ./state { database }
 
 // To keep one user from filling the server, add `calls_per_tenant` (`stet doc OVERLOAD`).
@@ -39,6 +40,7 @@ pub fn add(edit router: backend.Router) {
   planning.add_routes(edit router)
   reschedules.add_routes(edit router)
   reset.add_routes(edit router)
+  splitting.add_routes(edit router)
   backend.add_sign_out(edit router, database)
   router.background(() => account_mail.send_codes(database))
   router.background(() => account_mail.send_links(database))

@@ -425,5 +425,13 @@
   "text: Take out of the plan": "Keluarkan dari rencana",
   "text: A leader has planned this parcel for you.": "Ketua rombongan merencanakan titipan ini untuk Anda.",
   "text: Planned for me": "Direncanakan untuk saya",
-  "text: A leader suggests these. You can inspect and accept each once its sender asks you.": "Ini saran ketua rombongan. Anda bisa memeriksa dan menyetujuinya setelah penitipnya meminta."
+  "text: A leader suggests these. You can inspect and accept each once its sender asks you.": "Ini saran ketua rombongan. Anda bisa memeriksa dan menyetujuinya setelah penitipnya meminta.",
+  "text: Leave at least 0.1 kg in this parcel.": "Sisakan paling sedikit 0,1 kg di titipan ini.",
+  "text: Leave at least one item in this parcel.": "Sisakan paling sedikit satu barang di titipan ini.",
+  "text: Move at least 0.1 kg into the new parcel.": "Pindahkan paling sedikit 0,1 kg ke titipan baru.",
+  "text: Move at least one item into the new parcel.": "Pindahkan paling sedikit satu barang ke titipan baru.",
+  "text: Say how many of each item to move.": "Sebutkan jumlah setiap barang yang dipindahkan.",
+  "text: This parcel only has {quantity} × {name}.": "Titipan ini hanya berisi {quantity} × {name}.",
+  "text: You'd have over {count} parcels waiting. Place or withdraw some first.": "Titipan Anda yang menunggu akan lebih dari {count}. Carikan pembawa atau tarik sebagian dulu.",
+  "text: This parcel has changed since you opened the form. Cancel, and open it again.": "Titipan ini berubah sejak Anda membuka formulir. Tekan Batal, lalu buka lagi."
 }

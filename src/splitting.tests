@@ -1,0 +1,299 @@
+// The numbered cases are those of the ticket that asked for splitting.
+import calls { ExportCall }
+import tasks
+import server/scenarios { TestClient, kill, start, stored_rows }
+import ../share/division { Count }
+import ../share/goods { Item }
+import ../share/kilos { Kilos }
+import ./alerts { reasons }
+import ./asking { traveler }
+import ./carrying { Inspection, place, room_to }
+import ./journey { Journey, hand_over, journey, wait_until }
+import ./main { play }
+import ./parcel { Pickup }
+import ./parcels { Details, edit_parcel, post_gifts, seen_by, shown_to }
+import ./people { invited, pilgrim }
+import ./planning { planned_party, to_jakarta }
+import ./overview
+
+with scenarios
+
+// `gifts` is a parcel's id.
+data Family {
+  hasan: TestClient,
+  siti: TestClient,
+  agus: (TestClient, Text),
+  dewi: (TestClient, Text),
+  gifts: Text,
+}
+
+const umar: Pickup = Pickup { name: "Umar", phone: "0812 555 0199" }
+
+const whole_gifts = "Gifts, 12.0 kg: 6 Box of dates, 2 Prayer mat, 1 Kettle"
+const lighter_gifts = "Gifts, 8.0 kg: 4 Box of dates, 2 Prayer mat"
+const kitchen = "Kitchen, 4.0 kg: 2 Box of dates, 1 Kettle"
+
+const has_changed = "This parcel has changed since you opened the form. Cancel, and open it again."
+const too_many = "You'd have over 20 parcels waiting. Place or withdraw some first."
+
+// Hasan is the leader. Agus has room for 5 kg to Jakarta, and Dewi for 8.5 kg.
+fn new_family() -> Family {
+  siti = pilgrim("Siti")
+
+  // The ids aren't in the list's order, as on a real form.
+  contents = [
+    Item { id: 7, quantity: 6, name: "Box of dates" },
+    Item { id: 9, quantity: 2, name: "Prayer mat" },
+    Item { id: 3, name: "Kettle" },
+  ]
+
+  goods = Goods { weight: 12, destination: :cgk, contents }
+  Family {
+    hasan: invited("Hasan", :leader).0,
+    agus: traveler("Agus", to_jakarta(25)),
+    dewi: traveler("Dewi", to_jakarta(21.5)),
+    gifts: siti.send(Server.parcels.post(Details { title: "Gifts", goods, pickup: umar })),
+    siti,
+  }
+}
+
+// The call from a form that's opened now.
+pub fn splitting_off(
+  sender: TestClient,
+  id: Str,
+  title: Title,
+  weight: Kilos,
+  counts: [Count],
+) -> ExportCall<Text> {
+  seen = Seen.of(shown_to(sender, id).goods)
+  Server.splitting.split(id, seen, title, Portion { weight, counts })
+}
+
+fn Family.the_split(self) -> ExportCall<Text> {
+  splitting_off(@siti, @gifts, "Kitchen", 4, [2, 0, 1])
+}
+
+// Oldest first.
+fn parcels_of(sender: TestClient) -> List<Text> {
+  sender.send(Server.parcels.mine()).reversed().map(it => {
+    items = it.goods.contents.map(item => "{item.quantity} {item.name}")
+    "{it.title}, {it.goods.weight} kg: {items.join(", ")}"
+  })
+}
+
+fn pickup_of(reader: TestClient, id: Str) -> Pickup? { reader.send(Server.parcels.one(id)).pickup }
+
+fn accept(carrier: TestClient, id: Str) {
+  found = shown_to(carrier, id).goods.contents.map(item => item.id)
+  carrier.send(Server.carrying.accept(seen_by(carrier, id), Inspection {
+    found,
+    is_in_person: true,
+  }))
+}
+
+test "case 1: a parcel that fits no bag goes home in two" {
+  play(() => {
+    family = new_family()
+    Family { hasan, siti, agus, dewi, gifts } = family
+    expect hasan.send(Server.overview.placement()).unplaced.map(it => it.fits) == [0]
+
+    new_id = siti.send(family.the_split())
+    expect parcels_of(siti) == [lighter_gifts, kitchen]
+    for id in [gifts, new_id] {
+      expect shown_to(siti, id).goods.destination is :cgk and pickup_of(siti, id) == umar
+      expect pickup_of(hasan, id) is none
+    }
+
+    hasan.send(Server.planning.fill())
+    unplaced = hasan.send(Server.overview.placement()).unplaced
+    expect unplaced.sum(it => it.posting.goods.weight) == 12
+    expect unplaced.map(it => "{it.posting.title} {it.planned else ""}")
+      == ["Gifts Dewi", "Kitchen Agus"]
+
+    for (id, (carrier, carrier_id)) in [(gifts, dewi), (new_id, agus)] {
+      siti.send(Server.asking.ask(id, carrier_id))
+      accept(carrier, id)
+      expect shown_to(siti, id).stage is :accepted and pickup_of(carrier, id) == umar
+    }
+  })
+}
+
+test "case 2: from then on they're two ordinary parcels" {
+  play(() => {
+    family = new_family()
+    Family { siti, gifts, .. } = family
+    new_id = siti.send(family.the_split())
+    edit_parcel(siti, new_id, it => it.pickup.name = "Ali")
+    expect pickup_of(siti, gifts) == umar
+    siti.send(Server.parcels.withdraw(seen_by(siti, gifts)))
+    expect parcels_of(siti) == [kitchen] and pickup_of(siti, new_id)?.name == "Ali"
+  })
+}
+
+test "case 3: each part needs an item and 0.1 kg, and no more can move than there is" {
+  play(() => {
+    Family { siti, gifts, .. } = new_family()
+    tries: List<(Kilos, List<Count>, Text)> = [
+      (12, [2, 0, 1], "Leave at least 0.1 kg in this parcel."),
+      (0, [2, 0, 1], "Move at least 0.1 kg into the new parcel."),
+      (4, [0, 0, 0], "Move at least one item into the new parcel."),
+      (4, [6, 2, 1], "Leave at least one item in this parcel."),
+      (4, [7, 0, 1], "This parcel only has 6 × Box of dates."),
+    ]
+
+    for (weight, counts, reason) in tries {
+      expect siti.send(splitting_off(siti, gifts, "Kitchen", weight, counts)) fails e
+        and e.message == reason
+      expect parcels_of(siti) == [whole_gifts] and shown_to(siti, gifts).revision == 1
+    }
+
+    _ = siti.send(splitting_off(siti, gifts, "Kitchen", 11.9, [5, 2, 1]))
+    expect parcels_of(siti) == [
+      "Gifts, 0.1 kg: 1 Box of dates",
+      "Kitchen, 11.9 kg: 5 Box of dates, 2 Prayer mat, 1 Kettle",
+    ]
+  })
+}
+
+test "case 4: the server refuses anyone but the sender" {
+  play(() => {
+    family = new_family()
+    for other in [family.hasan, family.dewi.0] {
+      expect other.send(family.the_split()) fails e
+        and e.message == "Only the parcel's sender can do that."
+    }
+
+    expect parcels_of(family.siti) == [whole_gifts] and stored_rows("parcels").size == 1
+  })
+}
+
+test "case 5: a split can make a twentieth unplaced parcel, and no more" {
+  play(() => {
+    family = new_family()
+    Family { siti, gifts, .. } = family
+    for _ in 0..18 { _ = post_gifts(siti, "Dates", 2, :cgk) }
+    _ = siti.send(family.the_split())
+    before = parcels_of(siti)
+    expect siti.send(splitting_off(siti, gifts, "Mat", 1, [0, 1])) fails e and e.message == too_many
+    expect before.size == 20 and parcels_of(siti) == before
+  })
+}
+
+test "both parts of an accepted parcel count toward the twenty" {
+  play(() => {
+    Journey { siti, budi, dates, .. } = journey()
+    waiting = List.filled_by(19, _ => post_gifts(siti, "Caps", 2, :cgk))
+    call = splitting_off(siti, dates, "Mat", 1, [0, 1])
+    expect siti.send(call) fails e and e.message == too_many
+    expect shown_to(siti, dates).stage is :accepted and reasons(budi).is_empty()
+    siti.send(Server.parcels.withdraw(seen_by(siti, waiting[0])))
+    _ = siti.send(call)
+    expect siti.send(Server.parcels.mine()).count(it => it.stage is :unplaced) == 20
+  })
+}
+
+test "a split is refused once the weight, contents or destination has changed" {
+  play(() => {
+    family = new_family()
+    late = family.the_split()
+    edit_parcel(family.siti, family.gifts, it => match each(0..4) {
+      0 => it.goods.weight = 11
+      1 => it.goods.contents[1].quantity = 3
+      2 => it.goods.contents.swap(0, 1)
+      else => it.goods.destination = :sub
+    })
+
+    before = parcels_of(family.siti)
+    expect family.siti.send(late) fails e and e.message == has_changed
+    expect parcels_of(family.siti) == before
+  })
+}
+
+test "a new title or someone else to meet it doesn't stop a split, and isn't undone" {
+  play(() => {
+    family = new_family()
+    late = family.the_split()
+    edit_parcel(family.siti, family.gifts, it => {
+      it.title = "Presents"
+      it.pickup.name = "Ali"
+    })
+
+    new_id = family.siti.send(late)
+    expect shown_to(family.siti, family.gifts).title == "Presents"
+    expect pickup_of(family.siti, new_id)?.name == "Ali"
+  })
+}
+
+test "of the same split from three tabs at once, one happens, and it outlasts a crash" {
+  play(() => {
+    family = new_family()
+    call = family.the_split()
+    refusals = tasks.map([1, 2, 3], _ => {
+      _ = family.siti.send(call) catch e { return e.message }
+      ""
+    })
+
+    expect refusals.sorted() == ["", has_changed, has_changed]
+    kill()
+    start([])
+    expect parcels_of(family.siti) == [lighter_gifts, kitchen]
+  })
+}
+
+// ## What was arranged for the original
+
+test "a split keeps the requests, and clears every offer, every no and the planned carrier" {
+  play(() => {
+    party = planned_party()
+    party.siti.send(Server.asking.ask(party.dates, party.id("Agus")))
+    party.budi.send(Server.asking.offer(party.dates))
+    party.dewi.send(Server.asking.decline(party.dates))
+    new_id = party.siti.send(splitting_off(party.siti, party.dates, "Mat", 1, [0, 1]))
+    expect party.siti.send(Server.asking.candidates(party.dates)).map(it => it.standing)
+      == [some(:asked), none, none]
+    expect party.siti.send(Server.asking.candidates(new_id)).map(it => it.standing)
+      == [none, none, none]
+    expect party.plan() == "Carpet Budi, Mats Dewi, Toys Budi"
+  })
+}
+
+test "a split cancels an acceptance, even one since the form was opened, and the carrier is told" {
+  play(() => {
+    Family { siti, agus, .. } = new_family()
+    id = post_gifts(siti, "Dates", 5, :cgk)
+    call = splitting_off(siti, id, "Mat", 1, [0, 1])
+    place(siti, id, agus)
+    new_id = siti.send(call)
+    expect [id, new_id].all(it => shown_to(siti, it).stage is :unplaced)
+    expect reasons(agus.0) == [:repacked] and room_to(agus.0, :cgk) == 5
+    expect pickup_of(agus.0, id) is none and pickup_of(agus.0, new_id) is none
+
+    accept(agus.0, id)
+    expect room_to(agus.0, :cgk) == 1
+  })
+}
+
+test "an inspection from before a split doesn't count" {
+  play(() => {
+    Family { siti, agus, .. } = new_family()
+    id = post_gifts(siti, "Dates", 5, :cgk)
+    siti.send(Server.asking.ask(id, agus.1))
+    late = carrying.accepting(agus.0, id)
+    _ = siti.send(splitting_off(siti, id, "Mat", 1, [0, 1]))
+    expect agus.0.send(late) fails e and e.code == "changed_elsewhere"
+  })
+}
+
+test "a parcel isn't split by its carrier, once they've left, or once it's handed over" {
+  play(() => {
+    Journey { siti, budi, dates, .. } = journey()
+    call = splitting_off(siti, dates, "Mat", 1, [0, 1])
+    expect budi.send(call) fails e and e.message == "Only the parcel's sender can do that."
+    wait_until(10, "14:00")
+    expect siti.send(call) fails e
+      and e.message == "This parcel is on its way, so it can't be repacked."
+    wait_until(10, "18:00")
+    hand_over(budi, dates)
+    expect siti.send(call) fails e and e.message == "This parcel has already been handed over."
+  })
+}
