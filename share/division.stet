@@ -10,6 +10,7 @@ pub data Portion { weight: Kilos, counts: List<Count> }
 
 pub data Parts { kept: Goods, moved: Goods }
 
+// A refusal names its field as the form does.
 pub fn divide(whole: Goods, portion: Portion) -> Parts {
   (items, counts, weight) = (whole.contents, portion.counts, portion.weight)
   if counts.size != items.size { fail calls.invalid("Say how many of each item to move.") }
@@ -18,7 +19,7 @@ pub fn divide(whole: Goods, portion: Portion) -> Parts {
   for i, item in items {
     count = counts[i]
     if count > item.quantity {
-      fail calls.invalid(`This parcel only has {quantity} × {name}.`, field: "counts[{i}]")
+      fail calls.invalid(`This parcel only has {quantity} × {name}.`, field: "portion.counts[{i}]")
         .with_value("quantity", "{item.quantity}")
         .with_value("name", item.name)
     }
@@ -36,11 +37,11 @@ pub fn divide(whole: Goods, portion: Portion) -> Parts {
   }
 
   if weight <= 0 {
-    fail calls.invalid("Move at least 0.1 kg into the new parcel.", field: "weight")
+    fail calls.invalid("Move at least 0.1 kg into the new parcel.", field: "portion.weight")
   }
 
   if weight >= whole.weight {
-    fail calls.invalid("Leave at least 0.1 kg in this parcel.", field: "weight")
+    fail calls.invalid("Leave at least 0.1 kg in this parcel.", field: "portion.weight")
   }
 
   Parts {

@@ -42,5 +42,5 @@ test "no number is too large to refuse" {
   expect divide(whole, Portion { weight: 1, counts: [most] }) fails e
     and e.message == "This parcel only has 999 × Dates."
   expect divide(whole, Portion { weight: Kilos.units(each(most, -most)), counts: [1] }) fails e
-    and e.field == "weight"
+    and e.field == "portion.weight"
 }

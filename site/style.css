@@ -48,6 +48,10 @@ fieldset[name=code] { display: contents }
 .route:hover { border-color: var(--primary) }
 .item-fields { display: grid; grid-template-columns: 5rem 1fr auto; gap: 0.5rem; align-items: start }
 .item-fields input { width: 100% }
+.count-field label { display: flex; gap: 0.75rem; align-items: center; overflow-wrap: anywhere }
+.count-field input { flex: none; width: 5rem }
+.parts { --column-width: 15rem; gap: 1rem }
+.parts .parcel-label dl > div { text-align: start }
 
 /* Parcels, which are drawn as luggage tags */
 .tags { display: grid; grid-template-columns: repeat(auto-fill, minmax(min(24rem, 100%), 1fr)); gap: 0.75rem 2rem; margin: 0; padding: 0 }

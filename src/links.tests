@@ -37,7 +37,11 @@ test "every link on every screen has an address" {
     var paths: List<Text> = ["/", "/board", "/trip", "/post", "/account", "/people", "/nowhere"]
     for list in ["unplaced", "placed", "bags"] { paths.push("/overview?show={list}") }
     for posting in postings {
-      paths += ["/parcels/{posting.id}", "/parcels/{posting.id}/edit"]
+      paths += [
+        "/parcels/{posting.id}",
+        "/parcels/{posting.id}/edit",
+        "/parcels/{posting.id}/split",
+      ]
     }
 
     var dead = Set<Text>()

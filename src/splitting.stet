@@ -8,6 +8,9 @@ import ./parcel { Parcel, Title }
 import ./parcels { max_unplaced }
 import ./state { State }
 
+// What a sender enters for the new parcel.
+pub data Split { title: Title, portion: Portion }
+
 // Returns the new parcel's id. `seen` has the goods as they were when the form was opened.
 export mutation split(
   user: User,
@@ -16,8 +19,7 @@ export mutation split(
   edit tx: Tx,
   id: Text,
   seen: Seen<Goods>,
-  title: Title,
-  portion: Portion,
+  entered: Split,
 ) -> Text {
   me = access.viewer(user)
   var saved = access.parcel_to(db, me, id, :repack, now)
@@ -26,7 +28,7 @@ export mutation split(
     message: "This parcel has changed since you opened the form. Cancel, and open it again.",
   )
 
-  parts = division.divide(saved.goods, portion)
+  parts = division.divide(saved.goods, entered.portion)
   parcels.check_goods(parts.kept)
   parcels.check_goods(parts.moved)
 
@@ -38,7 +40,7 @@ export mutation split(
   }
 
   new_id = tx.new_id()
-  db.parcels.insert(new_id, Parcel { sender_id: me.id, title, goods: parts.moved })
+  db.parcels.insert(new_id, Parcel { sender_id: me.id, title: entered.title, goods: parts.moved })
   db.pickups.put(new_id, access.own_pickup_row(db, me, id))
   parcels.reopen(edit db, me, id, edit saved)
   db.parcels.put(id, Parcel { ..saved, goods: parts.kept })

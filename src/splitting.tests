@@ -1,7 +1,8 @@
 // The numbered cases are those of the ticket that asked for splitting.
 import calls { ExportCall }
 import tasks
-import server/scenarios { TestClient, kill, start, stored_rows }
+import test_tabs { BrowserTab, css }
+import server/scenarios { TestClient, kill, start, stored_rows, wait }
 import ../share/division { Count }
 import ../share/goods { Item }
 import ../share/kilos { Kilos }
@@ -66,7 +67,7 @@ pub fn splitting_off(
   counts: [Count],
 ) -> ExportCall<Text> {
   seen = Seen.of(shown_to(sender, id).goods)
-  Server.splitting.split(id, seen, title, Portion { weight, counts })
+  Server.splitting.split(id, seen, Split { title, portion: Portion { weight, counts } })
 }
 
 fn Family.the_split(self) -> ExportCall<Text> {
@@ -295,5 +296,168 @@ test "a parcel isn't split by its carrier, once they've left, or once it's hande
     wait_until(10, "18:00")
     hand_over(budi, dates)
     expect siti.send(call) fails e and e.message == "This parcel has already been handed over."
+  })
+}
+
+// ## Through the page
+
+fn Family.open_form(self) -> BrowserTab {
+  tab = @siti.open_tab("/parcels/{@gifts}")
+  tab.click("Split this parcel")
+  tab
+}
+
+fn enter_the_split(tab: BrowserTab) {
+  tab.type("of 6 × Box of dates", "2")
+  tab.type("of 1 × Kettle", "1")
+  tab.type("Weight, with its wrapping", "4")
+  tab.type("What is it?", "Kitchen")
+}
+
+// The title, the weight and the items that are shown for the first part or the second.
+fn part(tab: BrowserTab, number: Int) -> List<Text> {
+  tab.texts(css(".parts > :nth-child({number}) :is(dt, dd, li)"))
+}
+
+test "case 1: the sender sees both parts before she confirms" with test_tabs {
+  play(() => {
+    family = new_family()
+    tab = family.open_form()
+    expect tab.value("What is it?") == "Gifts" and tab.count(css(".parts")) == 0
+    expect tab.is_visible("The whole parcel weighs 12 kg.")
+    enter_the_split(tab)
+    expect part(tab, 1) == ["Gifts", "8 kg", "4 × Box of dates", "2 × Prayer mat"]
+    expect part(tab, 2) == ["Kitchen", "4 kg", "2 × Box of dates", "1 × Kettle"]
+    expect parcels_of(family.siti) == [whole_gifts]
+
+    tab.click("Split it in two")
+    expect parcels_of(family.siti) == [lighter_gifts, kitchen]
+    expect tab.texts(css("h1")) == ["Kitchen"] and tab.has_text(css(".pickup"), "Umar")
+    expect family.hasan.open_tab("/overview").texts(css("main > .stats dd"))[..2]
+      == ["12 kg", "2 parcels"]
+  })
+}
+
+test "case 3: the form gives each refusal's reason, and keeps what was typed" with test_tabs {
+  play(() => {
+    family = new_family()
+    tab = family.open_form()
+    for (weight, boxes, mats, kettles, where_shown, reason) in [
+      ("12", "2", "0", "1", ".fields", "Leave at least 0.1 kg in this parcel."),
+      ("0", "2", "0", "1", ".fields", "Move at least 0.1 kg into the new parcel."),
+      ("4", "0", "0", "0", "form", "Move at least one item into the new parcel."),
+      ("4", "6", "2", "1", "form", "Leave at least one item in this parcel."),
+      ("4", "7", "0", "1", ".count-field", "This parcel only has 6 × Box of dates."),
+      ("4", "-1", "0", "1", ".count-field", "Enter 0 or more."),
+    ] {
+      tab.type("of 6 × Box of dates", boxes)
+      tab.type("of 2 × Prayer mat", mats)
+      tab.type("of 1 × Kettle", kettles)
+      tab.type("Weight, with its wrapping", weight)
+      tab.click("Split it in two")
+      expect tab.texts(css("{where_shown} :is(.field-error, .form-error)")) == [reason]
+      expect tab.value("of 6 × Box of dates") == boxes and tab.count(css(".parts")) == 0
+    }
+
+    expect parcels_of(family.siti) == [whole_gifts]
+  })
+}
+
+test "case 4: nobody but the sender is offered a split, or gets the form" with test_tabs {
+  play(() => {
+    family = new_family()
+    for other in [family.hasan, family.dewi.0] {
+      tab = other.open_tab("/parcels/{family.gifts}")
+      expect tab.texts(css("h1")) == ["Gifts"] and not tab.is_visible("Split this parcel")
+      tab.visit("/parcels/{family.gifts}/split")
+      expect tab.texts(css("h1")) == ["Only the parcel's sender can do that."]
+    }
+  })
+}
+
+test "case 6: a form from before an edit is refused, and a split that's sent again happens once"
+    with test_tabs {
+  play(() => {
+    family = new_family()
+    tab = family.open_form()
+    other = family.siti.open_tab("/parcels/{family.gifts}/edit")
+    other.type("Weight, with its wrapping", "11")
+    other.click("Save")
+
+    // By now the first tab has heard of the edit, and a second press does no better.
+    wait(5s)
+    enter_the_split(tab)
+    for _ in 0..2 {
+      tab.click("Split it in two")
+      expect tab.is_visible(has_changed) and parcels_of(family.siti).size == 1
+    }
+
+    tab.click("Cancel")
+    tab.click("Split this parcel")
+    expect tab.value("of 6 × Box of dates") == "0"
+    enter_the_split(tab)
+    tab.set_network(:lost_reply(1))
+    tab.click("Split it in two")
+    wait(20s)
+    expect parcels_of(family.siti) == ["Gifts, 7.0 kg: 4 Box of dates, 2 Prayer mat", kitchen]
+    expect tab.texts(css("h1")) == ["Kitchen"]
+  })
+}
+
+test "case 7: the title can stay, and only the original keeps its request" with test_tabs {
+  play(() => {
+    Family { siti, agus, .. } = new_family()
+    goods = Goods {
+      weight: 4,
+      destination: :cgk,
+      contents: [Item { id: 0, quantity: 8, name: "Book" }],
+    }
+
+    books = siti.send(Server.parcels.post(Details { title: "Books", goods, pickup: Pickup {} }))
+    siti.send(Server.asking.ask(books, agus.1))
+    tab = siti.open_tab("/parcels/{books}/split")
+    tab.type("of 8 × Book", "2")
+    tab.type("Weight, with its wrapping", "1")
+    tab.click("Split it in two")
+    expect parcels_of(siti)[1..] == ["Books, 3.0 kg: 6 Book", "Books, 1.0 kg: 2 Book"]
+
+    checklist = agus.0.open_tab("/parcels/{books}")
+    checklist.click("6 × Book")
+    checklist.click(css(".pledge input"))
+    checklist.click("Accept this parcel")
+    expect shown_to(siti, books).stage is :accepted
+
+    new_id = siti.send(Server.parcels.mine())[0].id
+    expect accept(agus.0, new_id) fails e and e.message.contains("isn't asking you")
+    tab.click("Ask Agus")
+    accept(agus.0, new_id)
+  })
+}
+
+test "a sender is warned that a split cancels an acceptance, and has none after takeoff"
+    with test_tabs {
+  play(() => {
+    Journey { siti, dates, .. } = journey()
+    tab = siti.open_tab("/parcels/{dates}")
+    tab.click("Split this parcel")
+    expect tab.has_text(css(".alert"), "Budi has accepted this parcel. Splitting it cancels that")
+    tab.close()
+
+    wait_until(10, "14:00")
+    later = siti.open_tab("/parcels/{dates}")
+    expect later.is_visible("Edit parcel") and not later.is_visible("Split this parcel")
+  })
+}
+
+// The build doesn't look for this sentence in the catalog.
+test "a form that's out of date is refused in Indonesian too" with test_tabs {
+  play(() => {
+    family = new_family()
+    tab = family.open_form()
+    enter_the_split(tab)
+    edit_parcel(family.siti, family.gifts, it => it.goods.weight = 11)
+    tab.click("Indonesia")
+    tab.click("Bagi menjadi dua")
+    expect tab.has_text(css("form"), "Titipan ini berubah sejak Anda membuka formulir.")
   })
 }

@@ -433,5 +433,16 @@
   "text: Say how many of each item to move.": "Sebutkan jumlah setiap barang yang dipindahkan.",
   "text: This parcel only has {quantity} × {name}.": "Titipan ini hanya berisi {quantity} × {name}.",
   "text: You'd have over {count} parcels waiting. Place or withdraw some first.": "Titipan Anda yang menunggu akan lebih dari {count}. Carikan pembawa atau tarik sebagian dulu.",
-  "text: This parcel has changed since you opened the form. Cancel, and open it again.": "Titipan ini berubah sejak Anda membuka formulir. Tekan Batal, lalu buka lagi."
+  "text: This parcel has changed since you opened the form. Cancel, and open it again.": "Titipan ini berubah sejak Anda membuka formulir. Tekan Batal, lalu buka lagi.",
+  "site/src/split_screen.Say.out_of: of {count} × {name}": "dari {count} × {name}",
+  "site/src/split_screen.Say.weighs: The whole parcel weighs {weight}.": "Berat seluruh titipan {weight}.",
+  "site/src/split_screen.Say.accepted: {name} has accepted this parcel. Splitting it cancels that, and they will have to inspect it again.": "{name} sudah setuju membawa titipan ini. Membaginya membatalkan persetujuan itu, dan titipan harus diperiksa lagi.",
+  "text: Enter 0 or more.": "Masukkan angka 0 atau lebih.",
+  "text: Split this parcel": "Bagi titipan ini",
+  "text: How many go into the new parcel?": "Berapa yang dipindahkan ke titipan baru?",
+  "text: This parcel": "Titipan ini",
+  "text: The new parcel": "Titipan baru",
+  "text: Both parts will be shown here, once each has at least one item and 0.1 kg.": "Kedua bagian akan tampil di sini setelah masing-masing berisi paling sedikit satu barang dan 0,1 kg.",
+  "text: Split it in two": "Bagi menjadi dua",
+  "text: It's been split. This is the new parcel.": "Sudah dibagi. Ini titipan yang baru."
 }

@@ -13,6 +13,7 @@ import ./parcel_screen
 import ./people_screen
 import ./reset_screens
 import ./sign_in { Welcome }
+import ./split_screen
 import ./trip_screen
 
 // The page's settings, which an ordinary app leaves as they are.

@@ -49,6 +49,9 @@ view ParcelScreen(id: Text) at "/parcels/{id}" in Shell {
     if @page.actions.has(:update) {
       <a class="button" href="/parcels/{id}/edit">{translate("Edit parcel")}</a>
     }
+    if @page.actions.has(:repack) {
+      <a class="button" href="/parcels/{id}/split">{translate("Split this parcel")}</a>
+    }
     if @page.actions.has(:withdraw) {
       <button class="ghost" on.click={withdraw()}>{translate("Withdraw")}</button>
     }
