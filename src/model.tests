@@ -4,6 +4,7 @@ import random
 import time
 import server/scenarios { TestClient, wait }
 import ../share/airports { Airport }
+import ../share/division { Count }
 import ../share/kilos { Kilos }
 import ../share/trip { Trip }
 import ./account { signed_in }
@@ -13,6 +14,7 @@ import ./parcel { Reason, Stage, Standing }
 import ./parcels { edit_parcel, post_gifts, seen_by }
 import ./people { invited }
 import ./samples { flight, march, to_makassar, trip_by }
+import ./splitting { splitting_off }
 import ./trips { set_trip }
 import ./alerts
 import ./asking
@@ -30,6 +32,7 @@ type Deed =
   | post
   | rename
   | repack
+  | split
   | withdraw
   | ask
   | stop_asking
@@ -50,6 +53,7 @@ type Choice = Int where 0 <= it < 12
 
 // `other` is whom a sender asks, or a leader chooses. `choice` picks a weight and an airport. A new
 // itinerary has no parcel or companion, so it uses those two fields to pick its date and its route.
+// In a split, `choice` and `other` pick what moves.
 data Step { by: Person, deed: Deed, parcel: Choice, other: Person, choice: Choice }
 
 // Weights are whole kilos, and days count from the scene's first. The limit is 30 kg to Jakarta,
@@ -62,6 +66,7 @@ data Gift {
   sender: Person,
   title: Text = "Dates",
   load: Load,
+  quantities: List<Int> = [3, 1],
   carrier: Person? = none,
   planned: Person? = none,
   is_delivered: Bool = false,
@@ -80,6 +85,12 @@ data Model {
 
 fn Step.load(self) -> Load {
   Load { weight: 1 + @choice / 2, is_to_makassar: @choice % 2 == 0 }
+}
+
+// The kilos that a split moves, and how many of each of the gift's items.
+fn Step.portion(self, gift: Gift) -> (Int, List<Count>) {
+  counts: List<Count> = [@choice / 4, Int(@other) % 3]
+  (@choice % 4, counts[..gift.quantities.size])
 }
 
 fn Model.new_itinerary(self, step: Step) -> Itinerary {
@@ -208,6 +219,14 @@ fn Model.allows(self, step: Step, gift: Gift) -> Bool {
     :rename => is_sender and stage != :handed_over
     :repack if step.load() == gift.load => is_sender and stage != :handed_over
     :repack => is_sender and stage is :unplaced | :accepted
+    :split => {
+      (weight, counts) = step.portion(gift)
+      is_sender
+        and stage is :unplaced | :accepted
+        and 0 < weight < gift.load.weight
+        and 0 < counts.sum() < gift.quantities.sum()
+        and every i in 0..counts.size { counts[i] <= gift.quantities[i] }
+    }
     :withdraw | :stop_asking => is_sender and stage is :unplaced
     :ask => is_sender and stage is :unplaced and @fits(step.other, gift)
     :offer => stage is :unplaced and @fits(step.by, gift)
@@ -233,11 +252,20 @@ fn Model.apply(edit self, step: Step, at: Int, id: Str) {
   match step.deed {
     :post => @gifts.push(Gift { id, sender: step.by, load: step.load() })
     :rename => @gifts[at].title = "Gift {step.choice}"
-    :repack => if step.load() != @gifts[at].load {
-      @cancel(at, step.by, :repacked)
-      @gifts[at].load = step.load()
-      @gifts[at].planned = none
-      @gifts[at].standings.retain((_, it) => it is :asked)
+    :repack => if step.load() != @gifts[at].load { @repack(at, step.load()) }
+    :split => {
+      gift = copy @gifts[at]
+      (weight, counts) = step.portion(gift)
+      left = List.filled_by(counts.size, i => gift.quantities[i] - counts[i])
+      @repack(at, Load { ..gift.load, weight: gift.load.weight - weight })
+      @gifts[at].quantities = left.filter(it => it > 0)
+      @gifts.push(Gift {
+        id,
+        sender: gift.sender,
+        title: "Part",
+        load: Load { ..gift.load, weight },
+        quantities: counts.filter(it => it > 0),
+      })
     }
     :withdraw => @gifts.remove(at)
     :ask => @gifts[at].standings[step.other] = :asked
@@ -281,6 +309,13 @@ fn Model.apply(edit self, step: Step, at: Int, id: Str) {
   @prune()
 }
 
+fn Model.repack(edit self, at: Int, load: Load) {
+  @cancel(at, @gifts[at].sender, :repacked)
+  @gifts[at].load = load
+  @gifts[at].planned = none
+  @gifts[at].standings.retain((_, it) => it is :asked)
+}
+
 fn Model.cancel(edit self, at: Int, by: Person, to_carrier: Reason) {
   carrier = @gifts[at].carrier.take() else return
   @gifts[at].has_new_dates = false
@@ -318,8 +353,9 @@ fn Itinerary.trip(self) -> Trip {
   entered
 }
 
-// Returns the id of the parcel that the step was about.
-fn Crowd.send(self, step: Step, id: Str, itinerary: Itinerary) -> Text {
+// Returns the id of the parcel that the step was about, or of the one that it made.
+fn Crowd.send(self, step: Step, gift: Gift, itinerary: Itinerary) -> Text {
+  id = gift.id
   (actor, other_id, load) = (@client(step.by), @members[Int(step.other)].1, step.load())
   match step.deed {
     :post => return post_gifts(actor, "Dates", kilos(load.weight), load.airport())
@@ -328,6 +364,10 @@ fn Crowd.send(self, step: Step, id: Str, itinerary: Itinerary) -> Text {
       it.goods.weight = kilos(load.weight)
       it.goods.destination = load.airport()
     })
+    :split => {
+      (weight, counts) = step.portion(gift)
+      return actor.send(splitting_off(actor, id, "Part", kilos(weight), counts))
+    }
     :withdraw => actor.send(Server.parcels.withdraw(seen_by(actor, id)))
     :ask => actor.send(Server.asking.ask(id, other_id))
     :stop_asking => actor.send(Server.asking.stop_asking(id, other_id))
@@ -372,6 +412,8 @@ fn Crowd.compare(self, model: Model) {
       .map(it => (it.id, it.title, model.stage_of(it), it.carrier))
 
   for i, gift in waiting {
+    expect placement.unplaced[i].posting.goods.contents.map(it => Int(it.quantity))
+      == gift.quantities
     expect Person.from_name(placement.unplaced[i].planned else "") == gift.planned
     expect (placement.unplaced[i].holdup is :room_planned)
       == (Person.all.any(it => model.is_willing(it, gift))
@@ -442,7 +484,7 @@ fn new_group() -> (Crowd, Model) {
 fn Crowd.take_step(self, edit model: Model, step: Step) -> Bool {
   at = step.parcel % model.gifts.size
   is_allowed = model.allows(step, model.gifts[at])
-  id = @send(step, model.gifts[at].id, model.new_itinerary(step)) catch refusal {
+  id = @send(step, model.gifts[at], model.new_itinerary(step)) catch refusal {
     expect not is_allowed and refusal.kind is :forbidden | :invalid
     return false
   }
@@ -513,7 +555,7 @@ test "the server agrees with a plain model of the group" {
   seed = each(1..=8)
   play(() => {
     // Placing a parcel and delivering it take several steps in a row, so those come more often.
-    deeds = Deed.all.filter(deed => not planning_deeds.has(deed))
+    deeds = Deed.all.filter(deed => deed is not :split and not planning_deeds.has(deed))
     (tried, _) =
       walk(seed, deeds + [:ask, :ask, :accept, :accept, :reroute, :sleep, :hand_over], 460)
     expect deeds.filter(deed => not tried.has((deed, true))) == []
@@ -531,5 +573,17 @@ test "the server agrees with the model when there's too little room for the plan
     ]
     (tried, model) = walk(seed, deeds + [:reroute, :choose] + planning_deeds, 150)
     expect model.pushed_out > 0 and tried.has((:choose, true)) and tried.has((:choose, false))
+  })
+}
+
+test "the server agrees with the model when parcels are split at every stage" {
+  set_time_limit(120s)
+  seed = each(1..=4)
+  play(() => {
+    deeds: List<Deed> = [
+      :post, :post, :split, :split, :split, :ask, :ask, :offer, :decline, :accept, :accept,
+    ]
+    (tried, _) = walk(seed, deeds + [:withdraw, :release, :reroute, :sleep, :hand_over], 200)
+    expect tried.has((:split, true)) and tried.has((:split, false)) and tried.has((:accept, true))
   })
 }
