@@ -173,6 +173,15 @@ export mutation update(
 
 // Ends all that rested on a parcel's goods, which are about to change. The caller saves the parcel.
 pub fn reopen(edit db: State, me: Viewer, id: Str, edit saved: Parcel) {
+  claim db.plans.find(it => it.parcel, id) is none
+  claim every key: (Text, Text) {
+    key.0 == id or db.standings.row(key) == (old db).standings.row(key)
+  }
+
+  claim every person_id: Text {
+    db.bags.row(person_id)?.trip == (old db).bags.row(person_id)?.trip
+  }
+
   alerts.report_cancellation(edit db, me, id, saved, :repacked)
   db.unpack(id, saved)
   clear_answers(edit db, id)
