@@ -1,5 +1,6 @@
 #!/usr/bin/env python3
-"""Plans 300 parcels among 450 pilgrims on the built server, which has to take under two seconds."""
+"""Plans 300 parcels among 450 pilgrims on the built server, which has to take under two seconds.
+Then splits the largest parcel that there can be."""
 import datetime, http.client, json, os, queue, random, re, subprocess, threading, time, uuid
 
 PILGRIMS, PARCELS = 450, 300
@@ -78,6 +79,25 @@ def post(sender, weight, destination):
     return sender.call("parcels/post", entered={"title": "Gifts", "goods": goods, "pickup": {}})
 
 
+def split_largest(sender):
+    """It has 50 kg and 40 items, with the longest names, and is split into as many as are allowed."""
+    contents = [{"id": i, "quantity": 999, "name": "🎁" * 80} for i in range(40)]
+    goods = {"weight": 50, "destination": "cgk", "contents": contents}
+    first = sender.call("parcels/post", entered={"title": "Gifts", "goods": goods, "pickup": {}})
+    entered = {"title": "🎁" * 60, "portion": {"weight": 2.5, "counts": [50] * 40}}
+    slowest = 0
+    for _ in range(19):
+        seen = sender.call("parcels/details", id=first)["goods"]
+        began = time.monotonic()
+        sender.call("splitting/split", id=first, seen=seen, entered=entered)
+        slowest = max(slowest, time.monotonic() - began)
+    print(f"The slowest split took {slowest:.3f} s.")
+
+    parts = [posting["goods"] for posting in sender.call("parcels/mine")]
+    assert [float(part["weight"]) for part in parts] == [2.5] * 20
+    assert all(sum(part["contents"][i]["quantity"] for part in parts) == 999 for i in range(40))
+
+
 def main():
     server, codes = start_server()
     try:
@@ -95,6 +115,8 @@ def main():
         # Every bag has room for any one parcel, so each has a planned carrier.
         unplaced = admin.call("overview/placement")["unplaced"]
         assert sum(1 for row in unplaced if row.get("planned")) == PARCELS
+
+        split_largest(group[-1])
     finally:
         server.terminate()
         server.wait()
