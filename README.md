@@ -1,13 +1,13 @@
 # Spare Kilos Going Home
 
-A board for one pilgrimage group on its way back to Indonesia, in English and Indonesian. Pilgrims enter their bag and their flights, and post what doesn't fit as parcels. The app finds companions who have room on every flight as far as that airport. A carrier ticks off a parcel's contents in person before accepting it, and the leader sees what's still unplaced, and why. With one button, a leader can also plan who should carry what, so that everything fits together.
+A board for one pilgrimage group on its way back to Indonesia, in English and Indonesian. Pilgrims enter their bag and their flights, and post what doesn't fit as parcels. The app finds companions who have room on every flight as far as that airport, and a sender can split a parcel that's too heavy for any of them. A carrier ticks off a parcel's contents in person before accepting it, and the leader sees what's still unplaced, and why. With one button, a leader can also plan who should carry what, so that everything fits together.
 
     ADMIN_EMAIL=you@example.com ADMIN_PASSWORD=… stet run --watch    # needs Node 22.15 or later
     stet prove && stet test --scripts
 
 Open http://127.0.0.1:8081, and sign in as that admin. On People, invite pilgrims and leaders, or let in those who have joined by themselves. With no mail settings, each mail is printed. The server starts without an admin too, but then nobody can be let in. Any admin can demote or disable another.
 
-[NOTES.md](NOTES.md) has the rules. To read the code, start with src/bag.stet (the limits), src/rules.stet (what every change has to keep) and src/access.stet (who may do what). The leaders' plan is in src/plan.stet and src/planning.stet. The page starts in site/src/app.stet.
+[NOTES.md](NOTES.md) has the rules. To read the code, start with src/bag.stet (the limits), src/rules.stet (what every change has to keep) and src/access.stet (who may do what). The leaders' plan is in src/plan.stet and src/planning.stet, and splitting is in share/division.stet and src/splitting.stet. The page starts in site/src/app.stet.
 
 ## What's proved
 **Of a bag** (src/bag.stet):
@@ -36,7 +36,13 @@ Open http://127.0.0.1:8081, and sign in as that admin. On People, invite pilgrim
 - The leader's overview has each unplaced parcel once, with its title, its goods, its planned carrier, the right reason and the number of companions who could take it. Every other parcel on the board is listed once as placed. NOTES.md says how a disabled person's parcels count.
 - A carrier's list has each parcel that they're carrying, with its weight, contents and destination.
 - A pilgrim's list of alerts has all that are saved for them. Those about new dates are just for their own parcels, and give the title, departure, flight and landing date as they now are. Dismissing one removes only the alert with that number.
-- Four calls can read who meets a parcel. For anyone but its sender and its current carrier, it makes no difference to their replies or refusals (src/privacy.stet).
+- Four calls can read who meets a parcel. For anyone but its sender and its current carrier, it makes no difference to their replies or refusals (src/privacy.stet). A split copies it without reading it.
+
+**Of a split.** It changes the original's goods, so all that's proved of every mutation applies.
+- It loses nothing and adds nothing. The two saved parcels' weights, and their quantities of each item, add up to the original's. Both go where it was going.
+- Only its sender splits a parcel.
+- The new parcel has the title, weight and quantities that were sent, the same sender, and the same person to meet it. The original keeps its title. No other parcel changes, and no request is made for the new one. That both lists keep their order is only tested.
+- For a parcel on the board whose goods could be posted, its sender's split succeeds just when it hasn't set off, its goods are those that the form sent, it moves no more than there is, each part has an item and 0.1 kg, and they have at most 18 other unplaced parcels. That the form sends the goods that it opened with is only tested.
 
 **Of the plan.** The first four cover every mutation.
 - All that's planned for a companion fits their bag together with what they've accepted, on every flight that it rides. Each such parcel is waiting, and until they leave they're a match for it who hasn't said no.
@@ -56,9 +62,9 @@ Open http://127.0.0.1:8081, and sign in as that admin. On People, invite pilgrim
 - On every change: only a leader sets someone else's name or takes them off the board, only its owner changes a profile, and a parcel has one planned carrier at most. The rules that are proved of every mutation are checked there as well.
 
 ## What's only tested
-That a fair post, edit, trip or offer succeeds; what else becomes of requests and offers; the order of the matches, and the room and the plan's marks that are shown beside each; the order in which parcels are planned, and which are kept when a bag has too little room; that nothing else takes a parcel out of the plan; the reason and the kilos in a refused choice; that a sender's list of planned carriers misses none; the reason and the person's name on an alert; the day that a carrier is told to wait for; that suggested routes look different; the board; the leader's totals and table of bags; and that no other route shows a person what they shouldn't see. So are races, lost replies, crashes, and everything on the page, including that the checklist sends just what was ticked, that each link has an address, and how airports and phone numbers are read.
+That a fair post, edit, trip or offer succeeds; what else becomes of requests and offers; the order of the matches, and the room and the plan's marks that are shown beside each; the order in which parcels are planned, and which are kept when a bag has too little room; that nothing else takes a parcel out of the plan; the reason and the kilos in a refused choice; the reason for a refused split, and that one that's sent twice happens once; that a sender's list of planned carriers misses none; the reason and the person's name on an alert; the day that a carrier is told to wait for; that suggested routes look different; the board; the leader's totals and table of bags; and that no other route shows a person what they shouldn't see. So are races, lost replies, crashes, and everything on the page, including that the checklist sends just what was ticked, that each link has an address, and how airports and phone numbers are read.
 
-src/model.tests compares the server with a plain model of NOTES.md, over long random walks by four people. src/state.tests breaks each rule on saved data on purpose, to show that it isn't too loose. test/large_group.py has the built server plan 300 parcels among 450 pilgrims, in under two seconds.
+src/model.tests compares the server with a plain model of NOTES.md, over long random walks by four people. src/state.tests breaks each rule on saved data on purpose, to show that it isn't too loose. test/large_group.py has the built server plan 300 parcels among 450 pilgrims, in under two seconds, and split the largest parcel. src/phone.tests measures the plan's totals and a match's date at phones' widths, in both languages.
 
 The app takes people's word for weights, limits, dates and inspections. No native speaker has read the Indonesian, and the mail is only in English.
 
