@@ -10,51 +10,59 @@ Open http://127.0.0.1:8081, and sign in as that admin. On People, invite pilgrim
 [NOTES.md](NOTES.md) has the rules. To read the code, start with src/bag.stet (the limits), src/rules.stet (what every change has to keep) and src/access.stet (who may do what). The leaders' plan is in src/plan.stet and src/planning.stet, and splitting is in share/division.stet and src/splitting.stet. The page starts in site/src/app.stet.
 
 ## What's proved
+A parcel's *goods* are its weight, contents and destination. A *match* is a companion who is offering their spare kilos, hasn't left, collects their bag at the parcel's airport, and has room as far as there. Someone has *left* once the departure that they've entered has passed. If they then move it later, they count as not having left.
+
 **Of a bag** (src/bag.stet):
-- Its check passes just when the bag and its parcels are within the limit on every flight that those parcels ride, and the bag is collected at each one's airport.
+- A bag passes the app's check just when it and its parcels are within the limit on every flight that those parcels ride, and it's collected at each parcel's airport.
 - The room that's worked out for it is exact: a parcel within it is safe to add, and a heavier one isn't. Taking a parcel out never breaks a limit.
-- Its list of stops has just the airports outside Saudi Arabia where it's collected, each with that room.
+- It shows that room for just the airports outside Saudi Arabia where it's collected.
 
-**Of every mutation, including any that's added later** (src/rules.stet):
-- An accepted parcel stays in just its carrier's bag, at its current weight and destination, and any other parcel in no bag.
-- A change to a parcel's weight, contents or destination leaves it with no carrier, no offer and no "no", and keeps its requests. Its revision rises whenever those or its status change, and never falls.
-- Someone only becomes a carrier by their own call, for another person's unplaced parcel, after its sender has asked them.
-- Once the departure that a carrier has entered has passed, they accept nothing, and what they carry isn't repacked. Only they or a leader can then take a parcel out of their bag. They can move that departure later.
-- Only its carrier, a leader, or its sender before that departure cancels an acceptance. A parcel that has a carrier isn't withdrawn.
+**Of every change that the server saves, including by code that's added later** (src/rules.stet):
+- An accepted parcel counts in its carrier's bag alone, at its current weight and destination. Any other parcel counts in no bag.
+- A change to a parcel's goods leaves it with no carrier, no offer and no "no", and keeps its requests.
+- A parcel's version number rises whenever its goods or status change, and never falls. That's how the server knows that a screen is out of date.
+- Someone only becomes a carrier by their own choice, for another person's unplaced parcel, after its sender has asked them.
+- Once a carrier has left, they accept nothing, and the goods that they carry don't change. Only they or a leader can then take a parcel out of their bag.
+- An acceptance is only canceled by its carrier, by a leader, or by its sender before the carrier has left. A parcel that has a carrier isn't withdrawn.
 - Only its carrier hands a parcel over, once they've left and the landing day that they've entered for its destination has begun in UTC+9.
-- A carrier and a sender each get an alert when someone else cancels their acceptance, and nobody else gets one about it. Only they can remove it, except that a new acceptance settles the sender's.
-- A parcel gets an alert about new dates just when its carrier changes their departure, or the number or landing date of its flight. Each such alert has a higher number than any before it. It ends with the acceptance, and until then only the sender can remove it.
+- A carrier and a sender each get an alert when someone else cancels their acceptance, and nobody else gets one about it. Only they can remove it, except that the sender's also goes when the parcel is accepted again.
+- A sender gets an alert about new dates just when their parcel's carrier changes the departure, or the number or landing date of the flight that brings it. The alert ends with the acceptance, and until then only the sender can remove it.
 - Only its pilgrim changes a trip. Only its sender posts or withdraws a parcel, or changes its title, its goods or who meets it. Once it's handed over, it never changes and is never removed.
-- The row that says who meets a parcel is added and removed with it, and belongs to its sender.
-- No list of contents is entered in which one tick would cover two items.
+- Who meets a parcel is saved with it, belongs to its sender, and is deleted when it's withdrawn.
+- Each item on a list of contents needs a tick of its own.
 
-**Of particular calls.** A match is a companion who is offering, hasn't left, collects their bag at the parcel's airport, and has room as far as there.
-- Accepting a parcel that's waiting on the board succeeds just when the caller is a match, has been asked, has ticked every item of its current revision, and says that they did so in person. They're then its carrier. An inspection isn't saved, so this covers `carrying.accept` alone. Nothing else may call the helper that gives a parcel a carrier, but a new mutation could write that row by hand.
+**Of what people do and see:**
+- Accepting a parcel that's waiting on the board succeeds just when the person is a match, has been asked, has ticked every item of its current version, and says that they did so in person. They're then its carrier. Inspections aren't saved, so code that's added later could give a parcel a carrier without one.
 - Asking a match, canceling, handing over and withdrawing succeed whenever they're allowed, from a screen that's up to date.
-- A parcel is posted with the goods that were entered. An edit saves the goods or the trip that it replies with, and one that leaves the goods alone keeps the acceptance and every answer. That its reply is what was typed is only tested.
-- The matches that a sender or a leader gets have every companion who can take the parcel, once. Anyone else there has been asked, and is marked as unable to.
+- A parcel is posted with the goods that were sent. After an edit, the saved goods or trip are those in the server's reply, but it's only tested that they're what was sent. An edit that leaves the goods alone keeps the acceptance and every request, offer and "no".
+- A parcel's list of matches has every companion who can take it, once. Anyone else there has been asked, and is marked as unable to.
 - The leader's overview has each unplaced parcel once, with its title, its goods, its planned carrier, the right reason and the number of companions who could take it. Every other parcel on the board is listed once as placed. NOTES.md says how a disabled person's parcels count.
-- A carrier's list has each parcel that they're carrying, with its weight, contents and destination.
-- A pilgrim's list of alerts has all that are saved for them. Those about new dates are just for their own parcels, and give the title, departure, flight and landing date as they now are. Dismissing one removes only the alert with that number.
-- Four calls can read who meets a parcel. For anyone but its sender and its current carrier, it makes no difference to their replies or refusals (src/privacy.stet). A split copies it without reading it.
+- A carrier's list has each parcel that they're carrying, with its goods.
+- A pilgrim's list of alerts has all that are saved for them. Those about new dates are just for their own parcels, and give the title, departure, flight and landing date as they now are.
+- Dismissing an alert about new dates removes no other alert about new dates, even a newer one for the same parcel. For an alert about a cancellation, that's only tested.
+- Only a parcel's sender and its current carrier can find out who meets it. For anyone else, it makes no difference to any reply or refusal from the four calls that can read it (src/privacy.stet). That those two are shown the person who was entered is only tested.
 
-**Of a split.** It changes the original's goods, so all that's proved of every mutation applies.
+**Of a split.** It changes the original's goods, so all that's proved of every change applies.
 - It loses nothing and adds nothing. The two saved parcels' weights, and their quantities of each item, add up to the original's. Both go where it was going.
 - Only its sender splits a parcel.
-- The new parcel has the title, weight and quantities that were sent, the same sender, and the same person to meet it. The original keeps its title. No other parcel changes, and no request is made for the new one. That both lists keep their order is only tested.
-- For a parcel on the board whose goods could be posted, its sender's split succeeds just when it hasn't set off, its goods are those that the form sent, it moves no more than there is, each part has an item and 0.1 kg, and they have at most 18 other unplaced parcels. That the form sends the goods that it opened with is only tested.
+- The new parcel has the title, weight and quantities that were sent, the same sender, and the same person to meet it. Nobody is asked to carry it. The original keeps its title, and no other parcel changes. That both lists keep their order is only tested.
+- A sender's split succeeds just when all of these hold. This assumes goods that could be posted today.
+  - The parcel is on the board, and hasn't set off or been handed over.
+  - Its goods are still those that the form sent. That the form sends the goods that it opened with is only tested.
+  - It moves no more than there is, and each part has an item and 0.1 kg.
+  - It leaves the sender with at most 20 unplaced parcels, counting both parts.
 
-**Of the plan.** The first four cover every mutation.
+**Of the plan.** The first four hold of every change that the server saves.
 - All that's planned for a companion fits their bag together with what they've accepted, on every flight that it rides. Each such parcel is waiting, and until they leave they're a match for it who hasn't said no.
-- Only a leader puts a parcel in the plan, and never for someone who has left. A change that does so changes no request, acceptance, parcel or trip.
-- A parcel leaves the plan when its weight, contents or destination changes. A carrier who has left and then moves their departure later has nothing planned.
-- Nobody but a leader or its planned carrier takes a parcel out, unless they change its goods, accept it or withdraw it.
+- Only a leader puts a parcel in the plan, and never for someone who has left. Doing so changes no request, acceptance, parcel or trip.
+- A parcel leaves the plan when its goods change. A carrier who has left and then moves their departure later has nothing planned.
+- Only a leader or its planned carrier takes a parcel out of the plan, unless its goods change or it's accepted or withdrawn.
 - Once asked, a planned carrier who inspects the parcel can accept it, and that leaves the rest of the plan as it was. So they can accept theirs in any order.
 - Planning keeps every planned carrier, and only leaves a waiting parcel without one if nobody could be one. Which carrier it picks is only tested.
 - A leader's choice, from a screen that's up to date, succeeds just when the parcel is waiting and the companion is a match who hasn't said no and has room left. Planning, choosing, taking out and clearing change nothing but the plan.
-- A companion's list of planned parcels has just those that are planned for them. A sender's list of planned carriers has only true ones, for their own parcels.
+- A companion's list of planned parcels has just those that are planned for them. Each planned carrier that a sender is shown is the right one, for a parcel of their own.
 
-**Where the proofs stop.** They take it on trust that Stet's store and sign-in work. They end at the server's reply, and say nothing of timing, or of a call that panics. The claims share three things with the code that are only tested: the ranks of the roles, working out a departure from Saudi time, and keeping the list of disabled people in step with their accounts.
+**Where the proofs stop.** They begin with what the server receives, and end at its reply. So they don't cover how the page reads a weight that's typed, or what it shows, and [REVIEWS.md](REVIEWS.md) lists bugs there. They take it on trust that Stet's store and sign-in work, and say nothing of timing, or of a call that panics. They also rely on four things that are only tested: the ranks of the roles, working out a departure from Saudi time, looking up a person's name, and keeping the list of disabled people in step with their accounts.
 
 ## What's checked at run time
 - A bag's limits, whenever one is made or loaded.
@@ -62,7 +70,7 @@ Open http://127.0.0.1:8081, and sign in as that admin. On People, invite pilgrim
 - On every change: only a leader sets someone else's name or takes them off the board, only its owner changes a profile, and a parcel has one planned carrier at most. The rules that are proved of every mutation are checked there as well.
 
 ## What's only tested
-That a fair post, edit, trip or offer succeeds; what else becomes of requests and offers; the order of the matches, and the room and the plan's marks that are shown beside each; the order in which parcels are planned, and which are kept when a bag has too little room; that nothing else takes a parcel out of the plan; the reason and the kilos in a refused choice; the reason for a refused split, and that one that's sent twice happens once; that a sender's list of planned carriers misses none; the reason and the person's name on an alert; the day that a carrier is told to wait for; that suggested routes look different; the board; the leader's totals and table of bags; and that no other route shows a person what they shouldn't see. So are races, lost replies, crashes, and everything on the page, including that the checklist sends just what was ticked, that each link has an address, and how airports and phone numbers are read.
+That a fair post, edit, trip or offer succeeds; that a post or an edit saves the title that was sent; what else becomes of requests and offers; the order of the matches, and the room and the plan's marks that are shown beside each; the order in which parcels are planned, and which are kept when a bag has too little room; that nothing else takes a parcel out of the plan; the reason and the kilos in a refused choice; the reason for a refused split, and that one that's sent twice happens once; that a sender's list of planned carriers misses none; the reason and the person's name on an alert; the day that a carrier is told to wait for; that suggested routes look different; the board; the leader's totals and table of bags; and that no other route shows a person what they shouldn't see. So are races, lost replies, crashes, and everything on the page, including that the checklist sends just what was ticked, that each link has an address, and how airports and phone numbers are read.
 
 src/model.tests compares the server with a plain model of NOTES.md, over long random walks by four people. src/state.tests breaks each rule on saved data on purpose, to show that it isn't too loose. test/large_group.py has the built server plan 300 parcels among 450 pilgrims, in under two seconds, and split the largest parcel. src/phone.tests measures the plan's totals and a match's date at phones' widths, in both languages.
 
