@@ -49,3 +49,60 @@ NOTES.md or README.md allows each of these. I tried each, and it could hurt some
 ### Also noticed
 - A phone number is refused if it has dots, or the invisible marks and non-breaking spaces or hyphens that pasting can bring. The message doesn't say what's wrong with it.
 - If Edit parcel has a change to "1 × Kettle" while another tab splits the kettle off, its question calls that item “1”: "Goods contents: “1” was removed while you were editing".
+
+## 2027-01-08, a second review, at 9cb6bfd
+The code is as it was for the review above, whose bugs and gaps aren't repeated here.
+
+### What was tried
+I read the server and the page, and ran the built server through its calls and in Chromium, looking where that review hadn't.
+
+These held up:
+- **Saved data:** opening it from two earlier releases (a5ed554 and b1d7d94) after a crash, with the old page still open, and through a link. The server wouldn't start on data that was cut short or damaged, or go back to an earlier release, and said why. A second server on the same data waited.
+- **Mail:** a relay that refused, put off or hung on some addresses still sent the others. An invitation made while it was down arrived after a crash and a restart.
+- **Accounts:** joining by code, being let in, demoted and disabled with the page open, and Back after signing out and signing in as someone else.
+- **Open screens:** a departure passing, the carrier changing under a confirmation, ticks when going between two parcels, a trip edited from two places, double taps, nine tabs, and six pairs of language and time zone.
+- **Many at once:** of 40 companions who accepted one parcel together, one got it. With 300 parcels, the calls for 450 first screens took 2.9 s in all.
+
+I couldn't try out/backup or the Dockerfile, since `stet deploy docker` needs a tool that wasn't installed.
+
+### Bugs, worst first
+**1. A word in Arabic script scrambles the phone number to call, and the carrier's list of contents.**
+- Input: Siti posts a parcel with 2 of `Kurma عجوة`, 12 of `Prayer mats` and 1 of `Kettle`. It's met by `عمر`, on `0812 3456 7890`. Budi accepts it, and opens My trip.
+- Right: the number reads as it was typed, and each quantity stays beside its item. The form accepts these words, and this is the list that he shows at check-in or customs.
+- Seen: the number is drawn as **7890 3456 0812**, there and on the parcel's screen. With the name `Ustadz Umar عمر`, `+62 812-3456-7890` is drawn as **7890-3456-812 62+**. The links are right, but whoever reads a number out or copies it by hand gets it wrong.
+- The list reads, from left to right, **2 × Kurma 12**, then the Arabic word, then **× Prayer mats** with no quantity. With 2 of `تمر`, 12 of `سجادة` and 1 of `Kettle`, it begins **2 × 1** and ends **× Kettle**. The parcel's own screen lists the first example properly.
+- The page's text is in the right order, so this only shows in a picture of it.
+
+**2. A sender can erase a companion's "no", and the parcel is then planned for that companion.**
+- Input: only Budi can take Siti's Carpet (5 kg, Makassar), and he says no. Hasan plans, and it gets nobody. Siti taps Ask beside Budi, and then Cancel. Hasan plans again.
+- Right: it still gets nobody, and the overview still says "Everyone with room said no". Rule 19 says that a planned carrier hasn't said no. Budi hasn't changed his answer, the goods are the same, and nobody is asking him.
+- Seen: Budi is its planned carrier, and the overview says "Sender needs to ask". The leader can no longer see that he refused.
+
+**3. A reload drops a new phone number for whoever meets a parcel, with no warning.**
+- Input: on Edit parcel, change only "Their phone", from `0812 111` to `0813 222`, and reload.
+- Right: the new number is put back, or a notice says that it was lost, as happens with a name or a weight.
+- Seen: the form has `0812 111` again, and no notice, so Save would leave the carrier with the old number. If the name was changed too, the notice quotes the name and leaves out the number.
+
+**4. Ordinary routes and names make two screens too wide for a phone.**
+- Input: Budi collects his bag in Jakarta, Makassar and Kendari, with 16.5 kg spare to each. Anyone opens Board at 360 px.
+- Right: his airports wrap inside their card.
+- Seen: the page is 465 px wide, and Kendari is wholly off the screen. Jakarta and Palangka Raya alone give 375 px.
+- Also, once a carrier called Muhammad Abdurrahman has left, their parcel's Indonesian screen is 387 px wide. With Hidayatullah after that name it's 473 px. Unlike the earlier review's title, these have spaces to break at.
+
+**5. One refusal is in English on the Indonesian page.**
+- Input: a pilgrim opens `/people` in Indonesian. A leader who is demoted while on People is led to the same refusal.
+- Right: Indonesian, as at `/overview`. README.md makes an exception only for the mail.
+- Seen: the heading is "You don't have permission to do that."
+
+### Gaps for the owner to decide
+I tried each. No rule forbids it, but it could hurt someone.
+- **Typing `Bali` and Enter chooses Balikpapan,** which is on another island. Bali's airport is found only as Denpasar or DPS. The field does show the choice. `Jogja`, `Pangkal Pinang` and `Medina` choose nothing.
+- **A landing in the wrong year looks right.** A carrier who leaves on 10 June 2027 can enter a landing on 11 June 2028. The parcel's screen says "on Jun 11", and tells them that they can hand it over "from Jun 11", though that's a year away.
+- **A parcel can be met by a sender who won't be there.** With nobody named, a sender who flies only to Surabaya is shown to the carrier as meeting it in Makassar. Neither is warned.
+- **A carrier gets no alert when someone else is to meet the parcel.** One who has noted the first name and number goes on looking for that person.
+- **The link that calls whoever meets a parcel adds no country code.** `62812345678` dials just that, with no `+`, and `0812…` is dialed as a local number, even from a Saudi SIM. The same text makes a right WhatsApp link for a companion, but whoever meets a parcel has no such link.
+- **Looking at the board empties a filled-in parcel or first trip.** Once an airport has been picked or a row added, going to Board and Back, or a reload, leaves the form blank. A notice quotes what was typed, but the whole list of contents has to be entered again.
+
+### Also noticed
+- Changing the language clears the board's airport filter, and goes back to the overview's first tab.
+- A refused trip in Indonesian says "lebih 1.5 kg", where the rest of that page writes 1,5.
