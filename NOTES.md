@@ -1,8 +1,7 @@
 # Notes
 
 ## Open questions
-- **May a sender split a parcel that someone has accepted?** They may until its carrier leaves, as with an edit. The form warns them, the acceptance is canceled, and both parts count toward their 20 unplaced parcels.
-- **Is a split refused if the parcel was accepted while the form was open, or was changed and then changed back?** It isn't. Its weight, contents and destination only have to be what they were when the form was opened, so that the two parts are the ones that were shown.
+None.
 
 ## Rules that always hold
 1. My bag and the parcels that I've accepted are within the limit on every flight that those parcels ride.
@@ -69,6 +68,8 @@
 - The original loses those items and that weight, and an item with none left goes from its list. It keeps its title and its requests. Both lists keep their order.
 - The new parcel has the same sender and destination, and whoever meets the original at that moment. Nobody has been asked to carry it, and it isn't in the plan. From then on they're two ordinary parcels.
 - A split changes the original's weight and contents, as an edit does. So it cancels an acceptance and alerts that carrier, clears every offer and every "no", takes the parcel out of the plan, and is refused once its carrier has left.
+- A sender may split a parcel that someone has accepted, until its carrier leaves. The form warns them, and both parts count toward their 20 unplaced parcels.
+- A split isn't refused because the parcel was accepted while the form was open, or was changed and then changed back. Its weight, contents and destination only have to be what they were when the form was opened.
 - A split is refused unless each part has at least one item and 0.1 kg. It's also refused if it moves more of an item than there is, if it would leave its sender with over 20 unplaced parcels, or if the weight, contents or destination has changed since the form was opened. A refusal says why, and changes nothing.
 - A split that's sent twice happens once. The form starts afresh each time it's opened.
 
