@@ -1,10 +1,12 @@
-// Typing a weight, in a browser that's set to English.
-import test_tabs { BrowserTab, css }
+// Typing a weight, or any other number. A browser is set to English unless a test says otherwise.
+import random
+import test_tabs { BrowserTab, css, open_blank_tab }
 import server/scenarios
 import ./books { Trio, new_trio }
 import ./main { play }
-import ./parcels { shown_to }
-import ./trips
+import ./parcels { edit_parcel, seen_by, shown_to }
+import ./planning { to_jakarta }
+import ./trips { set_trip }
 
 with scenarios, test_tabs
 
@@ -58,5 +60,121 @@ test "a weight with a comma outlasts a reload, and a slip on the split form" {
     expect tab.texts(css(".parts dd")) == ["3 kg", "0,5 kg"]
     tab.click(css(save))
     expect siti.send(Server.parcels.mine()).map(it => it.goods.weight) == [0.5, 3]
+  })
+}
+
+// ## Any keys, in any field that takes a number
+
+// Numbers are in tenths here. A field takes each multiple of its `step` from `least` to `most`.
+table NumberField | selector: Str                       | step: Int | least: Int | most: Int {
+  bag             | ".card:not([role]) .input input"    | 1         | 0          | 2000
+  limit           | limit_field                         | 1         | 0          | 2000
+  parcel          | weight_field                        | 1         | 1          | 500
+  portion         | weight_field                        | 1         | 1          | 499
+  quantity        | ".item-fields > :first-child input" | 10        | 10         | 9990
+  count           | ".count-field input"                | 10        | 10         | 9980
+}
+
+// It's like a number, but may have a second mark or decimal, or a slip that's been corrected.
+fn draw_keys(edit rng: random.Rng) -> Text {
+  pieces: List<List<Text>> = [
+    ["", "0", "1", "2", "17", "49", "120"],
+    ["", ",", ",", ",", ".", "."],
+    ["", "0", "5", "6"],
+    ["", "", "", "<5", "<5", "<<", "5", ",5", ".5"],
+  ]
+
+  var keys = ""
+  for choices in pieces { keys.add(choices[rng.below(choices.size)]) }
+
+  keys
+}
+
+// What the keys leave in a field, as a person reads it. It's none if that isn't whole tenths.
+fn meant_by(keys: Str) -> Int? {
+  var typed = List<u8>()
+  for key in keys.bytes {
+    if key == '<' { _ = typed.pop() } else { typed.push(key) }
+  }
+
+  if not typed.any(it => it.is_digit()) { return none }
+  mark = typed.find_where(it => not it.is_digit()) else typed.size
+  decimals = typed[min(mark + 1, typed.size)..]
+  if decimals.size > 1 or not decimals.all(it => it.is_digit()) { return none }
+  (typed[..mark].parse_digits(10) else 0) * 10 + (decimals.parse_digits(10) else 0)
+}
+
+// Opens the field's form, with the rest of it filled in. Books is 50 kg of 999 items by then.
+fn Trio.open_form(self, tab: BrowserTab, field: NumberField) {
+  set_trip(@siti, to_jakarta(15, 20))
+  for part in @siti.send(Server.parcels.mine()) {
+    if part.id != @books { @siti.send(Server.parcels.withdraw(seen_by(@siti, part.id))) }
+  }
+
+  edit_parcel(@siti, @books, it => {
+    it.goods.weight = 50
+    it.goods.contents[0].quantity = 999
+  })
+
+  match field {
+    :bag | :limit => tab.visit("/trip")
+    :parcel | :quantity => tab.visit("/parcels/{@books}/edit")
+    :portion | :count => {
+      tab.visit("/parcels/{@books}/split")
+      tab.type(css(NumberField.count.selector), "1")
+      tab.type(css(weight_field), "1")
+    }
+  }
+}
+
+fn Trio.saved_in(self, field: NumberField) -> Int {
+  route = @siti.send(Server.trips.mine()) else never
+  newest = @siti.send(Server.parcels.mine())[0].goods
+  match field {
+    :bag => route.bag_weight.units
+    :limit => route.flights[0].limit.units
+    :parcel | :portion => newest.weight.units
+    :quantity | :count => newest.contents[0].quantity * 10
+  }
+}
+
+test "the number that's saved is the one that was typed, or else it's refused" {
+  set_time_limit(5m)
+  (language, browser) = each(("en", "en-US"), ("id", "en-US"), ("en", "id-ID"), ("id", "de-DE"))
+  play(() => {
+    trio = new_trio()
+    open_blank_tab(browser: "phone").set_language(browser)
+    tab = trio.siti.open_tab("/?lang={language}", browser: "phone")
+    var rng = random.new(7), mistaken = List<(NumberField, Text, Int?)>()
+    for field in NumberField.all {
+      for _ in 0..12 {
+        trio.open_form(tab, field)
+        (keys, was) = (draw_keys(edit rng), trio.saved_in(field))
+        type_keys(tab, css(field.selector), keys)
+
+        // The split form starts afresh each time.
+        if field is not :portion | :count and rng.below(3) == 0 { tab.reload() }
+        tab.click(css(save))
+
+        meant = meant_by(keys)
+        is_refused = tab.count(css(".field-error, .form-error")) > 0
+        is_fair = meant is some(it)
+          and field.least <= it <= field.most
+          and (field.step == 1 or keys.bytes.all(key => key.is_digit()))
+        is_right = if is_refused {
+          not is_fair and trio.saved_in(field) == was
+        } else {
+          trio.saved_in(field) == meant
+        }
+
+        if not is_right {
+          mistaken.push((field, keys, if is_refused { none } else { some(trio.saved_in(field)) }))
+        }
+
+        if is_refused { tab.click(css("form footer .ghost")) }
+      }
+    }
+
+    expect mistaken == []
   })
 }
