@@ -24,6 +24,7 @@ None.
 18. Planning never changes a request, an acceptance, a parcel or a trip.
 19. A planned carrier is a match who hasn't said no. A parcel that has left the plan returns only when a leader plans it again.
 20. A split loses nothing and adds nothing. The two parts' weights, and their quantities of each item, add up to the original's.
+21. The weight that's saved is the one that I typed, or I'm refused.
 
 | Who | Sees | Does |
 |-|-|-|
@@ -42,6 +43,7 @@ None.
 - A change to a trip that would overload the bag or strand a parcel is refused, and its pilgrim gives a parcel back first. The app never picks one to drop.
 - Inspections aren't kept. Only the acceptance is saved.
 - Weights are in tenths of a kilo. Reaching a limit exactly is allowed.
+- Every weight field takes a comma or a point as the decimal mark, whatever the page's or the browser's language. A weight with two marks, or with a second digit after its mark, is refused. So is a quantity with a fraction.
 - Asking and offering reserve no room. A sender may ask several companions, and the first to accept is the carrier.
 - A trip starts in Saudi Arabia, and its departure is in Saudi time. From then on its pilgrim takes no more parcels.
 - Until a carrier can hand a parcel over, its screen tells them the day from which they can.

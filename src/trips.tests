@@ -56,7 +56,7 @@ fn type_flight(tab: BrowserTab, number: Int, city: Str, limit: Str) {
   tab.type(css("{group} [role=combobox]"), city)
   tab.press("enter")
   tab.type(css("{group} [type=date]"), "2027-03-05")
-  tab.type(css("{group} [type=number]"), limit)
+  tab.type(css("{group} [inputmode=decimal]"), limit)
 }
 
 test "a pilgrim enters three flights, and sees what's spare on each" with test_tabs {
@@ -132,7 +132,7 @@ test "a suggested route shows each flight's limit, so a newcomer can pick their 
     ]
 
     tab.click(css(".route:last-child"))
-    expect tab.value(css("[aria-label='Flight 2'] [type=number]")).to_float() == 30.0
+    expect tab.value(css("[aria-label='Flight 2'] [inputmode=decimal]")).to_float() == 30.0
   })
 }
 

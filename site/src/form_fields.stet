@@ -4,14 +4,53 @@ import messages { translate }
 import text_search
 import widgets/combobox { Combobox }
 import ../../share/airports { Airport }
+import ../../share/kilos { BagKilos, Kilos, ParcelKilos }
 
-// A number field takes a decimal comma on an Indonesian phone.
-pub view KilosField(label: Str, ...input) {
+// A tied field only reads a decimal comma if the page's or the browser's language has one. So a
+// task enters such text again, with a point. If `on.input` did that, a reload wouldn't put back
+// what was typed. A view can't take a Draft<T>, so each type of weight has a field of its own.
+pub view BagKilosField(label: Str, edit weight: Draft<BagKilos>) {
+  task read_either_mark {
+    restart on @weight
+
+    typed = Text(@weight.text())
+    if typed.has(',') { editing.enter(edit @weight, with_point(typed), shown: typed) }
+  }
+
+  <KilosInput label={label} value={edit @weight}/>
+}
+
+pub view ParcelKilosField(label: Str, edit weight: Draft<ParcelKilos>) {
+  task read_either_mark {
+    restart on @weight
+
+    typed = Text(@weight.text())
+    if typed.has(',') { editing.enter(edit @weight, with_point(typed), shown: typed) }
+  }
+
+  <KilosInput label={label} value={edit @weight}/>
+}
+
+pub view KilosField(label: Str, edit weight: Draft<Kilos>) {
+  task read_either_mark {
+    restart on @weight
+
+    typed = Text(@weight.text())
+    if typed.has(',') { editing.enter(edit @weight, with_point(typed), shown: typed) }
+  }
+
+  <KilosInput label={label} value={edit @weight}/>
+}
+
+fn with_point(typed: Str) -> Text { typed.trim().replace(",", ".") }
+
+// A number field would drop the mark that its browser doesn't use, and so make 17,5 into 175.
+view KilosInput(label: Str, ...input) {
   <div>
     <label>
       {label}
       <span class="input">
-        <input type="number" step="0.1" inputmode="decimal" aria-label={label} required .../>
+        <input inputmode="decimal" aria-label={label} required .../>
         <span>"kg"</span>
       </span>
     </label>

@@ -6,7 +6,7 @@ import router
 import ../../share/airports { Airport }
 import ../../share/goods { max_items }
 import ../../src/parcels { Details }
-import ./form_fields { AirportField, KilosField }
+import ./form_fields { AirportField, ParcelKilosField }
 import ./layout { Field, Shell }
 import ./parcel_parts { BannedWarning }
 
@@ -81,7 +81,7 @@ view ParcelFields(edit draft: Draft<Details>) {
       required
     />
     <div class="fields pairs">
-      <KilosField label={translate("Weight, with its wrapping")} value={edit @draft.goods.weight}/>
+      <ParcelKilosField label={translate("Weight, with its wrapping")} weight={edit @draft.goods.weight}/>
       <AirportField
         label={translate("Going to")}
         airport={edit @draft.goods.destination}
@@ -100,7 +100,7 @@ view ParcelFields(edit draft: Draft<Details>) {
       <div class="item-fields">
         <div>
           <input
-            type="number"
+            inputmode="numeric"
             aria-label={say(:quantity(i + 1))}
             value={edit @draft.goods.contents[i].quantity}
             required

@@ -84,7 +84,7 @@ view SplitFields(whole: Goods, edit draft: Draft<Split>) {
     for i, item in whole.contents {
       <div class="count-field">
         <label>
-          <input type="number" inputmode="numeric" value={edit @draft.portion.counts[i]} required/>
+          <input inputmode="numeric" value={edit @draft.portion.counts[i]} required/>
           <span>{say(:out_of(item.quantity, item.name))}</span>
         </label>
       </div>
@@ -96,7 +96,7 @@ view SplitFields(whole: Goods, edit draft: Draft<Split>) {
     <div class="fields pairs">
       <KilosField
         label={translate("Weight, with its wrapping")}
-        value={edit @draft.portion.weight}
+        weight={edit @draft.portion.weight}
       />
       <Field label={translate("What is it?")} value={edit @draft.title} required/>
     </div>

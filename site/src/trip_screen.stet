@@ -8,7 +8,7 @@ import ../../share/airports { Airport }
 import ../../share/trip { Flight, Trip, max_flights }
 import ../../src/trips { Route }
 import ./bag_card { collection_line, departure_line }
-import ./form_fields { AirportField, KilosField }
+import ./form_fields { AirportField, BagKilosField }
 import ./layout { Field, Shell }
 import ./words { kg }
 
@@ -58,7 +58,7 @@ view TripScreen() at "/trip" in Shell {
         )}
       </p>
       <div class="fields">
-        <KilosField label={translate("My bag weighs")} value={edit @draft.bag_weight}/>
+        <BagKilosField label={translate("My bag weighs")} weight={edit @draft.bag_weight}/>
       </div>
       <label>
         <input type="checkbox" role="switch" checked={edit @draft.is_offering}/>
@@ -150,7 +150,7 @@ view FlightFields(edit flight: Draft<Flight>, is_last: Bool) {
     />
     <AirportField label={translate("Lands at")} airport={edit @flight.to}/>
     <Field label={translate("Lands on")} type="date" value={edit @flight.lands_on} required/>
-    <KilosField label={translate("Baggage limit")} value={edit @flight.limit}/>
+    <BagKilosField label={translate("Baggage limit")} weight={edit @flight.limit}/>
   </div>
   if is_last {
     <p class="muted">{translate("This is your last flight, so you collect your bag here.")}</p>
