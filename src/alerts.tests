@@ -1,9 +1,14 @@
+import calls { Edit }
 import test_tabs { css }
 import server/scenarios { TestClient }
-import ./carrying { accepting, placed, Placed }
+import ./books { Trio, new_trio }
+import ./carrying { accepting, place, placed, Placed }
+import ./journey { cancel }
 import ./main { play }
 import ./parcels { edit_parcel, seen_by }
 import ./people { invited }
+import ./splitting { splitting_off }
+import ./account
 
 with scenarios
 
@@ -50,5 +55,64 @@ test "accepting again clears the alert, and a late dismissal doesn't clear the n
     edit_parcel(siti, id, it => it.goods.weight = 5)
     budi.send(late)
     expect reasons(budi) == [:repacked]
+  })
+}
+
+// ## Which parcel it was
+
+fn news_at(reader: TestClient, address: Str) -> List<Text> {
+  tab = reader.open_tab(address)
+  shown = tab.texts(css(".news p"))
+  tab.close()
+  shown
+}
+
+test "an alert tells two parcels with one title apart, and names a carrier's sender"
+    with test_tabs {
+  play(() => {
+    Trio { hasan, siti, budi, budi_id, books, .. } = new_trio()
+    lighter = siti.send(splitting_off(siti, books, "Books", 1, [2]))
+    for id in [copy books, copy lighter] { place(siti, id, (copy budi, copy budi_id)) }
+    cancel(siti, lighter)
+    siti.send(Server.parcels.withdraw(seen_by(siti, lighter)))
+    advice = "Take it out of your bag, and return it to its sender."
+    first: List<Text> = [
+      "Siti canceled your acceptance of “Books”. {advice}",
+      "When it was accepted, it weighed 1 kg and held 2 × books. Its sender is Siti.",
+    ]
+
+    expect news_at(budi, "/") == first and news_at(budi, "/parcels/{books}") == first
+
+    cancel(hasan, books)
+    heavier = "When it was accepted, it weighed 3 kg and held 6 × books."
+    second: List<Text> = [
+      "Hasan canceled your acceptance of “Books”. {advice}",
+      "{heavier} Its sender is Siti.",
+    ]
+    expect news_at(budi, "/") == second + first
+    expect news_at(siti, "/") == [
+      "Hasan canceled the acceptance of “Books”. Collect it, and find another carrier.",
+      heavier,
+    ]
+    expect news_at(budi, "/?lang=id")[1]
+      == "Saat disetujui, beratnya 3 kg dan isinya 6 × books. Penitipnya Siti."
+  })
+}
+
+test "an alert keeps the goods that were accepted and their sender, whatever comes later"
+    with test_tabs {
+  play(() => {
+    Trio { hasan, siti, siti_id, budi, budi_id, books } = new_trio()
+    place(siti, books, (copy budi, budi_id))
+    _ = siti.send(splitting_off(siti, books, "Books", 1, [2]))
+    as_accepted = "When it was accepted, it weighed 4 kg and held 8 × books. Its sender is Siti."
+    expect news_at(budi, "/").last() == as_accepted
+
+    edit_parcel(siti, books, it => it.goods.weight = 2.5)
+    expect news_at(budi, "/").last() == as_accepted
+    _ = siti.send(Server.account.rename(Edit.of("Siti", "Aminah")))
+    expect news_at(budi, "/").last() == as_accepted
+    hasan.send(Server.people.set_disabled(siti_id, true))
+    expect news_at(budi, "/").last() == as_accepted
   })
 }
