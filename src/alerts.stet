@@ -4,11 +4,11 @@ import server/backend { User }
 import ./access
 import ./access { Viewer }
 import ./account
-import ./parcel { Cancellation, Parcel, Reason }
+import ./parcel { Cancellation, Packed, Parcel, Reason }
 import ./roles { Role }
 import ./state { State }
 
-pub data Alert { key parcel_id: Text, revision: Int, title: Text, by: Text, reason: Reason }
+pub data Alert { key parcel_id: Text, revision: Int, title: Text, by: Text, reason: Reason, packed: Packed? = none }
 
 // Tells the parcel's sender and its carrier, apart from whoever is canceling.
 pub fn report_cancellation(edit db: State, me: Viewer, id: Str, saved: Parcel, to_carrier: Reason) {
@@ -31,7 +31,7 @@ export query mine(user: User, db: State) -> List<Alert> {
   claim every id: Text {
     if succeeds and db.cancellations.row((user.id, id)) is some(saved) {
       any it in result {
-        it.parcel_id == id and it.title == saved.title and it.reason == saved.reason
+        it.parcel_id == id and it.title == saved.title and it.reason == saved.reason and it.packed == saved.packed
       }
     }
   }

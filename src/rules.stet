@@ -3,7 +3,7 @@ import ../share/airports { Airport }
 import ../share/goods { Goods }
 import ../share/trip { Trip }
 import ./bag { Bag, Cargo }
-import ./parcel { Parcel }
+import ./parcel { Cancellation, Parcel }
 import ./plan
 import ./state { Plan, State }
 
@@ -191,17 +191,27 @@ pub fn cancellation_is_reported(before: State, after: State, user_id: Str) -> Bo
 fn is_told(db: State, person_id: Str, parcel_id: Str, was: Parcel, by_id: Str) -> Bool {
   if person_id == by_id { return true }
   alert = db.cancellations.get((person_id, parcel_id)) else return false
-  alert.revision == was.revision and alert.by_id == by_id and alert.title == was.title
+  alert.revision == was.revision and alert.by_id == by_id and describes(db, alert, was)
 }
 
+// Two parcels can have one title, so that isn't enough to find one by.
+fn describes(db: State, alert: Cancellation, was: Parcel) -> Bool {
+  packed = alert.packed else return false
+  alert.title == was.title
+    and packed.goods == was.goods
+    and packed.sender == (db.names.get(was.sender_id) else "")
+}
+
+// Only a cancellation writes an alert, so nothing that happens later can change what one says.
 pub fn alerts_are_true(before: State, after: State) -> Bool {
   after.cancellations.all_changes(before.cancellations, ((person_id, parcel_id), _, alert) => {
-    if alert is none { return true }
+    written = alert else return true
     was = before.parcels.get(parcel_id) else return false
     :accepted(carrier_id) = was.status else return false
 
     (person_id == carrier_id or person_id == was.sender_id)
       and after.parcels.get(parcel_id)?.status is some(:unplaced)
+      and describes(after, written, was)
   })
 }
 

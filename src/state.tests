@@ -3,7 +3,7 @@
 import time
 import ../share/goods { Item }
 import ../share/trip { Trip }
-import ./parcel { Pickup, Status }
+import ./parcel { Packed, Pickup, Status }
 import ./samples { flight, gifts, march, sample_departure, to_makassar, trip_by }
 
 // Siti has one parcel, and has asked Budi and Dewi to carry it. Agus hasn't been asked.
@@ -11,6 +11,7 @@ fn group_with(status: Status) -> State {
   var db = State {}
   for id in ["siti", "budi", "dewi", "agus"] { db.bags.put(id, Bag { trip: to_makassar(10) }) }
   for id in ["budi", "dewi"] { db.standings.put(("dates", id), :asked) }
+  db.names.put("siti", "Siti")
   db.pickups.put("dates", Private("siti", Hidden {}))
   force(edit db, dates(status))
   db
@@ -47,7 +48,8 @@ fn cancel(edit db: State, by_id: Str, parcel: Parcel) {
 }
 
 fn alert_by(by_id: Str) -> Cancellation {
-  Cancellation { revision: 1, title: "Dates", by_id, reason: :taken_back }
+  packed = Packed { goods: gifts(2, :upg), sender: "Siti" }
+  Cancellation { revision: 1, title: "Dates", by_id, reason: :taken_back, packed }
 }
 
 fn withdraw(edit db: State) {
@@ -78,9 +80,9 @@ fn broken_from(before: State, take tx: saved_state.Tx, make_edit: fn(edit State)
 }
 
 test "only a leader can set someone else's name" {
-  expect broken_rule("siti", :unplaced, db => db.names.put("siti", "Siti")) is none
-  expect broken_rule("budi", :unplaced, db => db.names.put("siti", "Siti")) is not none
-  expect broken_rule("budi", :unplaced, Role.leader.rank(), db => db.names.put("siti", "Siti"))
+  expect broken_rule("siti", :unplaced, db => db.names.put("siti", "Ani")) is none
+  expect broken_rule("budi", :unplaced, db => db.names.put("siti", "Ani")) is not none
+  expect broken_rule("budi", :unplaced, Role.leader.rank(), db => db.names.put("siti", "Ani"))
     is none
 }
 
@@ -305,6 +307,9 @@ test "a carrier or a sender is alerted when someone else cancels their acceptanc
     Cancellation { ..right, revision: 0 },
     Cancellation { ..right, by_id: "dewi" },
     Cancellation { ..right, title: "Figs" },
+    Cancellation { ..right, packed: none },
+    Cancellation { ..right, packed: Packed { goods: gifts(1, :upg), sender: "Siti" } },
+    Cancellation { ..right, packed: Packed { goods: gifts(2, :upg), sender: "Dewi" } },
   )
   broken = broken_rule(by_id, :accepted("budi"), Role.leader.rank(), db => {
     cancel(edit db, by_id, dates(:unplaced))
@@ -329,6 +334,18 @@ test "nobody gets an alert unless their own acceptance was canceled" {
   })
 
   expect to_bystander == alert_rule
+}
+
+test "an alert isn't rewritten when its parcel changes again" {
+  var before = group_with(:accepted("budi"))
+  cancel(edit before, "siti", dates(:unplaced))
+  lighter = Packed { goods: gifts(1, :upg), sender: "Siti" }
+  broken = broken_from(before, saved_state.fake_tx("siti", Moment.epoch()), db => {
+    force(edit db, Parcel { ..dates(:unplaced), goods: lighter.goods })
+    db.cancellations.put(("budi", "dates"), Cancellation { ..alert_by("siti"), packed: lighter })
+  })
+
+  expect broken == alert_rule
 }
 
 // Siti and Budi both have an alert, and the user removes one, perhaps as they accept the parcel.
