@@ -55,6 +55,7 @@ None.
 - A new title, or someone else to meet the parcel, doesn't cancel an acceptance or clear an answer. Removing an item and typing it in again does both, even in the same words.
 - An offer or a "no" that crosses with an edit isn't refused. One that arrives just after the goods have changed counts for the new goods.
 - After an edit cancels an acceptance, that carrier may accept again. After any other cancellation they have to be asked again. Requests to other companions come back either way.
+- An alert about a cancellation gives the parcel's weight and contents as they were accepted, and a carrier's names the sender as they were called at the cancellation. Those never change, though whoever canceled is shown by their current name. An alert that was saved before these were kept has just its title.
 - An alert about a cancellation stays until you dismiss it. A carrier's also goes when they accept that parcel again, and a sender's when anyone does.
 - A parcel has one alert about new dates at most. It names the parcel and its carrier, and gives the departure, the flight and its landing date as they now are, even if they've been changed back or the carrier has been disabled. It goes when the sender dismisses it, the acceptance is canceled or the parcel is handed over. A further change brings it back, and a dismissal that arrives after that change does nothing.
 - Alerts aren't mailed.

@@ -8,7 +8,14 @@ import ./parcel { Cancellation, Packed, Parcel, Reason }
 import ./roles { Role }
 import ./state { State }
 
-pub data Alert { key parcel_id: Text, revision: Int, title: Text, by: Text, reason: Reason, packed: Packed? = none }
+pub data Alert {
+  key parcel_id: Text,
+  revision: Int,
+  title: Text,
+  by: Text,
+  reason: Reason,
+  packed: Packed?,
+}
 
 // Tells the parcel's sender and its carrier, apart from whoever is canceling.
 pub fn report_cancellation(edit db: State, me: Viewer, id: Str, saved: Parcel, to_carrier: Reason) {
@@ -18,6 +25,7 @@ pub fn report_cancellation(edit db: State, me: Viewer, id: Str, saved: Parcel, t
     title: saved.title,
     by_id: me.id,
     reason: to_carrier,
+    packed: Packed { goods: saved.goods, sender: account.name_of(db, saved.sender_id) },
   }
 
   if me.id != carrier_id { db.cancellations.put((carrier_id, id), row) }
@@ -31,7 +39,10 @@ export query mine(user: User, db: State) -> List<Alert> {
   claim every id: Text {
     if succeeds and db.cancellations.row((user.id, id)) is some(saved) {
       any it in result {
-        it.parcel_id == id and it.title == saved.title and it.reason == saved.reason and it.packed == saved.packed
+        it.parcel_id == id
+          and it.title == saved.title
+          and it.reason == saved.reason
+          and it.packed == saved.packed
       }
     }
   }
@@ -42,6 +53,7 @@ export query mine(user: User, db: State) -> List<Alert> {
     title: row.title,
     by: account.name_of(db, row.by_id),
     reason: row.reason,
+    packed: row.packed,
   })
 }
 

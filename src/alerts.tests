@@ -60,7 +60,7 @@ test "accepting again clears the alert, and a late dismissal doesn't clear the n
 
 // ## Which parcel it was
 
-fn news_at(reader: TestClient, address: Str) -> List<Text> {
+pub fn news_at(reader: TestClient, address: Str) -> List<Text> {
   tab = reader.open_tab(address)
   shown = tab.texts(css(".news p"))
   tab.close()

@@ -16,7 +16,7 @@ import ./people { invited }
 import ./samples { flight, march, to_makassar, trip_by }
 import ./splitting { splitting_off }
 import ./trips { set_trip }
-import ./alerts
+import ./alerts { Alert }
 import ./asking
 import ./overview
 import ./planned
@@ -74,10 +74,13 @@ data Gift {
   standings: Map<Person, Standing> = Map(),
 }
 
+// An alert about a cancellation. Its weight is in tenths.
+data Notice { reason: Reason, weight: Int, quantities: List<Int>, sender: Person? }
+
 data Model {
   itineraries: Map<Person, Itinerary> = Map(),
   gifts: List<Gift> = [],
-  alerts: Map<(Person, Text), Reason> = Map(),
+  alerts: Map<(Person, Text), Notice> = Map(),
   today: Int = 0,
   by_id: List<Person>,
   pushed_out: Int = 0,  // How many parcels have left the plan for lack of room.
@@ -320,8 +323,17 @@ fn Model.cancel(edit self, at: Int, by: Person, to_carrier: Reason) {
   carrier = @gifts[at].carrier.take() else return
   @gifts[at].has_new_dates = false
   gift = @gifts[at]
-  if by != carrier { @alerts[(carrier, gift.id)] = to_carrier }
-  if by != gift.sender { @alerts[(gift.sender, gift.id)] = :given_back }
+  notice = Notice {
+    reason: to_carrier,
+    weight: gift.load.weight * 10,
+    quantities: gift.quantities,
+    sender: gift.sender,
+  }
+
+  if by != carrier { @alerts[(carrier, gift.id)] = notice }
+  if by != gift.sender {
+    @alerts[(gift.sender, gift.id)] = Notice { ..notice, reason: :given_back }
+  }
 }
 
 // ## The server's side
@@ -423,10 +435,20 @@ fn Crowd.compare(self, model: Model) {
 
   for person in Person.all {
     shown = @client(person).send(Server.alerts.mine())
-    expect Map.of(shown, it => ((person, it.parcel_id), it.reason))
+    expect Map.of(shown, it => ((person, it.parcel_id), notice_of(it)))
       == model.alerts.filter((key, _) => key.0 == person)
     @compare_new_dates(model, person)
     @compare_plan(model, person)
+  }
+}
+
+fn notice_of(shown: Alert) -> Notice {
+  packed = shown.packed else panic("the alert doesn't say which parcel")
+  Notice {
+    reason: shown.reason,
+    weight: packed.goods.weight.units,
+    quantities: packed.goods.contents.map(it => Int(it.quantity)),
+    sender: Person.from_name(packed.sender),
   }
 }
 

@@ -3,6 +3,7 @@ import tasks
 import test_tabs { css }
 import server/scenarios { TestClient, kill, start }
 import ../share/trip { Flight }
+import ./alerts { news_at }
 import ./carrying { place }
 import ./journey { Journey, budis_trip, cancel, hand_over, hour, journey, june, wait_until }
 import ./main { play }
@@ -11,13 +12,6 @@ import ./trips { set_trip }
 import ./people
 
 with scenarios
-
-fn news_at(reader: TestClient, path: Str) -> List<Text> {
-  tab = reader.open_tab(path)
-  shown = tab.texts(css(".news p"))
-  tab.close()
-  shown
-}
 
 fn change_trip(owner: TestClient, make_edit: fn(edit Trip)) {
   var entered = owner.send(Server.trips.mine()) else never
@@ -56,8 +50,10 @@ test "a parcel that's given back has only the alert about that" with test_tabs {
     change_trip(budi, it => it.flights[1].lands_on = june(14))
     expect news_at(dewi, "/").size == 1
     cancel(budi, mats)
-    expect news_at(dewi, "/")
-      == ["Budi canceled the acceptance of “Mats”. Collect it, and find another carrier."]
+    expect news_at(dewi, "/") == [
+      "Budi canceled the acceptance of “Mats”. Collect it, and find another carrier.",
+      "When it was accepted, it weighed 1 kg and held 3 × Box of Ajwa dates, 1 × Prayer mat.",
+    ]
   })
 }
 

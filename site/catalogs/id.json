@@ -34,6 +34,8 @@
   "site/src/alert_list.Say.repacked: {name} changed “{title}”, so your acceptance is canceled. Inspect it again, or take it out of your bag.": "{name} mengubah “{title}”, jadi persetujuan Anda batal. Periksa lagi, atau keluarkan dari koper Anda.",
   "site/src/alert_list.Say.taken_back: {name} canceled your acceptance of “{title}”. Take it out of your bag, and return it to its sender.": "{name} membatalkan persetujuan Anda untuk “{title}”. Keluarkan dari koper, lalu kembalikan kepada penitipnya.",
   "site/src/alert_list.Say.given_back: {name} canceled the acceptance of “{title}”. Collect it, and find another carrier.": "{name} membatalkan persetujuan untuk “{title}”. Ambil titipan itu, lalu cari pembawa lain.",
+  "site/src/alert_list.Say.held: When it was accepted, it weighed {weight} and held {contents}.": "Saat disetujui, beratnya {weight} dan isinya {contents}.",
+  "site/src/alert_list.Say.sender: Its sender is {name}.": "Penitipnya {name}.",
   "site/src/alert_list.Say.rescheduled: {name}, who is carrying “{title}”, has changed their trip.": "{name}, yang membawa “{title}”, mengubah perjalanannya.",
   "site/src/alert_list.Say.leaves: They leave on {date} at {hour}, Saudi time.": "Ia berangkat {date} pukul {hour} waktu Saudi.",
   "site/src/alert_list.Say.lands: Your parcel lands on {date}, on {flight}.": "Titipan Anda tiba pada {date}, dengan {flight}.",

@@ -3,11 +3,15 @@ import locale
 import messages { translate }
 import ../../src/alerts { Alert }
 import ../../src/reschedules { Reschedule }
+import ./parcel_parts { contents_line }
+import ./words { kg }
 
 table Say                              | text: Literal? {
   repacked(name: Text, title: Text)    | `{name} changed “{title}”, so your acceptance is canceled. Inspect it again, or take it out of your bag.`
   taken_back(name: Text, title: Text)  | `{name} canceled your acceptance of “{title}”. Take it out of your bag, and return it to its sender.`
   given_back(name: Text, title: Text)  | `{name} canceled the acceptance of “{title}”. Collect it, and find another carrier.`
+  held(weight: Text, contents: Text)   | `When it was accepted, it weighed {weight} and held {contents}.`
+  sender(name: Text)                   | `Its sender is {name}.`
   rescheduled(name: Text, title: Text) | `{name}, who is carrying “{title}”, has changed their trip.`
   leaves(date: Text, hour: Text)       | `They leave on {date} at {hour}, Saudi time.`
   lands(date: Text, flight: Text)      | `Your parcel lands on {date}, on {flight}.`
@@ -19,6 +23,7 @@ pub view AlertList(news: [Alert], new_dates: [Reschedule]) {
   for alert in news {
     <News
       text={wording(alert)}
+      detail={which_parcel(alert)}
       on.dismiss={await Server.alerts.dismiss(alert.parcel_id, alert.revision)}
     />
   }
@@ -30,9 +35,12 @@ pub view AlertList(news: [Alert], new_dates: [Reschedule]) {
   }
 }
 
-view News(text: Str, on.dismiss) {
+view News(text: Str, detail: Text? = none, on.dismiss) {
   <div class="alert warning news" role="status">
-    <p>{text}</p>
+    <div>
+      <p>{text}</p>
+      if detail is some(more) { <p>{more}</p> }
+    </div>
     <button class="small" on.click={await on.dismiss()}>{translate("Got it")}</button>
   </div>
 }
@@ -43,6 +51,12 @@ fn wording(alert: Alert) -> Text {
     :taken_back => say(:taken_back(alert.by, alert.title))
     :given_back => say(:given_back(alert.by, alert.title))
   }
+}
+
+fn which_parcel(alert: Alert) -> Text? {
+  packed = try alert.packed
+  held = say(:held(kg(packed.goods.weight), contents_line(packed.goods.contents)))
+  if alert.reason is :given_back { held } else { "{held} {say(:sender(packed.sender))}" }
 }
 
 fn dates_wording(alert: Reschedule) -> Text {

@@ -13,7 +13,7 @@ import ../../src/trips
 import ./alert_list { AlertList }
 import ./bag_card { BagCard }
 import ./layout { Shell }
-import ./parcel_parts { ParcelTag, PickupLine, StageBadge, item_line }
+import ./parcel_parts { ParcelTag, PickupLine, StageBadge, contents_line }
 import ./words { kg }
 
 table Say                     | text: Literal? {
@@ -102,7 +102,7 @@ view Carrying(carried: [Carried]) {
     <ul class="tags">
       for entry in carried key entry.posting.id {
         <ParcelTag posting={entry.posting}>
-          <small>{entry.posting.goods.contents.map(item_line).join(", ")}</small>
+          <small>{contents_line(entry.posting.goods.contents)}</small>
           if entry.pickup is some(pickup) {
             <PickupLine pickup={pickup} sender={entry.posting.sender}/>
           }

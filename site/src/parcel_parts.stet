@@ -52,6 +52,8 @@ pub view StageBadge(posting: Posting) {
 
 pub fn item_line(item: Item) -> Text { "{item.quantity} × {item.name}" }
 
+pub fn contents_line(items: [Item]) -> Text { items.map(item_line).join(", ") }
+
 pub view PickupLine(pickup: Pickup, sender: Str) {
   <p class="pickup">
     <Icon name={icons.handshake}/>

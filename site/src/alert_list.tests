@@ -1,0 +1,17 @@
+import messages
+
+with Intl = messages.English {}
+
+test "an alert from before the goods were kept has just its sentence" {
+  older = Alert {
+    parcel_id: "1",
+    revision: 2,
+    title: "Books",
+    by: "Siti",
+    reason: :taken_back,
+    packed: none,
+  }
+
+  expect wording(older).starts_with("Siti canceled your acceptance of “Books”.")
+  expect which_parcel(older) is none
+}
