@@ -1,15 +1,22 @@
 // Text that runs right to left can pull what's around it out of order. A page's text doesn't show
 // that, so these work it out as a browser does.
+import calls { CallError, Edit }
 import test_tabs { css }
 import server/scenarios
+import ../share/contact { Contact }
 import ../share/goods { Goods, Item }
+import ../share/trip { Trip }
 import ./alerts { news_at }
 import ./books { Trio, new_trio }
-import ./carrying { Inspection }
+import ./carrying { Inspection, place }
 import ./journey { cancel }
 import ./main { play }
 import ./parcel { Pickup }
-import ./parcels { Details, seen_by }
+import ./parcels { Details, edit_parcel, seen_by }
+import ./planning { to_jakarta }
+import ./splitting { splitting_off }
+import ./trips { set_trip }
+import ./account
 import ./asking
 
 with scenarios, test_tabs
@@ -90,4 +97,82 @@ test "Arabic words leave a phone number as it was typed, and each quantity besid
     ]
     expect lines.filter(line => displaced(line) != "") == []
   })
+}
+
+// Types `word` as every name, room, title, item and flight. Returns a parcel in each state.
+fn Trio.fill_with(self, word: Str) -> List<Text> {
+  for member in [copy @hasan, copy @siti, copy @budi] {
+    _ = member.send(Server.account.rename(Edit.of(member.send(Server.account.my_name()), word)))
+    contact = Contact { room: word, phone: "0812 555 0101" }
+    _ = member.send(Server.account.set_contact(Edit.of(Contact {}, contact)))
+  }
+
+  contents = [Item { id: 1, quantity: 2, name: word }, Item { id: 2, name: "vape {word}" }]
+  goods = Goods { weight: 0.5, destination: :cgk, contents }
+  details = Details { title: word, goods, pickup: Pickup { name: word, phone: "0812 555 0102" } }
+  ids = List.filled_by(6, _ => @siti.send(Server.parcels.post(details)))
+  for id in ids[..3] { place(@siti, id, (copy @budi, copy @budi_id)) }
+  cancel(@hasan, ids[1])
+  edit_parcel(@siti, ids[2], it => it.goods.weight = 0.6)
+  @budi.send(Server.asking.offer(ids[3]))
+  @budi.send(Server.asking.decline(ids[4]))
+  @hasan.send(Server.planning.choose(seen_by(@hasan, ids[5]), @budi_id))
+
+  var route = to_jakarta(15, 20)
+  route.flights[0].number = word
+  set_trip(@budi, route)
+  ids
+}
+
+// A word that was pasted can bring the characters that override a direction, or end an isolate.
+const endings: [Str] = ["", "\u{202e}", "\u{2069}\u{202e}", "\u{2067}", "\u{2029}\u{202e}"]
+
+// This reads each screen as one line, so it doesn't rely on where a style sheet breaks them.
+test "nothing that's typed rearranges what's around it, on any screen or in a refusal" {
+  set_time_limit(5m)
+  (ending, language) = (endings[each(0..endings.size)], each("en", "id"))
+  play(() => {
+    trio = new_trio()
+    ids = trio.fill_with("Aعمر{ending}")
+    var paths: List<Text> = ["/", "/board", "/trip", "/account", "/people"]
+    for list in ["unplaced", "placed", "bags"] { paths.push("/overview?show={list}") }
+    for id in ids { paths.push("/parcels/{id}") }
+    paths += ["/parcels/{ids[0]}/edit", "/parcels/{ids[0]}/split"]
+
+    var shown = List<(Text, Text)>()
+    for reader in [copy trio.hasan, copy trio.budi, copy trio.siti] {
+      tab = reader.open_tab("/?lang={language}")
+      for path in paths {
+        tab.visit(path)
+        if tab.is_visible(css(".count-field")) {
+          tab.type(css(".count-field:nth-of-type(1) input"), "1")
+          tab.type(css(".input input"), "0.1")
+        }
+
+        shown.push((path, tab.texts(css("body"))[0]))
+      }
+
+      tab.close()
+    }
+
+    for refusal in trio.refusals(ids) { shown.push(("a refusal", refusal)) }
+    expect shown.filter(it => displaced("{it.1} 1") != "").map(it => it.0) == []
+  })
+}
+
+// Each kind that quotes something that was typed.
+fn Trio.refusals(self, ids: [Text]) -> List<Text> {
+  route = @budi.send(Server.trips.mine()) else never
+  [
+    refusal_of(() => @hasan.send(Server.planning.choose(seen_by(@hasan, ids[4]), @budi_id))),
+    refusal_of(() => {
+      _ = @siti.send(splitting_off(@siti, ids[3], "Part", 0.1, [3, 0]))
+    }),
+    refusal_of(() => set_trip(@budi, Trip { ..route, bag_weight: 20 })),
+  ]
+}
+
+fn refusal_of(call: fn() fails CallError) -> Text {
+  call() catch refusal { return refusal.message }
+  panic("it wasn't refused")
 }
