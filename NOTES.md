@@ -63,6 +63,7 @@ None.
 - A newcomer is offered the four commonest routes. Each shows its departure, and each flight's number, limit, landing date and whether the bag is collected. Trips that would look the same count as one route.
 - Nobody posts another parcel while 20 of theirs are unplaced.
 - A phone number with no country code is taken to be Indonesian, unless it looks like a Saudi mobile (05 and eight more digits). It's shown as it was typed, beside its WhatsApp link.
+- A typed name, title, room, item or flight number never rearranges what's around it, whatever its script, on a screen or in an alert or a refusal. A phone number reads left to right as typed, and each quantity stays beside its item.
 - Contents that look like Zamzam water, a power bank, a lighter or a vape get a warning, and aren't refused.
 - A disabled person's bag and unplaced parcels leave the board and the overview, and such a parcel's screen says that it was withdrawn. What they were carrying is flagged, and the overview counts it as unplaced, but it stays theirs until its acceptance is canceled.
 

@@ -2,6 +2,7 @@
 import calls
 import ./goods { Goods, Item }
 import ./kilos { Kilos }
+import ./typed { isolated }
 
 pub type Count = Int where it >= 0, "Enter 0 or more."
 
@@ -47,7 +48,7 @@ pub fn divide(whole: Goods, portion: Portion) -> Parts {
     if count > item.quantity {
       fail calls.invalid(`This parcel only has {quantity} × {name}.`, field: "portion.counts[{i}]")
         .with_value("quantity", "{item.quantity}")
-        .with_value("name", item.name)
+        .with_value("name", isolated(item.name))
     }
 
     if count < item.quantity { kept.push(Item { ..item, quantity: item.quantity - count }) }

@@ -2,6 +2,7 @@
 import calls { CallError, Seen }
 import server/backend { Now, User }
 import ../share/kilos { Kilos }
+import ../share/typed { isolated }
 import ./access
 import ./account
 import ./bag { Bag }
@@ -203,7 +204,7 @@ fn refusal(db: State, companion_id: Str, objection: Objection) -> CallError {
     }
   }
 
-  error.with_value("name", account.name_of(db, companion_id))
+  error.with_value("name", isolated(account.name_of(db, companion_id)))
 }
 
 export mutation take_out(user: User, edit db: State, id: Text) {

@@ -6,6 +6,7 @@ import server/backend { Now, User }
 import ../share/airports { Airport }
 import ../share/kilos { Kilos }
 import ../share/trip { Flight, Trip }
+import ../share/typed { isolated }
 import ./access
 import ./bag
 import ./bag { Bag, Cargo, Misfit, Stop }
@@ -157,7 +158,7 @@ fn refusal_for(misfit: Misfit, entered: Trip, cargo: Map<Text, Cargo>) -> CallEr
         `With the parcels that you've accepted, your bag would be {excess} kg over on {flight}. Give a parcel back first.`
       )
         .with_value("excess", "{excess}")
-        .with_value("flight", entered.flights[leg].number)
+        .with_value("flight", isolated(entered.flights[leg].number))
     }
   }
 }

@@ -1,6 +1,7 @@
 // News that an acceptance has been canceled, or that a parcel's carrier has new dates.
 import locale
 import messages { translate }
+import ../../share/typed { isolated }
 import ../../src/alerts { Alert }
 import ../../src/reschedules { Reschedule }
 import ./parcel_parts { contents_line }
@@ -46,24 +47,25 @@ view News(text: Str, detail: Text? = none, on.dismiss) {
 }
 
 fn wording(alert: Alert) -> Text {
+  (by, title) = (isolated(alert.by), isolated(alert.title))
   match alert.reason {
-    :repacked => say(:repacked(alert.by, alert.title))
-    :taken_back => say(:taken_back(alert.by, alert.title))
-    :given_back => say(:given_back(alert.by, alert.title))
+    :repacked => say(:repacked(by, title))
+    :taken_back => say(:taken_back(by, title))
+    :given_back => say(:given_back(by, title))
   }
 }
 
 fn which_parcel(alert: Alert) -> Text? {
   packed = try alert.packed
   held = say(:held(kg(packed.goods.weight), contents_line(packed.goods.contents)))
-  if alert.reason is :given_back { held } else { "{held} {say(:sender(packed.sender))}" }
+  if alert.reason is :given_back { held } else { "{held} {say(:sender(isolated(packed.sender)))}" }
 }
 
 fn dates_wording(alert: Reschedule) -> Text {
   schedule = alert.schedule
   [
-    say(:rescheduled(alert.carrier, alert.title)),
+    say(:rescheduled(isolated(alert.carrier), isolated(alert.title))),
     say(:leaves(locale.date(schedule.leaves_on), locale.time(schedule.leaves_at))),
-    say(:lands(locale.date(schedule.lands_on), schedule.flight)),
+    say(:lands(locale.date(schedule.lands_on), isolated(schedule.flight))),
   ].join(" ")
 }

@@ -4,6 +4,7 @@ import locale
 import messages { translate }
 import ../../share/kilos { Kilos }
 import ../../share/trip { Trip }
+import ../../share/typed { isolated }
 import ../../src/trips { Load, OwnBag }
 import ./words { day, kg }
 
@@ -60,7 +61,7 @@ view Leg(route: Trip, leg: Int, load: Load) {
       <span class="end"><SpareBadge spare={load.spare}/></span>
     </div>
     <p class="muted">
-      {say(:lands(flight.number, day(flight.lands_on)))} " · "
+      {say(:lands(isolated(flight.number), day(flight.lands_on)))} " · "
       {collection_line(route, leg)}
     </p>
     <Gauge own={route.bag_weight} carried={load.carried} limit={flight.limit}/>

@@ -1,6 +1,7 @@
 // Who has a parcel and when it lands, with the buttons that end their part in it.
 import messages { translate }
 import widgets/dialog
+import ../../share/typed { isolated }
 import ../../src/access { Part }
 import ../../src/parcels { ParcelPage }
 import ./companion_line { CompanionLine }
@@ -38,7 +39,7 @@ pub view CarrierCard(page: ParcelPage, on.hand_over, on.release) {
     <h2>{translate("Carrier")}</h2>
     <CompanionLine companion={carrier}>
       if page.arrival is some(stop) {
-        <span>{say(:arrival(stop.airport.city, day(stop.lands_on), stop.flight))}</span>
+        <span>{say(:arrival(stop.airport.city, day(stop.lands_on), isolated(stop.flight)))}</span>
       }
     </CompanionLine>
     if page.actions.has(:hand_over) {

@@ -1,6 +1,7 @@
 // The first screen has a pilgrim's own bag and parcels, and whatever is waiting for their answer.
 import icons { Icon }
 import messages { translate }
+import ../../share/typed { isolated }
 import ../../src/account
 import ../../src/alerts
 import ../../src/asking
@@ -170,9 +171,9 @@ view Sending(postings: [Posting], carriers: [PlannedCarrier]) {
 }
 
 view AskPlanned(carrier: PlannedCarrier, title: Str) {
-  live ask = say(:ask(carrier.name))
+  live ask = say(:ask(isolated(carrier.name)))
 
-  <span class="badge primary">{say(:planned_carrier(carrier.name))}</span>
+  <span class="badge primary">{say(:planned_carrier(isolated(carrier.name)))}</span>
   if carrier.is_asked {
     <span class="badge warning">{translate("Asked to inspect it")}</span>
   } else {

@@ -2,6 +2,7 @@
 // accept.
 import calls { Seen }
 import messages { translate }
+import ../../share/typed { isolated }
 import ../../src/asking { Candidate }
 import ../../src/carrying { Inspection }
 import ../../src/matching { Obstacle }
@@ -24,7 +25,11 @@ pub view CarryCard(posting: Posting, me: Candidate) {
 
   <section class="card stack carry">
     <h2>
-      if @is_asked { {say(:asks(posting.sender))} } else { {translate("Could you carry this?")} }
+      if @is_asked {
+        {say(:asks(isolated(posting.sender)))}
+      } else {
+        {translate("Could you carry this?")}
+      }
     </h2>
     if me.is_planned {
       <p>{translate("A leader has planned this parcel for you.")}</p>
@@ -37,7 +42,7 @@ pub view CarryCard(posting: Posting, me: Candidate) {
       match me.standing {
         // The key clears every tick if the parcel changes while it's being inspected.
         some(:asked) => <Checklist key={posting.revision} posting={posting}/>
-        some(:offered) => <p class="alert success">{say(:offered(posting.sender))}</p>
+        some(:offered) => <p class="alert success">{say(:offered(isolated(posting.sender)))}</p>
         else => <button class="primary" on.click={await Server.asking.offer(posting.id)}>
           {translate("Offer to carry it")}
         </button>

@@ -7,6 +7,7 @@ import router
 import widgets/dialog
 import widgets/menus
 import widgets/toasts
+import ../../share/typed { isolated }
 import ../../src/account
 import ./sign_in { SignInAgain }
 
@@ -50,7 +51,7 @@ pub view Shell(children: view()) in Layout {
         <menus.Menu class="ghost" aria-label={translate("Your menu")}>
           view label() {
             <Avatar name={@name}/>
-            <span class="wide-only own-name">{@name}</span>
+            <span class="wide-only own-name">{isolated(@name)}</span>
           }
           <menus.MenuLink href="/account">{translate("Your account")}</menus.MenuLink>
           <menus.MenuItem on.click={Server.sign_out("/")}>{translate("Sign out")}</menus.MenuItem>

@@ -1,6 +1,7 @@
 // The three tables on the leader's screen.
 import messages { translate }
 import extra/data_table { DataTable, column }
+import ../../share/typed { isolated }
 import ../../src/overview { Holdup, Traveler, Unplaced }
 import ../../src/parcels { Posting }
 import ./bag_card { SpareBadge }
@@ -27,7 +28,7 @@ pub view UnplacedTable(rows: List<Unplaced>) {
     view cell(row, field) {
       match field {
         "fits" => "{row.fits}"
-        "planned" => "{row.planned else ""}"
+        "planned" => "{isolated(row.planned else "")}"
         "holdup" => <HoldupBadge holdup={row.holdup}/>
         else => <PostingCell
           posting={row.posting}
@@ -73,8 +74,8 @@ pub view PlacedTable(rows: List<Posting>) {
 
 view PostingCell(posting: Posting, field: Str) {
   match field {
-    "title" => <a class="row-link" href="/parcels/{posting.id}">{posting.title}</a>
-    "sender" => "{posting.sender}"
+    "title" => <a class="row-link" href="/parcels/{posting.id}">{isolated(posting.title)}</a>
+    "sender" => "{isolated(posting.sender)}"
     "going_to" => "{posting.going_to}"
     "goods.weight" => "{kg(posting.goods.weight)}"
     else => <StageBadge posting={posting}/>
@@ -103,7 +104,7 @@ pub view TravelerTable(rows: List<Traveler>) {
         } else {
           <span class="badge warning">{translate("No trip yet")}</span>
         }
-        else => "{@table.cell_text(row, field)}"
+        else => "{isolated(@table.cell_text(row, field))}"
       }
     }
   </DataTable>

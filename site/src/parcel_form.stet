@@ -5,6 +5,7 @@ import messages { translate }
 import router
 import ../../share/airports { Airport }
 import ../../share/goods { max_items }
+import ../../share/typed { isolated }
 import ../../src/parcels { Details }
 import ./form_fields { AirportField, ParcelKilosField }
 import ./layout { Field, Shell }
@@ -60,7 +61,7 @@ view EditScreen(id: Text) at "/parcels/{id}/edit" in Shell {
   >
     <h1>{translate("Edit parcel")}</h1>
     if @page.posting.stage is :accepted and @page.posting.carrier is some(carrier) {
-      <p class="alert warning">{say(:accepted(carrier))}</p>
+      <p class="alert warning">{say(:accepted(isolated(carrier)))}</p>
     }
     <ParcelFields draft={edit @draft}/>
     <footer>
@@ -81,7 +82,10 @@ view ParcelFields(edit draft: Draft<Details>) {
       required
     />
     <div class="fields pairs">
-      <ParcelKilosField label={translate("Weight, with its wrapping")} weight={edit @draft.goods.weight}/>
+      <ParcelKilosField
+        label={translate("Weight, with its wrapping")}
+        weight={edit @draft.goods.weight}
+      />
       <AirportField
         label={translate("Going to")}
         airport={edit @draft.goods.destination}

@@ -4,6 +4,7 @@ import locale
 import messages { translate }
 import text_search
 import ../../share/goods { Item }
+import ../../share/typed { isolated }
 import ../../src/parcel { Pickup }
 import ../../src/parcels { Posting }
 import ./words { kg }
@@ -27,7 +28,7 @@ pub view ParcelTag(posting: Posting, children: view()) {
       <span>{kg(posting.goods.weight)}</span>
     </div>
     <div class="tag-body">
-      <a href="/parcels/{posting.id}">{posting.title}</a>
+      <a href="/parcels/{posting.id}">{isolated(posting.title)}</a>
       <small class="muted">{journey(posting)}</small>
       children()
     </div>
@@ -35,11 +36,11 @@ pub view ParcelTag(posting: Posting, children: view()) {
 }
 
 pub fn journey(posting: Posting) -> Text {
-  say(:sent_to(posting.sender, posting.goods.destination.city))
+  say(:sent_to(isolated(posting.sender), posting.goods.destination.city))
 }
 
 pub view StageBadge(posting: Posting) {
-  carrier = posting.carrier else ""
+  carrier = isolated(posting.carrier else "")
 
   match posting.stage {
     _ if posting.is_carrier_disabled => <span class="badge danger">{say(:disabled(carrier))}</span>
@@ -50,14 +51,14 @@ pub view StageBadge(posting: Posting) {
   }
 }
 
-pub fn item_line(item: Item) -> Text { "{item.quantity} × {item.name}" }
+pub fn item_line(item: Item) -> Text { "{item.quantity} × {isolated(item.name)}" }
 
 pub fn contents_line(items: [Item]) -> Text { items.map(item_line).join(", ") }
 
 pub view PickupLine(pickup: Pickup, sender: Str) {
   <p class="pickup">
     <Icon name={icons.handshake}/>
-    if pickup.name.is_blank() { {sender} } else { {pickup.name} }
+    {isolated(if pickup.name.is_blank() { sender } else { pickup.name })}
     if pickup.phone.is_blank() { return }
     " · "
     if Href.tel(pickup.phone) is some(call) {
@@ -78,6 +79,6 @@ pub view BannedWarning(names: [Text]) {
   live suspect = names.filter(name => banned_words.any(word => text_search.contains(name, word)))
 
   if not @suspect.is_empty() {
-    <p class="alert warning">{say(:banned(locale.list(@suspect)))}</p>
+    <p class="alert warning">{say(:banned(locale.list(@suspect.map(name => isolated(name)))))}</p>
   }
 }

@@ -3,6 +3,7 @@ import calls
 import messages { translate }
 import router
 import widgets/dialog
+import ../../share/typed { isolated }
 import ../../src/alerts
 import ../../src/asking
 import ../../src/carrying
@@ -43,7 +44,7 @@ view ParcelScreen(id: Text) at "/parcels/{id}" in Shell {
   <title>{@posting.title}</title>
   <header>
     <hgroup>
-      <h1>{@posting.title}</h1>
+      <h1>{isolated(@posting.title)}</h1>
       <p class="row">{journey(@posting)} <StageBadge posting={@posting}/></p>
     </hgroup>
     if @page.actions.has(:update) {

@@ -3,6 +3,7 @@ import avatar { Avatar }
 import icons { Icon }
 import messages { translate }
 import widgets/menus
+import ../../share/typed { isolated }
 import ../../src/account
 import ../../src/people { Person }
 import ../../src/roles { Role }
@@ -54,7 +55,7 @@ fn role_name(role: Role) -> Text {
 view PersonRow(person: Person, is_admin: Bool) {
   <li tabindex="-1">
     <Avatar name={person.name}/>
-    <div>{person.name} <small>{person.email}</small></div>
+    <div>{isolated(person.name)} <small>{isolated(person.email)}</small></div>
     if person.is_invited { <span class="badge">{translate("invited")}</span> }
     if person.is_disabled { <span class="badge danger">{translate("disabled")}</span> }
     if is_newcomer(person) {

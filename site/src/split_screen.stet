@@ -6,6 +6,7 @@ import router
 import widgets/toasts
 import ../../share/division { Parts, Portion }
 import ../../share/goods { Goods }
+import ../../share/typed { isolated }
 import ../../src/parcels
 import ../../src/splitting { Split }
 import ./form_fields { KilosField }
@@ -51,7 +52,7 @@ view SplitScreen(id: Text) at "/parcels/{id}/split" in Shell {
   >
     <h1>{translate("Split this parcel")}</h1>
     if @page.posting.stage is :accepted and @page.posting.carrier is some(carrier) {
-      <p class="alert warning">{say(:accepted(carrier))}</p>
+      <p class="alert warning">{say(:accepted(isolated(carrier)))}</p>
     }
     <SplitFields whole={@whole} draft={edit @draft}/>
     if parts_of(@whole, @draft.portion.value()) is some(parts) {
@@ -85,7 +86,7 @@ view SplitFields(whole: Goods, edit draft: Draft<Split>) {
       <div class="count-field">
         <label>
           <input inputmode="numeric" value={edit @draft.portion.counts[i]} required/>
-          <span>{say(:out_of(item.quantity, item.name))}</span>
+          <span>{say(:out_of(item.quantity, isolated(item.name)))}</span>
         </label>
       </div>
     }
@@ -106,7 +107,7 @@ view SplitFields(whole: Goods, edit draft: Draft<Split>) {
 view Part(label: Str, title: Str, goods: Goods) {
   <section class="card stack parcel-label">
     <h2>{label}</h2>
-    <dl><div><dt>{title}</dt><dd>{kg(goods.weight)}</dd></div></dl>
+    <dl><div><dt>{isolated(title)}</dt><dd>{kg(goods.weight)}</dd></div></dl>
     <ul class="list">
       for item in goods.contents { <li>{item_line(item)}</li> }
     </ul>

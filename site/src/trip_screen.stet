@@ -6,6 +6,7 @@ import messages { translate }
 import router
 import ../../share/airports { Airport }
 import ../../share/trip { Flight, Trip, max_flights }
+import ../../share/typed { isolated }
 import ../../src/trips { Route }
 import ./bag_card { collection_line, departure_line }
 import ./form_fields { AirportField, BagKilosField }
@@ -133,7 +134,7 @@ view RouteButton(route: Trip, on.pick) {
     <small>{departure_line(route)}</small>
     for leg, flight in route.flights key leg {
       <small>
-        {say(:leg(flight.number, kg(flight.limit), locale.date(flight.lands_on)))} " · "
+        {say(:leg(isolated(flight.number), kg(flight.limit), locale.date(flight.lands_on)))} " · "
         {collection_line(route, leg)}
       </small>
     }
