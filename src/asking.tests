@@ -2,12 +2,14 @@ import test_tabs { css }
 import server/scenarios { TestClient, wait }
 import ../share/trip { Trip }
 import ./account { signed_in }
+import ./books { Trio, new_trio }
 import ./main { play }
-import ./parcels { post_gifts }
+import ./parcels { edit_parcel, post_gifts, seen_by, shown_to }
 import ./people { invited, pilgrim }
 import ./planning { planned_party, to_jakarta }
 import ./samples { flight, march, to_makassar, trip_by }
 import ./trips { set_trip }
+import ./overview
 
 with scenarios
 
@@ -186,5 +188,58 @@ test "only its planned carrier is told on a parcel's screen, where they can say 
     expect tab.is_visible(note)
     tab.click("I can't take it")
     expect not tab.is_visible(note) and party.plan() == "Carpet Budi, Dates Agus, Mats Dewi"
+  })
+}
+
+// ## A request and an answer
+
+// What the overview says of Books once Hasan has planned, and the name of its planned carrier.
+fn Trio.after_planning(self) -> (Text, Text?) {
+  @hasan.send(Server.planning.fill())
+  tab = @hasan.open_tab("/overview")
+  holdup = tab.texts(css("td .badge"))[0]
+  tab.close()
+  (holdup, @hasan.send(Server.overview.placement()).unplaced[0].planned)
+}
+
+test "a no outlasts a request and its cancellation, until the parcel changes" with test_tabs {
+  play(() => {
+    trio = new_trio()
+    Trio { hasan, siti, budi, budi_id, books, .. } = copy trio
+    budi.send(Server.asking.decline(books))
+    tab = siti.open_tab("/parcels/{books}")
+    tab.click("Ask Budi")
+    expect tab.texts(css(".candidates .badge")) == ["Asked to inspect it"]
+    expect trio.after_planning() == ("Waiting for inspection", none)
+    expect hasan.send(Server.planning.choose(seen_by(hasan, books), budi_id)) fails e
+      and e.message == "Budi has said no to this parcel."
+
+    tab.click("Stop asking Budi")
+    expect tab.texts(css(".candidates .badge")) == ["Said no"]
+    expect trio.after_planning() == ("Everyone with room said no", none)
+
+    edit_parcel(siti, books, it => it.goods.weight = 3)
+    expect trio.after_planning() == ("Sender needs to ask", some("Budi"))
+  })
+}
+
+test "an offer outlasts a request too, and someone who said no can be asked and accept"
+    with test_tabs {
+  play(() => {
+    Trio { siti, budi, books, .. } = new_trio()
+    (sender, carrier) = (siti.open_tab("/parcels/{books}"), budi.open_tab("/parcels/{books}"))
+    carrier.click("Offer to carry it")
+    sender.click("Ask Budi")
+    sender.click("Stop asking Budi")
+    expect sender.texts(css(".candidates .badge")) == ["Has offered"]
+
+    wait(5s)
+    carrier.click("I can't take it")
+    sender.click("Ask Budi")
+    wait(5s)
+    carrier.click("8 × books")
+    carrier.click(css(".pledge input"))
+    carrier.click("Accept this parcel")
+    expect shown_to(siti, books).carrier == "Budi"
   })
 }
