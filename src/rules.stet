@@ -3,7 +3,7 @@ import ../share/airports { Airport }
 import ../share/goods { Goods }
 import ../share/trip { Trip }
 import ./bag { Bag, Cargo }
-import ./parcel { Cancellation, Parcel }
+import ./parcel { Cancellation, Parcel, Standing }
 import ./plan
 import ./state { Plan, State }
 
@@ -67,6 +67,25 @@ pub fn only_sender_asks(before: State, after: State, user_id: Str) -> Bool {
   after.standings.all_changes(before.standings, ((parcel_id, _), _, standing) => {
     standing is not some(:asked) or after.parcels.get(parcel_id)?.sender_id == user_id
   })
+}
+
+// An answer is its companion's own, until the goods change or the parcel is withdrawn. Even they
+// only end a no by offering or accepting.
+pub fn answers_stand(before: State, after: State, user_id: Str) -> Bool {
+  after.standings.all_changes(before.standings, ((parcel_id, person_id), was, next) => {
+    parcel = after.parcels.get(parcel_id)
+    if parcel?.goods != before.parcels.get(parcel_id)?.goods { return true }
+    if answer_in(was) == answer_in(next) { return true }
+
+    person_id == user_id
+      and (answer_in(was) is not some(:declined)
+        or answer_in(next) is some(:offered)
+        or parcel?.status == some(:accepted(user_id)))
+  })
+}
+
+fn answer_in(standing: Standing?) -> Standing? {
+  if standing is some(:asked) { none } else { standing }
 }
 
 // An offer or a no was about the goods as they were. A request is to come and inspect them.

@@ -184,6 +184,12 @@ pub State is saved_state.Stored {
     )
     proved require kept_answers
 
+    kept_noes = tx.keeps_rule(
+      "only a companion changes their answer, and their no stands until they offer or accept",
+      rules.answers_stand(before, after, tx.user_id),
+    )
+    proved require kept_noes
+
     kept_handovers = tx.keeps_rule(
       "a parcel that has been handed over never changes",
       rules.handover_is_final(before, after),

@@ -194,6 +194,28 @@ test "changing a parcel clears every offer and every no, and keeps its requests"
   expect broken == if is_right { none } else { some(Text(rule)) }
 }
 
+const answer_rule =
+  "only a companion changes their answer, and their no stands until they offer or accept"
+
+// The user changes how things stand with Agus, or else removes that row.
+fn broken_by_answering(user_id: Str, was: Standing, next: Standing?) -> Text? {
+  var before = group_with(:unplaced)
+  before.standings.put(("dates", "agus"), was)
+  broken_from(before, saved_state.fake_tx(user_id, Moment.epoch(), Role.leader.rank()), db => {
+    db.standings.remove(("dates", "agus"))
+    if next is some(row) { db.standings.put(("dates", "agus"), row) }
+  })
+}
+
+test "only a companion changes their answer, and their no stands until they offer or accept" {
+  (was, other) = each<(Standing, Standing)>((:declined, :offered), (:offered, :declined))
+  expect broken_by_answering("agus", was, other) is none
+  expect broken_by_answering("siti", was, other) == answer_rule
+  expect broken_by_answering("siti", was, :asked) == answer_rule
+  expect broken_by_answering(each("siti", "hasan"), was, none) == answer_rule
+  expect broken_by_answering("agus", :declined, none) == answer_rule
+}
+
 test "a parcel that has been handed over never changes" {
   rule = "a parcel that has been handed over never changes"
   delivered = Status.handed_over("budi")
