@@ -25,6 +25,7 @@ None.
 19. A planned carrier is a match who hasn't said no. A parcel that has left the plan returns only when a leader plans it again.
 20. A split loses nothing and adds nothing. The two parts' weights, and their quantities of each item, add up to the original's.
 21. The weight that's saved is the one that I typed, or I'm refused.
+22. My no stands until I offer or accept, or the parcel's weight, contents or destination changes.
 
 | Who | Sees | Does |
 |-|-|-|
@@ -45,6 +46,8 @@ None.
 - Weights are in tenths of a kilo. Reaching a limit exactly is allowed.
 - Every weight field takes a comma or a point as the decimal mark, whatever the page's or the browser's language. A weight with two marks, or with a second digit after its mark, is refused. So is a quantity with a fraction.
 - Asking and offering reserve no room. A sender may ask several companions, and the first to accept is the carrier.
+- Asking, and canceling a request, leave a companion's offer or "no" as it was. Someone who has said no can be asked again. They then show as asked and can accept, but can't be planned. The overview counts that parcel as "Waiting for inspection", as with any request. A "no" ends a request, and an offer doesn't.
+- Accepting a parcel takes the place of that companion's offer or "no", so neither comes back if the acceptance is canceled. A carrier who gives a parcel back has said no to it.
 - A trip starts in Saudi Arabia, and its departure is in Saudi time. From then on its pilgrim takes no more parcels.
 - Until a carrier can hand a parcel over, its screen tells them the day from which they can.
 - If a carrier never marks a parcel as handed over, or has been disabled, nobody else can. It stays on its way, and a leader can only cancel the acceptance, which makes it unplaced.

@@ -172,7 +172,7 @@ fn why_not(db: State, me: Viewer, saved: Parcel, action: Action, now: Moment) ->
 }
 
 pub fn check_asked(db: State, me: Viewer, id: Str) {
-  if db.standings.get((id, me.id)) is not some(:asked) {
+  if not db.standing(id, me.id).is_asked {
     fail forbidden("The sender isn't asking you to carry this parcel.")
   }
 }

@@ -7,7 +7,7 @@ import ./access { Viewer, is_sender }
 import ./bag { Stop }
 import ./companions { Companion, companion }
 import ./matching { Obstacle, is_match, is_waiting }
-import ./parcel { Parcel, Standing }
+import ./parcel { Answer, Parcel, Standing }
 import ./plan
 import ./roles { Role }
 import ./state { State }
@@ -17,7 +17,8 @@ import ./state { State }
 pub data Candidate {
   key id: Text,
   companion: Companion,
-  standing: Standing?,
+  is_asked: Bool,
+  answer: Answer?,
   stop: Stop?,
   obstacle: Obstacle?,
   is_planned: Bool,
@@ -34,10 +35,12 @@ fn candidate(
 ) -> Candidate {
   bag = access.bag_of(db, me, id)
   obstacle = matching.obstacle(bag, saved.cargo(), now)
+  standing = db.standing(parcel_id, id)
   Candidate {
     id,
     companion: companion(db, me, id),
-    standing: db.standings.get((parcel_id, id)),
+    is_asked: standing.is_asked,
+    answer: standing.answer,
     stop: bag?.stop_at(saved.goods.destination),
     obstacle,
     is_planned: access.planned_carrier(db, me, parcel_id, now) == id,
@@ -71,11 +74,14 @@ export query candidates(user: User, now: Now, db: State, id: Text) -> List<Candi
 
     if companion_id == saved.sender_id { continue }
     next = candidate(db, me, id, saved, companion_id, now)
-    if next.obstacle is none or next.standing is some(:asked) { found.push(next) }
+    if next.obstacle is none or next.is_asked { found.push(next) }
   }
 
   found.sorted_by(
-    it => (place_in_list(it.is_planned, it.standing, it.is_crowded_out), it.stop?.room.units else 0)
+    it => (
+      place_in_list(it.is_planned, it.is_asked, it.answer, it.is_crowded_out),
+      it.stop?.room.units else 0,
+    )
   )
 }
 
@@ -99,18 +105,23 @@ spec fn lists_matches(
 // Anyone who isn't a match has been asked, and is shown with an obstacle.
 spec fn belongs(listed: Candidate, db: State, id: Str, parcel: Parcel, now: Moment) -> Bool {
   (listed.obstacle is none) == is_match(db, parcel, listed.id, now)
-    and listed.standing == db.standings.row((id, listed.id))
-    and (listed.obstacle is none or listed.standing is some(:asked))
+    and Standing { is_asked: listed.is_asked, answer: listed.answer } == db.standing(id, listed.id)
+    and (listed.obstacle is none or listed.is_asked)
 }
 
-table place_in_list(is_planned: Bool, standing: Standing?, is_crowded_out: Bool) -> Int {
-  true | _               | _     => 0
-  _    | some(:asked)    | _     => 1
-  _    | some(:offered)  | false => 2
-  _    | none            | false => 3
-  _    | some(:offered)  | true  => 4
-  _    | none            | true  => 5
-  _    | some(:declined) | _     => 6
+table place_in_list(
+  is_planned: Bool,
+  is_asked: Bool,
+  answer: Answer?,
+  is_crowded_out: Bool,
+) -> Int {
+  true | _    | _               | _     => 0
+  _    | true | _               | _     => 1
+  _    | _    | some(:offered)  | false => 2
+  _    | _    | none            | false => 3
+  _    | _    | some(:offered)  | true  => 4
+  _    | _    | none            | true  => 5
+  _    | _    | some(:declined) | _     => 6
 }
 
 export query myself(user: User, now: Now, db: State, id: Text) -> Candidate {
@@ -124,7 +135,7 @@ export mutation ask(user: User, now: Now, edit db: State, id: Text, companion_id
       and is_sender(user, parcel)
       and is_waiting(old db, parcel)
       and is_match(old db, parcel, companion_id, now))
-  claim if succeeds { db.standings.row((id, companion_id)) is some(:asked) }
+  claim if succeeds { db.standing(id, companion_id).is_asked }
 
   me = access.viewer(user)
   saved = access.parcel_to(db, me, id, :ask, now)
@@ -134,14 +145,14 @@ export mutation ask(user: User, now: Now, edit db: State, id: Text, companion_id
     fail calls.invalid("They can't take this parcel now. Choose someone else.")
   }
 
-  db.standings.put((id, companion_id), :asked)
+  db.standings.put((id, companion_id), Standing { ..db.standing(id, companion_id), is_asked: true })
 }
 
 export mutation stop_asking(user: User, now: Now, edit db: State, id: Text, companion_id: Text) {
+  claim if succeeds { not db.standing(id, companion_id).is_asked }
+
   _ = access.parcel_to(db, access.viewer(user), id, :ask, now)
-  if db.standings.get((id, companion_id)) is some(:asked) {
-    db.standings.remove((id, companion_id))
-  }
+  db.stop_asking(id, companion_id)
 }
 
 export mutation offer(user: User, now: Now, edit db: State, id: Text) {
@@ -152,13 +163,17 @@ export mutation offer(user: User, now: Now, edit db: State, id: Text) {
   }
 
   // An offer that crosses with the sender's request mustn't undo it.
-  if db.standings.get((id, me.id)) is not some(:asked) { db.standings.put((id, me.id), :offered) }
+  db.standings.put((id, me.id), Standing { ..db.standing(id, me.id), answer: :offered })
 }
 
 // Turns down a request or a planned parcel, or takes back an offer.
 export mutation decline(user: User, now: Now, edit db: State, id: Text) {
+  claim if succeeds {
+    db.standing(id, user.id).has_said_no() and not db.standing(id, user.id).is_asked
+  }
+
   me = access.viewer(user)
   _ = access.parcel_to(db, me, id, :carry, now)
   if plan.saved_for(db, me.id).has(id) { plan.take_out(edit db, id) }
-  db.standings.put((id, me.id), :declined)
+  db.standings.put((id, me.id), Standing { answer: :declined })
 }

@@ -1,8 +1,11 @@
+import tasks
 import test_tabs { css }
 import server/scenarios { TestClient, wait }
 import ../share/trip { Trip }
 import ./account { signed_in }
 import ./books { Trio, new_trio }
+import ./carrying { accepting }
+import ./journey { cancel }
 import ./main { play }
 import ./parcels { edit_parcel, post_gifts, seen_by, shown_to }
 import ./people { invited, pilgrim }
@@ -10,6 +13,7 @@ import ./planning { planned_party, to_jakarta }
 import ./samples { flight, march, to_makassar, trip_by }
 import ./trips { set_trip }
 import ./overview
+import ./planned
 
 with scenarios
 
@@ -72,7 +76,7 @@ test "nobody can ask for another sender, and a late offer doesn't undo a request
     siti.send(Server.asking.ask(id, budi_id))
     expect budi.send(Server.asking.stop_asking(id, budi_id)) fails e and e.kind is :forbidden
     budi.send(Server.asking.offer(id))
-    expect budi.send(Server.asking.myself(id)).standing is some(:asked)
+    expect budi.send(Server.asking.myself(id)).is_asked
     expect names_for(budi, id).is_empty()
   })
 }
@@ -241,5 +245,39 @@ test "an offer outlasts a request too, and someone who said no can be asked and 
     carrier.click(css(".pledge input"))
     carrier.click("Accept this parcel")
     expect shown_to(siti, books).carrier == "Budi"
+  })
+}
+
+test "an offer or an acceptance ends a no, even while its companion is being asked" {
+  play(() => {
+    Trio { hasan, siti, budi, budi_id, books, .. } = new_trio()
+    budi.send(Server.asking.decline(books))
+    siti.send(Server.asking.ask(books, budi_id))
+    if each(true, false) {
+      budi.send(Server.asking.offer(books))
+    } else {
+      budi.send(accepting(budi, books))
+      cancel(siti, books)
+    }
+
+    hasan.send(Server.planning.choose(seen_by(hasan, books), budi_id))
+  })
+}
+
+test "a no stands when it races with a request, its cancellation and the plan" {
+  play(() => {
+    Trio { hasan, siti, budi, budi_id, books, .. } = new_trio()
+    sent = [
+      (copy budi, Server.asking.decline(books)),
+      (copy siti, Server.asking.ask(books, budi_id)),
+      (copy siti, Server.asking.stop_asking(books, budi_id)),
+      (copy hasan, Server.planning.fill()),
+    ]
+
+    simulate(only: [], () => {
+      _ = tasks.map_index(sent.size, i => sent[i].0.send(sent[i].1))
+      expect budi.send(Server.asking.myself(books)).answer is some(:declined)
+      expect budi.send(Server.planned.for_me()).is_empty()
+    })
   })
 }

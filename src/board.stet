@@ -17,7 +17,7 @@ export query waiting(user: User, now: Now, db: State) -> List<Waiting> {
   unplaced.map((id, saved) => Waiting {
     posting: parcels.posting(db, me, id, saved, now),
     fits_my_bag: saved.sender_id != me.id and matching.obstacle(own, saved.cargo(), now) is none,
-    asks_me: db.standings.get((id, me.id)) is some(:asked),
+    asks_me: db.standing(id, me.id).is_asked,
   })
 }
 

@@ -4,7 +4,7 @@ import server/backend { Now, User }
 import ./access
 import ./alerts
 import ./matching
-import ./parcel { Parcel, Pickup }
+import ./parcel { Parcel, Pickup, Standing }
 import ./parcels { Posting, Version }
 import ./plan
 import ./roles { Role }
@@ -70,6 +70,8 @@ export mutation accept(
   own = access.bag_of(db, me, me.id) else fail matching.Obstacle.no_trip.refusal()
   if matching.obstacle(own, saved.cargo(), now) is some(obstacle) { fail obstacle.refusal() }
 
+  // Accepting takes the place of their offer or their no.
+  db.standings.put((id, me.id), Standing { is_asked: true })
   db.cancellations.remove((me.id, id))
   db.cancellations.remove((saved.sender_id, id))
   packed = own.with_parcel(id, saved.cargo())
@@ -102,13 +104,13 @@ spec fn may_accept(db: State, user: User, id: Str, now: Moment) -> Bool {
   user.role >= Role.pilgrim.rank()
     and matching.is_waiting(db, parcel)
     and matching.is_match(db, parcel, user.id, now)
-    and db.standings.row((id, user.id)) is some(:asked)
+    and db.standing(id, user.id).is_asked
 }
 
 // Once they've been asked, nothing but the inspection keeps a planned carrier from accepting.
 pub proof fn planned_carrier_may_accept(db: State, user: User, id: Text, now: Moment) {
   require rules.plan_is_sound(db) and plan.is_planned(db, id, user.id, now)
-  require user.role >= Role.pilgrim.rank() and db.standings.row((id, user.id)) is some(:asked)
+  require user.role >= Role.pilgrim.rank() and db.standing(id, user.id).is_asked
   claim may_accept(db, user, id, now)
 }
 
@@ -127,9 +129,9 @@ export mutation release(user: User, now: Now, edit db: State, seen: Seen<Version
 
   // Either way, the carrier has to be asked again before they can accept again.
   if carrier_id == me.id {
-    db.standings.put((id, carrier_id), :declined)
+    db.standings.put((id, carrier_id), Standing { answer: :declined })
   } else {
-    db.standings.remove((id, carrier_id))
+    db.stop_asking(id, carrier_id)
   }
 
   alerts.report_cancellation(edit db, me, id, saved, :taken_back)

@@ -10,7 +10,7 @@ import ../share/trip { Trip }
 import ./account { signed_in }
 import ./carrying { accepting }
 import ./main { play }
-import ./parcel { Reason, Stage, Standing }
+import ./parcel { Answer, Reason, Stage }
 import ./parcels { edit_parcel, post_gifts, seen_by }
 import ./people { invited }
 import ./samples { flight, march, to_makassar, trip_by }
@@ -71,8 +71,23 @@ data Gift {
   planned: Person? = none,
   is_delivered: Bool = false,
   has_new_dates: Bool = false,
-  standings: Map<Person, Standing> = Map(),
+  asked: Set<Person> = Set(),
+  answers: Map<Person, Answer> = Map(),
 }
+
+// What's shown beside a match. A request is shown in place of an answer.
+type Badge = asked | offered | plain | said_no
+
+fn badge_for(is_asked: Bool, answer: Answer?) -> Badge {
+  match answer {
+    _ if is_asked => :asked
+    some(:offered) => :offered
+    some(:declined) => :said_no
+    none => :plain
+  }
+}
+
+fn Gift.badge(self, person: Person) -> Badge { badge_for(@asked.has(person), @answers.get(person)) }
 
 // An alert about a cancellation. Its weight is in tenths.
 data Notice { reason: Reason, weight: Int, quantities: List<Int>, sender: Person? }
@@ -157,7 +172,7 @@ fn Model.is_crowded_out(self, person: Person, gift: Gift) -> Bool {
 }
 
 fn Model.is_willing(self, person: Person, gift: Gift) -> Bool {
-  @fits(person, gift) and gift.standings.get(person) is not some(:declined)
+  @fits(person, gift) and gift.answers.get(person) is not some(:declined)
 }
 
 fn Model.could_be_planned(self, person: Person, gift: Gift) -> Bool {
@@ -176,7 +191,7 @@ fn Model.fill(edit self) {
       if gift.carrier is not none or gift.planned is not none { continue }
       able = @by_id
         .filter(it => @could_be_planned(it, gift))
-        .filter(it => not is_first_time or gift.standings.get(it) is some(:asked | :offered))
+        .filter(it => not is_first_time or gift.badge(it) is :asked | :offered)
       @gifts[at].planned = copy able.sorted_by(it => @room_left(it, gift)).first()
     }
   }
@@ -197,16 +212,16 @@ fn Model.prune(edit self) {
 
 fn Model.matches(self, gift: Gift) -> List<Person> {
   var found = List<Person>()
-  for standing in [some(Standing.asked), some(:offered), none, some(:declined)] {
-    alike = Person.all.filter(it => gift.standings.get(it) == standing)
-    shown = alike.filter(it => standing is some(:asked) or @fits(it, gift))
+  for badge in Badge.all {
+    alike = Person.all.filter(it => gift.badge(it) == badge)
+    shown = alike.filter(it => badge is :asked or @fits(it, gift))
     found += shown.sorted_by(it => max(@room_for(it, gift), 0))
   }
 
   first = found.filter(it => it == gift.planned)
-  last = found.filter(it => gift.standings.get(it) is some(:declined))
+  last = found.filter(it => gift.badge(it) is :said_no)
   low = found.filter(it => {
-    @is_crowded_out(it, gift) and gift.standings.get(it) is not some(:asked | :declined)
+    @is_crowded_out(it, gift) and gift.badge(it) is :offered | :plain
   })
 
   first + found.filter(it => not (first + low + last).has(it)) + low + last
@@ -234,8 +249,7 @@ fn Model.allows(self, step: Step, gift: Gift) -> Bool {
     :ask => is_sender and stage is :unplaced and @fits(step.other, gift)
     :offer => stage is :unplaced and @fits(step.by, gift)
     :decline => stage is :unplaced and not is_sender
-    :accept =>
-      stage is :unplaced and @fits(step.by, gift) and gift.standings.get(step.by) is some(:asked)
+    :accept => stage is :unplaced and @fits(step.by, gift) and gift.asked.has(step.by)
     :release if is_carrier or step.by is :hasan => stage is :accepted | :on_its_way
     :release => is_sender and stage is :accepted
     :hand_over =>
@@ -250,8 +264,6 @@ fn Model.allows(self, step: Step, gift: Gift) -> Bool {
 
 // Takes a step that's allowed. `id` is the one that the server gave a new parcel.
 fn Model.apply(edit self, step: Step, at: Int, id: Str) {
-  standing =
-    copy @gifts[at].standings.get(if step.deed is :stop_asking { step.other } else { step.by })
   match step.deed {
     :post => @gifts.push(Gift { id, sender: step.by, load: step.load() })
     :rename => @gifts[at].title = "Gift {step.choice}"
@@ -271,18 +283,22 @@ fn Model.apply(edit self, step: Step, at: Int, id: Str) {
       })
     }
     :withdraw => @gifts.remove(at)
-    :ask => @gifts[at].standings[step.other] = :asked
-    :stop_asking => if standing is some(:asked) { @gifts[at].standings.swap_remove(step.other) }
-    :offer => if standing is not some(:asked) { @gifts[at].standings[step.by] = :offered }
-    :decline => @gifts[at].standings[step.by] = :declined
+    :ask => _ = @gifts[at].asked.add(step.other)
+    :stop_asking => _ = @gifts[at].asked.swap_remove(step.other)
+    :offer => @gifts[at].answers[step.by] = :offered
+    :decline => {
+      @gifts[at].answers[step.by] = :declined
+      @gifts[at].asked.swap_remove(step.by)
+    }
     :accept => {
+      @gifts[at].answers.swap_remove(step.by)
       @gifts[at].carrier = step.by
       for person in [step.by, @gifts[at].sender] { @alerts.swap_remove((person, @gifts[at].id)) }
     }
     :release => {
       carrier = @gifts[at].carrier else never
-      @gifts[at].standings.swap_remove(carrier)
-      if carrier == step.by { @gifts[at].standings[carrier] = :declined }
+      @gifts[at].asked.swap_remove(carrier)
+      if carrier == step.by { @gifts[at].answers[carrier] = :declined }
       @cancel(at, step.by, :taken_back)
     }
     :hand_over => {
@@ -316,7 +332,7 @@ fn Model.repack(edit self, at: Int, load: Load) {
   @cancel(at, @gifts[at].sender, :repacked)
   @gifts[at].load = load
   @gifts[at].planned = none
-  @gifts[at].standings.retain((_, it) => it is :asked)
+  @gifts[at].answers = Map()
 }
 
 fn Model.cancel(edit self, at: Int, by: Person, to_carrier: Reason) {
@@ -457,9 +473,9 @@ fn Crowd.compare_plan(self, model: Model, person: Person) {
     == model.gifts.filter(it => it.planned == person).map(it => it.id)
   shown = @client(person).send(Server.planned.carriers())
   expect shown.map(it => (it.parcel_id, Person.from_name(it.name), it.is_asked))
-    == model.gifts.filter(it => it.sender == person and it.planned is not none).map(it => {
-      (it.id, it.planned, it.standings.get(it.planned else never) is some(:asked))
-    })
+    == model.gifts
+      .filter(it => it.sender == person and it.planned is not none)
+      .map(it => { (it.id, it.planned, it.asked.has(it.planned else never)) })
 }
 
 fn Crowd.compare_new_dates(self, model: Model, sender: Person) {
@@ -474,15 +490,16 @@ fn Crowd.compare_new_dates(self, model: Model, sender: Person) {
   }
 }
 
-// Companions with the same standing and the same room may come in either order.
+// Companions with the same badge and the same room may come in either order.
 fn Crowd.compare_matches(self, model: Model, gift: Gift) {
   (shown, expected) =
     (@client(gift.sender).send(Server.asking.candidates(gift.id)), model.matches(gift))
   expect Set.of(shown.filter_map(it => Person.from_name(it.companion.name))) == Set.of(expected)
-  expect shown.map(it => (it.standing, it.stop?.room else 0))
-    == expected.map(it => (copy gift.standings.get(it), kilos(max(model.room_for(it, gift), 0))))
+  expect shown.map(it => (badge_for(it.is_asked, it.answer), it.stop?.room else 0))
+    == expected.map(it => (gift.badge(it), kilos(max(model.room_for(it, gift), 0))))
   for it in shown {
     person = Person.from_name(it.companion.name) else never
+    expect it.answer == gift.answers.get(person)
     expect it.is_planned == (gift.planned == person)
     expect it.is_crowded_out == model.is_crowded_out(person, gift)
   }
@@ -607,5 +624,17 @@ test "the server agrees with the model when parcels are split at every stage" {
     ]
     (tried, _) = walk(seed, deeds + [:withdraw, :release, :reroute, :sleep, :hand_over], 200)
     expect tried.has((:split, true)) and tried.has((:split, false)) and tried.has((:accept, true))
+  })
+}
+
+test "the server agrees with the model when requests and answers cross" {
+  set_time_limit(120s)
+  seed = each(1..=4)
+  play(() => {
+    deeds: List<Deed> = [
+      :ask, :ask, :ask, :stop_asking, :stop_asking, :offer, :decline, :decline, :decline,
+    ]
+    (tried, _) = walk(seed, deeds + [:accept, :release, :release, :repack, :choose, :clear], 150)
+    expect [Deed.stop_asking, :accept, :release].all(deed => tried.has((deed, true)))
   })
 }

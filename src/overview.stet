@@ -7,7 +7,7 @@ import ./access
 import ./account
 import ./bag { Bag }
 import ./matching { Obstacle, companion_bag, is_going, is_match, is_waiting }
-import ./parcel { Parcel, Standing }
+import ./parcel { Parcel }
 import ./parcels { Posting }
 import ./plan
 import ./roles { Role }
@@ -91,7 +91,8 @@ fn diagnose(db: State, bags: Map<Text, Bag>, id: Str, saved: Parcel, now: Moment
     obstacle = matching.obstacle(bag, saved.cargo(), now)
     prove (obstacle is none) == is_match(db, saved, owner_id, now)
     if obstacle is none { fits += 1 }
-    holdup = holdup_with(obstacle, db.standings.get((id, owner_id)))
+    standing = db.standing(id, owner_id)
+    holdup = holdup_with(obstacle, standing.is_asked, standing.has_said_no())
     prove holdup == progress(db, id, saved, owner_id, now)
     if Int(holdup) > Int(furthest) { furthest = holdup }
   }
@@ -112,15 +113,24 @@ fn holdup_in_plan(
 
   if furthest is not :nobody_asked | :awaiting_inspection { return furthest }
   if plan.carrier_of(db, id, now) is not none { return furthest }
-  if plan.has_room_anywhere(db, id, saved, bags, now) { furthest } else { :room_planned }
+  if plan.has_room_anywhere(db, id, saved, bags, now) { return furthest }
+
+  // Everyone who was asked may have said no, and then it isn't room that the parcel lacks.
+  is_anyone_willing = bags.any((owner_id, bag) => {
+    owner_id != saved.sender_id
+      and matching.obstacle(bag, saved.cargo(), now) is none
+      and not db.standing(id, owner_id).has_said_no()
+  })
+
+  if is_anyone_willing { :room_planned } else { furthest }
 }
 
-table holdup_with(obstacle: Obstacle?, standing: Standing?) -> Holdup {
-  none                | some(:asked)    => :awaiting_inspection
-  none                | some(:declined) => :all_declined
-  none                | _               => :nobody_asked
-  some(:too_heavy(_)) | _               => :no_room
-  _                   | _               => :nobody_going
+table holdup_with(obstacle: Obstacle?, is_asked: Bool, has_said_no: Bool) -> Holdup {
+  none                | true | _    => :awaiting_inspection
+  none                | _    | true => :all_declined
+  none                | _    | _    => :nobody_asked
+  some(:too_heavy(_)) | _    | _    => :no_room
+  _                   | _    | _    => :nobody_going
 }
 
 // ## What the overview has to say
@@ -180,8 +190,7 @@ spec fn names_planned_carrier(name: Text?, db: State, id: Str, now: Moment) -> B
 // It has no planned carrier, and could have one but for the rest of the plan.
 spec fn is_crowded_out(db: State, id: Str, parcel: Parcel, now: Moment) -> Bool {
   (any person_id: Text {
-    is_match(db, parcel, person_id, now)
-      and db.standings.row((id, person_id)) is not some(:declined)
+    is_match(db, parcel, person_id, now) and not db.standing(id, person_id).has_said_no()
   })
     and every person_id: Text {
       not plan.is_planned(db, id, person_id, now)
@@ -206,10 +215,11 @@ spec fn progress(db: State, id: Str, parcel: Parcel, person_id: Str, now: Moment
   bag = companion_bag(db, parcel, person_id) else return :nobody_going
   if not is_going(bag, parcel.goods.destination, now) { return :nobody_going }
   if not is_match(db, parcel, person_id, now) { return :no_room }
-  match db.standings.row((id, person_id)) {
+  standing = db.standing(id, person_id)
+  if standing.is_asked { return :awaiting_inspection }
+  match standing.answer {
     some(:declined) => :all_declined
     none | some(:offered) => :nobody_asked
-    some(:asked) => :awaiting_inspection
   }
 }
 

@@ -104,8 +104,8 @@ test "a new weight, contents or destination clears an offer, and leaves a reques
       else => it.goods.destination = :upg
     })
 
-    expect agus.send(Server.asking.myself(id)).standing is none
-    expect budi.send(Server.asking.myself(id)).standing is some(:asked)
+    shown = [agus, budi].map(it => it.send(Server.asking.myself(id)))
+    expect shown.map(it => (it.is_asked, it.answer)) == [(false, none), (true, none)]
     expect not shown_to(nur, id).has_offer and shown_to(nur, other_id).has_offer
   })
 }

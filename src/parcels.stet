@@ -11,7 +11,7 @@ import ./alerts
 import ./bag { Stop }
 import ./companions { Companion, companion }
 import ./matching
-import ./parcel { Hidden, Parcel, Pickup, Stage, Title }
+import ./parcel { Hidden, Parcel, Pickup, Stage, Standing, Title }
 import ./plan
 import ./rules
 import ./state { State }
@@ -67,10 +67,11 @@ pub fn posting(db: State, me: Viewer, id: Str, saved: Parcel, now: Moment) -> Po
   }
 }
 
-// An offer only counts while whoever made it can still take the parcel.
+// An offer only counts until whoever made it is asked, and while they can still take the parcel.
 fn has_offer(db: State, me: Viewer, id: Str, saved: Parcel, now: Moment) -> Bool {
   db.standings.all().under(id).to_map().any(((_, companion_id), standing) => {
-    standing is :offered
+    standing.answer is some(:offered)
+      and not standing.is_asked
       and matching.obstacle(access.bag_of(db, me, companion_id), saved.cargo(), now) is none
   })
 }
@@ -195,11 +196,12 @@ fn clear_answers(edit db: State, id: Str) {
   for key, standing in standings {
     invariant every other: (Text, Text) {
       spec was = (old db).standings.row(other)
-      spec is_cleared = other.0 == id and not _rest.has(other) and was is not some(:asked)
-      db.standings.row(other) == if is_cleared { none } else { was }
+      spec is_cleared = other.0 == id and not _rest.has(other)
+      db.standings.row(other)
+        == if is_cleared and was is some(it) { some(Standing { ..it, answer: none }) } else { was }
     }
 
-    if standing is not :asked { db.standings.remove(key) }
+    db.standings.put(key, Standing { ..standing, answer: none })
   }
 }
 

@@ -64,7 +64,7 @@ pub fn objection(
     return :no_match(obstacle)
   }
 
-  if db.standings.get((id, carrier_id)) is some(:declined) { return :said_no }
+  if db.standing(id, carrier_id).has_said_no() { return :said_no }
   left = room_left(db, id, saved, carrier_id, bag)
   if saved.goods.weight > left { :no_room(left) } else { none }
 }
@@ -249,6 +249,6 @@ pub spec fn could_take(
 ) -> Bool {
   owner_id != parcel.sender_id
     and matching.is_going(bag, parcel.goods.destination, now)
-    and db.standings.row((id, owner_id)) is not some(:declined)
+    and not db.standing(id, owner_id).has_said_no()
     and bag.takes_beside(others_for(db, owner_id, id), parcel.cargo(), parcel.goods.weight.units)
 }

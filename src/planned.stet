@@ -42,7 +42,7 @@ export query carriers(user: User, now: Now, db: State) -> List<PlannedCarrier> {
     invariant every it in found { is_for_own_parcel(it, db, user, now) }
 
     id = access.planned_carrier(db, me, parcel_id, now) else continue
-    is_asked = db.standings.get((parcel_id, id)) is some(:asked)
+    is_asked = db.standing(parcel_id, id).is_asked
     found.push(PlannedCarrier { parcel_id, id, name: account.name_of(db, id), is_asked })
   }
 

@@ -3,7 +3,7 @@ import ../share/airports { Airport }
 import ../share/goods { Goods }
 import ../share/trip { Trip }
 import ./bag { Bag, Cargo }
-import ./parcel { Cancellation, Parcel, Standing }
+import ./parcel { Cancellation, Parcel }
 import ./plan
 import ./state { Plan, State }
 
@@ -59,13 +59,14 @@ pub fn carrier_consented(before: State, after: State, user_id: Str) -> Bool {
     was.status is :unplaced
       and carrier_id == user_id
       and carrier_id != was.sender_id
-      and before.standings.get((id, carrier_id)) is some(:asked)
+      and before.standing(id, carrier_id).is_asked
   })
 }
 
 pub fn only_sender_asks(before: State, after: State, user_id: Str) -> Bool {
-  after.standings.all_changes(before.standings, ((parcel_id, _), _, standing) => {
-    standing is not some(:asked) or after.parcels.get(parcel_id)?.sender_id == user_id
+  after.standings.all_changes(before.standings, ((parcel_id, _), was, next) => {
+    is_newly_asked = next?.is_asked == true and was?.is_asked != true
+    not is_newly_asked or after.parcels.get(parcel_id)?.sender_id == user_id
   })
 }
 
@@ -75,17 +76,13 @@ pub fn answers_stand(before: State, after: State, user_id: Str) -> Bool {
   after.standings.all_changes(before.standings, ((parcel_id, person_id), was, next) => {
     parcel = after.parcels.get(parcel_id)
     if parcel?.goods != before.parcels.get(parcel_id)?.goods { return true }
-    if answer_in(was) == answer_in(next) { return true }
+    if was?.answer == next?.answer { return true }
 
     person_id == user_id
-      and (answer_in(was) is not some(:declined)
-        or answer_in(next) is some(:offered)
+      and (was?.answer is not some(:declined)
+        or next?.answer is some(:offered)
         or parcel?.status == some(:accepted(user_id)))
   })
-}
-
-fn answer_in(standing: Standing?) -> Standing? {
-  if standing is some(:asked) { none } else { standing }
 }
 
 // An offer or a no was about the goods as they were. A request is to come and inspect them.
@@ -98,25 +95,19 @@ pub fn change_leaves_only_requests(before: State, after: State) -> Bool {
 
 fn keeps_just_requests(before: State, after: State, parcel_id: Str) -> Bool {
   claim result == every key: (Text, Text) {
-    if key.0 == parcel_id { is_kept_only_if_asked(before, after, key) }
+    if key.0 == parcel_id { keeps_just_request(before, after, key) }
   }
 
-  before.standings.all()
-      .under(parcel_id)
-      .keys()
-      .all(key => is_kept_only_if_asked(before, after, key))
+  before.standings.all().under(parcel_id).keys().all(key => keeps_just_request(before, after, key))
     and after.standings.all()
       .under(parcel_id)
       .keys()
-      .all(key => is_kept_only_if_asked(before, after, key))
+      .all(key => keeps_just_request(before, after, key))
 }
 
-fn is_kept_only_if_asked(before: State, after: State, key: (Text, Text)) -> Bool {
-  if before.standings.get(key) is some(:asked) {
-    after.standings.get(key) is some(:asked)
-  } else {
-    after.standings.get(key) is none
-  }
+fn keeps_just_request(before: State, after: State, key: (Text, Text)) -> Bool {
+  (was, next) = (before.standing(key.0, key.1), after.standing(key.0, key.1))
+  next.is_asked == was.is_asked and next.answer is none
 }
 
 pub fn handover_is_final(before: State, after: State) -> Bool {
@@ -430,7 +421,7 @@ fn may_be_planned(db: State, carrier_id: Str, id: Str, cargo: Cargo) -> Bool {
     and not db.disabled.has(parcel.sender_id)
     and not db.disabled.has(carrier_id)
     and db.bags.get(carrier_id)?.trip.is_offering == true
-    and db.standings.get((id, carrier_id)) is not some(:declined)
+    and db.standings.get((id, carrier_id))?.answer is not some(:declined)
 }
 
 // This reads the whole plan.

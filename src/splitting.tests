@@ -250,10 +250,11 @@ test "a split keeps the requests, and clears every offer, every no and the plann
     party.budi.send(Server.asking.offer(party.dates))
     party.dewi.send(Server.asking.decline(party.dates))
     new_id = party.siti.send(splitting_off(party.siti, party.dates, "Mat", 1, [0, 1]))
-    expect party.siti.send(Server.asking.candidates(party.dates)).map(it => it.standing)
-      == [some(:asked), none, none]
-    expect party.siti.send(Server.asking.candidates(new_id)).map(it => it.standing)
-      == [none, none, none]
+    expect party.siti.send(Server.asking.candidates(party.dates))
+        .map(it => (it.is_asked, it.answer))
+      == [(true, none), (false, none), (false, none)]
+    expect party.siti.send(Server.asking.candidates(new_id)).map(it => (it.is_asked, it.answer))
+      == [(false, none), (false, none), (false, none)]
     expect party.plan() == "Carpet Budi, Mats Dewi, Toys Budi"
   })
 }

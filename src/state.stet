@@ -73,6 +73,15 @@ pub fn State.stage_of(self, saved: Parcel, now: Moment) -> Stage {
   }
 }
 
+pub fn State.standing(self, parcel_id: Str, person_id: Str) -> Standing {
+  @standings.get((parcel_id, person_id)) else Standing {}
+}
+
+// Ends a request, and leaves the companion's answer as it was.
+pub fn State.stop_asking(edit self, parcel_id: Str, person_id: Str) {
+  _ = @standings.update((parcel_id, person_id), standing => { standing.is_asked = false })
+}
+
 // Takes a parcel out of its carrier's bag, if it's in one. Their dates then no longer matter to it.
 pub fn State.unpack(edit self, id: Str, saved: Parcel) {
   claim if plan.all_fit(old self) { plan.all_fit(self) }

@@ -6,11 +6,15 @@ import ../share/trip { Trip }
 import ./parcel { Packed, Pickup, Status }
 import ./samples { flight, gifts, march, sample_departure, to_makassar, trip_by }
 
+const asked: Standing = Standing { is_asked: true }
+const offered: Standing = Standing { answer: :offered }
+const declined: Standing = Standing { answer: :declined }
+
 // Siti has one parcel, and has asked Budi and Dewi to carry it. Agus hasn't been asked.
 fn group_with(status: Status) -> State {
   var db = State {}
   for id in ["siti", "budi", "dewi", "agus"] { db.bags.put(id, Bag { trip: to_makassar(10) }) }
-  for id in ["budi", "dewi"] { db.standings.put(("dates", id), :asked) }
+  for id in ["budi", "dewi"] { db.standings.put(("dates", id), asked) }
   db.names.put("siti", "Siti")
   db.pickups.put("dates", Private("siti", Hidden {}))
   force(edit db, dates(status))
@@ -161,7 +165,7 @@ test "a carrier has been asked, and takes an unplaced parcel themselves" {
 
 test "a sender can't carry their own parcel, even if they've asked themselves" {
   var before = group_with(:unplaced)
-  before.standings.put(("dates", "siti"), :asked)
+  before.standings.put(("dates", "siti"), asked)
   by_siti = saved_state.fake_tx("siti", Moment.epoch())
   expect broken_from(before, by_siti, db => force(edit db, dates(:accepted("siti"))))
     == "a carrier has been asked, and takes an unplaced parcel themselves"
@@ -174,15 +178,15 @@ test "a parcel can't be posted with a carrier" {
 }
 
 test "only its sender can ask someone to carry a parcel" {
-  expect broken_rule("siti", :unplaced, db => db.standings.put(("dates", "agus"), :asked)) is none
-  expect broken_rule("agus", :unplaced, db => db.standings.put(("dates", "agus"), :asked))
+  expect broken_rule("siti", :unplaced, db => db.standings.put(("dates", "agus"), asked)) is none
+  expect broken_rule("agus", :unplaced, db => db.standings.put(("dates", "agus"), asked))
     == "only its sender can ask someone to carry a parcel"
 }
 
 test "changing a parcel clears every offer and every no, and keeps its requests" {
   rule = "changing a parcel clears every offer and every no, and keeps its requests"
   var before = group_with(:unplaced)
-  before.standings.put(("dates", "agus"), each(:offered, :declined))
+  before.standings.put(("dates", "agus"), each(offered, declined))
   lighter = Parcel { ..dates(:unplaced), goods: gifts(1, :upg) }
   (cleared, is_right) =
     each<(List<Text>, Bool)>((["agus"], true), ([], false), (["agus", "budi"], false))
@@ -208,12 +212,24 @@ fn broken_by_answering(user_id: Str, was: Standing, next: Standing?) -> Text? {
 }
 
 test "only a companion changes their answer, and their no stands until they offer or accept" {
-  (was, other) = each<(Standing, Standing)>((:declined, :offered), (:offered, :declined))
+  (was, other) = each((declined, offered), (offered, declined))
   expect broken_by_answering("agus", was, other) is none
   expect broken_by_answering("siti", was, other) == answer_rule
-  expect broken_by_answering("siti", was, :asked) == answer_rule
+  expect broken_by_answering("siti", was, asked) == answer_rule
+  expect broken_by_answering("siti", was, Standing { ..was, is_asked: true }) is none
   expect broken_by_answering(each("siti", "hasan"), was, none) == answer_rule
-  expect broken_by_answering("agus", :declined, none) == answer_rule
+  expect broken_by_answering("agus", declined, none) == answer_rule
+}
+
+test "changing a parcel clears the answer of someone who has been asked too" {
+  var before = group_with(:unplaced)
+  before.standings.put(("dates", "budi"), Standing { ..each(offered, declined), is_asked: true })
+  lighter = Parcel { ..dates(:unplaced), goods: gifts(1, :upg) }
+  expect broken_from(
+    before,
+    saved_state.fake_tx("siti", Moment.epoch()),
+    db => force(edit db, lighter),
+  ) == "changing a parcel clears every offer and every no, and keeps its requests"
 }
 
 test "a parcel that has been handed over never changes" {
@@ -592,7 +608,7 @@ test "a planned carrier is a match who hasn't said no, and has room for all that
     trip: to_makassar(18),
   })) is none
 
-  expect broken_with_plan("budi", :pilgrim, db => db.standings.put(("dates", "budi"), :declined))
+  expect broken_with_plan("budi", :pilgrim, db => db.standings.put(("dates", "budi"), declined))
     == rule
   expect broken_with_plan("siti", :pilgrim, db => withdraw(edit db)) == rule
   expect broken_with_plan("dewi", :pilgrim, db => force(edit db, dates(:accepted("dewi")))) == rule

@@ -76,11 +76,13 @@ view CandidateLine(candidate: Candidate) {
     if candidate.is_planned {
       <span class="badge primary">{translate("Planned carrier")}</span>
     }
-    match candidate.standing {
+    match candidate.answer {
       _ if candidate.obstacle is not none => <span class="badge danger">
         {translate("Can't take it now")}
       </span>
-      some(:asked) => <span class="badge warning">{translate("Asked to inspect it")}</span>
+      _ if candidate.is_asked => <span class="badge warning">
+        {translate("Asked to inspect it")}
+      </span>
       some(:offered) => <span class="badge success">{translate("Has offered")}</span>
       some(:declined) => <span class="badge">{translate("Said no")}</span>
       none => {}
@@ -106,7 +108,7 @@ view PlanButton(parcel_id: Str, candidate: Candidate, on.choose) {
 view AskButton(parcel_id: Str, candidate: Candidate) {
   live name = candidate.companion.name
 
-  if candidate.standing is some(:asked) {
+  if candidate.is_asked {
     <button
       class="ghost"
       aria-label={say(:stop_asking(@name))}

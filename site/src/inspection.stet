@@ -21,11 +21,9 @@ table Say                 | text: Literal? {
 Say is translated
 
 pub view CarryCard(posting: Posting, me: Candidate) {
-  live is_asked = me.standing is some(:asked)
-
   <section class="card stack carry">
     <h2>
-      if @is_asked {
+      if me.is_asked {
         {say(:asks(isolated(posting.sender)))}
       } else {
         {translate("Could you carry this?")}
@@ -39,16 +37,16 @@ pub view CarryCard(posting: Posting, me: Candidate) {
       if obstacle is :no_trip | :not_offering { <a href="/trip">{translate("Edit my trip")}</a> }
     } else if me.stop is some(stop) {
       <p>{say(:fits(kg(stop.room - posting.goods.weight)))}</p>
-      match me.standing {
+      match me.answer {
         // The key clears every tick if the parcel changes while it's being inspected.
-        some(:asked) => <Checklist key={posting.revision} posting={posting}/>
+        _ if me.is_asked => <Checklist key={posting.revision} posting={posting}/>
         some(:offered) => <p class="alert success">{say(:offered(isolated(posting.sender)))}</p>
         else => <button class="primary" on.click={await Server.asking.offer(posting.id)}>
           {translate("Offer to carry it")}
         </button>
       }
     }
-    if me.is_planned or me.standing is some(:asked | :offered) {
+    if me.is_planned or me.is_asked or me.answer is some(:offered) {
       <button on.click={await Server.asking.decline(posting.id)}>
         {translate("I can't take it")}
       </button>
