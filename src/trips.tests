@@ -1,6 +1,7 @@
 import test_tabs { BrowserTab, css }
 import time
 import server/scenarios { TestClient, wait }
+import ./books { new_trio }
 import ./journey { budis_trip, june }
 import ./main { play }
 import ./people { pilgrim }
@@ -82,6 +83,33 @@ test "a pilgrim enters three flights, and sees what's spare on each" with test_t
     ]
     expect tab.texts(css(".rooms dt")) == ["Room to Jakarta", "Room to Makassar"]
     expect tab.texts(css(".rooms dd")) == ["2.5 kg", "0 kg"]
+  })
+}
+
+test "a landing over 30 days after the departure is refused, at that flight" with test_tabs {
+  play(() => {
+    (language, refusal) = each(
+      (
+        "en",
+        "Flight 1, GA 981, lands more than 30 days after your departure. Check its date and year.",
+      ),
+      (
+        "id",
+        "Penerbangan 1, GA 981, tiba lebih dari 30 hari setelah keberangkatan Anda. Periksa tanggal dan tahunnya.",
+      ),
+    )
+    budi = new_trio().budi
+    (was, tab) = (budi.send(Server.trips.mine()), budi.open_tab("/trip?lang={language}"))
+    for day in ["2028-06-11", "2027-07-11"] {
+      tab.type(css("[role=group] [type=date]"), day)
+      tab.click(css("form .primary"))
+      expect budi.send(Server.trips.mine()) == was
+      expect tab.texts(css("[role=group] .field-error")) == [refusal]
+    }
+
+    tab.type(css("[role=group] [type=date]"), "2027-07-10")
+    tab.click(css("form .primary"))
+    expect budi.send(Server.trips.mine())?.flights[0].lands_on == time.Date.of(2027, 7, 10)
   })
 }
 
