@@ -1,4 +1,5 @@
 // The rules that every change to the saved data has to keep. state.stet names and applies them.
+import time
 import ../share/airports { Airport }
 import ../share/goods { Goods }
 import ../share/trip { Trip }
@@ -11,6 +12,16 @@ pub fn only_own_trip(before: State, after: State, user_id: Str) -> Bool {
   after.bags.all_changes(before.bags, (owner_id, old_bag, new_bag) => {
     owner_id == user_id or old_bag?.trip == new_bag?.trip
   })
+}
+
+// A carrier can't hand a parcel over until it lands. An earlier release may have saved a longer
+// trip, which is left alone until it changes.
+pub fn trips_are_short(before: State, after: State) -> Bool {
+  after.bags.all_new_values(before.bags, bag => bag.trip, lands_within_30_days)
+}
+
+pub fn lands_within_30_days(route: Trip) -> Bool {
+  route.flights.all(flight => time.days_between(route.leaves_on, flight.lands_on) <= 30)
 }
 
 pub fn only_own_parcels(before: State, after: State, user_id: Str) -> Bool {

@@ -145,6 +145,12 @@ pub State is saved_state.Stored {
     )
     proved require kept_trips
 
+    kept_landings = tx.keeps_rule(
+      "no flight lands more than 30 days after its trip's departure",
+      rules.trips_are_short(before, after),
+    )
+    proved require kept_landings
+
     kept_senders = tx.keeps_rule(
       "only its sender can post, edit or withdraw a parcel",
       rules.only_own_parcels(before, after, tx.user_id),

@@ -97,6 +97,41 @@ test "only its pilgrim can change a trip" {
     == "only its pilgrim can change a trip"
 }
 
+// The sample trip leaves on March 4, and this flight of it lands so many days later.
+fn landing_after(days: Int, leg: Int) -> Trip {
+  var route = to_makassar(10)
+  route.flights[leg].lands_on = march(4).plus_days(days) else never
+  route
+}
+
+const landing_rule = "no flight lands more than 30 days after its trip's departure"
+
+test "no flight lands more than 30 days after its trip's departure" {
+  (days, user_id) = (each(30, 31, 367), each("budi", "newcomer"))
+  entered = Bag { trip: landing_after(days, each(0, 1)) }
+  expect broken_rule(user_id, :unplaced, db => db.bags.put(user_id, entered))
+    == if days == 30 { none } else { some(Text(landing_rule)) }
+}
+
+test "a longer trip that's already saved can take a parcel, but has to be mended if it changes" {
+  var before = group_with(:unplaced)
+  late = landing_after(367, 1)
+  before.bags.put("budi", Bag { trip: late })
+  by_budi = dates(:accepted("budi"))
+  accepting = broken_from(before, saved_state.fake_tx("budi", Moment.epoch()), db => {
+    db.bags.put("budi", Bag { trip: late, cargo: Map.of(["dates"], id => (id, by_budi.cargo())) })
+    force_row(edit db, by_budi)
+  })
+
+  expect accepting is none
+  heavier = Bag { trip: Trip { ..late, bag_weight: 11 } }
+  expect broken_from(
+    before,
+    saved_state.fake_tx("budi", Moment.epoch()),
+    db => db.bags.put("budi", heavier),
+  ) == landing_rule
+}
+
 test "only its sender can post, edit or withdraw a parcel" {
   rule = "only its sender can post, edit or withdraw a parcel"
   edited = each(

@@ -12,6 +12,7 @@ import ./bag
 import ./bag { Bag, Cargo, Misfit, Stop }
 import ./plan
 import ./reschedules
+import ./rules
 import ./state { State }
 
 export query mine(user: User, db: State) -> Trip? { access.own_bag(db, access.viewer(user))?.trip }
@@ -98,7 +99,7 @@ fn as_drawn(typed: Str) -> Text {
 // The edit begins from none if this is their first trip.
 export mutation save(user: User, now: Now, edit db: State, change: Edit<Trip?>) -> Trip? {
   claim if succeeds {
-    result is some(saved_trip) and db.bags.row(user.id)?.trip == saved_trip
+    result is some(saved_trip) and db.bags.row(user.id)?.trip == saved_trip and rules.lands_within_30_days(saved_trip)
   }
 
   me = access.viewer(user)
