@@ -49,6 +49,7 @@ None.
 - Asking, and canceling a request, leave a companion's offer or "no" as it was. Someone who has said no can be asked again. They then show as asked and can accept, but can't be planned. The overview counts that parcel as "Waiting for inspection", as with any request. A "no" ends a request, and an offer doesn't.
 - Accepting a parcel takes the place of that companion's offer or "no", so neither comes back if the acceptance is canceled. A carrier who gives a parcel back has said no to it.
 - A trip starts in Saudi Arabia, and its departure is in Saudi time. From then on its pilgrim takes no more parcels.
+- A trip is refused if any flight lands more than 30 days after the departure's date, and the refusal says which flight. Such a trip that was saved earlier still opens, carries parcels and is suggested as a route, but can't be saved again until it's corrected.
 - Until a carrier can hand a parcel over, its screen tells them the day from which they can.
 - If a carrier never marks a parcel as handed over, or has been disabled, nobody else can. It stays on its way, and a leader can only cancel the acceptance, which makes it unplaced.
 - A carrier who has left can move a landing earlier, as far back as their departure's date, and may then hand over at once. The sender gets an alert about the new date, and the handover removes it.

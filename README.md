@@ -2,6 +2,8 @@
 
 A board for one pilgrimage group on its way back to Indonesia, in English and Indonesian. Pilgrims enter their bag and their flights, and post what doesn't fit as parcels. The app finds companions who have room on every flight as far as that airport, and a sender can split a parcel that's too heavy for any of them. A carrier ticks off a parcel's contents in person before accepting it, and the leader sees what's still unplaced, and why. With one button, a leader can also plan who should carry what, so that everything fits together.
 
+Every flight of a trip has to land within 30 days of the departure's date, so that a landing in the wrong year is refused.
+
     ADMIN_EMAIL=you@example.com ADMIN_PASSWORD=… stet run --watch    # needs Node 22.15 or later
     stet prove && stet test --scripts
 

@@ -14,6 +14,7 @@ import ./main { play }
 import ./parcel { Pickup }
 import ./parcels { Details, edit_parcel, seen_by }
 import ./planning { to_jakarta }
+import ./samples { march }
 import ./splitting { splitting_off }
 import ./trips { set_trip }
 import ./account
@@ -169,6 +170,7 @@ fn Trio.refusals(self, ids: [Text]) -> List<Text> {
       _ = @siti.send(splitting_off(@siti, ids[3], "Part", 0.1, [3, 0]))
     }),
     refusal_of(() => set_trip(@budi, Trip { ..route, bag_weight: 20 })),
+    refusal_of(() => set_trip(@budi, Trip { ..route, leaves_on: march(4) })),
   ]
 }
 

@@ -117,12 +117,16 @@ fn Model.new_itinerary(self, step: Step) -> Itinerary {
     bag: 10 + step.choice,
     is_to_makassar: step.other != :hasan,
     day: days[step.parcel % 4],
-    layover: step.parcel / 4,
+    layover: step.parcel / 4 + if step.choice == 11 { 28 } else { 0 },
   }
 }
 
 fn Itinerary.landing(self, load: Load) -> Int {
   @day + 1 + if load.is_to_makassar { @layover } else { 0 }
+}
+
+fn Itinerary.last_landing(self) -> Int {
+  @landing(Load { weight: 0, is_to_makassar: @is_to_makassar })
 }
 
 fn Model.itinerary_of(self, person: Person) -> Itinerary { @itineraries.get(person) else never }
@@ -257,6 +261,7 @@ fn Model.allows(self, step: Step, gift: Gift) -> Bool {
     :reroute => {
       (itinerary, loads) = (@new_itinerary(step), @loads_of(step.by))
       (itinerary.day >= @today or itinerary.day == @itinerary_of(step.by).day)
+        and itinerary.last_landing() <= itinerary.day + 30
         and loads.all(it => room(itinerary, loads, it.is_to_makassar) >= 0)
     }
   }

@@ -99,7 +99,9 @@ fn as_drawn(typed: Str) -> Text {
 // The edit begins from none if this is their first trip.
 export mutation save(user: User, now: Now, edit db: State, change: Edit<Trip?>) -> Trip? {
   claim if succeeds {
-    result is some(saved_trip) and db.bags.row(user.id)?.trip == saved_trip and rules.lands_within_30_days(saved_trip)
+    result is some(saved_trip)
+      and db.bags.row(user.id)?.trip == saved_trip
+      and rules.lands_within_30_days(saved_trip)
   }
 
   me = access.viewer(user)
@@ -124,6 +126,9 @@ export mutation save(user: User, now: Now, edit db: State, change: Edit<Trip?>) 
   entered
 }
 
+// A later landing is a slip, such as the wrong year.
+const max_days = 30
+
 fn check_route(entered: Trip) {
   if entered.origin.region != :saudi_arabia {
     fail calls.invalid("The trip home starts in Saudi Arabia.", field: "origin")
@@ -140,6 +145,16 @@ fn check_route(entered: Trip) {
         "A flight can't land before it takes off.",
         field: "flights[{leg}].lands_on",
       )
+    }
+
+    if time.days_between(entered.leaves_on, flight.lands_on) > max_days {
+      fail calls.invalid(
+        `Flight {position}, {flight}, lands more than {days} days after your departure. Check its date and year.`,
+        field: "flights[{leg}].lands_on",
+      )
+        .with_value("position", "{leg + 1}")
+        .with_value("flight", isolated(flight.number))
+        .with_value("days", "{max_days}")
     }
 
     earliest = flight.lands_on

@@ -49,6 +49,26 @@ test "a departure is in Saudi time, and can't be put in the past" {
   })
 }
 
+test "the 30 days count from the departure, for each flight" {
+  play(() => {
+    budi = pilgrim("Budi")
+    var entered = budis_trip()
+    entered.flights[0].lands_on = june(30)
+    entered.flights[1].lands_on = time.Date.of(2027, 7, 10) else never
+    set_trip(budi, entered)
+    expect set_trip(budi, Trip { ..entered, leaves_on: june(9) }) fails e
+      and e.field == "flights[1].lands_on"
+      and e.message.starts_with("Flight 2, GA 610, lands more than 30 days")
+  })
+}
+
+test "a longer trip from an earlier release is still a bag, and a route of its own" {
+  var late = budis_trip()
+  late.flights[1].lands_on.year = 2028
+  expect Bag { trip: late }.room_to(:upg) == 7
+  expect look_of(late) != look_of(budis_trip())
+}
+
 // ## Through the page
 
 fn type_flight(tab: BrowserTab, number: Int, city: Str, limit: Str) {
@@ -175,7 +195,7 @@ table Difference   | is_another_route: Bool {
   pasted_number    | false
   airport          | true
   landing          | true
-  landing_year     | true
+  year             | true
   first_limit      | true
   last_limit       | true
   first_collection | true
@@ -195,7 +215,10 @@ fn differing_in(difference: Difference) -> Trip {
     :pasted_number => entered.flights[1].number = "GA\u{a0}610\u{200b}"
     :airport => entered.flights[0].to = :hlp
     :landing => entered.flights[0].lands_on = june(10)
-    :landing_year => entered.flights[1].lands_on.year = 2028
+    :year => {
+      entered.leaves_on.year = 2028
+      for edit leg in entered.flights { leg.lands_on.year = 2028 }
+    }
     :first_limit => entered.flights[0].limit = 20.5
     :last_limit => entered.flights[1].limit = 30
     :first_collection => entered.flights[0].collects_bag = false

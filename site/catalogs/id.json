@@ -345,6 +345,7 @@
   "text: Notifications": "Pemberitahuan",
   "text: This browser is too old for this page, so parts of it may not work.": "Peramban ini terlalu lama, jadi sebagian halaman mungkin tidak berfungsi.",
   "text: A flight can't land before it takes off.": "Penerbangan tidak bisa tiba sebelum berangkat.",
+  "text: Flight {position}, {flight}, lands more than {days} days after your departure. Check its date and year.": "Penerbangan {position}, {flight}, tiba lebih dari {days} hari setelah keberangkatan Anda. Periksa tanggal dan tahunnya.",
   "text: A flight can't land where it takes off.": "Penerbangan tidak bisa tiba di bandara asalnya.",
   "text: A password has to be 1 to 4,096 bytes.": "Kata sandi harus 1 sampai 4.096 bita.",
   "text: A service that this site needs isn't available. Please try again.": "Layanan yang diperlukan situs ini sedang tidak tersedia. Silakan coba lagi.",
