@@ -156,6 +156,9 @@ export mutation stop_asking(user: User, now: Now, edit db: State, id: Text, comp
 }
 
 export mutation offer(user: User, now: Now, edit db: State, id: Text) {
+  claim if succeeds { db.standing(id, user.id).answer is some(:offered) }
+  claim db.standing(id, user.id).is_asked == (old db).standing(id, user.id).is_asked
+
   me = access.viewer(user)
   saved = access.parcel_to(db, me, id, :carry, now)
   if matching.obstacle(access.own_bag(db, me), saved.cargo(), now) is some(obstacle) {

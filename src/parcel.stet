@@ -75,7 +75,12 @@ pub Standing is store.Row {
 // Standing as earlier releases saved it.
 type StandingV1 = offered | asked | declined
 
-pub fn Standing.has_said_no(self) -> Bool { @answer is some(:declined) }
+pub fn Standing.has_said_no(self) -> Bool {
+  // The claims and the code both call this, so only this claim would notice a mistake in it.
+  claim result == (@answer == some(Answer.declined))
+
+  @answer is some(:declined)
+}
 
 // Who meets the carrier at the airport. With no name, it's the sender.
 pub data Pickup { name: ShortText = "", phone: Phone = "" }

@@ -74,6 +74,10 @@ pub fn State.stage_of(self, saved: Parcel, now: Moment) -> Stage {
 }
 
 pub fn State.standing(self, parcel_id: Str, person_id: Str) -> Standing {
+  // The rules and the code both call this, so only this claim would notice a mistake in it.
+  spec saved = @standings.row((parcel_id, person_id))
+  claim result.is_asked == (saved?.is_asked == true) and result.answer == saved?.answer
+
   @standings.get((parcel_id, person_id)) else Standing {}
 }
 
