@@ -56,7 +56,6 @@ fn displaced(line: Str) -> Text {
   moved + enclosed
 }
 
-// Chromium draws these as the model says.
 expect displaced("عمر · 0812 3456 7890") == "·081234567890"
 expect displaced("2 × Kurma عجوة, 12 × Prayer mats") == ",12"
 expect displaced("2 × Kurma عجوة dates, 12 × Prayer mats") == ""

@@ -1,7 +1,11 @@
 // Where words wrap depends on the phone's width and on the language, so these try several of each.
 import test_tabs { css }
 import server/scenarios
+import ./books { Trio, new_trio }
+import ./carrying { place }
+import ./journey { cancel }
 import ./main { play }
+import ./parcels { edit_parcel }
 import ./planning { planned_party }
 
 with scenarios, test_tabs
@@ -38,5 +42,18 @@ test "the date beside a match stays on one line" {
         expect not tab.overflows_horizontally(css(".candidates"))
       }
     }
+  })
+}
+
+test "an alert with the longest name for an item fits a phone" {
+  play(() => {
+    Trio { siti, budi, budi_id, books, .. } = new_trio()
+    edit_parcel(siti, books, it => it.goods.contents[0].name = "W".repeat(80))
+    place(siti, books, (copy budi, budi_id))
+    cancel(siti, books)
+    tab = budi.open_tab("/")
+    tab.resize(widths[0], 800)
+    expect tab.has_text(css(".news"), "8\u{a0}×\u{a0}WWW")
+      and not tab.overflows_horizontally(css("html"))
   })
 }

@@ -53,7 +53,10 @@ pub view StageBadge(posting: Posting) {
 
 pub fn item_line(item: Item) -> Text { "{item.quantity} × {isolated(item.name)}" }
 
-pub fn contents_line(items: [Item]) -> Text { items.map(item_line).join(", ") }
+// A line doesn't break between a quantity and its item.
+pub fn contents_line(items: [Item]) -> Text {
+  items.map(item => item_line(item).replace(" × ", "\u{a0}×\u{a0}")).join(", ")
+}
 
 pub view PickupLine(pickup: Pickup, sender: Str) {
   <p class="pickup">
