@@ -146,9 +146,10 @@ fn tightest_fit(
       bags.get(chosen) is some(it) and plan.could_take(db, id, saved, chosen, it, now)
     }
 
-    standing = db.standing(id, owner_id)
-    is_in_touch = standing.is_asked or standing.answer is some(:offered)
-    if among is :asked_or_offered and not is_in_touch { continue }
+    if among is :asked_or_offered {
+      standing = db.standing(id, owner_id)
+      if not standing.is_asked and standing.answer is not some(:offered) { continue }
+    }
 
     if plan.objection(db, id, saved, owner_id, bag, now) is not none { continue }
     left = plan.room_left(db, id, saved, owner_id, bag)
