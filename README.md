@@ -22,12 +22,15 @@ A parcel's *goods* are its weight, contents and destination. A *match* is a comp
 **Of every change that the server saves, including by code that's added later** (src/rules.stet):
 - An accepted parcel counts in its carrier's bag alone, at its current weight and destination. Any other parcel counts in no bag.
 - A change to a parcel's goods leaves it with no carrier, no offer and no "no", and keeps its requests.
+- Unless a parcel's goods change or it's withdrawn, only a companion changes their own offer or "no" for it, so asking and canceling don't. Their "no" only ends when they offer or accept.
 - A parcel's version number rises whenever its goods or status change, and never falls. That's how the server knows that a screen is out of date.
 - Someone only becomes a carrier by their own choice, for another person's unplaced parcel, after its sender has asked them.
 - Once a carrier has left, they accept nothing, and the goods that they carry don't change. Only they or a leader can then take a parcel out of their bag.
 - An acceptance is only canceled by its carrier, by a leader, or by its sender before the carrier has left. A parcel that has a carrier isn't withdrawn.
 - Only its carrier hands a parcel over, once they've left and the landing day that they've entered for its destination has begun in UTC+9.
 - A carrier and a sender each get an alert when someone else cancels their acceptance, and nobody else gets one about it. Only they can remove it, except that the sender's also goes when the parcel is accepted again.
+- That alert is saved with the title, the goods that were accepted and the sender's name. It's only rewritten when another acceptance of the same parcel is canceled.
+- No flight of a new or changed trip lands more than 30 days after its departure's date.
 - A sender gets an alert about new dates just when their parcel's carrier changes the departure, or the number or landing date of the flight that brings it. The alert ends with the acceptance, and until then only the sender can remove it.
 - Only its pilgrim changes a trip. Only its sender posts or withdraws a parcel, or changes its title, its goods or who meets it. Once it's handed over, it never changes and is never removed.
 - Who meets a parcel is saved with it, belongs to its sender, and is deleted when it's withdrawn.
@@ -36,11 +39,13 @@ A parcel's *goods* are its weight, contents and destination. A *match* is a comp
 **Of what people do and see:**
 - Accepting a parcel that's waiting on the board succeeds just when the person is a match, has been asked, has ticked every item of its current version, and says that they did so in person. They're then its carrier. Inspections aren't saved, so code that's added later could give a parcel a carrier without one.
 - Asking a match, canceling, handing over and withdrawing succeed whenever they're allowed, from a screen that's up to date.
+- Saying no saves that answer and ends the request, and offering saves an offer and leaves the request. Canceling a request ends it.
+- A trip that lands too late can't be saved, even unchanged. That one of exactly 30 days is accepted is only tested.
 - A parcel is posted with the goods that were sent. After an edit, the saved goods or trip are those in the server's reply, but it's only tested that they're what was sent. An edit that leaves the goods alone keeps the acceptance and every request, offer and "no".
 - A parcel's list of matches has every companion who can take it, once. Anyone else there has been asked, and is marked as unable to.
 - The leader's overview has each unplaced parcel once, with its title, its goods, its planned carrier, the right reason and the number of companions who could take it. Every other parcel on the board is listed once as placed. NOTES.md says how a disabled person's parcels count.
 - A carrier's list has each parcel that they're carrying, with its goods.
-- A pilgrim's list of alerts has all that are saved for them. Those about new dates are just for their own parcels, and give the title, departure, flight and landing date as they now are.
+- A pilgrim's list of alerts has all that are saved for them, and one about a cancellation has the goods and the sender that were saved with it. Those about new dates are just for their own parcels, and give the title, departure, flight and landing date as they now are.
 - Dismissing an alert about new dates removes no other alert about new dates, even a newer one for the same parcel. For an alert about a cancellation, that's only tested.
 - Only a parcel's sender and its current carrier can find out who meets it. For anyone else, it makes no difference to any reply or refusal from the four calls that can read it (src/privacy.stet). That those two are shown the person who was entered is only tested.
 
@@ -64,7 +69,7 @@ A parcel's *goods* are its weight, contents and destination. A *match* is a comp
 - A leader's choice, from a screen that's up to date, succeeds just when the parcel is waiting and the companion is a match who hasn't said no and has room left. Planning, choosing, taking out and clearing change nothing but the plan.
 - A companion's list of planned parcels has just those that are planned for them. Each planned carrier that a sender is shown is the right one, for a parcel of their own.
 
-**Where the proofs stop.** They begin with what the server receives, and end at its reply. So they don't cover how the page reads a weight that's typed, or what it shows, and [REVIEWS.md](REVIEWS.md) lists bugs there. They take it on trust that Stet's store and sign-in work, and say nothing of timing, or of a call that panics. They also rely on four things that are only tested: the ranks of the roles, working out a departure from Saudi time, looking up a person's name, and keeping the list of disabled people in step with their accounts.
+**Where the proofs stop.** They begin with what the server receives, and end at its reply. So they don't cover how the page reads a weight that's typed, or what it shows. [REVIEWS.md](REVIEWS.md) lists the bugs that were found there, of which five are still open: searching the overview for a reason, a long title on a phone, long routes and names on a phone, a phone number that a reload drops, and a refusal in English. They take it on trust that Stet's store and sign-in work, and say nothing of timing, or of a call that panics. They also rely on four things that are only tested: the ranks of the roles, working out a departure from Saudi time, looking up a person's name, and keeping the list of disabled people in step with their accounts.
 
 ## What's checked at run time
 - A bag's limits, whenever one is made or loaded.
@@ -72,9 +77,9 @@ A parcel's *goods* are its weight, contents and destination. A *match* is a comp
 - On every change: only a leader sets someone else's name or takes them off the board, only its owner changes a profile, and a parcel has one planned carrier at most. The rules that are proved of every mutation are checked there as well.
 
 ## What's only tested
-That a fair post, edit, trip or offer succeeds; that a post or an edit saves the title that was sent; what else becomes of requests and offers; the order of the matches, and the room and the plan's marks that are shown beside each; the order in which parcels are planned, and which are kept when a bag has too little room; that nothing else takes a parcel out of the plan; the reason and the kilos in a refused choice; the reason for a refused split, and that one that's sent twice happens once; that a sender's list of planned carriers misses none; the reason and the person's name on an alert; the day that a carrier is told to wait for; that suggested routes look different; the board; the leader's totals and table of bags; and that no other route shows a person what they shouldn't see. So are races, lost replies, crashes, and everything on the page, including that the checklist sends just what was ticked, that each link has an address, and how airports and phone numbers are read.
+That a fair post, edit, trip or offer succeeds; that a post or an edit saves the title that was sent; what else becomes of requests and offers; the order of the matches, and the room and the plan's marks that are shown beside each; the order in which parcels are planned, and which are kept when a bag has too little room; that nothing else takes a parcel out of the plan; the reason and the kilos in a refused choice; the reason for a refused split, and that one that's sent twice happens once; that a sender's list of planned carriers misses none; the reason on an alert, and the name of whoever canceled; the reason for a refused trip; that requests and answers from an earlier release keep their meaning; the day that a carrier is told to wait for; that suggested routes look different; the board; the leader's totals and table of bags; and that no other route shows a person what they shouldn't see. So are races, lost replies, crashes, and everything on the page, including that the checklist sends just what was ticked, that each link has an address, and how airports and phone numbers are read.
 
-src/model.tests compares the server with a plain model of NOTES.md, over long random walks by four people. src/state.tests breaks each rule on saved data on purpose, to show that it isn't too loose. test/large_group.py has the built server plan 300 parcels among 450 pilgrims, in under two seconds, and split the largest parcel. src/phone.tests measures the plan's totals and a match's date at phones' widths, in both languages.
+src/model.tests compares the server with a plain model of NOTES.md, over long random walks by four people. src/state.tests breaks each rule on saved data on purpose, to show that it isn't too loose. test/large_group.py has the built server plan 300 parcels among 450 pilgrims, in under two seconds, and split the largest parcel. src/phone.tests measures the plan's totals and a match's date at phones' widths, in both languages. src/weights.tests types drawn keys into every field that takes a number, in several languages, and compares what's saved. src/direction.tests puts Arabic in every name, title, room, item and flight, and checks each screen with a small model of how a browser orders text. It doesn't cover the notices in which Stet itself quotes what was typed.
 
 The app takes people's word for weights, limits, dates and inspections. No native speaker has read the Indonesian, and the mail is only in English.
 
@@ -87,6 +92,6 @@ Stet's pages are experimental, and `stet doc KNOWN.pages` lists their known bugs
 For a hosting service, run `stet release --verify --target x86_64-linux-gnu` and then `stet deploy docker`, which adds a Dockerfile and out/backup. Ship everything in out/, and give it these settings. `stet doc DEPLOY BACKUPS` has the rest.
 - HOST=0.0.0.0 serves other machines, and PORT is 8080 by default. HOSTS lists the names that people call it by, separated by commas, such as notes.example.com or a router's nas.lan or nas.fritz.box. The server refuses any other, apart from an address or a local name such as localhost.
 - STET_BEHIND_PROXY=https says that a proxy in front of it handles TLS. With no proxy, as on a local network, set it to `none`. Passwords and cookies then travel unencrypted.
-- DATA is the folder that it saves in, which has to be on a disk that lasts. After the first start, set DATA_THERE=1, so that it won't start empty if that disk is missing. Back it up with `out/backup --from FOLDER --to NEW_FOLDER`, and never with cp.
+- DATA is the folder that it saves in, which has to be on a disk that lasts. After the first start, set DATA_THERE=1, so that it won't start empty if that disk is missing. Back it up with `out/backup --from FOLDER --to NEW_FOLDER`, and never with cp. Do that before an upgrade, since an earlier release can't open the requests, answers and alerts that this one saves.
 - ADMIN_EMAIL and ADMIN_PASSWORD add an admin. Use an address that's yours, since its mail can reset the password. If no admin can sign in, a new address adds another.
 - SMTP is the mail relay's HOST:PORT, and SMTP_LOGIN is user:password@HOST if it needs a login. MAIL_FROM is the sender's address, and SITE_URL is where a mail's links lead.
