@@ -84,7 +84,10 @@ test "a carrier's first screen has their requests, their load and what they carr
       == true
     expect tab.texts(css(".rooms dd")) == ["6.5 kg", "2.5 kg"]
     expect tab.texts(css(".carrying .tag-body > a")) == ["Prayer mats", "Dates for the neighbors"]
-    expect tab.has_text(css(".carrying"), "3 × Box of Ajwa dates, 1 × Prayer mat")
+    expect tab.has_text(
+      css(".carrying"),
+      "3\u{a0}×\u{a0}Box of Ajwa dates, 1\u{a0}×\u{a0}Prayer mat",
+    )
   })
 }
 
