@@ -2,8 +2,6 @@
 
 A board for one pilgrimage group on its way back to Indonesia, in English and Indonesian. Pilgrims enter their bag and their flights, and post what doesn't fit as parcels. The app finds companions who have room on every flight as far as that airport, and a sender can split a parcel that's too heavy for any of them. A carrier ticks off a parcel's contents in person before accepting it, and the leader sees what's still unplaced, and why. With one button, a leader can also plan who should carry what, so that everything fits together.
 
-Every flight of a trip has to land within 30 days of the departure's date, so that a landing in the wrong year is refused.
-
     ADMIN_EMAIL=you@example.com ADMIN_PASSWORD=… stet run --watch    # needs Node 22.15 or later
     stet prove && stet test --scripts
 
@@ -82,6 +80,13 @@ That a fair post, edit, trip or offer succeeds; that a post or an edit saves the
 src/model.tests compares the server with a plain model of NOTES.md, over long random walks by four people. src/state.tests breaks each rule on saved data on purpose, to show that it isn't too loose. test/large_group.py has the built server plan 300 parcels among 450 pilgrims, in under two seconds, and split the largest parcel. src/phone.tests measures the plan's totals and a match's date at phones' widths, in both languages. src/weights.tests types drawn keys into every field that takes a number, in several languages, and compares what's saved. src/direction.tests puts Arabic in every name, title, room, item and flight, and checks each screen with a small model of how a browser orders text. It doesn't cover the notices in which Stet itself quotes what was typed.
 
 The app takes people's word for weights, limits, dates and inspections. No native speaker has read the Indonesian, and the mail is only in English.
+
+## Limits
+- One server is one group, and everyone who has been let in shares one board.
+- A flight's allowance is one figure. Limits for each piece, cabin bags and sizes aren't tracked.
+- Airports come from a fixed list.
+- Inspections aren't kept. Only the acceptance is saved.
+- Alerts aren't mailed.
 
 ## Stet's parts
 It uses the look, data_table, combobox, dialog, menus, tabs, toasts, avatar and icons. The board's parcels are luggage tags, and People is the starter's list, so neither is a data_table. The board's filter is a plain select, since it has only the few airports that are in use. A leader chooses a planned carrier with a button beside each match, and not with a combobox, since that list already shows their room and their answer.
