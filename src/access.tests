@@ -12,7 +12,7 @@ import ./main { play }
 import ./parcel { Pickup }
 import ./parcels { Details, post_gifts, seen_by }
 import ./people { invited }
-import ./samples { march, to_makassar }
+import ./samples { june, to_makassar }
 import ./trips { set_trip }
 import ./planning
 import ./reschedules
@@ -143,7 +143,7 @@ fn pass_parcels(name: Str, sender: TestClient, carrier: (TestClient, Text)) -> T
   place(sender, returned, carrier)
   carrier.0.send(Server.carrying.release(seen_by(sender, returned)))
   sender.send(Server.parcels.withdraw(seen_by(sender, returned)))
-  set_trip(carrier.0, Trip { ..to_makassar(5), leaves_on: march(3) })
+  set_trip(carrier.0, Trip { ..to_makassar(5), leaves_on: june(11) })
   sender.send(Server.reschedules.dismiss(kept, sender.send(Server.reschedules.mine())[0].number))
   set_trip(carrier.0, to_makassar(5))
   asked
@@ -168,8 +168,8 @@ fn split_parcel(name: Str, sender: TestClient, carrier: (TestClient, Text)) {
 fn deliver_parcel(name: Str, sender: TestClient) -> TestClient {
   courier = invited("courier-{name}")
   soon_in_saudi = time.time_of_day(Clock.now() + 3h + 5s)
-  var today = Trip { ..to_makassar(5), leaves_on: march(1), leaves_at: soon_in_saudi }
-  for edit flight in today.flights { flight.lands_on = march(1) }
+  var today = Trip { ..to_makassar(5), leaves_on: june(9), leaves_at: soon_in_saudi }
+  for edit flight in today.flights { flight.lands_on = june(9) }
 
   set_trip(courier.0, today)
   id = post_gifts(sender, "{name}'s beads", 1, :upg)

@@ -6,11 +6,11 @@ import ./account { signed_in }
 import ./books { Trio, new_trio }
 import ./carrying { accepting }
 import ./journey { cancel }
-import ./main { play }
+import ./main { play, wait_until }
 import ./parcels { edit_parcel, post_gifts, seen_by, shown_to }
 import ./people { invited, pilgrim }
-import ./planning { planned_party, to_jakarta }
-import ./samples { flight, march, to_makassar, trip_by }
+import ./planning { planned_party }
+import ./samples { flight, june, to_jakarta, to_makassar, trip_by }
 import ./trips { set_trip }
 import ./overview
 import ./planned
@@ -56,14 +56,14 @@ test "a companion isn't found once they've left, or while they're disabled" {
   play(() => {
     (siti, admin) = (pilgrim("Siti"), signed_in("admin"))
     id = post_gifts(siti, "Dates", 3, :upg)
-    _ = traveler("Tonight", Trip { ..to_makassar(11), leaves_on: march(1) })
+    _ = traveler("Today", Trip { ..to_makassar(11), leaves_on: june(9) })
     (_, budi_id) = traveler("Budi", to_makassar(10))
     admin.send(Server.people.set_disabled(budi_id, true))
-    expect names_for(siti, id) == ["Tonight"]
+    expect names_for(siti, id) == ["Today"]
     expect siti.send(Server.asking.ask(id, budi_id)) fails e and e.kind is :invalid
 
     admin.send(Server.people.set_disabled(budi_id, false))
-    wait(10h)
+    wait_until(9, "14:00")
     expect names_for(siti, id) == ["Budi"]
   })
 }
@@ -93,7 +93,7 @@ test "a sender sees each companion's room, and their answer" with test_tabs {
     tab = siti.open_tab(address)
     expect tab.texts(css(".candidates strong")) == ["Budi", "Dewi"]
     expect tab.texts(css(".room"))
-      == ["Room for 10 kg · lands Mar 5", "Room for 3.5 kg · lands Mar 5"]
+      == ["Room for 10 kg · lands Jun 12", "Room for 3.5 kg · lands Jun 12"]
     tab.click("Ask Dewi")
     expect tab.texts(css(".candidates .badge")) == ["Asked to inspect it", "Has offered"]
 

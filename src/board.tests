@@ -1,11 +1,11 @@
 import test_tabs { css }
-import server/scenarios { wait }
+import server/scenarios
 import ../share/trip { Trip }
 import ./carrying { accepting }
 import ./group { Group, sample_group }
-import ./main { play }
+import ./main { play, wait_until }
 import ./people { id_of, pilgrim }
-import ./samples { flight, march, to_makassar, trip_by }
+import ./samples { flight, june, to_makassar, trip_by }
 import ./trips { set_trip }
 import ./asking
 
@@ -39,8 +39,8 @@ test "a bag comes off the board when its pilgrim stops offering, or leaves" {
   play(() => {
     Group { siti, budi, .. } = sample_group()
     set_trip(siti, Trip { ..to_makassar(24), is_offering: false })
-    set_trip(budi, Trip { ..to_makassar(14), leaves_on: march(1) })
-    wait(10h)
+    set_trip(budi, Trip { ..to_makassar(14), leaves_on: june(9) })
+    wait_until(9, "14:00")
     expect siti.send(Server.board.spaces()).map(it => it.companion.name) == ["Hasan", "Dewi"]
   })
 }
@@ -120,6 +120,6 @@ test "the page can be read in Indonesian, with decimal commas and refusals too" 
     tab.click("Ubah perjalanan")
     tab.type("Berat koper saya", "17.5")
     tab.click("Simpan perjalanan")
-    expect tab.has_text(css(".form-error"), "di GA 934. Kembalikan satu titipan dulu.")
+    expect tab.has_text(css(".form-error"), "di GA 610. Kembalikan satu titipan dulu.")
   })
 }

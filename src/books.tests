@@ -5,7 +5,7 @@ import ./asking { traveler }
 import ./parcel { Pickup }
 import ./parcels { Details }
 import ./people { invited }
-import ./planning { to_jakarta }
+import ./samples { to_jakarta }
 
 // `books` is a parcel's id.
 pub data Trio {

@@ -7,17 +7,17 @@ import ../share/goods { Item }
 import ../share/kilos { Kilos }
 import ../share/trip { Trip }
 import ./asking { traveler }
-import ./main { play }
+import ./main { play, wait_until }
 import ./parcels { edit_parcel, post_gifts, seen_by, shown_to }
 import ./people { invited, pilgrim }
-import ./samples { flight, march, to_makassar, trip_by }
+import ./samples { flight, june, to_makassar, trip_by }
 import ./trips { set_trip }
 
 with scenarios
 
 const thorough: Inspection = Inspection { found: [1, 2], is_in_person: true }
 
-const too_early = "You can mark it as handed over from 2027-03-05, once you've landed."
+const too_early = "You can mark it as handed over from 2027-06-12, once you've landed."
 
 pub fn accepting(carrier: TestClient, id: Str) -> ExportCall<()> {
   Server.carrying.accept(seen_by(carrier, id), thorough)
@@ -34,15 +34,13 @@ pub fn room_to(carrier: TestClient, airport: Airport) -> Kilos? {
 
 pub data Placed { siti: TestClient, budi: TestClient, budi_id: Text, id: Text }
 
-// Budi had room for 5 kg to Makassar, and has accepted Siti's 3 kg. He leaves in 9.5 hours.
+// Budi had room for 5 kg to Makassar, and has accepted Siti's 3 kg.
 pub fn placed() -> Placed {
-  (siti, budi) = (pilgrim("Siti"), traveler("Budi", tonight(to_makassar(15))))
+  (siti, budi) = (pilgrim("Siti"), traveler("Budi", to_makassar(15)))
   id = post_gifts(siti, "Dates", 3, :upg)
   place(siti, id, budi)
   Placed { siti, budi: budi.0, budi_id: budi.1, id }
 }
-
-fn tonight(entered: Trip) -> Trip { Trip { ..entered, leaves_on: march(1) } }
 
 test "accepting takes the sender's request, and a whole inspection in person" {
   play(() => {
@@ -154,9 +152,9 @@ test "an acceptance is saved whole and once, even if the server crashes" {
 test "a carrier can't change their trip so that a parcel is over a limit, or stranded" {
   play(() => {
     Placed { budi, .. } = placed()
-    expect set_trip(budi, to_makassar(17.5)) fails e and e.message.contains("0.5 kg over on GA 934")
+    expect set_trip(budi, to_makassar(17.5)) fails e and e.message.contains("0.5 kg over on GA 610")
     expect set_trip(budi, trip_by(15, [flight(:cgk, 16), flight(:upg, 20)])) fails e
-      and e.message.contains("2.0 kg over on GA 921")
+      and e.message.contains("2.0 kg over on GA 981")
     expect set_trip(budi, trip_by(15, [flight(:upg, 30, false), flight(:amq, 30)])) fails e
       and e.message.contains("carrying a parcel to Makassar (UPG)")
 
@@ -186,13 +184,13 @@ test "a parcel that's in the air can't be repacked, and one that's handed over c
     another = post_gifts(siti, "Caps", 1, :upg)
     siti.send(Server.asking.ask(another, budi_id))
 
-    wait(10h)
+    wait_until(10, "14:00")
     expect budi.send(accepting(budi, another)) fails e and e.message.contains("already set off")
     expect edit_parcel(siti, id, it => it.goods.weight = 1) fails e
       and e.message.contains("on its way")
     edit_parcel(siti, id, it => it.pickup.name = "Pak Umar")
 
-    wait(72h)
+    wait_until(12, "09:00")
     expect invited("Hasan", :leader).0.send(handing_over) fails e and e.kind is :forbidden
     budi.send(handing_over)
     expect shown_to(siti, id).stage is :handed_over
@@ -206,11 +204,11 @@ test "a pilgrim who is delayed moves their departure, and can accept parcels aga
     Placed { siti, budi, budi_id, id } = placed()
     another = post_gifts(siti, "Caps", 1, :upg)
     siti.send(Server.asking.ask(another, budi_id))
-    wait(10h)
+    wait_until(10, "14:00")
     expect shown_to(siti, id).stage is :on_its_way
     expect budi.send(accepting(budi, another)) fails e and e.message.contains("already set off")
 
-    set_trip(budi, Trip { ..to_makassar(15), leaves_on: march(2) })
+    set_trip(budi, Trip { ..to_makassar(15), leaves_on: june(11) })
     budi.send(accepting(budi, another))
     expect shown_to(siti, another).carrier == "Budi" and room_to(budi, :upg) == 1
 
@@ -218,7 +216,7 @@ test "a pilgrim who is delayed moves their departure, and can accept parcels aga
     handing_over = Server.carrying.hand_over(seen_by(budi, id))
     expect shown_to(siti, id).stage is :accepted
     expect budi.send(handing_over) fails e and e.message == too_early
-    wait(72h)
+    wait_until(12, "09:00")
     budi.send(handing_over)
     expect shown_to(siti, id).stage is :handed_over
   })
@@ -235,7 +233,7 @@ fn tick_everything(tab: BrowserTab) {
 
 test "a parcel is inspected, changed, inspected again, carried and handed over" with test_tabs {
   play(() => {
-    (siti, (budi, _)) = (pilgrim("Siti"), traveler("Budi", tonight(to_makassar(15))))
+    (siti, (budi, _)) = (pilgrim("Siti"), traveler("Budi", to_makassar(15)))
     id = post_gifts(siti, "Dates", 3, :upg)
     sender = siti.open_tab("/parcels/{id}")
     sender.click("Ask Budi")
@@ -251,11 +249,11 @@ test "a parcel is inspected, changed, inspected again, carried and handed over" 
     wait(5s)
     expect tab.texts(css(".pickup")) == ["Ibu Ani · 0812 555 0101"]
     expect sender.is_visible("Accepted by Budi")
-    expect sender.is_visible("Lands in Makassar on Mar 5, on GA 934")
+    expect sender.is_visible("Lands in Makassar on Jun 12, on GA 610")
 
     sender.close()
     tab.close()
-    wait(96h)
+    wait_until(12, "09:00")
     landed = budi.open_tab("/parcels/{id}")
     landed.click("Mark as handed over")
     landed.click("Yes, it has")

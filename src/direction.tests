@@ -13,12 +13,12 @@ import ./journey { cancel }
 import ./main { play }
 import ./parcel { Pickup }
 import ./parcels { Details, edit_parcel, seen_by }
-import ./planning { to_jakarta }
-import ./samples { march }
+import ./samples { to_jakarta }
 import ./splitting { splitting_off }
 import ./trips { set_trip }
 import ./account
 import ./asking
+import ./planning
 
 with scenarios, test_tabs
 
@@ -163,13 +163,15 @@ test "nothing that's typed rearranges what's around it, on any screen or in a re
 // Each kind that quotes something that was typed.
 fn Trio.refusals(self, ids: [Text]) -> List<Text> {
   route = @budi.send(Server.trips.mine()) else never
+  var late = copy route
+  late.flights[0].lands_on.year = 2028
   [
     refusal_of(() => @hasan.send(Server.planning.choose(seen_by(@hasan, ids[4]), @budi_id))),
     refusal_of(() => {
       _ = @siti.send(splitting_off(@siti, ids[3], "Part", 0.1, [3, 0]))
     }),
     refusal_of(() => set_trip(@budi, Trip { ..route, bag_weight: 20 })),
-    refusal_of(() => set_trip(@budi, Trip { ..route, leaves_on: march(4) })),
+    refusal_of(() => set_trip(@budi, late)),
   ]
 }
 

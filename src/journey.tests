@@ -1,40 +1,18 @@
 // What happens to two parcels as their carrier sets off, is delayed and lands.
 import calls { ExportCall }
 import test_tabs { css }
-import time
 import server/scenarios { TestClient, wait }
 import ../share/trip { Flight, Trip }
 import ./alerts { reasons }
 import ./asking { traveler }
 import ./carrying { place, room_to }
-import ./main { play }
+import ./main { play, wait_until }
 import ./parcels { post_gifts, seen_by, shown_to }
 import ./people { invited, pilgrim }
-import ./samples { gifts }
+import ./samples { gifts, hour, june, to_makassar }
 import ./trips { set_trip }
 
 with scenarios
-
-pub fn june(day: Int) -> time.Date { time.Date.of(2027, 6, day) else panic("not in June") }
-
-pub fn hour(hours: Int) -> time.TimeOfDay {
-  time.TimeOfDay.of(hours, 0, 0) else panic("no such hour")
-}
-
-// `clock` is in Saudi time.
-pub fn wait_until(day: Int, clock: Str) {
-  moment = time.parse("{june(day)}T{clock}:00+03:00") else panic("no such time")
-  wait(moment - Clock.now(), jumps: 2)
-}
-
-pub fn budis_trip() -> Trip {
-  flights = [
-    Flight { id: 0, number: "GA 981", to: :cgk, lands_on: june(11), limit: 20, collects_bag: true },
-    Flight { id: 1, number: "GA 610", to: :upg, lands_on: june(12), limit: 20 },
-  ]
-
-  Trip { bag_weight: 13, leaves_on: june(10), leaves_at: hour(14), flights }
-}
 
 // `dates` is the id of Siti's 5 kg for Jakarta, and `mats` of Dewi's 1 kg for Makassar.
 pub data Journey {
@@ -47,9 +25,8 @@ pub data Journey {
   mats: Text,
 }
 
-// It's the morning of June 9, and Budi has accepted both parcels. Hasan is a leader.
-pub fn journey(entered: Trip = budis_trip()) -> Journey {
-  wait_until(9, "09:00")
+// Budi has accepted both parcels. Hasan is a leader.
+pub fn journey(entered: Trip = to_makassar(13, 20)) -> Journey {
   (budi, siti, dewi) = (traveler("Budi", entered), pilgrim("Siti"), pilgrim("Dewi"))
   (dates, mats) = (post_gifts(siti, "Dates", 5, :cgk), post_gifts(dewi, "Mats", 1, :upg))
   place(siti, dates, budi)
@@ -74,7 +51,7 @@ test "nobody hands a parcel over at takeoff, so a delayed carrier can't fill its
       expect hand_over(user, dates) fails e and e.kind is :forbidden
     }
 
-    set_trip(budi, Trip { ..budis_trip(), leaves_at: hour(22) })
+    set_trip(budi, Trip { ..to_makassar(13, 20), leaves_at: hour(22) })
     expect room_to(budi, :cgk) == 1
     expect siti.send(Server.asking.ask(post_gifts(siti, "Rugs", 5, :cgk), budi_id)) fails e
       and e.message == "They can't take this parcel now. Choose someone else."
@@ -104,7 +81,7 @@ test "only its carrier hands a parcel over, once its landing day begins in easte
 
 test "a carrier who lands on the day that they leave still has to have left" {
   play(() => {
-    var early = Trip { ..budis_trip(), leaves_at: hour(2) }
+    var early = Trip { ..to_makassar(13, 20), leaves_at: hour(2) }
     early.flights[0].lands_on = june(10)
     Journey { budi, dates, .. } = journey(early)
     wait_until(10, "01:59")
@@ -143,7 +120,7 @@ test "a sender can cancel until their carrier leaves, and again if the carrier i
     wait_until(10, "14:00")
     expect cancel(dewi, mats) fails e and e.message == ask_them
 
-    set_trip(budi, Trip { ..budis_trip(), leaves_at: hour(22) })
+    set_trip(budi, Trip { ..to_makassar(13, 20), leaves_at: hour(22) })
     wait_until(10, "21:59")
     cancel(dewi, mats)
     expect reasons(budi) == [:taken_back, :taken_back]

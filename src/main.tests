@@ -1,8 +1,10 @@
 // Scenes run the real main on a simulated network, disk and clock.
-import server/scenarios
+import server/scenarios { wait }
 import ./group { sample_group }  // so that stet eval has it
+import ./samples { saudi_time }
 
-// Starts the server and runs a scene. Put any settings that the server needs here, as in "LIMIT=5".
+// Starts the server and runs a scene, from June 9 at 09:00, the day before the sample trips leave.
+// Put any settings that the server needs here, as in "LIMIT=5".
 pub fn play(scene: fn()) {
   settings: [Str] = [
     "ADMIN_EMAIL=admin@example.com",
@@ -12,5 +14,11 @@ pub fn play(scene: fn()) {
     "SITE_URL=https://app.example",
   ]
 
-  scenarios.run(main, settings: settings, scene)
+  scenarios.run(main, settings: settings, () => {
+    wait_until(9, "09:00")
+    scene()
+  })
 }
+
+// `day` is in June, and `clock` is in Saudi time.
+pub fn wait_until(day: Int, clock: Str) { wait(saudi_time(day, clock) - Clock.now(), jumps: 2) }

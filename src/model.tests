@@ -13,7 +13,7 @@ import ./main { play }
 import ./parcel { Answer, Reason, Stage }
 import ./parcels { edit_parcel, post_gifts, seen_by }
 import ./people { invited }
-import ./samples { flight, march, to_makassar, trip_by }
+import ./samples { june, to_jakarta, to_makassar }
 import ./splitting { splitting_off }
 import ./trips { set_trip }
 import ./alerts { Alert }
@@ -131,7 +131,7 @@ fn Itinerary.last_landing(self) -> Int {
 
 fn Model.itinerary_of(self, person: Person) -> Itinerary { @itineraries.get(person) else never }
 
-// Steps are taken in the morning, and flights leave in the evening.
+// Steps are taken in the morning, and flights leave in the afternoon.
 fn Model.has_left(self, person: Person) -> Bool { @itinerary_of(person).day < @today }
 
 fn Model.stage_of(self, gift: Gift) -> Stage {
@@ -371,16 +371,12 @@ fn Load.airport(self) -> Airport {
 }
 
 fn Itinerary.trip(self) -> Trip {
-  var entered = if @is_to_makassar {
-    to_makassar(kilos(@bag))
-  } else {
-    trip_by(kilos(@bag), [flight(:cgk, 30)])
-  }
+  var entered = if @is_to_makassar { to_makassar(kilos(@bag)) } else { to_jakarta(kilos(@bag)) }
 
-  entered.leaves_on = march(1).plus_days(@day) else never
+  entered.leaves_on = june(9).plus_days(@day) else never
   for edit leg in entered.flights {
     leg.lands_on =
-      march(1).plus_days(@day + 1 + if leg.to is :upg { @layover } else { 0 }) else never
+      june(9).plus_days(@day + 1 + if leg.to is :upg { @layover } else { 0 }) else never
   }
 
   entered
@@ -490,8 +486,8 @@ fn Crowd.compare_new_dates(self, model: Model, sender: Person) {
     == expected.map(it => (it.id, it.title, it.carrier))
   for i, gift in expected {
     itinerary = model.itinerary_of(gift.carrier else never)
-    expect time.days_between(march(1), shown[i].schedule.leaves_on) == itinerary.day
-    expect time.days_between(march(1), shown[i].schedule.lands_on) == itinerary.landing(gift.load)
+    expect time.days_between(june(9), shown[i].schedule.leaves_on) == itinerary.day
+    expect time.days_between(june(9), shown[i].schedule.lands_on) == itinerary.landing(gift.load)
   }
 }
 

@@ -4,10 +4,10 @@ import server/scenarios { kill, start }
 import ../share/airports { Airport }
 import ../share/trip { Trip }
 import ./carrying { accepting, place, room_to }
-import ./journey { hour, wait_until }
-import ./main { play }
+import ./main { play, wait_until }
 import ./parcels { edit_parcel, post_gifts, seen_by }
-import ./planning { Party, budis_flights, first_plan, new_party, planned_party, to_jakarta }
+import ./planning { Party, first_plan, new_party, planned_party }
+import ./samples { hour, to_jakarta, to_makassar }
 import ./trips { set_trip }
 import ./alerts
 import ./asking
@@ -33,10 +33,10 @@ test "case 4: an acceptance that isn't in the plan pushes out what no longer fit
 test "case 5: a lower limit keeps the heaviest, and raising it again brings nothing back" {
   play(() => {
     party = planned_party()
-    set_trip(party.budi, budis_flights(22))
-    expect party.budi.send(Server.trips.mine()) == budis_flights(22)
+    set_trip(party.budi, to_makassar(14, 22))
+    expect party.budi.send(Server.trips.mine()) == to_makassar(14, 22)
     expect party.plan() == "Carpet Budi, Dates Agus, Mats Dewi"
-    set_trip(party.budi, budis_flights(23))
+    set_trip(party.budi, to_makassar(14, 23))
     expect party.plan() == "Carpet Budi, Dates Agus, Mats Dewi" and alert_count(party) == 0
     party.fill()
     expect party.plan() == first_plan
@@ -59,7 +59,7 @@ test "case 8: a new weight, a disabled carrier and a departure each take a parce
     expect party.plan() == "Carpet Budi, Toys Budi"
     wait_until(10, "14:00")
     expect party.plan() == ""
-    set_trip(party.budi, Trip { ..budis_flights(), leaves_at: hour(22) })
+    set_trip(party.budi, Trip { ..to_makassar(14, 23), leaves_at: hour(22) })
     expect party.plan() == ""
   })
 }
@@ -102,15 +102,15 @@ test "a disabled sender's parcels don't come back with them" {
 test "a carrier who stops offering, or collecting their bag somewhere, loses those parcels" {
   play(() => {
     party = planned_party()
-    var checked_through = budis_flights()
+    var checked_through = to_makassar(14, 23)
     checked_through.flights[0].collects_bag = false
     (entered, left) = each(
-      (Trip { ..budis_flights(), is_offering: false }, "Dates Agus, Mats Dewi"),
+      (Trip { ..to_makassar(14, 23), is_offering: false }, "Dates Agus, Mats Dewi"),
       (checked_through, "Carpet Budi, Dates Agus, Mats Dewi"),
       (to_jakarta(14, 23), "Dates Agus, Mats Dewi, Toys Budi"),
     )
     set_trip(party.budi, entered)
-    set_trip(party.budi, budis_flights())
+    set_trip(party.budi, to_makassar(14, 23))
     expect party.plan() == left
   })
 }
@@ -134,7 +134,7 @@ test "the plan outlasts someone else's no, a request, a delay and a restart" {
     party.nur.send(Server.asking.ask(party.toys, party.id("Budi")))
     party.nur.send(Server.asking.stop_asking(party.toys, party.id("Budi")))
     edit_parcel(party.nur, party.toys, it => it.pickup.name = "Pak Umar")
-    set_trip(party.budi, Trip { ..budis_flights(), leaves_at: hour(22) })
+    set_trip(party.budi, Trip { ..to_makassar(14, 23), leaves_at: hour(22) })
     kill()
     start([])
     expect party.plan() == first_plan and room_to(party.budi, :cgk) == 9

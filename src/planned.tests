@@ -2,9 +2,9 @@ import test_tabs { css }
 import server/scenarios { TestClient, wait }
 import ../share/trip { Trip }
 import ./carrying { accepting, place }
-import ./journey { hour, wait_until }
-import ./main { play }
-import ./planning { budis_flights, planned_party }
+import ./main { play, wait_until }
+import ./planning { planned_party }
+import ./samples { hour, to_makassar }
 import ./trips { set_trip }
 import ./asking
 
@@ -91,7 +91,7 @@ test "case 8: once a companion has left, nothing is planned for them, even after
     wait_until(10, "14:00")
     expect party.budi.send(Server.planned.for_me()).is_empty()
     expect party.siti.send(Server.planned.carriers()).is_empty()
-    set_trip(party.budi, Trip { ..budis_flights(), leaves_at: hour(22) })
+    set_trip(party.budi, Trip { ..to_makassar(14, 23), leaves_at: hour(22) })
     expect party.budi.send(Server.planned.for_me()).is_empty()
   })
 }

@@ -1,37 +1,16 @@
 // The numbered cases are those of the ticket that asked for the plan.
 import server/scenarios { TestClient, wait }
-import ../share/kilos { BagKilos }
 import ../share/trip { Flight, Trip }
 import ./asking { traveler }
 import ./carrying { place, room_to }
-import ./journey { hour, june, wait_until }
-import ./main { play }
+import ./main { play, wait_until }
 import ./parcels { edit_parcel, post_gifts, seen_by }
 import ./people { id_of, invited, pilgrim }
+import ./samples { hour, to_jakarta, to_makassar }
 import ./trips { set_trip }
 import ./overview
 
 with scenarios
-
-// It leaves Jeddah on June 10 at 14:00.
-pub fn to_jakarta(bag_weight: BagKilos, limit: BagKilos = 30) -> Trip {
-  flight = Flight {
-    id: 0,
-    number: "GA 981",
-    to: :cgk,
-    lands_on: june(11),
-    limit,
-    collects_bag: true,
-  }
-
-  Trip { bag_weight, leaves_on: june(10), leaves_at: hour(14), flights: [flight] }
-}
-
-pub fn budis_flights(jakarta_limit: BagKilos = 23) -> Trip {
-  first = to_jakarta(14, jakarta_limit)
-  second = Flight { id: 1, number: "GA 610", to: :upg, lands_on: june(12), limit: 20 }
-  Trip { ..first, flights: [first.flights[0], second] }
-}
 
 // The texts are parcels' ids.
 pub data Party {
@@ -48,14 +27,13 @@ pub data Party {
   abayas: Text,
 }
 
-// It's the morning of June 10, and Hasan is the leader. Budi has room for 9 kg to Jakarta and 6 kg
+// Hasan is the leader. Budi has room for 9 kg to Jakarta and 6 kg
 // to Makassar. Agus has 5 kg to Jakarta, and Dewi has 8.5 kg.
 pub fn new_party() -> Party {
-  wait_until(10, "09:00")
   (siti, nur) = (pilgrim("Siti"), pilgrim("Nur"))
   Party {
     hasan: invited("Hasan", :leader).0,
-    budi: traveler("Budi", budis_flights()).0,
+    budi: traveler("Budi", to_makassar(14, 23)).0,
     agus: traveler("Agus", to_jakarta(25)).0,
     dewi: traveler("Dewi", to_jakarta(21.5)).0,
     carpet: post_gifts(siti, "Carpet", 6, :upg),
@@ -142,7 +120,7 @@ test "planning passes over a sender's own bag, and anyone who is disabled or isn
   play(() => {
     party = new_party()
     set_trip(party.siti, to_jakarta(25))
-    set_trip(party.budi, Trip { ..budis_flights(), is_offering: false })
+    set_trip(party.budi, Trip { ..to_makassar(14, 23), is_offering: false })
     party.hasan.send(Server.people.set_disabled(party.id("Agus"), true))
     party.fill()
     expect party.plan() == "Dates Dewi, Mats Siti, Toys Dewi"
@@ -207,7 +185,7 @@ test "the kilos left are on the parcel's tightest flight, after accepted and pla
     party.choose(party.abayas, "Budi")
     expect party.choose(party.dates, "Budi") fails e and e.message == has_only("Budi", "3.0")
     expect party.choose(party.carpet, "Budi") fails e and e.message == has_only("Budi", "3.0")
-    set_trip(party.budi, budis_flights(30))
+    set_trip(party.budi, to_makassar(14, 30))
     expect party.choose(party.carpet, "Budi") fails e and e.message == has_only("Budi", "4.0")
     party.choose(party.dates, "Budi")
   })
@@ -218,7 +196,7 @@ test "any other choice that breaks a condition is refused with its reason" {
     party = new_party()
     set_trip(party.siti, to_jakarta(10))
     set_trip(party.hasan, Trip { ..to_jakarta(10), is_offering: false })
-    set_trip(party.budi, Trip { ..budis_flights(), leaves_at: hour(10) })
+    set_trip(party.budi, Trip { ..to_makassar(14, 23), leaves_at: hour(10) })
     party.agus.send(Server.asking.decline(party.dates))
     party.hasan.send(Server.people.set_disabled(party.id("Dewi"), true))
     wait_until(10, "10:00")

@@ -5,9 +5,10 @@ import server/scenarios { TestClient, kill, start }
 import ../share/trip { Flight }
 import ./alerts { news_at }
 import ./carrying { place }
-import ./journey { Journey, budis_trip, cancel, hand_over, hour, journey, june, wait_until }
-import ./main { play }
+import ./journey { Journey, cancel, hand_over, journey }
+import ./main { play, wait_until }
 import ./parcels { edit_parcel, shown_to }
+import ./samples { hour, june, to_makassar }
 import ./trips { set_trip }
 import ./people
 
@@ -106,7 +107,7 @@ test "a late dismissal doesn't clear a newer alert, even for the first dates or 
 
     kill()
     start([])
-    set_trip(budi, budis_trip())
+    set_trip(budi, to_makassar(13, 20))
     change_trip(budi, it => it.leaves_at = hour(16))
     siti.send(late)
     expect new_dates(siti).size == 1

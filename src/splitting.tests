@@ -9,13 +9,14 @@ import ../share/kilos { Kilos }
 import ./alerts { reasons }
 import ./asking { traveler }
 import ./carrying { Inspection, place, room_to }
-import ./journey { Journey, hand_over, journey, wait_until }
-import ./main { play }
+import ./journey { Journey, hand_over, journey }
+import ./main { play, wait_until }
 import ./parcel { Pickup }
 import ./parcels { Details, edit_parcel, post_gifts, seen_by, shown_to }
 import ./people { invited, pilgrim }
-import ./planning { planned_party, to_jakarta }
+import ./planning { planned_party }
 import ./overview
+import ./samples { to_jakarta }
 
 with scenarios
 

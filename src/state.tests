@@ -4,11 +4,13 @@ import time
 import ../share/goods { Item }
 import ../share/trip { Trip }
 import ./parcel { Packed, Pickup, Status }
-import ./samples { flight, gifts, march, sample_departure, to_makassar, trip_by }
+import ./samples { flight, gifts, june, saudi_time, to_makassar, trip_by }
 
 const asked: Standing = Standing { is_asked: true }
 const offered: Standing = Standing { answer: :offered }
 const declined: Standing = Standing { answer: :declined }
+
+fn departure() -> Moment { saudi_time(10, "14:00") }
 
 // Siti has one parcel, and has asked Budi and Dewi to carry it. Agus hasn't been asked.
 fn group_with(status: Status) -> State {
@@ -97,10 +99,10 @@ test "only its pilgrim can change a trip" {
     == "only its pilgrim can change a trip"
 }
 
-// The sample trip leaves on March 4, and this flight of it lands so many days later.
+// The sample trip leaves on June 10, and this flight of it lands so many days later.
 fn landing_after(days: Int, leg: Int) -> Trip {
   var route = to_makassar(10)
-  route.flights[leg].lands_on = march(4).plus_days(days) else never
+  route.flights[leg].lands_on = june(10).plus_days(days) else never
   route
 }
 
@@ -294,7 +296,7 @@ test "only its sender, its carrier or a leader can cancel an acceptance" {
 }
 
 test "once its carrier has left, a sender can't cancel an acceptance unless they're a leader" {
-  (left, by_budi, returned) = (sample_departure(), Status.accepted("budi"), dates(:unplaced))
+  (left, by_budi, returned) = (departure(), Status.accepted("budi"), dates(:unplaced))
   expect broken_at(left - 1ms, "siti", by_budi, db => cancel(edit db, "siti", returned)) is none
   expect broken_at(left, "siti", by_budi, db => cancel(edit db, "siti", returned)) == cancel_rule
 
@@ -305,12 +307,8 @@ test "once its carrier has left, a sender can't cancel an acceptance unless they
 
 test "once a carrier has left, only they or a leader can take a parcel out of their bag" {
   emptied = Bag { trip: to_makassar(10) }
-  expect broken_at(
-    sample_departure(),
-    "siti",
-    :accepted("budi"),
-    db => db.bags.put("budi", emptied),
-  ) == "once a carrier has left, only they or a leader can take a parcel out of their bag"
+  expect broken_at(departure(), "siti", :accepted("budi"), db => db.bags.put("budi", emptied))
+    == "once a carrier has left, only they or a leader can take a parcel out of their bag"
 }
 
 const handover_rule =
@@ -318,7 +316,7 @@ const handover_rule =
 
 test "only its carrier can hand a parcel over, once its landing day has begun" {
   (by_budi, delivered) = (Status.accepted("budi"), dates(:handed_over("budi")))
-  (landed, other, leader) = (sample_departure() + 24h, each("siti", "dewi"), Role.leader.rank())
+  (landed, other, leader) = (saudi_time(12, "09:00"), each("siti", "dewi"), Role.leader.rank())
   expect broken_at(landed, "budi", by_budi, db => force(edit db, delivered)) is none
   expect broken_at(landed, other, by_budi, db => force(edit db, delivered)) == handover_rule
   expect broken_at(landed, "agus", by_budi, leader, db => force(edit db, delivered))
@@ -327,11 +325,11 @@ test "only its carrier can hand a parcel over, once its landing day has begun" {
 }
 
 test "a handover waits for the departure, and for midnight in UTC+9 before the parcel's own landing" {
-  (day, earliest) = each((5, "2027-03-04T18:30:00Z"), (6, "2027-03-05T15:00:00Z"))
+  (day, earliest) = each((10, "2027-06-10T11:00:00Z"), (12, "2027-06-11T15:00:00Z"))
   var before = group_with(:accepted("budi"))
   carrier = before.bags.get("budi") else never
   var route = copy carrier.trip
-  route.flights[1].lands_on = march(day)
+  route.flights[1].lands_on = june(day)
   before.bags.put("budi", Bag { trip: route, cargo: carrier.cargo })
 
   is_early = each(true, false)
@@ -355,7 +353,7 @@ test "a parcel that has a carrier isn't withdrawn" {
 
 test "no parcel is accepted or repacked once its carrier has left" {
   rule = "no parcel is accepted or repacked once its carrier has left"
-  (left, by_budi) = (sample_departure(), Status.accepted("budi"))
+  (left, by_budi) = (departure(), Status.accepted("budi"))
   lighter = Parcel { ..dates(:unplaced), goods: gifts(1, :upg) }
   expect broken_at(left - 1ms, "budi", :unplaced, db => force(edit db, dates(by_budi))) is none
   expect broken_at(left, "budi", :unplaced, db => force(edit db, dates(by_budi))) == rule
@@ -461,10 +459,10 @@ test "a change to a parcel's departure, flight or landing day needs an alert wit
   (number, last, is_right) =
     each<(Int?, Int, Bool)>((8, 8, true), (none, 7, false), (7, 8, false), (8, 7, false))
   broken = broken_by_replanning(number, last, it => match change {
-    0 => it.leaves_on = march(3)
+    0 => it.leaves_on = june(9)
     1 => it.leaves_at.minute = 31
     2 => it.flights[1].number = "JT 1"
-    else => it.flights[1].lands_on = march(6)
+    else => it.flights[1].lands_on = june(13)
   })
 
   expect broken == if is_right { none } else { some(Text(schedule_rule)) }
@@ -590,8 +588,7 @@ test "only a leader puts a parcel in the plan, and not for someone who has left"
   leader = Role.leader.rank()
   expect broken_rule("hasan", :unplaced, leader, db => plan_for(edit db, "budi")) is none
   expect broken_rule(each("siti", "budi"), :unplaced, db => plan_for(edit db, "budi")) == rule
-  expect broken_at(sample_departure(), "hasan", :unplaced, leader, db => plan_for(edit db, "budi"))
-    == rule
+  expect broken_at(departure(), "hasan", :unplaced, leader, db => plan_for(edit db, "budi")) == rule
 }
 
 test "planning never changes a request, an acceptance, a parcel or a trip" {
@@ -614,10 +611,9 @@ test "a parcel leaves the plan for good when its goods change or its planned car
   repacked.goods.contents[0].quantity += 1
   expect broken_with_plan("siti", :pilgrim, db => force_row(edit db, repacked)) == rule
 
-  delayed = Bag { trip: Trip { ..to_makassar(10), leaves_on: march(5) } }
+  delayed = Bag { trip: Trip { ..to_makassar(10), leaves_on: june(11) } }
   expect broken_with_plan("budi", :pilgrim, db => db.bags.put("budi", delayed)) is none
-  expect broken_with_plan("budi", :pilgrim, sample_departure(), db => db.bags.put("budi", delayed))
-    == rule
+  expect broken_with_plan("budi", :pilgrim, departure(), db => db.bags.put("budi", delayed)) == rule
 }
 
 test "only a leader, its planned carrier or a change to it takes a parcel out of the plan" {

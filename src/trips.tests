@@ -2,10 +2,9 @@ import test_tabs { BrowserTab, css }
 import time
 import server/scenarios { TestClient, wait }
 import ./books { new_trio }
-import ./journey { budis_trip, june }
 import ./main { play }
 import ./people { pilgrim }
-import ./samples { flight, march, to_makassar, trip_by }
+import ./samples { flight, hour, june, to_makassar, trip_by }
 
 with scenarios
 
@@ -27,7 +26,7 @@ test "a route that nobody could fly is refused" {
     siti = pilgrim("Siti")
     expect set_trip(siti, trip_by(18, [flight(:cgk, 30), flight(:cgk, 20)])) fails e
       and e.message == "A flight can't land where it takes off."
-    expect set_trip(siti, Trip { ..to_makassar(18), leaves_on: march(6) }) fails e
+    expect set_trip(siti, Trip { ..to_makassar(18), leaves_on: june(12) }) fails e
       and e.message == "A flight can't land before it takes off."
     expect set_trip(siti, Trip { ..to_makassar(18), origin: :sub }) fails e
       and e.message == "The trip home starts in Saudi Arabia."
@@ -37,12 +36,11 @@ test "a route that nobody could fly is refused" {
 test "a departure is in Saudi time, and can't be put in the past" {
   play(() => {
     siti = pilgrim("Siti")
-    today_at = Trip { ..to_makassar(18), leaves_on: march(1) }
-    noon = time.TimeOfDay { hour: 12, minute: 0, second: 0, ms: 0 }
-    expect set_trip(siti, Trip { ..today_at, leaves_at: noon }) fails e
+    today_at = Trip { ..to_makassar(18), leaves_on: june(9) }
+    expect set_trip(siti, Trip { ..today_at, leaves_at: hour(9) }) fails e
       and e.message == "That departure has already passed."
 
-    soon = Trip { ..today_at, leaves_at: noon.plus(30m) }
+    soon = Trip { ..today_at, leaves_at: hour(9).plus(30m) }
     set_trip(siti, soon)
     wait(1h)
     set_trip(siti, Trip { ..soon, bag_weight: 19 })
@@ -52,7 +50,7 @@ test "a departure is in Saudi time, and can't be put in the past" {
 test "the 30 days count from the departure, for each flight" {
   play(() => {
     budi = pilgrim("Budi")
-    var entered = budis_trip()
+    var entered = to_makassar(13, 20)
     entered.flights[0].lands_on = june(30)
     entered.flights[1].lands_on = time.Date.of(2027, 7, 10) else never
     set_trip(budi, entered)
@@ -63,10 +61,10 @@ test "the 30 days count from the departure, for each flight" {
 }
 
 test "a longer trip from an earlier release is still a bag, and a route of its own" {
-  var late = budis_trip()
+  var late = to_makassar(13, 20)
   late.flights[1].lands_on.year = 2028
   expect Bag { trip: late }.room_to(:upg) == 7
-  expect look_of(late) != look_of(budis_trip())
+  expect look_of(late) != look_of(to_makassar(13, 20))
 }
 
 // ## Through the page
@@ -76,7 +74,7 @@ fn type_flight(tab: BrowserTab, number: Int, city: Str, limit: Str) {
   tab.type(css("{group} [placeholder='GA 981']"), "GA {number}")
   tab.type(css("{group} [role=combobox]"), city)
   tab.press("enter")
-  tab.type(css("{group} [type=date]"), "2027-03-05")
+  tab.type(css("{group} [type=date]"), "2027-06-11")
   tab.type(css("{group} [inputmode=decimal]"), limit)
 }
 
@@ -85,8 +83,8 @@ test "a pilgrim enters three flights, and sees what's spare on each" with test_t
     tab = pilgrim("Siti").open_tab("/")
     tab.click("Enter my trip")
     tab.type("My bag weighs", "22.5")
-    tab.type("Date", "2027-03-04")
-    tab.type("Saudi time", "21:30")
+    tab.type("Date", "2027-06-10")
+    tab.type("Saudi time", "14:00")
     type_flight(tab, 1, "doh", "25")
     tab.click("Add a connecting flight")
     type_flight(tab, 2, "cgk", "30")
@@ -97,9 +95,9 @@ test "a pilgrim enters three flights, and sees what's spare on each" with test_t
 
     expect tab.texts(css(".legs .badge")) == ["2.5 kg spare", "7.5 kg spare", "2.5 kg over"]
     expect tab.texts(css(".legs .muted")) == [
-      "GA 1 · lands Mar 5 · bag checked through",
-      "GA 2 · lands Mar 5 · you collect your bag",
-      "GA 3 · lands Mar 5 · you collect your bag",
+      "GA 1 · lands Jun 11 · bag checked through",
+      "GA 2 · lands Jun 11 · you collect your bag",
+      "GA 3 · lands Jun 11 · you collect your bag",
     ]
     expect tab.texts(css(".rooms dt")) == ["Room to Jakarta", "Room to Makassar"]
     expect tab.texts(css(".rooms dd")) == ["2.5 kg", "0 kg"]
@@ -165,9 +163,9 @@ test "a newcomer starts from the commonest route, and adds only their own weight
 test "a suggested route shows each flight's limit, so a newcomer can pick their own"
     with test_tabs {
   play(() => {
-    var roomier = budis_trip()
+    var roomier = to_makassar(13, 20)
     roomier.flights[1].limit = 30
-    set_trip(pilgrim("Budi"), budis_trip())
+    set_trip(pilgrim("Budi"), to_makassar(13, 20))
     set_trip(pilgrim("Agus"), roomier)
     tab = pilgrim("Nur").open_tab("/trip")
     expect tab.texts(css(".route small")) == [
@@ -204,7 +202,7 @@ table Difference   | is_another_route: Bool {
 }
 
 fn differing_in(difference: Difference) -> Trip {
-  var entered = budis_trip()
+  var entered = to_makassar(13, 20)
   match difference {
     :origin => entered.origin = :med
     :day => entered.leaves_on = june(9)
@@ -233,7 +231,7 @@ test "each route is suggested once, and looks like no other" with test_tabs {
   set_time_limit(120s)
   play(() => {
     (budi, agus, nur) = (pilgrim("Budi"), pilgrim("Agus"), pilgrim("Nur"))
-    set_trip(budi, budis_trip())
+    set_trip(budi, to_makassar(13, 20))
     var mistaken = List<Difference>()
     for difference in Difference.all {
       set_trip(agus, differing_in(difference))

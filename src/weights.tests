@@ -5,7 +5,7 @@ import server/scenarios
 import ./books { Trio, new_trio }
 import ./main { play }
 import ./parcels { edit_parcel, seen_by, shown_to }
-import ./planning { to_jakarta }
+import ./samples { to_jakarta }
 import ./trips { set_trip }
 
 with scenarios, test_tabs
