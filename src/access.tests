@@ -8,7 +8,7 @@ import ../share/trip { Trip }
 import ./account { joined, signed_in }
 import ./asking { traveler }
 import ./carrying { Placed, place, placed }
-import ./main { play }
+import ./main { play, with_server }
 import ./parcel { Pickup }
 import ./parcels { Details, post_gifts, seen_by }
 import ./people { invited }
@@ -87,10 +87,11 @@ test "no other companion or sender can tell who a parcel's planned carrier is" w
   })
 }
 
-// A seed takes half a minute, so this keeps to one.
+// A seed takes half a minute, so this keeps to one. It doesn't use `play`, since after a jump to
+// June the search's requests are all refused as signed out, and it tests nothing.
 test "no request breaks a rule, or panics" with scenarios {
   set_time_limit(5m)
-  request_search.run(play, 1, set_up_users)
+  request_search.run(with_server, 1, set_up_users)
 }
 
 // List what a lower role may use after `except`, so that a route that's added later is refused too.
@@ -103,6 +104,14 @@ const only_for_the_group = """
   /_calls/* except /_calls/account/* /_calls/reset/* /_calls/session /_calls/sign_out
   """
 
+// It lands on the next day.
+fn leaving_in(days: Int, take entered: Trip) -> Trip {
+  entered.leaves_on = time.date(Clock.now()).plus_days(days) else never
+  for edit flight in entered.flights { flight.lands_on = entered.leaves_on.plus_days(1) else never }
+
+  entered
+}
+
 // This is called for each of two users, on one server. If the test can't make an export work, it
 // prints a line to add here, and a release waits for that.
 fn set_up_users(name: Str) -> Customer {
@@ -111,10 +120,10 @@ fn set_up_users(name: Str) -> Customer {
   ((clerk, _), (leaver, leaver_id)) =
     (invited("clerk-{name}", :leader), invited("left-{name}", :leader))
   newcomer = joined("new-{name}")
-  var own_trip = to_makassar(10)
+  var own_trip = leaving_in(3, to_makassar(10))
   own_trip.flights[0].number = name
   set_trip(user, own_trip)
-  carrier = traveler("carrier-{name}", to_makassar(5))
+  carrier = traveler("carrier-{name}", leaving_in(3, to_makassar(5)))
   asked = pass_parcels(name, user, carrier)
   plan_parcel(clerk, asked, carrier.1)
   split_parcel(name, user, carrier)
@@ -143,9 +152,9 @@ fn pass_parcels(name: Str, sender: TestClient, carrier: (TestClient, Text)) -> T
   place(sender, returned, carrier)
   carrier.0.send(Server.carrying.release(seen_by(sender, returned)))
   sender.send(Server.parcels.withdraw(seen_by(sender, returned)))
-  set_trip(carrier.0, Trip { ..to_makassar(5), leaves_on: june(11) })
+  set_trip(carrier.0, leaving_in(2, to_makassar(5)))
   sender.send(Server.reschedules.dismiss(kept, sender.send(Server.reschedules.mine())[0].number))
-  set_trip(carrier.0, to_makassar(5))
+  set_trip(carrier.0, leaving_in(3, to_makassar(5)))
   asked
 }
 
@@ -168,8 +177,8 @@ fn split_parcel(name: Str, sender: TestClient, carrier: (TestClient, Text)) {
 fn deliver_parcel(name: Str, sender: TestClient) -> TestClient {
   courier = invited("courier-{name}")
   soon_in_saudi = time.time_of_day(Clock.now() + 3h + 5s)
-  var today = Trip { ..to_makassar(5), leaves_on: june(9), leaves_at: soon_in_saudi }
-  for edit flight in today.flights { flight.lands_on = june(9) }
+  var today = Trip { ..leaving_in(0, to_makassar(5)), leaves_at: soon_in_saudi }
+  for edit flight in today.flights { flight.lands_on = today.leaves_on }
 
   set_trip(courier.0, today)
   id = post_gifts(sender, "{name}'s beads", 1, :upg)

@@ -3,9 +3,16 @@ import server/scenarios { wait }
 import ./group { sample_group }  // so that stet eval has it
 import ./samples { saudi_time }
 
-// Starts the server and runs a scene, from June 9 at 09:00, the day before the sample trips leave.
-// Put any settings that the server needs here, as in "LIMIT=5".
+// Runs a scene from June 9 at 09:00, the day before the sample trips leave.
 pub fn play(scene: fn()) {
+  with_server(() => {
+    wait_until(9, "09:00")
+    scene()
+  })
+}
+
+// Put any settings that the server needs here, as in "LIMIT=5".
+pub fn with_server(scene: fn()) {
   settings: [Str] = [
     "ADMIN_EMAIL=admin@example.com",
     "ADMIN_PASSWORD=a-password",
@@ -14,10 +21,7 @@ pub fn play(scene: fn()) {
     "SITE_URL=https://app.example",
   ]
 
-  scenarios.run(main, settings: settings, () => {
-    wait_until(9, "09:00")
-    scene()
-  })
+  scenarios.run(main, settings: settings, scene)
 }
 
 // `day` is in June, and `clock` is in Saudi time.
