@@ -5,18 +5,18 @@ import server/request_search
 import server/scenarios { TestClient, anonymous, wait }
 import server/two_worlds
 import ../share/trip { Trip }
-import ./account { joined, signed_in }
-import ./asking { traveler }
-import ./carrying { Placed, place, placed }
+import ./carrying { Placed, placed }
 import ./main { play, with_server }
 import ./parcel { Pickup }
-import ./parcels { Details, post_gifts, seen_by }
-import ./people { invited }
+import ./parcels { Details }
 import ./samples { june, to_makassar }
-import ./trips { set_trip }
 import ./planning
 import ./reschedules
-import ./splitting { splitting_off }
+import ./scene_helpers {
+  invited, joined, place, post_gifts, seen_by, set_trip, signed_in, splitting_off, traveler,
+}
+import ./people
+import ./asking
 
 // This fails if a user can see or change what's another's, or use what's only for leaders. It finds
 // each export by itself. What the group is meant to share is listed here.

@@ -3,8 +3,7 @@ import server/scenarios
 import ../share/airports { Airport }
 import ./carrying { Placed, placed }
 import ./main { play }
-import ./parcels { shown_to }
-import ./people { pilgrim }
+import ./scene_helpers { pilgrim, shown_to }
 
 with scenarios, test_tabs
 

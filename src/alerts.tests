@@ -2,19 +2,16 @@ import calls { Edit }
 import test_tabs { css }
 import server/scenarios { TestClient }
 import ./books { Trio, new_trio }
-import ./carrying { accepting, place, placed, Placed }
-import ./journey { cancel }
+import ./carrying { placed, Placed }
 import ./main { play }
-import ./parcels { edit_parcel, seen_by }
-import ./people { invited }
-import ./splitting { splitting_off }
 import ./account
+import ./scene_helpers {
+  accept, cancel, edit_parcel, invited, news_at, place, reasons, seen_by, splitting_off,
+}
+import ./parcels
+import ./people
 
 with scenarios
-
-pub fn reasons(reader: TestClient) -> List<Reason> {
-  reader.send(Server.alerts.mine()).map(it => it.reason)
-}
 
 test "a carrier is told that a parcel has changed, even once it's withdrawn" with test_tabs {
   play(() => {
@@ -49,7 +46,7 @@ test "accepting again clears the alert, and a late dismissal doesn't clear the n
     Placed { siti, budi, id, .. } = placed()
     edit_parcel(siti, id, it => it.goods.weight = 4)
     late = Server.alerts.dismiss(id, budi.send(Server.alerts.mine())[0].revision)
-    budi.send(accepting(budi, id))
+    accept(budi, id)
     expect reasons(budi).is_empty()
 
     edit_parcel(siti, id, it => it.goods.weight = 5)
@@ -59,13 +56,6 @@ test "accepting again clears the alert, and a late dismissal doesn't clear the n
 }
 
 // ## Which parcel it was
-
-pub fn news_at(reader: TestClient, address: Str) -> List<Text> {
-  tab = reader.open_tab(address)
-  shown = tab.texts(css(".news p"))
-  tab.close()
-  shown
-}
 
 test "an alert tells two parcels with one title apart, and names a carrier's sender"
     with test_tabs {

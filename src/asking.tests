@@ -2,27 +2,19 @@ import tasks
 import test_tabs { css }
 import server/scenarios { TestClient, wait }
 import ../share/trip { Trip }
-import ./account { signed_in }
 import ./books { Trio, new_trio }
-import ./carrying { accepting }
-import ./journey { cancel }
 import ./main { play, wait_until }
-import ./parcels { edit_parcel, post_gifts, seen_by, shown_to }
-import ./people { invited, pilgrim }
 import ./planning { planned_party }
 import ./samples { flight, june, to_jakarta, to_makassar, trip_by }
-import ./trips { set_trip }
 import ./overview
 import ./planned
+import ./scene_helpers {
+  accept, cancel, edit_parcel, invited, pilgrim, post_gifts, seen_by, set_trip, shown_to, signed_in,
+  traveler,
+}
+import ./people
 
 with scenarios
-
-// Returns a pilgrim who has entered this trip, and their id.
-pub fn traveler(name: Str, entered: Trip) -> (TestClient, Text) {
-  (client, id) = invited(name)
-  set_trip(client, entered)
-  (client, id)
-}
 
 fn names_for(sender: TestClient, id: Str) -> List<Text> {
   sender.send(Server.asking.candidates(id)).map(it => it.companion.name)
@@ -256,7 +248,7 @@ test "an offer or an acceptance ends a no, even while its companion is being ask
     if each(true, false) {
       budi.send(Server.asking.offer(books))
     } else {
-      budi.send(accepting(budi, books))
+      accept(budi, books)
       cancel(siti, books)
     }
 

@@ -1,13 +1,13 @@
 import test_tabs { css }
 import server/scenarios
 import ../share/trip { Trip }
-import ./carrying { accepting }
 import ./group { Group, sample_group }
 import ./main { play, wait_until }
-import ./people { id_of, pilgrim }
 import ./samples { flight, june, to_makassar, trip_by }
-import ./trips { set_trip }
 import ./asking
+import ./scene_helpers { accepting, id_of, pilgrim, post_gifts, set_trip }
+import ./carrying
+import ./people
 
 with scenarios
 
@@ -105,7 +105,7 @@ test "a sender's first screen has each of their parcels, newest first" with test
 test "a sender's first screen shows an offer, for as long as it holds" with test_tabs {
   play(() => {
     Group { siti, dewi, .. } = sample_group()
-    dewi.send(Server.asking.offer(parcels.post_gifts(siti, "Perfume", 1, :sub)))
+    dewi.send(Server.asking.offer(post_gifts(siti, "Perfume", 1, :sub)))
     expect siti.open_tab("/").texts(css(".sending .badge.primary")) == ["Someone has offered"]
     set_trip(dewi, to_makassar(10))
     expect not siti.send(Server.parcels.mine())[0].has_offer

@@ -1,11 +1,10 @@
 // The smallest group in which a parcel can be asked for, planned and accepted.
 import server/scenarios { TestClient }
 import ../share/goods { Goods, Item }
-import ./asking { traveler }
 import ./parcel { Pickup }
 import ./parcels { Details }
-import ./people { invited }
 import ./samples { to_jakarta }
+import ./scene_helpers { invited, traveler }
 
 // `books` is a parcel's id.
 pub data Trio {

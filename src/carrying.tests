@@ -2,35 +2,21 @@ import calls { ExportCall }
 import tasks
 import test_tabs { BrowserTab, css }
 import server/scenarios { TestClient, kill, start, wait }
-import ../share/airports { Airport }
 import ../share/goods { Item }
-import ../share/kilos { Kilos }
 import ../share/trip { Trip }
-import ./asking { traveler }
 import ./main { play, wait_until }
-import ./parcels { edit_parcel, post_gifts, seen_by, shown_to }
-import ./people { invited, pilgrim }
 import ./samples { flight, june, to_makassar, trip_by }
-import ./trips { set_trip }
+import ./scene_helpers {
+  accept, accepting, edit_parcel, invited, pilgrim, place, post_gifts, room_to, seen_by, set_trip,
+  shown_to, traveler,
+}
+import ./asking
 
 with scenarios
 
 const thorough: Inspection = Inspection { found: [1, 2], is_in_person: true }
 
 const too_early = "You can mark it as handed over from 2027-06-12, once you've landed."
-
-pub fn accepting(carrier: TestClient, id: Str) -> ExportCall<()> {
-  Server.carrying.accept(seen_by(carrier, id), thorough)
-}
-
-pub fn place(sender: TestClient, id: Str, carrier: (TestClient, Text)) {
-  sender.send(Server.asking.ask(id, carrier.1))
-  carrier.0.send(accepting(carrier.0, id))
-}
-
-pub fn room_to(carrier: TestClient, airport: Airport) -> Kilos? {
-  (try carrier.send(Server.trips.my_bag())).stops.first_where(stop => stop.airport == airport)?.room
-}
 
 pub data Placed { siti: TestClient, budi: TestClient, budi_id: Text, id: Text }
 
@@ -47,7 +33,7 @@ test "accepting takes the sender's request, and a whole inspection in person" {
     (siti, (budi, budi_id)) = (pilgrim("Siti"), traveler("Budi", to_makassar(15)))
     id = post_gifts(siti, "Dates", 3, :upg)
     budi.send(Server.asking.offer(id))
-    expect budi.send(accepting(budi, id)) fails e and e.message.contains("isn't asking you")
+    expect accept(budi, id) fails e and e.message.contains("isn't asking you")
 
     siti.send(Server.asking.ask(id, budi_id))
     hasty =
@@ -56,7 +42,7 @@ test "accepting takes the sender's request, and a whole inspection in person" {
       and e.message.contains("tick every item")
     expect room_to(budi, :upg) == 5
 
-    budi.send(accepting(budi, id))
+    accept(budi, id)
     expect shown_to(siti, id).carrier == "Budi" and room_to(budi, :upg) == 2
   })
 }
@@ -171,7 +157,7 @@ test "only its sender, its carrier or a leader can cancel an acceptance" {
 
     [copy siti, copy budi, invited("Hasan", :leader).0][each(0..3)].send(releasing)
     expect shown_to(siti, id).stage is :unplaced and room_to(budi, :upg) == 5
-    expect budi.send(accepting(budi, id)) fails e and e.kind is :forbidden
+    expect accept(budi, id) fails e and e.kind is :forbidden
   })
 }
 
@@ -185,7 +171,7 @@ test "a parcel that's in the air can't be repacked, and one that's handed over c
     siti.send(Server.asking.ask(another, budi_id))
 
     wait_until(10, "14:00")
-    expect budi.send(accepting(budi, another)) fails e and e.message.contains("already set off")
+    expect accept(budi, another) fails e and e.message.contains("already set off")
     expect edit_parcel(siti, id, it => it.goods.weight = 1) fails e
       and e.message.contains("on its way")
     edit_parcel(siti, id, it => it.pickup.name = "Pak Umar")
@@ -206,10 +192,10 @@ test "a pilgrim who is delayed moves their departure, and can accept parcels aga
     siti.send(Server.asking.ask(another, budi_id))
     wait_until(10, "14:00")
     expect shown_to(siti, id).stage is :on_its_way
-    expect budi.send(accepting(budi, another)) fails e and e.message.contains("already set off")
+    expect accept(budi, another) fails e and e.message.contains("already set off")
 
     set_trip(budi, Trip { ..to_makassar(15), leaves_on: june(11) })
-    budi.send(accepting(budi, another))
+    accept(budi, another)
     expect shown_to(siti, another).carrier == "Budi" and room_to(budi, :upg) == 1
 
     // The first parcel is still his, and waits for the new departure and the landing day.

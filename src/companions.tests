@@ -3,8 +3,7 @@ import test_tabs { css }
 import server/scenarios
 import ./account
 import ./main { play }
-import ./parcels { post_gifts }
-import ./people { pilgrim }
+import ./scene_helpers { pilgrim, post_gifts }
 
 test "a sender's room and WhatsApp number are shown with their parcel" with scenarios, test_tabs {
   play(() => {

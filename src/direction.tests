@@ -6,19 +6,17 @@ import server/scenarios
 import ../share/contact { Contact }
 import ../share/goods { Goods, Item }
 import ../share/trip { Trip }
-import ./alerts { news_at }
 import ./books { Trio, new_trio }
-import ./carrying { Inspection, place }
-import ./journey { cancel }
+import ./carrying { Inspection }
 import ./main { play }
 import ./parcel { Pickup }
-import ./parcels { Details, edit_parcel, seen_by }
+import ./parcels { Details }
 import ./samples { to_jakarta }
-import ./splitting { splitting_off }
-import ./trips { set_trip }
 import ./account
 import ./asking
 import ./planning
+import ./scene_helpers { cancel, edit_parcel, news_at, place, seen_by, set_trip, splitting_off }
+import ./trips
 
 with scenarios, test_tabs
 

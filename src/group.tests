@@ -2,13 +2,10 @@
 import calls { Edit }
 import server/scenarios { TestClient }
 import ../share/contact { Contact }
-import ./asking { traveler }
-import ./carrying { place }
-import ./parcels { post_gifts }
-import ./people { invited, pilgrim }
 import ./samples { flight, to_makassar, trip_by }
-import ./trips { set_trip }
 import ./account
+import ./scene_helpers { invited, pilgrim, place, post_gifts, set_trip, traveler }
+import ./asking
 
 pub data Group { hasan: TestClient, siti: TestClient, budi: TestClient, dewi: TestClient }
 

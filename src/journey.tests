@@ -3,14 +3,15 @@ import calls { ExportCall }
 import test_tabs { css }
 import server/scenarios { TestClient, wait }
 import ../share/trip { Flight, Trip }
-import ./alerts { reasons }
-import ./asking { traveler }
-import ./carrying { place, room_to }
 import ./main { play, wait_until }
-import ./parcels { post_gifts, seen_by, shown_to }
-import ./people { invited, pilgrim }
 import ./samples { gifts, hour, june, to_makassar }
-import ./trips { set_trip }
+import ./scene_helpers {
+  cancel, hand_over, invited, pilgrim, place, post_gifts, reasons, room_to, seen_by, set_trip,
+  shown_to, traveler,
+}
+import ./asking
+import ./parcels
+import ./carrying
 
 with scenarios
 
@@ -34,12 +35,6 @@ pub fn journey(entered: Trip = to_makassar(13, 20)) -> Journey {
   hasan = invited("Hasan", :leader).0
   Journey { budi: budi.0, budi_id: budi.1, siti, dewi, hasan, dates, mats }
 }
-
-pub fn hand_over(user: TestClient, id: Str) {
-  user.send(Server.carrying.hand_over(seen_by(user, id)))
-}
-
-pub fn cancel(user: TestClient, id: Str) { user.send(Server.carrying.release(seen_by(user, id))) }
 
 // ## Handing over
 

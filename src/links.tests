@@ -6,10 +6,9 @@ import ../share/contact { Contact }
 import ./carrying { Placed, placed }
 import ./group { Group, sample_group }
 import ./main { play }
-import ./parcels { edit_parcel }
-import ./people { pilgrim }
 import ./account
 import ./overview
+import ./scene_helpers { edit_parcel, pilgrim }
 
 with scenarios, test_tabs
 

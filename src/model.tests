@@ -7,21 +7,20 @@ import ../share/airports { Airport }
 import ../share/division { Count }
 import ../share/kilos { Kilos }
 import ../share/trip { Trip }
-import ./account { signed_in }
-import ./carrying { accepting }
 import ./main { play }
 import ./parcel { Answer, Reason, Stage }
-import ./parcels { edit_parcel, post_gifts, seen_by }
-import ./people { invited }
 import ./samples { june, to_jakarta, to_makassar }
-import ./splitting { splitting_off }
-import ./trips { set_trip }
 import ./alerts { Alert }
 import ./asking
 import ./overview
 import ./planned
 import ./planning
 import ./reschedules
+import ./scene_helpers {
+  accept, cancel, edit_parcel, invited, post_gifts, seen_by, set_trip, signed_in, splitting_off,
+}
+import ./parcels
+import ./carrying
 
 with scenarios
 
@@ -402,7 +401,7 @@ fn Crowd.send(self, step: Step, gift: Gift, itinerary: Itinerary) -> Text {
     :stop_asking => actor.send(Server.asking.stop_asking(id, other_id))
     :offer => actor.send(Server.asking.offer(id))
     :decline => actor.send(Server.asking.decline(id))
-    :accept => actor.send(accepting(actor, id))
+    :accept => accept(actor, id)
     :release => actor.send(Server.carrying.release(seen_by(actor, id)))
     :hand_over => actor.send(Server.carrying.hand_over(seen_by(actor, id)))
     :reroute => set_trip(actor, itinerary.trip())

@@ -1,16 +1,15 @@
 import test_tabs { BrowserTab, css }
 import server/scenarios { TestClient, anonymous, wait }
-import ./account { joined, signed_in }
 import ./asking
-import ./carrying { place }
 import ./group { Group, sample_group }
 import ./main { play }
-import ./parcels { edit_parcel, post_gifts, shown_to }
-import ./people { id_of, pilgrim }
 import ./planning { first_plan, new_party, planned_party }
 import ./samples { to_makassar }
-import ./trips { set_trip }
 import ./board
+import ./scene_helpers {
+  edit_parcel, id_of, joined, pilgrim, place, post_gifts, set_trip, shown_to, signed_in,
+}
+import ./people
 
 with scenarios
 
@@ -76,7 +75,7 @@ test "a parcel doesn't count on a companion who said no, ran out of room or was 
 test "a no outlasts a new title or pickup, but not a new weight" {
   play(() => {
     (nur, (agus, _), leader) =
-      (pilgrim("Nur"), asking.traveler("Agus", to_makassar(10)), signed_in("admin"))
+      (pilgrim("Nur"), scene_helpers.traveler("Agus", to_makassar(10)), signed_in("admin"))
     id = post_gifts(nur, "Dates", 9, :cgk)
     agus.send(Server.asking.decline(id))
     edit_parcel(nur, id, it => {
@@ -92,8 +91,8 @@ test "a no outlasts a new title or pickup, but not a new weight" {
 
 test "a new weight, contents or destination clears an offer, and leaves a request" {
   play(() => {
-    (nur, (agus, _)) = (pilgrim("Nur"), asking.traveler("Agus", to_makassar(10)))
-    (budi, budi_id) = asking.traveler("Budi", to_makassar(10))
+    (nur, (agus, _)) = (pilgrim("Nur"), scene_helpers.traveler("Agus", to_makassar(10)))
+    (budi, budi_id) = scene_helpers.traveler("Budi", to_makassar(10))
     (id, other_id) = (post_gifts(nur, "Dates", 9, :cgk), post_gifts(nur, "Mats", 9, :cgk))
     for offered in [id, other_id] { agus.send(Server.asking.offer(offered)) }
     nur.send(Server.asking.ask(id, budi_id))

@@ -1,34 +1,11 @@
 import test_tabs { BrowserTab, css }
 import server/scenarios { TestClient, stored_rows, wait }
-import ../share/airports { Airport }
-import ../share/kilos { ParcelKilos }
 import ./carrying { Placed, placed }
 import ./main { play }
-import ./people { pilgrim }
 import ./samples { gifts }
+import ./scene_helpers { edit_parcel, pilgrim, post_gifts, seen_by, shown_to }
 
 with scenarios
-
-// Returns the new parcel's id.
-pub fn post_gifts(sender: TestClient, title: Title, weight: ParcelKilos, to: Airport) -> Text {
-  pickup = Pickup { name: "Ibu Ani", phone: "0812 555 0101" }
-  sender.send(Server.parcels.post(Details { title, goods: gifts(weight, to), pickup }))
-}
-
-pub fn shown_to(reader: TestClient, id: Str) -> Posting {
-  reader.send(Server.parcels.one(id)).posting
-}
-
-pub fn seen_by(reader: TestClient, id: Str) -> Seen<Version> {
-  Seen.of(Version { id, revision: shown_to(reader, id).revision })
-}
-
-pub fn edit_parcel(sender: TestClient, id: Str, make_edit: fn(edit Details)) {
-  was = sender.send(Server.parcels.details(id))
-  var edited = copy was
-  make_edit(edit edited)
-  _ = sender.send(Server.parcels.update(id, Edit.of(was, edited)))
-}
 
 test "a companion sees a parcel's contents, but not who meets it, and can't change it" {
   play(() => {

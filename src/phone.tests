@@ -2,11 +2,9 @@
 import test_tabs { css }
 import server/scenarios
 import ./books { Trio, new_trio }
-import ./carrying { place }
-import ./journey { cancel }
 import ./main { play }
-import ./parcels { edit_parcel }
 import ./planning { planned_party }
+import ./scene_helpers { cancel, edit_parcel, place }
 
 with scenarios, test_tabs
 

@@ -3,16 +3,17 @@ import tasks
 import server/scenarios { kill, start }
 import ../share/airports { Airport }
 import ../share/trip { Trip }
-import ./carrying { accepting, place, room_to }
 import ./main { play, wait_until }
-import ./parcels { edit_parcel, post_gifts, seen_by }
 import ./planning { Party, first_plan, new_party, planned_party }
 import ./samples { hour, to_jakarta, to_makassar }
-import ./trips { set_trip }
 import ./alerts
 import ./asking
 import ./people
 import ./reschedules
+import ./scene_helpers { accepting, edit_parcel, place, post_gifts, room_to, seen_by, set_trip }
+import ./trips
+import ./parcels
+import ./carrying
 
 with scenarios
 

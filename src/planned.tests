@@ -1,12 +1,12 @@
 import test_tabs { css }
 import server/scenarios { TestClient, wait }
 import ../share/trip { Trip }
-import ./carrying { accepting, place }
 import ./main { play, wait_until }
 import ./planning { planned_party }
 import ./samples { hour, to_makassar }
-import ./trips { set_trip }
 import ./asking
+import ./scene_helpers { accept, place, set_trip }
+import ./trips
 
 with scenarios
 
@@ -37,8 +37,7 @@ test "planned parcels are apart from those that are carried, and each takes a no
 test "case 3: senders ask from their first screens" with test_tabs {
   play(() => {
     party = planned_party()
-    expect party.budi.send(accepting(party.budi, party.carpet)) fails e
-      and e.message.contains("isn't asking you")
+    expect accept(party.budi, party.carpet) fails e and e.message.contains("isn't asking you")
     expect party.budi.send(Server.parcels.one(party.carpet)).pickup is none
 
     (siti, nur) = (party.siti.open_tab("/"), party.nur.open_tab("/"))
@@ -77,7 +76,7 @@ test "case 3: once asked, the planned carriers can accept in any order" {
 
     while not left.is_empty() {
       (carrier, id) = left.remove(each(0..left.size))
-      carrier.send(accepting(carrier, id))
+      accept(carrier, id)
       expect party.plan().split(',').list().count(it => it != "") == left.size
     }
 

@@ -1,14 +1,14 @@
 // The numbered cases are those of the ticket that asked for the plan.
 import server/scenarios { TestClient, wait }
 import ../share/trip { Flight, Trip }
-import ./asking { traveler }
-import ./carrying { place, room_to }
 import ./main { play, wait_until }
-import ./parcels { edit_parcel, post_gifts, seen_by }
-import ./people { id_of, invited, pilgrim }
 import ./samples { hour, to_jakarta, to_makassar }
-import ./trips { set_trip }
 import ./overview
+import ./scene_helpers {
+  edit_parcel, id_of, invited, pilgrim, place, post_gifts, room_to, seen_by, set_trip, traveler,
+}
+import ./asking
+import ./people
 
 with scenarios
 

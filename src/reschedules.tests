@@ -3,22 +3,15 @@ import tasks
 import test_tabs { css }
 import server/scenarios { TestClient, kill, start }
 import ../share/trip { Flight }
-import ./alerts { news_at }
-import ./carrying { place }
-import ./journey { Journey, cancel, hand_over, journey }
+import ./journey { Journey, journey }
 import ./main { play, wait_until }
-import ./parcels { edit_parcel, shown_to }
 import ./samples { hour, june, to_makassar }
-import ./trips { set_trip }
 import ./people
+import ./scene_helpers {
+  cancel, change_trip, edit_parcel, hand_over, news_at, place, set_trip, shown_to,
+}
 
 with scenarios
-
-fn change_trip(owner: TestClient, make_edit: fn(edit Trip)) {
-  var entered = owner.send(Server.trips.mine()) else never
-  make_edit(edit entered)
-  set_trip(owner, entered)
-}
 
 test "a sender is told of a new departure, or of a new landing for their own parcel"
     with test_tabs {

@@ -6,17 +6,18 @@ import server/scenarios { TestClient, kill, start, stored_rows, wait }
 import ../share/division { Count }
 import ../share/goods { Item }
 import ../share/kilos { Kilos }
-import ./alerts { reasons }
-import ./asking { traveler }
-import ./carrying { Inspection, place, room_to }
-import ./journey { Journey, hand_over, journey }
+import ./journey { Journey, journey }
 import ./main { play, wait_until }
 import ./parcel { Pickup }
-import ./parcels { Details, edit_parcel, post_gifts, seen_by, shown_to }
-import ./people { invited, pilgrim }
+import ./parcels { Details }
 import ./planning { planned_party }
 import ./overview
 import ./samples { to_jakarta }
+import ./scene_helpers {
+  accept, accepting, edit_parcel, hand_over, invited, pilgrim, place, post_gifts, reasons, room_to,
+  seen_by, shown_to, splitting_off, traveler,
+}
+import ./asking
 
 with scenarios
 
@@ -59,18 +60,6 @@ fn new_family() -> Family {
   }
 }
 
-// The call from a form that's opened now.
-pub fn splitting_off(
-  sender: TestClient,
-  id: Str,
-  title: Title,
-  weight: Kilos,
-  counts: [Count],
-) -> ExportCall<Text> {
-  seen = Seen.of(shown_to(sender, id).goods)
-  Server.splitting.split(id, seen, Split { title, portion: Portion { weight, counts } })
-}
-
 fn Family.the_split(self) -> ExportCall<Text> {
   splitting_off(@siti, @gifts, "Kitchen", 4, [2, 0, 1])
 }
@@ -84,14 +73,6 @@ fn parcels_of(sender: TestClient) -> List<Text> {
 }
 
 fn pickup_of(reader: TestClient, id: Str) -> Pickup? { reader.send(Server.parcels.one(id)).pickup }
-
-fn accept(carrier: TestClient, id: Str) {
-  found = shown_to(carrier, id).goods.contents.map(item => item.id)
-  carrier.send(Server.carrying.accept(seen_by(carrier, id), Inspection {
-    found,
-    is_in_person: true,
-  }))
-}
 
 test "case 1: a parcel that fits no bag goes home in two" {
   play(() => {
@@ -281,7 +262,7 @@ test "an inspection from before a split doesn't count" {
     Family { siti, agus, .. } = new_family()
     id = post_gifts(siti, "Dates", 5, :cgk)
     siti.send(Server.asking.ask(id, agus.1))
-    late = carrying.accepting(agus.0, id)
+    late = accepting(agus.0, id)
     _ = siti.send(splitting_off(siti, id, "Mat", 1, [0, 1]))
     expect agus.0.send(late) fails e and e.code == "changed_elsewhere"
   })

@@ -3,14 +3,10 @@ import time
 import server/scenarios { TestClient, wait }
 import ./books { new_trio }
 import ./main { play }
-import ./people { pilgrim }
 import ./samples { flight, hour, june, to_makassar, trip_by }
+import ./scene_helpers { pilgrim, set_trip }
 
 with scenarios
-
-pub fn set_trip(owner: TestClient, entered: Trip) {
-  _ = owner.send(Server.trips.save(Edit.of(owner.send(Server.trips.mine()), some(entered))))
-}
 
 test "each pilgrim has a trip of their own" {
   play(() => {

@@ -4,9 +4,10 @@ import test_tabs { BrowserTab, css, open_blank_tab }
 import server/scenarios
 import ./books { Trio, new_trio }
 import ./main { play }
-import ./parcels { edit_parcel, seen_by, shown_to }
 import ./samples { to_jakarta }
-import ./trips { set_trip }
+import ./scene_helpers { edit_parcel, seen_by, set_trip, shown_to }
+import ./trips
+import ./parcels
 
 with scenarios, test_tabs
 
