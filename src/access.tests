@@ -2,7 +2,7 @@ import calls { Edit }
 import time
 import server/access_test { Customer }
 import server/request_search
-import server/scenarios { TestClient, anonymous, wait }
+import server/scenarios { anonymous, wait }
 import server/two_worlds
 import ../share/trip { Trip }
 import ./carrying { Placed, placed }
@@ -12,11 +12,11 @@ import ./parcels { Details }
 import ./samples { june, to_makassar }
 import ./planning
 import ./reschedules
-import ./scene_helpers {
-  invited, joined, place, post_gifts, seen_by, set_trip, signed_in, splitting_off, traveler,
-}
 import ./people
 import ./asking
+import ./scene_helpers {
+  Member, invited, joined, place, post_gifts, seen_by, set_trip, signed_in, splitting_off, traveler,
+}
 
 // This fails if a user can see or change what's another's, or use what's only for leaders. It finds
 // each export by itself. What the group is meant to share is listed here.
@@ -41,10 +41,10 @@ test "each route keeps users apart" with scenarios {
 test "only leaders can tell what a member's email address is" with scenarios {
   set_time_limit(5m)
   two_worlds.run(play, worlds => {
-    (admin, (bo, _)) = (signed_in("admin"), invited("bo"))
+    (admin, bo) = (signed_in("admin"), invited("bo"))
     _ = worlds.secretly_either(
-      owner: admin,
-      outsiders: [bo, anonymous()],
+      owner: admin.client,
+      outsiders: [bo.client, anonymous()],
       () => admin.post_call(Server.people.invite("Ann", "ann@example.com", :pilgrim)),
       () => admin.post_call(Server.people.invite("Ann", "amy@example.com", :pilgrim)),
     )
@@ -59,8 +59,8 @@ test "nobody else can tell who meets a parcel, even a leader or its last carrier
     was = siti.send(Server.parcels.details(id))
     (one, other) = (Pickup { name: "Umar", phone: "0811" }, Pickup { name: "Yusuf", phone: "0822" })
     _ = worlds.secretly_either(
-      owner: siti,
-      outsiders: [budi, invited("Hasan", :leader).0],
+      owner: siti.client,
+      outsiders: [budi.client, invited("Hasan", :leader).client],
       () => siti.post_call(Server.parcels.update(id, Edit.of(was, Details { ..was, pickup: one }))),
       () => siti.post_call(Server.parcels.update(id, Edit.of(was, Details {
         ..was,
@@ -73,16 +73,16 @@ test "nobody else can tell who meets a parcel, even a leader or its last carrier
 test "no other companion or sender can tell who a parcel's planned carrier is" with scenarios {
   set_time_limit(5m)
   two_worlds.run(play, worlds => {
-    ((hasan, _), (siti, _), (nur, _)) = (invited("Hasan", :leader), invited("Siti"), invited("Nur"))
+    (hasan, siti, nur) = (invited("Hasan", :leader), invited("Siti"), invited("Nur"))
     [budi, dewi, agus] =
       ["Budi", "Dewi", "Agus"].map(it => traveler(it, to_makassar(10))) else never
     seen = seen_by(siti, post_gifts(siti, "Dates", 3, :upg))
     _ = post_gifts(nur, "Mats", 2, :upg)
     _ = worlds.secretly_either(
-      owner: siti,
-      outsiders: [agus.0, nur],
-      () => hasan.post_call(Server.planning.choose(seen, budi.1)),
-      () => hasan.post_call(Server.planning.choose(seen, dewi.1)),
+      owner: siti.client,
+      outsiders: [agus.client, nur.client],
+      () => hasan.post_call(Server.planning.choose(seen, budi.id)),
+      () => hasan.post_call(Server.planning.choose(seen, dewi.id)),
     )
   })
 }
@@ -115,75 +115,74 @@ fn leaving_in(days: Int, take entered: Trip) -> Trip {
 // This is called for each of two users, on one server. If the test can't make an export work, it
 // prints a line to add here, and a release waits for that.
 fn set_up_users(name: Str) -> Customer {
-  (user, signed_out, admin) = (invited(name).0, joined("old-{name}"), signed_in("admin"))
-  expect signed_out.post("/_calls/sign_out", "").status() == 204
-  ((clerk, _), (leaver, leaver_id)) =
-    (invited("clerk-{name}", :leader), invited("left-{name}", :leader))
+  (user, signed_out, admin) = (invited(name), joined("old-{name}"), signed_in("admin"))
+  expect signed_out.client.post("/_calls/sign_out", "").status() == 204
+  (clerk, leaver) = (invited("clerk-{name}", :leader), invited("left-{name}", :leader))
   newcomer = joined("new-{name}")
   var own_trip = leaving_in(3, to_makassar(10))
   own_trip.flights[0].number = name
   set_trip(user, own_trip)
   carrier = traveler("carrier-{name}", leaving_in(3, to_makassar(5)))
   asked = pass_parcels(name, user, carrier)
-  plan_parcel(clerk, asked, carrier.1)
+  plan_parcel(clerk, asked, carrier)
   split_parcel(name, user, carrier)
   courier = deliver_parcel(name, user)
   Customer {
-    people: [user, carrier.0, courier],
-    staff: [copy admin, copy clerk],  // They may see every user's data.
+    people: [user.client, carrier.client, courier.client],
+    staff: [admin.client, clerk.client],  // They may see every user's data.
     staff_only: ["/_calls/people/*", "/_calls/overview/*", "/_calls/planning/*"],
     refused: [
-      (signed_out, "/_calls/account/my_name"),
-      (clerk, only_for_admins),
-      (newcomer, only_for_the_group),
+      (signed_out.client, "/_calls/account/my_name"),
+      (clerk.client, only_for_admins),
+      (newcomer.client, only_for_the_group),
     ],
-    leavers: [(leaver, admin.new_call(Server.people.set_disabled(leaver_id, true)))],
+    leavers: [(leaver.client, admin.client.new_call(Server.people.set_disabled(leaver.id, true)))],
   }
 }
 
 // Uses each route that needs two people. It leaves a parcel accepted, with an alert about new
 // dates, and another asked for, whose id it returns.
-fn pass_parcels(name: Str, sender: TestClient, carrier: (TestClient, Text)) -> Text {
+fn pass_parcels(name: Str, sender: Member, carrier: Member) -> Text {
   [returned, kept, asked] =
     ["dates", "mats", "caps"].map(it => post_gifts(sender, "{name}'s {it}", 1, :upg)) else never
-  carrier.0.send(Server.asking.offer(asked))
-  sender.send(Server.asking.ask(asked, carrier.1))
+  carrier.send(Server.asking.offer(asked))
+  sender.send(Server.asking.ask(asked, carrier.id))
   place(sender, kept, carrier)
   place(sender, returned, carrier)
-  carrier.0.send(Server.carrying.release(seen_by(sender, returned)))
+  carrier.send(Server.carrying.release(seen_by(sender, returned)))
   sender.send(Server.parcels.withdraw(seen_by(sender, returned)))
-  set_trip(carrier.0, leaving_in(2, to_makassar(5)))
+  set_trip(carrier, leaving_in(2, to_makassar(5)))
   sender.send(Server.reschedules.dismiss(kept, sender.send(Server.reschedules.mine())[0].number))
-  set_trip(carrier.0, leaving_in(3, to_makassar(5)))
+  set_trip(carrier, leaving_in(3, to_makassar(5)))
   asked
 }
 
 // Uses each route that changes the plan, and leaves this parcel in it.
-fn plan_parcel(leader: TestClient, id: Str, carrier_id: Str) {
+fn plan_parcel(leader: Member, id: Str, carrier: Member) {
   leader.send(Server.planning.clear())
   leader.send(Server.planning.fill())
   leader.send(Server.planning.take_out(id))
-  leader.send(Server.planning.choose(seen_by(leader, id), carrier_id))
+  leader.send(Server.planning.choose(seen_by(leader, id), carrier.id))
 }
 
 // Both parts are placed, or the next user's leader would plan them, and so show them, to that user.
-fn split_parcel(name: Str, sender: TestClient, carrier: (TestClient, Text)) {
+fn split_parcel(name: Str, sender: Member, carrier: Member) {
   kept = post_gifts(sender, "{name}'s shawls", 2, :upg)
   moved = sender.send(splitting_off(sender, kept, "{name}'s scarves", 1, [1, 0]))
   for id in [kept, moved] { place(sender, id, carrier) }
 }
 
 // Returns its carrier.
-fn deliver_parcel(name: Str, sender: TestClient) -> TestClient {
+fn deliver_parcel(name: Str, sender: Member) -> Member {
   courier = invited("courier-{name}")
   soon_in_saudi = time.time_of_day(Clock.now() + 3h + 5s)
   var today = Trip { ..leaving_in(0, to_makassar(5)), leaves_at: soon_in_saudi }
   for edit flight in today.flights { flight.lands_on = today.leaves_on }
 
-  set_trip(courier.0, today)
+  set_trip(courier, today)
   id = post_gifts(sender, "{name}'s beads", 1, :upg)
   place(sender, id, courier)
   wait(5s)
-  courier.0.send(Server.carrying.hand_over(seen_by(sender, id)))
-  courier.0
+  courier.send(Server.carrying.hand_over(seen_by(sender, id)))
+  courier
 }

@@ -3,13 +3,13 @@ import server/scenarios
 import ../share/airports { Airport }
 import ./carrying { Placed, placed }
 import ./main { play }
-import ./scene_helpers { pilgrim, shown_to }
+import ./scene_helpers { invited, shown_to }
 
 with scenarios, test_tabs
 
 test "Enter picks the airport whose code was typed" {
   play(() => {
-    tab = pilgrim("Siti").open_tab("/trip")
+    tab = invited("Siti").open_tab("/trip")
     tab.type("Lands at", "KUL")
     tab.press("enter")
     expect tab.value("Lands at") == "Kuala Lumpur (KUL)"
@@ -33,7 +33,7 @@ test "Enter keeps a destination that was only tapped" {
 test "each airport is picked by its code or its city, as a phone might type it" {
   set_time_limit(5m)
   play(() => {
-    tab = pilgrim("Siti").open_tab("/trip")
+    tab = invited("Siti").open_tab("/trip")
     var mistaken = List<Text>()
     for airport in Airport.all {
       for typed in ["{airport.code.lower_ascii()} ", Text(airport.city)] {
@@ -50,7 +50,7 @@ test "each airport is picked by its code or its city, as a phone might type it" 
 test "Enter picks nothing in any airport field, until something is typed" {
   play(() => {
     (path, label) = each(("/trip", "Leaving from"), ("/trip", "Lands at"), ("/post", "Going to"))
-    tab = pilgrim("Siti").open_tab(path)
+    tab = invited("Siti").open_tab(path)
     if each(false, true) {
       tab.type(label, "ta")
       tab.press("enter")

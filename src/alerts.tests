@@ -1,15 +1,15 @@
 import calls { Edit }
 import test_tabs { css }
-import server/scenarios { TestClient }
+import server/scenarios
 import ./books { Trio, new_trio }
 import ./carrying { placed, Placed }
 import ./main { play }
 import ./account
+import ./parcels
+import ./people
 import ./scene_helpers {
   accept, cancel, edit_parcel, invited, news_at, place, reasons, seen_by, splitting_off,
 }
-import ./parcels
-import ./people
 
 with scenarios
 
@@ -36,7 +36,7 @@ test "the alert is also on the screen where a parcel is accepted" with test_tabs
 test "both are told when a leader cancels an acceptance" {
   play(() => {
     Placed { siti, budi, id, .. } = placed()
-    invited("Hasan", :leader).0.send(Server.carrying.release(seen_by(siti, id)))
+    invited("Hasan", :leader).send(Server.carrying.release(seen_by(siti, id)))
     expect reasons(siti) == [:given_back] and reasons(budi) == [:taken_back]
   })
 }
@@ -60,9 +60,9 @@ test "accepting again clears the alert, and a late dismissal doesn't clear the n
 test "an alert tells two parcels with one title apart, and names a carrier's sender"
     with test_tabs {
   play(() => {
-    Trio { hasan, siti, budi, budi_id, books, .. } = new_trio()
+    Trio { hasan, siti, budi, books, .. } = new_trio()
     lighter = siti.send(splitting_off(siti, books, "Books", 1, [2]))
-    for id in [copy books, copy lighter] { place(siti, id, (copy budi, copy budi_id)) }
+    for id in [copy books, copy lighter] { place(siti, id, budi) }
     cancel(siti, lighter)
     siti.send(Server.parcels.withdraw(seen_by(siti, lighter)))
     advice = "Take it out of your bag, and return it to its sender."
@@ -92,8 +92,8 @@ test "an alert tells two parcels with one title apart, and names a carrier's sen
 test "an alert keeps the goods that were accepted and their sender, whatever comes later"
     with test_tabs {
   play(() => {
-    Trio { hasan, siti, siti_id, budi, budi_id, books } = new_trio()
-    place(siti, books, (copy budi, budi_id))
+    Trio { hasan, siti, budi, books } = new_trio()
+    place(siti, books, budi)
     _ = siti.send(splitting_off(siti, books, "Books", 1, [2]))
     as_accepted = "When it was accepted, it weighed 4 kg and held 8 × books. Its sender is Siti."
     expect news_at(budi, "/").last() == as_accepted
@@ -102,7 +102,7 @@ test "an alert keeps the goods that were accepted and their sender, whatever com
     expect news_at(budi, "/").last() == as_accepted
     _ = siti.send(Server.account.rename(Edit.of("Siti", "Aminah")))
     expect news_at(budi, "/").last() == as_accepted
-    hasan.send(Server.people.set_disabled(siti_id, true))
+    hasan.send(Server.people.set_disabled(siti.id, true))
     expect news_at(budi, "/").last() == as_accepted
   })
 }

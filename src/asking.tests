@@ -1,6 +1,6 @@
 import tasks
 import test_tabs { css }
-import server/scenarios { TestClient, wait }
+import server/scenarios { wait }
 import ../share/trip { Trip }
 import ./books { Trio, new_trio }
 import ./main { play, wait_until }
@@ -8,21 +8,21 @@ import ./planning { planned_party }
 import ./samples { flight, june, to_jakarta, to_makassar, trip_by }
 import ./overview
 import ./planned
+import ./people
 import ./scene_helpers {
-  accept, cancel, edit_parcel, invited, pilgrim, post_gifts, seen_by, set_trip, shown_to, signed_in,
+  Member, accept, cancel, edit_parcel, invited, post_gifts, seen_by, set_trip, shown_to, signed_in,
   traveler,
 }
-import ./people
 
 with scenarios
 
-fn names_for(sender: TestClient, id: Str) -> List<Text> {
+fn names_for(sender: Member, id: Str) -> List<Text> {
   sender.send(Server.asking.candidates(id)).map(it => it.companion.name)
 }
 
 test "only companions with room, who will have their bag at that airport, are found or can be asked" {
   play(() => {
-    (siti, siti_id) = traveler("Siti", to_makassar(5))
+    siti = traveler("Siti", to_makassar(5))
     id = post_gifts(siti, "Dates", 3, :upg)
     _ = traveler("Roomy", to_makassar(10))
     _ = traveler("Exact", to_makassar(17))
@@ -33,12 +33,12 @@ test "only companions with room, who will have their bag at that airport, are fo
       traveler("Elsewhere", trip_by(10, [flight(:sub, 30)])),
       traveler("Unwilling", Trip { ..to_makassar(10), is_offering: false }),
       invited("Tripless"),
-      (copy siti, siti_id),
+      siti,
     ]
 
     expect names_for(siti, id) == ["Exact", "Roomy"]
-    for (companion, companion_id) in unfit {
-      expect siti.send(Server.asking.ask(id, companion_id)) fails e and e.kind is :invalid
+    for companion in unfit {
+      expect siti.send(Server.asking.ask(id, companion.id)) fails e and e.kind is :invalid
       expect companion.send(Server.asking.offer(id)) fails e and e.kind is :invalid | :forbidden
     }
   })
@@ -46,15 +46,15 @@ test "only companions with room, who will have their bag at that airport, are fo
 
 test "a companion isn't found once they've left, or while they're disabled" {
   play(() => {
-    (siti, admin) = (pilgrim("Siti"), signed_in("admin"))
+    (siti, admin) = (invited("Siti"), signed_in("admin"))
     id = post_gifts(siti, "Dates", 3, :upg)
     _ = traveler("Today", Trip { ..to_makassar(11), leaves_on: june(9) })
-    (_, budi_id) = traveler("Budi", to_makassar(10))
-    admin.send(Server.people.set_disabled(budi_id, true))
+    budi = traveler("Budi", to_makassar(10))
+    admin.send(Server.people.set_disabled(budi.id, true))
     expect names_for(siti, id) == ["Today"]
-    expect siti.send(Server.asking.ask(id, budi_id)) fails e and e.kind is :invalid
+    expect siti.send(Server.asking.ask(id, budi.id)) fails e and e.kind is :invalid
 
-    admin.send(Server.people.set_disabled(budi_id, false))
+    admin.send(Server.people.set_disabled(budi.id, false))
     wait_until(9, "14:00")
     expect names_for(siti, id) == ["Budi"]
   })
@@ -62,11 +62,11 @@ test "a companion isn't found once they've left, or while they're disabled" {
 
 test "nobody can ask for another sender, and a late offer doesn't undo a request" {
   play(() => {
-    (siti, (budi, budi_id)) = (pilgrim("Siti"), traveler("Budi", to_makassar(10)))
+    (siti, budi) = (invited("Siti"), traveler("Budi", to_makassar(10)))
     id = post_gifts(siti, "Dates", 3, :upg)
-    expect budi.send(Server.asking.ask(id, budi_id)) fails e and e.kind is :forbidden
-    siti.send(Server.asking.ask(id, budi_id))
-    expect budi.send(Server.asking.stop_asking(id, budi_id)) fails e and e.kind is :forbidden
+    expect budi.send(Server.asking.ask(id, budi.id)) fails e and e.kind is :forbidden
+    siti.send(Server.asking.ask(id, budi.id))
+    expect budi.send(Server.asking.stop_asking(id, budi.id)) fails e and e.kind is :forbidden
     budi.send(Server.asking.offer(id))
     expect budi.send(Server.asking.myself(id)).is_asked
     expect names_for(budi, id).is_empty()
@@ -75,10 +75,10 @@ test "nobody can ask for another sender, and a late offer doesn't undo a request
 
 test "a sender sees each companion's room, and their answer" with test_tabs {
   play(() => {
-    siti = pilgrim("Siti")
+    siti = invited("Siti")
     address = "/parcels/{post_gifts(siti, "Dates", 3, :upg)}"
-    budi = traveler("Budi", to_makassar(10)).0.open_tab(address)
-    (dewi, _) = traveler("Dewi", to_makassar(16.5))
+    budi = traveler("Budi", to_makassar(10)).open_tab(address)
+    dewi = traveler("Dewi", to_makassar(16.5))
     expect budi.is_visible("It fits on every flight that it would ride, with 7 kg to spare.")
     budi.click("Offer to carry it")
 
@@ -102,7 +102,7 @@ test "a sender sees each companion's room, and their answer" with test_tabs {
 test "a long list of matches shows six, and then the rest" with test_tabs {
   play(() => {
     for number in 1..=8 { _ = traveler("Pilgrim{number}", to_makassar(10)) }
-    siti = pilgrim("Siti")
+    siti = invited("Siti")
     tab = siti.open_tab("/parcels/{post_gifts(siti, "Dates", 3, :upg)}")
     expect tab.count(css(".candidates li")) == 6
     tab.click("Show 2 more")
@@ -112,8 +112,8 @@ test "a long list of matches shows six, and then the rest" with test_tabs {
 
 test "a parcel names its sender apart from its city, and a no looks like a button" with test_tabs {
   play(() => {
-    (siti, (budi, budi_id)) = (pilgrim("Siti"), traveler("Budi", to_makassar(10)))
-    siti.send(Server.asking.ask(post_gifts(siti, "Dates", 3, :upg), budi_id))
+    (siti, budi) = (invited("Siti"), traveler("Budi", to_makassar(10)))
+    siti.send(Server.asking.ask(post_gifts(siti, "Dates", 3, :upg), budi.id))
     tab = budi.open_tab("/")
     expect tab.texts(css(".tag small")) == ["Sent by Siti · going to Makassar"]
     tab.click("Dates")
@@ -146,10 +146,10 @@ test "a bag that the plan fills comes just above the noes, unless its owner has 
   play(() => {
     party = planned_party()
     (nur, toys) = (party.nur, party.toys)
-    traveler("Umar", to_jakarta(20)).0.send(Server.asking.decline(toys))
+    traveler("Umar", to_jakarta(20)).send(Server.asking.decline(toys))
     party.agus.send(Server.asking.offer(toys))
     expect names_for(nur, toys) == ["Budi", "Dewi", "Agus", "Umar"]
-    nur.send(Server.asking.ask(toys, party.id("Agus")))
+    nur.send(Server.asking.ask(toys, party.agus.id))
     expect names_for(nur, toys) == ["Budi", "Agus", "Dewi", "Umar"]
   })
 }
@@ -201,13 +201,13 @@ fn Trio.after_planning(self) -> (Text, Text?) {
 test "a no outlasts a request and its cancellation, until the parcel changes" with test_tabs {
   play(() => {
     trio = new_trio()
-    Trio { hasan, siti, budi, budi_id, books, .. } = copy trio
+    Trio { hasan, siti, budi, books, .. } = copy trio
     budi.send(Server.asking.decline(books))
     tab = siti.open_tab("/parcels/{books}")
     tab.click("Ask Budi")
     expect tab.texts(css(".candidates .badge")) == ["Asked to inspect it"]
     expect trio.after_planning() == ("Waiting for inspection", none)
-    expect hasan.send(Server.planning.choose(seen_by(hasan, books), budi_id)) fails e
+    expect hasan.send(Server.planning.choose(seen_by(hasan, books), budi.id)) fails e
       and e.message == "Budi has said no to this parcel."
 
     tab.click("Stop asking Budi")
@@ -242,9 +242,9 @@ test "an offer outlasts a request too, and someone who said no can be asked and 
 
 test "an offer or an acceptance ends a no, even while its companion is being asked" {
   play(() => {
-    Trio { hasan, siti, budi, budi_id, books, .. } = new_trio()
+    Trio { hasan, siti, budi, books, .. } = new_trio()
     budi.send(Server.asking.decline(books))
-    siti.send(Server.asking.ask(books, budi_id))
+    siti.send(Server.asking.ask(books, budi.id))
     if each(true, false) {
       budi.send(Server.asking.offer(books))
     } else {
@@ -252,18 +252,18 @@ test "an offer or an acceptance ends a no, even while its companion is being ask
       cancel(siti, books)
     }
 
-    hasan.send(Server.planning.choose(seen_by(hasan, books), budi_id))
+    hasan.send(Server.planning.choose(seen_by(hasan, books), budi.id))
   })
 }
 
 test "a no stands when it races with a request, its cancellation and the plan" {
   play(() => {
-    Trio { hasan, siti, budi, budi_id, books, .. } = new_trio()
+    Trio { hasan, siti, budi, books, .. } = new_trio()
     sent = [
-      (copy budi, Server.asking.decline(books)),
-      (copy siti, Server.asking.ask(books, budi_id)),
-      (copy siti, Server.asking.stop_asking(books, budi_id)),
-      (copy hasan, Server.planning.fill()),
+      (budi, Server.asking.decline(books)),
+      (siti, Server.asking.ask(books, budi.id)),
+      (siti, Server.asking.stop_asking(books, budi.id)),
+      (hasan, Server.planning.fill()),
     ]
 
     simulate(only: [], () => {

@@ -5,9 +5,9 @@ import ./group { Group, sample_group }
 import ./main { play, wait_until }
 import ./samples { flight, june, to_makassar, trip_by }
 import ./asking
-import ./scene_helpers { accepting, id_of, pilgrim, post_gifts, set_trip }
 import ./carrying
 import ./people
+import ./scene_helpers { accepting, invited, post_gifts, set_trip }
 
 with scenarios
 
@@ -30,7 +30,7 @@ test "the board has each unplaced parcel, those that fit first, and each bag's r
 
 test "an empty board says so" with test_tabs {
   play(() => {
-    expect pilgrim("Siti").open_tab("/board").texts(css(".empty"))
+    expect invited("Siti").open_tab("/board").texts(css(".empty"))
       == ["No parcel is waiting for a carrier.", "Nobody is offering room at the moment."]
   })
 }
@@ -47,7 +47,7 @@ test "a bag comes off the board when its pilgrim stops offering, or leaves" {
 
 test "room that ends in Saudi Arabia isn't offered, since no parcel can go there" {
   play(() => {
-    (budi, dewi) = (pilgrim("Budi"), pilgrim("Dewi"))
+    (budi, dewi) = (invited("Budi"), invited("Dewi"))
     set_trip(budi, trip_by(20, [flight(:ruh, 46), flight(:cgk, 20)]))
     set_trip(dewi, trip_by(18, [flight(:ruh, 46), flight(:cgk, 20)]))
     offered = budi.send(Server.board.spaces())
@@ -62,11 +62,11 @@ test "a disabled sender's parcels can't be taken, and a disabled carrier is flag
     Group { hasan, siti, budi, .. } = sample_group()
     late = accepting(budi, budi.send(Server.board.waiting())[0].posting.id)
     carried_id = budi.send(Server.carrying.mine())[0].posting.id
-    hasan.send(Server.people.set_disabled(id_of(hasan, "Siti"), true))
+    hasan.send(Server.people.set_disabled(siti.id, true))
     expect budi.send(Server.board.waiting()).map(it => it.posting.title) == ["Chocolates", "Abayas"]
     expect budi.send(late) fails e and e.kind is :not_found
 
-    hasan.send(Server.people.set_disabled(id_of(hasan, "Budi"), true))
+    hasan.send(Server.people.set_disabled(budi.id, true))
     expect hasan.open_tab("/parcels/{carried_id}").is_visible("Budi is no longer in the group")
   })
 }

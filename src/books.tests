@@ -1,28 +1,21 @@
 // The smallest group in which a parcel can be asked for, planned and accepted.
-import server/scenarios { TestClient }
+import server/scenarios
 import ../share/goods { Goods, Item }
 import ./parcel { Pickup }
 import ./parcels { Details }
 import ./samples { to_jakarta }
-import ./scene_helpers { invited, traveler }
+import ./scene_helpers { Member, invited, traveler }
 
 // `books` is a parcel's id.
-pub data Trio {
-  hasan: TestClient,
-  siti: TestClient,
-  siti_id: Text,
-  budi: TestClient,
-  budi_id: Text,
-  books: Text,
-}
+pub data Trio { hasan: Member, siti: Member, budi: Member, books: Text }
 
 // Hasan is a leader, and he and Siti have no trip. Budi's bag is 15 kg, with a limit of 20 kg to
 // Jakarta. Siti has posted 8 books for there, which weigh 4 kg.
 pub fn new_trio() -> Trio {
-  (siti, siti_id) = invited("Siti")
-  (budi, budi_id) = traveler("Budi", to_jakarta(15, 20))
+  siti = invited("Siti")
+  budi = traveler("Budi", to_jakarta(15, 20))
   contents = [Item { id: 1, quantity: 8, name: "books" }]
   goods = Goods { weight: 4, destination: :cgk, contents }
   books = siti.send(Server.parcels.post(Details { title: "Books", goods, pickup: Pickup {} }))
-  Trio { hasan: invited("Hasan", :leader).0, siti, siti_id, budi, budi_id, books }
+  Trio { hasan: invited("Hasan", :leader), siti, budi, books }
 }

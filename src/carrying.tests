@@ -1,16 +1,16 @@
 import calls { ExportCall }
 import tasks
 import test_tabs { BrowserTab, css }
-import server/scenarios { TestClient, kill, start, wait }
+import server/scenarios { kill, start, wait }
 import ../share/goods { Item }
 import ../share/trip { Trip }
 import ./main { play, wait_until }
 import ./samples { flight, june, to_makassar, trip_by }
+import ./asking
 import ./scene_helpers {
-  accept, accepting, edit_parcel, invited, pilgrim, place, post_gifts, room_to, seen_by, set_trip,
+  Member, accept, accepting, edit_parcel, invited, place, post_gifts, room_to, seen_by, set_trip,
   shown_to, traveler,
 }
-import ./asking
 
 with scenarios
 
@@ -18,24 +18,24 @@ const thorough: Inspection = Inspection { found: [1, 2], is_in_person: true }
 
 const too_early = "You can mark it as handed over from 2027-06-12, once you've landed."
 
-pub data Placed { siti: TestClient, budi: TestClient, budi_id: Text, id: Text }
+pub data Placed { siti: Member, budi: Member, id: Text }
 
 // Budi had room for 5 kg to Makassar, and has accepted Siti's 3 kg.
 pub fn placed() -> Placed {
-  (siti, budi) = (pilgrim("Siti"), traveler("Budi", to_makassar(15)))
+  (siti, budi) = (invited("Siti"), traveler("Budi", to_makassar(15)))
   id = post_gifts(siti, "Dates", 3, :upg)
   place(siti, id, budi)
-  Placed { siti, budi: budi.0, budi_id: budi.1, id }
+  Placed { siti, budi, id }
 }
 
 test "accepting takes the sender's request, and a whole inspection in person" {
   play(() => {
-    (siti, (budi, budi_id)) = (pilgrim("Siti"), traveler("Budi", to_makassar(15)))
+    (siti, budi) = (invited("Siti"), traveler("Budi", to_makassar(15)))
     id = post_gifts(siti, "Dates", 3, :upg)
     budi.send(Server.asking.offer(id))
     expect accept(budi, id) fails e and e.message.contains("isn't asking you")
 
-    siti.send(Server.asking.ask(id, budi_id))
+    siti.send(Server.asking.ask(id, budi.id))
     hasty =
       each(Inspection { ..thorough, found: [1, 1] }, Inspection { ..thorough, is_in_person: false })
     expect budi.send(Server.carrying.accept(seen_by(budi, id), hasty)) fails e
@@ -81,9 +81,9 @@ test "a new title, or someone else to meet it, leaves the acceptance alone" {
 
 test "a parcel that has changed since it was inspected isn't accepted, even if it's changed back" {
   play(() => {
-    (siti, (budi, budi_id)) = (pilgrim("Siti"), traveler("Budi", to_makassar(15)))
+    (siti, budi) = (invited("Siti"), traveler("Budi", to_makassar(15)))
     id = post_gifts(siti, "Dates", 3, :upg)
-    siti.send(Server.asking.ask(id, budi_id))
+    siti.send(Server.asking.ask(id, budi.id))
     late = accepting(budi, id)
     for quantity in [9, 3] {
       edit_parcel(siti, id, it => it.goods.contents[0].quantity = quantity)
@@ -94,24 +94,24 @@ test "a parcel that has changed since it was inspected isn't accepted, even if i
 
 test "of three companions who accept one parcel at once, one carries it" {
   play(() => {
-    siti = pilgrim("Siti")
+    siti = invited("Siti")
     id = post_gifts(siti, "Dates", 3, :upg)
     rivals = ["Budi", "Dewi", "Agus"].map(name => traveler(name, to_makassar(15)))
-    for rival in rivals { siti.send(Server.asking.ask(id, rival.1)) }
+    for rival in rivals { siti.send(Server.asking.ask(id, rival.id)) }
     call = accepting(siti, id)
     simulate(only: [], () => {
-      replies = tasks.map_index(3, i => rivals[i].0.post_call(call))
+      replies = tasks.map_index(3, i => rivals[i].post_call(call))
       expect replies.count(reply => reply.contains("already has a carrier")) == 2
-      expect rivals.count(rival => room_to(rival.0, :upg) == 5) == 2
+      expect rivals.count(rival => room_to(rival, :upg) == 5) == 2
     })
   })
 }
 
 test "of two parcels that only fit one at a time, a carrier can't accept both at once" {
   play(() => {
-    (siti, (budi, budi_id)) = (pilgrim("Siti"), traveler("Budi", to_makassar(15)))
+    (siti, budi) = (invited("Siti"), traveler("Budi", to_makassar(15)))
     ids = [post_gifts(siti, "Rugs", 11, :cgk), post_gifts(siti, "Dates", 4.1, :upg)]
-    for id in ids { siti.send(Server.asking.ask(id, budi_id)) }
+    for id in ids { siti.send(Server.asking.ask(id, budi.id)) }
     both = ids.map(id => accepting(budi, id))
     simulate(only: [], () => {
       replies = tasks.map_index(2, i => budi.post_call(both[i]))
@@ -123,10 +123,10 @@ test "of two parcels that only fit one at a time, a carrier can't accept both at
 
 test "an acceptance is saved whole and once, even if the server crashes" {
   play(() => {
-    (siti, (budi, budi_id)) = (pilgrim("Siti"), traveler("Budi", to_makassar(15)))
+    (siti, budi) = (invited("Siti"), traveler("Budi", to_makassar(15)))
     id = post_gifts(siti, "Dates", 2, :upg)
-    siti.send(Server.asking.ask(id, budi_id))
-    (retrying, call) = (budi.with_header("idempotency-key", "accept"), accepting(budi, id))
+    siti.send(Server.asking.ask(id, budi.id))
+    (retrying, call) = (budi.client.with_header("idempotency-key", "accept"), accepting(budi, id))
     _ = simulate(() => retrying.post_call(call))
     retrying.send(call)
     kill()
@@ -153,9 +153,9 @@ test "only its sender, its carrier or a leader can cancel an acceptance" {
   play(() => {
     Placed { siti, budi, id, .. } = placed()
     releasing = Server.carrying.release(seen_by(siti, id))
-    expect pilgrim("Dewi").send(releasing) fails e and e.kind is :forbidden
+    expect invited("Dewi").send(releasing) fails e and e.kind is :forbidden
 
-    [copy siti, copy budi, invited("Hasan", :leader).0][each(0..3)].send(releasing)
+    [siti, budi, invited("Hasan", :leader)][each(0..3)].send(releasing)
     expect shown_to(siti, id).stage is :unplaced and room_to(budi, :upg) == 5
     expect accept(budi, id) fails e and e.kind is :forbidden
   })
@@ -163,12 +163,12 @@ test "only its sender, its carrier or a leader can cancel an acceptance" {
 
 test "a parcel that's in the air can't be repacked, and one that's handed over can't be touched" {
   play(() => {
-    Placed { siti, budi, budi_id, id } = placed()
+    Placed { siti, budi, id } = placed()
     handing_over = Server.carrying.hand_over(seen_by(budi, id))
     expect budi.send(handing_over) fails e and e.message == too_early
     expect siti.send(Server.parcels.withdraw(seen_by(siti, id))) fails e and e.kind is :forbidden
     another = post_gifts(siti, "Caps", 1, :upg)
-    siti.send(Server.asking.ask(another, budi_id))
+    siti.send(Server.asking.ask(another, budi.id))
 
     wait_until(10, "14:00")
     expect accept(budi, another) fails e and e.message.contains("already set off")
@@ -177,7 +177,7 @@ test "a parcel that's in the air can't be repacked, and one that's handed over c
     edit_parcel(siti, id, it => it.pickup.name = "Pak Umar")
 
     wait_until(12, "09:00")
-    expect invited("Hasan", :leader).0.send(handing_over) fails e and e.kind is :forbidden
+    expect invited("Hasan", :leader).send(handing_over) fails e and e.kind is :forbidden
     budi.send(handing_over)
     expect shown_to(siti, id).stage is :handed_over
     expect siti.send(Server.carrying.release(seen_by(siti, id))) fails e
@@ -187,9 +187,9 @@ test "a parcel that's in the air can't be repacked, and one that's handed over c
 
 test "a pilgrim who is delayed moves their departure, and can accept parcels again" {
   play(() => {
-    Placed { siti, budi, budi_id, id } = placed()
+    Placed { siti, budi, id } = placed()
     another = post_gifts(siti, "Caps", 1, :upg)
-    siti.send(Server.asking.ask(another, budi_id))
+    siti.send(Server.asking.ask(another, budi.id))
     wait_until(10, "14:00")
     expect shown_to(siti, id).stage is :on_its_way
     expect accept(budi, another) fails e and e.message.contains("already set off")
@@ -219,7 +219,7 @@ fn tick_everything(tab: BrowserTab) {
 
 test "a parcel is inspected, changed, inspected again, carried and handed over" with test_tabs {
   play(() => {
-    (siti, (budi, _)) = (pilgrim("Siti"), traveler("Budi", to_makassar(15)))
+    (siti, budi) = (invited("Siti"), traveler("Budi", to_makassar(15)))
     id = post_gifts(siti, "Dates", 3, :upg)
     sender = siti.open_tab("/parcels/{id}")
     sender.click("Ask Budi")

@@ -62,7 +62,7 @@ fn visible(line: Str) -> Text { line.replace("\u{2068}", "").replace("\u{2069}",
 
 test "Arabic words leave a phone number as it was typed, and each quantity beside its item" {
   play(() => {
-    Trio { siti, budi, budi_id, .. } = new_trio()
+    Trio { siti, budi, .. } = new_trio()
     contents = [
       Item { id: 1, quantity: 2, name: "تمر" },
       Item { id: 2, quantity: 12, name: "سجادة" },
@@ -72,7 +72,7 @@ test "Arabic words leave a phone number as it was typed, and each quantity besid
     goods = Goods { weight: 1, destination: :cgk, contents }
     pickup = Pickup { name: "Ustadz Umar عمر", phone: "+62 812-3456-7890" }
     id = siti.send(Server.parcels.post(Details { title: "Gifts", goods, pickup }))
-    siti.send(Server.asking.ask(id, budi_id))
+    siti.send(Server.asking.ask(id, budi.id))
     inspection = Inspection { found: [1, 2, 3], is_in_person: true }
     budi.send(Server.carrying.accept(seen_by(budi, id), inspection))
 
@@ -99,7 +99,7 @@ test "Arabic words leave a phone number as it was typed, and each quantity besid
 
 // Types `word` as every name, room, title, item and flight. Returns a parcel in each state.
 fn Trio.fill_with(self, word: Str) -> List<Text> {
-  for member in [copy @hasan, copy @siti, copy @budi] {
+  for member in [@hasan, @siti, @budi] {
     _ = member.send(Server.account.rename(Edit.of(member.send(Server.account.my_name()), word)))
     contact = Contact { room: word, phone: "0812 555 0101" }
     _ = member.send(Server.account.set_contact(Edit.of(Contact {}, contact)))
@@ -109,12 +109,12 @@ fn Trio.fill_with(self, word: Str) -> List<Text> {
   goods = Goods { weight: 0.5, destination: :cgk, contents }
   details = Details { title: word, goods, pickup: Pickup { name: word, phone: "0812 555 0102" } }
   ids = List.filled_by(6, _ => @siti.send(Server.parcels.post(details)))
-  for id in ids[..3] { place(@siti, id, (copy @budi, copy @budi_id)) }
+  for id in ids[..3] { place(@siti, id, @budi) }
   cancel(@hasan, ids[1])
   edit_parcel(@siti, ids[2], it => it.goods.weight = 0.6)
   @budi.send(Server.asking.offer(ids[3]))
   @budi.send(Server.asking.decline(ids[4]))
-  @hasan.send(Server.planning.choose(seen_by(@hasan, ids[5]), @budi_id))
+  @hasan.send(Server.planning.choose(seen_by(@hasan, ids[5]), @budi.id))
 
   var route = to_jakarta(15, 20)
   route.flights[0].number = word
@@ -138,7 +138,7 @@ test "nothing that's typed rearranges what's around it, on any screen or in a re
     paths += ["/parcels/{ids[0]}/edit", "/parcels/{ids[0]}/split"]
 
     var shown = List<(Text, Text)>()
-    for reader in [copy trio.hasan, copy trio.budi, copy trio.siti] {
+    for reader in [trio.hasan, trio.budi, trio.siti] {
       tab = reader.open_tab("/?lang={language}")
       for path in paths {
         tab.visit(path)
@@ -164,7 +164,7 @@ fn Trio.refusals(self, ids: [Text]) -> List<Text> {
   var late = copy route
   late.flights[0].lands_on.year = 2028
   [
-    refusal_of(() => @hasan.send(Server.planning.choose(seen_by(@hasan, ids[4]), @budi_id))),
+    refusal_of(() => @hasan.send(Server.planning.choose(seen_by(@hasan, ids[4]), @budi.id))),
     refusal_of(() => {
       _ = @siti.send(splitting_off(@siti, ids[3], "Part", 0.1, [3, 0]))
     }),

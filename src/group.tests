@@ -1,13 +1,13 @@
 // A whole group, for the tests that read a screen's figures, and for screenshots.
 import calls { Edit }
-import server/scenarios { TestClient }
+import server/scenarios
 import ../share/contact { Contact }
 import ./samples { flight, to_makassar, trip_by }
 import ./account
-import ./scene_helpers { invited, pilgrim, place, post_gifts, set_trip, traveler }
 import ./asking
+import ./scene_helpers { Member, invited, place, post_gifts, set_trip, traveler }
 
-pub data Group { hasan: TestClient, siti: TestClient, budi: TestClient, dewi: TestClient }
+pub data Group { hasan: Member, siti: Member, budi: Member, dewi: Member }
 
 // Hasan is the leader. After Budi's two parcels, this is the room that's left:
 //
@@ -18,23 +18,23 @@ pub data Group { hasan: TestClient, siti: TestClient, budi: TestClient, dewi: Te
 //     Agus   2 over
 //     Nur    no trip
 pub fn sample_group() -> Group {
-  (hasan, _) = invited("Hasan", :leader)
+  hasan = invited("Hasan", :leader)
   set_trip(hasan, trip_by(21, [flight(:cgk, 30)]))
-  (siti, _) = traveler("Siti", to_makassar(24))
+  siti = traveler("Siti", to_makassar(24))
   budi = traveler("Budi", to_makassar(14))
-  (dewi, _) = traveler("Dewi", trip_by(16, [flight(:cgk, 30, false), flight(:sub, 20)]))
-  (agus, _) = traveler("Agus", trip_by(27, [flight(:doh, 25, false), flight(:cgk, 30)]))
-  nur = pilgrim("Nur")
-  for i, member in [copy siti, copy budi.0, copy hasan] {
+  dewi = traveler("Dewi", trip_by(16, [flight(:cgk, 30, false), flight(:sub, 20)]))
+  agus = traveler("Agus", trip_by(27, [flight(:doh, 25, false), flight(:cgk, 30)]))
+  nur = invited("Nur")
+  for i, member in [siti, budi, hasan] {
     contact = Contact { room: "Hotel Al Safwah, room 41{i}", phone: "0812 555 010{i}" }
     _ = member.send(Server.account.set_contact(Edit.of(Contact {}, contact)))
   }
 
   place(siti, post_gifts(siti, "Dates for the neighbors", 3.5, :upg), budi)
   place(agus, post_gifts(agus, "Prayer mats", 6, :cgk), budi)
-  siti.send(Server.asking.ask(post_gifts(siti, "Gifts for Mother", 2, :upg), budi.1))
+  siti.send(Server.asking.ask(post_gifts(siti, "Gifts for Mother", 2, :upg), budi.id))
   _ = post_gifts(siti, "Carpet", 8, :upg)
   _ = post_gifts(agus, "Chocolates", 2.5, :cgk)
   _ = post_gifts(nur, "Abayas", 1.5, :pdg)
-  Group { hasan, siti, budi: budi.0, dewi }
+  Group { hasan, siti, budi, dewi }
 }

@@ -1,54 +1,53 @@
 // What happens to two parcels as their carrier sets off, is delayed and lands.
 import calls { ExportCall }
 import test_tabs { css }
-import server/scenarios { TestClient, wait }
+import server/scenarios { wait }
 import ../share/trip { Flight, Trip }
 import ./main { play, wait_until }
 import ./samples { gifts, hour, june, to_makassar }
-import ./scene_helpers {
-  cancel, hand_over, invited, pilgrim, place, post_gifts, reasons, room_to, seen_by, set_trip,
-  shown_to, traveler,
-}
 import ./asking
 import ./parcels
 import ./carrying
+import ./scene_helpers {
+  Member, cancel, hand_over, invited, place, post_gifts, reasons, room_to, seen_by, set_trip,
+  shown_to, traveler,
+}
 
 with scenarios
 
 // `dates` is the id of Siti's 5 kg for Jakarta, and `mats` of Dewi's 1 kg for Makassar.
 pub data Journey {
-  budi: TestClient,
-  budi_id: Text,
-  siti: TestClient,
-  dewi: TestClient,
-  hasan: TestClient,
+  budi: Member,
+  siti: Member,
+  dewi: Member,
+  hasan: Member,
   dates: Text,
   mats: Text,
 }
 
 // Budi has accepted both parcels. Hasan is a leader.
 pub fn journey(entered: Trip = to_makassar(13, 20)) -> Journey {
-  (budi, siti, dewi) = (traveler("Budi", entered), pilgrim("Siti"), pilgrim("Dewi"))
+  (budi, siti, dewi) = (traveler("Budi", entered), invited("Siti"), invited("Dewi"))
   (dates, mats) = (post_gifts(siti, "Dates", 5, :cgk), post_gifts(dewi, "Mats", 1, :upg))
   place(siti, dates, budi)
   place(dewi, mats, budi)
-  hasan = invited("Hasan", :leader).0
-  Journey { budi: budi.0, budi_id: budi.1, siti, dewi, hasan, dates, mats }
+  hasan = invited("Hasan", :leader)
+  Journey { budi, siti, dewi, hasan, dates, mats }
 }
 
 // ## Handing over
 
 test "nobody hands a parcel over at takeoff, so a delayed carrier can't fill its kilos again" {
   play(() => {
-    Journey { budi, budi_id, siti, hasan, dates, .. } = journey()
+    Journey { budi, siti, hasan, dates, .. } = journey()
     wait_until(10, "14:01")
-    for user in [copy siti, copy budi, hasan] {
+    for user in [siti, budi, hasan] {
       expect hand_over(user, dates) fails e and e.kind is :forbidden
     }
 
     set_trip(budi, Trip { ..to_makassar(13, 20), leaves_at: hour(22) })
     expect room_to(budi, :cgk) == 1
-    expect siti.send(Server.asking.ask(post_gifts(siti, "Rugs", 5, :cgk), budi_id)) fails e
+    expect siti.send(Server.asking.ask(post_gifts(siti, "Rugs", 5, :cgk), budi.id)) fails e
       and e.message == "They can't take this parcel now. Choose someone else."
   })
 }
@@ -140,9 +139,9 @@ test "a carrier who has left keeps their list for customs, until a leader cancel
 
 test "after the departure, a carrier can still cancel, and so can a leader who is the sender" {
   play(() => {
-    Journey { budi, budi_id, siti, hasan, dates, .. } = journey()
+    Journey { budi, siti, hasan, dates, .. } = journey()
     caps = post_gifts(hasan, "Caps", 1, :cgk)
-    place(hasan, caps, (copy budi, budi_id))
+    place(hasan, caps, budi)
     wait_until(10, "14:00")
     cancel(budi, dates)
     cancel(hasan, caps)

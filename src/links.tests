@@ -8,13 +8,13 @@ import ./group { Group, sample_group }
 import ./main { play }
 import ./account
 import ./overview
-import ./scene_helpers { edit_parcel, pilgrim }
+import ./scene_helpers { edit_parcel, invited }
 
 with scenarios, test_tabs
 
 test "a pilgrim goes from the board back to their trip" {
   play(() => {
-    tab = pilgrim("Siti").open_tab("/board")
+    tab = invited("Siti").open_tab("/board")
     tab.click("My trip")
     expect tab.address() == "/" and tab.is_visible("Start with your bag")
     expect tab.texts(css("nav [aria-current]")) == ["My trip"]
@@ -44,7 +44,7 @@ test "every link on every screen has an address" {
     }
 
     var dead = Set<Text>()
-    for reader in [hasan, siti, budi, pilgrim("Newcomer")] {
+    for reader in [hasan, siti, budi, invited("Newcomer")] {
       tab = reader.open_tab("/")
       for path in paths {
         tab.visit(path)

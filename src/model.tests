@@ -2,7 +2,7 @@
 // sees after each. The model calls none of the server's code.
 import random
 import time
-import server/scenarios { TestClient, wait }
+import server/scenarios { wait }
 import ../share/airports { Airport }
 import ../share/division { Count }
 import ../share/kilos { Kilos }
@@ -16,11 +16,12 @@ import ./overview
 import ./planned
 import ./planning
 import ./reschedules
-import ./scene_helpers {
-  accept, cancel, edit_parcel, invited, post_gifts, seen_by, set_trip, signed_in, splitting_off,
-}
 import ./parcels
 import ./carrying
+import ./scene_helpers {
+  Member, accept, cancel, edit_parcel, invited, post_gifts, seen_by, session_for, set_trip,
+  splitting_off,
+}
 
 with scenarios
 
@@ -358,10 +359,10 @@ fn Model.cancel(edit self, at: Int, by: Person, to_carrier: Reason) {
 
 // ## The server's side
 
-// Each person's client and id, in the order of Person's cases.
-data Crowd { members: List<(TestClient, Text)> }
+// They're in the order of Person's cases.
+data Crowd { members: List<Member> }
 
-fn Crowd.client(self, person: Person) -> TestClient { @members[Int(person)].0 }
+fn Crowd.member(self, person: Person) -> Member { @members[Int(person)] }
 
 fn kilos(whole: Int) -> Kilos { Kilos.units(whole * 10) }
 
@@ -384,7 +385,7 @@ fn Itinerary.trip(self) -> Trip {
 // Returns the id of the parcel that the step was about, or of the one that it made.
 fn Crowd.send(self, step: Step, gift: Gift, itinerary: Itinerary) -> Text {
   id = gift.id
-  (actor, other_id, load) = (@client(step.by), @members[Int(step.other)].1, step.load())
+  (actor, other_id, load) = (@member(step.by), @member(step.other).id, step.load())
   match step.deed {
     :post => return post_gifts(actor, "Dates", kilos(load.weight), load.airport())
     :rename => edit_parcel(actor, id, it => it.title = "Gift {step.choice}")
@@ -419,7 +420,7 @@ fn Crowd.send(self, step: Step, gift: Gift, itinerary: Itinerary) -> Text {
 }
 
 fn Crowd.compare(self, model: Model) {
-  placement = @client(:hasan).send(Server.overview.placement())
+  placement = @member(:hasan).send(Server.overview.placement())
   waiting = model.gifts.filter(it => it.carrier is none)
   expect placement.unplaced.map(
     it => (it.posting.id, it.posting.title, Int(it.posting.goods.weight.units), it.fits)
@@ -450,7 +451,7 @@ fn Crowd.compare(self, model: Model) {
   }
 
   for person in Person.all {
-    shown = @client(person).send(Server.alerts.mine())
+    shown = @member(person).send(Server.alerts.mine())
     expect Map.of(shown, it => ((person, it.parcel_id), notice_of(it)))
       == model.alerts.filter((key, _) => key.0 == person)
     @compare_new_dates(model, person)
@@ -469,9 +470,9 @@ fn notice_of(shown: Alert) -> Notice {
 }
 
 fn Crowd.compare_plan(self, model: Model, person: Person) {
-  expect @client(person).send(Server.planned.for_me()).map(it => it.id)
+  expect @member(person).send(Server.planned.for_me()).map(it => it.id)
     == model.gifts.filter(it => it.planned == person).map(it => it.id)
-  shown = @client(person).send(Server.planned.carriers())
+  shown = @member(person).send(Server.planned.carriers())
   expect shown.map(it => (it.parcel_id, Person.from_name(it.name), it.is_asked))
     == model.gifts
       .filter(it => it.sender == person and it.planned is not none)
@@ -479,7 +480,7 @@ fn Crowd.compare_plan(self, model: Model, person: Person) {
 }
 
 fn Crowd.compare_new_dates(self, model: Model, sender: Person) {
-  shown = @client(sender).send(Server.reschedules.mine())
+  shown = @member(sender).send(Server.reschedules.mine())
   expected = model.gifts.filter(it => it.sender == sender and it.has_new_dates)
   expect shown.map(it => (it.parcel_id, it.title, Person.from_name(it.carrier)))
     == expected.map(it => (it.id, it.title, it.carrier))
@@ -493,7 +494,7 @@ fn Crowd.compare_new_dates(self, model: Model, sender: Person) {
 // Companions with the same badge and the same room may come in either order.
 fn Crowd.compare_matches(self, model: Model, gift: Gift) {
   (shown, expected) =
-    (@client(gift.sender).send(Server.asking.candidates(gift.id)), model.matches(gift))
+    (@member(gift.sender).send(Server.asking.candidates(gift.id)), model.matches(gift))
   expect Set.of(shown.filter_map(it => Person.from_name(it.companion.name))) == Set.of(expected)
   expect shown.map(it => (badge_for(it.is_asked, it.answer), it.stop?.room else 0))
     == expected.map(it => (gift.badge(it), kilos(max(model.room_for(it, gift), 0))))
@@ -510,10 +511,10 @@ fn new_group() -> (Crowd, Model) {
     members: Person.all.map(it => invited(it.name, if it is :hasan { :leader } else { :pilgrim })),
   }
 
-  var model = Model { by_id: Person.all.sorted_by(it => crowd.members[Int(it)].1) }
+  var model = Model { by_id: Person.all.sorted_by(it => crowd.member(it).id) }
   for i, person in Person.all {
     model.itineraries[person] = Itinerary { bag: 12 + i, is_to_makassar: true, day: i }
-    set_trip(crowd.client(person), model.itinerary_of(person).trip())
+    set_trip(crowd.member(person), model.itinerary_of(person).trip())
   }
 
   (crowd, model)
@@ -557,7 +558,7 @@ fn walk(seed: Int, deeds: [Deed], steps: Int) -> (Set<(Deed, Bool)>, Model) {
     if model.gifts.is_empty() {
       load = Load { weight: 3, is_to_makassar: true }
       model.gifts.push(Gift {
-        id: post_gifts(crowd.client(:siti), "Dates", 3, :upg),
+        id: post_gifts(crowd.member(:siti), "Dates", 3, :upg),
         sender: :siti,
         load,
       })
@@ -580,7 +581,7 @@ fn walk(seed: Int, deeds: [Deed], steps: Int) -> (Set<(Deed, Bool)>, Model) {
 
     // A walk can outlast a session.
     if deed is :sleep {
-      for person in Person.all { crowd.members[Int(person)].0 = signed_in(person.name) }
+      for person in Person.all { crowd.members[Int(person)].client = session_for(person.name) }
     }
   }
 

@@ -1,15 +1,15 @@
 import test_tabs { BrowserTab, css }
-import server/scenarios { TestClient, anonymous, wait }
+import server/scenarios { anonymous, wait }
 import ./asking
 import ./group { Group, sample_group }
 import ./main { play }
 import ./planning { first_plan, new_party, planned_party }
 import ./samples { to_makassar }
 import ./board
-import ./scene_helpers {
-  edit_parcel, id_of, joined, pilgrim, place, post_gifts, set_trip, shown_to, signed_in,
-}
 import ./people
+import ./scene_helpers {
+  Member, edit_parcel, invited, joined, place, post_gifts, set_trip, shown_to, signed_in,
+}
 
 with scenarios
 
@@ -55,7 +55,7 @@ test "a new group's overview is empty" with test_tabs {
   })
 }
 
-fn holdup_of(leader: TestClient, title: Str) -> Holdup? {
+fn holdup_of(leader: Member, title: Str) -> Holdup? {
   leader.send(Server.overview.placement()).unplaced
     .first_where(it => it.posting.title == title)?.holdup
 }
@@ -67,15 +67,15 @@ test "a parcel doesn't count on a companion who said no, ran out of room or was 
     expect holdup_of(hasan, "Gifts for Mother") is some(:all_declined)
     set_trip(budi, to_makassar(16))
     expect holdup_of(hasan, "Gifts for Mother") is some(:no_room)
-    hasan.send(Server.people.set_disabled(id_of(hasan, "Budi"), true))
+    hasan.send(Server.people.set_disabled(budi.id, true))
     expect holdup_of(hasan, "Prayer mats") is some(:carrier_disabled)
   })
 }
 
 test "a no outlasts a new title or pickup, but not a new weight" {
   play(() => {
-    (nur, (agus, _), leader) =
-      (pilgrim("Nur"), scene_helpers.traveler("Agus", to_makassar(10)), signed_in("admin"))
+    (nur, agus, leader) =
+      (invited("Nur"), scene_helpers.traveler("Agus", to_makassar(10)), signed_in("admin"))
     id = post_gifts(nur, "Dates", 9, :cgk)
     agus.send(Server.asking.decline(id))
     edit_parcel(nur, id, it => {
@@ -91,11 +91,11 @@ test "a no outlasts a new title or pickup, but not a new weight" {
 
 test "a new weight, contents or destination clears an offer, and leaves a request" {
   play(() => {
-    (nur, (agus, _)) = (pilgrim("Nur"), scene_helpers.traveler("Agus", to_makassar(10)))
-    (budi, budi_id) = scene_helpers.traveler("Budi", to_makassar(10))
+    (nur, agus) = (invited("Nur"), scene_helpers.traveler("Agus", to_makassar(10)))
+    budi = scene_helpers.traveler("Budi", to_makassar(10))
     (id, other_id) = (post_gifts(nur, "Dates", 9, :cgk), post_gifts(nur, "Mats", 9, :cgk))
     for offered in [id, other_id] { agus.send(Server.asking.offer(offered)) }
-    nur.send(Server.asking.ask(id, budi_id))
+    nur.send(Server.asking.ask(id, budi.id))
     change = each(0..3)
     edit_parcel(nur, id, it => match change {
       0 => it.goods.weight = 8
@@ -111,7 +111,7 @@ test "a new weight, contents or destination clears an offer, and leaves a reques
 
 test "only a leader gets the overview" {
   play(() => {
-    siti = pilgrim("Siti")
+    siti = invited("Siti")
     expect siti.send(Server.overview.placement()) fails e and e.kind is :forbidden
     expect siti.send(Server.overview.travelers()) fails e and e.kind is :forbidden
     expect anonymous().send(Server.overview.placement()) fails e and e.kind is :signed_out
@@ -120,7 +120,7 @@ test "only a leader gets the overview" {
 
 test "a sender's own bag isn't counted as room for their parcel" {
   play(() => {
-    siti = pilgrim("Siti")
+    siti = invited("Siti")
     set_trip(siti, to_makassar(10))
     _ = post_gifts(siti, "Dates", 2, :upg)
     expect holdup_of(signed_in("admin"), "Dates") is some(:nobody_going)
@@ -130,7 +130,7 @@ test "a sender's own bag isn't counted as room for their parcel" {
 
 test "a bag at its limit isn't over, and a newcomer isn't counted yet" with test_tabs {
   play(() => {
-    set_trip(pilgrim("Siti"), to_makassar(20))
+    set_trip(invited("Siti"), to_makassar(20))
     _ = joined("Stranger")
     tab = signed_in("admin").open_tab("/overview")
     expect tab.texts(css("main > .stats dd"))[4..] == ["0", "of 2 pilgrims", "1", "of 2 pilgrims"]
@@ -162,8 +162,8 @@ test "a leader plans with one button, sees the result, and clears it after confi
 test "the plan is only the reason when it's all that keeps a parcel from a planned carrier" {
   play(() => {
     party = planned_party()
-    (hasan, budi_id) = (party.hasan, party.id("Budi"))
-    party.nur.send(Server.asking.ask(party.abayas, budi_id))
+    (hasan, budi) = (party.hasan, party.budi)
+    party.nur.send(Server.asking.ask(party.abayas, budi.id))
     expect holdup_of(hasan, "Abayas") is some(:room_planned)
     party.budi.send(Server.asking.decline(party.abayas))
     expect holdup_of(hasan, "Abayas") is some(:all_declined)
@@ -174,7 +174,7 @@ test "the plan is only the reason when it's all that keeps a parcel from a plann
     hasan.send(Server.planning.take_out(party.mats))
     expect holdup_of(hasan, "Dates") is some(:nobody_asked)
 
-    place(party.nur, party.abayas, (party.budi, budi_id))
+    place(party.nur, party.abayas, budi)
     expect holdup_of(hasan, "Carpet") is some(:no_room)
   })
 }
@@ -182,8 +182,8 @@ test "the plan is only the reason when it's all that keeps a parcel from a plann
 test "a parcel whose carrier is disabled isn't in the plan's totals" with test_tabs {
   play(() => {
     party = planned_party()
-    place(party.siti, party.dates, (party.agus, party.id("Agus")))
-    party.hasan.send(Server.people.set_disabled(party.id("Agus"), true))
+    place(party.siti, party.dates, party.agus)
+    party.hasan.send(Server.people.set_disabled(party.agus.id, true))
     tab = party.hasan.open_tab("/overview")
     expect tab.texts(css("main > .stats dd"))[..2] == ["20 kg", "5 parcels"]
     expect tab.texts(css(".plan dd")) == ["13 kg", "3 parcels", "2 kg", "1 parcel"]

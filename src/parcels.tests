@@ -1,15 +1,15 @@
 import test_tabs { BrowserTab, css }
-import server/scenarios { TestClient, stored_rows, wait }
+import server/scenarios { stored_rows, wait }
 import ./carrying { Placed, placed }
 import ./main { play }
 import ./samples { gifts }
-import ./scene_helpers { edit_parcel, pilgrim, post_gifts, seen_by, shown_to }
+import ./scene_helpers { edit_parcel, invited, post_gifts, seen_by, shown_to }
 
 with scenarios
 
 test "a companion sees a parcel's contents, but not who meets it, and can't change it" {
   play(() => {
-    (siti, budi) = (pilgrim("Siti"), pilgrim("Budi"))
+    (siti, budi) = (invited("Siti"), invited("Budi"))
     id = post_gifts(siti, "Dates", 2, :upg)
     page = budi.send(Server.parcels.one(id))
     expect page.posting.goods == gifts(2, :upg) and page.pickup is none
@@ -25,7 +25,7 @@ test "a companion sees a parcel's contents, but not who meets it, and can't chan
 
 test "a parcel isn't withdrawn from a screen that's out of date" {
   play(() => {
-    siti = pilgrim("Siti")
+    siti = invited("Siti")
     id = post_gifts(siti, "Dates", 2, :upg)
     earlier = seen_by(siti, id)
     edit_parcel(siti, id, it => it.goods.weight = 3)
@@ -37,7 +37,7 @@ test "a parcel isn't withdrawn from a screen that's out of date" {
 
 test "a parcel can't stay in Saudi Arabia, or hide one item behind another" {
   play(() => {
-    siti = pilgrim("Siti")
+    siti = invited("Siti")
     expect post_gifts(siti, "Dates", 2, :med) fails e and e.field == "goods.destination"
     id = post_gifts(siti, "Dates", 2, :upg)
     expect edit_parcel(siti, id, it => it.goods.contents[1].id = 1) fails e
@@ -47,10 +47,10 @@ test "a parcel can't stay in Saudi Arabia, or hide one item behind another" {
 
 test "nobody posts more while twenty of their parcels are waiting" {
   play(() => {
-    siti = pilgrim("Siti")
+    siti = invited("Siti")
     for _ in 0..20 { _ = post_gifts(siti, "Dates", 2, :upg) }
     expect post_gifts(siti, "Dates", 2, :upg) fails e and e.message.contains("too many parcels")
-    _ = post_gifts(pilgrim("Budi"), "Dates", 2, :upg)
+    _ = post_gifts(invited("Budi"), "Dates", 2, :upg)
   })
 }
 
@@ -84,7 +84,7 @@ fn fill_in(tab: BrowserTab, weight: Str) {
 
 test "a pilgrim posts a parcel, edits it and withdraws it" with test_tabs {
   play(() => {
-    tab = pilgrim("Siti").open_tab("/post")
+    tab = invited("Siti").open_tab("/post")
     fill_in(tab, "2.5")
     tab.type("How many of item 1", "12")
     tab.click("Add an item")
@@ -107,7 +107,7 @@ test "a pilgrim posts a parcel, edits it and withdraws it" with test_tabs {
 
 test "a weight of nothing is explained, and what was typed stays" with test_tabs {
   play(() => {
-    tab = pilgrim("Siti").open_tab("/post")
+    tab = invited("Siti").open_tab("/post")
     fill_in(tab, "0")
     tab.click("Post and find a carrier")
     expect tab.is_visible("Enter a weight from 0.1 to 50 kg.")
@@ -117,7 +117,7 @@ test "a weight of nothing is explained, and what was typed stays" with test_tabs
 
 test "a parcel is posted once, even if the reply is lost" with test_tabs {
   play(() => {
-    siti = pilgrim("Siti")
+    siti = invited("Siti")
     tab = siti.open_tab("/post")
     fill_in(tab, "2")
     tab.set_network(:lost_reply(1))

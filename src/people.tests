@@ -1,11 +1,11 @@
 import calls { Edit }
 import test_tabs { open_tab }
-import server/scenarios { TestClient, anonymous, becomes_true, checkpoint }
+import server/scenarios { anonymous, becomes_true, checkpoint }
 import ./main { play }
 import ./people
 import ./reset
 import ./samples { to_makassar }
-import ./scene_helpers { id_of, invited, joined, mailed_code, pilgrim, signed_in }
+import ./scene_helpers { invited, joined, mailed_code, signed_in }
 import ./trips
 
 test "an admin invites someone as a leader, demotes them, and disables them"
@@ -32,7 +32,7 @@ test "an admin invites someone as a leader, demotes them, and disables them"
 
 test "a leader can't give a role, or change their equals or an admin" with scenarios {
   play(() => {
-    ((ann, _), _) = (invited("ann", :leader), invited("bo", :leader))
+    (ann, _) = (invited("ann", :leader), invited("bo", :leader))
     inviting = Server.people.invite("cy", "cy@example.com", :leader)
     expect ann.send(inviting) fails e and e.kind is :forbidden
     for person in ann.send(Server.people.list()) {
@@ -43,23 +43,23 @@ test "a leader can't give a role, or change their equals or an admin" with scena
 
 test "an admin can disable another, even the first, but not themselves" with scenarios {
   play(() => {
-    ((ann, ann_id), first) = (invited("ann", :admin), signed_in("admin"))
-    ann.send(Server.people.set_disabled(id_of(ann, "admin"), true))
+    (ann, first) = (invited("ann", :admin), signed_in("admin"))
+    ann.send(Server.people.set_disabled(first.id, true))
     expect first.send(Server.people.list()) fails e and e.kind is :signed_out
-    expect ann.send(Server.people.set_disabled(ann_id, true)) fails e and e.kind is :forbidden
+    expect ann.send(Server.people.set_disabled(ann.id, true)) fails e and e.kind is :forbidden
   })
 }
 
 test "a newcomer waits until a leader lets them in" with scenarios, test_tabs {
   play(() => {
-    (siti, (leader, _)) = (joined("Siti"), invited("Hasan", :leader))
+    (siti, leader) = (joined("Siti"), invited("Hasan", :leader))
     tab = siti.open_tab("/")
     expect tab.is_visible("Your group leader hasn't let you in yet.")
     expect siti.send(Server.trips.save(Edit.of(none, some(to_makassar(10))))) fails e
       and e.code == "waiting"
-    letting_in = Server.people.let_in(id_of(leader, "Siti"))
+    letting_in = Server.people.let_in(siti.id)
     expect siti.send(letting_in) fails e and e.kind is :forbidden
-    expect pilgrim("Budi").send(letting_in) fails e and e.kind is :forbidden
+    expect invited("Budi").send(letting_in) fails e and e.kind is :forbidden
 
     leader.open_tab("/people").click("Let Siti in")
     expect becomes_true(15s, () => not tab.is_visible("Your group leader hasn't let you in yet."))
@@ -69,9 +69,9 @@ test "a newcomer waits until a leader lets them in" with scenarios, test_tabs {
 
 test "nobody is demoted by being let in again, or sent back to wait" with scenarios {
   play(() => {
-    (admin, (leader, id)) = (signed_in("admin"), invited("Hasan", :leader))
-    admin.send(Server.people.let_in(id))
-    expect admin.send(Server.people.set_role(id, :waiting)) fails e and e.kind is :invalid
+    (admin, leader) = (signed_in("admin"), invited("Hasan", :leader))
+    admin.send(Server.people.let_in(leader.id))
+    expect admin.send(Server.people.set_role(leader.id, :waiting)) fails e and e.kind is :invalid
     expect leader.send(Server.account.is_leader())
   })
 }

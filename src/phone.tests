@@ -45,9 +45,9 @@ test "the date beside a match stays on one line" {
 
 test "an alert with the longest name for an item fits a phone" {
   play(() => {
-    Trio { siti, budi, budi_id, books, .. } = new_trio()
+    Trio { siti, budi, books, .. } = new_trio()
     edit_parcel(siti, books, it => it.goods.contents[0].name = "W".repeat(80))
-    place(siti, books, (copy budi, budi_id))
+    place(siti, books, budi)
     cancel(siti, books)
     tab = budi.open_tab("/")
     tab.resize(widths[0], 800)

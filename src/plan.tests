@@ -26,7 +26,7 @@ fn alert_count(party: Party) -> Int {
 test "case 4: an acceptance that isn't in the plan pushes out what no longer fits" {
   play(() => {
     party = planned_party()
-    place(party.nur, party.abayas, (party.budi, party.id("Budi")))
+    place(party.nur, party.abayas, party.budi)
     expect party.plan() == "Dates Agus, Mats Dewi, Toys Budi" and alert_count(party) == 0
   })
 }
@@ -53,7 +53,7 @@ test "case 8: a new weight, a disabled carrier and a departure each take a parce
     expect party.plan() == "Carpet Budi, Dates Agus, Toys Budi"
 
     for is_disabled in [true, false] {
-      party.hasan.send(Server.people.set_disabled(party.id("Agus"), is_disabled))
+      party.hasan.send(Server.people.set_disabled(party.agus.id, is_disabled))
     }
 
     wait_until(10, "13:59")
@@ -76,12 +76,12 @@ test "each change to a parcel takes just that parcel out, even once it's undone"
         edit_parcel(nur, toys, it => it.goods.destination = airport)
       }
       3 => {
-        place(nur, toys, (dewi, party.id("Dewi")))
+        place(nur, toys, dewi)
         dewi.send(Server.carrying.release(seen_by(dewi, toys)))
       }
       else => {
         party.budi.send(Server.asking.decline(toys))
-        nur.send(Server.asking.ask(toys, party.id("Budi")))
+        nur.send(Server.asking.ask(toys, party.budi.id))
       }
     }
 
@@ -93,7 +93,7 @@ test "a disabled sender's parcels don't come back with them" {
   play(() => {
     party = planned_party()
     for is_disabled in [true, false] {
-      party.hasan.send(Server.people.set_disabled(party.id("Siti"), is_disabled))
+      party.hasan.send(Server.people.set_disabled(party.siti.id, is_disabled))
     }
 
     expect party.plan() == "Mats Dewi, Toys Budi"
@@ -121,7 +121,7 @@ test "a lighter parcel is kept after a heavier one goes, and of two alike the ol
     party = new_party()
     caps = post_gifts(party.siti, "Caps", 3, :cgk)
     set_trip(party.dewi, to_jakarta(10))
-    for id in [caps, party.toys, party.mats, party.dates] { party.choose(id, "Dewi") }
+    for id in [caps, party.toys, party.mats, party.dates] { party.choose(id, party.dewi) }
     set_trip(party.dewi, to_jakarta(22))
     expect party.plan() == "Dates Dewi, Toys Dewi"
   })
@@ -132,8 +132,8 @@ test "the plan outlasts someone else's no, a request, a delay and a restart" {
     party = planned_party()
     party.dewi.send(Server.asking.decline(party.toys))
     party.agus.send(Server.asking.offer(party.toys))
-    party.nur.send(Server.asking.ask(party.toys, party.id("Budi")))
-    party.nur.send(Server.asking.stop_asking(party.toys, party.id("Budi")))
+    party.nur.send(Server.asking.ask(party.toys, party.budi.id))
+    party.nur.send(Server.asking.stop_asking(party.toys, party.budi.id))
     edit_parcel(party.nur, party.toys, it => it.pickup.name = "Pak Umar")
     set_trip(party.budi, Trip { ..to_makassar(14, 23), leaves_at: hour(22) })
     kill()
@@ -145,11 +145,11 @@ test "the plan outlasts someone else's no, a request, a delay and a restart" {
 test "two choices and an acceptance at once never overfill a bag" {
   play(() => {
     party = new_party()
-    dewi_id = party.id("Dewi")
-    party.nur.send(Server.asking.ask(party.toys, dewi_id))
+    dewi = party.dewi
+    party.nur.send(Server.asking.ask(party.toys, dewi.id))
     calls = [
-      (party.hasan, Server.planning.choose(seen_by(party.hasan, party.dates), dewi_id)),
-      (party.hasan, Server.planning.choose(seen_by(party.hasan, party.mats), dewi_id)),
+      (party.hasan, Server.planning.choose(seen_by(party.hasan, party.dates), dewi.id)),
+      (party.hasan, Server.planning.choose(seen_by(party.hasan, party.mats), dewi.id)),
       (party.dewi, accepting(party.dewi, party.toys)),
     ]
 

@@ -1,11 +1,11 @@
 import test_tabs { css }
-import server/scenarios { TestClient, wait }
+import server/scenarios { wait }
 import ../share/trip { Trip }
 import ./main { play, wait_until }
 import ./planning { planned_party }
 import ./samples { hour, to_makassar }
 import ./asking
-import ./scene_helpers { accept, place, set_trip }
+import ./scene_helpers { Member, accept, place, set_trip }
 import ./trips
 
 with scenarios
@@ -25,7 +25,7 @@ test "case 1: a companion sees what's planned for them, and their spare kilos st
 test "planned parcels are apart from those that are carried, and each takes a no" with test_tabs {
   play(() => {
     party = planned_party()
-    place(party.siti, party.carpet, (party.budi, party.id("Budi")))
+    place(party.siti, party.carpet, party.budi)
     tab = party.budi.open_tab("/")
     expect tab.texts(css(".carrying .tag-body > a")) == ["Carpet"]
     expect tab.texts(css(".planned .tag a")) == ["Toys"] and tab.is_visible("3 kg in all")
@@ -67,7 +67,7 @@ test "case 3: once asked, the planned carriers can accept in any order" {
       }
     }
 
-    var left: List<(TestClient, Text)> = [
+    var left: List<(Member, Text)> = [
       (party.budi, party.carpet),
       (party.budi, party.toys),
       (party.agus, party.dates),

@@ -1,25 +1,25 @@
 // The numbered cases are those of the ticket that asked for the plan.
-import server/scenarios { TestClient, wait }
+import server/scenarios { wait }
 import ../share/trip { Flight, Trip }
 import ./main { play, wait_until }
 import ./samples { hour, to_jakarta, to_makassar }
 import ./overview
-import ./scene_helpers {
-  edit_parcel, id_of, invited, pilgrim, place, post_gifts, room_to, seen_by, set_trip, traveler,
-}
 import ./asking
 import ./people
+import ./scene_helpers {
+  Member, edit_parcel, invited, place, post_gifts, room_to, seen_by, set_trip, traveler,
+}
 
 with scenarios
 
 // The texts are parcels' ids.
 pub data Party {
-  hasan: TestClient,
-  siti: TestClient,
-  nur: TestClient,
-  budi: TestClient,
-  agus: TestClient,
-  dewi: TestClient,
+  hasan: Member,
+  siti: Member,
+  nur: Member,
+  budi: Member,
+  agus: Member,
+  dewi: Member,
   carpet: Text,
   dates: Text,
   mats: Text,
@@ -30,12 +30,12 @@ pub data Party {
 // Hasan is the leader. Budi has room for 9 kg to Jakarta and 6 kg
 // to Makassar. Agus has 5 kg to Jakarta, and Dewi has 8.5 kg.
 pub fn new_party() -> Party {
-  (siti, nur) = (pilgrim("Siti"), pilgrim("Nur"))
+  (siti, nur) = (invited("Siti"), invited("Nur"))
   Party {
-    hasan: invited("Hasan", :leader).0,
-    budi: traveler("Budi", to_makassar(14, 23)).0,
-    agus: traveler("Agus", to_jakarta(25)).0,
-    dewi: traveler("Dewi", to_jakarta(21.5)).0,
+    hasan: invited("Hasan", :leader),
+    budi: traveler("Budi", to_makassar(14, 23)),
+    agus: traveler("Agus", to_jakarta(25)),
+    dewi: traveler("Dewi", to_jakarta(21.5)),
     carpet: post_gifts(siti, "Carpet", 6, :upg),
     dates: post_gifts(siti, "Dates", 5, :cgk),
     mats: post_gifts(nur, "Mats", 4, :cgk),
@@ -55,12 +55,10 @@ pub fn planned_party() -> Party {
 
 pub const first_plan = "Carpet Budi, Dates Agus, Mats Dewi, Toys Budi"
 
-pub fn Party.id(self, name: Str) -> Text { id_of(@hasan, name) }
-
 pub fn Party.fill(self) { @hasan.send(Server.planning.fill()) }
 
-pub fn Party.choose(self, id: Str, name: Str) {
-  @hasan.send(Server.planning.choose(seen_by(@hasan, id), @id(name)))
+pub fn Party.choose(self, id: Str, carrier: Member) {
+  @hasan.send(Server.planning.choose(seen_by(@hasan, id), carrier.id))
 }
 
 // Each parcel that has a planned carrier on the overview, oldest first.
@@ -85,7 +83,7 @@ test "case 1: each parcel goes to the tightest bag, and planning again changes n
 test "case 2: those who have been asked or have offered come first" {
   play(() => {
     party = new_party()
-    party.nur.send(Server.asking.ask(party.mats, party.id("Agus")))
+    party.nur.send(Server.asking.ask(party.mats, party.agus.id))
     party.dewi.send(Server.asking.offer(party.toys))
     party.fill()
     expect party.plan() == "Carpet Budi, Dates Dewi, Mats Agus, Toys Dewi"
@@ -110,7 +108,12 @@ test "ties go to the older parcel, and to the companion whose id sorts first" {
     party = new_party()
     _ = post_gifts(party.nur, "Caps", 5, :cgk)
     set_trip(party.dewi, to_jakarta(25))
-    [first, second] = ["Agus", "Dewi"].sorted_by(name => party.id(name)) else never
+    (first, second) = if party.agus.id < party.dewi.id {
+      ("Agus", "Dewi")
+    } else {
+      ("Dewi", "Agus")
+    }
+
     party.fill()
     expect party.plan() == "Carpet Budi, Dates {first}, Toys Budi, Caps {second}"
   })
@@ -121,7 +124,7 @@ test "planning passes over a sender's own bag, and anyone who is disabled or isn
     party = new_party()
     set_trip(party.siti, to_jakarta(25))
     set_trip(party.budi, Trip { ..to_makassar(14, 23), is_offering: false })
-    party.hasan.send(Server.people.set_disabled(party.id("Agus"), true))
+    party.hasan.send(Server.people.set_disabled(party.agus.id, true))
     party.fill()
     expect party.plan() == "Dates Dewi, Mats Siti, Toys Dewi"
   })
@@ -131,10 +134,10 @@ test "a parcel whose planned carrier has left is planned again, and a disabled s
   play(() => {
     party = planned_party()
     set_trip(party.hasan, Trip { ..to_jakarta(10), leaves_at: hour(22) })
-    party.hasan.send(Server.people.set_disabled(party.id("Siti"), true))
+    party.hasan.send(Server.people.set_disabled(party.siti.id, true))
     wait_until(10, "14:00")
     party.fill()
-    party.hasan.send(Server.people.set_disabled(party.id("Siti"), false))
+    party.hasan.send(Server.people.set_disabled(party.siti.id, false))
     expect party.plan() == "Mats Hasan, Toys Hasan"
   })
 }
@@ -142,9 +145,9 @@ test "a parcel whose planned carrier has left is planned again, and a disabled s
 test "case 7: a leader moves a parcel, but not to someone who can't take it" {
   play(() => {
     party = planned_party()
-    party.choose(party.toys, "Dewi")
-    expect party.choose(party.dates, "Dewi") fails e and e.message == has_only("Dewi", "1.5")
-    expect party.choose(party.abayas, "Dewi") fails e
+    party.choose(party.toys, party.dewi)
+    expect party.choose(party.dates, party.dewi) fails e and e.message == has_only("Dewi", "1.5")
+    expect party.choose(party.abayas, party.dewi) fails e
       and e.message == "Dewi doesn't collect their bag at this parcel's airport."
     expect party.plan() == "Carpet Budi, Dates Agus, Mats Dewi, Toys Dewi"
   })
@@ -155,7 +158,7 @@ test "case 7: only a leader changes the plan" {
     party = planned_party()
     for call in [
       Server.planning.fill(),
-      Server.planning.choose(seen_by(party.siti, party.toys), party.id("Dewi")),
+      Server.planning.choose(seen_by(party.siti, party.toys), party.dewi.id),
       Server.planning.take_out(party.carpet),
       Server.planning.clear(),
     ] {
@@ -169,7 +172,7 @@ test "case 7: only a leader changes the plan" {
 test "a leader takes a parcel out, or clears the plan, and choosing twice changes nothing" {
   play(() => {
     party = planned_party()
-    party.choose(party.carpet, "Budi")
+    party.choose(party.carpet, party.budi)
     expect party.plan() == first_plan
     party.hasan.send(Server.planning.take_out(party.carpet))
     expect party.plan() == "Dates Agus, Mats Dewi, Toys Budi"
@@ -181,13 +184,13 @@ test "a leader takes a parcel out, or clears the plan, and choosing twice change
 test "the kilos left are on the parcel's tightest flight, after accepted and planned parcels" {
   play(() => {
     party = new_party()
-    place(party.nur, party.mats, (party.budi, party.id("Budi")))
-    party.choose(party.abayas, "Budi")
-    expect party.choose(party.dates, "Budi") fails e and e.message == has_only("Budi", "3.0")
-    expect party.choose(party.carpet, "Budi") fails e and e.message == has_only("Budi", "3.0")
+    place(party.nur, party.mats, party.budi)
+    party.choose(party.abayas, party.budi)
+    expect party.choose(party.dates, party.budi) fails e and e.message == has_only("Budi", "3.0")
+    expect party.choose(party.carpet, party.budi) fails e and e.message == has_only("Budi", "3.0")
     set_trip(party.budi, to_makassar(14, 30))
-    expect party.choose(party.carpet, "Budi") fails e and e.message == has_only("Budi", "4.0")
-    party.choose(party.dates, "Budi")
+    expect party.choose(party.carpet, party.budi) fails e and e.message == has_only("Budi", "4.0")
+    party.choose(party.dates, party.budi)
   })
 }
 
@@ -198,17 +201,17 @@ test "any other choice that breaks a condition is refused with its reason" {
     set_trip(party.hasan, Trip { ..to_jakarta(10), is_offering: false })
     set_trip(party.budi, Trip { ..to_makassar(14, 23), leaves_at: hour(10) })
     party.agus.send(Server.asking.decline(party.dates))
-    party.hasan.send(Server.people.set_disabled(party.id("Dewi"), true))
+    party.hasan.send(Server.people.set_disabled(party.dewi.id, true))
     wait_until(10, "10:00")
-    for (name, reason) in [
-      ("Siti", "Siti can't carry their own parcel."),
-      ("Nur", "Nur hasn't entered a trip."),
-      ("Hasan", "Hasan isn't offering their spare kilos."),
-      ("Budi", "Budi has already set off."),
-      ("Agus", "Agus has said no to this parcel."),
-      ("Dewi", "Dewi is no longer in the group."),
+    for (carrier, reason) in [
+      (party.siti, "Siti can't carry their own parcel."),
+      (party.nur, "Nur hasn't entered a trip."),
+      (party.hasan, "Hasan isn't offering their spare kilos."),
+      (party.budi, "Budi has already set off."),
+      (party.agus, "Agus has said no to this parcel."),
+      (party.dewi, "Dewi is no longer in the group."),
     ] {
-      expect party.choose(party.dates, name) fails e and e.message == reason
+      expect party.choose(party.dates, carrier) fails e and e.message == reason
     }
 
     expect party.plan() == ""
@@ -218,11 +221,11 @@ test "any other choice that breaks a condition is refused with its reason" {
 test "a parcel isn't planned once it's accepted, or from a screen that's out of date" {
   play(() => {
     party = new_party()
-    late = Server.planning.choose(seen_by(party.hasan, party.toys), party.id("Dewi"))
+    late = Server.planning.choose(seen_by(party.hasan, party.toys), party.dewi.id)
     edit_parcel(party.nur, party.toys, it => it.goods.weight = 8)
     expect party.hasan.send(late) fails e and e.message.contains("has changed since you saw it")
-    place(party.nur, party.mats, (party.budi, party.id("Budi")))
-    expect party.choose(party.mats, "Dewi") fails e
+    place(party.nur, party.mats, party.budi)
+    expect party.choose(party.mats, party.dewi) fails e
       and e.message == "This parcel already has a carrier."
     expect party.plan() == ""
   })

@@ -1,14 +1,14 @@
 import calls { ExportCall }
 import tasks
 import test_tabs { css }
-import server/scenarios { TestClient, kill, start }
+import server/scenarios { kill, start }
 import ../share/trip { Flight }
 import ./journey { Journey, journey }
 import ./main { play, wait_until }
 import ./samples { hour, june, to_makassar }
 import ./people
 import ./scene_helpers {
-  cancel, change_trip, edit_parcel, hand_over, news_at, place, set_trip, shown_to,
+  Member, cancel, change_trip, edit_parcel, hand_over, news_at, place, set_trip, shown_to,
 }
 
 with scenarios
@@ -32,7 +32,7 @@ test "a sender is told of a new departure, or of a new landing for their own par
       "Budi, who is carrying “Mats”, has changed their trip. They leave on Jun 10, 2027 at 4:00 PM, Saudi time. Your parcel lands on Jun 14, 2027, on GA 610.",
     ]
 
-    for sender in [copy siti, copy dewi] { sender.open_tab("/").click("Got it") }
+    for sender in [siti, dewi] { sender.open_tab("/").click("Got it") }
     change_trip(budi, it => it.bag_weight = 12)
     expect news_at(siti, "/") == [] and news_at(dewi, "/") == []
   })
@@ -51,9 +51,9 @@ test "a parcel that's given back has only the alert about that" with test_tabs {
   })
 }
 
-fn new_dates(sender: TestClient) -> List<Reschedule> { sender.send(Server.reschedules.mine()) }
+fn new_dates(sender: Member) -> List<Reschedule> { sender.send(Server.reschedules.mine()) }
 
-fn dismissing(sender: TestClient) -> ExportCall<()> {
+fn dismissing(sender: Member) -> ExportCall<()> {
   shown = new_dates(sender)[0]
   Server.reschedules.dismiss(shown.parcel_id, shown.number)
 }
@@ -86,7 +86,7 @@ test "only the departure, and a parcel's own flight and landing day, raise its a
 
 test "a late dismissal doesn't clear a newer alert, even for the first dates or a new acceptance" {
   play(() => {
-    Journey { budi, budi_id, siti, dates, .. } = journey()
+    Journey { budi, siti, dates, .. } = journey()
     change_trip(budi, it => it.leaves_at = hour(16))
     late = dismissing(siti)
     match each(0..3) {
@@ -94,7 +94,7 @@ test "a late dismissal doesn't clear a newer alert, even for the first dates or 
       1 => siti.send(late)
       else => {
         cancel(budi, dates)
-        place(siti, dates, (copy budi, budi_id))
+        place(siti, dates, budi)
       }
     }
 
@@ -126,11 +126,11 @@ test "a dismissal that crosses with a further change leaves the alert" {
 
 test "the alert outlasts a new title, another's dismissal and a disabled carrier" {
   play(() => {
-    Journey { budi, budi_id, siti, hasan, dates, .. } = journey()
+    Journey { budi, siti, hasan, dates, .. } = journey()
     change_trip(budi, it => it.leaves_at = hour(16))
     edit_parcel(siti, dates, it => it.title = "Figs")
-    for other in [copy budi, copy hasan] { other.send(dismissing(siti)) }
-    hasan.send(Server.people.set_disabled(budi_id, true))
+    for other in [budi, hasan] { other.send(dismissing(siti)) }
+    hasan.send(Server.people.set_disabled(budi.id, true))
     expect new_dates(siti).map(it => (it.title, it.carrier, it.schedule.leaves_at))
       == [("Figs", "Budi", hour(16))]
   })

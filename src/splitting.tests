@@ -2,7 +2,7 @@
 import calls { ExportCall }
 import tasks
 import test_tabs { BrowserTab, css }
-import server/scenarios { TestClient, kill, start, stored_rows, wait }
+import server/scenarios { kill, start, stored_rows, wait }
 import ../share/division { Count }
 import ../share/goods { Item }
 import ../share/kilos { Kilos }
@@ -13,22 +13,16 @@ import ./parcels { Details }
 import ./planning { planned_party }
 import ./overview
 import ./samples { to_jakarta }
+import ./asking
 import ./scene_helpers {
-  accept, accepting, edit_parcel, hand_over, invited, pilgrim, place, post_gifts, reasons, room_to,
+  Member, accept, accepting, edit_parcel, hand_over, invited, place, post_gifts, reasons, room_to,
   seen_by, shown_to, splitting_off, traveler,
 }
-import ./asking
 
 with scenarios
 
 // `gifts` is a parcel's id.
-data Family {
-  hasan: TestClient,
-  siti: TestClient,
-  agus: (TestClient, Text),
-  dewi: (TestClient, Text),
-  gifts: Text,
-}
+data Family { hasan: Member, siti: Member, agus: Member, dewi: Member, gifts: Text }
 
 const umar: Pickup = Pickup { name: "Umar", phone: "0812 555 0199" }
 
@@ -41,7 +35,7 @@ const too_many = "You'd have over 20 parcels waiting. Place or withdraw some fir
 
 // Hasan is the leader. Agus has room for 5 kg to Jakarta, and Dewi for 8.5 kg.
 fn new_family() -> Family {
-  siti = pilgrim("Siti")
+  siti = invited("Siti")
 
   // The ids aren't in the list's order, as on a real form.
   contents = [
@@ -52,7 +46,7 @@ fn new_family() -> Family {
 
   goods = Goods { weight: 12, destination: :cgk, contents }
   Family {
-    hasan: invited("Hasan", :leader).0,
+    hasan: invited("Hasan", :leader),
     agus: traveler("Agus", to_jakarta(25)),
     dewi: traveler("Dewi", to_jakarta(21.5)),
     gifts: siti.send(Server.parcels.post(Details { title: "Gifts", goods, pickup: umar })),
@@ -65,14 +59,14 @@ fn Family.the_split(self) -> ExportCall<Text> {
 }
 
 // Oldest first.
-fn parcels_of(sender: TestClient) -> List<Text> {
+fn parcels_of(sender: Member) -> List<Text> {
   sender.send(Server.parcels.mine()).reversed().map(it => {
     items = it.goods.contents.map(item => "{item.quantity} {item.name}")
     "{it.title}, {it.goods.weight} kg: {items.join(", ")}"
   })
 }
 
-fn pickup_of(reader: TestClient, id: Str) -> Pickup? { reader.send(Server.parcels.one(id)).pickup }
+fn pickup_of(reader: Member, id: Str) -> Pickup? { reader.send(Server.parcels.one(id)).pickup }
 
 test "case 1: a parcel that fits no bag goes home in two" {
   play(() => {
@@ -93,8 +87,8 @@ test "case 1: a parcel that fits no bag goes home in two" {
     expect unplaced.map(it => "{it.posting.title} {it.planned else ""}")
       == ["Gifts Dewi", "Kitchen Agus"]
 
-    for (id, (carrier, carrier_id)) in [(gifts, dewi), (new_id, agus)] {
-      siti.send(Server.asking.ask(id, carrier_id))
+    for (id, carrier) in [(gifts, dewi), (new_id, agus)] {
+      siti.send(Server.asking.ask(id, carrier.id))
       accept(carrier, id)
       expect shown_to(siti, id).stage is :accepted and pickup_of(carrier, id) == umar
     }
@@ -141,7 +135,7 @@ test "case 3: each part needs an item and 0.1 kg, and no more can move than ther
 test "case 4: the server refuses anyone but the sender" {
   play(() => {
     family = new_family()
-    for other in [family.hasan, family.dewi.0] {
+    for other in [family.hasan, family.dewi] {
       expect other.send(family.the_split()) fails e
         and e.message == "Only the parcel's sender can do that."
     }
@@ -228,7 +222,7 @@ test "of the same split from three tabs at once, one happens, and it outlasts a 
 test "a split keeps the requests, and clears every offer, every no and the planned carrier" {
   play(() => {
     party = planned_party()
-    party.siti.send(Server.asking.ask(party.dates, party.id("Agus")))
+    party.siti.send(Server.asking.ask(party.dates, party.agus.id))
     party.budi.send(Server.asking.offer(party.dates))
     party.dewi.send(Server.asking.decline(party.dates))
     new_id = party.siti.send(splitting_off(party.siti, party.dates, "Mat", 1, [0, 1]))
@@ -249,11 +243,11 @@ test "a split cancels an acceptance, even one since the form was opened, and the
     place(siti, id, agus)
     new_id = siti.send(call)
     expect [id, new_id].all(it => shown_to(siti, it).stage is :unplaced)
-    expect reasons(agus.0) == [:repacked] and room_to(agus.0, :cgk) == 5
-    expect pickup_of(agus.0, id) is none and pickup_of(agus.0, new_id) is none
+    expect reasons(agus) == [:repacked] and room_to(agus, :cgk) == 5
+    expect pickup_of(agus, id) is none and pickup_of(agus, new_id) is none
 
-    accept(agus.0, id)
-    expect room_to(agus.0, :cgk) == 1
+    accept(agus, id)
+    expect room_to(agus, :cgk) == 1
   })
 }
 
@@ -261,10 +255,10 @@ test "an inspection from before a split doesn't count" {
   play(() => {
     Family { siti, agus, .. } = new_family()
     id = post_gifts(siti, "Dates", 5, :cgk)
-    siti.send(Server.asking.ask(id, agus.1))
-    late = accepting(agus.0, id)
+    siti.send(Server.asking.ask(id, agus.id))
+    late = accepting(agus, id)
     _ = siti.send(splitting_off(siti, id, "Mat", 1, [0, 1]))
-    expect agus.0.send(late) fails e and e.code == "changed_elsewhere"
+    expect agus.send(late) fails e and e.code == "changed_elsewhere"
   })
 }
 
@@ -349,7 +343,7 @@ test "case 3: the form gives each refusal's reason, and keeps what was typed" wi
 test "case 4: nobody but the sender is offered a split, or gets the form" with test_tabs {
   play(() => {
     family = new_family()
-    for other in [family.hasan, family.dewi.0] {
+    for other in [family.hasan, family.dewi] {
       tab = other.open_tab("/parcels/{family.gifts}")
       expect tab.texts(css("h1")) == ["Gifts"] and not tab.is_visible("Split this parcel")
       tab.visit("/parcels/{family.gifts}/split")
@@ -397,23 +391,23 @@ test "case 7: the title can stay, and only the original keeps its request" with 
     }
 
     books = siti.send(Server.parcels.post(Details { title: "Books", goods, pickup: Pickup {} }))
-    siti.send(Server.asking.ask(books, agus.1))
+    siti.send(Server.asking.ask(books, agus.id))
     tab = siti.open_tab("/parcels/{books}/split")
     tab.type("of 8 × Book", "2")
     tab.type("Weight, with its wrapping", "1")
     tab.click("Split it in two")
     expect parcels_of(siti)[1..] == ["Books, 3.0 kg: 6 Book", "Books, 1.0 kg: 2 Book"]
 
-    checklist = agus.0.open_tab("/parcels/{books}")
+    checklist = agus.open_tab("/parcels/{books}")
     checklist.click("6 × Book")
     checklist.click(css(".pledge input"))
     checklist.click("Accept this parcel")
     expect shown_to(siti, books).stage is :accepted
 
     new_id = siti.send(Server.parcels.mine())[0].id
-    expect accept(agus.0, new_id) fails e and e.message.contains("isn't asking you")
+    expect accept(agus, new_id) fails e and e.message.contains("isn't asking you")
     tab.click("Ask Agus")
-    accept(agus.0, new_id)
+    accept(agus, new_id)
   })
 }
 

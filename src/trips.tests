@@ -1,16 +1,16 @@
 import test_tabs { BrowserTab, css }
 import time
-import server/scenarios { TestClient, wait }
+import server/scenarios { wait }
 import ./books { new_trio }
 import ./main { play }
 import ./samples { flight, hour, june, to_makassar, trip_by }
-import ./scene_helpers { pilgrim, set_trip }
+import ./scene_helpers { invited, set_trip }
 
 with scenarios
 
 test "each pilgrim has a trip of their own" {
   play(() => {
-    (siti, budi) = (pilgrim("Siti"), pilgrim("Budi"))
+    (siti, budi) = (invited("Siti"), invited("Budi"))
     set_trip(siti, to_makassar(18))
     expect siti.send(Server.trips.mine()) == to_makassar(18)
     expect budi.send(Server.trips.mine()) is none
@@ -19,7 +19,7 @@ test "each pilgrim has a trip of their own" {
 
 test "a route that nobody could fly is refused" {
   play(() => {
-    siti = pilgrim("Siti")
+    siti = invited("Siti")
     expect set_trip(siti, trip_by(18, [flight(:cgk, 30), flight(:cgk, 20)])) fails e
       and e.message == "A flight can't land where it takes off."
     expect set_trip(siti, Trip { ..to_makassar(18), leaves_on: june(12) }) fails e
@@ -31,7 +31,7 @@ test "a route that nobody could fly is refused" {
 
 test "a departure is in Saudi time, and can't be put in the past" {
   play(() => {
-    siti = pilgrim("Siti")
+    siti = invited("Siti")
     today_at = Trip { ..to_makassar(18), leaves_on: june(9) }
     expect set_trip(siti, Trip { ..today_at, leaves_at: hour(9) }) fails e
       and e.message == "That departure has already passed."
@@ -45,7 +45,7 @@ test "a departure is in Saudi time, and can't be put in the past" {
 
 test "the 30 days count from the departure, for each flight" {
   play(() => {
-    budi = pilgrim("Budi")
+    budi = invited("Budi")
     var entered = to_makassar(13, 20)
     entered.flights[0].lands_on = june(30)
     entered.flights[1].lands_on = time.Date.of(2027, 7, 10) else never
@@ -76,7 +76,7 @@ fn type_flight(tab: BrowserTab, number: Int, city: Str, limit: Str) {
 
 test "a pilgrim enters three flights, and sees what's spare on each" with test_tabs {
   play(() => {
-    tab = pilgrim("Siti").open_tab("/")
+    tab = invited("Siti").open_tab("/")
     tab.click("Enter my trip")
     tab.type("My bag weighs", "22.5")
     tab.type("Date", "2027-06-10")
@@ -129,7 +129,7 @@ test "a landing over 30 days after the departure is refused, at that flight" wit
 
 test "an airport that was typed over, and not picked, stops the form" with test_tabs {
   play(() => {
-    siti = pilgrim("Siti")
+    siti = invited("Siti")
     set_trip(siti, trip_by(18, [flight(:cgk, 30)]))
     tab = siti.open_tab("/trip")
     expect tab.value("Lands at") == "Jakarta (CGK)"
@@ -142,10 +142,10 @@ test "an airport that was typed over, and not picked, stops the form" with test_
 
 test "a newcomer starts from the commonest route, and adds only their own weight" with test_tabs {
   play(() => {
-    set_trip(pilgrim("Agus"), trip_by(18, [flight(:sub, 30)]))
-    set_trip(pilgrim("Budi"), to_makassar(12))
-    set_trip(pilgrim("Dewi"), to_makassar(13))
-    siti = pilgrim("Siti")
+    set_trip(invited("Agus"), trip_by(18, [flight(:sub, 30)]))
+    set_trip(invited("Budi"), to_makassar(12))
+    set_trip(invited("Dewi"), to_makassar(13))
+    siti = invited("Siti")
     tab = siti.open_tab("/trip")
     expect tab.texts(css(".route strong")) == ["Jeddah → Jakarta → Makassar", "Jeddah → Surabaya"]
     tab.type("My bag weighs", "19")
@@ -161,9 +161,9 @@ test "a suggested route shows each flight's limit, so a newcomer can pick their 
   play(() => {
     var roomier = to_makassar(13, 20)
     roomier.flights[1].limit = 30
-    set_trip(pilgrim("Budi"), to_makassar(13, 20))
-    set_trip(pilgrim("Agus"), roomier)
-    tab = pilgrim("Nur").open_tab("/trip")
+    set_trip(invited("Budi"), to_makassar(13, 20))
+    set_trip(invited("Agus"), roomier)
+    tab = invited("Nur").open_tab("/trip")
     expect tab.texts(css(".route small")) == [
       "Leaves Jun 10, 2027 at 2:00 PM, Saudi time",
       "GA 981 · Limit 20 kg · lands Jun 11, 2027 · you collect your bag",
@@ -226,7 +226,7 @@ fn differing_in(difference: Difference) -> Trip {
 test "each route is suggested once, and looks like no other" with test_tabs {
   set_time_limit(120s)
   play(() => {
-    (budi, agus, nur) = (pilgrim("Budi"), pilgrim("Agus"), pilgrim("Nur"))
+    (budi, agus, nur) = (invited("Budi"), invited("Agus"), invited("Nur"))
     set_trip(budi, to_makassar(13, 20))
     var mistaken = List<Difference>()
     for difference in Difference.all {
@@ -244,7 +244,7 @@ test "each route is suggested once, and looks like no other" with test_tabs {
 
 test "a pilgrim drops a flight, and a screen that's behind can't bring it back" with test_tabs {
   play(() => {
-    siti = pilgrim("Siti")
+    siti = invited("Siti")
     set_trip(siti, to_makassar(18))
     tab = siti.open_tab("/trip")
     tab.click("Remove flight 1")
