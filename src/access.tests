@@ -13,10 +13,7 @@ import ./samples { june, to_makassar }
 import ./planning
 import ./reschedules
 import ./people
-import ./asking
-import ./scene_helpers {
-  Member, invited, joined, place, post_gifts, seen_by, set_trip, signed_in, splitting_off, traveler,
-}
+import ./scene_helpers { Member, invited, joined, signed_in, traveler }
 
 // This fails if a user can see or change what's another's, or use what's only for leaders. It finds
 // each export by itself. What the group is meant to share is listed here.
@@ -55,7 +52,7 @@ test "nobody else can tell who meets a parcel, even a leader or its last carrier
   set_time_limit(5m)
   two_worlds.run(play, worlds => {
     Placed { siti, budi, id, .. } = placed()
-    siti.send(Server.carrying.release(seen_by(siti, id)))
+    siti.cancel(id)
     was = siti.send(Server.parcels.details(id))
     (one, other) = (Pickup { name: "Umar", phone: "0811" }, Pickup { name: "Yusuf", phone: "0822" })
     _ = worlds.secretly_either(
@@ -76,8 +73,8 @@ test "no other companion or sender can tell who a parcel's planned carrier is" w
     (hasan, siti, nur) = (invited("Hasan", :leader), invited("Siti"), invited("Nur"))
     [budi, dewi, agus] =
       ["Budi", "Dewi", "Agus"].map(it => traveler(it, to_makassar(10))) else never
-    seen = seen_by(siti, post_gifts(siti, "Dates", 3, :upg))
-    _ = post_gifts(nur, "Mats", 2, :upg)
+    seen = siti.seen(siti.post_gifts("Dates", 3, :upg))
+    _ = nur.post_gifts("Mats", 2, :upg)
     _ = worlds.secretly_either(
       owner: siti.client,
       outsiders: [agus.client, nur.client],
@@ -121,7 +118,7 @@ fn set_up_users(name: Str) -> Customer {
   newcomer = joined("new-{name}")
   var own_trip = leaving_in(3, to_makassar(10))
   own_trip.flights[0].number = name
-  set_trip(user, own_trip)
+  user.set_trip(own_trip)
   carrier = traveler("carrier-{name}", leaving_in(3, to_makassar(5)))
   asked = pass_parcels(name, user, carrier)
   plan_parcel(clerk, asked, carrier)
@@ -144,16 +141,16 @@ fn set_up_users(name: Str) -> Customer {
 // dates, and another asked for, whose id it returns.
 fn pass_parcels(name: Str, sender: Member, carrier: Member) -> Text {
   [returned, kept, asked] =
-    ["dates", "mats", "caps"].map(it => post_gifts(sender, "{name}'s {it}", 1, :upg)) else never
-  carrier.send(Server.asking.offer(asked))
-  sender.send(Server.asking.ask(asked, carrier.id))
-  place(sender, kept, carrier)
-  place(sender, returned, carrier)
-  carrier.send(Server.carrying.release(seen_by(sender, returned)))
-  sender.send(Server.parcels.withdraw(seen_by(sender, returned)))
-  set_trip(carrier, leaving_in(2, to_makassar(5)))
+    ["dates", "mats", "caps"].map(it => sender.post_gifts("{name}'s {it}", 1, :upg)) else never
+  carrier.offer(asked)
+  sender.ask(asked, carrier)
+  sender.place(kept, carrier)
+  sender.place(returned, carrier)
+  carrier.cancel(returned)
+  sender.withdraw(returned)
+  carrier.set_trip(leaving_in(2, to_makassar(5)))
   sender.send(Server.reschedules.dismiss(kept, sender.send(Server.reschedules.mine())[0].number))
-  set_trip(carrier, leaving_in(3, to_makassar(5)))
+  carrier.set_trip(leaving_in(3, to_makassar(5)))
   asked
 }
 
@@ -162,14 +159,14 @@ fn plan_parcel(leader: Member, id: Str, carrier: Member) {
   leader.send(Server.planning.clear())
   leader.send(Server.planning.fill())
   leader.send(Server.planning.take_out(id))
-  leader.send(Server.planning.choose(seen_by(leader, id), carrier.id))
+  leader.send(Server.planning.choose(leader.seen(id), carrier.id))
 }
 
 // Both parts are placed, or the next user's leader would plan them, and so show them, to that user.
 fn split_parcel(name: Str, sender: Member, carrier: Member) {
-  kept = post_gifts(sender, "{name}'s shawls", 2, :upg)
-  moved = sender.send(splitting_off(sender, kept, "{name}'s scarves", 1, [1, 0]))
-  for id in [kept, moved] { place(sender, id, carrier) }
+  kept = sender.post_gifts("{name}'s shawls", 2, :upg)
+  moved = sender.send(sender.splitting_off(kept, "{name}'s scarves", 1, [1, 0]))
+  for id in [kept, moved] { sender.place(id, carrier) }
 }
 
 // Returns its carrier.
@@ -179,10 +176,10 @@ fn deliver_parcel(name: Str, sender: Member) -> Member {
   var today = Trip { ..leaving_in(0, to_makassar(5)), leaves_at: soon_in_saudi }
   for edit flight in today.flights { flight.lands_on = today.leaves_on }
 
-  set_trip(courier, today)
-  id = post_gifts(sender, "{name}'s beads", 1, :upg)
-  place(sender, id, courier)
+  courier.set_trip(today)
+  id = sender.post_gifts("{name}'s beads", 1, :upg)
+  sender.place(id, courier)
   wait(5s)
-  courier.send(Server.carrying.hand_over(seen_by(sender, id)))
+  courier.hand_over(id)
   courier
 }

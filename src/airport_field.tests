@@ -3,7 +3,7 @@ import server/scenarios
 import ../share/airports { Airport }
 import ./carrying { Placed, placed }
 import ./main { play }
-import ./scene_helpers { invited, shown_to }
+import ./scene_helpers { invited }
 
 with scenarios, test_tabs
 
@@ -25,7 +25,7 @@ test "Enter keeps a destination that was only tapped" {
     tab.press("enter")
     if tab.is_visible("Save") { tab.click("Save") }
 
-    saved = shown_to(siti, id)
+    saved = siti.posting(id)
     expect (saved.title, saved.going_to, saved.stage) == ("For Mother", "Makassar (UPG)", :accepted)
   })
 }

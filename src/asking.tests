@@ -9,10 +9,7 @@ import ./samples { flight, june, to_jakarta, to_makassar, trip_by }
 import ./overview
 import ./planned
 import ./people
-import ./scene_helpers {
-  Member, accept, cancel, edit_parcel, invited, post_gifts, seen_by, set_trip, shown_to, signed_in,
-  traveler,
-}
+import ./scene_helpers { Member, invited, signed_in, traveler }
 
 with scenarios
 
@@ -23,7 +20,7 @@ fn names_for(sender: Member, id: Str) -> List<Text> {
 test "only companions with room, who will have their bag at that airport, are found or can be asked" {
   play(() => {
     siti = traveler("Siti", to_makassar(5))
-    id = post_gifts(siti, "Dates", 3, :upg)
+    id = siti.post_gifts("Dates", 3, :upg)
     _ = traveler("Roomy", to_makassar(10))
     _ = traveler("Exact", to_makassar(17))
     unfit = [
@@ -38,8 +35,8 @@ test "only companions with room, who will have their bag at that airport, are fo
 
     expect names_for(siti, id) == ["Exact", "Roomy"]
     for companion in unfit {
-      expect siti.send(Server.asking.ask(id, companion.id)) fails e and e.kind is :invalid
-      expect companion.send(Server.asking.offer(id)) fails e and e.kind is :invalid | :forbidden
+      expect siti.ask(id, companion) fails e and e.kind is :invalid
+      expect companion.offer(id) fails e and e.kind is :invalid | :forbidden
     }
   })
 }
@@ -47,12 +44,12 @@ test "only companions with room, who will have their bag at that airport, are fo
 test "a companion isn't found once they've left, or while they're disabled" {
   play(() => {
     (siti, admin) = (invited("Siti"), signed_in("admin"))
-    id = post_gifts(siti, "Dates", 3, :upg)
+    id = siti.post_gifts("Dates", 3, :upg)
     _ = traveler("Today", Trip { ..to_makassar(11), leaves_on: june(9) })
     budi = traveler("Budi", to_makassar(10))
     admin.send(Server.people.set_disabled(budi.id, true))
     expect names_for(siti, id) == ["Today"]
-    expect siti.send(Server.asking.ask(id, budi.id)) fails e and e.kind is :invalid
+    expect siti.ask(id, budi) fails e and e.kind is :invalid
 
     admin.send(Server.people.set_disabled(budi.id, false))
     wait_until(9, "14:00")
@@ -63,11 +60,11 @@ test "a companion isn't found once they've left, or while they're disabled" {
 test "nobody can ask for another sender, and a late offer doesn't undo a request" {
   play(() => {
     (siti, budi) = (invited("Siti"), traveler("Budi", to_makassar(10)))
-    id = post_gifts(siti, "Dates", 3, :upg)
-    expect budi.send(Server.asking.ask(id, budi.id)) fails e and e.kind is :forbidden
-    siti.send(Server.asking.ask(id, budi.id))
-    expect budi.send(Server.asking.stop_asking(id, budi.id)) fails e and e.kind is :forbidden
-    budi.send(Server.asking.offer(id))
+    id = siti.post_gifts("Dates", 3, :upg)
+    expect budi.ask(id, budi) fails e and e.kind is :forbidden
+    siti.ask(id, budi)
+    expect budi.stop_asking(id, budi) fails e and e.kind is :forbidden
+    budi.offer(id)
     expect budi.send(Server.asking.myself(id)).is_asked
     expect names_for(budi, id).is_empty()
   })
@@ -76,7 +73,7 @@ test "nobody can ask for another sender, and a late offer doesn't undo a request
 test "a sender sees each companion's room, and their answer" with test_tabs {
   play(() => {
     siti = invited("Siti")
-    address = "/parcels/{post_gifts(siti, "Dates", 3, :upg)}"
+    address = "/parcels/{siti.post_gifts("Dates", 3, :upg)}"
     budi = traveler("Budi", to_makassar(10)).open_tab(address)
     dewi = traveler("Dewi", to_makassar(16.5))
     expect budi.is_visible("It fits on every flight that it would ride, with 7 kg to spare.")
@@ -90,7 +87,7 @@ test "a sender sees each companion's room, and their answer" with test_tabs {
     expect tab.texts(css(".candidates .badge")) == ["Asked to inspect it", "Has offered"]
 
     budi.click("I can't take it")
-    set_trip(dewi, to_makassar(18))
+    dewi.set_trip(to_makassar(18))
     wait(5s)
     expect tab.texts(css(".candidates .badge")) == ["Can't take it now", "Said no"]
     expect dewi.open_tab(address).is_visible("You only have room for 2 kg as far as there.")
@@ -103,7 +100,7 @@ test "a long list of matches shows six, and then the rest" with test_tabs {
   play(() => {
     for number in 1..=8 { _ = traveler("Pilgrim{number}", to_makassar(10)) }
     siti = invited("Siti")
-    tab = siti.open_tab("/parcels/{post_gifts(siti, "Dates", 3, :upg)}")
+    tab = siti.open_tab("/parcels/{siti.post_gifts("Dates", 3, :upg)}")
     expect tab.count(css(".candidates li")) == 6
     tab.click("Show 2 more")
     expect tab.count(css(".candidates li")) == 8
@@ -113,7 +110,7 @@ test "a long list of matches shows six, and then the rest" with test_tabs {
 test "a parcel names its sender apart from its city, and a no looks like a button" with test_tabs {
   play(() => {
     (siti, budi) = (invited("Siti"), traveler("Budi", to_makassar(10)))
-    siti.send(Server.asking.ask(post_gifts(siti, "Dates", 3, :upg), budi.id))
+    siti.ask(siti.post_gifts("Dates", 3, :upg), budi)
     tab = budi.open_tab("/")
     expect tab.texts(css(".tag small")) == ["Sent by Siti · going to Makassar"]
     tab.click("Dates")
@@ -146,10 +143,10 @@ test "a bag that the plan fills comes just above the noes, unless its owner has 
   play(() => {
     party = planned_party()
     (nur, toys) = (party.nur, party.toys)
-    traveler("Umar", to_jakarta(20)).send(Server.asking.decline(toys))
-    party.agus.send(Server.asking.offer(toys))
+    traveler("Umar", to_jakarta(20)).decline(toys)
+    party.agus.offer(toys)
     expect names_for(nur, toys) == ["Budi", "Dewi", "Agus", "Umar"]
-    nur.send(Server.asking.ask(toys, party.agus.id))
+    nur.ask(toys, party.agus)
     expect names_for(nur, toys) == ["Budi", "Agus", "Dewi", "Umar"]
   })
 }
@@ -202,19 +199,19 @@ test "a no outlasts a request and its cancellation, until the parcel changes" wi
   play(() => {
     trio = new_trio()
     Trio { hasan, siti, budi, books, .. } = copy trio
-    budi.send(Server.asking.decline(books))
+    budi.decline(books)
     tab = siti.open_tab("/parcels/{books}")
     tab.click("Ask Budi")
     expect tab.texts(css(".candidates .badge")) == ["Asked to inspect it"]
     expect trio.after_planning() == ("Waiting for inspection", none)
-    expect hasan.send(Server.planning.choose(seen_by(hasan, books), budi.id)) fails e
+    expect hasan.send(Server.planning.choose(hasan.seen(books), budi.id)) fails e
       and e.message == "Budi has said no to this parcel."
 
     tab.click("Stop asking Budi")
     expect tab.texts(css(".candidates .badge")) == ["Said no"]
     expect trio.after_planning() == ("Everyone with room said no", none)
 
-    edit_parcel(siti, books, it => it.goods.weight = 3)
+    siti.edit_parcel(books, it => it.goods.weight = 3)
     expect trio.after_planning() == ("Sender needs to ask", some("Budi"))
   })
 }
@@ -236,23 +233,23 @@ test "an offer outlasts a request too, and someone who said no can be asked and 
     carrier.click("8 × books")
     carrier.click(css(".pledge input"))
     carrier.click("Accept this parcel")
-    expect shown_to(siti, books).carrier == "Budi"
+    expect siti.posting(books).carrier == "Budi"
   })
 }
 
 test "an offer or an acceptance ends a no, even while its companion is being asked" {
   play(() => {
     Trio { hasan, siti, budi, books, .. } = new_trio()
-    budi.send(Server.asking.decline(books))
-    siti.send(Server.asking.ask(books, budi.id))
+    budi.decline(books)
+    siti.ask(books, budi)
     if each(true, false) {
-      budi.send(Server.asking.offer(books))
+      budi.offer(books)
     } else {
-      accept(budi, books)
-      cancel(siti, books)
+      budi.accept(books)
+      siti.cancel(books)
     }
 
-    hasan.send(Server.planning.choose(seen_by(hasan, books), budi.id))
+    hasan.send(Server.planning.choose(hasan.seen(books), budi.id))
   })
 }
 

@@ -4,10 +4,9 @@ import ../share/trip { Trip }
 import ./group { Group, sample_group }
 import ./main { play, wait_until }
 import ./samples { flight, june, to_makassar, trip_by }
-import ./asking
 import ./carrying
 import ./people
-import ./scene_helpers { accepting, invited, post_gifts, set_trip }
+import ./scene_helpers { invited }
 
 with scenarios
 
@@ -38,8 +37,8 @@ test "an empty board says so" with test_tabs {
 test "a bag comes off the board when its pilgrim stops offering, or leaves" {
   play(() => {
     Group { siti, budi, .. } = sample_group()
-    set_trip(siti, Trip { ..to_makassar(24), is_offering: false })
-    set_trip(budi, Trip { ..to_makassar(14), leaves_on: june(9) })
+    siti.set_trip(Trip { ..to_makassar(24), is_offering: false })
+    budi.set_trip(Trip { ..to_makassar(14), leaves_on: june(9) })
     wait_until(9, "14:00")
     expect siti.send(Server.board.spaces()).map(it => it.companion.name) == ["Hasan", "Dewi"]
   })
@@ -48,8 +47,8 @@ test "a bag comes off the board when its pilgrim stops offering, or leaves" {
 test "room that ends in Saudi Arabia isn't offered, since no parcel can go there" {
   play(() => {
     (budi, dewi) = (invited("Budi"), invited("Dewi"))
-    set_trip(budi, trip_by(20, [flight(:ruh, 46), flight(:cgk, 20)]))
-    set_trip(dewi, trip_by(18, [flight(:ruh, 46), flight(:cgk, 20)]))
+    budi.set_trip(trip_by(20, [flight(:ruh, 46), flight(:cgk, 20)]))
+    dewi.set_trip(trip_by(18, [flight(:ruh, 46), flight(:cgk, 20)]))
     offered = budi.send(Server.board.spaces())
     expect offered.map(it => (it.companion.name, it.stops.map(stop => stop.airport.name)))
       == [("Dewi", ["cgk"])]
@@ -60,7 +59,7 @@ test "a disabled sender's parcels can't be taken, and a disabled carrier is flag
     with test_tabs {
   play(() => {
     Group { hasan, siti, budi, .. } = sample_group()
-    late = accepting(budi, budi.send(Server.board.waiting())[0].posting.id)
+    late = budi.accepting(budi.send(Server.board.waiting())[0].posting.id)
     carried_id = budi.send(Server.carrying.mine())[0].posting.id
     hasan.send(Server.people.set_disabled(siti.id, true))
     expect budi.send(Server.board.waiting()).map(it => it.posting.title) == ["Chocolates", "Abayas"]
@@ -105,9 +104,9 @@ test "a sender's first screen has each of their parcels, newest first" with test
 test "a sender's first screen shows an offer, for as long as it holds" with test_tabs {
   play(() => {
     Group { siti, dewi, .. } = sample_group()
-    dewi.send(Server.asking.offer(post_gifts(siti, "Perfume", 1, :sub)))
+    dewi.offer(siti.post_gifts("Perfume", 1, :sub))
     expect siti.open_tab("/").texts(css(".sending .badge.primary")) == ["Someone has offered"]
-    set_trip(dewi, to_makassar(10))
+    dewi.set_trip(to_makassar(10))
     expect not siti.send(Server.parcels.mine())[0].has_offer
   })
 }

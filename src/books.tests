@@ -1,8 +1,6 @@
 // The smallest group in which a parcel can be asked for, planned and accepted.
 import server/scenarios
 import ../share/goods { Goods, Item }
-import ./parcel { Pickup }
-import ./parcels { Details }
 import ./samples { to_jakarta }
 import ./scene_helpers { Member, invited, traveler }
 
@@ -16,6 +14,6 @@ pub fn new_trio() -> Trio {
   budi = traveler("Budi", to_jakarta(15, 20))
   contents = [Item { id: 1, quantity: 8, name: "books" }]
   goods = Goods { weight: 4, destination: :cgk, contents }
-  books = siti.send(Server.parcels.post(Details { title: "Books", goods, pickup: Pickup {} }))
+  books = siti.post("Books", goods)
   Trio { hasan: invited("Hasan", :leader), siti, budi, books }
 }

@@ -6,11 +6,7 @@ import ../share/goods { Item }
 import ../share/trip { Trip }
 import ./main { play, wait_until }
 import ./samples { flight, june, to_makassar, trip_by }
-import ./asking
-import ./scene_helpers {
-  Member, accept, accepting, edit_parcel, invited, place, post_gifts, room_to, seen_by, set_trip,
-  shown_to, traveler,
-}
+import ./scene_helpers { Member, invited, traveler }
 
 with scenarios
 
@@ -23,27 +19,27 @@ pub data Placed { siti: Member, budi: Member, id: Text }
 // Budi had room for 5 kg to Makassar, and has accepted Siti's 3 kg.
 pub fn placed() -> Placed {
   (siti, budi) = (invited("Siti"), traveler("Budi", to_makassar(15)))
-  id = post_gifts(siti, "Dates", 3, :upg)
-  place(siti, id, budi)
+  id = siti.post_gifts("Dates", 3, :upg)
+  siti.place(id, budi)
   Placed { siti, budi, id }
 }
 
 test "accepting takes the sender's request, and a whole inspection in person" {
   play(() => {
     (siti, budi) = (invited("Siti"), traveler("Budi", to_makassar(15)))
-    id = post_gifts(siti, "Dates", 3, :upg)
-    budi.send(Server.asking.offer(id))
-    expect accept(budi, id) fails e and e.message.contains("isn't asking you")
+    id = siti.post_gifts("Dates", 3, :upg)
+    budi.offer(id)
+    expect budi.accept(id) fails e and e.message.contains("isn't asking you")
 
-    siti.send(Server.asking.ask(id, budi.id))
+    siti.ask(id, budi)
     hasty =
       each(Inspection { ..thorough, found: [1, 1] }, Inspection { ..thorough, is_in_person: false })
-    expect budi.send(Server.carrying.accept(seen_by(budi, id), hasty)) fails e
+    expect budi.send(Server.carrying.accept(budi.seen(id), hasty)) fails e
       and e.message.contains("tick every item")
-    expect room_to(budi, :upg) == 5
+    expect budi.room_to(:upg) == 5
 
-    accept(budi, id)
-    expect shown_to(siti, id).carrier == "Budi" and room_to(budi, :upg) == 2
+    budi.accept(id)
+    expect siti.posting(id).carrier == "Budi" and budi.room_to(:upg) == 2
   })
 }
 
@@ -51,7 +47,7 @@ test "any change to the weight, contents or destination cancels the acceptance" 
   play(() => {
     Placed { siti, budi, id, .. } = placed()
     change = each(0..7)
-    edit_parcel(siti, id, it => match change {
+    siti.edit_parcel(id, it => match change {
       0 => it.goods.weight = 3.1
       1 => it.goods.weight = 2.9
       2 => it.goods.contents[0].quantity = 4
@@ -61,7 +57,7 @@ test "any change to the weight, contents or destination cancels the acceptance" 
       else => it.goods.destination = :cgk
     })
 
-    expect shown_to(siti, id).stage is :unplaced and room_to(budi, :upg) == 5
+    expect siti.posting(id).stage is :unplaced and budi.room_to(:upg) == 5
     expect budi.send(Server.parcels.one(id)).pickup is none
   })
 }
@@ -69,7 +65,7 @@ test "any change to the weight, contents or destination cancels the acceptance" 
 test "a new title, or someone else to meet it, leaves the acceptance alone" {
   play(() => {
     Placed { siti, budi, id, .. } = placed()
-    edit_parcel(siti, id, it => {
+    siti.edit_parcel(id, it => {
       it.title = "For Mother"
       it.pickup.name = "Pak Umar"
     })
@@ -82,11 +78,11 @@ test "a new title, or someone else to meet it, leaves the acceptance alone" {
 test "a parcel that has changed since it was inspected isn't accepted, even if it's changed back" {
   play(() => {
     (siti, budi) = (invited("Siti"), traveler("Budi", to_makassar(15)))
-    id = post_gifts(siti, "Dates", 3, :upg)
-    siti.send(Server.asking.ask(id, budi.id))
-    late = accepting(budi, id)
+    id = siti.post_gifts("Dates", 3, :upg)
+    siti.ask(id, budi)
+    late = budi.accepting(id)
     for quantity in [9, 3] {
-      edit_parcel(siti, id, it => it.goods.contents[0].quantity = quantity)
+      siti.edit_parcel(id, it => it.goods.contents[0].quantity = quantity)
       expect budi.send(late) fails e and e.code == "changed_elsewhere"
     }
   })
@@ -95,14 +91,14 @@ test "a parcel that has changed since it was inspected isn't accepted, even if i
 test "of three companions who accept one parcel at once, one carries it" {
   play(() => {
     siti = invited("Siti")
-    id = post_gifts(siti, "Dates", 3, :upg)
+    id = siti.post_gifts("Dates", 3, :upg)
     rivals = ["Budi", "Dewi", "Agus"].map(name => traveler(name, to_makassar(15)))
-    for rival in rivals { siti.send(Server.asking.ask(id, rival.id)) }
-    call = accepting(siti, id)
+    for rival in rivals { siti.ask(id, rival) }
+    call = siti.accepting(id)
     simulate(only: [], () => {
       replies = tasks.map_index(3, i => rivals[i].post_call(call))
       expect replies.count(reply => reply.contains("already has a carrier")) == 2
-      expect rivals.count(rival => room_to(rival, :upg) == 5) == 2
+      expect rivals.count(rival => rival.room_to(:upg) == 5) == 2
     })
   })
 }
@@ -110,13 +106,13 @@ test "of three companions who accept one parcel at once, one carries it" {
 test "of two parcels that only fit one at a time, a carrier can't accept both at once" {
   play(() => {
     (siti, budi) = (invited("Siti"), traveler("Budi", to_makassar(15)))
-    ids = [post_gifts(siti, "Rugs", 11, :cgk), post_gifts(siti, "Dates", 4.1, :upg)]
-    for id in ids { siti.send(Server.asking.ask(id, budi.id)) }
-    both = ids.map(id => accepting(budi, id))
+    ids = [siti.post_gifts("Rugs", 11, :cgk), siti.post_gifts("Dates", 4.1, :upg)]
+    for id in ids { siti.ask(id, budi) }
+    both = ids.map(id => budi.accepting(id))
     simulate(only: [], () => {
       replies = tasks.map_index(2, i => budi.post_call(both[i]))
       expect replies.count(reply => reply.contains("You only have room for")) == 1
-      expect ids.count(id => shown_to(siti, id).stage is :accepted) == 1
+      expect ids.count(id => siti.posting(id).stage is :accepted) == 1
     })
   })
 }
@@ -124,87 +120,86 @@ test "of two parcels that only fit one at a time, a carrier can't accept both at
 test "an acceptance is saved whole and once, even if the server crashes" {
   play(() => {
     (siti, budi) = (invited("Siti"), traveler("Budi", to_makassar(15)))
-    id = post_gifts(siti, "Dates", 2, :upg)
-    siti.send(Server.asking.ask(id, budi.id))
-    (retrying, call) = (budi.client.with_header("idempotency-key", "accept"), accepting(budi, id))
+    id = siti.post_gifts("Dates", 2, :upg)
+    siti.ask(id, budi)
+    (retrying, call) = (budi.client.with_header("idempotency-key", "accept"), budi.accepting(id))
     _ = simulate(() => retrying.post_call(call))
     retrying.send(call)
     kill()
     start([])
-    expect shown_to(siti, id).carrier == "Budi" and room_to(budi, :upg) == 3
+    expect siti.posting(id).carrier == "Budi" and budi.room_to(:upg) == 3
   })
 }
 
 test "a carrier can't change their trip so that a parcel is over a limit, or stranded" {
   play(() => {
     Placed { budi, .. } = placed()
-    expect set_trip(budi, to_makassar(17.5)) fails e and e.message.contains("0.5 kg over on GA 610")
-    expect set_trip(budi, trip_by(15, [flight(:cgk, 16), flight(:upg, 20)])) fails e
+    expect budi.set_trip(to_makassar(17.5)) fails e and e.message.contains("0.5 kg over on GA 610")
+    expect budi.set_trip(trip_by(15, [flight(:cgk, 16), flight(:upg, 20)])) fails e
       and e.message.contains("2.0 kg over on GA 981")
-    expect set_trip(budi, trip_by(15, [flight(:upg, 30, false), flight(:amq, 30)])) fails e
+    expect budi.set_trip(trip_by(15, [flight(:upg, 30, false), flight(:amq, 30)])) fails e
       and e.message.contains("carrying a parcel to Makassar (UPG)")
 
-    set_trip(budi, to_makassar(17))
-    expect room_to(budi, :upg) == 0
+    budi.set_trip(to_makassar(17))
+    expect budi.room_to(:upg) == 0
   })
 }
 
 test "only its sender, its carrier or a leader can cancel an acceptance" {
   play(() => {
     Placed { siti, budi, id, .. } = placed()
-    releasing = Server.carrying.release(seen_by(siti, id))
+    releasing = Server.carrying.release(siti.seen(id))
     expect invited("Dewi").send(releasing) fails e and e.kind is :forbidden
 
     [siti, budi, invited("Hasan", :leader)][each(0..3)].send(releasing)
-    expect shown_to(siti, id).stage is :unplaced and room_to(budi, :upg) == 5
-    expect accept(budi, id) fails e and e.kind is :forbidden
+    expect siti.posting(id).stage is :unplaced and budi.room_to(:upg) == 5
+    expect budi.accept(id) fails e and e.kind is :forbidden
   })
 }
 
 test "a parcel that's in the air can't be repacked, and one that's handed over can't be touched" {
   play(() => {
     Placed { siti, budi, id } = placed()
-    handing_over = Server.carrying.hand_over(seen_by(budi, id))
+    handing_over = Server.carrying.hand_over(budi.seen(id))
     expect budi.send(handing_over) fails e and e.message == too_early
-    expect siti.send(Server.parcels.withdraw(seen_by(siti, id))) fails e and e.kind is :forbidden
-    another = post_gifts(siti, "Caps", 1, :upg)
-    siti.send(Server.asking.ask(another, budi.id))
+    expect siti.withdraw(id) fails e and e.kind is :forbidden
+    another = siti.post_gifts("Caps", 1, :upg)
+    siti.ask(another, budi)
 
     wait_until(10, "14:00")
-    expect accept(budi, another) fails e and e.message.contains("already set off")
-    expect edit_parcel(siti, id, it => it.goods.weight = 1) fails e
+    expect budi.accept(another) fails e and e.message.contains("already set off")
+    expect siti.edit_parcel(id, it => it.goods.weight = 1) fails e
       and e.message.contains("on its way")
-    edit_parcel(siti, id, it => it.pickup.name = "Pak Umar")
+    siti.edit_parcel(id, it => it.pickup.name = "Pak Umar")
 
     wait_until(12, "09:00")
     expect invited("Hasan", :leader).send(handing_over) fails e and e.kind is :forbidden
     budi.send(handing_over)
-    expect shown_to(siti, id).stage is :handed_over
-    expect siti.send(Server.carrying.release(seen_by(siti, id))) fails e
-      and e.message == "This parcel has already been handed over."
+    expect siti.posting(id).stage is :handed_over
+    expect siti.cancel(id) fails e and e.message == "This parcel has already been handed over."
   })
 }
 
 test "a pilgrim who is delayed moves their departure, and can accept parcels again" {
   play(() => {
     Placed { siti, budi, id } = placed()
-    another = post_gifts(siti, "Caps", 1, :upg)
-    siti.send(Server.asking.ask(another, budi.id))
+    another = siti.post_gifts("Caps", 1, :upg)
+    siti.ask(another, budi)
     wait_until(10, "14:00")
-    expect shown_to(siti, id).stage is :on_its_way
-    expect accept(budi, another) fails e and e.message.contains("already set off")
+    expect siti.posting(id).stage is :on_its_way
+    expect budi.accept(another) fails e and e.message.contains("already set off")
 
-    set_trip(budi, Trip { ..to_makassar(15), leaves_on: june(11) })
-    accept(budi, another)
-    expect shown_to(siti, another).carrier == "Budi" and room_to(budi, :upg) == 1
+    budi.set_trip(Trip { ..to_makassar(15), leaves_on: june(11) })
+    budi.accept(another)
+    expect siti.posting(another).carrier == "Budi" and budi.room_to(:upg) == 1
 
     // The first parcel is still his, and waits for the new departure and the landing day.
-    handing_over = Server.carrying.hand_over(seen_by(budi, id))
-    expect shown_to(siti, id).stage is :accepted
+    handing_over = Server.carrying.hand_over(budi.seen(id))
+    expect siti.posting(id).stage is :accepted
     expect budi.send(handing_over) fails e and e.message == too_early
     wait_until(12, "09:00")
     budi.send(handing_over)
-    expect shown_to(siti, id).stage is :handed_over
+    expect siti.posting(id).stage is :handed_over
   })
 }
 
@@ -220,14 +215,14 @@ fn tick_everything(tab: BrowserTab) {
 test "a parcel is inspected, changed, inspected again, carried and handed over" with test_tabs {
   play(() => {
     (siti, budi) = (invited("Siti"), traveler("Budi", to_makassar(15)))
-    id = post_gifts(siti, "Dates", 3, :upg)
+    id = siti.post_gifts("Dates", 3, :upg)
     sender = siti.open_tab("/parcels/{id}")
     sender.click("Ask Budi")
     tab = budi.open_tab("/parcels/{id}")
     tick_everything(tab)
     expect not tab.has_text(css("main"), "Ibu Ani")
 
-    edit_parcel(siti, id, it => it.goods.weight = 4)
+    siti.edit_parcel(id, it => it.goods.weight = 4)
     wait(5s)
     expect not tab.is_checked("1 × Prayer mat") and tab.has_text(css(".pledge"), "4 kg")
     tick_everything(tab)
@@ -254,6 +249,6 @@ test "a carrier gives a parcel back" with test_tabs {
     expect not tab.is_visible("Mark as handed over")
     tab.click("Give it back")
     tab.click("Yes, cancel it")
-    expect tab.is_visible("Needs a carrier") and room_to(budi, :upg) == 5
+    expect tab.is_visible("Needs a carrier") and budi.room_to(:upg) == 5
   })
 }

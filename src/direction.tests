@@ -13,9 +13,7 @@ import ./parcel { Pickup }
 import ./parcels { Details }
 import ./samples { to_jakarta }
 import ./account
-import ./asking
 import ./planning
-import ./scene_helpers { cancel, edit_parcel, news_at, place, seen_by, set_trip, splitting_off }
 import ./trips
 
 with scenarios, test_tabs
@@ -71,18 +69,18 @@ test "Arabic words leave a phone number as it was typed, and each quantity besid
 
     goods = Goods { weight: 1, destination: :cgk, contents }
     pickup = Pickup { name: "Ustadz Umar عمر", phone: "+62 812-3456-7890" }
-    id = siti.send(Server.parcels.post(Details { title: "Gifts", goods, pickup }))
-    siti.send(Server.asking.ask(id, budi.id))
+    id = siti.post("Gifts", goods, pickup)
+    siti.ask(id, budi)
     inspection = Inspection { found: [1, 2, 3], is_in_person: true }
-    budi.send(Server.carrying.accept(seen_by(budi, id), inspection))
+    budi.send(Server.carrying.accept(budi.seen(id), inspection))
 
     (list, meeting) = ("2 × تمر, 12 × سجادة, 1 × Kettle", "Ustadz Umar عمر · +62 812-3456-7890")
     tab = budi.open_tab("/")
     var lines = tab.texts(css(".carrying small:not(.muted), .pickup"))
     tab.click("Gifts")
     lines += tab.texts(css(".parcel-label li, .pickup"))
-    cancel(siti, id)
-    lines.push(news_at(budi, "/")[1])
+    siti.cancel(id)
+    lines.push(budi.alerts_at("/")[1])
 
     expect lines.map(visible) == [
       list,
@@ -109,16 +107,16 @@ fn Trio.fill_with(self, word: Str) -> List<Text> {
   goods = Goods { weight: 0.5, destination: :cgk, contents }
   details = Details { title: word, goods, pickup: Pickup { name: word, phone: "0812 555 0102" } }
   ids = List.filled_by(6, _ => @siti.send(Server.parcels.post(details)))
-  for id in ids[..3] { place(@siti, id, @budi) }
-  cancel(@hasan, ids[1])
-  edit_parcel(@siti, ids[2], it => it.goods.weight = 0.6)
-  @budi.send(Server.asking.offer(ids[3]))
-  @budi.send(Server.asking.decline(ids[4]))
-  @hasan.send(Server.planning.choose(seen_by(@hasan, ids[5]), @budi.id))
+  for id in ids[..3] { @siti.place(id, @budi) }
+  @hasan.cancel(ids[1])
+  @siti.edit_parcel(ids[2], it => it.goods.weight = 0.6)
+  @budi.offer(ids[3])
+  @budi.decline(ids[4])
+  @hasan.send(Server.planning.choose(@hasan.seen(ids[5]), @budi.id))
 
   var route = to_jakarta(15, 20)
   route.flights[0].number = word
-  set_trip(@budi, route)
+  @budi.set_trip(route)
   ids
 }
 
@@ -164,12 +162,12 @@ fn Trio.refusals(self, ids: [Text]) -> List<Text> {
   var late = copy route
   late.flights[0].lands_on.year = 2028
   [
-    refusal_of(() => @hasan.send(Server.planning.choose(seen_by(@hasan, ids[4]), @budi.id))),
+    refusal_of(() => @hasan.send(Server.planning.choose(@hasan.seen(ids[4]), @budi.id))),
     refusal_of(() => {
-      _ = @siti.send(splitting_off(@siti, ids[3], "Part", 0.1, [3, 0]))
+      _ = @siti.send(@siti.splitting_off(ids[3], "Part", 0.1, [3, 0]))
     }),
-    refusal_of(() => set_trip(@budi, Trip { ..route, bag_weight: 20 })),
-    refusal_of(() => set_trip(@budi, late)),
+    refusal_of(() => @budi.set_trip(Trip { ..route, bag_weight: 20 })),
+    refusal_of(() => @budi.set_trip(late)),
   ]
 }
 

@@ -4,8 +4,7 @@ import server/scenarios
 import ../share/contact { Contact }
 import ./samples { flight, to_makassar, trip_by }
 import ./account
-import ./asking
-import ./scene_helpers { Member, invited, place, post_gifts, set_trip, traveler }
+import ./scene_helpers { Member, invited, traveler }
 
 pub data Group { hasan: Member, siti: Member, budi: Member, dewi: Member }
 
@@ -19,7 +18,7 @@ pub data Group { hasan: Member, siti: Member, budi: Member, dewi: Member }
 //     Nur    no trip
 pub fn sample_group() -> Group {
   hasan = invited("Hasan", :leader)
-  set_trip(hasan, trip_by(21, [flight(:cgk, 30)]))
+  hasan.set_trip(trip_by(21, [flight(:cgk, 30)]))
   siti = traveler("Siti", to_makassar(24))
   budi = traveler("Budi", to_makassar(14))
   dewi = traveler("Dewi", trip_by(16, [flight(:cgk, 30, false), flight(:sub, 20)]))
@@ -30,11 +29,11 @@ pub fn sample_group() -> Group {
     _ = member.send(Server.account.set_contact(Edit.of(Contact {}, contact)))
   }
 
-  place(siti, post_gifts(siti, "Dates for the neighbors", 3.5, :upg), budi)
-  place(agus, post_gifts(agus, "Prayer mats", 6, :cgk), budi)
-  siti.send(Server.asking.ask(post_gifts(siti, "Gifts for Mother", 2, :upg), budi.id))
-  _ = post_gifts(siti, "Carpet", 8, :upg)
-  _ = post_gifts(agus, "Chocolates", 2.5, :cgk)
-  _ = post_gifts(nur, "Abayas", 1.5, :pdg)
+  siti.place(siti.post_gifts("Dates for the neighbors", 3.5, :upg), budi)
+  agus.place(agus.post_gifts("Prayer mats", 6, :cgk), budi)
+  siti.ask(siti.post_gifts("Gifts for Mother", 2, :upg), budi)
+  _ = siti.post_gifts("Carpet", 8, :upg)
+  _ = agus.post_gifts("Chocolates", 2.5, :cgk)
+  _ = nur.post_gifts("Abayas", 1.5, :pdg)
   Group { hasan, siti, budi, dewi }
 }

@@ -5,13 +5,8 @@ import server/scenarios { wait }
 import ../share/trip { Flight, Trip }
 import ./main { play, wait_until }
 import ./samples { gifts, hour, june, to_makassar }
-import ./asking
-import ./parcels
 import ./carrying
-import ./scene_helpers {
-  Member, cancel, hand_over, invited, place, post_gifts, reasons, room_to, seen_by, set_trip,
-  shown_to, traveler,
-}
+import ./scene_helpers { Member, invited, traveler }
 
 with scenarios
 
@@ -28,9 +23,9 @@ pub data Journey {
 // Budi has accepted both parcels. Hasan is a leader.
 pub fn journey(entered: Trip = to_makassar(13, 20)) -> Journey {
   (budi, siti, dewi) = (traveler("Budi", entered), invited("Siti"), invited("Dewi"))
-  (dates, mats) = (post_gifts(siti, "Dates", 5, :cgk), post_gifts(dewi, "Mats", 1, :upg))
-  place(siti, dates, budi)
-  place(dewi, mats, budi)
+  (dates, mats) = (siti.post_gifts("Dates", 5, :cgk), dewi.post_gifts("Mats", 1, :upg))
+  siti.place(dates, budi)
+  dewi.place(mats, budi)
   hasan = invited("Hasan", :leader)
   Journey { budi, siti, dewi, hasan, dates, mats }
 }
@@ -42,12 +37,12 @@ test "nobody hands a parcel over at takeoff, so a delayed carrier can't fill its
     Journey { budi, siti, hasan, dates, .. } = journey()
     wait_until(10, "14:01")
     for user in [siti, budi, hasan] {
-      expect hand_over(user, dates) fails e and e.kind is :forbidden
+      expect user.hand_over(dates) fails e and e.kind is :forbidden
     }
 
-    set_trip(budi, Trip { ..to_makassar(13, 20), leaves_at: hour(22) })
-    expect room_to(budi, :cgk) == 1
-    expect siti.send(Server.asking.ask(post_gifts(siti, "Rugs", 5, :cgk), budi.id)) fails e
+    budi.set_trip(Trip { ..to_makassar(13, 20), leaves_at: hour(22) })
+    expect budi.room_to(:cgk) == 1
+    expect siti.ask(siti.post_gifts("Rugs", 5, :cgk), budi) fails e
       and e.message == "They can't take this parcel now. Choose someone else."
   })
 }
@@ -56,20 +51,20 @@ test "only its carrier hands a parcel over, once its landing day begins in easte
   play(() => {
     Journey { budi, dewi, hasan, dates, mats, .. } = journey()
     wait_until(10, "17:59")
-    expect hand_over(budi, dates) fails e and e.message.contains("from 2027-06-11")
+    expect budi.hand_over(dates) fails e and e.message.contains("from 2027-06-11")
     wait_until(10, "18:00")
-    hand_over(budi, dates)
+    budi.hand_over(dates)
 
     wait_until(11, "17:59")
-    expect hand_over(budi, mats) fails e and e.message.contains("from 2027-06-12")
+    expect budi.hand_over(mats) fails e and e.message.contains("from 2027-06-12")
     wait_until(each(11, 13), "18:00")
     for user in [dewi, hasan] {
-      expect hand_over(user, mats) fails e
+      expect user.hand_over(mats) fails e
         and e.message == "Only the parcel's carrier can mark it as handed over."
     }
 
-    hand_over(budi, mats)
-    expect [dates, mats].all(id => shown_to(budi, id).stage is :handed_over)
+    budi.hand_over(mats)
+    expect [dates, mats].all(id => budi.posting(id).stage is :handed_over)
   })
 }
 
@@ -79,9 +74,9 @@ test "a carrier who lands on the day that they leave still has to have left" {
     early.flights[0].lands_on = june(10)
     Journey { budi, dates, .. } = journey(early)
     wait_until(10, "01:59")
-    expect hand_over(budi, dates) fails e and e.message.contains("from 2027-06-10")
+    expect budi.hand_over(dates) fails e and e.message.contains("from 2027-06-10")
     wait_until(10, "02:00")
-    hand_over(budi, dates)
+    budi.hand_over(dates)
   })
 }
 
@@ -110,14 +105,14 @@ test "a sender can cancel until their carrier leaves, and again if the carrier i
   play(() => {
     Journey { budi, siti, dewi, dates, mats, .. } = journey()
     wait_until(10, "13:59")
-    cancel(siti, dates)
+    siti.cancel(dates)
     wait_until(10, "14:00")
-    expect cancel(dewi, mats) fails e and e.message == ask_them
+    expect dewi.cancel(mats) fails e and e.message == ask_them
 
-    set_trip(budi, Trip { ..to_makassar(13, 20), leaves_at: hour(22) })
+    budi.set_trip(Trip { ..to_makassar(13, 20), leaves_at: hour(22) })
     wait_until(10, "21:59")
-    cancel(dewi, mats)
-    expect reasons(budi) == [:taken_back, :taken_back]
+    dewi.cancel(mats)
+    expect budi.cancellation_reasons() == [:taken_back, :taken_back]
   })
 }
 
@@ -125,27 +120,28 @@ test "a carrier who has left keeps their list for customs, until a leader cancel
   play(() => {
     Journey { budi, siti, hasan, dates, .. } = journey()
     wait_until(10, "14:00")
-    expect cancel(siti, dates) fails e and e.message == ask_them
-    expect siti.send(Server.parcels.withdraw(seen_by(siti, dates))) fails e
-      and e.message == ask_them
+    expect siti.cancel(dates) fails e and e.message == ask_them
+    expect siti.withdraw(dates) fails e and e.message == ask_them
     first = budi.send(Server.carrying.mine())[0]
     expect first.posting.id == dates and first.posting.goods == gifts(5, :cgk)
     expect first.pickup?.name == "Ibu Ani"
 
-    cancel(hasan, dates)
-    expect reasons(siti) == [:given_back] and reasons(budi) == [:taken_back]
+    hasan.cancel(dates)
+    expect siti.cancellation_reasons() == [:given_back]
+      and budi.cancellation_reasons() == [:taken_back]
   })
 }
 
 test "after the departure, a carrier can still cancel, and so can a leader who is the sender" {
   play(() => {
     Journey { budi, siti, hasan, dates, .. } = journey()
-    caps = post_gifts(hasan, "Caps", 1, :cgk)
-    place(hasan, caps, budi)
+    caps = hasan.post_gifts("Caps", 1, :cgk)
+    hasan.place(caps, budi)
     wait_until(10, "14:00")
-    cancel(budi, dates)
-    cancel(hasan, caps)
-    expect reasons(siti) == [:given_back] and reasons(budi) == [:taken_back]
+    budi.cancel(dates)
+    hasan.cancel(caps)
+    expect siti.cancellation_reasons() == [:given_back]
+      and budi.cancellation_reasons() == [:taken_back]
   })
 }
 

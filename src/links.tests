@@ -8,7 +8,7 @@ import ./group { Group, sample_group }
 import ./main { play }
 import ./account
 import ./overview
-import ./scene_helpers { edit_parcel, invited }
+import ./scene_helpers { invited }
 
 with scenarios, test_tabs
 
@@ -61,9 +61,9 @@ test "every link on every screen has an address" {
 test "whoever meets a parcel has a link to call them, if they have a number" {
   play(() => {
     Placed { siti, budi, id, .. } = placed()
-    edit_parcel(siti, id, it => it.pickup.phone = "+62 (0)812 555 0101")
+    siti.edit_parcel(id, it => it.pickup.phone = "+62 (0)812 555 0101")
     expect budi.open_tab("/").attribute(css(".pickup a"), "href") == "tel:+628125550101"
-    edit_parcel(siti, id, it => it.pickup.phone = "-")
+    siti.edit_parcel(id, it => it.pickup.phone = "-")
     expect budi.open_tab("/").count(css(".pickup a")) == 0
   })
 }

@@ -16,12 +16,7 @@ import ./overview
 import ./planned
 import ./planning
 import ./reschedules
-import ./parcels
-import ./carrying
-import ./scene_helpers {
-  Member, accept, cancel, edit_parcel, invited, post_gifts, seen_by, session_for, set_trip,
-  splitting_off,
-}
+import ./scene_helpers { Member, invited, session_for }
 
 with scenarios
 
@@ -387,31 +382,31 @@ fn Crowd.send(self, step: Step, gift: Gift, itinerary: Itinerary) -> Text {
   id = gift.id
   (actor, other_id, load) = (@member(step.by), @member(step.other).id, step.load())
   match step.deed {
-    :post => return post_gifts(actor, "Dates", kilos(load.weight), load.airport())
-    :rename => edit_parcel(actor, id, it => it.title = "Gift {step.choice}")
-    :repack => edit_parcel(actor, id, it => {
+    :post => return actor.post_gifts("Dates", kilos(load.weight), load.airport())
+    :rename => actor.edit_parcel(id, it => it.title = "Gift {step.choice}")
+    :repack => actor.edit_parcel(id, it => {
       it.goods.weight = kilos(load.weight)
       it.goods.destination = load.airport()
     })
     :split => {
       (weight, counts) = step.portion(gift)
-      return actor.send(splitting_off(actor, id, "Part", kilos(weight), counts))
+      return actor.send(actor.splitting_off(id, "Part", kilos(weight), counts))
     }
-    :withdraw => actor.send(Server.parcels.withdraw(seen_by(actor, id)))
+    :withdraw => actor.withdraw(id)
     :ask => actor.send(Server.asking.ask(id, other_id))
     :stop_asking => actor.send(Server.asking.stop_asking(id, other_id))
-    :offer => actor.send(Server.asking.offer(id))
-    :decline => actor.send(Server.asking.decline(id))
-    :accept => accept(actor, id)
-    :release => actor.send(Server.carrying.release(seen_by(actor, id)))
-    :hand_over => actor.send(Server.carrying.hand_over(seen_by(actor, id)))
-    :reroute => set_trip(actor, itinerary.trip())
+    :offer => actor.offer(id)
+    :decline => actor.decline(id)
+    :accept => actor.accept(id)
+    :release => actor.cancel(id)
+    :hand_over => actor.hand_over(id)
+    :reroute => actor.set_trip(itinerary.trip())
     :dismiss => for shown in actor.send(Server.reschedules.mine()) {
       if shown.parcel_id == id { actor.send(Server.reschedules.dismiss(id, shown.number)) }
     }
     :sleep => wait(24h, jumps: 2)
     :fill => actor.send(Server.planning.fill())
-    :choose => actor.send(Server.planning.choose(seen_by(actor, id), other_id))
+    :choose => actor.send(Server.planning.choose(actor.seen(id), other_id))
     :take_out => actor.send(Server.planning.take_out(id))
     :clear => actor.send(Server.planning.clear())
   }
@@ -514,7 +509,7 @@ fn new_group() -> (Crowd, Model) {
   var model = Model { by_id: Person.all.sorted_by(it => crowd.member(it).id) }
   for i, person in Person.all {
     model.itineraries[person] = Itinerary { bag: 12 + i, is_to_makassar: true, day: i }
-    set_trip(crowd.member(person), model.itinerary_of(person).trip())
+    crowd.member(person).set_trip(model.itinerary_of(person).trip())
   }
 
   (crowd, model)
@@ -558,7 +553,7 @@ fn walk(seed: Int, deeds: [Deed], steps: Int) -> (Set<(Deed, Bool)>, Model) {
     if model.gifts.is_empty() {
       load = Load { weight: 3, is_to_makassar: true }
       model.gifts.push(Gift {
-        id: post_gifts(crowd.member(:siti), "Dates", 3, :upg),
+        id: crowd.member(:siti).post_gifts("Dates", 3, :upg),
         sender: :siti,
         load,
       })

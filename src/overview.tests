@@ -7,9 +7,7 @@ import ./planning { first_plan, new_party, planned_party }
 import ./samples { to_makassar }
 import ./board
 import ./people
-import ./scene_helpers {
-  Member, edit_parcel, invited, joined, place, post_gifts, set_trip, shown_to, signed_in,
-}
+import ./scene_helpers { Member, invited, joined, signed_in }
 
 with scenarios
 
@@ -63,9 +61,9 @@ fn holdup_of(leader: Member, title: Str) -> Holdup? {
 test "a parcel doesn't count on a companion who said no, ran out of room or was disabled" {
   play(() => {
     Group { hasan, budi, .. } = sample_group()
-    budi.send(Server.asking.decline(budi.send(Server.board.waiting())[0].posting.id))
+    budi.decline(budi.send(Server.board.waiting())[0].posting.id)
     expect holdup_of(hasan, "Gifts for Mother") is some(:all_declined)
-    set_trip(budi, to_makassar(16))
+    budi.set_trip(to_makassar(16))
     expect holdup_of(hasan, "Gifts for Mother") is some(:no_room)
     hasan.send(Server.people.set_disabled(budi.id, true))
     expect holdup_of(hasan, "Prayer mats") is some(:carrier_disabled)
@@ -76,15 +74,15 @@ test "a no outlasts a new title or pickup, but not a new weight" {
   play(() => {
     (nur, agus, leader) =
       (invited("Nur"), scene_helpers.traveler("Agus", to_makassar(10)), signed_in("admin"))
-    id = post_gifts(nur, "Dates", 9, :cgk)
-    agus.send(Server.asking.decline(id))
-    edit_parcel(nur, id, it => {
+    id = nur.post_gifts("Dates", 9, :cgk)
+    agus.decline(id)
+    nur.edit_parcel(id, it => {
       it.title = "Figs"
       it.pickup.name = "Pak Umar"
     })
 
     expect holdup_of(leader, "Figs") is some(:all_declined)
-    edit_parcel(nur, id, it => it.goods.weight = 8)
+    nur.edit_parcel(id, it => it.goods.weight = 8)
     expect holdup_of(leader, "Figs") is some(:nobody_asked)
   })
 }
@@ -93,11 +91,11 @@ test "a new weight, contents or destination clears an offer, and leaves a reques
   play(() => {
     (nur, agus) = (invited("Nur"), scene_helpers.traveler("Agus", to_makassar(10)))
     budi = scene_helpers.traveler("Budi", to_makassar(10))
-    (id, other_id) = (post_gifts(nur, "Dates", 9, :cgk), post_gifts(nur, "Mats", 9, :cgk))
-    for offered in [id, other_id] { agus.send(Server.asking.offer(offered)) }
-    nur.send(Server.asking.ask(id, budi.id))
+    (id, other_id) = (nur.post_gifts("Dates", 9, :cgk), nur.post_gifts("Mats", 9, :cgk))
+    for offered in [id, other_id] { agus.offer(offered) }
+    nur.ask(id, budi)
     change = each(0..3)
-    edit_parcel(nur, id, it => match change {
+    nur.edit_parcel(id, it => match change {
       0 => it.goods.weight = 8
       1 => it.goods.contents[0].quantity = 4
       else => it.goods.destination = :upg
@@ -105,7 +103,7 @@ test "a new weight, contents or destination clears an offer, and leaves a reques
 
     shown = [agus, budi].map(it => it.send(Server.asking.myself(id)))
     expect shown.map(it => (it.is_asked, it.answer)) == [(false, none), (true, none)]
-    expect not shown_to(nur, id).has_offer and shown_to(nur, other_id).has_offer
+    expect not nur.posting(id).has_offer and nur.posting(other_id).has_offer
   })
 }
 
@@ -121,8 +119,8 @@ test "only a leader gets the overview" {
 test "a sender's own bag isn't counted as room for their parcel" {
   play(() => {
     siti = invited("Siti")
-    set_trip(siti, to_makassar(10))
-    _ = post_gifts(siti, "Dates", 2, :upg)
+    siti.set_trip(to_makassar(10))
+    _ = siti.post_gifts("Dates", 2, :upg)
     expect holdup_of(signed_in("admin"), "Dates") is some(:nobody_going)
     expect not siti.send(Server.board.waiting())[0].fits_my_bag
   })
@@ -130,7 +128,7 @@ test "a sender's own bag isn't counted as room for their parcel" {
 
 test "a bag at its limit isn't over, and a newcomer isn't counted yet" with test_tabs {
   play(() => {
-    set_trip(invited("Siti"), to_makassar(20))
+    invited("Siti").set_trip(to_makassar(20))
     _ = joined("Stranger")
     tab = signed_in("admin").open_tab("/overview")
     expect tab.texts(css("main > .stats dd"))[4..] == ["0", "of 2 pilgrims", "1", "of 2 pilgrims"]
@@ -163,18 +161,18 @@ test "the plan is only the reason when it's all that keeps a parcel from a plann
   play(() => {
     party = planned_party()
     (hasan, budi) = (party.hasan, party.budi)
-    party.nur.send(Server.asking.ask(party.abayas, budi.id))
+    party.nur.ask(party.abayas, budi)
     expect holdup_of(hasan, "Abayas") is some(:room_planned)
-    party.budi.send(Server.asking.decline(party.abayas))
+    party.budi.decline(party.abayas)
     expect holdup_of(hasan, "Abayas") is some(:all_declined)
 
     // Agus has room for Dates, but has said no.
-    party.agus.send(Server.asking.decline(party.dates))
+    party.agus.decline(party.dates)
     expect holdup_of(hasan, "Dates") is some(:room_planned)
     hasan.send(Server.planning.take_out(party.mats))
     expect holdup_of(hasan, "Dates") is some(:nobody_asked)
 
-    place(party.nur, party.abayas, budi)
+    party.nur.place(party.abayas, budi)
     expect holdup_of(hasan, "Carpet") is some(:no_room)
   })
 }
@@ -182,7 +180,7 @@ test "the plan is only the reason when it's all that keeps a parcel from a plann
 test "a parcel whose carrier is disabled isn't in the plan's totals" with test_tabs {
   play(() => {
     party = planned_party()
-    place(party.siti, party.dates, party.agus)
+    party.siti.place(party.dates, party.agus)
     party.hasan.send(Server.people.set_disabled(party.agus.id, true))
     tab = party.hasan.open_tab("/overview")
     expect tab.texts(css("main > .stats dd"))[..2] == ["20 kg", "5 parcels"]

@@ -3,14 +3,14 @@ import server/scenarios { stored_rows, wait }
 import ./carrying { Placed, placed }
 import ./main { play }
 import ./samples { gifts }
-import ./scene_helpers { edit_parcel, invited, post_gifts, seen_by, shown_to }
+import ./scene_helpers { invited }
 
 with scenarios
 
 test "a companion sees a parcel's contents, but not who meets it, and can't change it" {
   play(() => {
     (siti, budi) = (invited("Siti"), invited("Budi"))
-    id = post_gifts(siti, "Dates", 2, :upg)
+    id = siti.post_gifts("Dates", 2, :upg)
     page = budi.send(Server.parcels.one(id))
     expect page.posting.goods == gifts(2, :upg) and page.pickup is none
     expect budi.send(Server.parcels.mine()).is_empty()
@@ -19,28 +19,28 @@ test "a companion sees a parcel's contents, but not who meets it, and can't chan
     refusal = "Only the parcel's sender can do that."
     expect budi.send(Server.parcels.details(id)) fails e and e.message == refusal
     expect budi.send(Server.parcels.update(id, Edit.of(was, was))) fails e and e.message == refusal
-    expect budi.send(Server.parcels.withdraw(seen_by(budi, id))) fails e and e.message == refusal
+    expect budi.withdraw(id) fails e and e.message == refusal
   })
 }
 
 test "a parcel isn't withdrawn from a screen that's out of date" {
   play(() => {
     siti = invited("Siti")
-    id = post_gifts(siti, "Dates", 2, :upg)
-    earlier = seen_by(siti, id)
-    edit_parcel(siti, id, it => it.goods.weight = 3)
+    id = siti.post_gifts("Dates", 2, :upg)
+    earlier = siti.seen(id)
+    siti.edit_parcel(id, it => it.goods.weight = 3)
     expect siti.send(Server.parcels.withdraw(earlier)) fails e and e.code == "changed_elsewhere"
-    siti.send(Server.parcels.withdraw(seen_by(siti, id)))
-    expect shown_to(siti, id) fails e and e.message == "That parcel has been withdrawn."
+    siti.withdraw(id)
+    expect siti.posting(id) fails e and e.message == "That parcel has been withdrawn."
   })
 }
 
 test "a parcel can't stay in Saudi Arabia, or hide one item behind another" {
   play(() => {
     siti = invited("Siti")
-    expect post_gifts(siti, "Dates", 2, :med) fails e and e.field == "goods.destination"
-    id = post_gifts(siti, "Dates", 2, :upg)
-    expect edit_parcel(siti, id, it => it.goods.contents[1].id = 1) fails e
+    expect siti.post_gifts("Dates", 2, :med) fails e and e.field == "goods.destination"
+    id = siti.post_gifts("Dates", 2, :upg)
+    expect siti.edit_parcel(id, it => it.goods.contents[1].id = 1) fails e
       and e.message == "List each item on a line of its own."
   })
 }
@@ -48,16 +48,16 @@ test "a parcel can't stay in Saudi Arabia, or hide one item behind another" {
 test "nobody posts more while twenty of their parcels are waiting" {
   play(() => {
     siti = invited("Siti")
-    for _ in 0..20 { _ = post_gifts(siti, "Dates", 2, :upg) }
-    expect post_gifts(siti, "Dates", 2, :upg) fails e and e.message.contains("too many parcels")
-    _ = post_gifts(invited("Budi"), "Dates", 2, :upg)
+    for _ in 0..20 { _ = siti.post_gifts("Dates", 2, :upg) }
+    expect siti.post_gifts("Dates", 2, :upg) fails e and e.message.contains("too many parcels")
+    _ = invited("Budi").post_gifts("Dates", 2, :upg)
   })
 }
 
 test "a parcel that has a carrier isn't one of those twenty" {
   play(() => {
     siti = placed().siti
-    for _ in 0..20 { _ = post_gifts(siti, "Dates", 2, :upg) }
+    for _ in 0..20 { _ = siti.post_gifts("Dates", 2, :upg) }
     expect siti.send(Server.parcels.mine()).size == 21
   })
 }
@@ -65,9 +65,9 @@ test "a parcel that has a carrier isn't one of those twenty" {
 test "a withdrawn parcel leaves behind no request, and nobody to meet it" {
   play(() => {
     Placed { siti, id, .. } = placed()
-    edit_parcel(siti, id, it => it.goods.weight = 4)
+    siti.edit_parcel(id, it => it.goods.weight = 4)
     expect stored_rows("standings").size == 1 and stored_rows("pickups").size == 1
-    siti.send(Server.parcels.withdraw(seen_by(siti, id)))
+    siti.withdraw(id)
     expect stored_rows("standings").is_empty() and stored_rows("pickups").is_empty()
   })
 }

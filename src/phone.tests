@@ -4,7 +4,6 @@ import server/scenarios
 import ./books { Trio, new_trio }
 import ./main { play }
 import ./planning { planned_party }
-import ./scene_helpers { cancel, edit_parcel, place }
 
 with scenarios, test_tabs
 
@@ -46,9 +45,9 @@ test "the date beside a match stays on one line" {
 test "an alert with the longest name for an item fits a phone" {
   play(() => {
     Trio { siti, budi, books, .. } = new_trio()
-    edit_parcel(siti, books, it => it.goods.contents[0].name = "W".repeat(80))
-    place(siti, books, budi)
-    cancel(siti, books)
+    siti.edit_parcel(books, it => it.goods.contents[0].name = "W".repeat(80))
+    siti.place(books, budi)
+    siti.cancel(books)
     tab = budi.open_tab("/")
     tab.resize(widths[0], 800)
     expect tab.has_text(css(".news"), "8\u{a0}×\u{a0}WWW")

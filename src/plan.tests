@@ -7,13 +7,9 @@ import ./main { play, wait_until }
 import ./planning { Party, first_plan, new_party, planned_party }
 import ./samples { hour, to_jakarta, to_makassar }
 import ./alerts
-import ./asking
 import ./people
 import ./reschedules
-import ./scene_helpers { accepting, edit_parcel, place, post_gifts, room_to, seen_by, set_trip }
 import ./trips
-import ./parcels
-import ./carrying
 
 with scenarios
 
@@ -26,7 +22,7 @@ fn alert_count(party: Party) -> Int {
 test "case 4: an acceptance that isn't in the plan pushes out what no longer fits" {
   play(() => {
     party = planned_party()
-    place(party.nur, party.abayas, party.budi)
+    party.nur.place(party.abayas, party.budi)
     expect party.plan() == "Dates Agus, Mats Dewi, Toys Budi" and alert_count(party) == 0
   })
 }
@@ -34,10 +30,10 @@ test "case 4: an acceptance that isn't in the plan pushes out what no longer fit
 test "case 5: a lower limit keeps the heaviest, and raising it again brings nothing back" {
   play(() => {
     party = planned_party()
-    set_trip(party.budi, to_makassar(14, 22))
+    party.budi.set_trip(to_makassar(14, 22))
     expect party.budi.send(Server.trips.mine()) == to_makassar(14, 22)
     expect party.plan() == "Carpet Budi, Dates Agus, Mats Dewi"
-    set_trip(party.budi, to_makassar(14, 23))
+    party.budi.set_trip(to_makassar(14, 23))
     expect party.plan() == "Carpet Budi, Dates Agus, Mats Dewi" and alert_count(party) == 0
     party.fill()
     expect party.plan() == first_plan
@@ -47,9 +43,9 @@ test "case 5: a lower limit keeps the heaviest, and raising it again brings noth
 test "case 8: a new weight, a disabled carrier and a departure each take a parcel out for good" {
   play(() => {
     party = planned_party()
-    edit_parcel(party.nur, party.mats, it => it.title = "Rugs")
+    party.nur.edit_parcel(party.mats, it => it.title = "Rugs")
     expect party.plan() == "Carpet Budi, Dates Agus, Rugs Dewi, Toys Budi"
-    edit_parcel(party.nur, party.mats, it => it.goods.weight = 3.9)
+    party.nur.edit_parcel(party.mats, it => it.goods.weight = 3.9)
     expect party.plan() == "Carpet Budi, Dates Agus, Toys Budi"
 
     for is_disabled in [true, false] {
@@ -60,7 +56,7 @@ test "case 8: a new weight, a disabled carrier and a departure each take a parce
     expect party.plan() == "Carpet Budi, Toys Budi"
     wait_until(10, "14:00")
     expect party.plan() == ""
-    set_trip(party.budi, Trip { ..to_makassar(14, 23), leaves_at: hour(22) })
+    party.budi.set_trip(Trip { ..to_makassar(14, 23), leaves_at: hour(22) })
     expect party.plan() == ""
   })
 }
@@ -70,18 +66,18 @@ test "each change to a parcel takes just that parcel out, even once it's undone"
     party = planned_party()
     Party { nur, dewi, toys, .. } = party
     match each(0..5) {
-      0 => nur.send(Server.parcels.withdraw(seen_by(nur, toys)))
-      1 => edit_parcel(nur, toys, it => it.goods.contents[0].quantity = 4)
+      0 => nur.withdraw(toys)
+      1 => nur.edit_parcel(toys, it => it.goods.contents[0].quantity = 4)
       2 => for airport in [Airport.upg, :cgk] {
-        edit_parcel(nur, toys, it => it.goods.destination = airport)
+        nur.edit_parcel(toys, it => it.goods.destination = airport)
       }
       3 => {
-        place(nur, toys, dewi)
-        dewi.send(Server.carrying.release(seen_by(dewi, toys)))
+        nur.place(toys, dewi)
+        dewi.cancel(toys)
       }
       else => {
-        party.budi.send(Server.asking.decline(toys))
-        nur.send(Server.asking.ask(toys, party.budi.id))
+        party.budi.decline(toys)
+        nur.ask(toys, party.budi)
       }
     }
 
@@ -110,8 +106,8 @@ test "a carrier who stops offering, or collecting their bag somewhere, loses tho
       (checked_through, "Carpet Budi, Dates Agus, Mats Dewi"),
       (to_jakarta(14, 23), "Dates Agus, Mats Dewi, Toys Budi"),
     )
-    set_trip(party.budi, entered)
-    set_trip(party.budi, to_makassar(14, 23))
+    party.budi.set_trip(entered)
+    party.budi.set_trip(to_makassar(14, 23))
     expect party.plan() == left
   })
 }
@@ -119,10 +115,10 @@ test "a carrier who stops offering, or collecting their bag somewhere, loses tho
 test "a lighter parcel is kept after a heavier one goes, and of two alike the older is" {
   play(() => {
     party = new_party()
-    caps = post_gifts(party.siti, "Caps", 3, :cgk)
-    set_trip(party.dewi, to_jakarta(10))
+    caps = party.siti.post_gifts("Caps", 3, :cgk)
+    party.dewi.set_trip(to_jakarta(10))
     for id in [caps, party.toys, party.mats, party.dates] { party.choose(id, party.dewi) }
-    set_trip(party.dewi, to_jakarta(22))
+    party.dewi.set_trip(to_jakarta(22))
     expect party.plan() == "Dates Dewi, Toys Dewi"
   })
 }
@@ -130,15 +126,15 @@ test "a lighter parcel is kept after a heavier one goes, and of two alike the ol
 test "the plan outlasts someone else's no, a request, a delay and a restart" {
   play(() => {
     party = planned_party()
-    party.dewi.send(Server.asking.decline(party.toys))
-    party.agus.send(Server.asking.offer(party.toys))
-    party.nur.send(Server.asking.ask(party.toys, party.budi.id))
-    party.nur.send(Server.asking.stop_asking(party.toys, party.budi.id))
-    edit_parcel(party.nur, party.toys, it => it.pickup.name = "Pak Umar")
-    set_trip(party.budi, Trip { ..to_makassar(14, 23), leaves_at: hour(22) })
+    party.dewi.decline(party.toys)
+    party.agus.offer(party.toys)
+    party.nur.ask(party.toys, party.budi)
+    party.nur.stop_asking(party.toys, party.budi)
+    party.nur.edit_parcel(party.toys, it => it.pickup.name = "Pak Umar")
+    party.budi.set_trip(Trip { ..to_makassar(14, 23), leaves_at: hour(22) })
     kill()
     start([])
-    expect party.plan() == first_plan and room_to(party.budi, :cgk) == 9
+    expect party.plan() == first_plan and party.budi.room_to(:cgk) == 9
   })
 }
 
@@ -146,16 +142,16 @@ test "two choices and an acceptance at once never overfill a bag" {
   play(() => {
     party = new_party()
     dewi = party.dewi
-    party.nur.send(Server.asking.ask(party.toys, dewi.id))
+    party.nur.ask(party.toys, dewi)
     calls = [
-      (party.hasan, Server.planning.choose(seen_by(party.hasan, party.dates), dewi.id)),
-      (party.hasan, Server.planning.choose(seen_by(party.hasan, party.mats), dewi.id)),
-      (party.dewi, accepting(party.dewi, party.toys)),
+      (party.hasan, Server.planning.choose(party.hasan.seen(party.dates), dewi.id)),
+      (party.hasan, Server.planning.choose(party.hasan.seen(party.mats), dewi.id)),
+      (party.dewi, party.dewi.accepting(party.toys)),
     ]
 
     simulate(only: [], () => {
       _ = tasks.map_index(3, i => calls[i].0.post_call(calls[i].1))
-      expect room_to(party.dewi, :cgk) == 5.5
+      expect party.dewi.room_to(:cgk) == 5.5
       expect party.plan() is "Dates Dewi" | "Mats Dewi"
     })
   })

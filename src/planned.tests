@@ -5,7 +5,7 @@ import ./main { play, wait_until }
 import ./planning { planned_party }
 import ./samples { hour, to_makassar }
 import ./asking
-import ./scene_helpers { Member, accept, place, set_trip }
+import ./scene_helpers { Member }
 import ./trips
 
 with scenarios
@@ -25,7 +25,7 @@ test "case 1: a companion sees what's planned for them, and their spare kilos st
 test "planned parcels are apart from those that are carried, and each takes a no" with test_tabs {
   play(() => {
     party = planned_party()
-    place(party.siti, party.carpet, party.budi)
+    party.siti.place(party.carpet, party.budi)
     tab = party.budi.open_tab("/")
     expect tab.texts(css(".carrying .tag-body > a")) == ["Carpet"]
     expect tab.texts(css(".planned .tag a")) == ["Toys"] and tab.is_visible("3 kg in all")
@@ -37,7 +37,7 @@ test "planned parcels are apart from those that are carried, and each takes a no
 test "case 3: senders ask from their first screens" with test_tabs {
   play(() => {
     party = planned_party()
-    expect accept(party.budi, party.carpet) fails e and e.message.contains("isn't asking you")
+    expect party.budi.accept(party.carpet) fails e and e.message.contains("isn't asking you")
     expect party.budi.send(Server.parcels.one(party.carpet)).pickup is none
 
     (siti, nur) = (party.siti.open_tab("/"), party.nur.open_tab("/"))
@@ -76,7 +76,7 @@ test "case 3: once asked, the planned carriers can accept in any order" {
 
     while not left.is_empty() {
       (carrier, id) = left.remove(each(0..left.size))
-      accept(carrier, id)
+      carrier.accept(id)
       expect party.plan().split(',').list().count(it => it != "") == left.size
     }
 
@@ -90,7 +90,7 @@ test "case 8: once a companion has left, nothing is planned for them, even after
     wait_until(10, "14:00")
     expect party.budi.send(Server.planned.for_me()).is_empty()
     expect party.siti.send(Server.planned.carriers()).is_empty()
-    set_trip(party.budi, Trip { ..to_makassar(14, 23), leaves_at: hour(22) })
+    party.budi.set_trip(Trip { ..to_makassar(14, 23), leaves_at: hour(22) })
     expect party.budi.send(Server.planned.for_me()).is_empty()
   })
 }
@@ -98,7 +98,7 @@ test "case 8: once a companion has left, nothing is planned for them, even after
 test "a sender still sees someone else's offer beside the planned carrier" with test_tabs {
   play(() => {
     party = planned_party()
-    party.dewi.send(Server.asking.offer(party.dates))
+    party.dewi.offer(party.dates)
     expect party.siti.open_tab("/").texts(css(".sending .badge"))
       == ["Someone has offered", "Planned carrier: Agus", "Planned carrier: Budi"]
   })

@@ -4,11 +4,8 @@ import ../share/trip { Flight, Trip }
 import ./main { play, wait_until }
 import ./samples { hour, to_jakarta, to_makassar }
 import ./overview
-import ./asking
 import ./people
-import ./scene_helpers {
-  Member, edit_parcel, invited, place, post_gifts, room_to, seen_by, set_trip, traveler,
-}
+import ./scene_helpers { Member, invited, traveler }
 
 with scenarios
 
@@ -36,11 +33,11 @@ pub fn new_party() -> Party {
     budi: traveler("Budi", to_makassar(14, 23)),
     agus: traveler("Agus", to_jakarta(25)),
     dewi: traveler("Dewi", to_jakarta(21.5)),
-    carpet: post_gifts(siti, "Carpet", 6, :upg),
-    dates: post_gifts(siti, "Dates", 5, :cgk),
-    mats: post_gifts(nur, "Mats", 4, :cgk),
-    toys: post_gifts(nur, "Toys", 3, :cgk),
-    abayas: post_gifts(nur, "Abayas", 2, :upg),
+    carpet: siti.post_gifts("Carpet", 6, :upg),
+    dates: siti.post_gifts("Dates", 5, :cgk),
+    mats: nur.post_gifts("Mats", 4, :cgk),
+    toys: nur.post_gifts("Toys", 3, :cgk),
+    abayas: nur.post_gifts("Abayas", 2, :upg),
     siti,
     nur,
   }
@@ -58,7 +55,7 @@ pub const first_plan = "Carpet Budi, Dates Agus, Mats Dewi, Toys Budi"
 pub fn Party.fill(self) { @hasan.send(Server.planning.fill()) }
 
 pub fn Party.choose(self, id: Str, carrier: Member) {
-  @hasan.send(Server.planning.choose(seen_by(@hasan, id), carrier.id))
+  @hasan.send(Server.planning.choose(@hasan.seen(id), carrier.id))
 }
 
 // Each parcel that has a planned carrier on the overview, oldest first.
@@ -74,7 +71,7 @@ fn has_only(name: Str, left: Str) -> Text {
 test "case 1: each parcel goes to the tightest bag, and planning again changes nothing" {
   play(() => {
     party = planned_party()
-    expect party.plan() == first_plan and room_to(party.budi, :cgk) == 9
+    expect party.plan() == first_plan and party.budi.room_to(:cgk) == 9
     party.fill()
     expect party.plan() == first_plan
   })
@@ -83,8 +80,8 @@ test "case 1: each parcel goes to the tightest bag, and planning again changes n
 test "case 2: those who have been asked or have offered come first" {
   play(() => {
     party = new_party()
-    party.nur.send(Server.asking.ask(party.mats, party.agus.id))
-    party.dewi.send(Server.asking.offer(party.toys))
+    party.nur.ask(party.mats, party.agus)
+    party.dewi.offer(party.toys)
     party.fill()
     expect party.plan() == "Carpet Budi, Dates Dewi, Mats Agus, Toys Dewi"
   })
@@ -93,7 +90,7 @@ test "case 2: those who have been asked or have offered come first" {
 test "case 6: after a no, the other parcels keep their carriers until the plan is cleared" {
   play(() => {
     party = planned_party()
-    party.agus.send(Server.asking.decline(party.dates))
+    party.agus.decline(party.dates)
     expect party.plan() == "Carpet Budi, Mats Dewi, Toys Budi"
     party.fill()
     expect party.plan() == "Carpet Budi, Mats Dewi, Toys Budi"
@@ -106,8 +103,8 @@ test "case 6: after a no, the other parcels keep their carriers until the plan i
 test "ties go to the older parcel, and to the companion whose id sorts first" {
   play(() => {
     party = new_party()
-    _ = post_gifts(party.nur, "Caps", 5, :cgk)
-    set_trip(party.dewi, to_jakarta(25))
+    _ = party.nur.post_gifts("Caps", 5, :cgk)
+    party.dewi.set_trip(to_jakarta(25))
     (first, second) = if party.agus.id < party.dewi.id {
       ("Agus", "Dewi")
     } else {
@@ -122,8 +119,8 @@ test "ties go to the older parcel, and to the companion whose id sorts first" {
 test "planning passes over a sender's own bag, and anyone who is disabled or isn't offering" {
   play(() => {
     party = new_party()
-    set_trip(party.siti, to_jakarta(25))
-    set_trip(party.budi, Trip { ..to_makassar(14, 23), is_offering: false })
+    party.siti.set_trip(to_jakarta(25))
+    party.budi.set_trip(Trip { ..to_makassar(14, 23), is_offering: false })
     party.hasan.send(Server.people.set_disabled(party.agus.id, true))
     party.fill()
     expect party.plan() == "Dates Dewi, Mats Siti, Toys Dewi"
@@ -133,7 +130,7 @@ test "planning passes over a sender's own bag, and anyone who is disabled or isn
 test "a parcel whose planned carrier has left is planned again, and a disabled sender's isn't" {
   play(() => {
     party = planned_party()
-    set_trip(party.hasan, Trip { ..to_jakarta(10), leaves_at: hour(22) })
+    party.hasan.set_trip(Trip { ..to_jakarta(10), leaves_at: hour(22) })
     party.hasan.send(Server.people.set_disabled(party.siti.id, true))
     wait_until(10, "14:00")
     party.fill()
@@ -158,7 +155,7 @@ test "case 7: only a leader changes the plan" {
     party = planned_party()
     for call in [
       Server.planning.fill(),
-      Server.planning.choose(seen_by(party.siti, party.toys), party.dewi.id),
+      Server.planning.choose(party.siti.seen(party.toys), party.dewi.id),
       Server.planning.take_out(party.carpet),
       Server.planning.clear(),
     ] {
@@ -184,11 +181,11 @@ test "a leader takes a parcel out, or clears the plan, and choosing twice change
 test "the kilos left are on the parcel's tightest flight, after accepted and planned parcels" {
   play(() => {
     party = new_party()
-    place(party.nur, party.mats, party.budi)
+    party.nur.place(party.mats, party.budi)
     party.choose(party.abayas, party.budi)
     expect party.choose(party.dates, party.budi) fails e and e.message == has_only("Budi", "3.0")
     expect party.choose(party.carpet, party.budi) fails e and e.message == has_only("Budi", "3.0")
-    set_trip(party.budi, to_makassar(14, 30))
+    party.budi.set_trip(to_makassar(14, 30))
     expect party.choose(party.carpet, party.budi) fails e and e.message == has_only("Budi", "4.0")
     party.choose(party.dates, party.budi)
   })
@@ -197,10 +194,10 @@ test "the kilos left are on the parcel's tightest flight, after accepted and pla
 test "any other choice that breaks a condition is refused with its reason" {
   play(() => {
     party = new_party()
-    set_trip(party.siti, to_jakarta(10))
-    set_trip(party.hasan, Trip { ..to_jakarta(10), is_offering: false })
-    set_trip(party.budi, Trip { ..to_makassar(14, 23), leaves_at: hour(10) })
-    party.agus.send(Server.asking.decline(party.dates))
+    party.siti.set_trip(to_jakarta(10))
+    party.hasan.set_trip(Trip { ..to_jakarta(10), is_offering: false })
+    party.budi.set_trip(Trip { ..to_makassar(14, 23), leaves_at: hour(10) })
+    party.agus.decline(party.dates)
     party.hasan.send(Server.people.set_disabled(party.dewi.id, true))
     wait_until(10, "10:00")
     for (carrier, reason) in [
@@ -221,10 +218,10 @@ test "any other choice that breaks a condition is refused with its reason" {
 test "a parcel isn't planned once it's accepted, or from a screen that's out of date" {
   play(() => {
     party = new_party()
-    late = Server.planning.choose(seen_by(party.hasan, party.toys), party.dewi.id)
-    edit_parcel(party.nur, party.toys, it => it.goods.weight = 8)
+    late = Server.planning.choose(party.hasan.seen(party.toys), party.dewi.id)
+    party.nur.edit_parcel(party.toys, it => it.goods.weight = 8)
     expect party.hasan.send(late) fails e and e.message.contains("has changed since you saw it")
-    place(party.nur, party.mats, party.budi)
+    party.nur.place(party.mats, party.budi)
     expect party.choose(party.mats, party.dewi) fails e
       and e.message == "This parcel already has a carrier."
     expect party.plan() == ""

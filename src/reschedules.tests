@@ -7,9 +7,7 @@ import ./journey { Journey, journey }
 import ./main { play, wait_until }
 import ./samples { hour, june, to_makassar }
 import ./people
-import ./scene_helpers {
-  Member, cancel, change_trip, edit_parcel, hand_over, news_at, place, set_trip, shown_to,
-}
+import ./scene_helpers { Member }
 
 with scenarios
 
@@ -17,34 +15,34 @@ test "a sender is told of a new departure, or of a new landing for their own par
     with test_tabs {
   play(() => {
     Journey { budi, siti, dewi, dates, mats, .. } = journey()
-    change_trip(budi, it => it.flights[1].lands_on = june(14))
-    expect news_at(dewi, "/") == [
+    budi.change_trip(it => it.flights[1].lands_on = june(14))
+    expect dewi.alerts_at("/") == [
       "Budi, who is carrying “Mats”, has changed their trip. They leave on Jun 10, 2027 at 2:00 PM, Saudi time. Your parcel lands on Jun 14, 2027, on GA 610.",
     ]
-    expect news_at(siti, "/") == [] and news_at(budi, "/") == []
-    expect [dates, mats].all(id => shown_to(budi, id).carrier == "Budi")
+    expect siti.alerts_at("/") == [] and budi.alerts_at("/") == []
+    expect [dates, mats].all(id => budi.posting(id).carrier == "Budi")
 
-    change_trip(budi, it => it.leaves_at = hour(16))
-    expect news_at(siti, "/") == [
+    budi.change_trip(it => it.leaves_at = hour(16))
+    expect siti.alerts_at("/") == [
       "Budi, who is carrying “Dates”, has changed their trip. They leave on Jun 10, 2027 at 4:00 PM, Saudi time. Your parcel lands on Jun 11, 2027, on GA 981.",
     ]
-    expect news_at(dewi, "/parcels/{mats}") == [
+    expect dewi.alerts_at("/parcels/{mats}") == [
       "Budi, who is carrying “Mats”, has changed their trip. They leave on Jun 10, 2027 at 4:00 PM, Saudi time. Your parcel lands on Jun 14, 2027, on GA 610.",
     ]
 
     for sender in [siti, dewi] { sender.open_tab("/").click("Got it") }
-    change_trip(budi, it => it.bag_weight = 12)
-    expect news_at(siti, "/") == [] and news_at(dewi, "/") == []
+    budi.change_trip(it => it.bag_weight = 12)
+    expect siti.alerts_at("/") == [] and dewi.alerts_at("/") == []
   })
 }
 
 test "a parcel that's given back has only the alert about that" with test_tabs {
   play(() => {
     Journey { budi, dewi, mats, .. } = journey()
-    change_trip(budi, it => it.flights[1].lands_on = june(14))
-    expect news_at(dewi, "/").size == 1
-    cancel(budi, mats)
-    expect news_at(dewi, "/") == [
+    budi.change_trip(it => it.flights[1].lands_on = june(14))
+    expect dewi.alerts_at("/").size == 1
+    budi.cancel(mats)
+    expect dewi.alerts_at("/") == [
       "Budi canceled the acceptance of “Mats”. Collect it, and find another carrier.",
       "When it was accepted, it weighed 1 kg and held 3 × Box of Ajwa dates, 1 × Prayer mat.",
     ]
@@ -64,7 +62,7 @@ test "only the departure, and a parcel's own flight and landing day, raise its a
     (change, to_siti, to_dewi) =
       each((0, 1, 1), (1, 1, 0), (2, 1, 0), (3, 0, 1), (4, 0, 1), (5, 0, 0), (6, 0, 0))
     by_doha = Flight { id: 7, number: "QR 1", to: :doh, lands_on: june(10), limit: 30 }
-    change_trip(budi, it => match change {
+    budi.change_trip(it => match change {
       0 => it.leaves_on = june(11)
       1 => it.flights[0].number = "SV 816"
       2 => it.flights[0].lands_on = june(12)
@@ -87,21 +85,21 @@ test "only the departure, and a parcel's own flight and landing day, raise its a
 test "a late dismissal doesn't clear a newer alert, even for the first dates or a new acceptance" {
   play(() => {
     Journey { budi, siti, dates, .. } = journey()
-    change_trip(budi, it => it.leaves_at = hour(16))
+    budi.change_trip(it => it.leaves_at = hour(16))
     late = dismissing(siti)
     match each(0..3) {
       0 => {}
       1 => siti.send(late)
       else => {
-        cancel(budi, dates)
-        place(siti, dates, budi)
+        budi.cancel(dates)
+        siti.place(dates, budi)
       }
     }
 
     kill()
     start([])
-    set_trip(budi, to_makassar(13, 20))
-    change_trip(budi, it => it.leaves_at = hour(16))
+    budi.set_trip(to_makassar(13, 20))
+    budi.change_trip(it => it.leaves_at = hour(16))
     siti.send(late)
     expect new_dates(siti).size == 1
     siti.send(dismissing(siti))
@@ -112,11 +110,11 @@ test "a late dismissal doesn't clear a newer alert, even for the first dates or 
 test "a dismissal that crosses with a further change leaves the alert" {
   play(() => {
     Journey { budi, siti, .. } = journey()
-    change_trip(budi, it => it.leaves_at = hour(16))
+    budi.change_trip(it => it.leaves_at = hour(16))
     dismissal = dismissing(siti)
     simulate(only: [], () => {
       _ = tasks.map_index(2, i => {
-        if i == 0 { siti.send(dismissal) } else { change_trip(budi, it => it.leaves_at = hour(17)) }
+        if i == 0 { siti.send(dismissal) } else { budi.change_trip(it => it.leaves_at = hour(17)) }
       })
 
       expect new_dates(siti).map(it => it.schedule.leaves_at) == [hour(17)]
@@ -127,8 +125,8 @@ test "a dismissal that crosses with a further change leaves the alert" {
 test "the alert outlasts a new title, another's dismissal and a disabled carrier" {
   play(() => {
     Journey { budi, siti, hasan, dates, .. } = journey()
-    change_trip(budi, it => it.leaves_at = hour(16))
-    edit_parcel(siti, dates, it => it.title = "Figs")
+    budi.change_trip(it => it.leaves_at = hour(16))
+    siti.edit_parcel(dates, it => it.title = "Figs")
     for other in [budi, hasan] { other.send(dismissing(siti)) }
     hasan.send(Server.people.set_disabled(budi.id, true))
     expect new_dates(siti).map(it => (it.title, it.carrier, it.schedule.leaves_at))
@@ -139,13 +137,13 @@ test "the alert outlasts a new title, another's dismissal and a disabled carrier
 test "the alert goes when the parcel is repacked, taken back or handed over" {
   play(() => {
     Journey { budi, siti, dewi, dates, .. } = journey()
-    change_trip(budi, it => it.leaves_at = hour(16))
+    budi.change_trip(it => it.leaves_at = hour(16))
     match each(0..3) {
-      0 => edit_parcel(siti, dates, it => it.goods.weight = 4)
-      1 => cancel(siti, dates)
+      0 => siti.edit_parcel(dates, it => it.goods.weight = 4)
+      1 => siti.cancel(dates)
       else => {
         wait_until(10, "18:00")
-        hand_over(budi, dates)
+        budi.hand_over(dates)
       }
     }
 

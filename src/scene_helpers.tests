@@ -6,6 +6,7 @@ import server/scenarios {
 }
 import ../share/airports { Airport }
 import ../share/division { Count, Portion }
+import ../share/goods { Goods }
 import ../share/joining { anyone_may_join }
 import ../share/kilos { Kilos, ParcelKilos }
 import ../share/trip { Trip }
@@ -49,7 +50,7 @@ pub fn invited(name: Str, role: Role = :pilgrim) -> Member {
 // A pilgrim who has entered this trip.
 pub fn traveler(name: Str, entered: Trip) -> Member {
   member = invited(name)
-  set_trip(member, entered)
+  member.set_trip(entered)
   member
 }
 
@@ -95,81 +96,100 @@ fn id_of(admin: TestClient, name: Str) -> Text {
 
 // ## Trips
 
-pub fn set_trip(owner: Member, entered: Trip) {
-  _ = owner.send(Server.trips.save(Edit.of(owner.send(Server.trips.mine()), some(entered))))
+pub fn Member.set_trip(self, entered: Trip) {
+  _ = @send(Server.trips.save(Edit.of(@send(Server.trips.mine()), some(entered))))
 }
 
-pub fn change_trip(owner: Member, make_edit: fn(edit Trip)) {
-  var entered = owner.send(Server.trips.mine()) else never
+pub fn Member.change_trip(self, make_edit: fn(edit Trip)) {
+  var entered = @send(Server.trips.mine()) else never
   make_edit(edit entered)
-  set_trip(owner, entered)
+  @set_trip(entered)
+}
+
+pub fn Member.room_to(self, airport: Airport) -> Kilos? {
+  (try @send(Server.trips.my_bag())).stops.first_where(stop => stop.airport == airport)?.room
 }
 
 // ## Parcels
 
 // Returns the new parcel's id.
-pub fn post_gifts(sender: Member, title: Title, weight: ParcelKilos, to: Airport) -> Text {
-  pickup = Pickup { name: "Ibu Ani", phone: "0812 555 0101" }
-  sender.send(Server.parcels.post(Details { title, goods: gifts(weight, to), pickup }))
+pub fn Member.post(self, title: Title, goods: Goods, pickup: Pickup = Pickup {}) -> Text {
+  @send(Server.parcels.post(Details { title, goods, pickup }))
 }
 
-pub fn shown_to(reader: Member, id: Str) -> Posting { reader.send(Server.parcels.one(id)).posting }
-
-pub fn seen_by(reader: Member, id: Str) -> Seen<Version> {
-  Seen.of(Version { id, revision: shown_to(reader, id).revision })
+pub fn Member.post_gifts(self, title: Title, weight: ParcelKilos, to: Airport) -> Text {
+  @post(title, gifts(weight, to), Pickup { name: "Ibu Ani", phone: "0812 555 0101" })
 }
 
-pub fn edit_parcel(sender: Member, id: Str, make_edit: fn(edit Details)) {
-  was = sender.send(Server.parcels.details(id))
+pub fn Member.posting(self, id: Str) -> Posting { @send(Server.parcels.one(id)).posting }
+
+// What a screen that's opened now would send with a decision.
+pub fn Member.seen(self, id: Str) -> Seen<Version> {
+  Seen.of(Version { id, revision: @posting(id).revision })
+}
+
+pub fn Member.edit_parcel(self, id: Str, make_edit: fn(edit Details)) {
+  was = @send(Server.parcels.details(id))
   var edited = copy was
   make_edit(edit edited)
-  _ = sender.send(Server.parcels.update(id, Edit.of(was, edited)))
+  _ = @send(Server.parcels.update(id, Edit.of(was, edited)))
 }
 
 // The call from a form that's opened now.
-pub fn splitting_off(
-  sender: Member,
+pub fn Member.splitting_off(
+  self,
   id: Str,
   title: Title,
   weight: Kilos,
   counts: [Count],
 ) -> ExportCall<Text> {
-  seen = Seen.of(shown_to(sender, id).goods)
+  seen = Seen.of(@posting(id).goods)
   Server.splitting.split(id, seen, Split { title, portion: Portion { weight, counts } })
 }
 
-// ## Carrying
+pub fn Member.withdraw(self, id: Str) { @send(Server.parcels.withdraw(@seen(id))) }
+
+// ## Asking and carrying
+
+pub fn Member.ask(self, id: Str, companion: Member) { @send(Server.asking.ask(id, companion.id)) }
+
+pub fn Member.stop_asking(self, id: Str, companion: Member) {
+  @send(Server.asking.stop_asking(id, companion.id))
+}
+
+pub fn Member.offer(self, id: Str) { @send(Server.asking.offer(id)) }
+
+pub fn Member.decline(self, id: Str) { @send(Server.asking.decline(id)) }
 
 // The call from a checklist that's opened now, and ticked all through.
-pub fn accepting(carrier: Member, id: Str) -> ExportCall<()> {
-  shown = shown_to(carrier, id)
+pub fn Member.accepting(self, id: Str) -> ExportCall<()> {
+  shown = @posting(id)
   inspection = Inspection { found: shown.goods.contents.map(item => item.id), is_in_person: true }
   Server.carrying.accept(Seen.of(Version { id, revision: shown.revision }), inspection)
 }
 
-pub fn accept(carrier: Member, id: Str) { carrier.send(accepting(carrier, id)) }
+pub fn Member.accept(self, id: Str) { @send(@accepting(id)) }
 
-pub fn place(sender: Member, id: Str, carrier: Member) {
-  sender.send(Server.asking.ask(id, carrier.id))
-  carrier.send(accepting(carrier, id))
+// The sender asks, and the carrier accepts.
+pub fn Member.place(self, id: Str, carrier: Member) {
+  @ask(id, carrier)
+  carrier.accept(id)
 }
 
-pub fn room_to(carrier: Member, airport: Airport) -> Kilos? {
-  (try carrier.send(Server.trips.my_bag())).stops.first_where(stop => stop.airport == airport)?.room
-}
+// Cancels an acceptance.
+pub fn Member.cancel(self, id: Str) { @send(Server.carrying.release(@seen(id))) }
 
-pub fn hand_over(user: Member, id: Str) { user.send(Server.carrying.hand_over(seen_by(user, id))) }
-
-pub fn cancel(user: Member, id: Str) { user.send(Server.carrying.release(seen_by(user, id))) }
+pub fn Member.hand_over(self, id: Str) { @send(Server.carrying.hand_over(@seen(id))) }
 
 // ## Alerts
 
-pub fn reasons(reader: Member) -> List<Reason> {
-  reader.send(Server.alerts.mine()).map(it => it.reason)
+pub fn Member.cancellation_reasons(self) -> List<Reason> {
+  @send(Server.alerts.mine()).map(it => it.reason)
 }
 
-pub fn news_at(reader: Member, address: Str) -> List<Text> {
-  tab = reader.open_tab(address)
+// The paragraphs of each alert, of either kind, on that screen.
+pub fn Member.alerts_at(self, address: Str) -> List<Text> {
+  tab = @open_tab(address)
   shown = tab.texts(css(".news p"))
   tab.close()
   shown

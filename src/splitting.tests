@@ -14,10 +14,7 @@ import ./planning { planned_party }
 import ./overview
 import ./samples { to_jakarta }
 import ./asking
-import ./scene_helpers {
-  Member, accept, accepting, edit_parcel, hand_over, invited, place, post_gifts, reasons, room_to,
-  seen_by, shown_to, splitting_off, traveler,
-}
+import ./scene_helpers { Member, invited, traveler }
 
 with scenarios
 
@@ -49,13 +46,13 @@ fn new_family() -> Family {
     hasan: invited("Hasan", :leader),
     agus: traveler("Agus", to_jakarta(25)),
     dewi: traveler("Dewi", to_jakarta(21.5)),
-    gifts: siti.send(Server.parcels.post(Details { title: "Gifts", goods, pickup: umar })),
+    gifts: siti.post("Gifts", goods, umar),
     siti,
   }
 }
 
 fn Family.the_split(self) -> ExportCall<Text> {
-  splitting_off(@siti, @gifts, "Kitchen", 4, [2, 0, 1])
+  @siti.splitting_off(@gifts, "Kitchen", 4, [2, 0, 1])
 }
 
 // Oldest first.
@@ -77,7 +74,7 @@ test "case 1: a parcel that fits no bag goes home in two" {
     new_id = siti.send(family.the_split())
     expect parcels_of(siti) == [lighter_gifts, kitchen]
     for id in [gifts, new_id] {
-      expect shown_to(siti, id).goods.destination is :cgk and pickup_of(siti, id) == umar
+      expect siti.posting(id).goods.destination is :cgk and pickup_of(siti, id) == umar
       expect pickup_of(hasan, id) is none
     }
 
@@ -88,9 +85,9 @@ test "case 1: a parcel that fits no bag goes home in two" {
       == ["Gifts Dewi", "Kitchen Agus"]
 
     for (id, carrier) in [(gifts, dewi), (new_id, agus)] {
-      siti.send(Server.asking.ask(id, carrier.id))
-      accept(carrier, id)
-      expect shown_to(siti, id).stage is :accepted and pickup_of(carrier, id) == umar
+      siti.ask(id, carrier)
+      carrier.accept(id)
+      expect siti.posting(id).stage is :accepted and pickup_of(carrier, id) == umar
     }
   })
 }
@@ -100,9 +97,9 @@ test "case 2: from then on they're two ordinary parcels" {
     family = new_family()
     Family { siti, gifts, .. } = family
     new_id = siti.send(family.the_split())
-    edit_parcel(siti, new_id, it => it.pickup.name = "Ali")
+    siti.edit_parcel(new_id, it => it.pickup.name = "Ali")
     expect pickup_of(siti, gifts) == umar
-    siti.send(Server.parcels.withdraw(seen_by(siti, gifts)))
+    siti.withdraw(gifts)
     expect parcels_of(siti) == [kitchen] and pickup_of(siti, new_id)?.name == "Ali"
   })
 }
@@ -119,12 +116,12 @@ test "case 3: each part needs an item and 0.1 kg, and no more can move than ther
     ]
 
     for (weight, counts, reason) in tries {
-      expect siti.send(splitting_off(siti, gifts, "Kitchen", weight, counts)) fails e
+      expect siti.send(siti.splitting_off(gifts, "Kitchen", weight, counts)) fails e
         and e.message == reason
-      expect parcels_of(siti) == [whole_gifts] and shown_to(siti, gifts).revision == 1
+      expect parcels_of(siti) == [whole_gifts] and siti.posting(gifts).revision == 1
     }
 
-    _ = siti.send(splitting_off(siti, gifts, "Kitchen", 11.9, [5, 2, 1]))
+    _ = siti.send(siti.splitting_off(gifts, "Kitchen", 11.9, [5, 2, 1]))
     expect parcels_of(siti) == [
       "Gifts, 0.1 kg: 1 Box of dates",
       "Kitchen, 11.9 kg: 5 Box of dates, 2 Prayer mat, 1 Kettle",
@@ -148,10 +145,10 @@ test "case 5: a split can make a twentieth unplaced parcel, and no more" {
   play(() => {
     family = new_family()
     Family { siti, gifts, .. } = family
-    for _ in 0..18 { _ = post_gifts(siti, "Dates", 2, :cgk) }
+    for _ in 0..18 { _ = siti.post_gifts("Dates", 2, :cgk) }
     _ = siti.send(family.the_split())
     before = parcels_of(siti)
-    expect siti.send(splitting_off(siti, gifts, "Mat", 1, [0, 1])) fails e and e.message == too_many
+    expect siti.send(siti.splitting_off(gifts, "Mat", 1, [0, 1])) fails e and e.message == too_many
     expect before.size == 20 and parcels_of(siti) == before
   })
 }
@@ -159,11 +156,11 @@ test "case 5: a split can make a twentieth unplaced parcel, and no more" {
 test "both parts of an accepted parcel count toward the twenty" {
   play(() => {
     Journey { siti, budi, dates, .. } = journey()
-    waiting = List.filled_by(19, _ => post_gifts(siti, "Caps", 2, :cgk))
-    call = splitting_off(siti, dates, "Mat", 1, [0, 1])
+    waiting = List.filled_by(19, _ => siti.post_gifts("Caps", 2, :cgk))
+    call = siti.splitting_off(dates, "Mat", 1, [0, 1])
     expect siti.send(call) fails e and e.message == too_many
-    expect shown_to(siti, dates).stage is :accepted and reasons(budi).is_empty()
-    siti.send(Server.parcels.withdraw(seen_by(siti, waiting[0])))
+    expect siti.posting(dates).stage is :accepted and budi.cancellation_reasons().is_empty()
+    siti.withdraw(waiting[0])
     _ = siti.send(call)
     expect siti.send(Server.parcels.mine()).count(it => it.stage is :unplaced) == 20
   })
@@ -173,7 +170,7 @@ test "a split is refused once the weight, contents or destination has changed" {
   play(() => {
     family = new_family()
     late = family.the_split()
-    edit_parcel(family.siti, family.gifts, it => match each(0..4) {
+    family.siti.edit_parcel(family.gifts, it => match each(0..4) {
       0 => it.goods.weight = 11
       1 => it.goods.contents[1].quantity = 3
       2 => it.goods.contents.swap(0, 1)
@@ -190,13 +187,13 @@ test "a new title or someone else to meet it doesn't stop a split, and isn't und
   play(() => {
     family = new_family()
     late = family.the_split()
-    edit_parcel(family.siti, family.gifts, it => {
+    family.siti.edit_parcel(family.gifts, it => {
       it.title = "Presents"
       it.pickup.name = "Ali"
     })
 
     new_id = family.siti.send(late)
-    expect shown_to(family.siti, family.gifts).title == "Presents"
+    expect family.siti.posting(family.gifts).title == "Presents"
     expect pickup_of(family.siti, new_id)?.name == "Ali"
   })
 }
@@ -222,10 +219,10 @@ test "of the same split from three tabs at once, one happens, and it outlasts a 
 test "a split keeps the requests, and clears every offer, every no and the planned carrier" {
   play(() => {
     party = planned_party()
-    party.siti.send(Server.asking.ask(party.dates, party.agus.id))
-    party.budi.send(Server.asking.offer(party.dates))
-    party.dewi.send(Server.asking.decline(party.dates))
-    new_id = party.siti.send(splitting_off(party.siti, party.dates, "Mat", 1, [0, 1]))
+    party.siti.ask(party.dates, party.agus)
+    party.budi.offer(party.dates)
+    party.dewi.decline(party.dates)
+    new_id = party.siti.send(party.siti.splitting_off(party.dates, "Mat", 1, [0, 1]))
     expect party.siti.send(Server.asking.candidates(party.dates))
         .map(it => (it.is_asked, it.answer))
       == [(true, none), (false, none), (false, none)]
@@ -238,26 +235,26 @@ test "a split keeps the requests, and clears every offer, every no and the plann
 test "a split cancels an acceptance, even one since the form was opened, and the carrier is told" {
   play(() => {
     Family { siti, agus, .. } = new_family()
-    id = post_gifts(siti, "Dates", 5, :cgk)
-    call = splitting_off(siti, id, "Mat", 1, [0, 1])
-    place(siti, id, agus)
+    id = siti.post_gifts("Dates", 5, :cgk)
+    call = siti.splitting_off(id, "Mat", 1, [0, 1])
+    siti.place(id, agus)
     new_id = siti.send(call)
-    expect [id, new_id].all(it => shown_to(siti, it).stage is :unplaced)
-    expect reasons(agus) == [:repacked] and room_to(agus, :cgk) == 5
+    expect [id, new_id].all(it => siti.posting(it).stage is :unplaced)
+    expect agus.cancellation_reasons() == [:repacked] and agus.room_to(:cgk) == 5
     expect pickup_of(agus, id) is none and pickup_of(agus, new_id) is none
 
-    accept(agus, id)
-    expect room_to(agus, :cgk) == 1
+    agus.accept(id)
+    expect agus.room_to(:cgk) == 1
   })
 }
 
 test "an inspection from before a split doesn't count" {
   play(() => {
     Family { siti, agus, .. } = new_family()
-    id = post_gifts(siti, "Dates", 5, :cgk)
-    siti.send(Server.asking.ask(id, agus.id))
-    late = accepting(agus, id)
-    _ = siti.send(splitting_off(siti, id, "Mat", 1, [0, 1]))
+    id = siti.post_gifts("Dates", 5, :cgk)
+    siti.ask(id, agus)
+    late = agus.accepting(id)
+    _ = siti.send(siti.splitting_off(id, "Mat", 1, [0, 1]))
     expect agus.send(late) fails e and e.code == "changed_elsewhere"
   })
 }
@@ -265,13 +262,13 @@ test "an inspection from before a split doesn't count" {
 test "a parcel isn't split by its carrier, once they've left, or once it's handed over" {
   play(() => {
     Journey { siti, budi, dates, .. } = journey()
-    call = splitting_off(siti, dates, "Mat", 1, [0, 1])
+    call = siti.splitting_off(dates, "Mat", 1, [0, 1])
     expect budi.send(call) fails e and e.message == "Only the parcel's sender can do that."
     wait_until(10, "14:00")
     expect siti.send(call) fails e
       and e.message == "This parcel is on its way, so it can't be repacked."
     wait_until(10, "18:00")
-    hand_over(budi, dates)
+    budi.hand_over(dates)
     expect siti.send(call) fails e and e.message == "This parcel has already been handed over."
   })
 }
@@ -390,8 +387,8 @@ test "case 7: the title can stay, and only the original keeps its request" with 
       contents: [Item { id: 0, quantity: 8, name: "Book" }],
     }
 
-    books = siti.send(Server.parcels.post(Details { title: "Books", goods, pickup: Pickup {} }))
-    siti.send(Server.asking.ask(books, agus.id))
+    books = siti.post("Books", goods)
+    siti.ask(books, agus)
     tab = siti.open_tab("/parcels/{books}/split")
     tab.type("of 8 × Book", "2")
     tab.type("Weight, with its wrapping", "1")
@@ -402,12 +399,12 @@ test "case 7: the title can stay, and only the original keeps its request" with 
     checklist.click("6 × Book")
     checklist.click(css(".pledge input"))
     checklist.click("Accept this parcel")
-    expect shown_to(siti, books).stage is :accepted
+    expect siti.posting(books).stage is :accepted
 
     new_id = siti.send(Server.parcels.mine())[0].id
-    expect accept(agus, new_id) fails e and e.message.contains("isn't asking you")
+    expect agus.accept(new_id) fails e and e.message.contains("isn't asking you")
     tab.click("Ask Agus")
-    accept(agus, new_id)
+    agus.accept(new_id)
   })
 }
 
@@ -432,7 +429,7 @@ test "a form that's out of date is refused in Indonesian too" with test_tabs {
     family = new_family()
     tab = family.open_form()
     enter_the_split(tab)
-    edit_parcel(family.siti, family.gifts, it => it.goods.weight = 11)
+    family.siti.edit_parcel(family.gifts, it => it.goods.weight = 11)
     tab.click("Indonesia")
     tab.click("Bagi menjadi dua")
     expect tab.has_text(css("form"), "Titipan ini berubah sejak Anda membuka formulir.")

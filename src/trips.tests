@@ -4,14 +4,14 @@ import server/scenarios { wait }
 import ./books { new_trio }
 import ./main { play }
 import ./samples { flight, hour, june, to_makassar, trip_by }
-import ./scene_helpers { invited, set_trip }
+import ./scene_helpers { invited }
 
 with scenarios
 
 test "each pilgrim has a trip of their own" {
   play(() => {
     (siti, budi) = (invited("Siti"), invited("Budi"))
-    set_trip(siti, to_makassar(18))
+    siti.set_trip(to_makassar(18))
     expect siti.send(Server.trips.mine()) == to_makassar(18)
     expect budi.send(Server.trips.mine()) is none
   })
@@ -20,11 +20,11 @@ test "each pilgrim has a trip of their own" {
 test "a route that nobody could fly is refused" {
   play(() => {
     siti = invited("Siti")
-    expect set_trip(siti, trip_by(18, [flight(:cgk, 30), flight(:cgk, 20)])) fails e
+    expect siti.set_trip(trip_by(18, [flight(:cgk, 30), flight(:cgk, 20)])) fails e
       and e.message == "A flight can't land where it takes off."
-    expect set_trip(siti, Trip { ..to_makassar(18), leaves_on: june(12) }) fails e
+    expect siti.set_trip(Trip { ..to_makassar(18), leaves_on: june(12) }) fails e
       and e.message == "A flight can't land before it takes off."
-    expect set_trip(siti, Trip { ..to_makassar(18), origin: :sub }) fails e
+    expect siti.set_trip(Trip { ..to_makassar(18), origin: :sub }) fails e
       and e.message == "The trip home starts in Saudi Arabia."
   })
 }
@@ -33,13 +33,13 @@ test "a departure is in Saudi time, and can't be put in the past" {
   play(() => {
     siti = invited("Siti")
     today_at = Trip { ..to_makassar(18), leaves_on: june(9) }
-    expect set_trip(siti, Trip { ..today_at, leaves_at: hour(9) }) fails e
+    expect siti.set_trip(Trip { ..today_at, leaves_at: hour(9) }) fails e
       and e.message == "That departure has already passed."
 
     soon = Trip { ..today_at, leaves_at: hour(9).plus(30m) }
-    set_trip(siti, soon)
+    siti.set_trip(soon)
     wait(1h)
-    set_trip(siti, Trip { ..soon, bag_weight: 19 })
+    siti.set_trip(Trip { ..soon, bag_weight: 19 })
   })
 }
 
@@ -49,8 +49,8 @@ test "the 30 days count from the departure, for each flight" {
     var entered = to_makassar(13, 20)
     entered.flights[0].lands_on = june(30)
     entered.flights[1].lands_on = time.Date.of(2027, 7, 10) else never
-    set_trip(budi, entered)
-    expect set_trip(budi, Trip { ..entered, leaves_on: june(9) }) fails e
+    budi.set_trip(entered)
+    expect budi.set_trip(Trip { ..entered, leaves_on: june(9) }) fails e
       and e.field == "flights[1].lands_on"
       and e.message.starts_with("Flight 2, GA 610, lands more than 30 days")
   })
@@ -130,7 +130,7 @@ test "a landing over 30 days after the departure is refused, at that flight" wit
 test "an airport that was typed over, and not picked, stops the form" with test_tabs {
   play(() => {
     siti = invited("Siti")
-    set_trip(siti, trip_by(18, [flight(:cgk, 30)]))
+    siti.set_trip(trip_by(18, [flight(:cgk, 30)]))
     tab = siti.open_tab("/trip")
     expect tab.value("Lands at") == "Jakarta (CGK)"
     tab.type("Lands at", "Suroboyo")
@@ -142,9 +142,9 @@ test "an airport that was typed over, and not picked, stops the form" with test_
 
 test "a newcomer starts from the commonest route, and adds only their own weight" with test_tabs {
   play(() => {
-    set_trip(invited("Agus"), trip_by(18, [flight(:sub, 30)]))
-    set_trip(invited("Budi"), to_makassar(12))
-    set_trip(invited("Dewi"), to_makassar(13))
+    invited("Agus").set_trip(trip_by(18, [flight(:sub, 30)]))
+    invited("Budi").set_trip(to_makassar(12))
+    invited("Dewi").set_trip(to_makassar(13))
     siti = invited("Siti")
     tab = siti.open_tab("/trip")
     expect tab.texts(css(".route strong")) == ["Jeddah → Jakarta → Makassar", "Jeddah → Surabaya"]
@@ -161,8 +161,8 @@ test "a suggested route shows each flight's limit, so a newcomer can pick their 
   play(() => {
     var roomier = to_makassar(13, 20)
     roomier.flights[1].limit = 30
-    set_trip(invited("Budi"), to_makassar(13, 20))
-    set_trip(invited("Agus"), roomier)
+    invited("Budi").set_trip(to_makassar(13, 20))
+    invited("Agus").set_trip(roomier)
     tab = invited("Nur").open_tab("/trip")
     expect tab.texts(css(".route small")) == [
       "Leaves Jun 10, 2027 at 2:00 PM, Saudi time",
@@ -227,10 +227,10 @@ test "each route is suggested once, and looks like no other" with test_tabs {
   set_time_limit(120s)
   play(() => {
     (budi, agus, nur) = (invited("Budi"), invited("Agus"), invited("Nur"))
-    set_trip(budi, to_makassar(13, 20))
+    budi.set_trip(to_makassar(13, 20))
     var mistaken = List<Difference>()
     for difference in Difference.all {
-      set_trip(agus, differing_in(difference))
+      agus.set_trip(differing_in(difference))
       tab = nur.open_tab("/trip")
       shown = tab.texts(css(".route"))
       routes = if difference.is_another_route { 2 } else { 1 }
@@ -245,7 +245,7 @@ test "each route is suggested once, and looks like no other" with test_tabs {
 test "a pilgrim drops a flight, and a screen that's behind can't bring it back" with test_tabs {
   play(() => {
     siti = invited("Siti")
-    set_trip(siti, to_makassar(18))
+    siti.set_trip(to_makassar(18))
     tab = siti.open_tab("/trip")
     tab.click("Remove flight 1")
     tab.click("Save my trip")

@@ -5,7 +5,6 @@ import server/scenarios
 import ./books { Trio, new_trio }
 import ./main { play }
 import ./samples { to_jakarta }
-import ./scene_helpers { edit_parcel, seen_by, set_trip, shown_to }
 import ./trips
 import ./parcels
 
@@ -53,7 +52,7 @@ test "a weight with a comma outlasts a reload, and a slip on the split form" {
     type_keys(tab, css(weight_field), "3,5")
     tab.reload()
     tab.click(css(save))
-    expect shown_to(siti, books).goods.weight == 3.5
+    expect siti.posting(books).goods.weight == 3.5
 
     tab.click("Bagi titipan ini")
     tab.type(css(".count-field input"), "1")
@@ -107,12 +106,12 @@ fn meant_by(keys: Str) -> Int? {
 
 // Opens the field's form, with the rest of it filled in. Books is 50 kg of 999 items by then.
 fn Trio.open_form(self, tab: BrowserTab, field: NumberField) {
-  set_trip(@siti, to_jakarta(15, 20))
+  @siti.set_trip(to_jakarta(15, 20))
   for part in @siti.send(Server.parcels.mine()) {
-    if part.id != @books { @siti.send(Server.parcels.withdraw(seen_by(@siti, part.id))) }
+    if part.id != @books { @siti.withdraw(part.id) }
   }
 
-  edit_parcel(@siti, @books, it => {
+  @siti.edit_parcel(@books, it => {
     it.goods.weight = 50
     it.goods.contents[0].quantity = 999
   })
