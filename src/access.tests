@@ -5,15 +5,16 @@ import server/request_search
 import server/scenarios { anonymous, wait }
 import server/two_worlds
 import ../share/trip { Trip }
-import ./carrying { Placed, placed }
 import ./main { play, with_server }
 import ./parcel { Pickup }
 import ./parcels { Details }
-import ./samples { june, to_makassar }
 import ./planning
 import ./reschedules
 import ./people
-import ./scene_helpers { Member, invited, joined, signed_in, traveler }
+import ./samples { to_makassar }
+import ./scene_helpers {
+  Group, Member, group_with_one_accepted, invited, joined, signed_in, traveler,
+}
 
 // This fails if a user can see or change what's another's, or use what's only for leaders. It finds
 // each export by itself. What the group is meant to share is listed here.
@@ -51,13 +52,14 @@ test "only leaders can tell what a member's email address is" with scenarios {
 test "nobody else can tell who meets a parcel, even a leader or its last carrier" with scenarios {
   set_time_limit(5m)
   two_worlds.run(play, worlds => {
-    Placed { siti, budi, id, .. } = placed()
+    Group { hasan, siti, budi, .. } = group_with_one_accepted()
+    id = siti.parcel("Dates")
     siti.cancel(id)
     was = siti.send(Server.parcels.details(id))
     (one, other) = (Pickup { name: "Umar", phone: "0811" }, Pickup { name: "Yusuf", phone: "0822" })
     _ = worlds.secretly_either(
       owner: siti.client,
-      outsiders: [budi.client, invited("Hasan", :leader).client],
+      outsiders: [budi.client, hasan.client],
       () => siti.post_call(Server.parcels.update(id, Edit.of(was, Details { ..was, pickup: one }))),
       () => siti.post_call(Server.parcels.update(id, Edit.of(was, Details {
         ..was,

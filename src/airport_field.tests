@@ -1,9 +1,8 @@
 import test_tabs
 import server/scenarios
 import ../share/airports { Airport }
-import ./carrying { Placed, placed }
 import ./main { play }
-import ./scene_helpers { invited }
+import ./scene_helpers { Group, group_with_one_accepted, invited }
 
 with scenarios, test_tabs
 
@@ -18,7 +17,8 @@ test "Enter picks the airport whose code was typed" {
 
 test "Enter keeps a destination that was only tapped" {
   play(() => {
-    Placed { siti, id, .. } = placed()
+    Group { siti, .. } = group_with_one_accepted()
+    id = siti.parcel("Dates")
     tab = siti.open_tab("/parcels/{id}/edit")
     tab.type("What is it?", "For Mother")
     tab.click("Going to")

@@ -1,18 +1,17 @@
 import calls { Edit }
 import test_tabs { css }
 import server/scenarios
-import ./books { Trio, new_trio }
-import ./carrying { placed, Placed }
 import ./main { play }
 import ./account
 import ./people
-import ./scene_helpers { invited }
+import ./scene_helpers { Group, group_with_books, group_with_one_accepted }
 
 with scenarios
 
 test "a carrier is told that a parcel has changed, even once it's withdrawn" with test_tabs {
   play(() => {
-    Placed { siti, budi, id, .. } = placed()
+    Group { siti, budi, .. } = group_with_one_accepted()
+    id = siti.parcel("Dates")
     siti.edit_parcel(id, it => it.goods.weight = 4)
     siti.withdraw(id)
     tab = budi.open_tab("/")
@@ -24,7 +23,8 @@ test "a carrier is told that a parcel has changed, even once it's withdrawn" wit
 
 test "the alert is also on the screen where a parcel is accepted" with test_tabs {
   play(() => {
-    Placed { siti, budi, id, .. } = placed()
+    Group { siti, budi, .. } = group_with_one_accepted()
+    id = siti.parcel("Dates")
     siti.cancel(id)
     expect budi.open_tab("/parcels/{id}").has_text(css(".news"), "Take it out of your bag")
   })
@@ -32,8 +32,9 @@ test "the alert is also on the screen where a parcel is accepted" with test_tabs
 
 test "both are told when a leader cancels an acceptance" {
   play(() => {
-    Placed { siti, budi, id, .. } = placed()
-    invited("Hasan", :leader).cancel(id)
+    Group { hasan, siti, budi, .. } = group_with_one_accepted()
+    id = siti.parcel("Dates")
+    hasan.cancel(id)
     expect siti.cancellation_reasons() == [:given_back]
       and budi.cancellation_reasons() == [:taken_back]
   })
@@ -41,7 +42,8 @@ test "both are told when a leader cancels an acceptance" {
 
 test "accepting again clears the alert, and a late dismissal doesn't clear the next" {
   play(() => {
-    Placed { siti, budi, id, .. } = placed()
+    Group { siti, budi, .. } = group_with_one_accepted()
+    id = siti.parcel("Dates")
     siti.edit_parcel(id, it => it.goods.weight = 4)
     late = Server.alerts.dismiss(id, budi.send(Server.alerts.mine())[0].revision)
     budi.accept(id)
@@ -58,7 +60,8 @@ test "accepting again clears the alert, and a late dismissal doesn't clear the n
 test "an alert tells two parcels with one title apart, and names a carrier's sender"
     with test_tabs {
   play(() => {
-    Trio { hasan, siti, budi, books, .. } = new_trio()
+    Group { hasan, siti, budi, .. } = group_with_books()
+    books = siti.parcel("Books")
     lighter = siti.send(siti.splitting_off(books, "Books", 1, [2]))
     for id in [books, lighter] { siti.place(id, budi) }
     siti.cancel(lighter)
@@ -90,7 +93,8 @@ test "an alert tells two parcels with one title apart, and names a carrier's sen
 test "an alert keeps the goods that were accepted and their sender, whatever comes later"
     with test_tabs {
   play(() => {
-    Trio { hasan, siti, budi, books } = new_trio()
+    Group { hasan, siti, budi, .. } = group_with_books()
+    books = siti.parcel("Books")
     siti.place(books, budi)
     _ = siti.send(siti.splitting_off(books, "Books", 1, [2]))
     as_accepted = "When it was accepted, it weighed 4 kg and held 8 × books. Its sender is Siti."

@@ -2,14 +2,13 @@ import tasks
 import test_tabs { css }
 import server/scenarios { wait }
 import ../share/trip { Trip }
-import ./books { Trio, new_trio }
 import ./main { play, wait_until }
 import ./planning { planned_party }
-import ./samples { flight, june, to_jakarta, to_makassar, trip_by }
 import ./overview
 import ./planned
 import ./people
-import ./scene_helpers { Member, invited, signed_in, traveler }
+import ./samples { flight, june, to_jakarta, to_makassar, trip_by }
+import ./scene_helpers { Group, Member, group_with_books, invited, signed_in, traveler }
 
 with scenarios
 
@@ -187,39 +186,40 @@ test "only its planned carrier is told on a parcel's screen, where they can say 
 // ## A request and an answer
 
 // What the overview says of Books once Hasan has planned, and the name of its planned carrier.
-fn Trio.after_planning(self) -> (Text, Text?) {
-  @hasan.send(Server.planning.fill())
-  tab = @hasan.open_tab("/overview")
+fn after_planning(hasan: Member) -> (Text, Text?) {
+  hasan.send(Server.planning.fill())
+  tab = hasan.open_tab("/overview")
   holdup = tab.texts(css("td .badge"))[0]
   tab.close()
-  (holdup, @hasan.send(Server.overview.placement()).unplaced[0].planned)
+  (holdup, hasan.send(Server.overview.placement()).unplaced[0].planned)
 }
 
 test "a no outlasts a request and its cancellation, until the parcel changes" with test_tabs {
   play(() => {
-    trio = new_trio()
-    Trio { hasan, siti, budi, books, .. } = copy trio
+    Group { hasan, siti, budi, .. } = group_with_books()
+    books = siti.parcel("Books")
     budi.decline(books)
     tab = siti.open_tab("/parcels/{books}")
     tab.click("Ask Budi")
     expect tab.texts(css(".candidates .badge")) == ["Asked to inspect it"]
-    expect trio.after_planning() == ("Waiting for inspection", none)
+    expect after_planning(hasan) == ("Waiting for inspection", none)
     expect hasan.send(Server.planning.choose(hasan.seen(books), budi.id)) fails e
       and e.message == "Budi has said no to this parcel."
 
     tab.click("Stop asking Budi")
     expect tab.texts(css(".candidates .badge")) == ["Said no"]
-    expect trio.after_planning() == ("Everyone with room said no", none)
+    expect after_planning(hasan) == ("Everyone with room said no", none)
 
     siti.edit_parcel(books, it => it.goods.weight = 3)
-    expect trio.after_planning() == ("Sender needs to ask", some("Budi"))
+    expect after_planning(hasan) == ("Sender needs to ask", some("Budi"))
   })
 }
 
 test "an offer outlasts a request too, and someone who said no can be asked and accept"
     with test_tabs {
   play(() => {
-    Trio { siti, budi, books, .. } = new_trio()
+    Group { siti, budi, .. } = group_with_books()
+    books = siti.parcel("Books")
     (sender, carrier) = (siti.open_tab("/parcels/{books}"), budi.open_tab("/parcels/{books}"))
     carrier.click("Offer to carry it")
     sender.click("Ask Budi")
@@ -239,7 +239,8 @@ test "an offer outlasts a request too, and someone who said no can be asked and 
 
 test "an offer or an acceptance ends a no, even while its companion is being asked" {
   play(() => {
-    Trio { hasan, siti, budi, books, .. } = new_trio()
+    Group { hasan, siti, budi, .. } = group_with_books()
+    books = siti.parcel("Books")
     budi.decline(books)
     siti.ask(books, budi)
     if each(true, false) {
@@ -255,7 +256,8 @@ test "an offer or an acceptance ends a no, even while its companion is being ask
 
 test "a no stands when it races with a request, its cancellation and the plan" {
   play(() => {
-    Trio { hasan, siti, budi, books, .. } = new_trio()
+    Group { hasan, siti, budi, .. } = group_with_books()
+    books = siti.parcel("Books")
     sent = [
       (budi, Server.asking.decline(books)),
       (siti, Server.asking.ask(books, budi.id)),

@@ -1,19 +1,18 @@
 import test_tabs { css }
 import server/scenarios
 import ../share/trip { Trip }
-import ./group { Group, sample_group }
 import ./main { play, wait_until }
-import ./samples { flight, june, to_makassar, trip_by }
 import ./carrying
 import ./people
-import ./scene_helpers { invited }
+import ./samples { flight, june, to_makassar, trip_by }
+import ./scene_helpers { Group, busy_group, invited }
 
 with scenarios
 
 test "the board has each unplaced parcel, those that fit first, and each bag's room"
     with test_tabs {
   play(() => {
-    tab = sample_group().budi.open_tab("/board")
+    tab = busy_group().budi.open_tab("/board")
     expect tab.texts(css(".tag a")) == ["Gifts for Mother", "Chocolates", "Carpet", "Abayas"]
     expect tab.texts(css(".tag-stub span")) == ["2 kg", "2.5 kg", "8 kg", "1.5 kg"]
     expect tab.count(css(".tag .badge")) == 2
@@ -36,7 +35,7 @@ test "an empty board says so" with test_tabs {
 
 test "a bag comes off the board when its pilgrim stops offering, or leaves" {
   play(() => {
-    Group { siti, budi, .. } = sample_group()
+    Group { siti, budi, .. } = busy_group()
     siti.set_trip(Trip { ..to_makassar(24), is_offering: false })
     budi.set_trip(Trip { ..to_makassar(14), leaves_on: june(9) })
     wait_until(9, "14:00")
@@ -58,7 +57,7 @@ test "room that ends in Saudi Arabia isn't offered, since no parcel can go there
 test "a disabled sender's parcels can't be taken, and a disabled carrier is flagged"
     with test_tabs {
   play(() => {
-    Group { hasan, siti, budi, .. } = sample_group()
+    Group { hasan, siti, budi, .. } = busy_group()
     late = budi.accepting(budi.send(Server.board.waiting())[0].posting.id)
     carried_id = budi.send(Server.carrying.mine())[0].posting.id
     hasan.send(Server.people.set_disabled(siti.id, true))
@@ -72,7 +71,7 @@ test "a disabled sender's parcels can't be taken, and a disabled carrier is flag
 
 test "a carrier's first screen has their requests, their load and what they carry" with test_tabs {
   play(() => {
-    tab = sample_group().budi.open_tab("/")
+    tab = busy_group().budi.open_tab("/")
     expect tab.is_visible("2 parcels fit your bag")
     expect tab.texts(css(".requests .tag-body > a")) == ["Gifts for Mother"]
     expect tab.texts(css(".legend span")) == [
@@ -92,7 +91,7 @@ test "a carrier's first screen has their requests, their load and what they carr
 
 test "a sender's first screen has each of their parcels, newest first" with test_tabs {
   play(() => {
-    tab = sample_group().siti.open_tab("/")
+    tab = busy_group().siti.open_tab("/")
     expect tab.count(css(".carrying, .requests")) == 0
     expect tab.texts(css(".sending .tag a"))
       == ["Carpet", "Gifts for Mother", "Dates for the neighbors"]
@@ -103,7 +102,7 @@ test "a sender's first screen has each of their parcels, newest first" with test
 
 test "a sender's first screen shows an offer, for as long as it holds" with test_tabs {
   play(() => {
-    Group { siti, dewi, .. } = sample_group()
+    Group { siti, dewi, .. } = busy_group()
     dewi.offer(siti.post_gifts("Perfume", 1, :sub))
     expect siti.open_tab("/").texts(css(".sending .badge.primary")) == ["Someone has offered"]
     dewi.set_trip(to_makassar(10))
@@ -113,7 +112,7 @@ test "a sender's first screen shows an offer, for as long as it holds" with test
 
 test "the page can be read in Indonesian, with decimal commas and refusals too" with test_tabs {
   play(() => {
-    tab = sample_group().budi.open_tab("/")
+    tab = busy_group().budi.open_tab("/")
     tab.click("Indonesia")
     expect tab.texts(css(".legs .badge")) == ["Sisa 6,5 kg", "Sisa 2,5 kg"]
     tab.click("Ubah perjalanan")

@@ -6,23 +6,13 @@ import ../share/goods { Item }
 import ../share/trip { Trip }
 import ./main { play, wait_until }
 import ./samples { flight, june, to_makassar, trip_by }
-import ./scene_helpers { Member, invited, traveler }
+import ./scene_helpers { Group, group_with_one_accepted, invited, traveler }
 
 with scenarios
 
 const thorough: Inspection = Inspection { found: [1, 2], is_in_person: true }
 
 const too_early = "You can mark it as handed over from 2027-06-12, once you've landed."
-
-pub data Placed { siti: Member, budi: Member, id: Text }
-
-// Budi had room for 5 kg to Makassar, and has accepted Siti's 3 kg.
-pub fn placed() -> Placed {
-  (siti, budi) = (invited("Siti"), traveler("Budi", to_makassar(15)))
-  id = siti.post_gifts("Dates", 3, :upg)
-  siti.place(id, budi)
-  Placed { siti, budi, id }
-}
 
 test "accepting takes the sender's request, and a whole inspection in person" {
   play(() => {
@@ -45,7 +35,8 @@ test "accepting takes the sender's request, and a whole inspection in person" {
 
 test "any change to the weight, contents or destination cancels the acceptance" {
   play(() => {
-    Placed { siti, budi, id, .. } = placed()
+    Group { siti, budi, .. } = group_with_one_accepted()
+    id = siti.parcel("Dates")
     change = each(0..7)
     siti.edit_parcel(id, it => match change {
       0 => it.goods.weight = 3.1
@@ -64,7 +55,8 @@ test "any change to the weight, contents or destination cancels the acceptance" 
 
 test "a new title, or someone else to meet it, leaves the acceptance alone" {
   play(() => {
-    Placed { siti, budi, id, .. } = placed()
+    Group { siti, budi, .. } = group_with_one_accepted()
+    id = siti.parcel("Dates")
     siti.edit_parcel(id, it => {
       it.title = "For Mother"
       it.pickup.name = "Pak Umar"
@@ -133,7 +125,7 @@ test "an acceptance is saved whole and once, even if the server crashes" {
 
 test "a carrier can't change their trip so that a parcel is over a limit, or stranded" {
   play(() => {
-    Placed { budi, .. } = placed()
+    Group { budi, .. } = group_with_one_accepted()
     expect budi.set_trip(to_makassar(17.5)) fails e and e.message.contains("0.5 kg over on GA 610")
     expect budi.set_trip(trip_by(15, [flight(:cgk, 16), flight(:upg, 20)])) fails e
       and e.message.contains("2.0 kg over on GA 981")
@@ -147,11 +139,12 @@ test "a carrier can't change their trip so that a parcel is over a limit, or str
 
 test "only its sender, its carrier or a leader can cancel an acceptance" {
   play(() => {
-    Placed { siti, budi, id, .. } = placed()
+    Group { hasan, siti, budi, dewi, .. } = group_with_one_accepted()
+    id = siti.parcel("Dates")
     releasing = Server.carrying.release(siti.seen(id))
-    expect invited("Dewi").send(releasing) fails e and e.kind is :forbidden
+    expect dewi.send(releasing) fails e and e.kind is :forbidden
 
-    [siti, budi, invited("Hasan", :leader)][each(0..3)].send(releasing)
+    [siti, budi, hasan][each(0..3)].send(releasing)
     expect siti.posting(id).stage is :unplaced and budi.room_to(:upg) == 5
     expect budi.accept(id) fails e and e.kind is :forbidden
   })
@@ -159,7 +152,8 @@ test "only its sender, its carrier or a leader can cancel an acceptance" {
 
 test "a parcel that's in the air can't be repacked, and one that's handed over can't be touched" {
   play(() => {
-    Placed { siti, budi, id } = placed()
+    Group { hasan, siti, budi, .. } = group_with_one_accepted()
+    id = siti.parcel("Dates")
     handing_over = Server.carrying.hand_over(budi.seen(id))
     expect budi.send(handing_over) fails e and e.message == too_early
     expect siti.withdraw(id) fails e and e.kind is :forbidden
@@ -173,7 +167,7 @@ test "a parcel that's in the air can't be repacked, and one that's handed over c
     siti.edit_parcel(id, it => it.pickup.name = "Pak Umar")
 
     wait_until(12, "09:00")
-    expect invited("Hasan", :leader).send(handing_over) fails e and e.kind is :forbidden
+    expect hasan.send(handing_over) fails e and e.kind is :forbidden
     budi.send(handing_over)
     expect siti.posting(id).stage is :handed_over
     expect siti.cancel(id) fails e and e.message == "This parcel has already been handed over."
@@ -182,7 +176,8 @@ test "a parcel that's in the air can't be repacked, and one that's handed over c
 
 test "a pilgrim who is delayed moves their departure, and can accept parcels again" {
   play(() => {
-    Placed { siti, budi, id } = placed()
+    Group { siti, budi, .. } = group_with_one_accepted()
+    id = siti.parcel("Dates")
     another = siti.post_gifts("Caps", 1, :upg)
     siti.ask(another, budi)
     wait_until(10, "14:00")
@@ -244,7 +239,8 @@ test "a parcel is inspected, changed, inspected again, carried and handed over" 
 
 test "a carrier gives a parcel back" with test_tabs {
   play(() => {
-    Placed { budi, id, .. } = placed()
+    Group { siti, budi, .. } = group_with_one_accepted()
+    id = siti.parcel("Dates")
     tab = budi.open_tab("/parcels/{id}")
     expect not tab.is_visible("Mark as handed over")
     tab.click("Give it back")

@@ -6,14 +6,14 @@ import server/scenarios
 import ../share/contact { Contact }
 import ../share/goods { Goods, Item }
 import ../share/trip { Trip }
-import ./books { Trio, new_trio }
 import ./carrying { Inspection }
 import ./main { play }
 import ./parcel { Pickup }
 import ./parcels { Details }
-import ./samples { to_jakarta }
 import ./account
 import ./planning
+import ./samples { to_jakarta }
+import ./scene_helpers { Group, group_with_books }
 import ./trips
 
 with scenarios, test_tabs
@@ -60,7 +60,7 @@ fn visible(line: Str) -> Text { line.replace("\u{2068}", "").replace("\u{2069}",
 
 test "Arabic words leave a phone number as it was typed, and each quantity beside its item" {
   play(() => {
-    Trio { siti, budi, .. } = new_trio()
+    Group { siti, budi, .. } = group_with_books()
     contents = [
       Item { id: 1, quantity: 2, name: "تمر" },
       Item { id: 2, quantity: 12, name: "سجادة" },
@@ -96,8 +96,9 @@ test "Arabic words leave a phone number as it was typed, and each quantity besid
 }
 
 // Types `word` as every name, room, title, item and flight. Returns a parcel in each state.
-fn Trio.fill_with(self, word: Str) -> List<Text> {
-  for member in [@hasan, @siti, @budi] {
+fn fill_with(group: Group, word: Str) -> List<Text> {
+  Group { hasan, siti, budi, .. } = group
+  for member in [hasan, siti, budi] {
     _ = member.send(Server.account.rename(Edit.of(member.send(Server.account.my_name()), word)))
     contact = Contact { room: word, phone: "0812 555 0101" }
     _ = member.send(Server.account.set_contact(Edit.of(Contact {}, contact)))
@@ -106,17 +107,17 @@ fn Trio.fill_with(self, word: Str) -> List<Text> {
   contents = [Item { id: 1, quantity: 2, name: word }, Item { id: 2, name: "vape {word}" }]
   goods = Goods { weight: 0.5, destination: :cgk, contents }
   details = Details { title: word, goods, pickup: Pickup { name: word, phone: "0812 555 0102" } }
-  ids = List.filled_by(6, _ => @siti.send(Server.parcels.post(details)))
-  for id in ids[..3] { @siti.place(id, @budi) }
-  @hasan.cancel(ids[1])
-  @siti.edit_parcel(ids[2], it => it.goods.weight = 0.6)
-  @budi.offer(ids[3])
-  @budi.decline(ids[4])
-  @hasan.send(Server.planning.choose(@hasan.seen(ids[5]), @budi.id))
+  ids = List.filled_by(6, _ => siti.send(Server.parcels.post(details)))
+  for id in ids[..3] { siti.place(id, budi) }
+  hasan.cancel(ids[1])
+  siti.edit_parcel(ids[2], it => it.goods.weight = 0.6)
+  budi.offer(ids[3])
+  budi.decline(ids[4])
+  hasan.send(Server.planning.choose(hasan.seen(ids[5]), budi.id))
 
   var route = to_jakarta(15, 20)
   route.flights[0].number = word
-  @budi.set_trip(route)
+  budi.set_trip(route)
   ids
 }
 
@@ -128,15 +129,15 @@ test "nothing that's typed rearranges what's around it, on any screen or in a re
   set_time_limit(5m)
   (ending, language) = (endings[each(0..endings.size)], each("en", "id"))
   play(() => {
-    trio = new_trio()
-    ids = trio.fill_with("Aعمر{ending}")
+    group = group_with_books()
+    ids = fill_with(group, "Aعمر{ending}")
     var paths: List<Text> = ["/", "/board", "/trip", "/account", "/people"]
     for list in ["unplaced", "placed", "bags"] { paths.push("/overview?show={list}") }
     for id in ids { paths.push("/parcels/{id}") }
     paths += ["/parcels/{ids[0]}/edit", "/parcels/{ids[0]}/split"]
 
     var shown = List<(Text, Text)>()
-    for reader in [trio.hasan, trio.budi, trio.siti] {
+    for reader in [group.hasan, group.budi, group.siti] {
       tab = reader.open_tab("/?lang={language}")
       for path in paths {
         tab.visit(path)
@@ -151,23 +152,24 @@ test "nothing that's typed rearranges what's around it, on any screen or in a re
       tab.close()
     }
 
-    for refusal in trio.refusals(ids) { shown.push(("a refusal", refusal)) }
+    for refusal in refusals(group, ids) { shown.push(("a refusal", refusal)) }
     expect shown.filter(it => displaced("{it.1} 1") != "").map(it => it.0) == []
   })
 }
 
 // Each kind that quotes something that was typed.
-fn Trio.refusals(self, ids: [Text]) -> List<Text> {
-  route = @budi.send(Server.trips.mine()) else never
+fn refusals(group: Group, ids: [Text]) -> List<Text> {
+  Group { hasan, siti, budi, .. } = group
+  route = budi.send(Server.trips.mine()) else never
   var late = copy route
   late.flights[0].lands_on.year = 2028
   [
-    refusal_of(() => @hasan.send(Server.planning.choose(@hasan.seen(ids[4]), @budi.id))),
+    refusal_of(() => hasan.send(Server.planning.choose(hasan.seen(ids[4]), budi.id))),
     refusal_of(() => {
-      _ = @siti.send(@siti.splitting_off(ids[3], "Part", 0.1, [3, 0]))
+      _ = siti.send(siti.splitting_off(ids[3], "Part", 0.1, [3, 0]))
     }),
-    refusal_of(() => @budi.set_trip(Trip { ..route, bag_weight: 20 })),
-    refusal_of(() => @budi.set_trip(late)),
+    refusal_of(() => budi.set_trip(Trip { ..route, bag_weight: 20 })),
+    refusal_of(() => budi.set_trip(late)),
   ]
 }
 

@@ -4,37 +4,18 @@ import test_tabs { css }
 import server/scenarios { wait }
 import ../share/trip { Flight, Trip }
 import ./main { play, wait_until }
-import ./samples { gifts, hour, june, to_makassar }
 import ./carrying
-import ./scene_helpers { Member, invited, traveler }
+import ./samples { gifts, hour, june, to_makassar }
+import ./scene_helpers { Group, group_with_two_accepted }
 
 with scenarios
-
-// `dates` is the id of Siti's 5 kg for Jakarta, and `mats` of Dewi's 1 kg for Makassar.
-pub data Journey {
-  budi: Member,
-  siti: Member,
-  dewi: Member,
-  hasan: Member,
-  dates: Text,
-  mats: Text,
-}
-
-// Budi has accepted both parcels. Hasan is a leader.
-pub fn journey(entered: Trip = to_makassar(13, 20)) -> Journey {
-  (budi, siti, dewi) = (traveler("Budi", entered), invited("Siti"), invited("Dewi"))
-  (dates, mats) = (siti.post_gifts("Dates", 5, :cgk), dewi.post_gifts("Mats", 1, :upg))
-  siti.place(dates, budi)
-  dewi.place(mats, budi)
-  hasan = invited("Hasan", :leader)
-  Journey { budi, siti, dewi, hasan, dates, mats }
-}
 
 // ## Handing over
 
 test "nobody hands a parcel over at takeoff, so a delayed carrier can't fill its kilos again" {
   play(() => {
-    Journey { budi, siti, hasan, dates, .. } = journey()
+    Group { hasan, siti, budi, .. } = group_with_two_accepted()
+    dates = siti.parcel("Dates")
     wait_until(10, "14:01")
     for user in [siti, budi, hasan] {
       expect user.hand_over(dates) fails e and e.kind is :forbidden
@@ -49,7 +30,8 @@ test "nobody hands a parcel over at takeoff, so a delayed carrier can't fill its
 
 test "only its carrier hands a parcel over, once its landing day begins in eastern Indonesia" {
   play(() => {
-    Journey { budi, dewi, hasan, dates, mats, .. } = journey()
+    Group { hasan, siti, budi, dewi, .. } = group_with_two_accepted()
+    (dates, mats) = (siti.parcel("Dates"), dewi.parcel("Mats"))
     wait_until(10, "17:59")
     expect budi.hand_over(dates) fails e and e.message.contains("from 2027-06-11")
     wait_until(10, "18:00")
@@ -72,7 +54,8 @@ test "a carrier who lands on the day that they leave still has to have left" {
   play(() => {
     var early = Trip { ..to_makassar(13, 20), leaves_at: hour(2) }
     early.flights[0].lands_on = june(10)
-    Journey { budi, dates, .. } = journey(early)
+    Group { siti, budi, .. } = group_with_two_accepted(early)
+    dates = siti.parcel("Dates")
     wait_until(10, "01:59")
     expect budi.hand_over(dates) fails e and e.message.contains("from 2027-06-10")
     wait_until(10, "02:00")
@@ -83,7 +66,8 @@ test "a carrier who lands on the day that they leave still has to have left" {
 test "a carrier is shown the day from which they can hand over, and a sender never can"
     with test_tabs {
   play(() => {
-    Journey { budi, siti, dates, mats, .. } = journey()
+    Group { siti, budi, dewi, .. } = group_with_two_accepted()
+    (dates, mats) = (siti.parcel("Dates"), dewi.parcel("Mats"))
     note = "You can mark it as handed over from Jun 12, once you've landed."
     tab = budi.open_tab("/parcels/{mats}")
     expect tab.is_visible(note) and not tab.is_visible("Mark as handed over")
@@ -103,7 +87,8 @@ const ask_them = "The carrier has already left. To cancel the acceptance, ask th
 
 test "a sender can cancel until their carrier leaves, and again if the carrier is delayed" {
   play(() => {
-    Journey { budi, siti, dewi, dates, mats, .. } = journey()
+    Group { siti, budi, dewi, .. } = group_with_two_accepted()
+    (dates, mats) = (siti.parcel("Dates"), dewi.parcel("Mats"))
     wait_until(10, "13:59")
     siti.cancel(dates)
     wait_until(10, "14:00")
@@ -118,7 +103,8 @@ test "a sender can cancel until their carrier leaves, and again if the carrier i
 
 test "a carrier who has left keeps their list for customs, until a leader cancels" {
   play(() => {
-    Journey { budi, siti, hasan, dates, .. } = journey()
+    Group { hasan, siti, budi, .. } = group_with_two_accepted()
+    dates = siti.parcel("Dates")
     wait_until(10, "14:00")
     expect siti.cancel(dates) fails e and e.message == ask_them
     expect siti.withdraw(dates) fails e and e.message == ask_them
@@ -134,7 +120,8 @@ test "a carrier who has left keeps their list for customs, until a leader cancel
 
 test "after the departure, a carrier can still cancel, and so can a leader who is the sender" {
   play(() => {
-    Journey { budi, siti, hasan, dates, .. } = journey()
+    Group { hasan, siti, budi, .. } = group_with_two_accepted()
+    dates = siti.parcel("Dates")
     caps = hasan.post_gifts("Caps", 1, :cgk)
     hasan.place(caps, budi)
     wait_until(10, "14:00")
@@ -147,7 +134,8 @@ test "after the departure, a carrier can still cancel, and so can a leader who i
 
 test "a sender whose carrier has left is shown whom to ask, in place of the button" with test_tabs {
   play(() => {
-    Journey { budi, siti, dates, .. } = journey()
+    Group { siti, budi, .. } = group_with_two_accepted()
+    dates = siti.parcel("Dates")
     tab = siti.open_tab("/parcels/{dates}")
     expect tab.is_visible("Take it back") and not tab.is_visible(ask_them)
     tab.close()

@@ -3,12 +3,10 @@ import calls { Edit }
 import test_tabs { css }
 import server/scenarios
 import ../share/contact { Contact }
-import ./carrying { Placed, placed }
-import ./group { Group, sample_group }
 import ./main { play }
 import ./account
 import ./overview
-import ./scene_helpers { invited }
+import ./scene_helpers { Group, busy_group, group_with_one_accepted, invited }
 
 with scenarios, test_tabs
 
@@ -26,7 +24,7 @@ test "a pilgrim goes from the board back to their trip" {
 test "every link on every screen has an address" {
   set_time_limit(120s)
   play(() => {
-    Group { hasan, siti, budi, dewi } = sample_group()
+    Group { hasan, siti, budi, dewi, .. } = busy_group()
 
     // People write a dash for "none".
     _ = dewi.send(Server.account.set_contact(Edit.of(Contact {}, Contact { phone: "-" })))
@@ -60,7 +58,8 @@ test "every link on every screen has an address" {
 
 test "whoever meets a parcel has a link to call them, if they have a number" {
   play(() => {
-    Placed { siti, budi, id, .. } = placed()
+    Group { siti, budi, .. } = group_with_one_accepted()
+    id = siti.parcel("Dates")
     siti.edit_parcel(id, it => it.pickup.phone = "+62 (0)812 555 0101")
     expect budi.open_tab("/").attribute(css(".pickup a"), "href") == "tel:+628125550101"
     siti.edit_parcel(id, it => it.pickup.phone = "-")

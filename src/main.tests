@@ -1,7 +1,7 @@
 // Scenes run the real main on a simulated network, disk and clock.
 import server/scenarios { wait }
-import ./group { sample_group }  // so that stet eval has it
 import ./samples { saudi_time }
+import ./scene_helpers { busy_group }  // so that stet eval has it
 
 // Runs a scene from June 9 at 09:00, the day before the sample trips leave.
 pub fn play(scene: fn()) {

@@ -9,13 +9,13 @@ import ../share/kilos { Kilos }
 import ../share/trip { Trip }
 import ./main { play }
 import ./parcel { Answer, Reason, Stage }
-import ./samples { june, to_jakarta, to_makassar }
 import ./alerts { Alert }
 import ./asking
 import ./overview
 import ./planned
 import ./planning
 import ./reschedules
+import ./samples { june, to_jakarta, to_makassar }
 import ./scene_helpers { Member, invited, session_for }
 
 with scenarios
@@ -501,7 +501,7 @@ fn Crowd.compare_matches(self, model: Model, gift: Gift) {
   }
 }
 
-fn new_group() -> (Crowd, Model) {
+fn new_crowd() -> (Crowd, Model) {
   crowd = Crowd {
     members: Person.all.map(it => invited(it.name, if it is :hasan { :leader } else { :pilgrim })),
   }
@@ -546,7 +546,7 @@ fn Model.draw_step(self, deed: Deed, tries: Int, seed: Int) -> Step {
 
 // Returns each deed that was tried, with whether it was allowed, and the model as it ends.
 fn walk(seed: Int, deeds: [Deed], steps: Int) -> (Set<(Deed, Bool)>, Model) {
-  group = new_group()
+  group = new_crowd()
   var crowd = group.0, model = group.1
   var rng = random.new(seed), tried = Set<(Deed, Bool)>()
   for number in 0..steps {

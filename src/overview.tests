@@ -1,13 +1,12 @@
 import test_tabs { BrowserTab, css }
 import server/scenarios { anonymous, wait }
 import ./asking
-import ./group { Group, sample_group }
 import ./main { play }
 import ./planning { first_plan, new_party, planned_party }
-import ./samples { to_makassar }
 import ./board
 import ./people
-import ./scene_helpers { Member, invited, joined, signed_in }
+import ./samples { to_makassar }
+import ./scene_helpers { Group, Member, busy_group, invited, joined, signed_in }
 
 with scenarios
 
@@ -17,7 +16,7 @@ fn column(tab: BrowserTab, number: Int) -> List<Text> {
 
 test "the leader sees what's unplaced and why, what's placed, and each bag" with test_tabs {
   play(() => {
-    tab = sample_group().hasan.open_tab("/overview")
+    tab = busy_group().hasan.open_tab("/overview")
     expect tab.texts(css("main > .stats dd"))
       == ["14 kg", "4 parcels", "9.5 kg", "2 parcels", "2", "of 7 pilgrims", "2", "of 7 pilgrims"]
     expect column(tab, 1) == ["Abayas", "Carpet", "Chocolates", "Gifts for Mother"]
@@ -60,7 +59,7 @@ fn holdup_of(leader: Member, title: Str) -> Holdup? {
 
 test "a parcel doesn't count on a companion who said no, ran out of room or was disabled" {
   play(() => {
-    Group { hasan, budi, .. } = sample_group()
+    Group { hasan, budi, .. } = busy_group()
     budi.decline(budi.send(Server.board.waiting())[0].posting.id)
     expect holdup_of(hasan, "Gifts for Mother") is some(:all_declined)
     budi.set_trip(to_makassar(16))

@@ -1,9 +1,8 @@
 import test_tabs { BrowserTab, css }
 import server/scenarios { stored_rows, wait }
-import ./carrying { Placed, placed }
 import ./main { play }
 import ./samples { gifts }
-import ./scene_helpers { invited }
+import ./scene_helpers { Group, group_with_one_accepted, invited }
 
 with scenarios
 
@@ -56,7 +55,7 @@ test "nobody posts more while twenty of their parcels are waiting" {
 
 test "a parcel that has a carrier isn't one of those twenty" {
   play(() => {
-    siti = placed().siti
+    siti = group_with_one_accepted().siti
     for _ in 0..20 { _ = siti.post_gifts("Dates", 2, :upg) }
     expect siti.send(Server.parcels.mine()).size == 21
   })
@@ -64,7 +63,8 @@ test "a parcel that has a carrier isn't one of those twenty" {
 
 test "a withdrawn parcel leaves behind no request, and nobody to meet it" {
   play(() => {
-    Placed { siti, id, .. } = placed()
+    Group { siti, .. } = group_with_one_accepted()
+    id = siti.parcel("Dates")
     siti.edit_parcel(id, it => it.goods.weight = 4)
     expect stored_rows("standings").size == 1 and stored_rows("pickups").size == 1
     siti.withdraw(id)

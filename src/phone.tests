@@ -1,9 +1,9 @@
 // Where words wrap depends on the phone's width and on the language, so these try several of each.
 import test_tabs { css }
 import server/scenarios
-import ./books { Trio, new_trio }
 import ./main { play }
 import ./planning { planned_party }
+import ./scene_helpers { Group, group_with_books }
 
 with scenarios, test_tabs
 
@@ -44,7 +44,8 @@ test "the date beside a match stays on one line" {
 
 test "an alert with the longest name for an item fits a phone" {
   play(() => {
-    Trio { siti, budi, books, .. } = new_trio()
+    Group { siti, budi, .. } = group_with_books()
+    books = siti.parcel("Books")
     siti.edit_parcel(books, it => it.goods.contents[0].name = "W".repeat(80))
     siti.place(books, budi)
     siti.cancel(books)

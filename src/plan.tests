@@ -5,10 +5,10 @@ import ../share/airports { Airport }
 import ../share/trip { Trip }
 import ./main { play, wait_until }
 import ./planning { Party, first_plan, new_party, planned_party }
-import ./samples { hour, to_jakarta, to_makassar }
 import ./alerts
 import ./people
 import ./reschedules
+import ./samples { hour, to_jakarta, to_makassar }
 import ./trips
 
 with scenarios

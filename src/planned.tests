@@ -3,8 +3,8 @@ import server/scenarios { wait }
 import ../share/trip { Trip }
 import ./main { play, wait_until }
 import ./planning { planned_party }
-import ./samples { hour, to_makassar }
 import ./asking
+import ./samples { hour, to_makassar }
 import ./scene_helpers { Member }
 import ./trips
 

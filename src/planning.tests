@@ -2,9 +2,9 @@
 import server/scenarios { wait }
 import ../share/trip { Flight, Trip }
 import ./main { play, wait_until }
-import ./samples { hour, to_jakarta, to_makassar }
 import ./overview
 import ./people
+import ./samples { hour, to_jakarta, to_makassar }
 import ./scene_helpers { Member, invited, traveler }
 
 with scenarios

@@ -3,18 +3,18 @@ import tasks
 import test_tabs { css }
 import server/scenarios { kill, start }
 import ../share/trip { Flight }
-import ./journey { Journey, journey }
 import ./main { play, wait_until }
-import ./samples { hour, june, to_makassar }
 import ./people
-import ./scene_helpers { Member }
+import ./samples { hour, june, to_makassar }
+import ./scene_helpers { Group, Member, group_with_two_accepted }
 
 with scenarios
 
 test "a sender is told of a new departure, or of a new landing for their own parcel"
     with test_tabs {
   play(() => {
-    Journey { budi, siti, dewi, dates, mats, .. } = journey()
+    Group { siti, budi, dewi, .. } = group_with_two_accepted()
+    (dates, mats) = (siti.parcel("Dates"), dewi.parcel("Mats"))
     budi.change_trip(it => it.flights[1].lands_on = june(14))
     expect dewi.alerts_at("/") == [
       "Budi, who is carrying “Mats”, has changed their trip. They leave on Jun 10, 2027 at 2:00 PM, Saudi time. Your parcel lands on Jun 14, 2027, on GA 610.",
@@ -38,7 +38,8 @@ test "a sender is told of a new departure, or of a new landing for their own par
 
 test "a parcel that's given back has only the alert about that" with test_tabs {
   play(() => {
-    Journey { budi, dewi, mats, .. } = journey()
+    Group { budi, dewi, .. } = group_with_two_accepted()
+    mats = dewi.parcel("Mats")
     budi.change_trip(it => it.flights[1].lands_on = june(14))
     expect dewi.alerts_at("/").size == 1
     budi.cancel(mats)
@@ -58,7 +59,7 @@ fn dismissing(sender: Member) -> ExportCall<()> {
 
 test "only the departure, and a parcel's own flight and landing day, raise its alert" {
   play(() => {
-    Journey { budi, siti, dewi, .. } = journey()
+    Group { siti, budi, dewi, .. } = group_with_two_accepted()
     (change, to_siti, to_dewi) =
       each((0, 1, 1), (1, 1, 0), (2, 1, 0), (3, 0, 1), (4, 0, 1), (5, 0, 0), (6, 0, 0))
     by_doha = Flight { id: 7, number: "QR 1", to: :doh, lands_on: june(10), limit: 30 }
@@ -84,7 +85,8 @@ test "only the departure, and a parcel's own flight and landing day, raise its a
 
 test "a late dismissal doesn't clear a newer alert, even for the first dates or a new acceptance" {
   play(() => {
-    Journey { budi, siti, dates, .. } = journey()
+    Group { siti, budi, .. } = group_with_two_accepted()
+    dates = siti.parcel("Dates")
     budi.change_trip(it => it.leaves_at = hour(16))
     late = dismissing(siti)
     match each(0..3) {
@@ -109,7 +111,7 @@ test "a late dismissal doesn't clear a newer alert, even for the first dates or 
 
 test "a dismissal that crosses with a further change leaves the alert" {
   play(() => {
-    Journey { budi, siti, .. } = journey()
+    Group { siti, budi, .. } = group_with_two_accepted()
     budi.change_trip(it => it.leaves_at = hour(16))
     dismissal = dismissing(siti)
     simulate(only: [], () => {
@@ -124,7 +126,8 @@ test "a dismissal that crosses with a further change leaves the alert" {
 
 test "the alert outlasts a new title, another's dismissal and a disabled carrier" {
   play(() => {
-    Journey { budi, siti, hasan, dates, .. } = journey()
+    Group { hasan, siti, budi, .. } = group_with_two_accepted()
+    dates = siti.parcel("Dates")
     budi.change_trip(it => it.leaves_at = hour(16))
     siti.edit_parcel(dates, it => it.title = "Figs")
     for other in [budi, hasan] { other.send(dismissing(siti)) }
@@ -136,7 +139,8 @@ test "the alert outlasts a new title, another's dismissal and a disabled carrier
 
 test "the alert goes when the parcel is repacked, taken back or handed over" {
   play(() => {
-    Journey { budi, siti, dewi, dates, .. } = journey()
+    Group { siti, budi, dewi, .. } = group_with_two_accepted()
+    dates = siti.parcel("Dates")
     budi.change_trip(it => it.leaves_at = hour(16))
     match each(0..3) {
       0 => siti.edit_parcel(dates, it => it.goods.weight = 4)

@@ -1,12 +1,22 @@
-// All that scenes share. This file has no tests of its own.
+// How to set a scene. This file has no tests of its own, and samples.tests has the trips and dates.
+//
+//     play(() => {
+//       Group { siti, budi, .. } = group_with_books()
+//       books = siti.parcel("Books")
+//       siti.ask(books, budi)
+//       expect budi.open_tab("/parcels/{books}").is_visible("Siti asks you to carry this")
+//     })
+//
+// Start from whichever group is closest, and use `invited` or `traveler` for anyone else.
 import calls { CallError, Edit, ExportCall, Seen }
 import test_tabs { BrowserTab, css }
 import server/scenarios {
   Checkpoint, Reply, TestClient, anonymous, as_user, becomes_true, checkpoint, last_as_reply,
 }
 import ../share/airports { Airport }
+import ../share/contact { Contact }
 import ../share/division { Count, Portion }
-import ../share/goods { Goods }
+import ../share/goods { Goods, Item }
 import ../share/joining { anyone_may_join }
 import ../share/kilos { Kilos, ParcelKilos }
 import ../share/trip { Trip }
@@ -19,9 +29,94 @@ import ./parcels { Details, Posting, Version }
 import ./people
 import ./reset
 import ./roles { Role }
-import ./samples { gifts }
+import ./samples { flight, gifts, to_jakarta, to_makassar, trip_by }
 import ./splitting { Split }
 import ./trips
+
+// ## The group
+
+// Hasan is the leader, and the rest are pilgrims.
+pub data Group {
+  hasan: Member,
+  siti: Member,
+  nur: Member,
+  budi: Member,
+  agus: Member,
+  dewi: Member,
+}
+
+// Nobody has a trip or a parcel yet.
+pub fn new_group() -> Group {
+  admin = session_for("admin")
+  Group {
+    hasan: invited_by(admin, "Hasan", :leader),
+    siti: invited_by(admin, "Siti", :pilgrim),
+    nur: invited_by(admin, "Nur", :pilgrim),
+    budi: invited_by(admin, "Budi", :pilgrim),
+    agus: invited_by(admin, "Agus", :pilgrim),
+    dewi: invited_by(admin, "Dewi", :pilgrim),
+  }
+}
+
+// Siti has posted Books, which is 4 kg for Jakarta. Budi has room for 5 kg.
+pub fn group_with_books() -> Group {
+  group = new_group()
+  group.budi.set_trip(to_jakarta(15, 20))
+  contents = [Item { id: 1, quantity: 8, name: "books" }]
+  _ = group.siti.post("Books", Goods { weight: 4, destination: :cgk, contents })
+  group
+}
+
+// Budi had room for 5 kg to Makassar, and has accepted Siti's Dates, which is 3 kg for there.
+pub fn group_with_one_accepted() -> Group {
+  group = new_group()
+  Group { siti, budi, .. } = group
+  budi.set_trip(to_makassar(15))
+  siti.place(siti.post_gifts("Dates", 3, :upg), budi)
+  group
+}
+
+// Budi had room for 7 kg, and has accepted Siti's Dates, which is 5 kg for Jakarta, and Dewi's
+// Mats, which is 1 kg for Makassar.
+pub fn group_with_two_accepted(budis_trip: Trip = to_makassar(13, 20)) -> Group {
+  group = new_group()
+  Group { siti, budi, dewi, .. } = group
+  budi.set_trip(budis_trip)
+  siti.place(siti.post_gifts("Dates", 5, :cgk), budi)
+  dewi.place(dewi.post_gifts("Mats", 1, :upg), budi)
+  group
+}
+
+// It has something for every screen, so it suits screenshots. After Budi's two parcels, this is the
+// room that's left:
+//
+//     Hasan  Jakarta 9
+//     Budi   Jakarta 6.5, Makassar 2.5
+//     Siti   Jakarta 6, and she's 4 over to Makassar
+//     Dewi   Surabaya 4, checked through Jakarta
+//     Agus   2 over
+//     Nur    no trip
+pub fn busy_group() -> Group {
+  group = new_group()
+  Group { hasan, siti, nur, budi, agus, dewi } = group
+  hasan.set_trip(to_jakarta(21))
+  siti.set_trip(to_makassar(24))
+  budi.set_trip(to_makassar(14))
+  dewi.set_trip(trip_by(16, [flight(:cgk, 30, false), flight(:sub, 20)]))
+  agus.set_trip(trip_by(27, [flight(:doh, 25, false), flight(:cgk, 30)]))
+  for i, member in [siti, budi, hasan] {
+    contact = Contact { room: "Hotel Al Safwah, room 41{i}", phone: "0812 555 010{i}" }
+    _ = member.send(Server.account.set_contact(Edit.of(Contact {}, contact)))
+  }
+
+  siti.place(siti.post_gifts("Dates for the neighbors", 3.5, :upg), budi)
+  agus.place(agus.post_gifts("Prayer mats", 6, :cgk), budi)
+  siti.ask(siti.post_gifts("Gifts for Mother", 2, :upg), budi)
+  _ = siti.post_gifts("Carpet", 8, :upg)
+  _ = agus.post_gifts("Chocolates", 2.5, :cgk)
+  _ = nur.post_gifts("Abayas", 1.5, :pdg)
+  group
+}
 
 // ## People
 
@@ -41,7 +136,11 @@ pub fn Member.open_tab(self, address: Str, browser: Str = "") -> BrowserTab {
 
 // Someone whom the admin has invited, so they're in the group.
 pub fn invited(name: Str, role: Role = :pilgrim) -> Member {
-  (admin, since) = (session_for("admin"), checkpoint())
+  invited_by(session_for("admin"), name, role)
+}
+
+fn invited_by(admin: TestClient, name: Str, role: Role) -> Member {
+  since = checkpoint()
   admin.send(Server.people.invite(name, email_of(name), role))
   anonymous().send(Server.reset.set_password(mailed_code(name, since), "a-password"))
   Member { client: session_for(name), id: id_of(admin, name) }
@@ -119,6 +218,11 @@ pub fn Member.post(self, title: Title, goods: Goods, pickup: Pickup = Pickup {})
 
 pub fn Member.post_gifts(self, title: Title, weight: ParcelKilos, to: Airport) -> Text {
   @post(title, gifts(weight, to), Pickup { name: "Ibu Ani", phone: "0812 555 0101" })
+}
+
+// The id of one of their own parcels.
+pub fn Member.parcel(self, title: Str) -> Text {
+  @send(Server.parcels.mine()).first_where(it => it.title == title)?.id else panic("no such parcel")
 }
 
 pub fn Member.posting(self, id: Str) -> Posting { @send(Server.parcels.one(id)).posting }

@@ -6,15 +6,14 @@ import server/scenarios { kill, start, stored_rows, wait }
 import ../share/division { Count }
 import ../share/goods { Item }
 import ../share/kilos { Kilos }
-import ./journey { Journey, journey }
 import ./main { play, wait_until }
 import ./parcel { Pickup }
 import ./parcels { Details }
 import ./planning { planned_party }
 import ./overview
-import ./samples { to_jakarta }
 import ./asking
-import ./scene_helpers { Member, invited, traveler }
+import ./samples { to_jakarta }
+import ./scene_helpers { Group, Member, group_with_two_accepted, invited, traveler }
 
 with scenarios
 
@@ -155,7 +154,8 @@ test "case 5: a split can make a twentieth unplaced parcel, and no more" {
 
 test "both parts of an accepted parcel count toward the twenty" {
   play(() => {
-    Journey { siti, budi, dates, .. } = journey()
+    Group { siti, budi, .. } = group_with_two_accepted()
+    dates = siti.parcel("Dates")
     waiting = List.filled_by(19, _ => siti.post_gifts("Caps", 2, :cgk))
     call = siti.splitting_off(dates, "Mat", 1, [0, 1])
     expect siti.send(call) fails e and e.message == too_many
@@ -261,7 +261,8 @@ test "an inspection from before a split doesn't count" {
 
 test "a parcel isn't split by its carrier, once they've left, or once it's handed over" {
   play(() => {
-    Journey { siti, budi, dates, .. } = journey()
+    Group { siti, budi, .. } = group_with_two_accepted()
+    dates = siti.parcel("Dates")
     call = siti.splitting_off(dates, "Mat", 1, [0, 1])
     expect budi.send(call) fails e and e.message == "Only the parcel's sender can do that."
     wait_until(10, "14:00")
@@ -411,7 +412,8 @@ test "case 7: the title can stay, and only the original keeps its request" with 
 test "a sender is warned that a split cancels an acceptance, and has none after takeoff"
     with test_tabs {
   play(() => {
-    Journey { siti, dates, .. } = journey()
+    Group { siti, .. } = group_with_two_accepted()
+    dates = siti.parcel("Dates")
     tab = siti.open_tab("/parcels/{dates}")
     tab.click("Split this parcel")
     expect tab.has_text(css(".alert"), "Budi has accepted this parcel. Splitting it cancels that")

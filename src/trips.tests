@@ -1,10 +1,9 @@
 import test_tabs { BrowserTab, css }
 import time
 import server/scenarios { wait }
-import ./books { new_trio }
 import ./main { play }
 import ./samples { flight, hour, june, to_makassar, trip_by }
-import ./scene_helpers { invited }
+import ./scene_helpers { group_with_books, invited }
 
 with scenarios
 
@@ -112,7 +111,7 @@ test "a landing over 30 days after the departure is refused, at that flight" wit
         "Penerbangan 1, GA 981, tiba lebih dari 30 hari setelah keberangkatan Anda. Periksa tanggal dan tahunnya.",
       ),
     )
-    budi = new_trio().budi
+    budi = group_with_books().budi
     (was, tab) = (budi.send(Server.trips.mine()), budi.open_tab("/trip?lang={language}"))
     for day in ["2028-06-11", "2027-07-11"] {
       tab.type(css("[role=group] [type=date]"), day)

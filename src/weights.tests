@@ -2,9 +2,9 @@
 import random
 import test_tabs { BrowserTab, css, open_blank_tab }
 import server/scenarios
-import ./books { Trio, new_trio }
 import ./main { play }
 import ./samples { to_jakarta }
+import ./scene_helpers { Group, Member, group_with_books }
 import ./trips
 import ./parcels
 
@@ -25,7 +25,7 @@ const weight_field = ".input input"
 test "a baggage limit is saved as it was typed, with a comma or a point" {
   play(() => {
     (language, spare) = each(("en", "2.5 kg spare"), ("id", "Sisa 2,5 kg"))
-    tab = new_trio().budi.open_tab("/trip?lang={language}")
+    tab = group_with_books().budi.open_tab("/trip?lang={language}")
     type_keys(tab, css(limit_field), each("17,6<5", "17,5", "17.5"))
     tab.click(css(save))
     expect tab.texts(css(".legs .badge")) == [spare]
@@ -34,7 +34,7 @@ test "a baggage limit is saved as it was typed, with a comma or a point" {
 
 test "a baggage limit that has two marks, or is finer than a tenth, is refused" {
   play(() => {
-    budi = new_trio().budi
+    budi = group_with_books().budi
     tab = budi.open_tab("/trip?lang={each("en", "id")}")
     for keys in ["17,55", "1,7.5"] {
       type_keys(tab, css(limit_field), keys)
@@ -47,7 +47,8 @@ test "a baggage limit that has two marks, or is finer than a tenth, is refused" 
 
 test "a weight with a comma outlasts a reload, and a slip on the split form" {
   play(() => {
-    Trio { siti, books, .. } = new_trio()
+    Group { siti, .. } = group_with_books()
+    books = siti.parcel("Books")
     tab = siti.open_tab("/parcels/{books}/edit?lang=id")
     type_keys(tab, css(weight_field), "3,5")
     tab.reload()
@@ -105,31 +106,31 @@ fn meant_by(keys: Str) -> Int? {
 }
 
 // Opens the field's form, with the rest of it filled in. Books is 50 kg of 999 items by then.
-fn Trio.open_form(self, tab: BrowserTab, field: NumberField) {
-  @siti.set_trip(to_jakarta(15, 20))
-  for part in @siti.send(Server.parcels.mine()) {
-    if part.id != @books { @siti.withdraw(part.id) }
+fn open_form(siti: Member, books: Str, tab: BrowserTab, field: NumberField) {
+  siti.set_trip(to_jakarta(15, 20))
+  for part in siti.send(Server.parcels.mine()) {
+    if part.id != books { siti.withdraw(part.id) }
   }
 
-  @siti.edit_parcel(@books, it => {
+  siti.edit_parcel(books, it => {
     it.goods.weight = 50
     it.goods.contents[0].quantity = 999
   })
 
   match field {
     :bag | :limit => tab.visit("/trip")
-    :parcel | :quantity => tab.visit("/parcels/{@books}/edit")
+    :parcel | :quantity => tab.visit("/parcels/{books}/edit")
     :portion | :count => {
-      tab.visit("/parcels/{@books}/split")
+      tab.visit("/parcels/{books}/split")
       tab.type(css(NumberField.count.selector), "1")
       tab.type(css(weight_field), "1")
     }
   }
 }
 
-fn Trio.saved_in(self, field: NumberField) -> Int {
-  route = @siti.send(Server.trips.mine()) else never
-  newest = @siti.send(Server.parcels.mine())[0].goods
+fn saved_in(siti: Member, field: NumberField) -> Int {
+  route = siti.send(Server.trips.mine()) else never
+  newest = siti.send(Server.parcels.mine())[0].goods
   match field {
     :bag => route.bag_weight.units
     :limit => route.flights[0].limit.units
@@ -142,14 +143,15 @@ test "the number that's saved is the one that was typed, or else it's refused" {
   set_time_limit(5m)
   (language, browser) = each(("en", "en-US"), ("id", "en-US"), ("en", "id-ID"), ("id", "de-DE"))
   play(() => {
-    trio = new_trio()
+    Group { siti, .. } = group_with_books()
+    books = siti.parcel("Books")
     open_blank_tab(browser: "phone").set_language(browser)
-    tab = trio.siti.open_tab("/?lang={language}", browser: "phone")
+    tab = siti.open_tab("/?lang={language}", browser: "phone")
     var rng = random.new(7), mistaken = List<(NumberField, Text, Int?)>()
     for field in NumberField.all {
       for _ in 0..12 {
-        trio.open_form(tab, field)
-        (keys, was) = (draw_keys(edit rng), trio.saved_in(field))
+        open_form(siti, books, tab, field)
+        (keys, was) = (draw_keys(edit rng), saved_in(siti, field))
         type_keys(tab, css(field.selector), keys)
 
         // The split form starts afresh each time.
@@ -162,13 +164,13 @@ test "the number that's saved is the one that was typed, or else it's refused" {
           and field.least <= it <= field.most
           and (field.step == 1 or keys.bytes.all(key => key.is_digit()))
         is_right = if is_refused {
-          not is_fair and trio.saved_in(field) == was
+          not is_fair and saved_in(siti, field) == was
         } else {
-          trio.saved_in(field) == meant
+          saved_in(siti, field) == meant
         }
 
         if not is_right {
-          mistaken.push((field, keys, if is_refused { none } else { some(trio.saved_in(field)) }))
+          mistaken.push((field, keys, if is_refused { none } else { some(saved_in(siti, field)) }))
         }
 
         if is_refused { tab.click(css("form footer .ghost")) }
