@@ -159,7 +159,7 @@ fn pass_parcels(name: Str, sender: Member, carrier: Member) -> Text {
 // Uses each route that changes the plan, and leaves this parcel in it.
 fn plan_parcel(leader: Member, id: Str, carrier: Member) {
   leader.send(Server.planning.clear())
-  leader.send(Server.planning.fill())
+  leader.fill_plan()
   leader.send(Server.planning.take_out(id))
   leader.send(Server.planning.choose(leader.seen(id), carrier.id))
 }

@@ -3,12 +3,14 @@ import test_tabs { css }
 import server/scenarios { wait }
 import ../share/trip { Trip }
 import ./main { play, wait_until }
-import ./planning { planned_party }
 import ./overview
 import ./planned
 import ./people
 import ./samples { flight, june, to_jakarta, to_makassar, trip_by }
-import ./scene_helpers { Group, Member, group_with_books, invited, signed_in, traveler }
+import ./scene_helpers {
+  Group, Member, group_with_books, group_with_plan, invited, signed_in, traveler,
+}
+import ./planning
 
 with scenarios
 
@@ -124,14 +126,15 @@ const crowded_out = "Room is planned for other parcels"
 test "case 4: the planned carrier comes first, and a bag that the plan fills is marked"
     with test_tabs {
   play(() => {
-    party = planned_party()
-    tab = party.nur.open_tab("/parcels/{party.toys}")
+    Group { nur, .. } = group_with_plan()
+    (toys, abayas) = (nur.parcel("Toys"), nur.parcel("Abayas"))
+    tab = nur.open_tab("/parcels/{toys}")
     expect tab.texts(css(".candidates strong")) == ["Budi", "Dewi", "Agus"]
     expect tab.texts(css(".candidates .badge")) == ["Planned carrier", crowded_out]
     expect tab.texts(css(".candidates li:last-child .badge")) == [crowded_out]
     expect tab.texts(css(".candidates button")) == ["Ask", "Ask", "Ask"]
 
-    tab.visit("/parcels/{party.abayas}")
+    tab.visit("/parcels/{abayas}")
     expect tab.texts(css(".room")) == ["Room for 6 kg · lands Jun 12"]
     tab.click("Ask Budi")
     expect tab.texts(css(".candidates .badge")) == ["Asked to inspect it", crowded_out]
@@ -140,29 +143,30 @@ test "case 4: the planned carrier comes first, and a bag that the plan fills is 
 
 test "a bag that the plan fills comes just above the noes, unless its owner has been asked" {
   play(() => {
-    party = planned_party()
-    (nur, toys) = (party.nur, party.toys)
+    Group { nur, agus, .. } = group_with_plan()
+    toys = nur.parcel("Toys")
     traveler("Umar", to_jakarta(20)).decline(toys)
-    party.agus.offer(toys)
+    agus.offer(toys)
     expect names_for(nur, toys) == ["Budi", "Dewi", "Agus", "Umar"]
-    nur.ask(toys, party.agus)
+    nur.ask(toys, agus)
     expect names_for(nur, toys) == ["Budi", "Agus", "Dewi", "Umar"]
   })
 }
 
 test "a leader changes a parcel's planned carrier among its matches" with test_tabs {
   play(() => {
-    party = planned_party()
-    tab = party.hasan.open_tab("/parcels/{party.toys}")
+    Group { hasan, siti, nur, .. } = group_with_plan()
+    (dates, toys) = (siti.parcel("Dates"), nur.parcel("Toys"))
+    tab = hasan.open_tab("/parcels/{toys}")
     tab.click("Plan it for Dewi")
     expect tab.texts(css(".candidates strong")) == ["Dewi", "Budi", "Agus"]
 
-    tab.visit("/parcels/{party.dates}")
+    tab.visit("/parcels/{dates}")
     tab.click("Plan it for Dewi")
     expect tab.screen().contains("Dewi has 1.5 kg left as far as there")
-    expect party.plan() == "Carpet Budi, Dates Agus, Mats Dewi, Toys Dewi"
+    expect hasan.plan() == "Carpet Budi, Dates Agus, Mats Dewi, Toys Dewi"
     tab.click("Take out of the plan")
-    expect party.plan() == "Carpet Budi, Mats Dewi, Toys Dewi"
+    expect hasan.plan() == "Carpet Budi, Mats Dewi, Toys Dewi"
 
     tab.click("Indonesia")
     tab.click("Rencanakan untuk Dewi")
@@ -172,14 +176,15 @@ test "a leader changes a parcel's planned carrier among its matches" with test_t
 
 test "only its planned carrier is told on a parcel's screen, where they can say no" with test_tabs {
   play(() => {
-    party = planned_party()
-    (address, note) = ("/parcels/{party.toys}", "A leader has planned this parcel for you.")
-    other = party.dewi.open_tab(address)
+    Group { hasan, nur, budi, dewi, .. } = group_with_plan()
+    toys = nur.parcel("Toys")
+    (address, note) = ("/parcels/{toys}", "A leader has planned this parcel for you.")
+    other = dewi.open_tab(address)
     expect not other.is_visible(note) and not other.screen().contains("Budi")
-    tab = party.budi.open_tab(address)
+    tab = budi.open_tab(address)
     expect tab.is_visible(note)
     tab.click("I can't take it")
-    expect not tab.is_visible(note) and party.plan() == "Carpet Budi, Dates Agus, Mats Dewi"
+    expect not tab.is_visible(note) and hasan.plan() == "Carpet Budi, Dates Agus, Mats Dewi"
   })
 }
 
@@ -187,7 +192,7 @@ test "only its planned carrier is told on a parcel's screen, where they can say 
 
 // What the overview says of Books once Hasan has planned, and the name of its planned carrier.
 fn after_planning(hasan: Member) -> (Text, Text?) {
-  hasan.send(Server.planning.fill())
+  hasan.fill_plan()
   tab = hasan.open_tab("/overview")
   holdup = tab.texts(css("td .badge"))[0]
   tab.close()
@@ -203,8 +208,7 @@ test "a no outlasts a request and its cancellation, until the parcel changes" wi
     tab.click("Ask Budi")
     expect tab.texts(css(".candidates .badge")) == ["Asked to inspect it"]
     expect after_planning(hasan) == ("Waiting for inspection", none)
-    expect hasan.send(Server.planning.choose(hasan.seen(books), budi.id)) fails e
-      and e.message == "Budi has said no to this parcel."
+    expect hasan.choose(books, budi) fails e and e.message == "Budi has said no to this parcel."
 
     tab.click("Stop asking Budi")
     expect tab.texts(css(".candidates .badge")) == ["Said no"]
@@ -250,7 +254,7 @@ test "an offer or an acceptance ends a no, even while its companion is being ask
       siti.cancel(books)
     }
 
-    hasan.send(Server.planning.choose(hasan.seen(books), budi.id))
+    hasan.choose(books, budi)
   })
 }
 

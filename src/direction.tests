@@ -11,7 +11,6 @@ import ./main { play }
 import ./parcel { Pickup }
 import ./parcels { Details }
 import ./account
-import ./planning
 import ./samples { to_jakarta }
 import ./scene_helpers { Group, group_with_books }
 import ./trips
@@ -113,7 +112,7 @@ fn fill_with(group: Group, word: Str) -> List<Text> {
   siti.edit_parcel(ids[2], it => it.goods.weight = 0.6)
   budi.offer(ids[3])
   budi.decline(ids[4])
-  hasan.send(Server.planning.choose(hasan.seen(ids[5]), budi.id))
+  hasan.choose(ids[5], budi)
 
   var route = to_jakarta(15, 20)
   route.flights[0].number = word
@@ -164,7 +163,7 @@ fn refusals(group: Group, ids: [Text]) -> List<Text> {
   var late = copy route
   late.flights[0].lands_on.year = 2028
   [
-    refusal_of(() => hasan.send(Server.planning.choose(hasan.seen(ids[4]), budi.id))),
+    refusal_of(() => hasan.choose(ids[4], budi)),
     refusal_of(() => {
       _ = siti.send(siti.splitting_off(ids[3], "Part", 0.1, [3, 0]))
     }),

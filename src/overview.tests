@@ -2,11 +2,13 @@ import test_tabs { BrowserTab, css }
 import server/scenarios { anonymous, wait }
 import ./asking
 import ./main { play }
-import ./planning { first_plan, new_party, planned_party }
 import ./board
 import ./people
 import ./samples { to_makassar }
-import ./scene_helpers { Group, Member, busy_group, invited, joined, signed_in }
+import ./scene_helpers {
+  Group, Member, busy_group, first_plan, group_to_plan, group_with_plan, invited, joined, signed_in,
+}
+import ./planning
 
 with scenarios
 
@@ -137,8 +139,8 @@ test "a bag at its limit isn't over, and a newcomer isn't counted yet" with test
 test "a leader plans with one button, sees the result, and clears it after confirming"
     with test_tabs {
   play(() => {
-    party = new_party()
-    tab = party.hasan.open_tab("/overview")
+    Group { hasan, .. } = group_to_plan()
+    tab = hasan.open_tab("/overview")
     expect tab.texts(css(".plan dd")) == ["0 kg", "0 parcels", "20 kg", "5 parcels"]
     tab.click("Plan the parcels")
     expect tab.texts(css(".plan dd")) == ["18 kg", "4 parcels", "2 kg", "1 parcel"]
@@ -149,7 +151,7 @@ test "a leader plans with one button, sees the result, and clears it after confi
 
     tab.click("Clear the plan")
     tab.click("Keep it")
-    expect party.plan() == first_plan
+    expect hasan.plan() == first_plan
     tab.click("Clear the plan")
     tab.click("Yes, clear it")
     expect tab.texts(css(".plan dd")) == ["0 kg", "0 parcels", "20 kg", "5 parcels"]
@@ -158,30 +160,32 @@ test "a leader plans with one button, sees the result, and clears it after confi
 
 test "the plan is only the reason when it's all that keeps a parcel from a planned carrier" {
   play(() => {
-    party = planned_party()
-    (hasan, budi) = (party.hasan, party.budi)
-    party.nur.ask(party.abayas, budi)
+    Group { hasan, siti, nur, budi, agus, .. } = group_with_plan()
+    dates = siti.parcel("Dates")
+    (mats, abayas) = (nur.parcel("Mats"), nur.parcel("Abayas"))
+    nur.ask(abayas, budi)
     expect holdup_of(hasan, "Abayas") is some(:room_planned)
-    party.budi.decline(party.abayas)
+    budi.decline(abayas)
     expect holdup_of(hasan, "Abayas") is some(:all_declined)
 
     // Agus has room for Dates, but has said no.
-    party.agus.decline(party.dates)
+    agus.decline(dates)
     expect holdup_of(hasan, "Dates") is some(:room_planned)
-    hasan.send(Server.planning.take_out(party.mats))
+    hasan.send(Server.planning.take_out(mats))
     expect holdup_of(hasan, "Dates") is some(:nobody_asked)
 
-    party.nur.place(party.abayas, budi)
+    nur.place(abayas, budi)
     expect holdup_of(hasan, "Carpet") is some(:no_room)
   })
 }
 
 test "a parcel whose carrier is disabled isn't in the plan's totals" with test_tabs {
   play(() => {
-    party = planned_party()
-    party.siti.place(party.dates, party.agus)
-    party.hasan.send(Server.people.set_disabled(party.agus.id, true))
-    tab = party.hasan.open_tab("/overview")
+    Group { hasan, siti, agus, .. } = group_with_plan()
+    dates = siti.parcel("Dates")
+    siti.place(dates, agus)
+    hasan.send(Server.people.set_disabled(agus.id, true))
+    tab = hasan.open_tab("/overview")
     expect tab.texts(css("main > .stats dd"))[..2] == ["20 kg", "5 parcels"]
     expect tab.texts(css(".plan dd")) == ["13 kg", "3 parcels", "2 kg", "1 parcel"]
   })

@@ -2,8 +2,7 @@
 import test_tabs { css }
 import server/scenarios
 import ./main { play }
-import ./planning { planned_party }
-import ./scene_helpers { Group, group_with_books }
+import ./scene_helpers { Group, group_with_books, group_with_plan }
 
 with scenarios, test_tabs
 
@@ -12,7 +11,7 @@ const widths: [Int] = [320, 340, 360, 375, 390, 412, 430]
 test "the plan's two totals are level with each other" {
   set_time_limit(120s)
   play(() => {
-    tab = planned_party().hasan.open_tab("/")
+    tab = group_with_plan().hasan.open_tab("/")
     for language in ["en", "id"] {
       tab.visit("/overview?lang={language}")
       for width in widths {
@@ -27,10 +26,11 @@ test "the plan's two totals are level with each other" {
 test "the date beside a match stays on one line" {
   set_time_limit(120s)
   play(() => {
-    party = planned_party()
-    tab = party.siti.open_tab("/")
+    Group { siti, .. } = group_with_plan()
+    dates = siti.parcel("Dates")
+    tab = siti.open_tab("/")
     for (language, date) in [("en", "Jun 11"), ("id", "11 Jun")] {
-      tab.visit("/parcels/{party.dates}?lang={language}")
+      tab.visit("/parcels/{dates}?lang={language}")
       expect tab.texts(css(".room .date")) == [date, date, date]
       for width in widths {
         tab.resize(width, 800)

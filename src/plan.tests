@@ -1,70 +1,75 @@
-// What becomes of the plan when things change. planning.tests has the group that these start from.
+// What becomes of the plan when things change.
 import tasks
 import server/scenarios { kill, start }
 import ../share/airports { Airport }
 import ../share/trip { Trip }
 import ./main { play, wait_until }
-import ./planning { Party, first_plan, new_party, planned_party }
 import ./alerts
 import ./people
 import ./reschedules
 import ./samples { hour, to_jakarta, to_makassar }
+import ./scene_helpers { Group, Member, first_plan, group_to_plan, group_with_plan }
 import ./trips
+import ./planning
 
 with scenarios
 
-fn alert_count(party: Party) -> Int {
-  [party.hasan, party.siti, party.nur, party.budi, party.agus, party.dewi].sum(person => {
+fn alert_count(members: [Member]) -> Int {
+  members.sum(person => {
     person.send(Server.alerts.mine()).size + person.send(Server.reschedules.mine()).size
   })
 }
 
 test "case 4: an acceptance that isn't in the plan pushes out what no longer fits" {
   play(() => {
-    party = planned_party()
-    party.nur.place(party.abayas, party.budi)
-    expect party.plan() == "Dates Agus, Mats Dewi, Toys Budi" and alert_count(party) == 0
+    Group { hasan, siti, nur, budi, agus, dewi } = group_with_plan()
+    abayas = nur.parcel("Abayas")
+    nur.place(abayas, budi)
+    expect hasan.plan() == "Dates Agus, Mats Dewi, Toys Budi"
+      and alert_count([hasan, siti, nur, budi, agus, dewi]) == 0
   })
 }
 
 test "case 5: a lower limit keeps the heaviest, and raising it again brings nothing back" {
   play(() => {
-    party = planned_party()
-    party.budi.set_trip(to_makassar(14, 22))
-    expect party.budi.send(Server.trips.mine()) == to_makassar(14, 22)
-    expect party.plan() == "Carpet Budi, Dates Agus, Mats Dewi"
-    party.budi.set_trip(to_makassar(14, 23))
-    expect party.plan() == "Carpet Budi, Dates Agus, Mats Dewi" and alert_count(party) == 0
-    party.fill()
-    expect party.plan() == first_plan
+    Group { hasan, siti, nur, budi, agus, dewi } = group_with_plan()
+    budi.set_trip(to_makassar(14, 22))
+    expect budi.send(Server.trips.mine()) == to_makassar(14, 22)
+    expect hasan.plan() == "Carpet Budi, Dates Agus, Mats Dewi"
+    budi.set_trip(to_makassar(14, 23))
+    expect hasan.plan() == "Carpet Budi, Dates Agus, Mats Dewi"
+      and alert_count([hasan, siti, nur, budi, agus, dewi]) == 0
+    hasan.fill_plan()
+    expect hasan.plan() == first_plan
   })
 }
 
 test "case 8: a new weight, a disabled carrier and a departure each take a parcel out for good" {
   play(() => {
-    party = planned_party()
-    party.nur.edit_parcel(party.mats, it => it.title = "Rugs")
-    expect party.plan() == "Carpet Budi, Dates Agus, Rugs Dewi, Toys Budi"
-    party.nur.edit_parcel(party.mats, it => it.goods.weight = 3.9)
-    expect party.plan() == "Carpet Budi, Dates Agus, Toys Budi"
+    Group { hasan, nur, budi, agus, .. } = group_with_plan()
+    mats = nur.parcel("Mats")
+    nur.edit_parcel(mats, it => it.title = "Rugs")
+    expect hasan.plan() == "Carpet Budi, Dates Agus, Rugs Dewi, Toys Budi"
+    nur.edit_parcel(mats, it => it.goods.weight = 3.9)
+    expect hasan.plan() == "Carpet Budi, Dates Agus, Toys Budi"
 
     for is_disabled in [true, false] {
-      party.hasan.send(Server.people.set_disabled(party.agus.id, is_disabled))
+      hasan.send(Server.people.set_disabled(agus.id, is_disabled))
     }
 
     wait_until(10, "13:59")
-    expect party.plan() == "Carpet Budi, Toys Budi"
+    expect hasan.plan() == "Carpet Budi, Toys Budi"
     wait_until(10, "14:00")
-    expect party.plan() == ""
-    party.budi.set_trip(Trip { ..to_makassar(14, 23), leaves_at: hour(22) })
-    expect party.plan() == ""
+    expect hasan.plan() == ""
+    budi.set_trip(Trip { ..to_makassar(14, 23), leaves_at: hour(22) })
+    expect hasan.plan() == ""
   })
 }
 
 test "each change to a parcel takes just that parcel out, even once it's undone" {
   play(() => {
-    party = planned_party()
-    Party { nur, dewi, toys, .. } = party
+    Group { hasan, nur, budi, dewi, .. } = group_with_plan()
+    toys = nur.parcel("Toys")
     match each(0..5) {
       0 => nur.withdraw(toys)
       1 => nur.edit_parcel(toys, it => it.goods.contents[0].quantity = 4)
@@ -76,29 +81,29 @@ test "each change to a parcel takes just that parcel out, even once it's undone"
         dewi.cancel(toys)
       }
       else => {
-        party.budi.decline(toys)
-        nur.ask(toys, party.budi)
+        budi.decline(toys)
+        nur.ask(toys, budi)
       }
     }
 
-    expect party.plan() == "Carpet Budi, Dates Agus, Mats Dewi"
+    expect hasan.plan() == "Carpet Budi, Dates Agus, Mats Dewi"
   })
 }
 
 test "a disabled sender's parcels don't come back with them" {
   play(() => {
-    party = planned_party()
+    Group { hasan, siti, .. } = group_with_plan()
     for is_disabled in [true, false] {
-      party.hasan.send(Server.people.set_disabled(party.siti.id, is_disabled))
+      hasan.send(Server.people.set_disabled(siti.id, is_disabled))
     }
 
-    expect party.plan() == "Mats Dewi, Toys Budi"
+    expect hasan.plan() == "Mats Dewi, Toys Budi"
   })
 }
 
 test "a carrier who stops offering, or collecting their bag somewhere, loses those parcels" {
   play(() => {
-    party = planned_party()
+    Group { hasan, budi, .. } = group_with_plan()
     var checked_through = to_makassar(14, 23)
     checked_through.flights[0].collects_bag = false
     (entered, left) = each(
@@ -106,53 +111,57 @@ test "a carrier who stops offering, or collecting their bag somewhere, loses tho
       (checked_through, "Carpet Budi, Dates Agus, Mats Dewi"),
       (to_jakarta(14, 23), "Dates Agus, Mats Dewi, Toys Budi"),
     )
-    party.budi.set_trip(entered)
-    party.budi.set_trip(to_makassar(14, 23))
-    expect party.plan() == left
+    budi.set_trip(entered)
+    budi.set_trip(to_makassar(14, 23))
+    expect hasan.plan() == left
   })
 }
 
 test "a lighter parcel is kept after a heavier one goes, and of two alike the older is" {
   play(() => {
-    party = new_party()
-    caps = party.siti.post_gifts("Caps", 3, :cgk)
-    party.dewi.set_trip(to_jakarta(10))
-    for id in [caps, party.toys, party.mats, party.dates] { party.choose(id, party.dewi) }
-    party.dewi.set_trip(to_jakarta(22))
-    expect party.plan() == "Dates Dewi, Toys Dewi"
+    Group { hasan, siti, nur, dewi, .. } = group_to_plan()
+    dates = siti.parcel("Dates")
+    (mats, toys) = (nur.parcel("Mats"), nur.parcel("Toys"))
+    caps = siti.post_gifts("Caps", 3, :cgk)
+    dewi.set_trip(to_jakarta(10))
+    for id in [caps, toys, mats, dates] { hasan.choose(id, dewi) }
+    dewi.set_trip(to_jakarta(22))
+    expect hasan.plan() == "Dates Dewi, Toys Dewi"
   })
 }
 
 test "the plan outlasts someone else's no, a request, a delay and a restart" {
   play(() => {
-    party = planned_party()
-    party.dewi.decline(party.toys)
-    party.agus.offer(party.toys)
-    party.nur.ask(party.toys, party.budi)
-    party.nur.stop_asking(party.toys, party.budi)
-    party.nur.edit_parcel(party.toys, it => it.pickup.name = "Pak Umar")
-    party.budi.set_trip(Trip { ..to_makassar(14, 23), leaves_at: hour(22) })
+    Group { hasan, nur, budi, agus, dewi, .. } = group_with_plan()
+    toys = nur.parcel("Toys")
+    dewi.decline(toys)
+    agus.offer(toys)
+    nur.ask(toys, budi)
+    nur.stop_asking(toys, budi)
+    nur.edit_parcel(toys, it => it.pickup.name = "Pak Umar")
+    budi.set_trip(Trip { ..to_makassar(14, 23), leaves_at: hour(22) })
     kill()
     start([])
-    expect party.plan() == first_plan and party.budi.room_to(:cgk) == 9
+    expect hasan.plan() == first_plan and budi.room_to(:cgk) == 9
   })
 }
 
 test "two choices and an acceptance at once never overfill a bag" {
   play(() => {
-    party = new_party()
-    dewi = party.dewi
-    party.nur.ask(party.toys, dewi)
+    Group { hasan, siti, nur, dewi, .. } = group_to_plan()
+    dates = siti.parcel("Dates")
+    (mats, toys) = (nur.parcel("Mats"), nur.parcel("Toys"))
+    nur.ask(toys, dewi)
     calls = [
-      (party.hasan, Server.planning.choose(party.hasan.seen(party.dates), dewi.id)),
-      (party.hasan, Server.planning.choose(party.hasan.seen(party.mats), dewi.id)),
-      (party.dewi, party.dewi.accepting(party.toys)),
+      (hasan, Server.planning.choose(hasan.seen(dates), dewi.id)),
+      (hasan, Server.planning.choose(hasan.seen(mats), dewi.id)),
+      (dewi, dewi.accepting(toys)),
     ]
 
     simulate(only: [], () => {
       _ = tasks.map_index(3, i => calls[i].0.post_call(calls[i].1))
-      expect party.dewi.room_to(:cgk) == 5.5
-      expect party.plan() is "Dates Dewi" | "Mats Dewi"
+      expect dewi.room_to(:cgk) == 5.5
+      expect hasan.plan() is "Dates Dewi" | "Mats Dewi"
     })
   })
 }

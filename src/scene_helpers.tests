@@ -24,9 +24,11 @@ import ./account
 import ./alerts
 import ./asking
 import ./carrying { Inspection }
+import ./overview
 import ./parcel { Pickup, Reason, Title }
 import ./parcels { Details, Posting, Version }
 import ./people
+import ./planning
 import ./reset
 import ./roles { Role }
 import ./samples { flight, gifts, to_jakarta, to_makassar, trip_by }
@@ -84,6 +86,51 @@ pub fn group_with_two_accepted(budis_trip: Trip = to_makassar(13, 20)) -> Group 
   budi.set_trip(budis_trip)
   siti.place(siti.post_gifts("Dates", 5, :cgk), budi)
   dewi.place(dewi.post_gifts("Mats", 1, :upg), budi)
+  group
+}
+
+// Budi has room for 9 kg to Jakarta and 6 kg to Makassar. Agus has 5 kg to Jakarta, and Dewi has
+// 8.5 kg. That's too little for all five parcels.
+pub fn group_to_plan() -> Group {
+  group = new_group()
+  Group { siti, nur, budi, agus, dewi, .. } = group
+  budi.set_trip(to_makassar(14, 23))
+  agus.set_trip(to_jakarta(25))
+  dewi.set_trip(to_jakarta(21.5))
+  _ = siti.post_gifts("Carpet", 6, :upg)
+  _ = siti.post_gifts("Dates", 5, :cgk)
+  _ = nur.post_gifts("Mats", 4, :cgk)
+  _ = nur.post_gifts("Toys", 3, :cgk)
+  _ = nur.post_gifts("Abayas", 2, :upg)
+  group
+}
+
+pub const first_plan = "Carpet Budi, Dates Agus, Mats Dewi, Toys Budi"
+
+// The same, once Hasan has made `first_plan`.
+pub fn group_with_plan() -> Group {
+  group = group_to_plan()
+  group.hasan.fill_plan()
+  group
+}
+
+pub const umar: Pickup = Pickup { name: "Umar", phone: "0812 555 0199" }
+
+// Siti has posted Gifts, which is 12 kg for Umar in Jakarta. Agus has room for 5 kg, and Dewi for
+// 8.5 kg.
+pub fn group_with_heavy_gifts() -> Group {
+  group = new_group()
+  group.agus.set_trip(to_jakarta(25))
+  group.dewi.set_trip(to_jakarta(21.5))
+
+  // The ids aren't in the list's order, as on a real form.
+  contents = [
+    Item { id: 7, quantity: 6, name: "Box of dates" },
+    Item { id: 9, quantity: 2, name: "Prayer mat" },
+    Item { id: 3, name: "Kettle" },
+  ]
+
+  _ = group.siti.post("Gifts", Goods { weight: 12, destination: :cgk, contents }, umar)
   group
 }
 
@@ -284,6 +331,20 @@ pub fn Member.place(self, id: Str, carrier: Member) {
 pub fn Member.cancel(self, id: Str) { @send(Server.carrying.release(@seen(id))) }
 
 pub fn Member.hand_over(self, id: Str) { @send(Server.carrying.hand_over(@seen(id))) }
+
+// ## A leader's plan
+
+pub fn Member.fill_plan(self) { @send(Server.planning.fill()) }
+
+pub fn Member.choose(self, id: Str, carrier: Member) {
+  @send(Server.planning.choose(@seen(id), carrier.id))
+}
+
+// Each parcel that has a planned carrier on the overview, oldest first.
+pub fn Member.plan(self) -> Text {
+  unplaced = @send(Server.overview.placement()).unplaced
+  unplaced.filter_map(it => it.planned.map(name => "{it.posting.title} {name}")).join(", ")
+}
 
 // ## Alerts
 

@@ -9,18 +9,13 @@ import ../share/kilos { Kilos }
 import ./main { play, wait_until }
 import ./parcel { Pickup }
 import ./parcels { Details }
-import ./planning { planned_party }
 import ./overview
 import ./asking
-import ./samples { to_jakarta }
-import ./scene_helpers { Group, Member, group_with_two_accepted, invited, traveler }
+import ./scene_helpers {
+  Group, Member, group_with_heavy_gifts, group_with_plan, group_with_two_accepted, umar,
+}
 
 with scenarios
-
-// `gifts` is a parcel's id.
-data Family { hasan: Member, siti: Member, agus: Member, dewi: Member, gifts: Text }
-
-const umar: Pickup = Pickup { name: "Umar", phone: "0812 555 0199" }
 
 const whole_gifts = "Gifts, 12.0 kg: 6 Box of dates, 2 Prayer mat, 1 Kettle"
 const lighter_gifts = "Gifts, 8.0 kg: 4 Box of dates, 2 Prayer mat"
@@ -29,29 +24,8 @@ const kitchen = "Kitchen, 4.0 kg: 2 Box of dates, 1 Kettle"
 const has_changed = "This parcel has changed since you opened the form. Cancel, and open it again."
 const too_many = "You'd have over 20 parcels waiting. Place or withdraw some first."
 
-// Hasan is the leader. Agus has room for 5 kg to Jakarta, and Dewi for 8.5 kg.
-fn new_family() -> Family {
-  siti = invited("Siti")
-
-  // The ids aren't in the list's order, as on a real form.
-  contents = [
-    Item { id: 7, quantity: 6, name: "Box of dates" },
-    Item { id: 9, quantity: 2, name: "Prayer mat" },
-    Item { id: 3, name: "Kettle" },
-  ]
-
-  goods = Goods { weight: 12, destination: :cgk, contents }
-  Family {
-    hasan: invited("Hasan", :leader),
-    agus: traveler("Agus", to_jakarta(25)),
-    dewi: traveler("Dewi", to_jakarta(21.5)),
-    gifts: siti.post("Gifts", goods, umar),
-    siti,
-  }
-}
-
-fn Family.the_split(self) -> ExportCall<Text> {
-  @siti.splitting_off(@gifts, "Kitchen", 4, [2, 0, 1])
+fn the_split(siti: Member, gifts: Str) -> ExportCall<Text> {
+  siti.splitting_off(gifts, "Kitchen", 4, [2, 0, 1])
 }
 
 // Oldest first.
@@ -66,18 +40,18 @@ fn pickup_of(reader: Member, id: Str) -> Pickup? { reader.send(Server.parcels.on
 
 test "case 1: a parcel that fits no bag goes home in two" {
   play(() => {
-    family = new_family()
-    Family { hasan, siti, agus, dewi, gifts } = family
+    Group { hasan, siti, agus, dewi, .. } = group_with_heavy_gifts()
+    gifts = siti.parcel("Gifts")
     expect hasan.send(Server.overview.placement()).unplaced.map(it => it.fits) == [0]
 
-    new_id = siti.send(family.the_split())
+    new_id = siti.send(the_split(siti, gifts))
     expect parcels_of(siti) == [lighter_gifts, kitchen]
     for id in [gifts, new_id] {
       expect siti.posting(id).goods.destination is :cgk and pickup_of(siti, id) == umar
       expect pickup_of(hasan, id) is none
     }
 
-    hasan.send(Server.planning.fill())
+    hasan.fill_plan()
     unplaced = hasan.send(Server.overview.placement()).unplaced
     expect unplaced.sum(it => it.posting.goods.weight) == 12
     expect unplaced.map(it => "{it.posting.title} {it.planned else ""}")
@@ -93,9 +67,9 @@ test "case 1: a parcel that fits no bag goes home in two" {
 
 test "case 2: from then on they're two ordinary parcels" {
   play(() => {
-    family = new_family()
-    Family { siti, gifts, .. } = family
-    new_id = siti.send(family.the_split())
+    Group { siti, .. } = group_with_heavy_gifts()
+    gifts = siti.parcel("Gifts")
+    new_id = siti.send(the_split(siti, gifts))
     siti.edit_parcel(new_id, it => it.pickup.name = "Ali")
     expect pickup_of(siti, gifts) == umar
     siti.withdraw(gifts)
@@ -105,7 +79,8 @@ test "case 2: from then on they're two ordinary parcels" {
 
 test "case 3: each part needs an item and 0.1 kg, and no more can move than there is" {
   play(() => {
-    Family { siti, gifts, .. } = new_family()
+    Group { siti, .. } = group_with_heavy_gifts()
+    gifts = siti.parcel("Gifts")
     tries: List<(Kilos, List<Count>, Text)> = [
       (12, [2, 0, 1], "Leave at least 0.1 kg in this parcel."),
       (0, [2, 0, 1], "Move at least 0.1 kg into the new parcel."),
@@ -130,22 +105,23 @@ test "case 3: each part needs an item and 0.1 kg, and no more can move than ther
 
 test "case 4: the server refuses anyone but the sender" {
   play(() => {
-    family = new_family()
-    for other in [family.hasan, family.dewi] {
-      expect other.send(family.the_split()) fails e
+    Group { hasan, siti, dewi, .. } = group_with_heavy_gifts()
+    gifts = siti.parcel("Gifts")
+    for other in [hasan, dewi] {
+      expect other.send(the_split(siti, gifts)) fails e
         and e.message == "Only the parcel's sender can do that."
     }
 
-    expect parcels_of(family.siti) == [whole_gifts] and stored_rows("parcels").size == 1
+    expect parcels_of(siti) == [whole_gifts] and stored_rows("parcels").size == 1
   })
 }
 
 test "case 5: a split can make a twentieth unplaced parcel, and no more" {
   play(() => {
-    family = new_family()
-    Family { siti, gifts, .. } = family
+    Group { siti, .. } = group_with_heavy_gifts()
+    gifts = siti.parcel("Gifts")
     for _ in 0..18 { _ = siti.post_gifts("Dates", 2, :cgk) }
-    _ = siti.send(family.the_split())
+    _ = siti.send(the_split(siti, gifts))
     before = parcels_of(siti)
     expect siti.send(siti.splitting_off(gifts, "Mat", 1, [0, 1])) fails e and e.message == too_many
     expect before.size == 20 and parcels_of(siti) == before
@@ -168,49 +144,52 @@ test "both parts of an accepted parcel count toward the twenty" {
 
 test "a split is refused once the weight, contents or destination has changed" {
   play(() => {
-    family = new_family()
-    late = family.the_split()
-    family.siti.edit_parcel(family.gifts, it => match each(0..4) {
+    Group { siti, .. } = group_with_heavy_gifts()
+    gifts = siti.parcel("Gifts")
+    late = the_split(siti, gifts)
+    siti.edit_parcel(gifts, it => match each(0..4) {
       0 => it.goods.weight = 11
       1 => it.goods.contents[1].quantity = 3
       2 => it.goods.contents.swap(0, 1)
       else => it.goods.destination = :sub
     })
 
-    before = parcels_of(family.siti)
-    expect family.siti.send(late) fails e and e.message == has_changed
-    expect parcels_of(family.siti) == before
+    before = parcels_of(siti)
+    expect siti.send(late) fails e and e.message == has_changed
+    expect parcels_of(siti) == before
   })
 }
 
 test "a new title or someone else to meet it doesn't stop a split, and isn't undone" {
   play(() => {
-    family = new_family()
-    late = family.the_split()
-    family.siti.edit_parcel(family.gifts, it => {
+    Group { siti, .. } = group_with_heavy_gifts()
+    gifts = siti.parcel("Gifts")
+    late = the_split(siti, gifts)
+    siti.edit_parcel(gifts, it => {
       it.title = "Presents"
       it.pickup.name = "Ali"
     })
 
-    new_id = family.siti.send(late)
-    expect family.siti.posting(family.gifts).title == "Presents"
-    expect pickup_of(family.siti, new_id)?.name == "Ali"
+    new_id = siti.send(late)
+    expect siti.posting(gifts).title == "Presents"
+    expect pickup_of(siti, new_id)?.name == "Ali"
   })
 }
 
 test "of the same split from three tabs at once, one happens, and it outlasts a crash" {
   play(() => {
-    family = new_family()
-    call = family.the_split()
+    Group { siti, .. } = group_with_heavy_gifts()
+    gifts = siti.parcel("Gifts")
+    call = the_split(siti, gifts)
     refusals = tasks.map([1, 2, 3], _ => {
-      _ = family.siti.send(call) catch e { return e.message }
+      _ = siti.send(call) catch e { return e.message }
       ""
     })
 
     expect refusals.sorted() == ["", has_changed, has_changed]
     kill()
     start([])
-    expect parcels_of(family.siti) == [lighter_gifts, kitchen]
+    expect parcels_of(siti) == [lighter_gifts, kitchen]
   })
 }
 
@@ -218,23 +197,23 @@ test "of the same split from three tabs at once, one happens, and it outlasts a 
 
 test "a split keeps the requests, and clears every offer, every no and the planned carrier" {
   play(() => {
-    party = planned_party()
-    party.siti.ask(party.dates, party.agus)
-    party.budi.offer(party.dates)
-    party.dewi.decline(party.dates)
-    new_id = party.siti.send(party.siti.splitting_off(party.dates, "Mat", 1, [0, 1]))
-    expect party.siti.send(Server.asking.candidates(party.dates))
-        .map(it => (it.is_asked, it.answer))
+    Group { hasan, siti, budi, agus, dewi, .. } = group_with_plan()
+    dates = siti.parcel("Dates")
+    siti.ask(dates, agus)
+    budi.offer(dates)
+    dewi.decline(dates)
+    new_id = siti.send(siti.splitting_off(dates, "Mat", 1, [0, 1]))
+    expect siti.send(Server.asking.candidates(dates)).map(it => (it.is_asked, it.answer))
       == [(true, none), (false, none), (false, none)]
-    expect party.siti.send(Server.asking.candidates(new_id)).map(it => (it.is_asked, it.answer))
+    expect siti.send(Server.asking.candidates(new_id)).map(it => (it.is_asked, it.answer))
       == [(false, none), (false, none), (false, none)]
-    expect party.plan() == "Carpet Budi, Mats Dewi, Toys Budi"
+    expect hasan.plan() == "Carpet Budi, Mats Dewi, Toys Budi"
   })
 }
 
 test "a split cancels an acceptance, even one since the form was opened, and the carrier is told" {
   play(() => {
-    Family { siti, agus, .. } = new_family()
+    Group { siti, agus, .. } = group_with_heavy_gifts()
     id = siti.post_gifts("Dates", 5, :cgk)
     call = siti.splitting_off(id, "Mat", 1, [0, 1])
     siti.place(id, agus)
@@ -250,7 +229,7 @@ test "a split cancels an acceptance, even one since the form was opened, and the
 
 test "an inspection from before a split doesn't count" {
   play(() => {
-    Family { siti, agus, .. } = new_family()
+    Group { siti, agus, .. } = group_with_heavy_gifts()
     id = siti.post_gifts("Dates", 5, :cgk)
     siti.ask(id, agus)
     late = agus.accepting(id)
@@ -276,8 +255,8 @@ test "a parcel isn't split by its carrier, once they've left, or once it's hande
 
 // ## Through the page
 
-fn Family.open_form(self) -> BrowserTab {
-  tab = @siti.open_tab("/parcels/{@gifts}")
+fn open_form(siti: Member, gifts: Str) -> BrowserTab {
+  tab = siti.open_tab("/parcels/{gifts}")
   tab.click("Split this parcel")
   tab
 }
@@ -296,27 +275,28 @@ fn part(tab: BrowserTab, number: Int) -> List<Text> {
 
 test "case 1: the sender sees both parts before she confirms" with test_tabs {
   play(() => {
-    family = new_family()
-    tab = family.open_form()
+    Group { hasan, siti, .. } = group_with_heavy_gifts()
+    gifts = siti.parcel("Gifts")
+    tab = open_form(siti, gifts)
     expect tab.value("What is it?") == "Gifts" and tab.count(css(".parts")) == 0
     expect tab.is_visible("The whole parcel weighs 12 kg.")
     enter_the_split(tab)
     expect part(tab, 1) == ["Gifts", "8 kg", "4 × Box of dates", "2 × Prayer mat"]
     expect part(tab, 2) == ["Kitchen", "4 kg", "2 × Box of dates", "1 × Kettle"]
-    expect parcels_of(family.siti) == [whole_gifts]
+    expect parcels_of(siti) == [whole_gifts]
 
     tab.click("Split it in two")
-    expect parcels_of(family.siti) == [lighter_gifts, kitchen]
+    expect parcels_of(siti) == [lighter_gifts, kitchen]
     expect tab.texts(css("h1")) == ["Kitchen"] and tab.has_text(css(".pickup"), "Umar")
-    expect family.hasan.open_tab("/overview").texts(css("main > .stats dd"))[..2]
-      == ["12 kg", "2 parcels"]
+    expect hasan.open_tab("/overview").texts(css("main > .stats dd"))[..2] == ["12 kg", "2 parcels"]
   })
 }
 
 test "case 3: the form gives each refusal's reason, and keeps what was typed" with test_tabs {
   play(() => {
-    family = new_family()
-    tab = family.open_form()
+    Group { siti, .. } = group_with_heavy_gifts()
+    gifts = siti.parcel("Gifts")
+    tab = open_form(siti, gifts)
     for (weight, boxes, mats, kettles, where_shown, reason) in [
       ("12", "2", "0", "1", ".fields", "Leave at least 0.1 kg in this parcel."),
       ("0", "2", "0", "1", ".fields", "Move at least 0.1 kg into the new parcel."),
@@ -334,17 +314,18 @@ test "case 3: the form gives each refusal's reason, and keeps what was typed" wi
       expect tab.value("of 6 × Box of dates") == boxes and tab.count(css(".parts")) == 0
     }
 
-    expect parcels_of(family.siti) == [whole_gifts]
+    expect parcels_of(siti) == [whole_gifts]
   })
 }
 
 test "case 4: nobody but the sender is offered a split, or gets the form" with test_tabs {
   play(() => {
-    family = new_family()
-    for other in [family.hasan, family.dewi] {
-      tab = other.open_tab("/parcels/{family.gifts}")
+    Group { hasan, siti, dewi, .. } = group_with_heavy_gifts()
+    gifts = siti.parcel("Gifts")
+    for other in [hasan, dewi] {
+      tab = other.open_tab("/parcels/{gifts}")
       expect tab.texts(css("h1")) == ["Gifts"] and not tab.is_visible("Split this parcel")
-      tab.visit("/parcels/{family.gifts}/split")
+      tab.visit("/parcels/{gifts}/split")
       expect tab.texts(css("h1")) == ["Only the parcel's sender can do that."]
     }
   })
@@ -353,9 +334,10 @@ test "case 4: nobody but the sender is offered a split, or gets the form" with t
 test "case 6: a form from before an edit is refused, and a split that's sent again happens once"
     with test_tabs {
   play(() => {
-    family = new_family()
-    tab = family.open_form()
-    other = family.siti.open_tab("/parcels/{family.gifts}/edit")
+    Group { siti, .. } = group_with_heavy_gifts()
+    gifts = siti.parcel("Gifts")
+    tab = open_form(siti, gifts)
+    other = siti.open_tab("/parcels/{gifts}/edit")
     other.type("Weight, with its wrapping", "11")
     other.click("Save")
 
@@ -364,7 +346,7 @@ test "case 6: a form from before an edit is refused, and a split that's sent aga
     enter_the_split(tab)
     for _ in 0..2 {
       tab.click("Split it in two")
-      expect tab.is_visible(has_changed) and parcels_of(family.siti).size == 1
+      expect tab.is_visible(has_changed) and parcels_of(siti).size == 1
     }
 
     tab.click("Cancel")
@@ -374,14 +356,14 @@ test "case 6: a form from before an edit is refused, and a split that's sent aga
     tab.set_network(:lost_reply(1))
     tab.click("Split it in two")
     wait(20s)
-    expect parcels_of(family.siti) == ["Gifts, 7.0 kg: 4 Box of dates, 2 Prayer mat", kitchen]
+    expect parcels_of(siti) == ["Gifts, 7.0 kg: 4 Box of dates, 2 Prayer mat", kitchen]
     expect tab.texts(css("h1")) == ["Kitchen"]
   })
 }
 
 test "case 7: the title can stay, and only the original keeps its request" with test_tabs {
   play(() => {
-    Family { siti, agus, .. } = new_family()
+    Group { siti, agus, .. } = group_with_heavy_gifts()
     goods = Goods {
       weight: 4,
       destination: :cgk,
@@ -428,10 +410,11 @@ test "a sender is warned that a split cancels an acceptance, and has none after 
 // The build doesn't look for this sentence in the catalog.
 test "a form that's out of date is refused in Indonesian too" with test_tabs {
   play(() => {
-    family = new_family()
-    tab = family.open_form()
+    Group { siti, .. } = group_with_heavy_gifts()
+    gifts = siti.parcel("Gifts")
+    tab = open_form(siti, gifts)
     enter_the_split(tab)
-    family.siti.edit_parcel(family.gifts, it => it.goods.weight = 11)
+    siti.edit_parcel(gifts, it => it.goods.weight = 11)
     tab.click("Indonesia")
     tab.click("Bagi menjadi dua")
     expect tab.has_text(css("form"), "Titipan ini berubah sejak Anda membuka formulir.")
