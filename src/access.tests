@@ -8,9 +8,9 @@ import ../share/trip { Trip }
 import ./main { play, with_server }
 import ./parcel { Pickup }
 import ./parcels { Details }
+import ./people
 import ./planning
 import ./reschedules
-import ./people
 import ./samples { to_makassar }
 import ./scene_helpers {
   Group, Member, group_with_one_accepted, invited, joined, signed_in, traveler,

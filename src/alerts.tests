@@ -1,8 +1,8 @@
 import calls { Edit }
 import test_tabs { css }
 import server/scenarios
-import ./main { play }
 import ./account
+import ./main { play }
 import ./people
 import ./scene_helpers { Group, group_with_books, group_with_one_accepted }
 

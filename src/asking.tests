@@ -4,13 +4,13 @@ import server/scenarios { wait }
 import ../share/trip { Trip }
 import ./main { play, wait_until }
 import ./overview
-import ./planned
 import ./people
+import ./planned
+import ./planning
 import ./samples { flight, june, to_jakarta, to_makassar, trip_by }
 import ./scene_helpers {
   Group, Member, group_with_books, group_with_plan, invited, signed_in, traveler,
 }
-import ./planning
 
 with scenarios
 
@@ -123,8 +123,7 @@ test "a parcel names its sender apart from its city, and a no looks like a butto
 
 const crowded_out = "Room is planned for other parcels"
 
-test "case 4: the planned carrier comes first, and a bag that the plan fills is marked"
-    with test_tabs {
+test "the planned carrier comes first, and a bag that the plan fills is marked" with test_tabs {
   play(() => {
     Group { nur, .. } = group_with_plan()
     (toys, abayas) = (nur.parcel("Toys"), nur.parcel("Abayas"))

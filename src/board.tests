@@ -1,8 +1,8 @@
 import test_tabs { css }
 import server/scenarios
 import ../share/trip { Trip }
-import ./main { play, wait_until }
 import ./carrying
+import ./main { play, wait_until }
 import ./people
 import ./samples { flight, june, to_makassar, trip_by }
 import ./scene_helpers { Group, busy_group, invited }

@@ -6,11 +6,11 @@ import server/scenarios
 import ../share/contact { Contact }
 import ../share/goods { Goods, Item }
 import ../share/trip { Trip }
+import ./account
 import ./carrying { Inspection }
 import ./main { play }
 import ./parcel { Pickup }
 import ./parcels { Details }
-import ./account
 import ./samples { to_jakarta }
 import ./scene_helpers { Group, group_with_books }
 import ./trips

@@ -1,10 +1,9 @@
 // What happens to two parcels as their carrier sets off, is delayed and lands.
-import calls { ExportCall }
 import test_tabs { css }
-import server/scenarios { wait }
-import ../share/trip { Flight, Trip }
-import ./main { play, wait_until }
+import server/scenarios
+import ../share/trip { Trip }
 import ./carrying
+import ./main { play, wait_until }
 import ./samples { gifts, hour, june, to_makassar }
 import ./scene_helpers { Group, group_with_two_accepted }
 

@@ -3,8 +3,8 @@ import calls { Edit }
 import test_tabs { css }
 import server/scenarios
 import ../share/contact { Contact }
-import ./main { play }
 import ./account
+import ./main { play }
 import ./overview
 import ./scene_helpers { Group, busy_group, group_with_one_accepted, invited }
 

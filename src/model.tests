@@ -7,11 +7,11 @@ import ../share/airports { Airport }
 import ../share/division { Count }
 import ../share/kilos { Kilos }
 import ../share/trip { Trip }
-import ./main { play }
-import ./parcel { Answer, Reason, Stage }
 import ./alerts { Alert }
 import ./asking
+import ./main { play }
 import ./overview
+import ./parcel { Answer, Reason, Stage }
 import ./planned
 import ./planning
 import ./reschedules

@@ -1,14 +1,14 @@
 import test_tabs { BrowserTab, css }
 import server/scenarios { anonymous, wait }
 import ./asking
-import ./main { play }
 import ./board
+import ./main { play }
 import ./people
+import ./planning
 import ./samples { to_makassar }
 import ./scene_helpers {
   Group, Member, busy_group, first_plan, group_to_plan, group_with_plan, invited, joined, signed_in,
 }
-import ./planning
 
 with scenarios
 

@@ -1,5 +1,5 @@
 import calls { Edit }
-import test_tabs { open_tab }
+import test_tabs
 import server/scenarios { anonymous, becomes_true, checkpoint }
 import ./main { play }
 import ./people

@@ -3,48 +3,48 @@ import tasks
 import server/scenarios { kill, start }
 import ../share/airports { Airport }
 import ../share/trip { Trip }
-import ./main { play, wait_until }
 import ./alerts
+import ./main { play, wait_until }
 import ./people
+import ./planning
 import ./reschedules
 import ./samples { hour, to_jakarta, to_makassar }
-import ./scene_helpers { Group, Member, first_plan, group_to_plan, group_with_plan }
+import ./scene_helpers { Group, first_plan, group_to_plan, group_with_plan }
 import ./trips
-import ./planning
 
 with scenarios
 
-fn alert_count(members: [Member]) -> Int {
-  members.sum(person => {
+fn alert_count(group: Group) -> Int {
+  Group { hasan, siti, nur, budi, agus, dewi } = group
+  [hasan, siti, nur, budi, agus, dewi].sum(person => {
     person.send(Server.alerts.mine()).size + person.send(Server.reschedules.mine()).size
   })
 }
 
-test "case 4: an acceptance that isn't in the plan pushes out what no longer fits" {
+test "an acceptance that isn't in the plan pushes out what no longer fits" {
   play(() => {
-    Group { hasan, siti, nur, budi, agus, dewi } = group_with_plan()
-    abayas = nur.parcel("Abayas")
-    nur.place(abayas, budi)
-    expect hasan.plan() == "Dates Agus, Mats Dewi, Toys Budi"
-      and alert_count([hasan, siti, nur, budi, agus, dewi]) == 0
+    group = group_with_plan()
+    Group { hasan, nur, budi, .. } = group
+    nur.place(nur.parcel("Abayas"), budi)
+    expect hasan.plan() == "Dates Agus, Mats Dewi, Toys Budi" and alert_count(group) == 0
   })
 }
 
-test "case 5: a lower limit keeps the heaviest, and raising it again brings nothing back" {
+test "a lower limit keeps the heaviest, and raising it again brings nothing back" {
   play(() => {
-    Group { hasan, siti, nur, budi, agus, dewi } = group_with_plan()
+    group = group_with_plan()
+    Group { hasan, budi, .. } = group
     budi.set_trip(to_makassar(14, 22))
     expect budi.send(Server.trips.mine()) == to_makassar(14, 22)
     expect hasan.plan() == "Carpet Budi, Dates Agus, Mats Dewi"
     budi.set_trip(to_makassar(14, 23))
-    expect hasan.plan() == "Carpet Budi, Dates Agus, Mats Dewi"
-      and alert_count([hasan, siti, nur, budi, agus, dewi]) == 0
+    expect hasan.plan() == "Carpet Budi, Dates Agus, Mats Dewi" and alert_count(group) == 0
     hasan.fill_plan()
     expect hasan.plan() == first_plan
   })
 }
 
-test "case 8: a new weight, a disabled carrier and a departure each take a parcel out for good" {
+test "a new weight, a disabled carrier and a departure each take a parcel out for good" {
   play(() => {
     Group { hasan, nur, budi, agus, .. } = group_with_plan()
     mats = nur.parcel("Mats")

@@ -1,15 +1,15 @@
 import test_tabs { css }
-import server/scenarios { wait }
+import server/scenarios
 import ../share/trip { Trip }
-import ./main { play, wait_until }
 import ./asking
+import ./main { play, wait_until }
 import ./samples { hour, to_makassar }
 import ./scene_helpers { Group, Member, group_with_plan }
 import ./trips
 
 with scenarios
 
-test "case 1: a companion sees what's planned for them, and their spare kilos stay" with test_tabs {
+test "a companion sees what's planned for them, and their spare kilos stay" with test_tabs {
   play(() => {
     Group { siti, budi, .. } = group_with_plan()
     tab = budi.open_tab("/")
@@ -34,7 +34,7 @@ test "planned parcels are apart from those that are carried, and each takes a no
   })
 }
 
-test "case 3: senders ask from their first screens" with test_tabs {
+test "senders ask their planned carriers from their first screens" with test_tabs {
   play(() => {
     Group { siti, nur, budi, .. } = group_with_plan()
     carpet = siti.parcel("Carpet")
@@ -59,7 +59,7 @@ test "case 3: senders ask from their first screens" with test_tabs {
   })
 }
 
-test "case 3: once asked, the planned carriers can accept in any order" {
+test "once asked, the planned carriers can accept in any order" {
   play(() => {
     Group { hasan, siti, nur, budi, agus, dewi } = group_with_plan()
     (carpet, dates) = (siti.parcel("Carpet"), siti.parcel("Dates"))
@@ -82,7 +82,7 @@ test "case 3: once asked, the planned carriers can accept in any order" {
   })
 }
 
-test "case 8: once a companion has left, nothing is planned for them, even after a delay" {
+test "once a companion has left, nothing is planned for them, even after a delay" {
   play(() => {
     Group { siti, budi, .. } = group_with_plan()
     wait_until(10, "14:00")

@@ -1,6 +1,5 @@
-// The numbered cases are those of the ticket that asked for the plan.
-import server/scenarios { wait }
-import ../share/trip { Flight, Trip }
+import server/scenarios
+import ../share/trip { Trip }
 import ./main { play, wait_until }
 import ./people
 import ./samples { hour, to_jakarta, to_makassar }
@@ -12,7 +11,7 @@ fn has_only(name: Str, left: Str) -> Text {
   "{name} has {left} kg left as far as there, after accepted and planned parcels."
 }
 
-test "case 1: each parcel goes to the tightest bag, and planning again changes nothing" {
+test "each parcel goes to the tightest bag, and planning again changes nothing" {
   play(() => {
     Group { hasan, budi, .. } = group_with_plan()
     expect hasan.plan() == first_plan and budi.room_to(:cgk) == 9
@@ -21,7 +20,7 @@ test "case 1: each parcel goes to the tightest bag, and planning again changes n
   })
 }
 
-test "case 2: those who have been asked or have offered come first" {
+test "those who have been asked or have offered are planned first" {
   play(() => {
     Group { hasan, nur, agus, dewi, .. } = group_to_plan()
     (mats, toys) = (nur.parcel("Mats"), nur.parcel("Toys"))
@@ -32,7 +31,7 @@ test "case 2: those who have been asked or have offered come first" {
   })
 }
 
-test "case 6: after a no, the other parcels keep their carriers until the plan is cleared" {
+test "after a no, the other parcels keep their carriers until the plan is cleared" {
   play(() => {
     Group { hasan, siti, agus, .. } = group_with_plan()
     dates = siti.parcel("Dates")
@@ -81,7 +80,7 @@ test "a parcel whose planned carrier has left is planned again, and a disabled s
   })
 }
 
-test "case 7: a leader moves a parcel, but not to someone who can't take it" {
+test "a leader moves a parcel, but not to someone who can't take it" {
   play(() => {
     Group { hasan, siti, nur, dewi, .. } = group_with_plan()
     dates = siti.parcel("Dates")
@@ -94,7 +93,7 @@ test "case 7: a leader moves a parcel, but not to someone who can't take it" {
   })
 }
 
-test "case 7: only a leader changes the plan" {
+test "only a leader changes the plan" {
   play(() => {
     Group { hasan, siti, nur, dewi, .. } = group_with_plan()
     (carpet, toys) = (siti.parcel("Carpet"), nur.parcel("Toys"))

@@ -1,6 +1,6 @@
 import calls { ExportCall }
 import tasks
-import test_tabs { css }
+import test_tabs
 import server/scenarios { kill, start }
 import ../share/trip { Flight }
 import ./main { play, wait_until }

@@ -1,4 +1,3 @@
-// The numbered cases are those of the ticket that asked for splitting.
 import calls { ExportCall }
 import tasks
 import test_tabs { BrowserTab, css }
@@ -6,11 +5,11 @@ import server/scenarios { kill, start, stored_rows, wait }
 import ../share/division { Count }
 import ../share/goods { Item }
 import ../share/kilos { Kilos }
-import ./main { play, wait_until }
-import ./parcel { Pickup }
-import ./parcels { Details }
-import ./overview
 import ./asking
+import ./main { play, wait_until }
+import ./overview
+import ./parcel { Pickup }
+import ./parcels
 import ./scene_helpers {
   Group, Member, group_with_heavy_gifts, group_with_plan, group_with_two_accepted, umar,
 }
@@ -38,7 +37,7 @@ fn parcels_of(sender: Member) -> List<Text> {
 
 fn pickup_of(reader: Member, id: Str) -> Pickup? { reader.send(Server.parcels.one(id)).pickup }
 
-test "case 1: a parcel that fits no bag goes home in two" {
+test "a parcel that fits no bag goes home in two" {
   play(() => {
     Group { hasan, siti, agus, dewi, .. } = group_with_heavy_gifts()
     gifts = siti.parcel("Gifts")
@@ -65,7 +64,7 @@ test "case 1: a parcel that fits no bag goes home in two" {
   })
 }
 
-test "case 2: from then on they're two ordinary parcels" {
+test "after a split, they're two ordinary parcels" {
   play(() => {
     Group { siti, .. } = group_with_heavy_gifts()
     gifts = siti.parcel("Gifts")
@@ -77,7 +76,7 @@ test "case 2: from then on they're two ordinary parcels" {
   })
 }
 
-test "case 3: each part needs an item and 0.1 kg, and no more can move than there is" {
+test "each part needs an item and 0.1 kg, and no more can move than there is" {
   play(() => {
     Group { siti, .. } = group_with_heavy_gifts()
     gifts = siti.parcel("Gifts")
@@ -103,7 +102,7 @@ test "case 3: each part needs an item and 0.1 kg, and no more can move than ther
   })
 }
 
-test "case 4: the server refuses anyone but the sender" {
+test "the server refuses a split by anyone but the sender" {
   play(() => {
     Group { hasan, siti, dewi, .. } = group_with_heavy_gifts()
     gifts = siti.parcel("Gifts")
@@ -116,7 +115,7 @@ test "case 4: the server refuses anyone but the sender" {
   })
 }
 
-test "case 5: a split can make a twentieth unplaced parcel, and no more" {
+test "a split can make a twentieth unplaced parcel, and no more" {
   play(() => {
     Group { siti, .. } = group_with_heavy_gifts()
     gifts = siti.parcel("Gifts")
@@ -273,7 +272,7 @@ fn part(tab: BrowserTab, number: Int) -> List<Text> {
   tab.texts(css(".parts > :nth-child({number}) :is(dt, dd, li)"))
 }
 
-test "case 1: the sender sees both parts before she confirms" with test_tabs {
+test "the sender sees both parts before she confirms" with test_tabs {
   play(() => {
     Group { hasan, siti, .. } = group_with_heavy_gifts()
     gifts = siti.parcel("Gifts")
@@ -292,7 +291,7 @@ test "case 1: the sender sees both parts before she confirms" with test_tabs {
   })
 }
 
-test "case 3: the form gives each refusal's reason, and keeps what was typed" with test_tabs {
+test "the form gives each refusal's reason, and keeps what was typed" with test_tabs {
   play(() => {
     Group { siti, .. } = group_with_heavy_gifts()
     gifts = siti.parcel("Gifts")
@@ -318,7 +317,7 @@ test "case 3: the form gives each refusal's reason, and keeps what was typed" wi
   })
 }
 
-test "case 4: nobody but the sender is offered a split, or gets the form" with test_tabs {
+test "nobody but the sender is offered a split, or gets the form" with test_tabs {
   play(() => {
     Group { hasan, siti, dewi, .. } = group_with_heavy_gifts()
     gifts = siti.parcel("Gifts")
@@ -331,7 +330,7 @@ test "case 4: nobody but the sender is offered a split, or gets the form" with t
   })
 }
 
-test "case 6: a form from before an edit is refused, and a split that's sent again happens once"
+test "a form from before an edit is refused, and a split that's sent again happens once"
     with test_tabs {
   play(() => {
     Group { siti, .. } = group_with_heavy_gifts()
@@ -361,7 +360,7 @@ test "case 6: a form from before an edit is refused, and a split that's sent aga
   })
 }
 
-test "case 7: the title can stay, and only the original keeps its request" with test_tabs {
+test "the title can stay, and only the original keeps its request" with test_tabs {
   play(() => {
     Group { siti, agus, .. } = group_with_heavy_gifts()
     goods = Goods {

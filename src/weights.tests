@@ -3,10 +3,10 @@ import random
 import test_tabs { BrowserTab, css, open_blank_tab }
 import server/scenarios
 import ./main { play }
+import ./parcels
 import ./samples { to_jakarta }
 import ./scene_helpers { Group, Member, group_with_books }
 import ./trips
-import ./parcels
 
 with scenarios, test_tabs
 
