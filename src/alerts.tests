@@ -108,3 +108,18 @@ test "an alert keeps the goods that were accepted and their sender, whatever com
     expect budi.alerts_at("/").last() == as_accepted
   })
 }
+
+test "an alert has the current name of whoever canceled, and the sender's name at the time"
+    with test_tabs {
+  play(() => {
+    Group { hasan, siti, budi, .. } = group_with_books()
+    books = siti.parcel("Books")
+    siti.place(books, budi)
+    hasan.cancel(books)
+    _ = siti.send(Server.account.rename(Edit.of("Siti", "Aminah")))
+    _ = hasan.send(Server.account.rename(Edit.of("Hasan", "Pak Hasan")))
+    [what, which] = budi.alerts_at("/") else panic("there should be one alert")
+    expect what.starts_with("Pak Hasan canceled your acceptance")
+    expect which.ends_with("Its sender is Siti.")
+  })
+}

@@ -121,6 +121,46 @@ test "a parcel names its sender apart from its city, and a no looks like a butto
   })
 }
 
+test "a companion is told why they can't take a parcel, in either language" with test_tabs {
+  play(() => {
+    Group { siti, nur, .. } = group_with_books()
+    usual = to_jakarta(15, 20)
+    (entered, english, indonesian) = each<(Trip?, Text, Text)>(
+      (
+        none,
+        "Enter your trip first, to see whether this fits.",
+        "Isi perjalanan Anda dulu, untuk melihat apakah ini muat.",
+      ),
+      (
+        Trip { ..usual, leaves_on: june(9) },
+        "You've already set off, so you can't take more parcels.",
+        "Anda sudah berangkat, jadi tidak bisa menambah titipan.",
+      ),
+      (
+        Trip { ..usual, is_offering: false },
+        "You aren't offering your spare kilos.",
+        "Anda tidak menawarkan sisa bagasi.",
+      ),
+      (
+        trip_by(15, [flight(:sub, 20)]),
+        "You don't collect your bag at this parcel's airport.",
+        "Anda tidak mengambil koper di bandara tujuan titipan ini.",
+      ),
+      (
+        to_jakarta(17.5, 20),
+        "You only have room for 2.5 kg as far as there.",
+        "Sisa bagasi Anda sampai ke sana hanya 2,5 kg.",
+      ),
+    )
+    if entered is some(route) { nur.set_trip(route) }
+    wait_until(9, "14:00")
+    books = siti.parcel("Books")
+    expect nur.offer(books) fails e and e.message == english
+    expect nur.open_tab("/parcels/{books}").is_visible(english)
+    expect nur.open_tab("/parcels/{books}?lang=id").is_visible(indonesian)
+  })
+}
+
 const crowded_out = "Room is planned for other parcels"
 
 test "the planned carrier comes first, and a bag that the plan fills is marked" with test_tabs {
@@ -192,10 +232,7 @@ test "only its planned carrier is told on a parcel's screen, where they can say 
 // What the overview says of Books once Hasan has planned, and the name of its planned carrier.
 fn after_planning(hasan: Member) -> (Text, Text?) {
   hasan.fill_plan()
-  tab = hasan.open_tab("/overview")
-  holdup = tab.texts(css("td .badge"))[0]
-  tab.close()
-  (holdup, hasan.send(Server.overview.placement()).unplaced[0].planned)
+  (hasan.reason_for("Books"), hasan.send(Server.overview.placement()).unplaced[0].planned)
 }
 
 test "a no outlasts a request and its cancellation, until the parcel changes" with test_tabs {
@@ -237,6 +274,74 @@ test "an offer outlasts a request too, and someone who said no can be asked and 
     carrier.click(css(".pledge input"))
     carrier.click("Accept this parcel")
     expect siti.posting(books).carrier == "Budi"
+  })
+}
+
+// Each match's name and badges, in order.
+fn matches_shown(sender: Member, id: Str) -> List<Text> {
+  tab = sender.open_tab("/parcels/{id}")
+  shown = tab.texts(css(".candidates :is(strong, .badge)"))
+  tab.close()
+  shown
+}
+
+test "a request puts someone who said no first among the matches, until it's canceled"
+    with test_tabs {
+  play(() => {
+    Group { siti, budi, agus, dewi, .. } = group_with_books()
+    books = siti.parcel("Books")
+    dewi.set_trip(to_jakarta(14, 20))
+    agus.set_trip(to_jakarta(16, 20))
+    budi.decline(books)
+    dewi.offer(books)
+    siti.ask(books, budi)
+    expect matches_shown(siti, books)
+      == ["Budi", "Asked to inspect it", "Dewi", "Has offered", "Agus"]
+    siti.stop_asking(books, budi)
+    expect matches_shown(siti, books) == ["Dewi", "Has offered", "Agus", "Budi", "Said no"]
+  })
+}
+
+fn badges_at_home(sender: Member) -> List<Text> {
+  tab = sender.open_tab("/")
+  shown = tab.texts(css(".sending .badge"))
+  tab.close()
+  shown
+}
+
+test "a sender isn't shown an offer while they're asking its companion, or while it doesn't fit"
+    with test_tabs {
+  play(() => {
+    Group { siti, budi, .. } = group_with_books()
+    books = siti.parcel("Books")
+    budi.offer(books)
+    expect badges_at_home(siti) == ["Someone has offered"]
+    siti.ask(books, budi)
+    expect badges_at_home(siti) == ["Needs a carrier"]
+    siti.stop_asking(books, budi)
+    expect badges_at_home(siti) == ["Someone has offered"]
+    budi.set_trip(to_jakarta(16.1, 20))
+    expect badges_at_home(siti) == ["Needs a carrier"]
+    budi.set_trip(to_jakarta(16, 20))
+    expect badges_at_home(siti) == ["Someone has offered"]
+  })
+}
+
+test "a no doesn't come back when a parcel is taken back, but giving it back is one"
+    with test_tabs {
+  play(() => {
+    Group { hasan, siti, budi, .. } = group_with_books()
+    books = siti.parcel("Books")
+    budi.decline(books)
+    siti.place(books, budi)
+    siti.cancel(books)
+    expect matches_shown(siti, books) == ["Budi"]
+      and hasan.reason_for("Books") == "Sender needs to ask"
+
+    siti.place(books, budi)
+    budi.cancel(books)
+    expect matches_shown(siti, books) == ["Budi", "Said no"]
+    expect hasan.reason_for("Books") == "Everyone with room said no"
   })
 }
 

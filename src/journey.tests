@@ -143,5 +143,7 @@ test "a sender whose carrier has left is shown whom to ask, in place of the butt
     later = siti.open_tab("/parcels/{dates}")
     expect later.is_visible(ask_them) and not later.is_visible("Take it back")
     expect not budi.open_tab("/parcels/{dates}").is_visible(ask_them)
+    later.click("Indonesia")
+    expect later.has_text(css(".carrier"), "Pembawanya sudah berangkat. Untuk membatalkan")
   })
 }

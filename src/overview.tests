@@ -5,9 +5,10 @@ import ./board
 import ./main { play }
 import ./people
 import ./planning
-import ./samples { to_makassar }
+import ./samples { to_jakarta, to_makassar }
 import ./scene_helpers {
-  Group, Member, busy_group, first_plan, group_to_plan, group_with_plan, invited, joined, signed_in,
+  Group, Member, busy_group, first_plan, group_to_plan, group_with_books, group_with_plan, invited,
+  joined, signed_in,
 }
 
 with scenarios
@@ -177,6 +178,28 @@ test "the plan is only the reason when it's all that keeps a parcel from a plann
     nur.place(abayas, budi)
     expect holdup_of(hasan, "Carpet") is some(:no_room)
   })
+}
+
+test "the plan stops being the reason once everyone whose bag it fills has said no" with test_tabs {
+  play(() => {
+    Group { hasan, siti, budi, dewi, .. } = group_with_books()
+    books = siti.parcel("Books")
+    dewi.set_trip(to_jakarta(14, 20))
+    _ = siti.post_gifts("Carpet", 6, :cgk)
+    budi.decline(books)
+    siti.ask(books, budi)
+    hasan.fill_plan()
+    expect hasan.plan() == "Carpet Dewi"
+    expect reason_and_fits(hasan) == ("Room is planned for other parcels", 2)
+    dewi.decline(books)
+    expect reason_and_fits(hasan) == ("Waiting for inspection", 2)
+    siti.stop_asking(books, budi)
+    expect reason_and_fits(hasan) == ("Everyone with room said no", 2)
+  })
+}
+
+fn reason_and_fits(leader: Member) -> (Text, Int) {
+  (leader.reason_for("Books"), leader.send(Server.overview.placement()).unplaced[0].fits)
 }
 
 test "a parcel whose carrier is disabled isn't in the plan's totals" with test_tabs {

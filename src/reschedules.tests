@@ -1,12 +1,13 @@
 import calls { ExportCall }
 import tasks
-import test_tabs
+import test_tabs { css }
 import server/scenarios { kill, start }
+import ../share/goods { Goods, Item }
 import ../share/trip { Flight }
 import ./main { play, wait_until }
 import ./people
 import ./samples { hour, june, to_makassar }
-import ./scene_helpers { Group, Member, group_with_two_accepted }
+import ./scene_helpers { Group, Member, group_with_books, group_with_two_accepted }
 
 with scenarios
 
@@ -47,6 +48,27 @@ test "a parcel that's given back has only the alert about that" with test_tabs {
       "Budi canceled the acceptance of “Mats”. Collect it, and find another carrier.",
       "When it was accepted, it weighed 1 kg and held 3 × Box of Ajwa dates, 1 × Prayer mat.",
     ]
+  })
+}
+
+test "the two kinds of alert are shown together, and dismissed apart" with test_tabs {
+  play(() => {
+    Group { siti, budi, .. } = group_with_books()
+    contents = [Item { id: 1, quantity: 5, name: "caps" }]
+    caps = siti.post("Caps", Goods { weight: 1, destination: :cgk, contents })
+    books = siti.parcel("Books")
+    for id in [books, caps] { siti.place(id, budi) }
+    budi.change_trip(it => it.flights[0].lands_on = june(12))
+    budi.cancel(caps)
+    both: List<Text> = [
+      "Budi canceled the acceptance of “Caps”. Collect it, and find another carrier.",
+      "When it was accepted, it weighed 1 kg and held 5 × caps.",
+      "Budi, who is carrying “Books”, has changed their trip. They leave on Jun 10, 2027 at 2:00 PM, Saudi time. Your parcel lands on Jun 12, 2027, on GA 981.",
+    ]
+
+    expect siti.alerts_at("/") == both and siti.alerts_at("/parcels/{books}") == both
+    siti.open_tab("/").click(css(".news:not(.news + .news) button"))
+    expect siti.alerts_at("/") == both[2..] and budi.alerts_at("/") == []
   })
 }
 

@@ -332,7 +332,7 @@ pub fn Member.cancel(self, id: Str) { @send(Server.carrying.release(@seen(id))) 
 
 pub fn Member.hand_over(self, id: Str) { @send(Server.carrying.hand_over(@seen(id))) }
 
-// ## A leader's plan
+// ## A leader's plan and overview
 
 pub fn Member.fill_plan(self) { @send(Server.planning.fill()) }
 
@@ -344,6 +344,15 @@ pub fn Member.choose(self, id: Str, carrier: Member) {
 pub fn Member.plan(self) -> Text {
   unplaced = @send(Server.overview.placement()).unplaced
   unplaced.filter_map(it => it.planned.map(name => "{it.posting.title} {name}")).join(", ")
+}
+
+// Why an unplaced parcel is waiting, in the overview's words.
+pub fn Member.reason_for(self, title: Str) -> Text {
+  tab = @open_tab("/overview")
+  row = tab.texts(css("td .row-link")).find(title) else panic("it isn't unplaced")
+  shown = tab.texts(css("td .badge"))[row]
+  tab.close()
+  shown
 }
 
 // ## Alerts

@@ -14,7 +14,11 @@ with scenarios, test_tabs
 fn type_keys(tab: BrowserTab, field: Str, keys: Str) {
   tab.type(field, "")
   for key in keys.chars {
-    tab.press(if key == '<' { "backspace" } else { "{key}" })
+    tab.press(match key {
+      '<' => "backspace"
+      ' ' => "space"
+      else => "{key}"
+    })
   }
 }
 
@@ -32,15 +36,28 @@ test "a baggage limit is saved as it was typed, with a comma or a point" {
   })
 }
 
-test "a baggage limit that has two marks, or is finer than a tenth, is refused" {
+test "a baggage limit that has two marks, a second decimal or a unit is refused" {
   play(() => {
     budi = group_with_books().budi
     tab = budi.open_tab("/trip?lang={each("en", "id")}")
-    for keys in ["17,55", "1,7.5"] {
+    for keys in ["17,55", "1,7.5", "17,50", "1.750", "17,5 kg"] {
       type_keys(tab, css(limit_field), keys)
       tab.click(css(save))
       expect tab.count(css(".field-error")) == 1
       expect budi.send(Server.trips.mine())?.flights[0].limit == 20
+    }
+  })
+}
+
+test "a limit may lack digits on one side of its comma, and have spaces around it or Arabic digits" {
+  play(() => {
+    budi = group_with_books().budi
+    tab = budi.open_tab("/?lang={each("en", "id")}")
+    for (typed, tenths) in [(",5", 5), (" 17,5 ", 175), ("17,", 170), ("١٧٫٥", 175)] {
+      tab.visit("/trip")
+      tab.type(css(limit_field), typed)
+      tab.click(css(save))
+      expect budi.send(Server.trips.mine())?.flights[0].limit.units == tenths
     }
   })
 }
