@@ -2,12 +2,13 @@
 // None of this reserves any room.
 import calls
 import server/backend { Now, User }
+import ../share/standing { Stance, Standing }
 import ./access
 import ./access { Viewer, is_sender }
 import ./bag { Stop }
 import ./companions { Companion, companion }
 import ./matching { Obstacle, is_match, is_waiting }
-import ./parcel { Answer, Parcel, Standing }
+import ./parcel { Parcel }
 import ./plan
 import ./roles { Role }
 import ./state { State }
@@ -17,8 +18,7 @@ import ./state { State }
 pub data Candidate {
   key id: Text,
   companion: Companion,
-  is_asked: Bool,
-  answer: Answer?,
+  standing: Standing,
   stop: Stop?,
   obstacle: Obstacle?,
   is_planned: Bool,
@@ -35,12 +35,10 @@ fn candidate(
 ) -> Candidate {
   bag = access.bag_of(db, me, id)
   obstacle = matching.obstacle(bag, saved.cargo(), now)
-  standing = db.standing(parcel_id, id)
   Candidate {
     id,
     companion: companion(db, me, id),
-    is_asked: standing.is_asked,
-    answer: standing.answer,
+    standing: db.standing(parcel_id, id),
     stop: bag?.stop_at(saved.goods.destination),
     obstacle,
     is_planned: access.planned_carrier(db, me, parcel_id, now) == id,
@@ -74,12 +72,12 @@ export query candidates(user: User, now: Now, db: State, id: Text) -> List<Candi
 
     if companion_id == saved.sender_id { continue }
     next = candidate(db, me, id, saved, companion_id, now)
-    if next.obstacle is none or next.is_asked { found.push(next) }
+    if next.obstacle is none or next.standing.is_asked { found.push(next) }
   }
 
   found.sorted_by(
     it => (
-      place_in_list(it.is_planned, it.is_asked, it.answer, it.is_crowded_out),
+      place_in_list(it.is_planned, it.standing.stance(), it.is_crowded_out),
       it.stop?.room.units else 0,
     )
   )
@@ -105,23 +103,18 @@ spec fn lists_matches(
 // Anyone who isn't a match has been asked, and is shown with an obstacle.
 spec fn belongs(listed: Candidate, db: State, id: Str, parcel: Parcel, now: Moment) -> Bool {
   (listed.obstacle is none) == is_match(db, parcel, listed.id, now)
-    and Standing { is_asked: listed.is_asked, answer: listed.answer } == db.standing(id, listed.id)
-    and (listed.obstacle is none or listed.is_asked)
+    and listed.standing == db.standing(id, listed.id)
+    and (listed.obstacle is none or listed.standing.is_asked)
 }
 
-table place_in_list(
-  is_planned: Bool,
-  is_asked: Bool,
-  answer: Answer?,
-  is_crowded_out: Bool,
-) -> Int {
-  true | _    | _               | _     => 0
-  _    | true | _               | _     => 1
-  _    | _    | some(:offered)  | false => 2
-  _    | _    | none            | false => 3
-  _    | _    | some(:offered)  | true  => 4
-  _    | _    | none            | true  => 5
-  _    | _    | some(:declined) | _     => 6
+table place_in_list(is_planned: Bool, stance: Stance, is_crowded_out: Bool) -> Int {
+  true | _         | _     => 0
+  _    | :asked    | _     => 1
+  _    | :offered  | false => 2
+  _    | :silent   | false => 3
+  _    | :offered  | true  => 4
+  _    | :silent   | true  => 5
+  _    | :declined | _     => 6
 }
 
 export query myself(user: User, now: Now, db: State, id: Text) -> Candidate {
@@ -145,14 +138,14 @@ export mutation ask(user: User, now: Now, edit db: State, id: Text, companion_id
     fail calls.invalid("They can't take this parcel now. Choose someone else.")
   }
 
-  db.standings.put((id, companion_id), Standing { ..db.standing(id, companion_id), is_asked: true })
+  db.record(id, companion_id, :ask)
 }
 
 export mutation stop_asking(user: User, now: Now, edit db: State, id: Text, companion_id: Text) {
   claim if succeeds { not db.standing(id, companion_id).is_asked }
 
   _ = access.parcel_to(db, access.viewer(user), id, :ask, now)
-  db.stop_asking(id, companion_id)
+  db.record(id, companion_id, :stop_asking)
 }
 
 export mutation offer(user: User, now: Now, edit db: State, id: Text) {
@@ -165,8 +158,7 @@ export mutation offer(user: User, now: Now, edit db: State, id: Text) {
     fail obstacle.refusal()
   }
 
-  // An offer that crosses with the sender's request mustn't undo it.
-  db.standings.put((id, me.id), Standing { ..db.standing(id, me.id), answer: :offered })
+  db.record(id, me.id, :offer)
 }
 
 // Turns down a request or a planned parcel, or takes back an offer.
@@ -178,5 +170,5 @@ export mutation decline(user: User, now: Now, edit db: State, id: Text) {
   me = access.viewer(user)
   _ = access.parcel_to(db, me, id, :carry, now)
   if plan.saved_for(db, me.id).has(id) { plan.take_out(edit db, id) }
-  db.standings.put((id, me.id), Standing { answer: :declined })
+  db.record(id, me.id, :decline)
 }

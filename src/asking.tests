@@ -1,6 +1,6 @@
 import tasks
 import test_tabs { css }
-import server/scenarios { wait }
+import server/scenarios { stored_rows, wait }
 import ../share/trip { Trip }
 import ./main { play, wait_until }
 import ./overview
@@ -66,8 +66,16 @@ test "nobody can ask for another sender, and a late offer doesn't undo a request
     siti.ask(id, budi)
     expect budi.stop_asking(id, budi) fails e and e.kind is :forbidden
     budi.offer(id)
-    expect budi.send(Server.asking.myself(id)).is_asked
+    expect budi.send(Server.asking.myself(id)).standing.is_asked
     expect names_for(budi, id).is_empty()
+  })
+}
+
+test "canceling a request that was never made saves nothing" {
+  play(() => {
+    siti = invited("Siti")
+    siti.send(Server.asking.stop_asking(siti.post_gifts("Dates", 3, :upg), "nobody"))
+    expect stored_rows("standings").is_empty()
   })
 }
 
@@ -375,7 +383,7 @@ test "a no stands when it races with a request, its cancellation and the plan" {
 
     simulate(only: [], () => {
       _ = tasks.map_index(sent.size, i => sent[i].0.send(sent[i].1))
-      expect budi.send(Server.asking.myself(books)).answer is some(:declined)
+      expect budi.send(Server.asking.myself(books)).standing.answer is some(:declined)
       expect budi.send(Server.planned.for_me()).is_empty()
     })
   })

@@ -4,7 +4,7 @@ import server/backend { Now, User }
 import ./access
 import ./alerts
 import ./matching
-import ./parcel { Parcel, Pickup, Standing }
+import ./parcel { Parcel, Pickup }
 import ./parcels { Posting, Version }
 import ./plan
 import ./roles { Role }
@@ -70,8 +70,7 @@ export mutation accept(
   own = access.bag_of(db, me, me.id) else fail matching.Obstacle.no_trip.refusal()
   if matching.obstacle(own, saved.cargo(), now) is some(obstacle) { fail obstacle.refusal() }
 
-  // Accepting takes the place of their offer or their no.
-  db.standings.put((id, me.id), Standing { is_asked: true })
+  db.record(id, me.id, :accept)
   db.cancellations.remove((me.id, id))
   db.cancellations.remove((saved.sender_id, id))
   packed = own.with_parcel(id, saved.cargo())
@@ -127,13 +126,7 @@ export mutation release(user: User, now: Now, edit db: State, seen: Seen<Version
   var saved = parcels.decided_on(db, me, seen, :release, now)
   :accepted(carrier_id) = copy saved.status else panic("only an accepted parcel can be released")
 
-  // Either way, the carrier has to be asked again before they can accept again.
-  if carrier_id == me.id {
-    db.standings.put((id, carrier_id), Standing { answer: :declined })
-  } else {
-    db.stop_asking(id, carrier_id)
-  }
-
+  db.record(id, carrier_id, if carrier_id == me.id { :give_back } else { :take_back })
   alerts.report_cancellation(edit db, me, id, saved, :taken_back)
   db.unpack(id, saved)
   saved.move_to(:unplaced)

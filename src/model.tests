@@ -6,12 +6,13 @@ import server/scenarios { wait }
 import ../share/airports { Airport }
 import ../share/division { Count }
 import ../share/kilos { Kilos }
+import ../share/standing { Answer }
 import ../share/trip { Trip }
 import ./alerts { Alert }
 import ./asking
 import ./main { play }
 import ./overview
-import ./parcel { Answer, Reason, Stage }
+import ./parcel { Reason, Stage }
 import ./planned
 import ./planning
 import ./reschedules
@@ -491,11 +492,12 @@ fn Crowd.compare_matches(self, model: Model, gift: Gift) {
   (shown, expected) =
     (@member(gift.sender).send(Server.asking.candidates(gift.id)), model.matches(gift))
   expect Set.of(shown.filter_map(it => Person.from_name(it.companion.name))) == Set.of(expected)
-  expect shown.map(it => (badge_for(it.is_asked, it.answer), it.stop?.room else 0))
-    == expected.map(it => (gift.badge(it), kilos(max(model.room_for(it, gift), 0))))
+  expect shown.map(
+    it => (badge_for(it.standing.is_asked, it.standing.answer), it.stop?.room else 0)
+  ) == expected.map(it => (gift.badge(it), kilos(max(model.room_for(it, gift), 0))))
   for it in shown {
     person = Person.from_name(it.companion.name) else never
-    expect it.answer == gift.answers.get(person)
+    expect it.standing.answer == gift.answers.get(person)
     expect it.is_planned == (gift.planned == person)
     expect it.is_crowded_out == model.is_crowded_out(person, gift)
   }

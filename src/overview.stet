@@ -3,6 +3,7 @@ import fields
 import time
 import server/backend { Now, User }
 import ../share/kilos { Kilos }
+import ../share/standing { Stance }
 import ./access
 import ./account
 import ./bag { Bag }
@@ -91,8 +92,7 @@ fn diagnose(db: State, bags: Map<Text, Bag>, id: Str, saved: Parcel, now: Moment
     obstacle = matching.obstacle(bag, saved.cargo(), now)
     prove (obstacle is none) == is_match(db, saved, owner_id, now)
     if obstacle is none { fits += 1 }
-    standing = db.standing(id, owner_id)
-    holdup = holdup_with(obstacle, standing.is_asked, standing.has_said_no())
+    holdup = holdup_with(obstacle, db.standing(id, owner_id).stance())
     prove holdup == progress(db, id, saved, owner_id, now)
     if Int(holdup) > Int(furthest) { furthest = holdup }
   }
@@ -125,12 +125,12 @@ fn holdup_in_plan(
   if is_anyone_willing { :room_planned } else { furthest }
 }
 
-table holdup_with(obstacle: Obstacle?, is_asked: Bool, has_said_no: Bool) -> Holdup {
-  none                | true | _    => :awaiting_inspection
-  none                | _    | true => :all_declined
-  none                | _    | _    => :nobody_asked
-  some(:too_heavy(_)) | _    | _    => :no_room
-  _                   | _    | _    => :nobody_going
+table holdup_with(obstacle: Obstacle?, stance: Stance) -> Holdup {
+  none                | :asked              => :awaiting_inspection
+  none                | :offered or :silent => :nobody_asked
+  none                | :declined           => :all_declined
+  some(:too_heavy(_)) | _                   => :no_room
+  _                   | _                   => :nobody_going
 }
 
 // ## What the overview has to say

@@ -103,7 +103,7 @@ test "a new weight, contents or destination clears an offer, and leaves a reques
       else => it.goods.destination = :upg
     })
 
-    shown = [agus, budi].map(it => it.send(Server.asking.myself(id)))
+    shown = [agus, budi].map(it => it.send(Server.asking.myself(id)).standing)
     expect shown.map(it => (it.is_asked, it.answer)) == [(false, none), (true, none)]
     expect not nur.posting(id).has_offer and nur.posting(other_id).has_offer
   })

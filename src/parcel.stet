@@ -1,5 +1,4 @@
 // A parcel as it's saved.
-import server/store
 import ../share/contact { Phone, ShortText }
 import ../share/goods { Goods }
 import ./bag { Cargo }
@@ -52,34 +51,6 @@ pub fn Parcel.cargo(self) -> Cargo {
   claim result.weight == @goods.weight and result.destination == @goods.destination
 
   Cargo { weight: @goods.weight, destination: @goods.destination }
-}
-
-pub type Answer = offered | declined
-
-// How things stand between a parcel and one companion. The sender asks, and the companion answers,
-// in either order.
-pub data Standing { is_asked: Bool = false, answer: Answer? = none }
-
-pub Standing is store.Row {
-  version = 2
-
-  fn upgrade(take old: StandingV1) -> Standing {
-    match old {
-      :offered => Standing { answer: :offered }
-      :asked => Standing { is_asked: true }
-      :declined => Standing { answer: :declined }
-    }
-  }
-}
-
-// Standing as earlier releases saved it.
-type StandingV1 = offered | asked | declined
-
-pub fn Standing.has_said_no(self) -> Bool {
-  // The claims and the code both call this, so only this claim would notice a mistake in it.
-  claim result == (@answer == some(Answer.declined))
-
-  @answer is some(:declined)
 }
 
 // Who meets the carrier at the airport. With no name, it's the sender.

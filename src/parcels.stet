@@ -4,6 +4,7 @@ import fields
 import server/backend { Now, Tx, User }
 import server/private_rows { Private }
 import ../share/goods { Goods }
+import ../share/standing { Standing }
 import ./access
 import ./access { Action, Part, Viewer }
 import ./account
@@ -11,7 +12,7 @@ import ./alerts
 import ./bag { Stop }
 import ./companions { Companion, companion }
 import ./matching
-import ./parcel { Hidden, Parcel, Pickup, Stage, Standing, Title }
+import ./parcel { Hidden, Parcel, Pickup, Stage, Title }
 import ./plan
 import ./rules
 import ./state { State }
@@ -67,11 +68,10 @@ pub fn posting(db: State, me: Viewer, id: Str, saved: Parcel, now: Moment) -> Po
   }
 }
 
-// An offer only counts until whoever made it is asked, and while they can still take the parcel.
+// An offer only counts while whoever made it can still take the parcel.
 fn has_offer(db: State, me: Viewer, id: Str, saved: Parcel, now: Moment) -> Bool {
   db.standings.all().under(id).to_map().any(((_, companion_id), standing) => {
-    standing.answer is some(:offered)
-      and not standing.is_asked
+    standing.stance() is :offered
       and matching.obstacle(access.bag_of(db, me, companion_id), saved.cargo(), now) is none
   })
 }
@@ -193,7 +193,7 @@ pub fn reopen(edit db: State, me: Viewer, id: Str, edit saved: Parcel) {
 // Removes every offer and every no for this parcel. Requests stay.
 fn clear_answers(edit db: State, id: Str) {
   standings = db.standings.all().under(id).to_map()
-  for key, standing in standings {
+  for key, _ in standings {
     invariant every other: (Text, Text) {
       spec was = (old db).standings.row(other)
       spec is_cleared = other.0 == id and not _rest.has(other)
@@ -201,7 +201,7 @@ fn clear_answers(edit db: State, id: Str) {
         == if is_cleared and was is some(it) { some(Standing { ..it, answer: none }) } else { was }
     }
 
-    db.standings.put(key, Standing { ..standing, answer: none })
+    db.record(id, key.1, :repack)
   }
 }
 

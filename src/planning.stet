@@ -146,9 +146,8 @@ fn tightest_fit(
       bags.get(chosen) is some(it) and plan.could_take(db, id, saved, chosen, it, now)
     }
 
-    if among is :asked_or_offered {
-      standing = db.standing(id, owner_id)
-      if not standing.is_asked and standing.answer is not some(:offered) { continue }
+    if among is :asked_or_offered and db.standing(id, owner_id).stance() is not :asked | :offered {
+      continue
     }
 
     if plan.objection(db, id, saved, owner_id, bag, now) is not none { continue }

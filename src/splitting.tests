@@ -202,9 +202,11 @@ test "a split keeps the requests, and clears every offer, every no and the plann
     budi.offer(dates)
     dewi.decline(dates)
     new_id = siti.send(siti.splitting_off(dates, "Mat", 1, [0, 1]))
-    expect siti.send(Server.asking.candidates(dates)).map(it => (it.is_asked, it.answer))
+    expect siti.send(Server.asking.candidates(dates))
+        .map(it => (it.standing.is_asked, it.standing.answer))
       == [(true, none), (false, none), (false, none)]
-    expect siti.send(Server.asking.candidates(new_id)).map(it => (it.is_asked, it.answer))
+    expect siti.send(Server.asking.candidates(new_id))
+        .map(it => (it.standing.is_asked, it.standing.answer))
       == [(false, none), (false, none), (false, none)]
     expect hasan.plan() == "Carpet Budi, Mats Dewi, Toys Budi"
   })

@@ -5,9 +5,10 @@ import server/private_rows { Private }
 import server/saved_state
 import server/store
 import ../share/contact { Contact }
+import ../share/standing { Event, Standing }
 import ./bag
 import ./bag { Bag, Cargo }
-import ./parcel { Cancellation, Hidden, Parcel, Stage, Standing }
+import ./parcel { Cancellation, Hidden, Parcel, Stage }
 import ./plan
 import ./roles { Role }
 import ./rules
@@ -81,9 +82,11 @@ pub fn State.standing(self, parcel_id: Str, person_id: Str) -> Standing {
   @standings.get((parcel_id, person_id)) else Standing {}
 }
 
-// Ends a request, and leaves the companion's answer as it was.
-pub fn State.stop_asking(edit self, parcel_id: Str, person_id: Str) {
-  _ = @standings.update((parcel_id, person_id), standing => { standing.is_asked = false })
+// An event that changes nothing saves nothing, so a made-up id can't add a row.
+pub fn State.record(edit self, parcel_id: Str, person_id: Str, event: Event) {
+  was = @standing(parcel_id, person_id)
+  next = was.after(event)
+  if next != was { @standings.put((parcel_id, person_id), next) }
 }
 
 // Takes a parcel out of its carrier's bag, if it's in one. Their dates then no longer matter to it.

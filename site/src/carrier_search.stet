@@ -76,16 +76,14 @@ view CandidateLine(candidate: Candidate) {
     if candidate.is_planned {
       <span class="badge primary">{translate("Planned carrier")}</span>
     }
-    match candidate.answer {
+    match candidate.standing.stance() {
       _ if candidate.obstacle is not none => <span class="badge danger">
         {translate("Can't take it now")}
       </span>
-      _ if candidate.is_asked => <span class="badge warning">
-        {translate("Asked to inspect it")}
-      </span>
-      some(:offered) => <span class="badge success">{translate("Has offered")}</span>
-      some(:declined) => <span class="badge">{translate("Said no")}</span>
-      none => {}
+      :asked => <span class="badge warning">{translate("Asked to inspect it")}</span>
+      :offered => <span class="badge success">{translate("Has offered")}</span>
+      :declined => <span class="badge">{translate("Said no")}</span>
+      :silent => {}
     }
     if candidate.is_crowded_out {
       <span class="badge">{translate("Room is planned for other parcels")}</span>
@@ -108,7 +106,7 @@ view PlanButton(parcel_id: Str, candidate: Candidate, on.choose) {
 view AskButton(parcel_id: Str, candidate: Candidate) {
   live name = candidate.companion.name
 
-  if candidate.is_asked {
+  if candidate.standing.is_asked {
     <button
       class="ghost"
       aria-label={say(:stop_asking(@name))}

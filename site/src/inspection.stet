@@ -21,9 +21,11 @@ table Say                 | text: Literal? {
 Say is translated
 
 pub view CarryCard(posting: Posting, me: Candidate) {
+  live stance = me.standing.stance()
+
   <section class="card stack carry">
     <h2>
-      if me.is_asked {
+      if @stance is :asked {
         {say(:asks(isolated(posting.sender)))}
       } else {
         {translate("Could you carry this?")}
@@ -37,16 +39,19 @@ pub view CarryCard(posting: Posting, me: Candidate) {
       if obstacle is :no_trip | :not_offering { <a href="/trip">{translate("Edit my trip")}</a> }
     } else if me.stop is some(stop) {
       <p>{say(:fits(kg(stop.room - posting.goods.weight)))}</p>
-      match me.answer {
+      match @stance {
         // The key clears every tick if the parcel changes while it's being inspected.
-        _ if me.is_asked => <Checklist key={posting.revision} posting={posting}/>
-        some(:offered) => <p class="alert success">{say(:offered(isolated(posting.sender)))}</p>
-        else => <button class="primary" on.click={await Server.asking.offer(posting.id)}>
+        :asked => <Checklist key={posting.revision} posting={posting}/>
+        :offered => <p class="alert success">{say(:offered(isolated(posting.sender)))}</p>
+        :silent | :declined => <button
+          class="primary"
+          on.click={await Server.asking.offer(posting.id)}
+        >
           {translate("Offer to carry it")}
         </button>
       }
     }
-    if me.is_planned or me.is_asked or me.answer is some(:offered) {
+    if me.is_planned or @stance is :asked | :offered {
       <button on.click={await Server.asking.decline(posting.id)}>
         {translate("I can't take it")}
       </button>
