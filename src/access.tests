@@ -129,7 +129,9 @@ fn set_up_users(name: Str) -> Customer {
   Customer {
     people: [user.client, carrier.client, courier.client],
     staff: [admin.client, clerk.client],  // They may see every user's data.
-    staff_only: ["/_calls/people/*", "/_calls/overview/*", "/_calls/planning/*"],
+    staff_only: [
+      "/_calls/people/*", "/_calls/overview/*", "/_calls/planning/*", "/_calls/travelers/*",
+    ],
     refused: [
       (signed_out.client, "/_calls/account/my_name"),
       (clerk.client, only_for_admins),

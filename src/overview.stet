@@ -1,8 +1,6 @@
-// What a leader sees: each parcel that's still unplaced and why, and whose bag needs attention.
+// The leaders' lists of parcels: those that are still unplaced and why, and those that are placed.
 import fields
-import time
 import server/backend { Now, User }
-import ../share/kilos { Kilos }
 import ../share/standing { Stance }
 import ./access
 import ./account
@@ -12,7 +10,7 @@ import ./parcel { Parcel }
 import ./parcels { Posting }
 import ./plan
 import ./roles { Role }
-import ./state { database, State }
+import ./state { State }
 
 // Why a parcel has no carrier that it can rely on. Those that most need the leader come first.
 pub type Holdup =
@@ -233,46 +231,5 @@ spec fn rank(holdup: Holdup) -> Int {
     :room_planned => 4
     :nobody_asked => 5
     :awaiting_inspection => 6
-  }
-}
-
-// ## Bags
-
-// The optionals are none until they've entered a trip. `spare` is on their tightest flight.
-pub data Traveler {
-  id: Text,
-  name: Text,
-  home: Text?,
-  leaves_on: time.Date?,
-  bag_weight: Kilos?,
-  carried: Kilos?,
-  spare: Kilos?,
-}
-
-pub Traveler is fields.Fields
-
-export query travelers(user: User) -> List<Traveler> {
-  me = access.leader(user)
-  everyone = database.members().list().items
-  everyone
-    .filter(member => member.role >= Role.pilgrim.rank() and not member.disabled)
-    .map(member => {
-      traveler(
-        member.id,
-        account.name_of(database.state(), member.id),
-        access.bag_of(database.state(), me, member.id),
-      )
-    })
-}
-
-fn traveler(id: Str, name: Str, bag: Bag?) -> Traveler {
-  Traveler {
-    id,
-    name,
-    home: bag?.trip.flights.last()?.to.city,
-    leaves_on: bag?.trip.leaves_on,
-    bag_weight: bag?.trip.bag_weight,
-    carried: bag?.cargo.values().sum(parcel => parcel.weight),
-    spare: bag?.least_spare(),
   }
 }

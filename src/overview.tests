@@ -10,6 +10,7 @@ import ./scene_helpers {
   Group, Member, busy_group, first_plan, group_to_plan, group_with_books, group_with_plan, invited,
   joined, signed_in,
 }
+import ./travelers
 
 with scenarios
 
@@ -113,7 +114,7 @@ test "only a leader gets the overview" {
   play(() => {
     siti = invited("Siti")
     expect siti.send(Server.overview.placement()) fails e and e.kind is :forbidden
-    expect siti.send(Server.overview.travelers()) fails e and e.kind is :forbidden
+    expect siti.send(Server.travelers.list()) fails e and e.kind is :forbidden
     expect anonymous().send(Server.overview.placement()) fails e and e.kind is :signed_out
   })
 }

@@ -16,6 +16,7 @@ import ./planning
 import ./reschedules
 import ./reset
 import ./splitting
+import ./travelers
 import ./state { database }
 
 // To keep one user from filling the server, add `calls_per_tenant` (`stet doc OVERLOAD`).
@@ -41,6 +42,7 @@ pub fn add(edit router: backend.Router) {
   reschedules.add_routes(edit router)
   reset.add_routes(edit router)
   splitting.add_routes(edit router)
+  travelers.add_routes(edit router)
   backend.add_sign_out(edit router, database)
   router.background(() => account_mail.send_codes(database))
   router.background(() => account_mail.send_links(database))

@@ -5,6 +5,7 @@ import widgets/tabs
 import ../../src/overview { Unplaced }
 import ../../src/parcels { Posting }
 import ../../src/planning
+import ../../src/travelers
 import ./layout { Shell }
 import ./overview_tables { PlacedTable, TravelerTable, UnplacedTable }
 import ./words { kg }
@@ -20,7 +21,7 @@ type Tab = unplaced | placed | bags
 
 view OverviewScreen(edit show: Tab = :unplaced) at "/overview" in Shell {
   live placement = await Server.overview.placement()
-  live travelers = await Server.overview.travelers()
+  live travelers = await Server.travelers.list()
 
   <title>{translate("Overview")}</title>
   <header><h1>{translate("Overview")}</h1></header>

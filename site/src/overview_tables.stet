@@ -2,8 +2,9 @@
 import messages { translate }
 import extra/data_table { DataTable, column }
 import ../../share/typed { isolated }
-import ../../src/overview { Holdup, Traveler, Unplaced }
+import ../../src/overview { Holdup, Unplaced }
 import ../../src/parcels { Posting }
+import ../../src/travelers { Traveler }
 import ./bag_card { SpareBadge }
 import ./parcel_parts { StageBadge }
 import ./words { day, kg }
