@@ -51,8 +51,7 @@ export query placement(user: User, now: Now, db: State) -> Placement {
 
     posting = parcels.posting(db, me, id, saved, now)
     if saved.status is :unplaced {
-      (furthest, fits) = diagnose(db, bags, id, saved, now)
-      holdup = holdup_in_plan(db, bags, id, saved, furthest, now)
+      (holdup, fits) = diagnose(db, bags, id, saved, now)
       planned = access.planned_carrier(db, me, id, now).map(it => account.name_of(db, it))
       found.unplaced.push(Unplaced { posting, holdup, fits, planned })
     } else if posting.is_carrier_disabled {
@@ -65,14 +64,19 @@ export query placement(user: User, now: Now, db: State) -> Placement {
   found
 }
 
-// The holdup is as far as the parcel has got with any companion, leaving the plan aside.
+// Returns why a parcel is waiting, and how many companions could take it. The plan is the reason if
+// room is all that keeps the parcel out of it. Otherwise it's as far as the parcel has got with any
+// companion.
 fn diagnose(db: State, bags: Map<Text, Bag>, id: Str, saved: Parcel, now: Moment) -> (Holdup, Int) {
   proved require are_on_board(bags, db)
-  claim is_furthest(result.0, db, id, saved, now)
+  claim is_reason(result.0, db, id, saved, now)
   claim result.1 == matches_for(db, saved, now).size()
 
   spec var uncounted = matches_for(db, saved, now)
   var furthest = Holdup.nobody_going, fits = 0
+
+  // A parcel has a place if it has a planned carrier, or could be given one.
+  var has_place = plan.carrier_of(db, id, now) is not none, lacks_room = false
   for owner_id, bag in bags {
     invariant fits + uncounted.size() == matches_for(db, saved, now).size()
     invariant every person_id: Text {
@@ -85,42 +89,35 @@ fn diagnose(db: State, bags: Map<Text, Bag>, id: Str, saved: Parcel, now: Moment
       _rest.has(person_id) or rank(progress(db, id, saved, person_id, now)) <= rank(furthest)
     }
 
+    invariant has_place == any person_id: Text {
+      plan.is_planned(db, id, person_id, now)
+        or (not _rest.has(person_id) and plan.can_be_planned(db, id, saved, person_id, now))
+    }
+
+    invariant has_place
+      or lacks_room == any person_id: Text {
+        not _rest.has(person_id) and is_willing_match(db, id, saved, person_id, now)
+      }
+
     spec uncounted = uncounted.without(owner_id)
     if owner_id == saved.sender_id { continue }
     obstacle = matching.obstacle(bag, saved.cargo(), now)
     prove (obstacle is none) == is_match(db, saved, owner_id, now)
-    if obstacle is none { fits += 1 }
     holdup = holdup_with(obstacle, db.standing(id, owner_id).stance())
     prove holdup == progress(db, id, saved, owner_id, now)
     if Int(holdup) > Int(furthest) { furthest = holdup }
+    if obstacle is not none { continue }
+
+    fits += 1
+    if has_place { continue }
+    match plan.objection(db, id, saved, owner_id, bag, now) {
+      none => has_place = true
+      some(:no_room(_)) => lacks_room = true
+      else => {}
+    }
   }
 
-  (furthest, fits)
-}
-
-fn holdup_in_plan(
-  db: State,
-  bags: Map<Text, Bag>,
-  id: Str,
-  saved: Parcel,
-  furthest: Holdup,
-  now: Moment,
-) -> Holdup {
-  proved require are_on_board(bags, db) and is_furthest(furthest, db, id, saved, now)
-  claim result == if is_crowded_out(db, id, saved, now) { Holdup.room_planned } else { furthest }
-
-  if furthest is not :nobody_asked | :awaiting_inspection { return furthest }
-  if plan.carrier_of(db, id, now) is not none { return furthest }
-  if plan.has_room_anywhere(db, id, saved, bags, now) { return furthest }
-
-  // Everyone who was asked may have said no, and then it isn't room that the parcel lacks.
-  is_anyone_willing = bags.any((owner_id, bag) => {
-    owner_id != saved.sender_id
-      and matching.obstacle(bag, saved.cargo(), now) is none
-      and not db.standing(id, owner_id).has_said_no()
-  })
-
-  if is_anyone_willing { :room_planned } else { furthest }
+  (if lacks_room and not has_place { :room_planned } else { furthest }, fits)
 }
 
 table holdup_with(obstacle: Obstacle?, stance: Stance) -> Holdup {
@@ -168,11 +165,15 @@ spec fn is_explained(shown: Unplaced, db: State, now: Moment) -> Bool {
   id = shown.posting.id
   shown.fits == matches_for(db, parcel, now).size()
     and names_planned_carrier(shown.planned, db, id, now)
-    and if is_crowded_out(db, id, parcel, now) {
-      shown.holdup is :room_planned
-    } else {
-      is_furthest(shown.holdup, db, id, parcel, now)
-    }
+    and is_reason(shown.holdup, db, id, parcel, now)
+}
+
+spec fn is_reason(holdup: Holdup, db: State, id: Str, parcel: Parcel, now: Moment) -> Bool {
+  if is_held_up_by_plan(db, id, parcel, now) {
+    holdup is :room_planned
+  } else {
+    is_furthest(holdup, db, id, parcel, now)
+  }
 }
 
 spec fn names_planned_carrier(name: Text?, db: State, id: Str, now: Moment) -> Bool {
@@ -186,14 +187,16 @@ spec fn names_planned_carrier(name: Text?, db: State, id: Str, now: Moment) -> B
 }
 
 // It has no planned carrier, and could have one but for the rest of the plan.
-spec fn is_crowded_out(db: State, id: Str, parcel: Parcel, now: Moment) -> Bool {
-  (any person_id: Text {
-    is_match(db, parcel, person_id, now) and not db.standing(id, person_id).has_said_no()
-  })
+spec fn is_held_up_by_plan(db: State, id: Str, parcel: Parcel, now: Moment) -> Bool {
+  (any person_id: Text { is_willing_match(db, id, parcel, person_id, now) })
     and every person_id: Text {
       not plan.is_planned(db, id, person_id, now)
         and not plan.can_be_planned(db, id, parcel, person_id, now)
     }
+}
+
+spec fn is_willing_match(db: State, id: Str, parcel: Parcel, person_id: Str, now: Moment) -> Bool {
+  is_match(db, parcel, person_id, now) and not db.standing(id, person_id).has_said_no()
 }
 
 spec fn matches_for(db: State, parcel: Parcel, now: Moment) -> SpecMap<Text, Bag> {

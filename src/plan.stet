@@ -69,18 +69,6 @@ pub fn objection(
   if saved.goods.weight > left { :no_room(left) } else { none }
 }
 
-pub fn has_room_anywhere(
-  db: State,
-  id: Str,
-  saved: Parcel,
-  bags: Map<Text, Bag>,
-  now: Moment,
-) -> Bool {
-  claim result == any owner_id, bag in bags { could_take(db, id, saved, owner_id, bag, now) }
-
-  bags.any((owner_id, bag) => objection(db, id, saved, owner_id, bag, now) is none)
-}
-
 // Plans the parcel for this carrier, in place of any other.
 pub fn assign(edit db: State, id: Str, saved: Parcel, carrier_id: Str, bag: Bag) {
   proved require saved.goods.weight <= room_left(db, id, saved, carrier_id, bag)
