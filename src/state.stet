@@ -119,6 +119,8 @@ pub State is saved_state.Stored {
 
   // This runs after every change, whichever mutation, job or sign-up made it. If a rule is broken,
   // nothing is saved. Each `proved require` has `stet prove` show that no mutation breaks its rule.
+  // That line never runs, so the guard has to be apart from it. Both use the name of the check in
+  // rules.stet, which has the number of its rule in NOTES.md.
   fn rules(before: State, after: State, edit tx: saved_state.Tx) {
     // A new table won't compile until it's listed here.
     State {
@@ -137,6 +139,8 @@ pub State is saved_state.Stored {
 
     is_leader = tx.role >= Role.leader.rank()
 
+    // ## Accounts
+
     only_own_name = names.all_changes(before.names, (member_id, _, _) => member_id == tx.user_id)
     tx.guard_rule("only a leader can set someone else's name", only_own_name or is_leader)
 
@@ -146,157 +150,193 @@ pub State is saved_state.Stored {
     only_own_profile = profiles.all_changes(before.profiles, (id, _, _) => id == tx.user_id)
     tx.guard_rule("only its owner can change a profile", only_own_profile)
 
-    kept_trips = tx.keeps_rule(
+    // ## Trips and bags (rule 4)
+
+    only_own_trip = tx.keeps_rule(
       "only its pilgrim can change a trip",
       rules.only_own_trip(before, after, tx.user_id),
     )
-    proved require kept_trips
+    proved require only_own_trip
 
-    kept_landings = tx.keeps_rule(
+    trips_are_short = tx.keeps_rule(
       "no flight lands more than 30 days after its trip's departure",
       rules.trips_are_short(before, after),
     )
-    proved require kept_landings
+    proved require trips_are_short
 
-    kept_senders = tx.keeps_rule(
+    // ## Parcels (rules 5 to 7)
+
+    only_own_parcels = tx.keeps_rule(
       "only its sender can post, edit or withdraw a parcel",
       rules.only_own_parcels(before, after, tx.user_id),
     )
-    proved require kept_senders
+    proved require only_own_parcels
 
-    kept_pickups = tx.keeps_rule(
+    only_sender_sets_pickup = tx.keeps_rule(
       "only its sender can change who meets a parcel",
       rules.only_sender_sets_pickup(before, after, tx.user_id),
     )
-    proved require kept_pickups
+    proved require only_sender_sets_pickup
 
-    kept_goods = tx.keeps_rule(
+    change_cancels_acceptance = tx.keeps_rule(
       "changing a parcel cancels its acceptance",
       rules.change_cancels_acceptance(before, after),
     )
-    proved require kept_goods
+    proved require change_cancels_acceptance
 
-    kept_revisions = tx.keeps_rule(
-      "a parcel's revision rises when its goods or status change, and never falls",
-      rules.revision_rises(before, after),
-    )
-    proved require kept_revisions
-
-    kept_items = tx.keeps_rule(
-      "each item in a parcel needs a tick of its own",
-      rules.items_are_distinct(before, after),
-    )
-    proved require kept_items
-
-    kept_carriers = tx.keeps_rule(
-      "a carrier has been asked, and takes an unplaced parcel themselves",
-      rules.carrier_consented(before, after, tx.user_id),
-    )
-    proved require kept_carriers
-
-    kept_asking = tx.keeps_rule(
-      "only its sender can ask someone to carry a parcel",
-      rules.only_sender_asks(before, after, tx.user_id),
-    )
-    proved require kept_asking
-
-    kept_answers = tx.keeps_rule(
+    change_clears_answers = tx.keeps_rule(
       "changing a parcel clears every offer and every no, and keeps its requests",
-      rules.change_leaves_only_requests(before, after),
+      rules.change_clears_answers(before, after),
     )
-    proved require kept_answers
+    proved require change_clears_answers
 
-    kept_noes = tx.keeps_rule(
+    change_takes_out_of_plan = tx.keeps_rule(
+      "changing a parcel takes it out of the plan",
+      rules.change_takes_out_of_plan(before, after),
+    )
+    proved require change_takes_out_of_plan
+
+    // ## Requests and answers (rule 9)
+
+    answers_stand = tx.keeps_rule(
       "only a companion changes their answer, and their no stands until they offer or accept",
       rules.answers_stand(before, after, tx.user_id),
     )
-    proved require kept_noes
+    proved require answers_stand
 
-    kept_handovers = tx.keeps_rule(
+    // ## Carrying (rules 10 to 16)
+
+    only_sender_asks = tx.keeps_rule(
+      "only its sender can ask someone to carry a parcel",
+      rules.only_sender_asks(before, after, tx.user_id),
+    )
+    proved require only_sender_asks
+
+    carrier_consented = tx.keeps_rule(
+      "a carrier has been asked, and takes an unplaced parcel themselves",
+      rules.carrier_consented(before, after, tx.user_id),
+    )
+    proved require carrier_consented
+
+    revision_rises = tx.keeps_rule(
+      "a parcel's revision rises when its goods or status change, and never falls",
+      rules.revision_rises(before, after),
+    )
+    proved require revision_rises
+
+    items_are_distinct = tx.keeps_rule(
+      "each item in a parcel needs a tick of its own",
+      rules.items_are_distinct(before, after),
+    )
+    proved require items_are_distinct
+
+    handover_is_final = tx.keeps_rule(
       "a parcel that has been handed over never changes",
       rules.handover_is_final(before, after),
     )
-    proved require kept_handovers
+    proved require handover_is_final
 
-    kept_canceling = tx.keeps_rule(
-      "only its carrier, a leader, or its sender before the departure can cancel an acceptance",
-      rules.only_parties_cancel(before, after, tx.user_id, is_leader, tx.now),
-    )
-    proved require kept_canceling
-
-    kept_handing_over = tx.keeps_rule(
+    only_carrier_hands_over = tx.keeps_rule(
       "only its carrier can hand a parcel over, once they've left and its landing day has begun",
       rules.only_carrier_hands_over(before, after, tx.user_id, tx.now),
     )
-    proved require kept_handing_over
+    proved require only_carrier_hands_over
 
-    kept_withdrawing = tx.keeps_rule(
+    only_parties_cancel = tx.keeps_rule(
+      "only its carrier, a leader, or its sender before the departure can cancel an acceptance",
+      rules.only_parties_cancel(before, after, tx.user_id, is_leader, tx.now),
+    )
+    proved require only_parties_cancel
+
+    only_unplaced_withdrawn = tx.keeps_rule(
       "a parcel that has a carrier isn't withdrawn",
       rules.only_unplaced_withdrawn(before, after),
     )
-    proved require kept_withdrawing
+    proved require only_unplaced_withdrawn
 
-    kept_departures = tx.keeps_rule(
+    departure_closes_bag = tx.keeps_rule(
       "no parcel is accepted or repacked once its carrier has left",
       rules.departure_closes_bag(before, after, tx.now),
     )
-    proved require kept_departures
+    proved require departure_closes_bag
 
-    kept_packed = tx.keeps_rule(
+    departed_cargo_stays = tx.keeps_rule(
       "once a carrier has left, only they or a leader can take a parcel out of their bag",
-      is_leader or rules.departed_bags_stay_packed(before, after, tx.user_id, tx.now),
+      is_leader or rules.departed_cargo_stays(before, after, tx.user_id, tx.now),
     )
-    proved require kept_packed
+    proved require departed_cargo_stays
 
-    kept_reports = tx.keeps_rule(
+    // ## Alerts (rules 17 and 18)
+
+    cancellation_raises_alerts = tx.keeps_rule(
       "a carrier or a sender is alerted when someone else cancels their acceptance",
-      rules.cancellation_is_reported(before, after, tx.user_id),
+      rules.cancellation_raises_alerts(before, after, tx.user_id),
     )
-    proved require kept_reports
+    proved require cancellation_raises_alerts
 
-    kept_alerts = tx.keeps_rule(
-      "an alert comes from a cancellation, and stays until it's dismissed or settled",
-      rules.alerts_are_true(before, after) and rules.alerts_stay(before, after, tx.user_id),
+    cancellation_alerts_are_true = tx.keeps_rule(
+      "an alert about a cancellation is only written by one",
+      rules.cancellation_alerts_are_true(before, after),
     )
-    proved require kept_alerts
+    proved require cancellation_alerts_are_true
 
-    kept_schedules = tx.keeps_rule(
-      "a sender is alerted just when their parcel's departure, flight or landing day changes",
-      rules.reschedule_is_reported(before, after)
-        and rules.reschedules_are_true(before, after, tx.user_id),
+    cancellation_alerts_stay = tx.keeps_rule(
+      "an alert about a cancellation stays until it's dismissed or settled",
+      rules.cancellation_alerts_stay(before, after, tx.user_id),
     )
-    proved require kept_schedules
+    proved require cancellation_alerts_stay
 
-    kept_reschedules = tx.keeps_rule(
-      "an alert about new dates stays until it's dismissed, and ends with the acceptance",
-      rules.reschedules_stay(before, after, tx.user_id)
-        and rules.reschedules_end_with_acceptance(before, after),
+    reschedule_raises_alerts = tx.keeps_rule(
+      "a sender is alerted when their parcel's departure, flight or landing day changes",
+      rules.reschedule_raises_alerts(before, after),
     )
-    proved require kept_reschedules
+    proved require reschedule_raises_alerts
 
-    kept_planners = tx.keeps_rule(
+    reschedule_alerts_are_true = tx.keeps_rule(
+      "an alert about new dates is only raised by such a change, and has a new number",
+      rules.reschedule_alerts_are_true(before, after, tx.user_id),
+    )
+    proved require reschedule_alerts_are_true
+
+    reschedule_alerts_stay = tx.keeps_rule(
+      "an alert about new dates stays until it's dismissed",
+      rules.reschedule_alerts_stay(before, after, tx.user_id),
+    )
+    proved require reschedule_alerts_stay
+
+    reschedule_alerts_end_with_acceptance = tx.keeps_rule(
+      "an alert about new dates ends with the acceptance",
+      rules.reschedule_alerts_end_with_acceptance(before, after),
+    )
+    proved require reschedule_alerts_end_with_acceptance
+
+    // ## The plan (rules 19 and 20)
+
+    only_leader_plans = tx.keeps_rule(
       "only a leader puts a parcel in the plan, and not for someone who has left",
       rules.only_leader_plans(before, after, is_leader, tx.now),
     )
-    proved require kept_planners
+    proved require only_leader_plans
 
-    kept_advice = tx.keeps_rule(
-      "planning never changes a request, an acceptance, a parcel or a trip",
-      rules.planning_is_advice(before, after),
+    departure_ends_plan = tx.keeps_rule(
+      "a parcel leaves the plan for good when its planned carrier departs",
+      rules.departure_ends_plan(before, after, tx.now),
     )
-    proved require kept_advice
+    proved require departure_ends_plan
 
-    kept_leaving = tx.keeps_rule(
-      "a parcel leaves the plan for good when its goods change or its planned carrier departs",
-      rules.change_leaves_plan(before, after) and rules.departure_ends_plan(before, after, tx.now),
-    )
-    proved require kept_leaving
-
-    kept_plans = tx.keeps_rule(
+    others_plans_stay = tx.keeps_rule(
       "only a leader, its planned carrier or a change to it takes a parcel out of the plan",
       is_leader or rules.others_plans_stay(before, after, tx.user_id),
     )
-    proved require kept_plans
+    proved require others_plans_stay
+
+    planning_is_advice = tx.keeps_rule(
+      "planning never changes a request, an acceptance, a parcel or a trip",
+      rules.planning_is_advice(before, after),
+    )
+    proved require planning_is_advice
+
+    // ## What `invariants` guards (rules 12, 21 and 22)
 
     // The `if` leaves out the tests that break a rule on purpose.
     if not tx.skips_proof {
@@ -311,21 +351,24 @@ pub State is saved_state.Stored {
     // each caller's proof, where the prover doesn't get from `have_passed` to the guard.
     claim if checks.have_passed() { rules.all_agree(after) and rules.plan_is_sound(after) }
 
+    // Rule 12.
     checks.guard_rule(
       "a parcel is in its carrier's bag, and in no other",
       rules.all_rows_agree(after),
     )
 
+    // Rules 21 and 22.
     checks.guard_rule(
       "a planned carrier is a match who hasn't said no, and has room for all that's planned",
       rules.all_plans_are_sound(after),
     )
 
-    kept_owners = checks.keeps_rule(
+    // Rule 6.
+    pickups_match_parcels = checks.keeps_rule(
       "who meets a parcel is saved with it, and belongs to its sender",
       rules.pickups_match_parcels(before, after),
     )
-    proved require kept_owners
+    proved require pickups_match_parcels
   }
 }
 

@@ -391,7 +391,7 @@ test "a carrier or a sender is alerted when someone else cancels their acceptanc
   expect broken == "a carrier or a sender is alerted when someone else cancels their acceptance"
 }
 
-const alert_rule = "an alert comes from a cancellation, and stays until it's dismissed or settled"
+const alert_rule = "an alert about a cancellation is only written by one"
 
 test "nobody gets an alert unless their own acceptance was canceled" {
   status = each(Status.unplaced, :accepted("budi"))
@@ -430,11 +430,12 @@ fn broken_by_clearing(user_id: Str, whose: Str, is_accepting: Bool = false) -> T
 }
 
 test "an alert stays until it's dismissed, and a new carrier only settles the sender's" {
+  rule = "an alert about a cancellation stays until it's dismissed or settled"
   expect broken_by_clearing("budi", "budi") is none
-  expect broken_by_clearing("siti", "budi") == alert_rule
-  expect broken_by_clearing("dewi", "siti") == alert_rule
+  expect broken_by_clearing("siti", "budi") == rule
+  expect broken_by_clearing("dewi", "siti") == rule
   expect broken_by_clearing("dewi", "siti", is_accepting: true) is none
-  expect broken_by_clearing("dewi", "budi", is_accepting: true) == alert_rule
+  expect broken_by_clearing("dewi", "budi", is_accepting: true) == rule
 }
 
 // Budi carries the parcel, and seven alerts about new dates have been raised so far.
@@ -451,10 +452,8 @@ fn broken_by_replanning(number: Int?, last: Int, make_edit: fn(edit Trip)) -> Te
   })
 }
 
-const schedule_rule =
-  "a sender is alerted just when their parcel's departure, flight or landing day changes"
-
 test "a change to a parcel's departure, flight or landing day needs an alert with a new number" {
+  rule = "a sender is alerted when their parcel's departure, flight or landing day changes"
   change = each(0..4)
   (number, last, is_right) =
     each<(Int?, Int, Bool)>((8, 8, true), (none, 7, false), (7, 8, false), (8, 7, false))
@@ -465,14 +464,15 @@ test "a change to a parcel's departure, flight or landing day needs an alert wit
     else => it.flights[1].lands_on = june(13)
   })
 
-  expect broken == if is_right { none } else { some(Text(schedule_rule)) }
+  expect broken == if is_right { none } else { some(Text(rule)) }
 }
 
 test "no other change raises an alert about new dates, or takes back a number" {
+  rule = "an alert about new dates is only raised by such a change, and has a new number"
   expect broken_by_replanning(none, 7, it => it.flights[0].number = "JT 1") is none
-  expect broken_by_replanning(8, 8, it => it.flights[0].number = "JT 1") == schedule_rule
-  expect broken_by_replanning(none, 6, _ => {}) == schedule_rule
-  expect broken_rule("siti", :unplaced, db => db.reschedules.put("dates", 1)) == schedule_rule
+  expect broken_by_replanning(8, 8, it => it.flights[0].number = "JT 1") == rule
+  expect broken_by_replanning(none, 6, _ => {}) == rule
+  expect broken_rule("siti", :unplaced, db => db.reschedules.put("dates", 1)) == rule
 }
 
 // The user may end Budi's acceptance, and may remove Siti's alert about his new dates.
@@ -486,11 +486,12 @@ fn broken_with_new_dates(user_id: Str, is_canceling: Bool, is_clearing: Bool) ->
 }
 
 test "an alert about new dates stays until it's dismissed, and ends with the acceptance" {
-  rule = "an alert about new dates stays until it's dismissed, and ends with the acceptance"
   expect broken_with_new_dates("siti", false, true) is none
-  expect broken_with_new_dates("budi", false, true) == rule
+  expect broken_with_new_dates("budi", false, true)
+    == "an alert about new dates stays until it's dismissed"
   expect broken_with_new_dates("budi", true, true) is none
-  expect broken_with_new_dates("budi", true, false) == rule
+  expect broken_with_new_dates("budi", true, false)
+    == "an alert about new dates ends with the acceptance"
 }
 
 test "a parcel is in its carrier's bag, and in no other" {
@@ -606,14 +607,15 @@ test "planning never changes a request, an acceptance, a parcel or a trip" {
 }
 
 test "a parcel leaves the plan for good when its goods change or its planned carrier departs" {
-  rule = "a parcel leaves the plan for good when its goods change or its planned carrier departs"
   var repacked = dates(:unplaced)
   repacked.goods.contents[0].quantity += 1
-  expect broken_with_plan("siti", :pilgrim, db => force_row(edit db, repacked)) == rule
+  expect broken_with_plan("siti", :pilgrim, db => force_row(edit db, repacked))
+    == "changing a parcel takes it out of the plan"
 
   delayed = Bag { trip: Trip { ..to_makassar(10), leaves_on: june(11) } }
   expect broken_with_plan("budi", :pilgrim, db => db.bags.put("budi", delayed)) is none
-  expect broken_with_plan("budi", :pilgrim, departure(), db => db.bags.put("budi", delayed)) == rule
+  expect broken_with_plan("budi", :pilgrim, departure(), db => db.bags.put("budi", delayed))
+    == "a parcel leaves the plan for good when its planned carrier departs"
 }
 
 test "only a leader, its planned carrier or a change to it takes a parcel out of the plan" {
