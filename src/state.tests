@@ -85,12 +85,27 @@ fn broken_from(before: State, take tx: saved_state.Tx, make_edit: fn(edit State)
   "{(try tx.broken_rule).text()}"
 }
 
+// ## Accounts
+
 test "only a leader can set someone else's name" {
   expect broken_rule("siti", :unplaced, db => db.names.put("siti", "Ani")) is none
   expect broken_rule("budi", :unplaced, db => db.names.put("siti", "Ani")) is not none
   expect broken_rule("budi", :unplaced, Role.leader.rank(), db => db.names.put("siti", "Ani"))
     is none
 }
+
+test "only a leader can take someone off the board" {
+  expect broken_rule("siti", :unplaced, db => db.disabled.put("budi", Moment.epoch()))
+    == "only a leader can take someone off the board"
+}
+
+test "only its owner can change a profile" {
+  expect broken_rule("siti", :unplaced, db => db.profiles.put("budi", Profile {
+    contact: Contact {},
+  })) == "only its owner can change a profile"
+}
+
+// ## Trips and bags
 
 test "only its pilgrim can change a trip" {
   heavier = Bag { trip: to_makassar(12) }
@@ -134,6 +149,8 @@ test "a longer trip that's already saved can take a parcel, but has to be mended
   ) == landing_rule
 }
 
+// ## Parcels
+
 test "only its sender can post, edit or withdraw a parcel" {
   rule = "only its sender can post, edit or withdraw a parcel"
   edited = each(
@@ -147,6 +164,34 @@ test "only its sender can post, edit or withdraw a parcel" {
   expect broken_rule("siti", :unplaced, db => withdraw(edit db)) is none
 }
 
+test "only its sender can change who meets a parcel" {
+  rule = "only its sender can change who meets a parcel"
+  umar = Hidden { pickup: Pickup { name: "Umar" } }
+  expect broken_rule("siti", :unplaced, db => db.pickups.put("dates", Private("siti", umar)))
+    is none
+
+  row = Private(each("siti", "budi"), umar)
+  expect broken_rule("budi", :unplaced, db => db.pickups.put("dates", row)) == rule
+  expect broken_rule("budi", :unplaced, db => db.pickups.put("more", row)) == rule
+  expect broken_rule("budi", :unplaced, db => db.pickups.remove("dates")) == rule
+}
+
+fn post_more(edit db: State, pickup_owner: Str) {
+  db.parcels.put("more", dates(:unplaced))
+  db.pickups.put("more", Private(pickup_owner, Hidden {}))
+}
+
+test "who meets a parcel is saved with it, and belongs to its sender" {
+  rule = "who meets a parcel is saved with it, and belongs to its sender"
+  given_away = Private("budi", Hidden {})
+  expect broken_rule("siti", :unplaced, db => post_more(edit db, "siti")) is none
+  expect broken_rule("siti", :unplaced, db => post_more(edit db, "budi")) == rule
+  expect broken_rule("siti", :unplaced, db => db.pickups.put("dates", given_away)) == rule
+  expect broken_rule("siti", :unplaced, db => db.parcels.put("more", dates(:unplaced))) == rule
+  expect broken_rule("siti", :unplaced, db => db.pickups.remove("dates")) == rule
+  expect broken_rule("siti", :unplaced, db => db.parcels.remove("dates")) == rule
+}
+
 test "changing a parcel cancels its acceptance" {
   var more = gifts(2, :upg)
   more.contents[0].quantity += 1
@@ -158,6 +203,88 @@ test "changing a parcel cancels its acceptance" {
     ..dates(:unplaced),
     goods,
   })) is none
+}
+
+test "a parcel can't be posted with a carrier" {
+  carried = dates(each(:accepted("siti"), :accepted("budi"), :handed_over("budi")))
+  expect broken_rule("siti", :unplaced, db => db.parcels.put("more", carried))
+    == "changing a parcel cancels its acceptance"
+}
+
+test "changing a parcel clears every offer and every no, and keeps its requests" {
+  rule = "changing a parcel clears every offer and every no, and keeps its requests"
+  var before = group_with(:unplaced)
+  before.standings.put(("dates", "agus"), each(offered, declined))
+  lighter = Parcel { ..dates(:unplaced), goods: gifts(1, :upg) }
+  (cleared, is_right) =
+    each<(List<Text>, Bool)>((["agus"], true), ([], false), (["agus", "budi"], false))
+  broken = broken_from(before, saved_state.fake_tx("siti", Moment.epoch()), db => {
+    force(edit db, lighter)
+    for id in cleared { db.standings.remove(("dates", id)) }
+  })
+
+  expect broken == if is_right { none } else { some(Text(rule)) }
+}
+
+test "changing a parcel clears the answer of someone who has been asked too" {
+  var before = group_with(:unplaced)
+  before.standings.put(("dates", "budi"), Standing { ..each(offered, declined), is_asked: true })
+  lighter = Parcel { ..dates(:unplaced), goods: gifts(1, :upg) }
+  expect broken_from(
+    before,
+    saved_state.fake_tx("siti", Moment.epoch()),
+    db => force(edit db, lighter),
+  ) == "changing a parcel clears every offer and every no, and keeps its requests"
+}
+
+// ## Requests and answers
+
+const answer_rule =
+  "only a companion changes their answer, and their no stands until they offer or accept"
+
+// The user changes how things stand with Agus, or else removes that row.
+fn broken_by_answering(user_id: Str, was: Standing, next: Standing?) -> Text? {
+  var before = group_with(:unplaced)
+  before.standings.put(("dates", "agus"), was)
+  broken_from(before, saved_state.fake_tx(user_id, Moment.epoch(), Role.leader.rank()), db => {
+    db.standings.remove(("dates", "agus"))
+    if next is some(row) { db.standings.put(("dates", "agus"), row) }
+  })
+}
+
+test "only a companion changes their answer, and their no stands until they offer or accept" {
+  (was, other) = each((declined, offered), (offered, declined))
+  expect broken_by_answering("agus", was, other) is none
+  expect broken_by_answering("siti", was, other) == answer_rule
+  expect broken_by_answering("siti", was, asked) == answer_rule
+  expect broken_by_answering("siti", was, Standing { ..was, is_asked: true }) is none
+  expect broken_by_answering(each("siti", "hasan"), was, none) == answer_rule
+  expect broken_by_answering("agus", declined, none) == answer_rule
+}
+
+// ## Carrying
+
+test "only its sender can ask someone to carry a parcel" {
+  expect broken_rule("siti", :unplaced, db => db.standings.put(("dates", "agus"), asked)) is none
+  expect broken_rule("agus", :unplaced, db => db.standings.put(("dates", "agus"), asked))
+    == "only its sender can ask someone to carry a parcel"
+}
+
+test "a carrier has been asked, and takes an unplaced parcel themselves" {
+  rule = "a carrier has been asked, and takes an unplaced parcel themselves"
+  by_budi = dates(:accepted("budi"))
+  expect broken_rule("budi", :unplaced, db => force(edit db, by_budi)) is none
+  expect broken_rule("siti", :unplaced, db => force(edit db, by_budi)) == rule
+  expect broken_rule("budi", :accepted("dewi"), db => force(edit db, by_budi)) == rule
+  expect broken_rule("agus", :unplaced, db => force(edit db, dates(:accepted("agus")))) == rule
+}
+
+test "a sender can't carry their own parcel, even if they've asked themselves" {
+  var before = group_with(:unplaced)
+  before.standings.put(("dates", "siti"), asked)
+  by_siti = saved_state.fake_tx("siti", Moment.epoch())
+  expect broken_from(before, by_siti, db => force(edit db, dates(:accepted("siti"))))
+    == "a carrier has been asked, and takes an unplaced parcel themselves"
 }
 
 fn force_at(edit db: State, parcel: Parcel, revision: Int) {
@@ -191,82 +318,37 @@ test "each item in a parcel needs a tick of its own" {
   expect posting == rule
 }
 
-test "a carrier has been asked, and takes an unplaced parcel themselves" {
-  rule = "a carrier has been asked, and takes an unplaced parcel themselves"
-  by_budi = dates(:accepted("budi"))
-  expect broken_rule("budi", :unplaced, db => force(edit db, by_budi)) is none
-  expect broken_rule("siti", :unplaced, db => force(edit db, by_budi)) == rule
-  expect broken_rule("budi", :accepted("dewi"), db => force(edit db, by_budi)) == rule
-  expect broken_rule("agus", :unplaced, db => force(edit db, dates(:accepted("agus")))) == rule
-}
-
-test "a sender can't carry their own parcel, even if they've asked themselves" {
-  var before = group_with(:unplaced)
-  before.standings.put(("dates", "siti"), asked)
-  by_siti = saved_state.fake_tx("siti", Moment.epoch())
-  expect broken_from(before, by_siti, db => force(edit db, dates(:accepted("siti"))))
-    == "a carrier has been asked, and takes an unplaced parcel themselves"
-}
-
-test "a parcel can't be posted with a carrier" {
-  carried = dates(each(:accepted("siti"), :accepted("budi"), :handed_over("budi")))
-  expect broken_rule("siti", :unplaced, db => db.parcels.put("more", carried))
-    == "changing a parcel cancels its acceptance"
-}
-
-test "only its sender can ask someone to carry a parcel" {
-  expect broken_rule("siti", :unplaced, db => db.standings.put(("dates", "agus"), asked)) is none
-  expect broken_rule("agus", :unplaced, db => db.standings.put(("dates", "agus"), asked))
-    == "only its sender can ask someone to carry a parcel"
-}
-
-test "changing a parcel clears every offer and every no, and keeps its requests" {
-  rule = "changing a parcel clears every offer and every no, and keeps its requests"
-  var before = group_with(:unplaced)
-  before.standings.put(("dates", "agus"), each(offered, declined))
-  lighter = Parcel { ..dates(:unplaced), goods: gifts(1, :upg) }
-  (cleared, is_right) =
-    each<(List<Text>, Bool)>((["agus"], true), ([], false), (["agus", "budi"], false))
-  broken = broken_from(before, saved_state.fake_tx("siti", Moment.epoch()), db => {
-    force(edit db, lighter)
-    for id in cleared { db.standings.remove(("dates", id)) }
+test "a parcel is in its carrier's bag, and in no other" {
+  rule = "a parcel is in its carrier's bag, and in no other"
+  by_budi = Status.accepted("budi")
+  loaded = group_with(by_budi).bags.get("budi") else never
+  expect broken_rule("budi", :unplaced, db => force_row(edit db, dates(by_budi))) == rule
+  still_packed = broken_rule("siti", by_budi, db => {
+    cancel(edit db, "siti", dates(:unplaced))
+    db.bags.put("budi", loaded)
   })
 
-  expect broken == if is_right { none } else { some(Text(rule)) }
+  expect still_packed == rule
+  expect broken_rule("dewi", by_budi, db => db.bags.put("dewi", loaded)) == rule
+  expect broken_rule("budi", by_budi, db => db.bags.remove("budi")) == rule
+
+  // The rule on withdrawing would stop this first.
+  var withdrawn = group_with(by_budi)
+  withdrawn.parcels.remove("dates")
+  expect not rules.all_rows_agree(withdrawn)
 }
 
-const answer_rule =
-  "only a companion changes their answer, and their no stands until they offer or accept"
+test "rows that already disagree are found, though no change has touched them" {
+  var stored = group_with(:accepted("budi"))
+  loaded = stored.bags.get("budi") else never
+  match each(0..3) {
+    0 => stored.bags.put("dewi", loaded)
+    1 => stored.bags.put("budi", Bag { trip: loaded.trip })
+    else => force_row(edit stored, Parcel { ..dates(:accepted("budi")), goods: gifts(3, :upg) })
+  }
 
-// The user changes how things stand with Agus, or else removes that row.
-fn broken_by_answering(user_id: Str, was: Standing, next: Standing?) -> Text? {
-  var before = group_with(:unplaced)
-  before.standings.put(("dates", "agus"), was)
-  broken_from(before, saved_state.fake_tx(user_id, Moment.epoch(), Role.leader.rank()), db => {
-    db.standings.remove(("dates", "agus"))
-    if next is some(row) { db.standings.put(("dates", "agus"), row) }
-  })
-}
-
-test "only a companion changes their answer, and their no stands until they offer or accept" {
-  (was, other) = each((declined, offered), (offered, declined))
-  expect broken_by_answering("agus", was, other) is none
-  expect broken_by_answering("siti", was, other) == answer_rule
-  expect broken_by_answering("siti", was, asked) == answer_rule
-  expect broken_by_answering("siti", was, Standing { ..was, is_asked: true }) is none
-  expect broken_by_answering(each("siti", "hasan"), was, none) == answer_rule
-  expect broken_by_answering("agus", declined, none) == answer_rule
-}
-
-test "changing a parcel clears the answer of someone who has been asked too" {
-  var before = group_with(:unplaced)
-  before.standings.put(("dates", "budi"), Standing { ..each(offered, declined), is_asked: true })
-  lighter = Parcel { ..dates(:unplaced), goods: gifts(1, :upg) }
-  expect broken_from(
-    before,
-    saved_state.fake_tx("siti", Moment.epoch()),
-    db => force(edit db, lighter),
-  ) == "changing a parcel clears every offer and every no, and keeps its requests"
+  expect broken_from(stored, saved_state.fake_tx("", Moment.epoch()), _ => {})
+    == "a parcel is in its carrier's bag, and in no other"
 }
 
 test "a parcel that has been handed over never changes" {
@@ -281,34 +363,6 @@ test "a parcel that has been handed over never changes" {
 
   to_umar = Private("siti", Hidden { pickup: Pickup { name: "Umar" } })
   expect broken_rule("siti", delivered, db => db.pickups.put("dates", to_umar)) == rule
-}
-
-const cancel_rule =
-  "only its carrier, a leader, or its sender before the departure can cancel an acceptance"
-
-test "only its sender, its carrier or a leader can cancel an acceptance" {
-  (by_budi, returned) = (Status.accepted("budi"), dates(:unplaced))
-  (party, other) = (each("siti", "budi"), each("dewi", "agus", ""))
-  (leader, pilgrim) = (Role.leader.rank(), Role.pilgrim.rank())
-  expect broken_rule(party, by_budi, db => cancel(edit db, party, returned)) is none
-  expect broken_rule("agus", by_budi, leader, db => cancel(edit db, "agus", returned)) is none
-  expect broken_rule(other, by_budi, pilgrim, db => cancel(edit db, other, returned)) == cancel_rule
-}
-
-test "once its carrier has left, a sender can't cancel an acceptance unless they're a leader" {
-  (left, by_budi, returned) = (departure(), Status.accepted("budi"), dates(:unplaced))
-  expect broken_at(left - 1ms, "siti", by_budi, db => cancel(edit db, "siti", returned)) is none
-  expect broken_at(left, "siti", by_budi, db => cancel(edit db, "siti", returned)) == cancel_rule
-
-  // It may have been left behind, so it can still be canceled.
-  (user, role) = each(("budi", Role.pilgrim), ("agus", Role.leader), ("siti", Role.leader))
-  expect broken_at(left, user, by_budi, role.rank(), db => cancel(edit db, user, returned)) is none
-}
-
-test "once a carrier has left, only they or a leader can take a parcel out of their bag" {
-  emptied = Bag { trip: to_makassar(10) }
-  expect broken_at(departure(), "siti", :accepted("budi"), db => db.bags.put("budi", emptied))
-    == "once a carrier has left, only they or a leader can take a parcel out of their bag"
 }
 
 const handover_rule =
@@ -342,6 +396,28 @@ test "a handover waits for the departure, and for midnight in UTC+9 before the p
   expect broken == if is_early { some(Text(handover_rule)) } else { none }
 }
 
+const cancel_rule =
+  "only its carrier, a leader, or its sender before the departure can cancel an acceptance"
+
+test "only its sender, its carrier or a leader can cancel an acceptance" {
+  (by_budi, returned) = (Status.accepted("budi"), dates(:unplaced))
+  (party, other) = (each("siti", "budi"), each("dewi", "agus", ""))
+  (leader, pilgrim) = (Role.leader.rank(), Role.pilgrim.rank())
+  expect broken_rule(party, by_budi, db => cancel(edit db, party, returned)) is none
+  expect broken_rule("agus", by_budi, leader, db => cancel(edit db, "agus", returned)) is none
+  expect broken_rule(other, by_budi, pilgrim, db => cancel(edit db, other, returned)) == cancel_rule
+}
+
+test "once its carrier has left, a sender can't cancel an acceptance unless they're a leader" {
+  (left, by_budi, returned) = (departure(), Status.accepted("budi"), dates(:unplaced))
+  expect broken_at(left - 1ms, "siti", by_budi, db => cancel(edit db, "siti", returned)) is none
+  expect broken_at(left, "siti", by_budi, db => cancel(edit db, "siti", returned)) == cancel_rule
+
+  // It may have been left behind, so it can still be canceled.
+  (user, role) = each(("budi", Role.pilgrim), ("agus", Role.leader), ("siti", Role.leader))
+  expect broken_at(left, user, by_budi, role.rank(), db => cancel(edit db, user, returned)) is none
+}
+
 test "a parcel that has a carrier isn't withdrawn" {
   broken = broken_rule("siti", :accepted("budi"), db => {
     force(edit db, dates(:unplaced))
@@ -369,6 +445,14 @@ test "no parcel is accepted or repacked once its carrier has left" {
     db => cancel(edit db, "siti", lighter),
   ) == rule
 }
+
+test "once a carrier has left, only they or a leader can take a parcel out of their bag" {
+  emptied = Bag { trip: to_makassar(10) }
+  expect broken_at(departure(), "siti", :accepted("budi"), db => db.bags.put("budi", emptied))
+    == "once a carrier has left, only they or a leader can take a parcel out of their bag"
+}
+
+// ## Alerts
 
 test "a carrier or a sender is alerted when someone else cancels their acceptance" {
   (by_id, to_id) = each(("siti", "budi"), ("budi", "siti"), ("agus", "budi"), ("agus", "siti"))
@@ -492,78 +576,6 @@ test "an alert about new dates stays until it's dismissed, and ends with the acc
   expect broken_with_new_dates("budi", true, true) is none
   expect broken_with_new_dates("budi", true, false)
     == "an alert about new dates ends with the acceptance"
-}
-
-test "a parcel is in its carrier's bag, and in no other" {
-  rule = "a parcel is in its carrier's bag, and in no other"
-  by_budi = Status.accepted("budi")
-  loaded = group_with(by_budi).bags.get("budi") else never
-  expect broken_rule("budi", :unplaced, db => force_row(edit db, dates(by_budi))) == rule
-  still_packed = broken_rule("siti", by_budi, db => {
-    cancel(edit db, "siti", dates(:unplaced))
-    db.bags.put("budi", loaded)
-  })
-
-  expect still_packed == rule
-  expect broken_rule("dewi", by_budi, db => db.bags.put("dewi", loaded)) == rule
-  expect broken_rule("budi", by_budi, db => db.bags.remove("budi")) == rule
-
-  // The rule on withdrawing would stop this first.
-  var withdrawn = group_with(by_budi)
-  withdrawn.parcels.remove("dates")
-  expect not rules.all_rows_agree(withdrawn)
-}
-
-test "rows that already disagree are found, though no change has touched them" {
-  var stored = group_with(:accepted("budi"))
-  loaded = stored.bags.get("budi") else never
-  match each(0..3) {
-    0 => stored.bags.put("dewi", loaded)
-    1 => stored.bags.put("budi", Bag { trip: loaded.trip })
-    else => force_row(edit stored, Parcel { ..dates(:accepted("budi")), goods: gifts(3, :upg) })
-  }
-
-  expect broken_from(stored, saved_state.fake_tx("", Moment.epoch()), _ => {})
-    == "a parcel is in its carrier's bag, and in no other"
-}
-
-test "only its sender can change who meets a parcel" {
-  rule = "only its sender can change who meets a parcel"
-  umar = Hidden { pickup: Pickup { name: "Umar" } }
-  expect broken_rule("siti", :unplaced, db => db.pickups.put("dates", Private("siti", umar)))
-    is none
-
-  row = Private(each("siti", "budi"), umar)
-  expect broken_rule("budi", :unplaced, db => db.pickups.put("dates", row)) == rule
-  expect broken_rule("budi", :unplaced, db => db.pickups.put("more", row)) == rule
-  expect broken_rule("budi", :unplaced, db => db.pickups.remove("dates")) == rule
-}
-
-fn post_more(edit db: State, pickup_owner: Str) {
-  db.parcels.put("more", dates(:unplaced))
-  db.pickups.put("more", Private(pickup_owner, Hidden {}))
-}
-
-test "who meets a parcel is saved with it, and belongs to its sender" {
-  rule = "who meets a parcel is saved with it, and belongs to its sender"
-  given_away = Private("budi", Hidden {})
-  expect broken_rule("siti", :unplaced, db => post_more(edit db, "siti")) is none
-  expect broken_rule("siti", :unplaced, db => post_more(edit db, "budi")) == rule
-  expect broken_rule("siti", :unplaced, db => db.pickups.put("dates", given_away)) == rule
-  expect broken_rule("siti", :unplaced, db => db.parcels.put("more", dates(:unplaced))) == rule
-  expect broken_rule("siti", :unplaced, db => db.pickups.remove("dates")) == rule
-  expect broken_rule("siti", :unplaced, db => db.parcels.remove("dates")) == rule
-}
-
-test "only a leader can take someone off the board" {
-  expect broken_rule("siti", :unplaced, db => db.disabled.put("budi", Moment.epoch()))
-    == "only a leader can take someone off the board"
-}
-
-test "only its owner can change a profile" {
-  expect broken_rule("siti", :unplaced, db => db.profiles.put("budi", Profile {
-    contact: Contact {},
-  })) == "only its owner can change a profile"
 }
 
 // ## The plan
