@@ -1,4 +1,4 @@
-// The fields that the trip's form and the parcel's share.
+// The fields that the forms for a trip, a parcel and a split share.
 import editing { Draft }
 import messages { translate }
 import text_search
@@ -6,45 +6,53 @@ import widgets/combobox { Combobox }
 import ../../share/airports { Airport }
 import ../../share/kilos { BagKilos, Kilos, ParcelKilos }
 
-// A tied field only reads a decimal comma if the page's or the browser's language has one. So a
-// task enters such text again, with a point. If `on.input` did that, a reload wouldn't put back
-// what was typed. A view can't take a Draft<T>, so each type of weight has a field of its own.
+// ## Numbers
+// None of these is `type="number"`. Such a field drops a mark that its browser doesn't use, so a
+// weight of 17,5 would be saved as 175, and a quantity of ,65 as 65.
+
+pub view QuantityInput(...input) { <input inputmode="numeric" required .../> }
+
+// A tied field only reads a decimal comma if the page's or the browser's language has one. So this
+// gives such text with a point, to be entered again, and none for any other.
+fn with_point(typed: Str) -> Text? {
+  if typed.has(',') { typed.trim().replace(",", ".") } else { none }
+}
+
+// No view or function can take a Draft<T>, so each type of weight needs a copy of this view. It
+// uses a task, since after `on.input` a reload wouldn't put back what was typed.
 pub view BagKilosField(label: Str, edit weight: Draft<BagKilos>) {
-  task read_either_mark {
+  task read_comma {
     restart on @weight
 
     typed = Text(@weight.text())
-    if typed.has(',') { editing.enter(edit @weight, with_point(typed), shown: typed) }
+    if with_point(typed) is some(plain) { editing.enter(edit @weight, plain, shown: typed) }
   }
 
   <KilosInput label={label} value={edit @weight}/>
 }
 
 pub view ParcelKilosField(label: Str, edit weight: Draft<ParcelKilos>) {
-  task read_either_mark {
+  task read_comma {
     restart on @weight
 
     typed = Text(@weight.text())
-    if typed.has(',') { editing.enter(edit @weight, with_point(typed), shown: typed) }
+    if with_point(typed) is some(plain) { editing.enter(edit @weight, plain, shown: typed) }
   }
 
   <KilosInput label={label} value={edit @weight}/>
 }
 
 pub view KilosField(label: Str, edit weight: Draft<Kilos>) {
-  task read_either_mark {
+  task read_comma {
     restart on @weight
 
     typed = Text(@weight.text())
-    if typed.has(',') { editing.enter(edit @weight, with_point(typed), shown: typed) }
+    if with_point(typed) is some(plain) { editing.enter(edit @weight, plain, shown: typed) }
   }
 
   <KilosInput label={label} value={edit @weight}/>
 }
 
-fn with_point(typed: Str) -> Text { typed.trim().replace(",", ".") }
-
-// A number field would drop the mark that its browser doesn't use, and so make 17,5 into 175.
 view KilosInput(label: Str, ...input) {
   <div>
     <label>
@@ -56,6 +64,8 @@ view KilosInput(label: Str, ...input) {
     </label>
   </div>
 }
+
+// ## Airports
 
 // Picks an airport by its city or its code. Enter takes the best match, but only once something has
 // been typed. Words that haven't led to a pick stop the form.

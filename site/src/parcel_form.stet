@@ -7,7 +7,7 @@ import ../../share/airports { Airport }
 import ../../share/goods { max_items }
 import ../../share/typed { isolated }
 import ../../src/parcels { Details }
-import ./form_fields { AirportField, ParcelKilosField }
+import ./form_fields { AirportField, ParcelKilosField, QuantityInput }
 import ./layout { Field, Shell }
 import ./parcel_parts { BannedWarning }
 
@@ -103,11 +103,9 @@ view ParcelFields(edit draft: Draft<Details>) {
     for i, _item in @draft.goods.contents {
       <div class="item-fields">
         <div>
-          <input
-            inputmode="numeric"
+          <QuantityInput
             aria-label={say(:quantity(i + 1))}
             value={edit @draft.goods.contents[i].quantity}
-            required
           />
         </div>
         <div>

@@ -9,7 +9,7 @@ import ../../share/goods { Goods }
 import ../../share/typed { isolated }
 import ../../src/parcels
 import ../../src/splitting { Split }
-import ./form_fields { KilosField }
+import ./form_fields { KilosField, QuantityInput }
 import ./layout { Field, Shell }
 import ./parcel_parts { item_line }
 import ./words { kg }
@@ -85,7 +85,7 @@ view SplitFields(whole: Goods, edit draft: Draft<Split>) {
     for i, item in whole.contents {
       <div class="count-field">
         <label>
-          <input inputmode="numeric" value={edit @draft.portion.counts[i]} required/>
+          <QuantityInput value={edit @draft.portion.counts[i]}/>
           <span>{say(:out_of(item.quantity, isolated(item.name)))}</span>
         </label>
       </div>
