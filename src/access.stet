@@ -4,6 +4,7 @@ import calls { CallError, forbidden }
 import server/backend { User }
 import server/private_rows { Private }
 import ../share/contact { Contact }
+import ../share/refusals { carrier_has_left }
 import ../share/trip { Trip }
 import ./bag { Bag, Cargo }
 import ./parcel { Cancellation, Hidden, Parcel, Pickup, Stage }
@@ -188,9 +189,6 @@ pub fn part_in(saved: Parcel, me: Viewer) -> Part {
   if saved.sender_id == me.id { return :sender }
   if me.is_leader { :leader } else { :companion }
 }
-
-const carrier_has_left =
-  "The carrier has already left. To cancel the acceptance, ask them or a leader."
 
 const only_leaders_plan = "Only the group's leaders can change the plan."
 

@@ -2,12 +2,13 @@
 // None of this reserves any room.
 import calls
 import server/backend { Now, User }
+import ../share/refusals { Obstacle }
 import ../share/standing { Stance, Standing }
 import ./access
 import ./access { Viewer, is_sender }
 import ./bag { Stop }
 import ./companions { Companion, companion }
-import ./matching { Obstacle, is_match, is_waiting }
+import ./matching { is_match, is_waiting }
 import ./parcel { Parcel }
 import ./plan
 import ./roles { Role }

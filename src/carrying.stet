@@ -1,6 +1,7 @@
 // Accepting a parcel, canceling that, and handing it over.
 import calls { Seen }
 import server/backend { Now, User }
+import ../share/refusals { Obstacle }
 import ./access
 import ./alerts
 import ./matching
@@ -67,7 +68,7 @@ export mutation accept(
     fail calls.invalid("Open the parcel in person, and tick every item, before you accept it.")
   }
 
-  own = access.bag_of(db, me, me.id) else fail matching.Obstacle.no_trip.refusal()
+  own = access.bag_of(db, me, me.id) else fail Obstacle.no_trip.refusal()
   if matching.obstacle(own, saved.cargo(), now) is some(obstacle) { fail obstacle.refusal() }
 
   db.record(id, me.id, :accept)

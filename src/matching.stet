@@ -1,12 +1,9 @@
 // Whether a companion can take a parcel.
-import calls { CallError }
 import ../share/airports { Airport }
-import ../share/kilos { Kilos }
+import ../share/refusals { Obstacle }
 import ./bag { Bag, Cargo }
 import ./parcel { Parcel }
 import ./state { State }
-
-pub type Obstacle = no_trip | has_left | not_offering | not_collected | too_heavy(room: Kilos)
 
 // Returns what stops this bag from taking the parcel, or none if nothing does.
 pub fn obstacle(candidate: Bag?, parcel: Cargo, now: Moment) -> Obstacle? {
@@ -18,18 +15,6 @@ pub fn obstacle(candidate: Bag?, parcel: Cargo, now: Moment) -> Obstacle? {
   room = bag.room_to(parcel.destination) else return :not_collected
   if parcel.weight > room { return :too_heavy(room) }
   none
-}
-
-// Tells someone why they can't carry a parcel.
-pub fn Obstacle.refusal(self) -> CallError {
-  match self {
-    :no_trip => calls.invalid("Enter your trip first, to see whether this fits.")
-    :has_left => calls.invalid("You've already set off, so you can't take more parcels.")
-    :not_offering => calls.invalid("You aren't offering your spare kilos.")
-    :not_collected => calls.invalid("You don't collect your bag at this parcel's airport.")
-    :too_heavy(room) => calls.invalid(`You only have room for {room} kg as far as there.`)
-      .with_value("room", "{room}")
-  }
 }
 
 // ## What the claims mean by a match

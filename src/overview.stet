@@ -1,11 +1,12 @@
 // The leaders' lists of parcels: those that are still unplaced and why, and those that are placed.
 import fields
 import server/backend { Now, User }
+import ../share/refusals { Obstacle }
 import ../share/standing { Stance }
 import ./access
 import ./account
 import ./bag { Bag }
-import ./matching { Obstacle, companion_bag, is_going, is_match, is_waiting }
+import ./matching { companion_bag, is_going, is_match, is_waiting }
 import ./parcel { Parcel }
 import ./parcels { Posting }
 import ./plan

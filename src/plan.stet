@@ -1,8 +1,9 @@
 // The leaders' plan of who should carry what. It's only advice, so nothing here asks anyone or
 // touches a bag. planning.stet has what people do with it.
 import ../share/kilos { Kilos }
+import ../share/refusals { Obstacle }
 import ./bag { Bag, Cargo, all_but, weighs_no_less }
-import ./matching { Obstacle }
+import ./matching
 import ./parcel { Parcel }
 import ./state { Plan, State }
 

@@ -1,12 +1,14 @@
 // Who has a parcel and when it lands, with the buttons that end their part in it.
 import messages { translate }
 import widgets/dialog
+import ../../share/refusals { carrier_has_left }
 import ../../share/typed { isolated }
 import ../../src/access { Part }
 import ../../src/parcels { ParcelPage }
 import ./companion_line { CompanionLine }
 import ./words { day }
 
+// `hand_over_from` repeats a refusal, since a refusal can't write a date in the reader's way.
 table Say                                       | text: Literal? {
   arrival(city: Text, date: Text, flight: Text) | `Lands in {city} on {date}, on {flight}`
   hand_over_from(date: Text)                    | `You can mark it as handed over from {date}, once you've landed.`
@@ -54,9 +56,7 @@ pub view CarrierCard(page: ParcelPage, on.hand_over, on.release) {
         {release_label(page.part)}
       </button>
     } else if page.part is :sender and page.posting.stage is :on_its_way {
-      <p class="muted">
-        {translate("The carrier has already left. To cancel the acceptance, ask them or a leader.")}
-      </p>
+      <p class="muted">{translate(carrier_has_left)}</p>
     }
   </section>
 }

@@ -10,7 +10,7 @@ import ../../share/kilos { BagKilos, Kilos, ParcelKilos }
 // None of these is `type="number"`. Such a field drops a mark that its browser doesn't use, so a
 // weight of 17,5 would be saved as 175, and a quantity of ,65 as 65.
 
-pub view QuantityInput(...input) { <input inputmode="numeric" required .../> }
+pub view QuantityInput(...input) {<input inputmode="numeric" required .../>}
 
 // A tied field only reads a decimal comma if the page's or the browser's language has one. So this
 // gives such text with a point, to be entered again, and none for any other.

@@ -2,10 +2,10 @@
 // accept.
 import calls { Seen }
 import messages { translate }
+import ../../share/refusals { Obstacle }
 import ../../share/typed { isolated }
 import ../../src/asking { Candidate }
 import ../../src/carrying { Inspection }
-import ../../src/matching { Obstacle }
 import ../../src/parcels { Posting, Version }
 import ./parcel_parts { item_line }
 import ./words { kg }
@@ -59,13 +59,12 @@ pub view CarryCard(posting: Posting, me: Candidate) {
   </section>
 }
 
+// These are the server's words. A refusal can't write a weight in the reader's way, so the one that
+// has a weight is also a row of Say.
 fn explain(obstacle: Obstacle) -> Text {
   match obstacle {
-    :no_trip => translate("Enter your trip first, to see whether this fits.")
-    :has_left => translate("You've already set off, so you can't take more parcels.")
-    :not_offering => translate("You aren't offering your spare kilos.")
-    :not_collected => translate("You don't collect your bag at this parcel's airport.")
     :too_heavy(room) => say(:too_heavy(kg(room)))
+    else => translate(obstacle.refusal().message)
   }
 }
 
