@@ -7,7 +7,8 @@ import ../share/contact { Contact }
 import ../share/refusals { carrier_has_left }
 import ../share/trip { Trip }
 import ./bag { Bag, Cargo }
-import ./parcel { Cancellation, Hidden, Parcel, Pickup, Stage }
+import ./cancellations { Cancellation }
+import ./parcel { Hidden, Parcel, Pickup, Stage }
 import ./plan
 import ./roles { Role }
 import ./state { State }

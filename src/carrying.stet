@@ -3,7 +3,7 @@ import calls { Seen }
 import server/backend { Now, User }
 import ../share/refusals { Obstacle }
 import ./access
-import ./alerts
+import ./cancellations
 import ./matching
 import ./parcel { Parcel, Pickup }
 import ./parcels { Posting, Version }
@@ -128,7 +128,7 @@ export mutation release(user: User, now: Now, edit db: State, seen: Seen<Version
   :accepted(carrier_id) = copy saved.status else panic("only an accepted parcel can be released")
 
   db.record(id, carrier_id, if carrier_id == me.id { :give_back } else { :take_back })
-  alerts.report_cancellation(edit db, me, id, saved, :taken_back)
+  cancellations.report(edit db, me, id, saved, :taken_back)
   db.unpack(id, saved)
   saved.move_to(:unplaced)
   db.parcels.put(id, saved)

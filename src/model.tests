@@ -8,11 +8,11 @@ import ../share/division { Count }
 import ../share/kilos { Kilos }
 import ../share/standing { Answer }
 import ../share/trip { Trip }
-import ./alerts { Alert }
 import ./asking
+import ./cancellations { CancellationAlert, Reason }
 import ./main { play }
 import ./overview
-import ./parcel { Reason, Stage }
+import ./parcel { Stage }
 import ./planned
 import ./planning
 import ./reschedules
@@ -66,7 +66,7 @@ data Gift {
   carrier: Person? = none,
   planned: Person? = none,
   is_delivered: Bool = false,
-  has_new_dates: Bool = false,
+  is_rescheduled: Bool = false,
   asked: Set<Person> = Set(),
   answers: Map<Person, Answer> = Map(),
 }
@@ -304,7 +304,7 @@ fn Model.apply(edit self, step: Step, at: Int, id: Str) {
     }
     :hand_over => {
       @gifts[at].is_delivered = true
-      @gifts[at].has_new_dates = false
+      @gifts[at].is_rescheduled = false
     }
     :reroute => {
       (was, itinerary) = (@itinerary_of(step.by), @new_itinerary(step))
@@ -312,13 +312,13 @@ fn Model.apply(edit self, step: Step, at: Int, id: Str) {
         is_moved =
           itinerary.day != was.day or itinerary.landing(gift.load) != was.landing(gift.load)
         if gift.carrier == step.by and not gift.is_delivered and is_moved {
-          gift.has_new_dates = true
+          gift.is_rescheduled = true
         }
       }
 
       @itineraries[step.by] = itinerary
     }
-    :dismiss => if step.by == @gifts[at].sender { @gifts[at].has_new_dates = false }
+    :dismiss => if step.by == @gifts[at].sender { @gifts[at].is_rescheduled = false }
     :sleep => @today += 1
     :fill => @fill()
     :choose => @gifts[at].planned = step.other
@@ -338,7 +338,7 @@ fn Model.repack(edit self, at: Int, load: Load) {
 
 fn Model.cancel(edit self, at: Int, by: Person, to_carrier: Reason) {
   carrier = @gifts[at].carrier.take() else return
-  @gifts[at].has_new_dates = false
+  @gifts[at].is_rescheduled = false
   gift = @gifts[at]
   notice = Notice {
     reason: to_carrier,
@@ -447,21 +447,21 @@ fn Crowd.compare(self, model: Model) {
   }
 
   for person in Person.all {
-    shown = @member(person).send(Server.alerts.mine())
+    shown = @member(person).send(Server.cancellations.mine())
     expect Map.of(shown, it => ((person, it.parcel_id), notice_of(it)))
       == model.alerts.filter((key, _) => key.0 == person)
-    @compare_new_dates(model, person)
+    @compare_reschedules(model, person)
     @compare_plan(model, person)
   }
 }
 
-fn notice_of(shown: Alert) -> Notice {
-  packed = shown.packed else panic("the alert doesn't say which parcel")
+fn notice_of(shown: CancellationAlert) -> Notice {
+  as_accepted = shown.as_accepted else panic("the alert doesn't say which parcel")
   Notice {
     reason: shown.reason,
-    weight: packed.goods.weight.units,
-    quantities: packed.goods.contents.map(it => Int(it.quantity)),
-    sender: Person.from_name(packed.sender),
+    weight: as_accepted.goods.weight.units,
+    quantities: as_accepted.goods.contents.map(it => Int(it.quantity)),
+    sender: Person.from_name(as_accepted.sender),
   }
 }
 
@@ -475,9 +475,9 @@ fn Crowd.compare_plan(self, model: Model, person: Person) {
       .map(it => { (it.id, it.planned, it.asked.has(it.planned else never)) })
 }
 
-fn Crowd.compare_new_dates(self, model: Model, sender: Person) {
+fn Crowd.compare_reschedules(self, model: Model, sender: Person) {
   shown = @member(sender).send(Server.reschedules.mine())
-  expected = model.gifts.filter(it => it.sender == sender and it.has_new_dates)
+  expected = model.gifts.filter(it => it.sender == sender and it.is_rescheduled)
   expect shown.map(it => (it.parcel_id, it.title, Person.from_name(it.carrier)))
     == expected.map(it => (it.id, it.title, it.carrier))
   for i, gift in expected {

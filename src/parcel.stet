@@ -58,19 +58,3 @@ pub data Pickup { name: ShortText = "", phone: Phone = "" }
 
 // The part of a parcel that the group can't see.
 pub data Hidden { pickup: Pickup = Pickup {} }
-
-// Why an acceptance ended. The first two are told to its carrier, and the last to its sender.
-pub type Reason = repacked | taken_back | given_back
-
-// What a carrier had in their bag, and the name of its sender.
-pub data Packed { goods: Goods, sender: Text }
-
-// It keeps its own copy of what it says about the parcel, which may be changed or withdrawn.
-// `packed` is none in an alert that an earlier release saved.
-pub data Cancellation {
-  revision: Int,
-  title: Text,
-  by_id: Text,
-  reason: Reason,
-  packed: Packed? = none,
-}

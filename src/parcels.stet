@@ -8,8 +8,8 @@ import ../share/standing { Standing }
 import ./access
 import ./access { Action, Part, Viewer }
 import ./account
-import ./alerts
 import ./bag { Stop }
+import ./cancellations
 import ./companions { Companion, companion }
 import ./matching
 import ./parcel { Hidden, Parcel, Pickup, Stage, Title }
@@ -183,7 +183,7 @@ pub fn reopen(edit db: State, me: Viewer, id: Str, edit saved: Parcel) {
     db.bags.row(person_id)?.trip == (old db).bags.row(person_id)?.trip
   }
 
-  alerts.report_cancellation(edit db, me, id, saved, :repacked)
+  cancellations.report(edit db, me, id, saved, :repacked)
   db.unpack(id, saved)
   clear_answers(edit db, id)
   plan.take_out(edit db, id)

@@ -51,7 +51,7 @@ test "an alert with the longest name for an item fits a phone" {
     siti.cancel(books)
     tab = budi.open_tab("/")
     tab.resize(widths[0], 800)
-    expect tab.has_text(css(".news"), "8\u{a0}×\u{a0}WWW")
+    expect tab.has_text(css(".dismissible"), "8\u{a0}×\u{a0}WWW")
       and not tab.overflows_horizontally(css("html"))
   })
 }

@@ -3,7 +3,7 @@ import tasks
 import server/scenarios { kill, start }
 import ../share/airports { Airport }
 import ../share/trip { Trip }
-import ./alerts
+import ./cancellations
 import ./main { play, wait_until }
 import ./people
 import ./planning
@@ -17,7 +17,7 @@ with scenarios
 fn alert_count(group: Group) -> Int {
   Group { hasan, siti, nur, budi, agus, dewi } = group
   [hasan, siti, nur, budi, agus, dewi].sum(person => {
-    person.send(Server.alerts.mine()).size + person.send(Server.reschedules.mine()).size
+    person.send(Server.cancellations.mine()).size + person.send(Server.reschedules.mine()).size
   })
 }
 

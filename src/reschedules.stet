@@ -1,5 +1,6 @@
-// Tells a sender when their parcel's carrier changes the departure, or the flight that brings the
-// parcel to its destination. Only an alert's number is saved, so its dates are always the latest.
+// Alerts that tell a sender when their parcel's carrier changes the departure, or the flight that
+// brings the parcel to its destination. Only an alert's number is saved, so its dates are always
+// the latest. cancellations.stet has the other kind of alert.
 import time
 import server/backend { User }
 import ../share/airports { Airport }
@@ -50,7 +51,7 @@ pub fn report(edit db: State, was: Bag, entered: Trip) {
   }
 }
 
-pub data Reschedule {
+pub data RescheduleAlert {
   key parcel_id: Text,
   number: Int,
   title: Text,
@@ -58,7 +59,7 @@ pub data Reschedule {
   schedule: Schedule,
 }
 
-export query mine(user: User, db: State) -> List<Reschedule> {
+export query mine(user: User, db: State) -> List<RescheduleAlert> {
   claim succeeds == (user.role >= Role.pilgrim.rank())
   claim if succeeds {
     (every it in result { is_current(it, db) }) and every id: Text {
@@ -68,7 +69,7 @@ export query mine(user: User, db: State) -> List<Reschedule> {
 
   me = access.viewer(user)
   own = access.own_parcels(db, me)
-  var found = List<Reschedule>()
+  var found = List<RescheduleAlert>()
   for id, saved in own {
     invariant every it in found { is_current(it, db) }
     invariant every other: Text {
@@ -79,7 +80,7 @@ export query mine(user: User, db: State) -> List<Reschedule> {
     number = access.own_reschedule(db, me, id) else continue
     (some(carrier_id), some(route)) = (saved.carrier_id(), access.carriers_trip(db, me, saved))
       else panic("an alert ends with its acceptance")
-    found.push(Reschedule {
+    found.push(RescheduleAlert {
       parcel_id: id,
       number,
       title: saved.title,
@@ -96,7 +97,7 @@ spec fn is_alerted(db: State, user: User, parcel_id: Str) -> Bool {
 }
 
 // The alert gives its parcel's title, and its carrier's departure and flight, as they're now saved.
-spec fn is_current(shown: Reschedule, db: State) -> Bool {
+spec fn is_current(shown: RescheduleAlert, db: State) -> Bool {
   parcel = db.parcels.row(shown.parcel_id) else return false
   :accepted(carrier_id) = parcel.status else return false
   route = db.bags.row(carrier_id)?.trip else return false

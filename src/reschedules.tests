@@ -67,15 +67,17 @@ test "the two kinds of alert are shown together, and dismissed apart" with test_
     ]
 
     expect siti.alerts_at("/") == both and siti.alerts_at("/parcels/{books}") == both
-    siti.open_tab("/").click(css(".news:not(.news + .news) button"))
+    siti.open_tab("/").click(css(".dismissible:not(.dismissible + .dismissible) button"))
     expect siti.alerts_at("/") == both[2..] and budi.alerts_at("/") == []
   })
 }
 
-fn new_dates(sender: Member) -> List<Reschedule> { sender.send(Server.reschedules.mine()) }
+fn reschedule_alerts(sender: Member) -> List<RescheduleAlert> {
+  sender.send(Server.reschedules.mine())
+}
 
 fn dismissing(sender: Member) -> ExportCall<()> {
-  shown = new_dates(sender)[0]
+  shown = reschedule_alerts(sender)[0]
   Server.reschedules.dismiss(shown.parcel_id, shown.number)
 }
 
@@ -101,7 +103,7 @@ test "only the departure, and a parcel's own flight and landing day, raise its a
       }
     })
 
-    expect (new_dates(siti).size, new_dates(dewi).size) == (to_siti, to_dewi)
+    expect (reschedule_alerts(siti).size, reschedule_alerts(dewi).size) == (to_siti, to_dewi)
   })
 }
 
@@ -125,9 +127,9 @@ test "a late dismissal doesn't clear a newer alert, even for the first dates or 
     budi.set_trip(to_makassar(13, 20))
     budi.change_trip(it => it.leaves_at = hour(16))
     siti.send(late)
-    expect new_dates(siti).size == 1
+    expect reschedule_alerts(siti).size == 1
     siti.send(dismissing(siti))
-    expect new_dates(siti).is_empty()
+    expect reschedule_alerts(siti).is_empty()
   })
 }
 
@@ -141,7 +143,7 @@ test "a dismissal that crosses with a further change leaves the alert" {
         if i == 0 { siti.send(dismissal) } else { budi.change_trip(it => it.leaves_at = hour(17)) }
       })
 
-      expect new_dates(siti).map(it => it.schedule.leaves_at) == [hour(17)]
+      expect reschedule_alerts(siti).map(it => it.schedule.leaves_at) == [hour(17)]
     })
   })
 }
@@ -154,7 +156,7 @@ test "the alert outlasts a new title, another's dismissal and a disabled carrier
     siti.edit_parcel(dates, it => it.title = "Figs")
     for other in [budi, hasan] { other.send(dismissing(siti)) }
     hasan.send(Server.people.set_disabled(budi.id, true))
-    expect new_dates(siti).map(it => (it.title, it.carrier, it.schedule.leaves_at))
+    expect reschedule_alerts(siti).map(it => (it.title, it.carrier, it.schedule.leaves_at))
       == [("Figs", "Budi", hour(16))]
   })
 }
@@ -173,6 +175,6 @@ test "the alert goes when the parcel is repacked, taken back or handed over" {
       }
     }
 
-    expect new_dates(siti).is_empty() and new_dates(dewi).size == 1
+    expect reschedule_alerts(siti).is_empty() and reschedule_alerts(dewi).size == 1
   })
 }

@@ -3,10 +3,9 @@ import server/backend
 import server/http
 import ./account
 import ./account_mail
-import ./trips
-import ./alerts
 import ./asking
 import ./board
+import ./cancellations
 import ./carrying
 import ./overview
 import ./parcels
@@ -16,8 +15,9 @@ import ./planning
 import ./reschedules
 import ./reset
 import ./splitting
-import ./travelers
 import ./state { database }
+import ./travelers
+import ./trips
 
 // To keep one user from filling the server, add `calls_per_tenant` (`stet doc OVERLOAD`).
 pub fn config() -> http.Config {
@@ -29,10 +29,9 @@ pub fn config() -> http.Config {
 // A file's add_routes serves its queries and mutations.
 pub fn add(edit router: backend.Router) {
   account.add_routes(edit router)
-  trips.add_routes(edit router)
-  alerts.add_routes(edit router)
   asking.add_routes(edit router)
   board.add_routes(edit router)
+  cancellations.add_routes(edit router)
   carrying.add_routes(edit router)
   overview.add_routes(edit router)
   parcels.add_routes(edit router)
@@ -43,6 +42,7 @@ pub fn add(edit router: backend.Router) {
   reset.add_routes(edit router)
   splitting.add_routes(edit router)
   travelers.add_routes(edit router)
+  trips.add_routes(edit router)
   backend.add_sign_out(edit router, database)
   router.background(() => account_mail.send_codes(database))
   router.background(() => account_mail.send_links(database))

@@ -5,7 +5,8 @@ import ../share/airports { Airport }
 import ../share/goods { Goods }
 import ../share/trip { Trip }
 import ./bag { Bag, Cargo }
-import ./parcel { Cancellation, Parcel }
+import ./cancellations { Cancellation }
+import ./parcel { Parcel }
 import ./plan
 import ./state { Plan, State }
 
@@ -312,10 +313,10 @@ fn is_told(db: State, person_id: Str, parcel_id: Str, was: Parcel, by_id: Str) -
 
 // Two parcels can have one title, so that isn't enough to find one by.
 fn describes(db: State, alert: Cancellation, was: Parcel) -> Bool {
-  packed = alert.packed else return false
+  as_accepted = alert.as_accepted else return false
   alert.title == was.title
-    and packed.goods == was.goods
-    and packed.sender == (db.names.get(was.sender_id) else "")
+    and as_accepted.goods == was.goods
+    and as_accepted.sender == (db.names.get(was.sender_id) else "")
 }
 
 // Rule 17. Only a cancellation writes an alert, so nothing that happens later can change what one

@@ -21,11 +21,11 @@ import ../share/joining { anyone_may_join }
 import ../share/kilos { Kilos, ParcelKilos }
 import ../share/trip { Trip }
 import ./account
-import ./alerts
 import ./asking
+import ./cancellations { Reason }
 import ./carrying { Inspection }
 import ./overview
-import ./parcel { Pickup, Reason, Title }
+import ./parcel { Pickup, Title }
 import ./parcels { Details, Posting, Version }
 import ./people
 import ./planning
@@ -358,13 +358,13 @@ pub fn Member.reason_for(self, title: Str) -> Text {
 // ## Alerts
 
 pub fn Member.cancellation_reasons(self) -> List<Reason> {
-  @send(Server.alerts.mine()).map(it => it.reason)
+  @send(Server.cancellations.mine()).map(it => it.reason)
 }
 
 // The paragraphs of each alert, of either kind, on that screen.
 pub fn Member.alerts_at(self, address: Str) -> List<Text> {
   tab = @open_tab(address)
-  shown = tab.texts(css(".news p"))
+  shown = tab.texts(css(".dismissible p"))
   tab.close()
   shown
 }

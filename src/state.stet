@@ -8,7 +8,8 @@ import ../share/contact { Contact }
 import ../share/standing { Event, Standing }
 import ./bag
 import ./bag { Bag, Cargo }
-import ./parcel { Cancellation, Hidden, Parcel, Stage }
+import ./cancellations { Cancellation }
+import ./parcel { Hidden, Parcel, Stage }
 import ./plan
 import ./roles { Role }
 import ./rules

@@ -3,7 +3,8 @@
 import time
 import ../share/goods { Item }
 import ../share/trip { Trip }
-import ./parcel { Packed, Pickup, Status }
+import ./cancellations { AsAccepted }
+import ./parcel { Pickup, Status }
 import ./samples { flight, gifts, june, saudi_time, to_makassar, trip_by }
 
 const asked: Standing = Standing { is_asked: true }
@@ -54,8 +55,8 @@ fn cancel(edit db: State, by_id: Str, parcel: Parcel) {
 }
 
 fn alert_by(by_id: Str) -> Cancellation {
-  packed = Packed { goods: gifts(2, :upg), sender: "Siti" }
-  Cancellation { revision: 1, title: "Dates", by_id, reason: :taken_back, packed }
+  as_accepted = AsAccepted { goods: gifts(2, :upg), sender: "Siti" }
+  Cancellation { revision: 1, title: "Dates", by_id, reason: :taken_back, as_accepted }
 }
 
 fn withdraw(edit db: State) {
@@ -462,9 +463,9 @@ test "a carrier or a sender is alerted when someone else cancels their acceptanc
     Cancellation { ..right, revision: 0 },
     Cancellation { ..right, by_id: "dewi" },
     Cancellation { ..right, title: "Figs" },
-    Cancellation { ..right, packed: none },
-    Cancellation { ..right, packed: Packed { goods: gifts(1, :upg), sender: "Siti" } },
-    Cancellation { ..right, packed: Packed { goods: gifts(2, :upg), sender: "Dewi" } },
+    Cancellation { ..right, as_accepted: none },
+    Cancellation { ..right, as_accepted: AsAccepted { goods: gifts(1, :upg), sender: "Siti" } },
+    Cancellation { ..right, as_accepted: AsAccepted { goods: gifts(2, :upg), sender: "Dewi" } },
   )
   broken = broken_rule(by_id, :accepted("budi"), Role.leader.rank(), db => {
     cancel(edit db, by_id, dates(:unplaced))
@@ -494,10 +495,13 @@ test "nobody gets an alert unless their own acceptance was canceled" {
 test "an alert isn't rewritten when its parcel changes again" {
   var before = group_with(:accepted("budi"))
   cancel(edit before, "siti", dates(:unplaced))
-  lighter = Packed { goods: gifts(1, :upg), sender: "Siti" }
+  lighter = AsAccepted { goods: gifts(1, :upg), sender: "Siti" }
   broken = broken_from(before, saved_state.fake_tx("siti", Moment.epoch()), db => {
     force(edit db, Parcel { ..dates(:unplaced), goods: lighter.goods })
-    db.cancellations.put(("budi", "dates"), Cancellation { ..alert_by("siti"), packed: lighter })
+    db.cancellations.put(("budi", "dates"), Cancellation {
+      ..alert_by("siti"),
+      as_accepted: lighter,
+    })
   })
 
   expect broken == alert_rule
@@ -523,7 +527,7 @@ test "an alert stays until it's dismissed, and a new carrier only settles the se
 }
 
 // Budi carries the parcel, and seven alerts about new dates have been raised so far.
-fn broken_by_replanning(number: Int?, last: Int, make_edit: fn(edit Trip)) -> Text? {
+fn broken_by_rescheduling(number: Int?, last: Int, make_edit: fn(edit Trip)) -> Text? {
   var before = group_with(:accepted("budi"))
   before.last_reschedule = 7
   loaded = before.bags.get("budi") else never
@@ -541,7 +545,7 @@ test "a change to a parcel's departure, flight or landing day needs an alert wit
   change = each(0..4)
   (number, last, is_right) =
     each<(Int?, Int, Bool)>((8, 8, true), (none, 7, false), (7, 8, false), (8, 7, false))
-  broken = broken_by_replanning(number, last, it => match change {
+  broken = broken_by_rescheduling(number, last, it => match change {
     0 => it.leaves_on = june(9)
     1 => it.leaves_at.minute = 31
     2 => it.flights[1].number = "JT 1"
@@ -553,14 +557,14 @@ test "a change to a parcel's departure, flight or landing day needs an alert wit
 
 test "no other change raises an alert about new dates, or takes back a number" {
   rule = "an alert about new dates is only raised by such a change, and has a new number"
-  expect broken_by_replanning(none, 7, it => it.flights[0].number = "JT 1") is none
-  expect broken_by_replanning(8, 8, it => it.flights[0].number = "JT 1") == rule
-  expect broken_by_replanning(none, 6, _ => {}) == rule
+  expect broken_by_rescheduling(none, 7, it => it.flights[0].number = "JT 1") is none
+  expect broken_by_rescheduling(8, 8, it => it.flights[0].number = "JT 1") == rule
+  expect broken_by_rescheduling(none, 6, _ => {}) == rule
   expect broken_rule("siti", :unplaced, db => db.reschedules.put("dates", 1)) == rule
 }
 
 // The user may end Budi's acceptance, and may remove Siti's alert about his new dates.
-fn broken_with_new_dates(user_id: Str, is_canceling: Bool, is_clearing: Bool) -> Text? {
+fn broken_with_reschedule(user_id: Str, is_canceling: Bool, is_clearing: Bool) -> Text? {
   var before = group_with(:accepted("budi"))
   before.reschedules.put("dates", 0)
   broken_from(before, saved_state.fake_tx(user_id, Moment.epoch()), db => {
@@ -570,11 +574,11 @@ fn broken_with_new_dates(user_id: Str, is_canceling: Bool, is_clearing: Bool) ->
 }
 
 test "an alert about new dates stays until it's dismissed, and ends with the acceptance" {
-  expect broken_with_new_dates("siti", false, true) is none
-  expect broken_with_new_dates("budi", false, true)
+  expect broken_with_reschedule("siti", false, true) is none
+  expect broken_with_reschedule("budi", false, true)
     == "an alert about new dates stays until it's dismissed"
-  expect broken_with_new_dates("budi", true, true) is none
-  expect broken_with_new_dates("budi", true, false)
+  expect broken_with_reschedule("budi", true, true) is none
+  expect broken_with_reschedule("budi", true, false)
     == "an alert about new dates ends with the acceptance"
 }
 

@@ -1,3 +1,3 @@
-.news { display: flex; align-items: center; justify-content: space-between; gap: 1rem }
-.news > div { min-width: 0; overflow-wrap: anywhere }
-.news button { flex: none }
+.dismissible { display: flex; align-items: center; justify-content: space-between; gap: 1rem }
+.dismissible > div { min-width: 0; overflow-wrap: anywhere }
+.dismissible button { flex: none }

@@ -1,9 +1,9 @@
-// News that an acceptance has been canceled, or that a parcel's carrier has new dates.
+// Both kinds of alert: that an acceptance has been canceled, and that a carrier has new dates.
 import locale
 import messages { translate }
 import ../../share/typed { isolated }
-import ../../src/alerts { Alert }
-import ../../src/reschedules { Reschedule }
+import ../../src/cancellations { CancellationAlert }
+import ../../src/reschedules { RescheduleAlert }
 import ./parcel_parts { contents_line }
 import ./words { kg }
 
@@ -20,24 +20,24 @@ table Say                              | text: Literal? {
 
 Say is translated
 
-pub view AlertList(news: [Alert], new_dates: [Reschedule]) {
-  for alert in news {
-    <News
-      text={wording(alert)}
+pub view AlertList(cancellation_alerts: [CancellationAlert], reschedule_alerts: [RescheduleAlert]) {
+  for alert in cancellation_alerts {
+    <Alert
+      text={cancellation_wording(alert)}
       detail={which_parcel(alert)}
-      on.dismiss={await Server.alerts.dismiss(alert.parcel_id, alert.revision)}
+      on.dismiss={await Server.cancellations.dismiss(alert.parcel_id, alert.revision)}
     />
   }
-  for alert in new_dates {
-    <News
-      text={dates_wording(alert)}
+  for alert in reschedule_alerts {
+    <Alert
+      text={reschedule_wording(alert)}
       on.dismiss={await Server.reschedules.dismiss(alert.parcel_id, alert.number)}
     />
   }
 }
 
-view News(text: Str, detail: Text? = none, on.dismiss) {
-  <div class="alert warning news" role="status">
+view Alert(text: Str, detail: Text? = none, on.dismiss) {
+  <div class="alert warning dismissible" role="status">
     <div>
       <p>{text}</p>
       if detail is some(more) { <p>{more}</p> }
@@ -46,7 +46,7 @@ view News(text: Str, detail: Text? = none, on.dismiss) {
   </div>
 }
 
-fn wording(alert: Alert) -> Text {
+fn cancellation_wording(alert: CancellationAlert) -> Text {
   (by, title) = (isolated(alert.by), isolated(alert.title))
   match alert.reason {
     :repacked => say(:repacked(by, title))
@@ -55,13 +55,17 @@ fn wording(alert: Alert) -> Text {
   }
 }
 
-fn which_parcel(alert: Alert) -> Text? {
-  packed = try alert.packed
-  held = say(:held(kg(packed.goods.weight), contents_line(packed.goods.contents)))
-  if alert.reason is :given_back { held } else { "{held} {say(:sender(isolated(packed.sender)))}" }
+fn which_parcel(alert: CancellationAlert) -> Text? {
+  as_accepted = try alert.as_accepted
+  held = say(:held(kg(as_accepted.goods.weight), contents_line(as_accepted.goods.contents)))
+  if alert.reason is :given_back {
+    held
+  } else {
+    "{held} {say(:sender(isolated(as_accepted.sender)))}"
+  }
 }
 
-fn dates_wording(alert: Reschedule) -> Text {
+fn reschedule_wording(alert: RescheduleAlert) -> Text {
   schedule = alert.schedule
   [
     say(:rescheduled(isolated(alert.carrier), isolated(alert.title))),

@@ -3,9 +3,9 @@ import icons { Icon }
 import messages { translate }
 import ../../share/typed { isolated }
 import ../../src/account
-import ../../src/alerts
 import ../../src/asking
 import ../../src/board { Waiting }
+import ../../src/cancellations
 import ../../src/carrying { Carried }
 import ../../src/parcels { Posting }
 import ../../src/planned { PlannedCarrier }
@@ -29,8 +29,8 @@ Say is translated
 view HomeScreen() at "/" in Shell {
   live bag = await Server.trips.my_bag()
   live contact = await Server.account.my_contact()
-  live news = await Server.alerts.mine()
-  live new_dates = await Server.reschedules.mine()
+  live cancellation_alerts = await Server.cancellations.mine()
+  live reschedule_alerts = await Server.reschedules.mine()
   live waiting = await Server.board.waiting()
   live carried = await Server.carrying.mine()
   live sending = await Server.parcels.mine()
@@ -52,7 +52,7 @@ view HomeScreen() at "/" in Shell {
       </a>
     </p>
   }
-  <AlertList news={@news} new_dates={@new_dates}/>
+  <AlertList cancellation_alerts={@cancellation_alerts} reschedule_alerts={@reschedule_alerts}/>
   <Requests asking={@waiting.filter(it => it.asks_me)}/>
   <div class="columns halves">
     if @bag is some(bag) { <BagCard bag={bag}/> } else { <NoTripYet/> }

@@ -4,8 +4,8 @@ import messages { translate }
 import router
 import widgets/dialog
 import ../../share/typed { isolated }
-import ../../src/alerts
 import ../../src/asking
+import ../../src/cancellations
 import ../../src/carrying
 import ../../src/parcels { ParcelPage, Version }
 import ../../src/planning
@@ -23,8 +23,8 @@ view ParcelScreen(id: Text) at "/parcels/{id}" in Shell {
   live page = await Server.parcels.one(id)
   live candidates = await Server.asking.candidates(id)
   live me = await Server.asking.myself(id)
-  live news = await Server.alerts.mine()
-  live new_dates = await Server.reschedules.mine()
+  live cancellation_alerts = await Server.cancellations.mine()
+  live reschedule_alerts = await Server.reschedules.mine()
   live posting = @page.posting
   live decision = calls.deciding_on(Version { id, revision: @posting.revision })
 
@@ -59,7 +59,7 @@ view ParcelScreen(id: Text) at "/parcels/{id}" in Shell {
   </header>
 
   // Someone who is about to accept has to know if a canceled parcel may still be in their bag.
-  <AlertList news={@news} new_dates={@new_dates}/>
+  <AlertList cancellation_alerts={@cancellation_alerts} reschedule_alerts={@reschedule_alerts}/>
   <div class="columns halves">
     <Label page={@page}/>
     <div class="stack">

@@ -15,9 +15,12 @@ test "a carrier is told that a parcel has changed, even once it's withdrawn" wit
     siti.edit_parcel(id, it => it.goods.weight = 4)
     siti.withdraw(id)
     tab = budi.open_tab("/")
-    expect tab.has_text(css(".news"), "Siti changed “Dates”, so your acceptance is canceled.")
+    expect tab.has_text(
+      css(".dismissible"),
+      "Siti changed “Dates”, so your acceptance is canceled.",
+    )
     tab.click("Got it")
-    expect tab.count(css(".news")) == 0 and siti.cancellation_reasons().is_empty()
+    expect tab.count(css(".dismissible")) == 0 and siti.cancellation_reasons().is_empty()
   })
 }
 
@@ -26,7 +29,7 @@ test "the alert is also on the screen where a parcel is accepted" with test_tabs
     Group { siti, budi, .. } = group_with_one_accepted()
     id = siti.parcel("Dates")
     siti.cancel(id)
-    expect budi.open_tab("/parcels/{id}").has_text(css(".news"), "Take it out of your bag")
+    expect budi.open_tab("/parcels/{id}").has_text(css(".dismissible"), "Take it out of your bag")
   })
 }
 
@@ -45,7 +48,7 @@ test "accepting again clears the alert, and a late dismissal doesn't clear the n
     Group { siti, budi, .. } = group_with_one_accepted()
     id = siti.parcel("Dates")
     siti.edit_parcel(id, it => it.goods.weight = 4)
-    late = Server.alerts.dismiss(id, budi.send(Server.alerts.mine())[0].revision)
+    late = Server.cancellations.dismiss(id, budi.send(Server.cancellations.mine())[0].revision)
     budi.accept(id)
     expect budi.cancellation_reasons().is_empty()
 
