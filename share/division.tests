@@ -6,7 +6,7 @@ fn goods_of(weight: Kilos, quantities: [Int]) -> Goods {
 }
 
 // Each single thing in a parcel, as its item's id, in the list's order.
-fn unpacked(goods: Goods) -> List<Int> {
+fn piece_by_piece(goods: Goods) -> List<Int> {
   goods.contents.flat_map(item => List.filled(item.quantity, item.id))
 }
 
@@ -24,8 +24,9 @@ test "every small division is refused, or deals out each thing once, in order" {
 
       expect is_fair
       expect (parts.moved.weight.units, parts.kept.weight.units) == (tenths, 3 - tenths)
-      expect unpacked(parts.moved) == List.filled(a, 0) + List.filled(b, 1) + List.filled(c, 2)
-      expect unpacked(parts.kept)
+      expect piece_by_piece(parts.moved)
+        == List.filled(a, 0) + List.filled(b, 1) + List.filled(c, 2)
+      expect piece_by_piece(parts.kept)
         == List.filled(2 - a, 0) + List.filled(1 - b, 1) + List.filled(3 - c, 2)
     }
   }

@@ -74,7 +74,7 @@ export mutation accept(
   db.record(id, me.id, :accept)
   db.cancellations.remove((me.id, id))
   db.cancellations.remove((saved.sender_id, id))
-  packed = own.with_parcel(id, saved.cargo())
+  loaded = own.with_parcel(id, saved.cargo())
   spec planned = plan.saved_for(db, me.id)
   prove if rules.plan_is_sound(old db) and planned.has(id) {
     own.fits_with(planned) and planned.get(id) == saved.cargo()
@@ -82,11 +82,11 @@ export mutation accept(
 
   plan.take_out(edit db, id)
   prove if rules.plan_is_sound(old db) and planned.has(id) {
-    packed.fits_with(plan.saved_for(db, me.id))
+    loaded.fits_with(plan.saved_for(db, me.id))
   }
 
-  plan.refit(edit db, me.id, packed)
-  db.bags.put(me.id, packed)
+  plan.refit(edit db, me.id, loaded)
+  db.bags.put(me.id, loaded)
   saved.give_to(me.id)
   db.parcels.put(id, saved)
 }
@@ -129,7 +129,7 @@ export mutation release(user: User, now: Now, edit db: State, seen: Seen<Version
 
   db.record(id, carrier_id, if carrier_id == me.id { :give_back } else { :take_back })
   cancellations.report(edit db, me, id, saved, :taken_back)
-  db.unpack(id, saved)
+  db.take_out_of_bag(id, saved)
   saved.move_to(:unplaced)
   db.parcels.put(id, saved)
 }
@@ -156,7 +156,7 @@ export mutation hand_over(user: User, now: Now, edit db: State, seen: Seen<Versi
   var saved = parcels.decided_on(db, me, seen, :hand_over, now)
   :accepted(carrier_id) = copy saved.status else panic("only an accepted parcel is on its way")
 
-  db.unpack(id, saved)
+  db.take_out_of_bag(id, saved)
   saved.move_to(:handed_over(carrier_id))
   db.parcels.put(id, saved)
 }

@@ -184,7 +184,7 @@ pub fn reopen(edit db: State, me: Viewer, id: Str, edit saved: Parcel) {
   }
 
   cancellations.report(edit db, me, id, saved, :repacked)
-  db.unpack(id, saved)
+  db.take_out_of_bag(id, saved)
   clear_answers(edit db, id)
   plan.take_out(edit db, id)
   saved.move_to(:unplaced)

@@ -91,7 +91,7 @@ pub fn State.record(edit self, parcel_id: Str, person_id: Str, event: Event) {
 }
 
 // Takes a parcel out of its carrier's bag, if it's in one. Their dates then no longer matter to it.
-pub fn State.unpack(edit self, id: Str, saved: Parcel) {
+pub fn State.take_out_of_bag(edit self, id: Str, saved: Parcel) {
   claim if plan.all_fit(old self) { plan.all_fit(self) }
 
   :accepted(carrier_id) = saved.status else return

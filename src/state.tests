@@ -324,12 +324,12 @@ test "a parcel is in its carrier's bag, and in no other" {
   by_budi = Status.accepted("budi")
   loaded = group_with(by_budi).bags.get("budi") else never
   expect broken_rule("budi", :unplaced, db => force_row(edit db, dates(by_budi))) == rule
-  still_packed = broken_rule("siti", by_budi, db => {
+  left_in_bag = broken_rule("siti", by_budi, db => {
     cancel(edit db, "siti", dates(:unplaced))
     db.bags.put("budi", loaded)
   })
 
-  expect still_packed == rule
+  expect left_in_bag == rule
   expect broken_rule("dewi", by_budi, db => db.bags.put("dewi", loaded)) == rule
   expect broken_rule("budi", by_budi, db => db.bags.remove("budi")) == rule
 

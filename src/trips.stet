@@ -105,24 +105,24 @@ export mutation save(user: User, now: Now, edit db: State, change: Edit<Trip?>) 
   }
 
   me = access.viewer(user)
-  saved = access.own_bag(db, me)?.trip
-  entered = change.over(saved) else fail calls.invalid("Enter your bag and your flights.")
+  old_bag = access.own_bag(db, me)
+  entered = change.over(old_bag?.trip) else fail calls.invalid("Enter your bag and your flights.")
   check_route(entered)
 
   // Someone who is already on their way can still correct the rest of their trip.
-  if entered.has_left(now) and saved?.departure() != entered.departure() {
+  if entered.has_left(now) and old_bag?.trip.departure() != entered.departure() {
     fail calls.invalid("That departure has already passed.", field: "leaves_on")
   }
 
-  cargo = access.own_bag(db, me)?.cargo else Map()
+  cargo = old_bag?.cargo else Map()
   if bag.misfit(entered, cargo) is some(misfit) { fail refusal_for(misfit, entered, cargo) }
-  if access.own_bag(db, me) is some(was) { reschedules.report(edit db, was, entered) }
+  if old_bag is some(was) { reschedules.report(edit db, was, entered) }
 
   // What left the plan when they departed doesn't come back with a later departure.
-  if not entered.is_offering or saved?.has_left(now) == true { db.plans.remove(me.id) }
-  repacked = Bag { trip: entered, cargo }
-  plan.refit(edit db, me.id, repacked)
-  db.bags.put(me.id, repacked)
+  if not entered.is_offering or old_bag?.trip.has_left(now) == true { db.plans.remove(me.id) }
+  new_bag = Bag { trip: entered, cargo }
+  plan.refit(edit db, me.id, new_bag)
+  db.bags.put(me.id, new_bag)
   entered
 }
 
