@@ -25,7 +25,7 @@ test "each route keeps users apart" with scenarios {
     :shared("/_calls/reset/*"),
     :shared("/_calls/parcels/one"),
     :shared("/_calls/board/*"),
-    :shared("/_calls/trips/common_routes"),
+    :shared("/_calls/suggested_routes/list"),
     :shared("/_calls/asking/myself"),
     :shared("/_calls/asking/offer"),
     :shared("/_calls/asking/decline"),

@@ -16,6 +16,7 @@ import ./reschedules
 import ./reset
 import ./splitting
 import ./state { database }
+import ./suggested_routes
 import ./travelers
 import ./trips
 
@@ -41,6 +42,7 @@ pub fn add(edit router: backend.Router) {
   reschedules.add_routes(edit router)
   reset.add_routes(edit router)
   splitting.add_routes(edit router)
+  suggested_routes.add_routes(edit router)
   travelers.add_routes(edit router)
   trips.add_routes(edit router)
   backend.add_sign_out(edit router, database)

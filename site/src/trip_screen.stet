@@ -7,7 +7,8 @@ import router
 import ../../share/airports { Airport }
 import ../../share/trip { Flight, Trip, max_flights }
 import ../../share/typed { isolated }
-import ../../src/trips { Route }
+import ../../src/suggested_routes { Route }
+import ../../src/trips
 import ./bag_card { collection_line, departure_line }
 import ./form_fields { AirportField, BagKilosField }
 import ./layout { Field, Shell }
@@ -25,7 +26,7 @@ const saudi_airports: List<Airport> = Airport.all.filter(it => it.region is :sau
 
 view TripScreen() at "/trip" in Shell {
   live saved = await Server.trips.mine()
-  live routes = await Server.trips.common_routes()
+  live routes = await Server.suggested_routes.list()
   var draft = Draft.of(@saved).preset((edit new) => {
     if @saved is none {
       new.switch(true)
@@ -67,7 +68,7 @@ view TripScreen() at "/trip" in Shell {
       </label>
     </div>
     if @saved is none and not @routes.is_empty() {
-      <CommonRoutes routes={@routes} on.pick={start_from(value)}/>
+      <SuggestedRoutes routes={@routes} on.pick={start_from(value)}/>
     }
     <div class="card stack">
       <h2>{translate("Departure")}</h2>
@@ -111,7 +112,7 @@ view TripScreen() at "/trip" in Shell {
   </form>
 }
 
-view CommonRoutes(routes: [Route], on.pick: Trip) {
+view SuggestedRoutes(routes: [Route], on.pick: Trip) {
   <div class="card stack">
     <h2>{translate("Flying with the others?")}</h2>
     <p class="muted">
