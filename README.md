@@ -7,7 +7,7 @@ A board for one pilgrimage group on its way back to Indonesia, in English and In
 
 Open http://127.0.0.1:8081, and sign in as that admin. On People, invite pilgrims and leaders, or let in those who have joined by themselves. With no mail settings, each mail is printed. The server starts without an admin too, but then nobody can be let in. Any admin can demote or disable another.
 
-[NOTES.md](NOTES.md) has the rules. To read the code, start with src/bag.stet (the limits), src/rules.stet (what every change has to keep) and src/access.stet (who may do what). The leaders' plan is in src/plan.stet and src/planning.stet, and splitting is in share/division.stet and src/splitting.stet. The page starts in site/src/app.stet.
+[NOTES.md](NOTES.md) has the rules. To read the code, start with src/bag.stet (the limits), src/rules.stet (what every change has to keep) and src/access.stet (who may do what). The leaders' plan is in src/saved_plan.stet and src/planning.stet, and splitting is in share/division.stet and src/splitting.stet. The page starts in site/src/app.stet.
 
 ## What's proved
 A parcel's *goods* are its weight, contents and destination. A *match* is a companion who is offering their spare kilos, hasn't left, collects their bag at the parcel's airport, and has room as far as there. Someone has *left* once the departure that they've entered has passed. If they then move it later, they count as not having left.

@@ -9,8 +9,8 @@ import ../share/trip { Trip }
 import ./bag { Bag, Cargo }
 import ./cancellations { Cancellation }
 import ./parcel { Hidden, Parcel, Pickup, Stage }
-import ./plan
 import ./roles { Role }
+import ./saved_plan
 import ./state { State }
 
 // A caller who has been let into the group. Only this module can make one, so an export can't skip
@@ -120,19 +120,19 @@ pub fn own_pickup_row(db: State, me: Viewer, id: Str) -> Private<Hidden> {
 
 // The parcels that are planned for the viewer, by id.
 pub fn own_plan(db: State, me: Viewer, now: Moment) -> Map<Text, Cargo> {
-  claim every id: Text { result.has(id) == plan.is_planned(db, id, me.id, now) }
+  claim every id: Text { result.has(id) == saved_plan.is_planned(db, id, me.id, now) }
 
-  if own_bag(db, me)?.trip.has_left(now) == true { Map() } else { plan.saved_for(db, me.id) }
+  if own_bag(db, me)?.trip.has_left(now) == true { Map() } else { saved_plan.cargo_for(db, me.id) }
 }
 
 // A parcel's planned carrier, which is only for them, its sender and the leaders to see.
 pub fn planned_carrier(db: State, me: Viewer, id: Str, now: Moment) -> Text? {
   claim every person_id: Text {
     spec is_party = me.is_leader or me.id == person_id or db.parcels.row(id)?.sender_id == me.id
-    (result == person_id) == (plan.is_planned(db, id, person_id, now) and is_party)
+    (result == person_id) == (saved_plan.is_planned(db, id, person_id, now) and is_party)
   }
 
-  carrier_id = try plan.carrier_of(db, id, now)
+  carrier_id = try saved_plan.carrier_of(db, id, now)
   may_see = me.is_leader or me.id == carrier_id or db.parcels.get(id)?.sender_id == me.id
   if may_see { carrier_id } else { none }
 }

@@ -10,8 +10,8 @@ import ./bag { Stop }
 import ./companions { Companion, companion }
 import ./matching { is_match, is_waiting }
 import ./parcel { Parcel }
-import ./plan
 import ./roles { Role }
+import ./saved_plan
 import ./state { State }
 
 // A companion as a possible carrier of one parcel. They're crowded out if they could take it, but
@@ -45,7 +45,7 @@ fn candidate(
     is_planned: access.planned_carrier(db, me, parcel_id, now) == id,
     is_crowded_out: obstacle is none
       and bag is some(roomy)
-      and saved.goods.weight > plan.room_left(db, parcel_id, saved, id, roomy),
+      and saved.goods.weight > saved_plan.room_left(db, parcel_id, saved, id, roomy),
   }
 }
 
@@ -170,6 +170,6 @@ export mutation decline(user: User, now: Now, edit db: State, id: Text) {
 
   me = access.viewer(user)
   _ = access.parcel_to(db, me, id, :carry, now)
-  if plan.saved_for(db, me.id).has(id) { plan.take_out(edit db, id) }
+  if saved_plan.cargo_for(db, me.id).has(id) { saved_plan.take_out(edit db, id) }
   db.record(id, me.id, :decline)
 }

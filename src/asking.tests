@@ -5,7 +5,7 @@ import ../share/trip { Trip }
 import ./main { play, wait_until }
 import ./overview
 import ./people
-import ./planned
+import ./my_plan
 import ./planning
 import ./samples { flight, june, to_jakarta, to_makassar, trip_by }
 import ./scene_helpers {
@@ -384,7 +384,7 @@ test "a no stands when it races with a request, its cancellation and the plan" {
     simulate(only: [], () => {
       _ = tasks.map_index(sent.size, i => sent[i].0.send(sent[i].1))
       expect budi.send(Server.asking.myself(books)).standing.answer is some(:declined)
-      expect budi.send(Server.planned.for_me()).is_empty()
+      expect budi.send(Server.my_plan.to_carry()).is_empty()
     })
   })
 }

@@ -7,9 +7,9 @@ import ./cancellations
 import ./matching
 import ./parcel { Parcel, Pickup }
 import ./parcels { Posting, Version }
-import ./plan
 import ./roles { Role }
 import ./rules
+import ./saved_plan
 import ./state { State }
 
 pub data Carried { posting: Posting, pickup: Pickup? }
@@ -56,8 +56,8 @@ export mutation accept(
   // Following the plan pushes nothing else out of it, so it can be followed in any order.
   claim if succeeds
       and rules.plan_is_sound(old db)
-      and plan.is_planned(old db, seen.value.id, user.id, now) {
-    plan.lacks_only(old db, db, seen.value.id)
+      and saved_plan.is_planned(old db, seen.value.id, user.id, now) {
+    saved_plan.lacks_only(old db, db, seen.value.id)
   }
 
   (me, id) = (access.viewer(user), seen.value.id)
@@ -75,17 +75,17 @@ export mutation accept(
   db.cancellations.remove((me.id, id))
   db.cancellations.remove((saved.sender_id, id))
   loaded = own.with_parcel(id, saved.cargo())
-  spec planned = plan.saved_for(db, me.id)
+  spec planned = saved_plan.cargo_for(db, me.id)
   prove if rules.plan_is_sound(old db) and planned.has(id) {
     own.fits_with(planned) and planned.get(id) == saved.cargo()
   }
 
-  plan.take_out(edit db, id)
+  saved_plan.take_out(edit db, id)
   prove if rules.plan_is_sound(old db) and planned.has(id) {
-    loaded.fits_with(plan.saved_for(db, me.id))
+    loaded.fits_with(saved_plan.cargo_for(db, me.id))
   }
 
-  plan.refit(edit db, me.id, loaded)
+  saved_plan.refit(edit db, me.id, loaded)
   db.bags.put(me.id, loaded)
   saved.give_to(me.id)
   db.parcels.put(id, saved)
@@ -109,7 +109,7 @@ spec fn may_accept(db: State, user: User, id: Str, now: Moment) -> Bool {
 
 // Once they've been asked, nothing but the inspection keeps a planned carrier from accepting.
 pub proof fn planned_carrier_may_accept(db: State, user: User, id: Text, now: Moment) {
-  require rules.plan_is_sound(db) and plan.is_planned(db, id, user.id, now)
+  require rules.plan_is_sound(db) and saved_plan.is_planned(db, id, user.id, now)
   require user.role >= Role.pilgrim.rank() and db.standing(id, user.id).is_asked
   claim may_accept(db, user, id, now)
 }

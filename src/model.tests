@@ -11,9 +11,9 @@ import ../share/trip { Trip }
 import ./asking
 import ./cancellations { CancellationAlert, Reason }
 import ./main { play }
+import ./my_plan
 import ./overview
 import ./parcel { Stage }
-import ./planned
 import ./planning
 import ./reschedules
 import ./samples { june, to_jakarta, to_makassar }
@@ -466,9 +466,9 @@ fn notice_of(shown: CancellationAlert) -> Notice {
 }
 
 fn Crowd.compare_plan(self, model: Model, person: Person) {
-  expect @member(person).send(Server.planned.for_me()).map(it => it.id)
+  expect @member(person).send(Server.my_plan.to_carry()).map(it => it.id)
     == model.gifts.filter(it => it.planned == person).map(it => it.id)
-  shown = @member(person).send(Server.planned.carriers())
+  shown = @member(person).send(Server.my_plan.carriers())
   expect shown.map(it => (it.parcel_id, Person.from_name(it.name), it.is_asked))
     == model.gifts
       .filter(it => it.sender == person and it.planned is not none)

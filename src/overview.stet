@@ -9,8 +9,8 @@ import ./bag { Bag }
 import ./matching { companion_bag, is_going, is_match, is_waiting }
 import ./parcel { Parcel }
 import ./parcels { Posting }
-import ./plan
 import ./roles { Role }
+import ./saved_plan
 import ./state { State }
 
 // Why a parcel has no carrier that it can rely on. Those that most need the leader come first.
@@ -77,7 +77,7 @@ fn diagnose(db: State, bags: Map<Text, Bag>, id: Str, saved: Parcel, now: Moment
   var furthest = Holdup.nobody_going, fits = 0
 
   // A parcel has a place if it has a planned carrier, or could be given one.
-  var has_place = plan.carrier_of(db, id, now) is not none, lacks_room = false
+  var has_place = saved_plan.carrier_of(db, id, now) is not none, lacks_room = false
   for owner_id, bag in bags {
     invariant fits + uncounted.size() == matches_for(db, saved, now).size()
     invariant every person_id: Text {
@@ -91,8 +91,8 @@ fn diagnose(db: State, bags: Map<Text, Bag>, id: Str, saved: Parcel, now: Moment
     }
 
     invariant has_place == any person_id: Text {
-      plan.is_planned(db, id, person_id, now)
-        or (not _rest.has(person_id) and plan.can_be_planned(db, id, saved, person_id, now))
+      saved_plan.is_planned(db, id, person_id, now)
+        or (not _rest.has(person_id) and saved_plan.can_be_planned(db, id, saved, person_id, now))
     }
 
     invariant has_place
@@ -111,7 +111,7 @@ fn diagnose(db: State, bags: Map<Text, Bag>, id: Str, saved: Parcel, now: Moment
 
     fits += 1
     if has_place { continue }
-    match plan.objection(db, id, saved, owner_id, bag, now) {
+    match saved_plan.objection(db, id, saved, owner_id, bag, now) {
       none => has_place = true
       some(:no_room(_)) => lacks_room = true
       else => {}
@@ -179,10 +179,10 @@ spec fn is_reason(holdup: Holdup, db: State, id: Str, parcel: Parcel, now: Momen
 
 spec fn names_planned_carrier(name: Text?, db: State, id: Str, now: Moment) -> Bool {
   if name is none {
-    every person_id: Text { not plan.is_planned(db, id, person_id, now) }
+    every person_id: Text { not saved_plan.is_planned(db, id, person_id, now) }
   } else {
     any person_id: Text {
-      plan.is_planned(db, id, person_id, now) and name == account.name_of(db, person_id)
+      saved_plan.is_planned(db, id, person_id, now) and name == account.name_of(db, person_id)
     }
   }
 }
@@ -191,8 +191,8 @@ spec fn names_planned_carrier(name: Text?, db: State, id: Str, now: Moment) -> B
 spec fn is_held_up_by_plan(db: State, id: Str, parcel: Parcel, now: Moment) -> Bool {
   (any person_id: Text { is_willing_match(db, id, parcel, person_id, now) })
     and every person_id: Text {
-      not plan.is_planned(db, id, person_id, now)
-        and not plan.can_be_planned(db, id, parcel, person_id, now)
+      not saved_plan.is_planned(db, id, person_id, now)
+        and not saved_plan.can_be_planned(db, id, parcel, person_id, now)
     }
 }
 

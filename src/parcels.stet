@@ -13,8 +13,8 @@ import ./cancellations
 import ./companions { Companion, companion }
 import ./matching
 import ./parcel { Hidden, Parcel, Pickup, Stage, Title }
-import ./plan
 import ./rules
+import ./saved_plan
 import ./state { State }
 
 // This keeps one person from flooding the board.
@@ -186,7 +186,7 @@ pub fn reopen(edit db: State, me: Viewer, id: Str, edit saved: Parcel) {
   cancellations.report(edit db, me, id, saved, :repacked)
   db.take_out_of_bag(id, saved)
   clear_answers(edit db, id)
-  plan.take_out(edit db, id)
+  saved_plan.take_out(edit db, id)
   saved.move_to(:unplaced)
 }
 
@@ -215,7 +215,7 @@ export mutation withdraw(user: User, now: Now, edit db: State, seen: Seen<Versio
 
   id = seen.value.id
   _ = decided_on(db, access.viewer(user), seen, :withdraw, now)
-  plan.take_out(edit db, id)
+  saved_plan.take_out(edit db, id)
   db.parcels.remove(id)
   db.pickups.remove(id)
   _ = db.standings.remove_range(:under(id))

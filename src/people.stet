@@ -11,9 +11,9 @@ import server/password_reset
 import ./account
 import ./account { UserName }
 import ./account_mail
-import ./plan
 import ./roles
 import ./roles { Role }
+import ./saved_plan
 import ./state { database, State }
 
 // If the role went to whoever joined first, a stranger could take over a new server. If no admin
@@ -106,7 +106,7 @@ export mutation set_disabled(
 ) {
   if is_disabled {
     members.disable(edit tx, id, members.as_staff(staff), database)
-    plan.leave_out(edit db, id)
+    saved_plan.leave_out(edit db, id)
     db.disabled.put(id, tx.now)
   } else {
     members.enable(edit tx, id, members.as_staff(staff), database)

@@ -9,9 +9,9 @@ import ./bag { Bag }
 import ./matching
 import ./parcel { Parcel }
 import ./parcels { Version }
-import ./plan { Objection }
 import ./roles { Role }
 import ./rules
+import ./saved_plan { Objection }
 import ./state { State }
 
 // Gives a planned carrier to each waiting parcel that has none. Companions who are already in touch
@@ -24,8 +24,10 @@ export mutation fill(user: User, now: Now, edit db: State) {
   // A waiting parcel is only left without a planned carrier if nobody could be one.
   claim every id: Text {
     if succeeds and db.parcels.row(id) is some(parcel) and matching.is_waiting(db, parcel) {
-      (any person_id: Text { plan.is_planned(db, id, person_id, now) })
-        or every person_id: Text { not plan.can_be_planned(db, id, parcel, person_id, now) }
+      (any person_id: Text { saved_plan.is_planned(db, id, person_id, now) })
+        or every person_id: Text {
+          not saved_plan.can_be_planned(db, id, parcel, person_id, now)
+        }
     }
   }
 
@@ -71,23 +73,23 @@ fn plan_each(
     invariant only_adds(old db, db, now)
     invariant if rules.plan_is_sound(old db) { rules.plan_is_sound(db) }
 
-    if plan.carrier_of(db, id, now) is some(planned) {
-      prove plan.is_planned(db, id, planned, now)
+    if saved_plan.carrier_of(db, id, now) is some(planned) {
+      prove saved_plan.is_planned(db, id, planned, now)
       continue
     }
 
     saved = waiting.get(id) else never
     carrier_id = tightest_fit(db, id, saved, bags, among, now) else continue
     spec before = db
-    plan.assign(edit db, id, saved, carrier_id, bags.get(carrier_id) else never)
+    saved_plan.assign(edit db, id, saved, carrier_id, bags.get(carrier_id) else never)
 
     // Room only shrinks, so a parcel that was passed over still has nobody.
-    prove plan.is_planned(db, id, carrier_id, now)
+    prove saved_plan.is_planned(db, id, carrier_id, now)
     prove only_adds(before, db, now)
     prove every other, it in waiting {
       every owner_id, bag in bags {
-        if plan.could_take(db, other, it, owner_id, bag, now) {
-          plan.could_take(before, other, it, owner_id, bag, now)
+        if saved_plan.could_take(db, other, it, owner_id, bag, now) {
+          saved_plan.could_take(before, other, it, owner_id, bag, now)
         }
       }
     }
@@ -100,18 +102,20 @@ fn plan_each(
 
 // The parcel has a planned carrier, or none of these bags could take it.
 spec fn is_settled(db: State, id: Str, parcel: Parcel, bags: Map<Text, Bag>, now: Moment) -> Bool {
-  (any person_id: Text { plan.is_planned(db, id, person_id, now) })
-    or every owner_id, bag in bags { not plan.could_take(db, id, parcel, owner_id, bag, now) }
+  (any person_id: Text { saved_plan.is_planned(db, id, person_id, now) })
+    or every owner_id, bag in bags {
+      not saved_plan.could_take(db, id, parcel, owner_id, bag, now)
+    }
 }
 
 // Each planned carrier stays, nobody who has left gets a parcel, and only the plan changes.
 spec fn only_adds(before: State, after: State, now: Moment) -> Bool {
-  plan.is_only_change(before, after) and every id: Text {
+  saved_plan.is_only_change(before, after) and every id: Text {
     every carrier_id: Text {
-      spec is_new =
-        plan.row(before, carrier_id, id) is none and plan.row(after, carrier_id, id) is not none
-      if is_new or plan.is_planned(before, id, carrier_id, now) {
-        plan.is_planned(after, id, carrier_id, now)
+      spec is_new = saved_plan.row(before, carrier_id, id) is none
+        and saved_plan.row(after, carrier_id, id) is not none
+      if is_new or saved_plan.is_planned(before, id, carrier_id, now) {
+        saved_plan.is_planned(after, id, carrier_id, now)
       }
     }
   }
@@ -127,31 +131,31 @@ fn tightest_fit(
   now: Moment,
 ) -> Text? {
   claim if result is some(chosen) {
-    bags.get(chosen) is some(bag) and plan.could_take(db, id, saved, chosen, bag, now)
+    bags.get(chosen) is some(bag) and saved_plan.could_take(db, id, saved, chosen, bag, now)
   }
 
   claim if result is none and among is :anyone {
-    every owner_id, bag in bags { not plan.could_take(db, id, saved, owner_id, bag, now) }
+    every owner_id, bag in bags { not saved_plan.could_take(db, id, saved, owner_id, bag, now) }
   }
 
   var best: Text? = none, least: Kilos = 0
   for owner_id, bag in bags {
     invariant every other, it in bags {
       if best is none and among is :anyone and not _rest.has(other) {
-        not plan.could_take(db, id, saved, other, it, now)
+        not saved_plan.could_take(db, id, saved, other, it, now)
       }
     }
 
     invariant if best is some(chosen) {
-      bags.get(chosen) is some(it) and plan.could_take(db, id, saved, chosen, it, now)
+      bags.get(chosen) is some(it) and saved_plan.could_take(db, id, saved, chosen, it, now)
     }
 
     if among is :asked_or_offered and db.standing(id, owner_id).stance() is not :asked | :offered {
       continue
     }
 
-    if plan.objection(db, id, saved, owner_id, bag, now) is not none { continue }
-    left = plan.room_left(db, id, saved, owner_id, bag)
+    if saved_plan.objection(db, id, saved, owner_id, bag, now) is not none { continue }
+    left = saved_plan.room_left(db, id, saved, owner_id, bag)
     if best is none or left < least { (best, least) = (owner_id, left) }
   }
 
@@ -171,18 +175,18 @@ export mutation choose(
       and it.revision == seen.value.revision
       and user.role >= Role.leader.rank()
       and matching.is_waiting(old db, it)
-      and plan.can_be_planned(old db, seen.value.id, it, companion_id, now))
-  claim if succeeds { plan.is_planned(db, seen.value.id, companion_id, now) }
-  claim plan.is_only_change(old db, db)
+      and saved_plan.can_be_planned(old db, seen.value.id, it, companion_id, now))
+  claim if succeeds { saved_plan.is_planned(db, seen.value.id, companion_id, now) }
+  claim saved_plan.is_only_change(old db, db)
 
   (me, id) = (access.planner(user), seen.value.id)
   saved = parcels.decided_on(db, me, seen, :plan, now)
   bag = access.bag_of(db, me, companion_id) else fail refusal(db, companion_id, :no_match(:no_trip))
-  if plan.objection(db, id, saved, companion_id, bag, now) is some(objection) {
+  if saved_plan.objection(db, id, saved, companion_id, bag, now) is some(objection) {
     fail refusal(db, companion_id, objection)
   }
 
-  plan.assign(edit db, id, saved, companion_id, bag)
+  saved_plan.assign(edit db, id, saved, companion_id, bag)
 }
 
 fn refusal(db: State, companion_id: Str, objection: Objection) -> CallError {
@@ -208,11 +212,11 @@ fn refusal(db: State, companion_id: Str, objection: Objection) -> CallError {
 
 export mutation take_out(user: User, edit db: State, id: Text) {
   claim succeeds == (user.role >= Role.leader.rank())
-  claim if succeeds { plan.lacks_only(old db, db, id) }
-  claim plan.is_only_change(old db, db)
+  claim if succeeds { saved_plan.lacks_only(old db, db, id) }
+  claim saved_plan.is_only_change(old db, db)
 
   _ = access.planner(user)
-  plan.take_out(edit db, id)
+  saved_plan.take_out(edit db, id)
 }
 
 export mutation clear(user: User, edit db: State) {
@@ -221,7 +225,7 @@ export mutation clear(user: User, edit db: State) {
     every carrier_id: Text { db.plans.row(carrier_id) is none }
   }
 
-  claim plan.is_only_change(old db, db)
+  claim saved_plan.is_only_change(old db, db)
 
   _ = access.planner(user)
   _ = db.plans.remove_range(:all)

@@ -7,10 +7,10 @@ import ./asking
 import ./board
 import ./cancellations
 import ./carrying
+import ./my_plan
 import ./overview
 import ./parcels
 import ./people
-import ./planned
 import ./planning
 import ./reschedules
 import ./reset
@@ -34,10 +34,10 @@ pub fn add(edit router: backend.Router) {
   board.add_routes(edit router)
   cancellations.add_routes(edit router)
   carrying.add_routes(edit router)
+  my_plan.add_routes(edit router)
   overview.add_routes(edit router)
   parcels.add_routes(edit router)
   people.add_routes(edit router)
-  planned.add_routes(edit router)
   planning.add_routes(edit router)
   reschedules.add_routes(edit router)
   reset.add_routes(edit router)

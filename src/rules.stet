@@ -7,7 +7,7 @@ import ../share/trip { Trip }
 import ./bag { Bag, Cargo }
 import ./cancellations { Cancellation }
 import ./parcel { Parcel }
-import ./plan
+import ./saved_plan
 import ./state { Plan, State }
 
 // ## Trips and bags
@@ -444,9 +444,11 @@ pub fn planning_is_advice(before: State, after: State) -> Bool {
 
 // Rules 21 and 22. Each carrier could accept all that's planned for them, unless they've left.
 pub spec fn plan_is_sound(db: State) -> Bool {
-  plan.all_fit(db) and every carrier_id: Text {
+  saved_plan.all_fit(db) and every carrier_id: Text {
     every id: Text {
-      if plan.row(db, carrier_id, id) is some(cargo) { may_be_planned(db, carrier_id, id, cargo) }
+      if saved_plan.row(db, carrier_id, id) is some(cargo) {
+        may_be_planned(db, carrier_id, id, cargo)
+      }
     }
   }
 }

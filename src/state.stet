@@ -10,9 +10,9 @@ import ./bag
 import ./bag { Bag, Cargo }
 import ./cancellations { Cancellation }
 import ./parcel { Hidden, Parcel, Stage }
-import ./plan
 import ./roles { Role }
 import ./rules
+import ./saved_plan
 
 // A form shows the message that follows each `where`.
 pub type UserName = Text
@@ -92,7 +92,7 @@ pub fn State.record(edit self, parcel_id: Str, person_id: Str, event: Event) {
 
 // Takes a parcel out of its carrier's bag, if it's in one. Their dates then no longer matter to it.
 pub fn State.take_out_of_bag(edit self, id: Str, saved: Parcel) {
-  claim if plan.all_fit(old self) { plan.all_fit(self) }
+  claim if saved_plan.all_fit(old self) { saved_plan.all_fit(self) }
 
   :accepted(carrier_id) = saved.status else return
   holder = @bags.get(carrier_id) else panic("a carrier has a bag")

@@ -8,9 +8,9 @@ import ../share/typed { isolated }
 import ./access
 import ./bag
 import ./bag { Bag, Cargo, Misfit, Stop }
-import ./plan
 import ./reschedules
 import ./rules
+import ./saved_plan
 import ./state { State }
 
 export query mine(user: User, db: State) -> Trip? { access.own_bag(db, access.viewer(user))?.trip }
@@ -56,7 +56,7 @@ export mutation save(user: User, now: Now, edit db: State, change: Edit<Trip?>) 
   // What left the plan when they departed doesn't come back with a later departure.
   if not entered.is_offering or old_bag?.trip.has_left(now) == true { db.plans.remove(me.id) }
   new_bag = Bag { trip: entered, cargo }
-  plan.refit(edit db, me.id, new_bag)
+  saved_plan.refit(edit db, me.id, new_bag)
   db.bags.put(me.id, new_bag)
   entered
 }

@@ -7,8 +7,8 @@ import ../../src/asking
 import ../../src/board { Waiting }
 import ../../src/cancellations
 import ../../src/carrying { Carried }
+import ../../src/my_plan { PlannedCarrier }
 import ../../src/parcels { Posting }
-import ../../src/planned { PlannedCarrier }
 import ../../src/reschedules
 import ../../src/trips
 import ./alert_list { AlertList }
@@ -34,8 +34,8 @@ view HomeScreen() at "/" in Shell {
   live waiting = await Server.board.waiting()
   live carried = await Server.carrying.mine()
   live sending = await Server.parcels.mine()
-  live planned_for_me = await Server.planned.for_me()
-  live carriers = await Server.planned.carriers()
+  live planned_for_me = await Server.my_plan.to_carry()
+  live carriers = await Server.my_plan.carriers()
   live fitting = @waiting.count(it => it.fits_my_bag)
 
   <title>{translate("My trip")}</title>

@@ -65,7 +65,7 @@ test "once asked, the planned carriers can accept in any order" {
     (carpet, dates) = (siti.parcel("Carpet"), siti.parcel("Dates"))
     (mats, toys) = (nur.parcel("Mats"), nur.parcel("Toys"))
     for sender in [siti, nur] {
-      for it in sender.send(Server.planned.carriers()) {
+      for it in sender.send(Server.my_plan.carriers()) {
         sender.send(Server.asking.ask(it.parcel_id, it.id))
       }
     }
@@ -86,10 +86,10 @@ test "once a companion has left, nothing is planned for them, even after a delay
   play(() => {
     Group { siti, budi, .. } = group_with_plan()
     wait_until(10, "14:00")
-    expect budi.send(Server.planned.for_me()).is_empty()
-    expect siti.send(Server.planned.carriers()).is_empty()
+    expect budi.send(Server.my_plan.to_carry()).is_empty()
+    expect siti.send(Server.my_plan.carriers()).is_empty()
     budi.set_trip(Trip { ..to_makassar(14, 23), leaves_at: hour(22) })
-    expect budi.send(Server.planned.for_me()).is_empty()
+    expect budi.send(Server.my_plan.to_carry()).is_empty()
   })
 }
 

@@ -3,14 +3,14 @@ import server/backend { Now, User }
 import ./access
 import ./account
 import ./parcels { Posting }
-import ./plan
+import ./saved_plan
 import ./state { State }
 
 // The parcels that are planned for the user, oldest first.
-export query for_me(user: User, now: Now, db: State) -> List<Posting> {
+export query to_carry(user: User, now: Now, db: State) -> List<Posting> {
   claim if succeeds {
     every id: Text {
-      result.any(it => it.id == id) == plan.is_planned(db, id, user.id, now)
+      result.any(it => it.id == id) == saved_plan.is_planned(db, id, user.id, now)
     }
   }
 
@@ -51,5 +51,5 @@ export query carriers(user: User, now: Now, db: State) -> List<PlannedCarrier> {
 
 spec fn is_for_own_parcel(shown: PlannedCarrier, db: State, user: User, now: Moment) -> Bool {
   db.parcels.row(shown.parcel_id)?.sender_id == user.id
-    and plan.is_planned(db, shown.parcel_id, shown.id, now)
+    and saved_plan.is_planned(db, shown.parcel_id, shown.id, now)
 }

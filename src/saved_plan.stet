@@ -1,5 +1,6 @@
-// The leaders' plan of who should carry what. It's only advice, so nothing here asks anyone or
-// touches a bag. planning.stet has what people do with it.
+// The plan of who should carry what, as it's saved: how to read it, and how to keep it sound when
+// anything changes. It's only advice, so nothing here asks anyone or touches a bag. It has no
+// routes: planning.stet has the leaders', and my_plan.stet has a pilgrim's.
 import ../share/kilos { Kilos }
 import ../share/refusals { Obstacle }
 import ./bag { Bag, Cargo, all_but, weighs_no_less }
@@ -8,7 +9,7 @@ import ./parcel { Parcel }
 import ./state { Plan, State }
 
 // By parcel id. It's out of date if they've left, which changes no row.
-pub fn saved_for(db: State, carrier_id: Str) -> Map<Text, Cargo> {
+pub fn cargo_for(db: State, carrier_id: Str) -> Map<Text, Cargo> {
   db.plans.get(carrier_id)?.cargo else Map()
 }
 
@@ -19,10 +20,10 @@ fn others_for(db: State, carrier_id: Str, id: Str) -> Map<Text, Cargo> {
   }
 
   claim every bag: Bag {
-    if bag.fits_with(saved_for(db, carrier_id)) { bag.fits_with(result) }
+    if bag.fits_with(cargo_for(db, carrier_id)) { bag.fits_with(result) }
   }
 
-  all_but(saved_for(db, carrier_id), id)
+  all_but(cargo_for(db, carrier_id), id)
 }
 
 fn holder_of(db: State, id: Str) -> Text? {
@@ -92,19 +93,19 @@ pub fn assign(edit db: State, id: Str, saved: Parcel, carrier_id: Str, bag: Bag)
   // A bag that didn't have this parcel gains no room for another.
   claim every person_id: Text {
     if row(old db, person_id, id) is none {
-      weighs_no_less(saved_for(old db, person_id), saved_for(db, person_id))
+      weighs_no_less(cargo_for(old db, person_id), cargo_for(db, person_id))
     }
   }
 
   cargo = bag.add_beside(others_for(db, carrier_id, id), id, saved.cargo())
   prove if row(db, carrier_id, id) is none {
-    identical(others_for(db, carrier_id, id), saved_for(db, carrier_id))
+    identical(others_for(db, carrier_id, id), cargo_for(db, carrier_id))
   }
 
   take_out(edit db, id)
   prove every person_id: Text {
     if row(old db, person_id, id) is none {
-      identical(saved_for(db, person_id), saved_for(old db, person_id))
+      identical(cargo_for(db, person_id), cargo_for(old db, person_id))
     }
   }
 
@@ -116,7 +117,7 @@ pub fn take_out(edit db: State, id: Str) {
   claim lacks_only(old db, db, id)
   claim every carrier_id: Text {
     if row(old db, carrier_id, id) is not none {
-      identical(saved_for(db, carrier_id), all_but(saved_for(old db, carrier_id), id))
+      identical(cargo_for(db, carrier_id), all_but(cargo_for(old db, carrier_id), id))
     }
   }
 
@@ -131,14 +132,14 @@ pub fn take_out(edit db: State, id: Str) {
 // Once a bag has changed, this keeps each of its planned parcels that still fits, heaviest first.
 pub fn refit(edit db: State, carrier_id: Str, bag: Bag) {
   claim is_only_change(old db, db) and db.plans.differs_only_at((old db).plans, carrier_id)
-  claim bag.fits_with(saved_for(db, carrier_id))
+  claim bag.fits_with(cargo_for(db, carrier_id))
   claim every id: Text {
     row(db, carrier_id, id) is none or row(db, carrier_id, id) == row(old db, carrier_id, id)
   }
 
-  claim if bag.fits_with(saved_for(old db, carrier_id)) { identical(db, old db) }
+  claim if bag.fits_with(cargo_for(old db, carrier_id)) { identical(db, old db) }
 
-  planned = saved_for(db, carrier_id)
+  planned = cargo_for(db, carrier_id)
   if bag.has_room_for_all(planned) { return }
 
   var cargo = Map<Text, Cargo>()
@@ -212,7 +213,7 @@ pub spec fn is_only_change(before: State, after: State) -> Bool {
 // All that's planned for each carrier fits their bag, together with what they've accepted.
 pub spec fn all_fit(db: State) -> Bool {
   every carrier_id: Text {
-    if db.bags.row(carrier_id) is some(bag) { bag.fits_with(saved_for(db, carrier_id)) }
+    if db.bags.row(carrier_id) is some(bag) { bag.fits_with(cargo_for(db, carrier_id)) }
   }
 }
 
