@@ -176,7 +176,9 @@ export mutation update(
 pub fn reopen(edit db: State, me: Viewer, id: Str, edit saved: Parcel) {
   claim db.plans.find(it => it.parcel, id) is none
   claim every key: (Text, Text) {
-    key.0 == id or db.standings.row(key) == (old db).standings.row(key)
+    spec was = (old db).standings.row(key)
+    db.standings.row(key)
+      == if key.0 == id and was is some(it) { some(Standing { ..it, answer: none }) } else { was }
   }
 
   claim every person_id: Text {
