@@ -381,8 +381,13 @@ test "a no stands when it races with a request, its cancellation and the plan" {
       (hasan, Server.planning.fill()),
     ]
 
+    first = each(0, 1)
     simulate(only: [], () => {
-      _ = tasks.map_index(sent.size, i => sent[i].0.send(sent[i].1))
+      _ = tasks.map_index(sent.size, i => {
+        (member, call) = sent[(first + i) % sent.size]
+        member.send(call)
+      })
+
       expect budi.send(Server.asking.myself(books)).standing.answer is some(:declined)
       expect budi.send(Server.my_plan.to_carry()).is_empty()
     })

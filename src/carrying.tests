@@ -83,8 +83,9 @@ test "of three companions who accept one parcel at once, one carries it" {
   play(() => {
     siti = invited("Siti")
     id = siti.post_gifts("Dates", 3, :upg)
-    rivals = ["Budi", "Dewi", "Agus"].map(name => traveler(name, to_makassar(15)))
-    for rival in rivals { siti.ask(id, rival) }
+    asked = ["Budi", "Dewi", "Agus"].map(name => traveler(name, to_makassar(15)))
+    for rival in asked { siti.ask(id, rival) }
+    rivals = each(asked, asked.reversed())
     call = siti.accepting(id)
     simulate(only: [], () => {
       replies = tasks.map_index(3, i => rivals[i].post_call(call))
@@ -99,7 +100,7 @@ test "of two parcels that only fit one at a time, a carrier can't accept both at
     (siti, budi) = (invited("Siti"), traveler("Budi", to_makassar(15)))
     ids = [siti.post_gifts("Rugs", 11, :cgk), siti.post_gifts("Dates", 4.1, :upg)]
     for id in ids { siti.ask(id, budi) }
-    both = ids.map(id => budi.accepting(id))
+    both = each(ids, [ids[1], ids[0]]).map(id => budi.accepting(id))
     simulate(only: [], () => {
       replies = tasks.map_index(2, i => budi.post_call(both[i]))
       expect replies.count(reply => reply.contains("You only have room for")) == 1

@@ -5,7 +5,7 @@ import ./main { play }
 import ./people
 import ./reset
 import ./samples { to_makassar }
-import ./scene_helpers { invited, joined, mailed_code, signed_in }
+import ./scene_helpers { Group, group_with_books, invited, joined, mailed_code, signed_in }
 import ./trips
 
 test "an admin invites someone as a leader, demotes them, and disables them"
@@ -64,6 +64,18 @@ test "a newcomer waits until a leader lets them in" with scenarios, test_tabs {
     leader.open_tab("/people").click("Let Siti in")
     expect becomes_true(15s, () => not tab.is_visible("Your group leader hasn't let you in yet."))
     expect siti.send(Server.trips.mine()) is none
+  })
+}
+
+// The search in access.tests doesn't get to try these as a newcomer.
+test "someone who is waiting to be let in can't accept or split a parcel" with scenarios {
+  play(() => {
+    Group { siti, budi, .. } = group_with_books()
+    (books, newcomer) = (siti.parcel("Books"), joined("Umar"))
+    siti.ask(books, budi)
+    expect newcomer.send(budi.accepting(books)) fails e and e.code == "waiting"
+    expect newcomer.send(siti.splitting_off(books, "Atlases", 1, [2])) fails e
+      and e.code == "waiting"
   })
 }
 
